@@ -1,0 +1,113 @@
+// Hands out spare or missing space, round by round.
+import ./rounding { rounded_down, share_exactly }
+import ./slot {
+  Freeze, Pot, Slot, Total, free_weight, frozen_pixels, is_pot_of, moved_pixels, pot_of,
+}
+
+// `rounds` has the slots as each round left them. `slots` is how they ended, and `pot` is what the
+// unfrozen ones shared in the end.
+pub data Sharing { rounds: List<List<Slot>>, slots: List<Slot>, pot: Pot }
+
+pub fn share(start: [Slot], amount: Total) -> Sharing {
+  proved require every slot in start { slot.moved == 0 and not slot.is_frozen() }
+  claim terminates
+  claim are_same_boxes(result.slots, start)
+  claim every round in result.rounds { are_same_boxes(round, start) }
+  claim result.slots == (result.rounds.last() else start)
+  claim is_pot_of(result.pot, result.slots, amount)
+  claim every slot in result.slots { is_settled(slot, result.pot) }
+  claim result.slots.sum(moved_pixels) <= amount
+  claim result.slots.sum(moved_pixels) == amount or result.pot.weight == 0
+
+  var rounds = List<List<Slot>>(), slots: List<Slot> = start, pot = pot_of(start, amount)
+  while slots.any(slot => must_freeze(slot, pot)) {
+    invariant are_same_boxes(slots, start)
+    invariant every round in rounds { are_same_boxes(round, start) }
+    invariant slots == (rounds.last() else start)
+    invariant is_pot_of(pot, slots, amount)
+    invariant every slot in slots { is_on_course(slot, pot) }
+    invariant amount > 0 or rounds.is_empty()
+    decreases pot.weight
+
+    (slots, pot) = freezing_round(slots, amount, Freeze { round: rounds.size + 1, pot })
+    rounds.push(slots)
+  }
+
+  if amount > 0 and pot.weight > 0 {
+    slots = share_exactly(slots, amount, pot)
+    rounds.push(slots)
+  }
+
+  Sharing { rounds, slots, pot }
+}
+
+fn must_freeze(slot: Slot, pot: Pot) -> Bool { not slot.is_frozen() and slot.would_break(pot) }
+
+// A round in which at least one box meets its limit. It also gives the next round's pot.
+fn freezing_round(slots: [Slot], amount: Total, freeze: Freeze) -> (List<Slot>, Pot) {
+  proved require is_pot_of(freeze.pot, slots, amount)
+  proved require every slot in slots { is_on_course(slot, freeze.pot) }
+  proved require any slot in slots { must_freeze(slot, freeze.pot) }
+  claim are_same_boxes(result.0, slots)
+  claim is_pot_of(result.1, result.0, amount)
+  claim result.1.weight < freeze.pot.weight
+  claim every slot in result.0 { is_on_course(slot, result.1) }
+
+  after = slots.map(slot => offered(slot, freeze))
+  next = pot_of(after, amount)
+  proof frozen_take_less(slots, after, freeze)
+  prove next.pixels * freeze.pot.weight > freeze.pot.pixels * next.weight
+  prove every slot in after {
+    if slot.would_break(freeze.pot) { slot.would_break(next) }
+  } by {
+    still_too_much(slot, freeze.pot, next)
+  }
+
+  (after, next)
+}
+
+// The others take just the whole pixels of their shares, so that no later round takes one back.
+fn offered(slot: Slot, freeze: Freeze) -> Slot {
+  if must_freeze(slot, freeze.pot) { return Slot { ..slot, moved: slot.room(), freeze } }
+  rounded_down(slot, freeze.pot)
+}
+
+pub spec fn are_same_boxes(after: [Slot], before: [Slot]) -> Bool {
+  after.size == before.size
+    and every i, slot in after { slot.box == before[i].box and slot.mode == before[i].mode }
+}
+
+// A frozen box is at its limit. Its share was too much when it froze, and still would be.
+spec fn is_on_course(slot: Slot, pot: Pot) -> Bool {
+  match slot.freeze {
+    some(freeze) =>
+      slot.moved == slot.room() and slot.would_break(freeze.pot) and slot.would_break(pot)
+    none => slot.weight() > 0 or slot.moved == 0
+  }
+}
+
+// In the end, each of the others also has its share, and that's within its limit.
+pub spec fn is_settled(slot: Slot, pot: Pot) -> Bool {
+  is_on_course(slot, pot)
+    and (free_weight(slot) == 0 or (slot.has_share_of(pot) and not slot.would_break(pot)))
+}
+
+// The boxes that freeze in a round take less than their shares, so each round's rate is higher.
+proof fn frozen_take_less(before: [Slot], after: [Slot], freeze: Freeze) {
+  require after.size == before.size
+  require every i, slot in after { slot == offered(before[i], freeze) }
+
+  spec taken = after.sum(frozen_pixels) - before.sum(frozen_pixels)
+  spec weight = before.sum(free_weight) - after.sum(free_weight)
+  claim taken * freeze.pot.weight + before.count(slot => must_freeze(slot, freeze.pot))
+    <= weight * freeze.pot.pixels
+
+  if before.size > 0 {
+    frozen_take_less(before[..before.size - 1], after[..after.size - 1], freeze)
+  }
+}
+
+proof fn still_too_much(slot: Slot, pot: Pot, next: Pot) {
+  require next.pixels * pot.weight > pot.pixels * next.weight
+  claim if slot.would_break(pot) { slot.would_break(next) }
+}
