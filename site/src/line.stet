@@ -1,0 +1,69 @@
+// Lays out one line of boxes. The page's rules are the claims on `Line`.
+import ./box { Box }
+import ./row { Container, Gap, Row, width_of }
+import ./sharing { are_same_boxes, is_settled, share }
+import ./slot { Mode, Pot, Slot, is_pot_of, moved_pixels }
+
+// `slack` is the room that the preferred widths leave, and is negative if they don't fit.
+pub type Line {
+  pub readonly slack: Int,
+  pub readonly start: Row,
+  pub readonly rounds: List<Row>,
+  pub readonly end: Row,
+  pub readonly pot: Pot,
+}
+  // Every pixel is accounted for.
+  claim @end.slots.sum(width_of) + @end.gaps() + @end.spare() - @end.overflow() == @end.container
+  // Space is only left over if no box can take it, and only overflows if no box can give it.
+  claim @end.spare() == 0
+    or every slot in @end.slots { slot.box.appetite == 0 or slot.width() == slot.box.maximum }
+  claim @end.overflow() == 0
+    or every slot in @end.slots { slot.box.give == 0 or slot.width() == slot.box.minimum }
+  // Each box is frozen at a limit that its share would break, or has its share of the rest.
+  claim is_pot_of(@pot, @end.slots, @slack.abs())
+  claim every slot in @end.slots { slot.mode == mode_for(@slack) and is_settled(slot, @pot) }
+
+fn mode_for(slack: Int) -> Mode {
+  if slack < 0 { :shrinking } else { :growing }
+}
+
+pub fn Line.mode(self) -> Mode { mode_for(@slack) }
+
+pub fn preferred_of(box: Box) -> Int { box.preferred }
+
+// The container that these boxes would fit exactly.
+pub fn wanted_width(boxes: [Box], gap: Gap) -> Int {
+  boxes.sum(preferred_of) + max(boxes.size - 1, 0) * gap
+}
+
+pub fn Line.new(boxes: [Box], gap: Gap, container: Container) -> Line {
+  claim terminates
+  claim result.end.slots.map(slot => slot.box) == boxes
+  claim result.end.gap == gap and result.end.container == container
+  claim result.slack == container - wanted_width(boxes, gap)
+
+  slack = container - wanted_width(boxes, gap)
+  slots = boxes.map(box => Slot { box, mode: mode_for(slack) })
+  shared = share(slots, slack.abs())
+  proof total_width(shared.slots, boxes, mode_for(slack))
+  Line {
+    slack,
+    start: Row { slots, gap, container },
+    rounds: shared.rounds.map(round => Row { slots: round, gap, container }),
+    end: Row { slots: shared.slots, gap, container },
+    pot: shared.pot,
+  }
+}
+
+proof fn total_width(slots: [Slot], boxes: [Box], mode: Mode) {
+  require slots.size == boxes.size
+  require every i, slot in slots { slot.box == boxes[i] and slot.mode == mode }
+
+  spec moved = slots.sum(moved_pixels)
+  claim slots.sum(width_of)
+    == boxes.sum(preferred_of) + (if mode == :growing { moved } else { -moved })
+
+  if slots.size > 0 {
+    total_width(slots[..slots.size - 1], boxes[..boxes.size - 1], mode)
+  }
+}
