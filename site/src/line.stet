@@ -29,7 +29,9 @@ fn mode_for(slack: Int) -> Mode {
 
 pub fn Line.mode(self) -> Mode { mode_for(@slack) }
 
-pub fn preferred_of(box: Box) -> Int { box.preferred }
+pub fn Line.boxes(self) -> List<Box> { @end.slots.map(slot => slot.box) }
+
+fn preferred_of(box: Box) -> Int { box.preferred }
 
 // The container that these boxes would fit exactly.
 pub fn wanted_width(boxes: [Box], gap: Gap) -> Int {
@@ -38,7 +40,7 @@ pub fn wanted_width(boxes: [Box], gap: Gap) -> Int {
 
 pub fn Line.new(boxes: [Box], gap: Gap, container: Container) -> Line {
   claim terminates
-  claim result.end.slots.map(slot => slot.box) == boxes
+  claim result.boxes() == boxes
   claim result.end.gap == gap and result.end.container == container
   claim result.slack == container - wanted_width(boxes, gap)
 

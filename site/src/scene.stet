@@ -1,0 +1,29 @@
+// All that a reader can change in one figure.
+import ./box { Box, Kind }
+import ./line { Line }
+import ./row { Container, Gap }
+import ./wrapping { wrap }
+
+pub type Boxes = List<Box> where 1 <= it.size <= Kind.all.size
+
+pub data Scene { boxes: Boxes, container: Container, gap: Gap = 10, wraps: Bool = false }
+
+pub fn Scene.at(self, container: Container) -> Scene { Scene { ..self, container } }
+
+pub fn Scene.lines(self) -> List<Line> {
+  claim terminates
+  claim result.flat_map(line => line.boxes()) == @boxes
+  claim every line in result { line.end.container == @container and line.end.gap == @gap }
+  claim @wraps or result.size == 1
+
+  if not @wraps { return [Line(@boxes, @gap, @container)] }
+  groups = wrap(@boxes, @gap, @container)
+  var lines = List<Line>()
+  for at, group in groups {
+    invariant lines.flat_map(line => line.boxes()) == groups[..at].flat_map(each => each)
+
+    lines.push(Line(group, @gap, @container))
+  }
+
+  lines
+}
