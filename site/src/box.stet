@@ -34,6 +34,8 @@ pub table Setting | label: Str  | most: Pixels | step: Int {
   give            | "Give"      | 5            | 1
 }
 
+pub fn Box.name(self) -> Text { @kind.label }
+
 pub fn Box.has_maximum(self) -> Bool { @maximum < widest }
 
 pub fn Box.get(self, setting: Setting) -> Int {
