@@ -1,0 +1,14 @@
+.figure {
+  margin: 1.5rem 0 0;
+  padding: 18px 30px 26px;
+  border-radius: 18px;
+  background: var(--sheet);
+  box-shadow: 0 0 0 1px var(--rule), 0 14px 34px -22px #3b2c1455;
+  font-variant-numeric: tabular-nums;
+}
+
+.tallies { margin-top: 14px }
+
+@media (max-width: 640px) {
+  .figure { padding: 12px 12px 16px }
+}

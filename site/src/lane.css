@@ -1,0 +1,50 @@
+.lane { position: relative; flex: none; height: var(--strip); font-size: 0.78rem }
+.final { height: 84px }
+
+/* These have no borders or padding, which would make a narrow one wider than its number. */
+.box, .leftover {
+  position: absolute;
+  inset-block: 0;
+  display: flex;
+  align-items: center;
+  overflow: hidden;
+  container-type: inline-size;
+  white-space: nowrap;
+}
+
+.box {
+  border-radius: 4px;
+  background: var(--tint);
+  box-shadow: inset 0 0 0 1.5px var(--color);
+  color: var(--deep);
+  transition: box-shadow 250ms;
+}
+
+.lane:not(.final) .box > :global(*) { flex: none; margin-left: 6px }
+.final .box { flex-direction: column; justify-content: end; border-radius: 4px 4px 9px 9px }
+
+.frozen {
+  --glint: light-dark(#ffffffb0, #ffffff1c);
+  background:
+    linear-gradient(115deg, transparent 14%, var(--glint) 0 26%, transparent 0 31%, var(--glint) 0 35%, transparent 0),
+    linear-gradient(var(--ice), var(--tint));
+  box-shadow: inset 0 0 0 2px var(--ice-ink);
+}
+
+.frozen :global(svg) { color: var(--ice-ink) }
+
+.gain { position: absolute; inset: 0 0 auto auto; height: 22px; border-radius: 0 0 0 4px; background: var(--color) }
+.change { position: absolute; top: 0; right: 6px; font-weight: 700; line-height: 22px }
+.gain + .change { color: light-dark(#25222b, #ffffff) }
+.name { display: flex; gap: 5px; align-items: center; font-size: 0.85rem; font-weight: 600 }
+.final .width { margin-bottom: 7px; color: var(--ink); font-size: clamp(0.65rem, 42cqw, 1.5rem); line-height: 1.75rem }
+
+.leftover { justify-content: center; border-radius: 4px; font-weight: 700 }
+.leftover span { padding: 1px 6px; border-radius: 4px; background: var(--sheet) }
+.overflow { align-items: start; border-radius: 0; box-shadow: inset 0 -3px var(--alarm) }
+.final .overflow { top: -20px }
+
+/* Where a label doesn't fit, the sum and the cards below still give its number. */
+@container (max-width: 76px) { .name span, .leftover span { display: none } }
+@container (max-width: 36px) { .change { display: none } }
+@container (max-width: 17px) { .name, .width { opacity: 0 } }

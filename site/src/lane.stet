@@ -1,0 +1,71 @@
+// Draws one row of boxes, with its spare space or overflow.
+import icons { Icon }
+import ./box { Kind }
+import ./row { Row }
+import ./scale { Scale }
+import ./slot { Slot }
+import ./words { signed }
+
+// A row that isn't final is a thin strip, which shows a step on the way.
+pub view Lane(row: Row, scale: Scale, is_final: Bool) {
+  <div class="lane" class.final={is_final}>
+    for i, slot in row.slots key slot.box.kind {
+      <div
+        class="box kind-{slot.box.kind.name}"
+        class.frozen={slot.is_frozen()}
+        style.left="{scale.percent(row.left_of(i))}%"
+        style.width="{scale.percent(slot.width())}%"
+      >
+        if is_final { <Face slot={slot}/> } else { <Strip slot={slot}/> }
+      </div>
+    }
+    if row.spare() > 0 {
+      <div
+        class="leftover spare"
+        style.left="{scale.percent(row.used())}%"
+        style.width="{scale.percent(row.spare())}%"
+      >
+        if is_final { <span>"{row.spare()} spare"</span> }
+      </div>
+    }
+    if row.overflow() > 0 {
+      <div
+        class="leftover overflow"
+        style.left="{scale.percent(row.container)}%"
+        style.width="{scale.percent(row.overflow())}%"
+      >
+        if is_final { <span>"{row.overflow()} overflow"</span> }
+      </div>
+    }
+  </div>
+}
+
+view Face(slot: Slot) {
+  if slot.moved > 0 and slot.mode == :growing {
+    <div class="gain" style.width="{F64(slot.moved) * 100.0 / F64(slot.width())}%"></div>
+  }
+  if slot.moved > 0 {
+    <span class="change">{signed(slot.width() - slot.box.preferred)}</span>
+  }
+  <span class="name">
+    if slot.is_frozen() { <Icon name={icons.snowflake}/> } else { <KindIcon kind={slot.box.kind}/> }
+    <span>{slot.box.name()}</span>
+  </span>
+  <b class="width">"{slot.width()}"</b>
+}
+
+view Strip(slot: Slot) {
+  if slot.is_frozen() { <Icon name={icons.snowflake}/> }
+  <b class="width">"{slot.width()}"</b>
+}
+
+pub view KindIcon(kind: Kind) {
+  match kind {
+    :logo => <Icon name={icons.gem}/>
+    :menu => <Icon name={icons.menu}/>
+    :search => <Icon name={icons.search}/>
+    :photo => <Icon name={icons.image}/>
+    :story => <Icon name={icons.book_open}/>
+    :cart => <Icon name={icons.shopping_cart}/>
+  }
+}

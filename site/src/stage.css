@@ -1,0 +1,72 @@
+.stage {
+  --strip: 26px;
+  --edge: var(--ink);
+  position: relative;
+  display: flex;
+  flex-direction: column;
+  gap: 10px;
+  margin-top: 28px;
+  padding: 18px 0 12px;
+  isolation: isolate;
+  user-select: none;
+}
+
+.overflowing { --edge: var(--alarm) }
+
+.frame {
+  position: absolute;
+  inset: 0 auto 0 0;
+  border-radius: 8px 0 0 8px;
+  background: var(--well);
+  box-shadow: 0 0 0 2px var(--rule);
+}
+
+/* The whole height of the edge can be grabbed, and well to each side of its line. */
+.edge {
+  position: absolute;
+  z-index: 5;
+  top: -2px;
+  bottom: -2px;
+  width: 36px;
+  margin-left: -17px;
+  outline: none;
+  background: linear-gradient(var(--edge) 0 0) 17px 0 / 3px 100% no-repeat;
+  cursor: ew-resize;
+}
+
+.edge::before, .edge::after {
+  position: absolute;
+  left: 50%;
+  border-radius: 99px;
+  background: var(--edge);
+  color: var(--sheet);
+  transition: box-shadow 150ms;
+}
+
+.edge::before {
+  content: "‹  " attr(aria-valuenow) " px  ›";
+  top: -16px;
+  padding: 0 12px;
+  font-size: 0.9rem;
+  font-weight: 700;
+  line-height: 30px;
+  white-space: pre;
+  translate: -50%;
+}
+
+.edge::after {
+  content: "";
+  bottom: 34px;
+  width: 13px;
+  height: 44px;
+  border-radius: 0 8px 8px 0;
+  background: linear-gradient(var(--sheet) 0 0) 5px 50% / 2px 18px no-repeat var(--edge);
+}
+
+.edge:is(:hover, :focus-visible, .dragging)::before {
+  box-shadow: 0 0 0 2px var(--sheet), 0 0 0 5px color-mix(in srgb, var(--edge) 55%, transparent);
+}
+
+@media (max-width: 640px) {
+  .edge::before { content: "‹ " attr(aria-valuenow) " ›"; padding: 0 8px }
+}

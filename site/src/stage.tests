@@ -1,0 +1,58 @@
+import test_tabs { BrowserTab, css, open_tab }
+import ./reading { container, edge, tallies, widths }
+
+with test_tabs
+
+// Presses on the opening figure's edge, and moves it by some pixels of the screen.
+fn pull_edge(tab: BrowserTab, distance: F64) {
+  stage = css("#opening .stage")
+  start = tab.bounding_box(edge("opening")).x + 10.0 - tab.bounding_box(stage).x
+  tab.point_at(stage, start, 40.0)
+  tab.pointer_down()
+  tab.point_at(stage, start + distance, 40.0)
+}
+
+test "the keys move the edge, and the sum accounts for every pixel" {
+  tab = open_tab("/")
+  expect widths(tab, "opening") == "160 320 260"
+  tab.press_in(edge("opening"), "left")
+  expect tallies(tab, "opening") == ["160 + 315 + 255 + 20 in gaps = 750"]
+  tab.press("end")
+  expect widths(tab, "opening") == "160 420 300"
+  tab.press("home")
+  expect tallies(tab, "opening") == ["100 + 90 + 100 + 20 in gaps − 210 overflow = 100"]
+  expect tab.texts(css("#opening .final .overflow")) == ["210 overflow"]
+}
+
+test "on a wide screen, the boxes are drawn at their true sizes as the edge is dragged" {
+  tab = open_tab("/")
+  tab.resize(1280, 900)
+  pull_edge(tab, -500.0)
+  left = tab.bounding_box(css("#opening .stage")).x
+  drawn = tab.bounding_boxes(css("#opening .frame, #opening .final > *"))
+  expect drawn.map(it => ((it.x - left).round(), it.width.round()))
+    == [(0.0, 260.0), (0.0, 100.0), (110.0, 90.0), (210.0, 100.0), (260.0, 50.0)]
+}
+
+test "Escape undoes a drag" {
+  tab = open_tab("/")
+  tab.resize(1280, 900)
+  pull_edge(tab, -100.0)
+  expect container(tab, "opening") == "660"
+  tab.press("escape")
+  tab.pointer_up()
+  expect container(tab, "opening") == "760"
+}
+
+test "on a phone, the edge stays under the pointer, and a key still moves it by ten" {
+  tab = open_tab("/")
+  tab.resize(390, 800)
+  before = tab.bounding_box(edge("opening")).x
+  pull_edge(tab, -100.0)
+  tab.pointer_up()
+  expect (before - tab.bounding_box(edge("opening")).x).round() == 100.0
+  dropped_at = try container(tab, "opening").to_int()
+  tab.press_in(edge("opening"), "right")
+  expect container(tab, "opening") == "{dropped_at + 10}"
+  expect not tab.overflows_horizontally(css("html"))
+}
