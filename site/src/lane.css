@@ -20,7 +20,7 @@
   transition: box-shadow 250ms;
 }
 
-.lane:not(.final) .box > :global(*) { flex: none; margin-left: 6px }
+.lane:not(.final) .box > :global(*) { z-index: 1; flex: none; margin-left: 6px }
 .final .box { flex-direction: column; justify-content: end; border-radius: 4px 4px 9px 9px }
 
 .frozen {
@@ -34,8 +34,9 @@
 .frozen :global(svg) { color: var(--ice-ink) }
 
 .gain { position: absolute; inset: 0 0 auto auto; height: 22px; border-radius: 0 0 0 4px; background: var(--color) }
+.lane:not(.final) .box > .gain { z-index: 0; height: 100%; border-radius: 0; opacity: 0.5 }
 .change { position: absolute; top: 0; right: 6px; font-weight: 700; line-height: 22px }
-.gain + .change { color: light-dark(#25222b, #ffffff) }
+.gain + .change { right: 0; padding: 0 6px; color: light-dark(#25222b, #ffffff); text-shadow: 0 0 3px light-dark(#0000, #000) }
 .name { display: flex; gap: 5px; align-items: center; font-size: 0.85rem; font-weight: 600 }
 .final .width { margin-bottom: 7px; color: var(--ink); font-size: clamp(0.65rem, 42cqw, 1.5rem); line-height: 1.75rem }
 

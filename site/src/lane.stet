@@ -16,6 +16,9 @@ pub view Lane(row: Row, scale: Scale, is_final: Bool) {
         style.left="{scale.percent(row.left_of(i))}%"
         style.width="{scale.percent(slot.width())}%"
       >
+        if slot.moved > 0 and slot.mode == :growing {
+          <div class="gain" style.width="{F64(slot.moved) * 100.0 / F64(slot.width())}%"></div>
+        }
         if is_final { <Face slot={slot}/> } else { <Strip slot={slot}/> }
       </div>
     }
@@ -41,9 +44,6 @@ pub view Lane(row: Row, scale: Scale, is_final: Bool) {
 }
 
 view Face(slot: Slot) {
-  if slot.moved > 0 and slot.mode == :growing {
-    <div class="gain" style.width="{F64(slot.moved) * 100.0 / F64(slot.width())}%"></div>
-  }
   if slot.moved > 0 {
     <span class="change">{signed(slot.width() - slot.box.preferred)}</span>
   }

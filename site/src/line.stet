@@ -29,6 +29,11 @@ fn mode_for(slack: Int) -> Mode {
 
 pub fn Line.mode(self) -> Mode { mode_for(@slack) }
 
+// The row as a round finds it, counting rounds from 0.
+pub fn Line.before(self, round: Int) -> Row {
+  if round == 0 { @start } else { @rounds[round - 1] }
+}
+
 pub fn Line.boxes(self) -> List<Box> { @end.slots.map(slot => slot.box) }
 
 fn preferred_of(box: Box) -> Int { box.preferred }

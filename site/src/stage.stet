@@ -1,8 +1,8 @@
 // The container, with its boxes and the edge that the reader drags.
 import extra/panes/divider { Divider }
 import ./box { narrowest, widest }
-import ./lane { Lane }
 import ./line { Line }
+import ./rounds { Rounds }
 import ./row { Container }
 import ./scale { Scale }
 
@@ -26,7 +26,7 @@ pub view Stage(lines: [Line], container: Container, scale: Scale, on.resize: Con
     on.keydown.end.prevent={on.resize(widest)}
   >
     <div class="frame" style.width="{scale.percent(container)}%"></div>
-    for i, line in lines key i { <Lane row={line.end} scale={scale} is_final={true}/> }
+    for i, line in lines key i { <Rounds line={line} scale={scale}/> }
     <Divider
       class="edge"
       label="Container's edge"

@@ -1,0 +1,42 @@
+/* The rounds share a fixed height, so the finished row stays put as they come and go. */
+.rounds { display: flex; flex-direction: column; min-height: var(--rounds-height, 330px) }
+.round { position: relative; flex: 1; min-height: 44px }
+
+svg { position: absolute; inset: 0; width: 100%; height: 100% }
+path { fill: var(--color); opacity: 0.5 }
+
+/* Space that's been cut is gone, so it fades on its way out. */
+.shrinking svg { mask: linear-gradient(#000 55%, #0002) }
+
+/* A slice starts on the strip above its round. */
+.slice {
+  position: absolute;
+  z-index: 1;
+  top: calc(-1 * var(--strip));
+  height: var(--strip);
+  container-type: inline-size;
+  border-radius: 3px 3px 0 0;
+  background: var(--color);
+  color: #25222b;
+  font-size: 0.78rem;
+  font-weight: 700;
+  line-height: var(--strip);
+  text-align: center;
+}
+
+.growing .slice span::before { content: "+" }
+.shrinking .slice span::before { content: "−" }
+
+.caption { position: relative; margin: 0; padding: 0 8px 5px; color: var(--soft-ink); font-size: 0.82rem; line-height: 1.2 }
+.caption b { margin-right: 3px; color: var(--ink) }
+.round .caption { padding-top: 7px; text-shadow: 0 0 3px var(--well), 0 0 3px var(--well), 0 0 6px var(--well) }
+
+/* The ribbons leave a different corner free when they run the other way. */
+.shrinking .round { align-content: end }
+
+@container (max-width: 30px) { .rounds .slice span::before { content: none } }
+@container (max-width: 15px) { .slice span { opacity: 0 } }
+
+@media (max-width: 640px) {
+  .caption, .slice { font-size: 0.7rem }
+}

@@ -1,0 +1,47 @@
+// Draws how a line came to be: its preferred widths, and then the slices that each round moves.
+import ./lane { Lane }
+import ./line { Line }
+import ./scale { Scale }
+import ./slices { Portion, idle_caption, round_caption, slices_between, start_caption }
+
+pub view Rounds(line: Line, scale: Scale) {
+  <div class="rounds {line.mode().name}">
+    <p class="caption"><b>"Preferred widths"</b> " {start_caption(line)}"</p>
+    <Lane row={line.start} scale={scale} is_final={false}/>
+    for round, row in line.rounds key round {
+      <Round line={line} round={round} scale={scale}/>
+      if round + 1 < line.rounds.size { <Lane row={row} scale={scale} is_final={false}/> }
+    }
+    if line.rounds.is_empty() {
+      <div class="round"><p class="caption"><b>"No rounds"</b> " {idle_caption(line)}"</p></div>
+    }
+    <Lane row={line.end} scale={scale} is_final={true}/>
+  </div>
+}
+
+view Round(line: Line, round: Int, scale: Scale) {
+  live moving = slices_between(line.before(round), line.rounds[round])
+
+  <div class="round">
+    <svg viewBox="0 0 {scale.span} 3" preserveAspectRatio="none" aria-hidden="true">
+      for slice in @moving { <path class="kind-{slice.kind.name}" d={ribbon(slice)}/> }
+    </svg>
+    for slice in @moving {
+      <div
+        class="slice kind-{slice.kind.name}"
+        style.left="{scale.percent(slice.from)}%"
+        style.width="{scale.percent(slice.size)}%"
+      >
+        <span>"{slice.size}"</span>
+      </div>
+    }
+    <p class="caption"><b>"Round {round + 1}"</b> " {round_caption(line, round)}"</p>
+  </div>
+}
+
+// A band as wide as the slice, which curves from where it was to where it goes.
+fn ribbon(slice: Portion) -> Text {
+  (from, to, size) = (slice.from, slice.to, slice.size)
+  down = "M{from} 0 C{from} 1 {to} 2 {to} 3"
+  "{down} h{size} C{to + size} 2 {from + size} 1 {from + size} 0 Z"
+}

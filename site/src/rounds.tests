@@ -1,0 +1,21 @@
+import test_tabs { css, open_tab }
+import ./reading { edge }
+
+with test_tabs
+
+test "each round has its caption, its slices and the row that it leaves" {
+  tab = open_tab("/")
+  tab.press_in(edge("opening"), "end")
+  expect tab.texts(css("#opening .caption")) == [
+    "Preferred widths 380 px spare",
+    "Round 1 380 px to share, and Menu hits its maximum",
+    "Round 2 88 px still to share, and Photo hits its maximum",
+    "Round 3 30 px still to share",
+  ]
+  expect tab.texts(css("#opening .slice")).join(" ") == "40 126 126 44 14 30"
+  expect tab.texts(css("#opening .lane .width")).join(" ")
+    == "120 220 160 160 346 286 160 390 300 160 420 300"
+  expect tab.texts(css("#opening .final .frozen .name")) == ["Menu", "Photo"]
+  expect tab.attribute(css("#opening .round path.kind-menu"), "d")
+    == "M520 0 C520 1 120 2 120 3 h40 C160 2 560 1 560 0 Z"
+}

@@ -1,0 +1,53 @@
+// The slices of space that move in one round, and the words that go with them.
+import ./box { Kind }
+import ./explanation { space_word }
+import ./line { Line }
+import ./row { Row }
+import ./words { listed }
+
+// `from` and `to` are the slice's left edge before the round and after it.
+pub data Portion { key kind: Kind, size: Int, from: Int, to: Int }
+
+// Spare space lies at the end of the row, and each slice of it goes to the end of a box. Missing
+// space goes the other way: it's cut from the end of a box, and leaves past the end of the row.
+pub fn slices_between(before: Row, after: Row) -> List<Portion> {
+  var found = List<Portion>(), outside = min(before.used(), after.used())
+  for i, slot in after.slots {
+    (kind, size) = (slot.box.kind, slot.moved - before.slots[i].moved)
+    if size == 0 { continue }
+    found.push(match slot.mode {
+      :growing => Portion { kind, size, from: outside, to: after.right_of(i) - size }
+      :shrinking => Portion { kind, size, from: before.right_of(i) - size, to: outside }
+    })
+
+    outside += size
+  }
+
+  found
+}
+
+pub fn start_caption(line: Line) -> Text {
+  if line.slack == 0 { return "an exact fit" }
+  "{line.slack.abs()} px {space_word(line.mode())}"
+}
+
+// Rounds are counted from 0 here.
+pub fn round_caption(line: Line, round: Int) -> Text {
+  before = line.before(round)
+  (verb, limit) = if line.mode() == :growing { ("share", "maximum") } else { ("cut", "minimum") }
+  amount =
+    "{before.spare() + before.overflow()} px {if round > 0 { "still " } else { "" }}to {verb}"
+  frozen = line.rounds[round].slots.filter(slot => slot.freeze?.round == round + 1)
+  names = listed(frozen.map(slot => slot.box.name()))
+  match frozen.size {
+    0 => amount
+    1 => "{amount}, and {names} hits its {limit}"
+    else => "{amount}, and {names} hit their {limit}s"
+  }
+}
+
+// Says why a line has no rounds.
+pub fn idle_caption(line: Line) -> Str {
+  if line.slack == 0 { return "there’s nothing to share" }
+  if line.slack > 0 { "no box has an appetite" } else { "no box can give anything up" }
+}

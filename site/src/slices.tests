@@ -1,0 +1,33 @@
+import ./row { Container }
+import ./scene { Scene }
+import ./scenes
+
+fn opening(container: Container) -> Line { scenes.opening.at(container).lines()[0] }
+
+fn moves(line: Line, round: Int) -> List<(Int, Int, Int)> {
+  slices_between(line.before(round), line.rounds[round]).map(it => (it.size, it.from, it.to))
+}
+
+test "spare space leaves the end of the row, and lands at the ends of the boxes" {
+  expect moves(opening(760), 0) == [(40, 520, 120), (80, 560, 390), (80, 640, 640)]
+  expect moves(opening(760), 1) == [(20, 720, 470), (20, 740, 740)]
+}
+
+test "missing space is cut from the ends of the boxes, and leaves past the end of the row" {
+  expect moves(opening(470), 0) == [(12, 108, 470), (22, 328, 482), (16, 504, 504)]
+}
+
+test "a round names just the boxes that froze in it" {
+  expect round_caption(opening(880), 0) == "360 px to share, and Menu hits its maximum"
+  expect round_caption(opening(880), 1) == "80 px still to share, and Photo hits its maximum"
+  expect round_caption(opening(880), 2) == "20 px still to share"
+  expect round_caption(opening(320), 0) == "200 px to cut, and Menu and Photo hit their minimums"
+}
+
+test "the slices and what's left over add up to the spare or missing space" (scene: Scene) {
+  for line in scene.lines() {
+    var total = line.end.spare() + line.end.overflow()
+    for round in 0..line.rounds.size { total += moves(line, round).sum(move => move.0) }
+    expect total == line.slack.abs()
+  }
+}
