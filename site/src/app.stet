@@ -3,6 +3,7 @@ import ./scenes
 
 view Page() {
   var scene = scenes.opening
+  var freezing = scenes.freezing
 
   <main>
     <header id="opening">
@@ -12,5 +13,6 @@ view Page() {
       </p>
       <Figure scene={edit @scene}/>
     </header>
+    <section id="freezing"><Figure scene={edit @freezing} knobs={[:maximum]}/></section>
   </main>
 }

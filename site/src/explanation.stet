@@ -1,4 +1,5 @@
 // Puts a box's reason into words, with numbers that a reader can check by hand.
+import ./box { Box, Setting }
 import ./line { Line }
 import ./reason { Reason, reason_for }
 import ./slot { Freeze, Mode, Pot, Slot }
@@ -78,4 +79,23 @@ fn rounding_note(slot: Slot, pot: Pot) -> Text {
   error = slot.moved * pot.weight - pot.pixels * slot.weight()
   if error == 0 { return "" }
   ", rounded {if error > 0 { "up" } else { "down" }} to {slot.moved}"
+}
+
+// A box's numbers in brief, apart from those that have knobs and those that aren't worth a mention.
+pub fn facts(box: Box, except: [Setting] = []) -> Text {
+  Setting.all
+    .filter(setting => not except.has(setting))
+    .filter_map(setting => fact(box, setting))
+    .join(" · ")
+}
+
+fn fact(box: Box, setting: Setting) -> Text? {
+  match setting {
+    :preferred => "prefers {box.preferred}"
+    :minimum if box.minimum > 0 => "min {box.minimum}"
+    :maximum if box.has_maximum() => "max {box.maximum}"
+    :appetite => "appetite {box.appetite}"
+    :give if box.give != 1 => "give {box.give}"
+    else => none
+  }
 }

@@ -1,4 +1,3 @@
-import ./box { Box }
 import ./row { Container }
 
 const boxes = [

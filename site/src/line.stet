@@ -1,5 +1,5 @@
 // Lays out one line of boxes. The page's rules are the claims on `Line`.
-import ./box { Box }
+import ./box { Box, Kind }
 import ./row { Container, Gap, Row, width_of }
 import ./sharing { are_same_boxes, is_settled, share }
 import ./slot { Mode, Pot, Slot, is_pot_of, moved_pixels }
@@ -35,6 +35,10 @@ pub fn Line.before(self, round: Int) -> Row {
 }
 
 pub fn Line.boxes(self) -> List<Box> { @end.slots.map(slot => slot.box) }
+
+pub fn Line.index_of(self, kind: Kind) -> Int? {
+  @end.slots.find_where(slot => slot.box.kind == kind)
+}
 
 fn preferred_of(box: Box) -> Int { box.preferred }
 

@@ -12,3 +12,15 @@ pub fn tallies(tab: BrowserTab, section: Str) -> List<Text> { tab.texts(css("#{s
 pub fn container(tab: BrowserTab, section: Str) -> Text {
   tab.attribute(edge(section), "aria-valuenow") else "none"
 }
+
+pub fn verdicts(tab: BrowserTab, section: Str) -> List<Text> {
+  tab.texts(css("#{section} .verdict"))
+}
+
+// One of a section's controls, by its aria-label.
+pub fn control(section: Str, label: Str) -> Text { css("#{section} [aria-label=\"{label}\"]") }
+
+pub fn enter(tab: BrowserTab, field: Str, text: Str) {
+  tab.type(field, text)
+  tab.press("enter")
+}

@@ -1,5 +1,5 @@
 // All that a reader can change in one figure.
-import ./box { Box, Kind }
+import ./box { Box, Kind, Setting }
 import ./line { Line }
 import ./row { Container, Gap }
 import ./wrapping { wrap }
@@ -26,4 +26,16 @@ pub fn Scene.lines(self) -> List<Line> {
   }
 
   lines
+}
+
+pub data Adjustment { kind: Kind, setting: Setting, value: Int }
+
+pub fn Scene.adjusted(self, change: Adjustment) -> Scene {
+  boxes = @boxes.map(box => if box.kind == change.kind {
+    box.adjusted(change.setting, change.value)
+  } else {
+    box
+  })
+
+  Scene { ..self, boxes }
 }

@@ -10,3 +10,12 @@ pub const opening = Scene {
   ],
   container: 760,
 }
+
+pub const freezing = Scene {
+  boxes: [
+    Box { kind: :logo, preferred: 100, maximum: 130 },
+    Box { kind: :search, preferred: 140, maximum: 420 },
+    Box { kind: :cart, preferred: 110, maximum: 270 },
+  ],
+  container: 640,
+}

@@ -1,0 +1,36 @@
+.box-cards {
+  display: grid;
+  grid-template-columns: repeat(auto-fill, minmax(min(260px, 100%), 1fr));
+  gap: 16px 24px;
+  margin: 16px 0 0;
+  padding: 0;
+  list-style: none;
+}
+
+li, p { margin: 0 }
+.box-card { padding-top: 9px; border-top: 3px solid var(--color) }
+.title { display: flex; gap: 6px; align-items: center; color: var(--deep); font-size: 1rem }
+.title b { margin-left: auto; color: var(--ink) }
+.facts { margin-bottom: 4px; color: var(--soft-ink); font-size: 0.8rem }
+
+.verdict {
+  display: inline-flex;
+  gap: 5px;
+  align-items: center;
+  margin: 6px 0;
+  padding: 1px 9px;
+  border-radius: 99px;
+  background: var(--tint);
+  color: var(--deep);
+  font-size: 0.8rem;
+  font-weight: 700;
+}
+
+.frozen { background: var(--ice); color: var(--ice-ink) }
+
+/* This is room for most explanations, so the page doesn't jump as they change. */
+.why { min-height: 4lh; font-size: 0.875rem; line-height: 1.4 }
+
+@media (max-width: 640px) {
+  .why { min-height: 3lh }
+}

@@ -1,0 +1,44 @@
+// A card for each box, with its numbers and the reason for its width.
+import icons { Icon }
+import ./box { Box, Kind, Setting }
+import ./explanation { explain, facts, headline }
+import ./knob { Knob }
+import ./lane { KindIcon }
+import ./line { Line }
+import ./reason { reason_for }
+import ./scene { Adjustment }
+
+pub view Cards(boxes: [Box], lines: [Line], knobs: [Setting], on.adjust: Adjustment) {
+  <ul class="box-cards" aria-label="Boxes">
+    for box in boxes {
+      <li><Card kind={box.kind} lines={lines} knobs={knobs} on.adjust={on.adjust(value)}/></li>
+    }
+  </ul>
+}
+
+// The card finds its own box, so a slider isn't lost in mid-drag when the box wraps to another
+// line.
+view Card(kind: Kind, lines: [Line], knobs: [Setting], on.adjust: Adjustment) {
+  line = lines.first_where(each => each.index_of(kind) is not none) else return
+  index = line.index_of(kind) else return
+  slot = line.end.slots[index]
+
+  <div class="box-card kind-{kind.name}">
+    <p class="title">
+      <KindIcon kind={kind}/><strong>{kind.label}</strong> <b>"{slot.width()} px"</b>
+    </p>
+    <p class="facts">{facts(slot.box, except: knobs)}</p>
+    for setting in knobs {
+      <Knob
+        box={slot.box}
+        setting={setting}
+        on.adjust={on.adjust(Adjustment { kind, setting, value })}
+      />
+    }
+    <p class="verdict" class.frozen={slot.is_frozen()}>
+      if slot.is_frozen() { <Icon name={icons.snowflake}/> }
+      {headline(reason_for(line, index))}
+    </p>
+    <p class="why">{explain(line, index)}</p>
+  </div>
+}
