@@ -1,18 +1,15 @@
-import ./figure { Figure }
+import ./lesson { Lesson }
 import ./scenes
 
 view Page() {
-  var scene = scenes.opening
-  var freezing = scenes.freezing
-
   <main>
     <header id="opening">
       <h1>"How Boxes Share a Row"</h1>
       <p class="lede">
         "Why does one box shrink while its neighbor refuses? Drag the container’s edge, and watch every pixel get handed out."
       </p>
-      <Figure scene={edit @scene}/>
+      <Lesson examples={scenes.opening}/>
     </header>
-    <section id="freezing"><Figure scene={edit @freezing} knobs={[:maximum]}/></section>
+    <section id="freezing"><Lesson examples={scenes.freezing} knobs={[:maximum]}/></section>
   </main>
 }

@@ -41,5 +41,5 @@ test "a maximum below the preferred width takes that down with it" {
   tab = open_tab("/")
   enter(tab, control("freezing", "Logo maximum, exactly"), "64")
   expect tab.texts(css("#freezing .facts"))[0] == "prefers 64 · appetite 1"
-  expect widths(tab, "freezing") == "64 293 263"
+  expect widths(tab, "freezing") == "64 306 250"
 }

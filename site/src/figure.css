@@ -7,7 +7,10 @@
   font-variant-numeric: tabular-nums;
 }
 
-.tallies { margin-top: 14px }
+.bar { display: flex; flex-wrap: wrap; gap: 8px 14px; align-items: start; justify-content: space-between }
+.tallies { flex: 1 1 20rem }
+.container { display: flex; gap: 6px; align-items: center; color: var(--soft-ink); font-size: 0.82rem }
+.replay { min-width: 9rem }
 
 @media (max-width: 640px) {
   .figure { padding: 12px 12px 16px }

@@ -1,30 +1,45 @@
 // One scene to play with.
-import ./box { Setting }
-import ./cards { Cards }
-import ./scale { Scale }
-import ./scene { Scene }
+import icons { Icon }
+import ./knob { NumberField }
+import ./player { playable }
 import ./stage { Stage }
 import ./tally { Tally }
 
-pub view Figure(edit scene: Scene, knobs: [Setting] = []) {
-  live lines = @scene.lines()
-  live scale = Scale(@scene)
-
+// `above` is for buttons that set the scene up, and the children go below the row.
+pub view Figure(state: playable, above: view(), children: view()) {
   <figure class="figure">
-    <Stage
-      lines={@lines}
-      container={@scene.container}
-      scale={@scale}
-      on.resize={@scene.container = value}
-    />
-    <div class="tallies">
-      for i, line in @lines key i { <Tally row={line.end}/> }
+    <div class="bar">above()</div>
+    <Stage state={state}/>
+    <div class="bar">
+      <div class="tallies">
+        for i, line in state.lines key i { <Tally row={line.end}/> }
+      </div>
+      <span class="container">
+        "Container"
+        <NumberField
+          label="Container width"
+          number={state.scene.container}
+          on.enter={if value is some(width) { state.resize(width) }}
+        />
+      </span>
+      <ReplayButton state={state}/>
     </div>
-    <Cards
-      boxes={@scene.boxes}
-      lines={@lines}
-      knobs={knobs}
-      on.adjust={@scene = @scene.adjusted(value)}
-    />
+    children()
   </figure>
+}
+
+view ReplayButton(state: playable) {
+  live is_playing = state.replayed is not none
+
+  <button
+    class="small replay"
+    disabled={state.round_count == 0}
+    on.click={if @is_playing { state.stop_replay() } else { state.replay() }}
+  >
+    if @is_playing {
+      <Icon name={icons.square}/> "Stop"
+    } else {
+      <Icon name={icons.play}/> "Play the rounds"
+    }
+  </button>
 }

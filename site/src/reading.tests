@@ -1,5 +1,5 @@
 // Helpers that read a figure back, given the id of the section that it's in.
-import test_tabs { BrowserTab, css }
+import test_tabs { BrowserTab, css, wait }
 
 pub fn edge(section: Str) -> Text { css("#{section} .edge") }
 
@@ -23,4 +23,12 @@ pub fn control(section: Str, label: Str) -> Text { css("#{section} [aria-label=\
 pub fn enter(tab: BrowserTab, field: Str, text: Str) {
   tab.type(field, text)
   tab.press("enter")
+}
+
+pub fn button(section: Str, label: Str) -> Text { css("#{section} button", text: label) }
+
+// Presses one of a figure's buttons, and lets the edge come to rest.
+pub fn try_out(tab: BrowserTab, section: Str, label: Str) {
+  tab.click(button(section, label))
+  wait(1s)
 }

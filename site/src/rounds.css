@@ -34,6 +34,21 @@ path { fill: var(--color); opacity: 0.5 }
 /* The ribbons leave a different corner free when they run the other way. */
 .shrinking .round { align-content: end }
 
+/* In a replay, whatever hasn't happened yet is dim. */
+.rounds > :global(*) { transition: opacity 300ms }
+.playing ~ :global(*) { opacity: 0.16 }
+.shrinking { --landed: 0 }
+
+/* This easing is the ribbon's own curve, so the slice stays on its ribbon. */
+@media (prefers-reduced-motion: no-preference) {
+  .playing .slice { animation: fall 1200ms 450ms linear both, cross 1200ms 450ms cubic-bezier(0.333, 0, 0.667, 1) both }
+  .playing + :global(.lane) { animation: arrive 400ms 1300ms forwards }
+}
+
+@keyframes fall { 70% { opacity: 1 } to { top: 100%; opacity: var(--landed, 1) } }
+@keyframes cross { to { left: var(--to) } }
+@keyframes arrive { to { opacity: 1 } }
+
 @container (max-width: 30px) { .rounds .slice span::before { content: none } }
 @container (max-width: 15px) { .slice span { opacity: 0 } }
 

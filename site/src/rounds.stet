@@ -4,12 +4,12 @@ import ./line { Line }
 import ./scale { Scale }
 import ./slices { Portion, idle_caption, round_caption, slices_between, start_caption }
 
-pub view Rounds(line: Line, scale: Scale) {
+pub view Rounds(line: Line, scale: Scale, replayed: Int?) {
   <div class="rounds {line.mode().name}">
     <p class="caption"><b>"Preferred widths"</b> " {start_caption(line)}"</p>
     <Lane row={line.start} scale={scale} is_final={false}/>
     for round, row in line.rounds key round {
-      <Round line={line} round={round} scale={scale}/>
+      <Round line={line} round={round} scale={scale} is_playing={replayed == round}/>
       if round + 1 < line.rounds.size { <Lane row={row} scale={scale} is_final={false}/> }
     }
     if line.rounds.is_empty() {
@@ -19,10 +19,10 @@ pub view Rounds(line: Line, scale: Scale) {
   </div>
 }
 
-view Round(line: Line, round: Int, scale: Scale) {
+view Round(line: Line, round: Int, scale: Scale, is_playing: Bool) {
   live moving = slices_between(line.before(round), line.rounds[round])
 
-  <div class="round">
+  <div class="round" class.playing={is_playing}>
     <svg viewBox="0 0 {scale.span} 3" preserveAspectRatio="none" aria-hidden="true">
       for slice in @moving { <path class="kind-{slice.kind.name}" d={ribbon(slice)}/> }
     </svg>
@@ -30,6 +30,7 @@ view Round(line: Line, round: Int, scale: Scale) {
       <div
         class="slice kind-{slice.kind.name}"
         style.left="{scale.percent(slice.from)}%"
+        style.--to="{scale.percent(slice.to)}%"
         style.width="{scale.percent(slice.size)}%"
       >
         <span>"{slice.size}"</span>

@@ -2,7 +2,7 @@ import ./row { Container }
 import ./scene { Scene }
 import ./scenes
 
-fn opening(container: Container) -> Line { scenes.opening.at(container).lines()[0] }
+fn opening(container: Container) -> Line { scenes.article.at(container).lines()[0] }
 
 fn moves(line: Line, round: Int) -> List<(Int, Int, Int)> {
   slices_between(line.before(round), line.rounds[round]).map(it => (it.size, it.from, it.to))

@@ -5,7 +5,7 @@
   display: flex;
   flex-direction: column;
   gap: 10px;
-  margin-top: 28px;
+  margin: 28px 0 14px;
   padding: 18px 0 12px;
   isolation: isolate;
   user-select: none;

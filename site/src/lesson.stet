@@ -1,0 +1,33 @@
+// A figure in the essay, with buttons that set up the cases that its section talks about.
+import ./box { Setting }
+import ./cards { Cards }
+import ./figure { Figure }
+import ./player { playable }
+import ./scenes { Example }
+
+// It opens on the first of its examples.
+pub view Lesson(examples: [Example], knobs: [Setting] = []) {
+  live state = playable(examples[0].scene)
+
+  <Figure state={@state}>
+    view above() { <Examples state={@state} examples={examples}/> }
+    <Cards
+      boxes={@state.scene.boxes}
+      lines={@state.lines}
+      knobs={knobs}
+      on.adjust={@state.adjust(value)}
+    />
+  </Figure>
+}
+
+// An example sets every number, so that its label is true whatever the reader has changed.
+view Examples(state: playable, examples: [Example]) {
+  <div class="examples" role="group" aria-label="Things to try">
+    <span>"Try"</span>
+    for example in examples key example.label {
+      <button aria-pressed={state.scene == example.scene} on.click={state.slide_to(example.scene)}>
+        {example.label}
+      </button>
+    }
+  </div>
+}
