@@ -49,6 +49,8 @@ h1 { margin: 0; font-size: clamp(2.1rem, 6vw, 3.5rem); line-height: 1.05; text-a
   text-wrap: balance;
 }
 
+.switch { color: var(--soft-ink); font-size: 0.82rem; font-weight: 400; line-height: 30px; align-items: center }
+
 @media (max-width: 640px) {
   main { padding: 1.5rem 0.5rem 3rem }
   .lede { font-size: 1.15rem }

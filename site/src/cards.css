@@ -1,11 +1,13 @@
 .box-cards {
   display: grid;
-  grid-template-columns: repeat(auto-fill, minmax(min(260px, 100%), 1fr));
+  grid-template-columns: repeat(auto-fit, minmax(min(210px, 100%), 1fr));
   gap: 16px 24px;
   margin: 16px 0 0;
   padding: 0;
   list-style: none;
 }
+
+.box-cards:has(> :nth-child(5)) { grid-template-columns: repeat(auto-fit, minmax(min(260px, 100%), 1fr)) }
 
 li, p { margin: 0 }
 .box-card { padding-top: 9px; border-top: 3px solid var(--color) }

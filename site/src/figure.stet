@@ -7,9 +7,20 @@ import ./tally { Tally }
 
 // `above` is for buttons that set the scene up, and the children go below the row.
 pub view Figure(state: playable, above: view(), children: view()) {
+  // Wrapped lines are easier to read without their rounds in between, so those start hidden.
+  var wants_rounds = false
+  live shows_rounds = @wants_rounds or not state.scene.wraps or state.replayed is not none
+
   <figure class="figure">
-    <div class="bar">above()</div>
-    <Stage state={state}/>
+    <div class="bar">
+      above()
+      if state.scene.wraps {
+        <label class="switch">
+          <input type="checkbox" role="switch" checked={edit @wants_rounds}/>"Show the rounds"
+        </label>
+      }
+    </div>
+    <Stage state={state} shows_rounds={@shows_rounds}/>
     <div class="bar">
       <div class="tallies">
         for i, line in state.lines key i { <Tally row={line.end}/> }

@@ -1,10 +1,18 @@
 // The rows that the essay talks about.
-import ./box { Box }
+import ./box { Box, Setting }
 import ./scene { Scene }
 
 pub data Example { label: Text, scene: Scene }
 
 fn example(label: Str, scene: Scene) -> Example { Example { label, scene } }
+
+// The scene with one setting changed in each of its boxes.
+fn varied(scene: Scene, setting: Setting, values: [Int]) -> Scene {
+  Scene {
+    ..scene,
+    boxes: List.filled_by(values.size, i => scene.boxes[i].adjusted(setting, values[i])),
+  }
+}
 
 pub const article = Scene {
   boxes: [
@@ -22,6 +30,23 @@ pub const opening: List<Example> = [
   example("Too tight", article.at(220)),
 ]
 
+const unlimited = Scene {
+  boxes: [
+    Box { kind: :logo, preferred: 120 },
+    Box { kind: :search, preferred: 240 },
+    Box { kind: :cart, preferred: 100 },
+  ],
+  container: 780,
+}
+
+pub const growing: List<Example> = [
+  example("Equal appetites", unlimited),
+  example("Search is hungrier", varied(unlimited, :appetite, [1, 3, 1])),
+  example("Only Search eats", varied(unlimited, :appetite, [0, 1, 0])),
+  example("Nobody’s hungry", varied(unlimited, :appetite, [0, 0, 0])),
+  example("An odd pixel", unlimited.at(580)),
+]
+
 const toolbar = Scene {
   boxes: [
     Box { kind: :logo, preferred: 100, maximum: 130 },
@@ -36,4 +61,47 @@ pub const freezing: List<Example> = [
   example("Nobody freezes", toolbar.at(430)),
   example("A chain reaction", toolbar.at(760)),
   example("Everybody’s full", toolbar.at(900)),
+]
+
+const columns = Scene {
+  boxes: [
+    Box { kind: :menu, preferred: 150 },
+    Box { kind: :story, preferred: 450 },
+    Box { kind: :photo, preferred: 200 },
+  ],
+  container: 660,
+}
+
+pub const shrinking: List<Example> = [
+  example("Each loses a fifth", columns),
+  example("Each loses half", columns.at(420)),
+  example("Photo is softer", varied(columns, :give, [1, 1, 3])),
+  example("Menu won’t give", varied(columns, :give, [0, 1, 1])),
+]
+
+const stubborn = varied(columns, :minimum, [140, 160, 130])
+
+pub const refusing: List<Example> = [
+  example("Menu refuses", stubborn),
+  example("Photo refuses too", stubborn.at(530)),
+  example("The last pixel", stubborn.at(450)),
+  example("Overflow", stubborn.at(340)),
+]
+
+pub const header = Scene {
+  boxes: [
+    Box { kind: :logo, minimum: 110, preferred: 110, appetite: 0 },
+    Box { kind: :menu, minimum: 100, preferred: 220 },
+    Box { kind: :search, minimum: 160, preferred: 260, appetite: 2 },
+    Box { kind: :cart, minimum: 80, preferred: 120, maximum: 180 },
+  ],
+  container: 600,
+  wraps: true,
+}
+
+pub const wrapping: List<Example> = [
+  example("Two and two", header),
+  example("Just fits", header.at(740)),
+  example("One pixel less", header.at(739)),
+  example("A line each", header.at(200)),
 ]

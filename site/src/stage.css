@@ -11,6 +11,7 @@
   user-select: none;
 }
 
+.wrapping { --rounds-height: 0px; padding-top: 22px }
 .overflowing { --edge: var(--alarm) }
 
 .frame {

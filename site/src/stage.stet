@@ -1,10 +1,11 @@
 // The container, with its boxes and the edge that the reader drags.
 import extra/panes/divider { Divider }
 import ./box { narrowest, widest }
+import ./lane { Lane }
 import ./player { playable }
 import ./rounds { Rounds }
 
-pub view Stage(state: playable) {
+pub view Stage(state: playable, shows_rounds: Bool) {
   live container = state.scene.container
   live edge_percent = state.scale.percent(@container)
   var grabbed_at = 0
@@ -20,6 +21,7 @@ pub view Stage(state: playable) {
 
   <div
     class="stage"
+    class.wrapping={state.scene.wraps}
     class.overflowing={state.lines.any(line => line.end.overflow() > 0)}
     on.pointerdown={@zoom = F64(state.scale.span) / event.width}
     on.pointerup={@zoom = 1.0}
@@ -29,7 +31,11 @@ pub view Stage(state: playable) {
   >
     <div class="frame" style.width="{@edge_percent}%"></div>
     for i, line in state.lines key i {
-      <Rounds line={line} scale={state.scale} replayed={state.replayed}/>
+      if shows_rounds {
+        <Rounds line={line} scale={state.scale} replayed={state.replayed}/>
+      } else {
+        <Lane row={line.end} scale={state.scale} is_final={true}/>
+      }
     }
     <Divider
       class="edge"

@@ -1,0 +1,130 @@
+// The essay's words. Any number in them is read back from its figure in essay.tests.
+import ./lesson { Lesson }
+import ./scenes
+
+pub view Opening() {
+  <header id="opening">
+    <h1>"How Boxes Share a Row"</h1>
+    <p class="lede">
+      "Why does one box shrink while its neighbor refuses? Drag the container’s edge, and watch "
+      "every pixel get handed out."
+    </p>
+    <Lesson examples={scenes.opening}/>
+    <div class="prose">
+      <p>
+        "You put three things in a row, make the window narrower, and one of them gets crushed "
+        "while the one beside it doesn’t budge. It looks like a whim. It’s really a small, fair "
+        "procedure, which the browser runs for every " <code>"display: flex"</code> " row."
+      </p>
+      <p>
+        "Read each figure from the top down. First come the widths that the boxes would like. "
+        "Then the difference is cut into colored slices, and passed along in rounds. At the "
+        "bottom is the row that you’d see on a page. Let’s build that up one rule at a time."
+      </p>
+    </div>
+  </header>
+}
+
+pub view Growing() {
+  <section id="growing">
+    <div class="prose">
+      <h2>"Spare space goes by appetite"</h2>
+      <p>
+        "Every box starts at its " <dfn>"preferred width"</dfn> " (" <code>"flex-basis"</code>
+        "). These three want 120, 240 and 100 pixels, and two gaps of 10 bring that to 480. "
+        "Whatever the container has beyond that is spare."
+      </p>
+      <p>
+        "Each box also has an " <dfn>"appetite"</dfn> " (" <code>"flex-grow"</code> "), which "
+        "is how many helpings of the spare space it asks for. Equal appetites don’t make equal "
+        "boxes. They make equal " <em>"slices"</em> ", on top of what each box began with."
+      </p>
+    </div>
+    <Lesson examples={scenes.growing} knobs={[:preferred, :appetite]}/>
+    <p class="aside">
+      "Three boxes can’t split 100 pixels evenly. Here each share is rounded down, and the odd "
+      "pixels go to the boxes that lost the most by it, or to the leftmost in a tie."
+    </p>
+  </section>
+}
+
+pub view Freezing() {
+  <section id="freezing">
+    <div class="prose">
+      <h2>"A full box freezes"</h2>
+      <p>
+        "A box with a " <dfn>"maximum"</dfn> " (" <code>"max-width"</code> ") can be offered "
+        "more than it can hold. It takes what fits and " <dfn class="icy">"freezes"</dfn> ": its "
+        "width is settled, and it’s out of the sharing."
+      </p>
+      <p>
+        "What it left on its plate goes around again, to the boxes that are still hungry. That "
+        "second helping can fill up another box, which starts a third round. If everyone "
+        "freezes, the rest of the row just stays empty."
+      </p>
+    </div>
+    <Lesson examples={scenes.freezing} knobs={[:maximum]}/>
+  </section>
+}
+
+pub view Shrinking() {
+  <section id="shrinking">
+    <div class="prose">
+      <h2>"Missing space is a shared bill"</h2>
+      <p>
+        "When the boxes want more than there is, the slices run the other way, and appetite has "
+        "no say at all. What counts now is a box’s " <dfn>"give"</dfn> " ("
+        <code>"flex-shrink"</code> ") multiplied by its preferred width."
+      </p>
+      <p>
+        "So wide boxes pay more. Story wants three times as much as Menu, and gives up three "
+        "times as much: 90 pixels to Menu’s 30. That keeps a small box from vanishing while a "
+        "large one has barely noticed. A box whose give is 0 pays nothing."
+      </p>
+    </div>
+    <Lesson examples={scenes.shrinking} knobs={[:preferred, :give]}/>
+  </section>
+}
+
+pub view Refusing() {
+  <section id="refusing">
+    <div class="prose">
+      <h2>"Why the neighbor refuses"</h2>
+      <p>
+        "A box stops paying at its " <dfn>"minimum"</dfn> " (" <code>"min-width"</code> "). It "
+        "freezes there, and the rest of its bill goes to the others. That’s the whole mystery: "
+        "the box that won’t shrink has hit its minimum or has no give, and the box that’s being "
+        "crushed is paying for both."
+      </p>
+      <p>
+        "Keep squeezing. Below 450 pixels nobody in this row has anything left to give. The "
+        "limits still hold, so the row " <dfn class="alarming">"overflows"</dfn> " its container."
+      </p>
+    </div>
+    <Lesson examples={scenes.refusing} knobs={[:minimum]}/>
+    <p class="aside">
+      "“But I never set a minimum!” On a real page, the browser usually sets one for you: the "
+      "width of the longest word or the picture inside the box. Write " <code>"min-width: 0"</code>
+      " to turn that off."
+    </p>
+  </section>
+}
+
+pub view Wrapping() {
+  <section id="wrapping">
+    <div class="prose">
+      <h2>"Or start another line"</h2>
+      <p>
+        "With " <dfn>"wrapping"</dfn> " (" <code>"flex-wrap"</code> "), a box whose preferred "
+        "width doesn’t fit moves down a line. That’s decided before any sharing, so a box wraps "
+        "even if a little shrinking would have made room. Only a box that’s alone ever shrinks."
+      </p>
+      <p>
+        "Each line then shares its own space, with a strange result: a narrower container can "
+        "make a box " <em>"wider"</em> ". Go from 740 pixels to 739, and Search jumps from 260 "
+        "to 346, because Cart has left the table."
+      </p>
+    </div>
+    <Lesson examples={scenes.wrapping}/>
+  </section>
+}

@@ -1,0 +1,72 @@
+// These check that each figure does what its section and its buttons say.
+import test_tabs { BrowserTab, css, open_tab }
+import ./reading { tallies, try_out, verdicts, widths }
+
+with test_tabs
+
+fn widths_for(tab: BrowserTab, section: Str, example: Str) -> Text {
+  try_out(tab, section, example)
+  widths(tab, section)
+}
+
+fn frozen(tab: BrowserTab, section: Str) -> List<Text> {
+  tab.texts(css("#{section} .final .frozen .name"))
+}
+
+test "spare space goes by appetite" {
+  tab = open_tab("/")
+  expect widths(tab, "growing") == "220 340 200"
+  expect widths_for(tab, "growing", "Search is hungrier") == "180 420 160"
+  expect widths_for(tab, "growing", "Only Search eats") == "120 540 100"
+  expect widths_for(tab, "growing", "An odd pixel") == "154 273 133"
+  try_out(tab, "growing", "Nobody’s hungry")
+  expect tallies(tab, "growing") == ["120 + 240 + 100 + 20 in gaps + 300 spare = 780"]
+  expect tab.texts(css("#growing .round")) == ["No rounds no box has an appetite"]
+}
+
+test "a full box freezes" {
+  tab = open_tab("/")
+  expect frozen(tab, "freezing") == ["Logo"]
+  expect widths_for(tab, "freezing", "Nobody freezes") == "120 160 130"
+  expect frozen(tab, "freezing") == []
+  expect widths_for(tab, "freezing", "A chain reaction") == "130 360 250"
+  expect tab.count(css("#freezing .round")) == 3
+}
+
+test "missing space is a shared bill" {
+  tab = open_tab("/")
+  expect tab.texts(css("#shrinking .change")) == ["−30", "−90", "−40"]
+  expect widths_for(tab, "shrinking", "Each loses half") == "75 225 100"
+  expect widths_for(tab, "shrinking", "Photo is softer") == "130 390 120"
+  expect widths_for(tab, "shrinking", "Menu won’t give") == "150 339 151"
+  expect verdicts(tab, "shrinking")[0] == "Has no give"
+}
+
+test "a box refuses at its minimum, and the row overflows below 450" {
+  tab = open_tab("/")
+  expect widths(tab, "refusing") == "140 346 154"
+  expect widths_for(tab, "refusing", "Photo refuses too") == "140 240 130"
+  try_out(tab, "refusing", "The last pixel")
+  expect tallies(tab, "refusing") == ["140 + 160 + 130 + 20 in gaps = 450"]
+  try_out(tab, "refusing", "Overflow")
+  expect tallies(tab, "refusing") == ["140 + 160 + 130 + 20 in gaps − 110 overflow = 340"]
+  expect frozen(tab, "refusing") == ["Menu", "Story", "Photo"]
+}
+
+test "each wrapped line shares its own space" {
+  tab = open_tab("/")
+  expect tallies(tab, "wrapping")
+    == ["110 + 480 + 10 in gaps = 600", "410 + 180 + 10 in gaps = 600"]
+  expect verdicts(tab, "wrapping")
+    == ["Has no appetite", "Took its share", "Took its share", "Frozen at its maximum"]
+  expect widths_for(tab, "wrapping", "Just fits") == "110 220 260 120"
+  expect widths_for(tab, "wrapping", "One pixel less") == "110 263 346 180"
+  expect widths_for(tab, "wrapping", "A line each") == "110 200 200 180"
+}
+
+test "wrapped lines show their rounds when asked" {
+  tab = open_tab("/")
+  expect tab.count(css("#wrapping .round")) == 0
+  tab.click(css("#wrapping .switch input"))
+  expect tab.texts(css("#wrapping .slice")) == ["260", "140", "60", "10"]
+}
