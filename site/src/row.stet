@@ -20,6 +20,9 @@ pub fn Row.spare(self) -> Int { max(@container - @used(), 0) }
 
 pub fn Row.overflow(self) -> Int { max(@used() - @container, 0) }
 
+// The spare space or the overflow, since a row never has both.
+pub fn Row.leftover(self) -> Int { @spare() + @overflow() }
+
 pub fn Row.left_of(self, index: Int) -> Int { @slots[..index].sum(width_of) + index * @gap }
 
 pub fn Row.right_of(self, index: Int) -> Int { @left_of(index) + @slots[index].width() }

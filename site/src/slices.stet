@@ -3,7 +3,7 @@ import ./box { Kind }
 import ./explanation { space_word }
 import ./line { Line }
 import ./row { Row }
-import ./words { listed }
+import ./words { clause }
 
 // `from` and `to` are the slice's left edge before the round and after it.
 pub data Portion { key kind: Kind, size: Int, from: Int, to: Int }
@@ -35,15 +35,11 @@ pub fn start_caption(line: Line) -> Text {
 pub fn round_caption(line: Line, round: Int) -> Text {
   before = line.before(round)
   (verb, limit) = if line.mode() == :growing { ("share", "maximum") } else { ("cut", "minimum") }
-  amount =
-    "{before.spare() + before.overflow()} px {if round > 0 { "still " } else { "" }}to {verb}"
+  amount = "{before.leftover()} px {if round > 0 { "still " } else { "" }}to {verb}"
   frozen = line.rounds[round].slots.filter(slot => slot.freeze?.round == round + 1)
-  names = listed(frozen.map(slot => slot.box.name()))
-  match frozen.size {
-    0 => amount
-    1 => "{amount}, and {names} hits its {limit}"
-    else => "{amount}, and {names} hit their {limit}s"
-  }
+  if frozen.is_empty() { return amount }
+  names = frozen.map(slot => slot.box.name())
+  "{amount}, and {clause(names, "hits its {limit}", "hit their {limit}s")}"
 }
 
 // Says why a line has no rounds.

@@ -5,6 +5,11 @@ pub fn listed(names: [Text]) -> Text {
   "{names[..names.size - 1].join(", ")} and {names[names.size - 1]}"
 }
 
+// Some names, and then the verb that agrees with them.
+pub fn clause(names: [Text], one: Str, several: Str) -> Text {
+  "{listed(names)} {if names.size == 1 { one } else { several }}"
+}
+
 // Digits are cut off and not rounded, so that 49.999 can't pass for 50.
 pub fn quotient(top: Int, bottom: Int) -> Text {
   whole = top / bottom

@@ -1,0 +1,91 @@
+// Finds the container widths at which a row's behavior changes.
+import ./box { narrowest, widest }
+import ./line { Line }
+import ./row { Container }
+import ./scene { Scene }
+import ./slot { Slot }
+import ./words { clause }
+
+// `below` is what has happened once the container is a pixel narrower, and `above` a pixel wider.
+pub data Mark { key width: Container, below: List<Text>, above: List<Text> }
+
+// This lays the scene out at every width, so it can't disagree with what a drag shows.
+pub fn marks_of(scene: Scene) -> List<Mark> {
+  var found = List<Mark>(), below = List<Text>(), here = scene.at(narrowest).lines()
+  for width in narrowest..=widest {
+    wider = scene.at(min(width + 1, widest)).lines()
+    above = when_widened(here, wider)
+    if below.size + above.size > 0 { found.push(Mark { width, below, above }) }
+    below = when_narrowed(wider, here)
+    here = wider
+  }
+
+  found
+}
+
+// Each change is told once, in the direction that leads away from an exact fit.
+fn when_widened(before: [Line], after: [Line]) -> List<Text> {
+  if not wrapped(after, before).is_empty() { return [] }
+  var found = List<Text>()
+  for i, line in after {
+    if line.slack > 0 { found += changes(before[i], line, line_name(after, i)) }
+  }
+
+  found
+}
+
+fn when_narrowed(before: [Line], after: [Line]) -> List<Text> {
+  moving = wrapped(before, after)
+  if not moving.is_empty() {
+    return ["{said_of(moving, "wraps", "wrap")} to the next line"]
+  }
+
+  var found = List<Text>()
+  for i, line in after {
+    if line.slack < 0 { found += changes(before[i], line, line_name(after, i)) }
+  }
+
+  found
+}
+
+// The boxes that have left the first line that differs. Any later differences follow from that.
+fn wrapped(wide: [Line], narrow: [Line]) -> List<Slot> {
+  for i, line in wide {
+    kept = narrow[i].end.slots.size
+    if kept < line.end.slots.size { return line.end.slots[kept..] }
+  }
+
+  []
+}
+
+fn changes(before: Line, after: Line, name: Str) -> List<Text> {
+  (verb, limit, leftover) = match after.mode() {
+    :growing => ("grow", "maximum", "{name} has space left over")
+    :shrinking => ("shrink", "minimum", "{name} overflows")
+  }
+
+  var starting = List<Slot>(), freezing = List<Slot>(), found = List<Text>()
+  for i, slot in after.end.slots {
+    if slot.is_frozen() and not before.end.slots[i].is_frozen() { freezing.push(slot) }
+    if before.slack == 0 and slot.weight() > 0 and not slot.is_frozen() { starting.push(slot) }
+  }
+
+  if not starting.is_empty() {
+    found.push("{said_of(starting, "starts", "start")} to {verb}")
+  }
+
+  if not freezing.is_empty() {
+    found.push(said_of(freezing, "freezes at its {limit}", "freeze at their {limit}s"))
+  }
+
+  if before.end.leftover() == 0 and after.end.leftover() > 0 { found.push(leftover) }
+  found
+}
+
+fn line_name(lines: [Line], index: Int) -> Text {
+  if lines.size == 1 { "the row" } else { "line {index + 1}" }
+}
+
+fn said_of(slots: [Slot], one: Str, several: Str) -> Text {
+  clause(slots.map(slot => slot.box.name()), one, several)
+}
