@@ -1,4 +1,4 @@
-import ./essay { Freezing, Growing, Opening, Refusing, Shrinking, Wrapping }
+import ./essay { Changing, Freezing, Growing, Opening, Refusing, Shrinking, Wrapping }
 
 view Page() {
   <main>
@@ -8,5 +8,6 @@ view Page() {
     <Shrinking/>
     <Refusing/>
     <Wrapping/>
+    <Changing/>
   </main>
 }

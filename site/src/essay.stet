@@ -128,3 +128,22 @@ pub view Wrapping() {
     <Lesson examples={scenes.wrapping}/>
   </section>
 }
+
+pub view Changing() {
+  <section id="changing">
+    <div class="prose">
+      <h2>"The widths where things change"</h2>
+      <p>
+        "Most of the time, a drag only changes the numbers. But at a few widths the row changes "
+        "its mind. Here’s our first row again, with a map of every width at once. A curve slopes "
+        "while its box is sharing, lies flat while it’s frozen, and jumps at a wrap."
+      </p>
+      <p>
+        "Where one curve goes flat, its neighbors get steeper to make up for it. These are the "
+        "widths to check your own designs at, and the natural places for a breakpoint. Pick one, "
+        "and then nudge the edge to either side."
+      </p>
+    </div>
+    <Lesson examples={scenes.changing} knobs={[:minimum, :maximum]} has_map={true}/>
+  </section>
+}

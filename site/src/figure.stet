@@ -6,15 +6,16 @@ import ./stage { Stage }
 import ./tally { Tally }
 
 // `above` is for buttons that set the scene up, and the children go below the row.
-pub view Figure(state: playable, above: view(), children: view()) {
-  // Wrapped lines are easier to read without their rounds in between, so those start hidden.
+pub view Figure(state: playable, above: view(), children: view(), is_brief: Bool = false) {
+  // The rounds start hidden in a brief figure, and where they would come between wrapped lines.
+  live hides_rounds = is_brief or state.scene.wraps
   var wants_rounds = false
-  live shows_rounds = @wants_rounds or not state.scene.wraps or state.replayed is not none
+  live shows_rounds = @wants_rounds or not @hides_rounds or state.replayed is not none
 
   <figure class="figure">
     <div class="bar">
       above()
-      if state.scene.wraps {
+      if @hides_rounds {
         <label class="switch">
           <input type="checkbox" role="switch" checked={edit @wants_rounds}/>"Show the rounds"
         </label>

@@ -4,13 +4,15 @@ import ./cards { Cards }
 import ./figure { Figure }
 import ./player { playable }
 import ./scenes { Example }
+import ./width_map { WidthMap }
 
 // It opens on the first of its examples.
-pub view Lesson(examples: [Example], knobs: [Setting] = []) {
+pub view Lesson(examples: [Example], knobs: [Setting] = [], has_map: Bool = false) {
   live state = playable(examples[0].scene)
 
-  <Figure state={@state}>
+  <Figure state={@state} is_brief={has_map}>
     view above() { <Examples state={@state} examples={examples}/> }
+    if has_map { <WidthMap state={@state}/> }
     <Cards
       boxes={@state.scene.boxes}
       lines={@state.lines}

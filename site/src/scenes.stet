@@ -105,3 +105,8 @@ pub const wrapping: List<Example> = [
   example("One pixel less", header.at(739)),
   example("A line each", header.at(200)),
 ]
+
+pub const changing: List<Example> = [
+  example("On one line", article),
+  example("With wrapping", Scene { ..article, wraps: true, container: 420 }),
+]

@@ -1,0 +1,47 @@
+import test_tabs { css, open_tab, wait }
+import ./reading { container, control, enter, try_out, verdicts }
+
+with test_tabs
+
+test "a mark takes the edge to its width, and what it says happens one pixel on" {
+  tab = open_tab("/")
+  expect tab.texts(css("#changing .marks b")) == ["310", "358", "437", "520", "640", "840"]
+  expect tab.texts(css("#changing .tick")) == tab.texts(css("#changing .marks b"))
+  third = css("#changing .marks li:nth-child(3) button")
+  expect tab.texts(third) == ["437 Below: Menu freezes at its minimum."]
+  tab.click(third)
+  wait(1s)
+  expect container(tab, "changing") == "437" and verdicts(tab, "changing")[0] == "Gave up its share"
+  enter(tab, control("changing", "Container width"), "436")
+  expect verdicts(tab, "changing")[0] == "Frozen at its minimum"
+}
+
+test "a curve is flat where its box is frozen, and each dot is at its box's width" {
+  tab = open_tab("/")
+
+  // The chart's top is 500, so Menu's limits of 100 and 160 are drawn at 400 and 340.
+  expect tab.attribute(css("#changing polyline.kind-menu"), "points")
+    == "100,400 309,400 310,400 357,400 358,400 436,400 437,400 519,380 520,380 639,340 640,340 839,340 840,340 900,340"
+  for (kind, height) in [("menu", "32%"), ("story", "64%"), ("photo", "52%")] {
+    expect (try tab.attribute(css("#changing .dot.kind-{kind}"), "style")).contains(height)
+  }
+}
+
+test "the marks follow the boxes" {
+  tab = open_tab("/")
+  tab.type(control("changing", "Menu maximum"), "200")
+  expect tab.texts(css("#changing .marks b"))[4..] == ["760", "880"]
+  try_out(tab, "changing", "With wrapping")
+  expect tab.texts(css("#changing .marks button"))
+    .has("520 Below: Photo wraps to the next line. Above: Menu, Story and Photo start to grow.")
+}
+
+test "a click on the chart moves the edge there" {
+  tab = open_tab("/")
+  tab.resize(1280, 900)
+  tab.click(css("#changing .chart > svg"))
+  wait(1s)
+  expect container(tab, "changing") == "470"
+  frame = tab.bounding_box(css("#changing .frame"))
+  expect tab.bounding_box(css("#changing .cursor")).x.round() == (frame.x + frame.width).round()
+}
