@@ -49,6 +49,18 @@ h1 { margin: 0; font-size: clamp(2.1rem, 6vw, 3.5rem); line-height: 1.05; text-a
   text-wrap: balance;
 }
 
+.box-cards {
+  display: grid;
+  grid-template-columns: repeat(auto-fit, minmax(min(210px, 100%), 1fr));
+  gap: 16px 24px;
+  align-items: start;
+  margin: 16px 0 0;
+  padding: 0;
+  list-style: none;
+}
+
+.box-cards:has(> :nth-child(5)) { grid-template-columns: repeat(auto-fit, minmax(min(260px, 100%), 1fr)) }
+
 .switch { color: var(--soft-ink); font-size: 0.82rem; font-weight: 400; line-height: 30px; align-items: center }
 
 @media (max-width: 640px) {

@@ -1,4 +1,5 @@
-import ./essay { Changing, Freezing, Growing, Opening, Refusing, Shrinking, Wrapping }
+import widgets/toasts
+import ./essay { Changing, Freezing, Growing, Opening, Refusing, Shrinking, Wrapping, YourTurn }
 
 view Page() {
   <main>
@@ -9,5 +10,7 @@ view Page() {
     <Refusing/>
     <Wrapping/>
     <Changing/>
+    <YourTurn/>
+    <toasts.ToastList/>
   </main>
 }

@@ -1,17 +1,6 @@
-.box-cards {
-  display: grid;
-  grid-template-columns: repeat(auto-fit, minmax(min(210px, 100%), 1fr));
-  gap: 16px 24px;
-  margin: 16px 0 0;
-  padding: 0;
-  list-style: none;
-}
-
-.box-cards:has(> :nth-child(5)) { grid-template-columns: repeat(auto-fit, minmax(min(260px, 100%), 1fr)) }
-
 li, p { margin: 0 }
 .box-card { padding-top: 9px; border-top: 3px solid var(--color) }
-.title { display: flex; gap: 6px; align-items: center; color: var(--deep); font-size: 1rem }
+.title { display: flex; gap: 6px; align-items: center; color: var(--deep); font-size: 1rem; padding-left: var(--title-indent, 0) }
 .title b { margin-left: auto; color: var(--ink) }
 .facts { margin-bottom: 4px; color: var(--soft-ink); font-size: 0.8rem }
 

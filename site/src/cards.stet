@@ -18,7 +18,13 @@ pub view Cards(boxes: [Box], lines: [Line], knobs: [Setting], on.adjust: Adjustm
 
 // The card finds its own box, so a slider isn't lost in mid-drag when the box wraps to another
 // line.
-view Card(kind: Kind, lines: [Line], knobs: [Setting], on.adjust: Adjustment) {
+pub view Card(
+  kind: Kind,
+  lines: [Line],
+  knobs: [Setting],
+  on.adjust: Adjustment,
+  children: view(),
+) {
   line = lines.first_where(each => each.index_of(kind) is not none) else return
   index = line.index_of(kind) else return
   slot = line.end.slots[index]
@@ -26,6 +32,7 @@ view Card(kind: Kind, lines: [Line], knobs: [Setting], on.adjust: Adjustment) {
   <div class="box-card kind-{kind.name}">
     <p class="title">
       <KindIcon kind={kind}/><strong>{kind.label}</strong> <b>"{slot.width()} px"</b>
+      children()
     </p>
     <p class="facts">{facts(slot.box, except: knobs)}</p>
     for setting in knobs {

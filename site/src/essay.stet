@@ -1,5 +1,6 @@
 // The essay's words. Any number in them is read back from its figure in essay.tests.
 import ./lesson { Lesson }
+import ./sandbox { Sandbox }
 import ./scenes
 
 pub view Opening() {
@@ -145,5 +146,24 @@ pub view Changing() {
       </p>
     </div>
     <Lesson examples={scenes.changing} knobs={[:minimum, :maximum]} has_map={true}/>
+  </section>
+}
+
+pub view YourTurn() {
+  <section id="sandbox">
+    <div class="prose">
+      <h2>"Now build your own"</h2>
+      <p>
+        "When a box next surprises you, ask three questions. Is space spare or missing? What’s "
+        "this box’s share of it? And did a limit stop it first? If you have a row that’s puzzling "
+        "you now, put its numbers in here."
+      </p>
+    </div>
+    <Sandbox/>
+    <p class="aside">
+      "A real page has more going on: padding, margins, and content that takes up room. A browser "
+      "also keeps fractions of a pixel, and lets a preferred width lie outside a box’s limits. "
+      "But the rounds are the same ones."
+    </p>
   </section>
 }

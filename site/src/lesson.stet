@@ -3,6 +3,7 @@ import ./box { Setting }
 import ./cards { Cards }
 import ./figure { Figure }
 import ./player { playable }
+import ./scene { Scene }
 import ./scenes { Example }
 import ./width_map { WidthMap }
 
@@ -11,7 +12,9 @@ pub view Lesson(examples: [Example], knobs: [Setting] = [], has_map: Bool = fals
   live state = playable(examples[0].scene)
 
   <Figure state={@state} is_brief={has_map}>
-    view above() { <Examples state={@state} examples={examples}/> }
+    view above() {
+      <Examples shown={@state.scene} examples={examples} on.pick={@state.slide_to(value)}/>
+    }
     if has_map { <WidthMap state={@state}/> }
     <Cards
       boxes={@state.scene.boxes}
@@ -23,11 +26,11 @@ pub view Lesson(examples: [Example], knobs: [Setting] = [], has_map: Bool = fals
 }
 
 // An example sets every number, so that its label is true whatever the reader has changed.
-view Examples(state: playable, examples: [Example]) {
+pub view Examples(shown: Scene, examples: [Example], on.pick: Scene) {
   <div class="examples" role="group" aria-label="Things to try">
     <span>"Try"</span>
     for example in examples key example.label {
-      <button aria-pressed={state.scene == example.scene} on.click={state.slide_to(example.scene)}>
+      <button aria-pressed={shown == example.scene} on.click={on.pick(example.scene)}>
         {example.label}
       </button>
     }

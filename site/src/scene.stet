@@ -39,3 +39,18 @@ pub fn Scene.adjusted(self, change: Adjustment) -> Scene {
 
   Scene { ..self, boxes }
 }
+
+pub fn Scene.has(self, kind: Kind) -> Bool { @boxes.any(box => box.kind == kind) }
+
+// This does nothing if the row already has a box of that kind.
+pub fn Scene.with_box(self, box: Box, index: Size) -> Scene {
+  if @has(box.kind) or @boxes.size == Kind.all.size { return self }
+  var boxes: List<Box> = @boxes
+  boxes.insert(min(index, boxes.size), box)
+  Scene { ..self, boxes }
+}
+
+// The last box stays.
+pub fn Scene.without_box(self, kind: Kind) -> Scene {
+  Scene { ..self, boxes: Boxes.of(@boxes.filter(box => box.kind != kind)) else @boxes }
+}

@@ -110,3 +110,24 @@ pub const changing: List<Example> = [
   example("On one line", article),
   example("With wrapping", Scene { ..article, wraps: true, container: 420 }),
 ]
+
+const equal_columns = varied(columns.at(740), :preferred, [0, 0, 0])
+
+const staircase = Scene {
+  boxes: [
+    Box { kind: :logo, minimum: 40, preferred: 50, maximum: 60, appetite: 5 },
+    Box { kind: :menu, minimum: 35, preferred: 50, maximum: 160, appetite: 3 },
+    Box { kind: :search, minimum: 30, preferred: 50, maximum: 165, appetite: 2 },
+    Box { kind: :photo, minimum: 25, preferred: 50, maximum: 200, appetite: 2 },
+    Box { kind: :story, minimum: 20, preferred: 50 },
+    Box { kind: :cart, minimum: 20, preferred: 50, maximum: 140 },
+  ],
+  container: 900,
+}
+
+pub const starters: List<Example> = [
+  example("An article", article),
+  example("A site header", header),
+  example("Equal columns", equal_columns),
+  example("Four rounds", staircase),
+]

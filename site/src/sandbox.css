@@ -1,0 +1,11 @@
+.row-settings { display: flex; flex-wrap: wrap; gap: 8px 20px; align-items: center; margin-top: 9px }
+.gap { display: flex; gap: 8px; align-items: center; color: var(--soft-ink); font-size: 0.82rem; font-weight: 400 }
+.gap input { width: 7rem }
+.gap b { min-width: 2.5rem; color: var(--ink) }
+.shelf { display: flex; flex-wrap: wrap; gap: 6px; margin-left: auto }
+.shelf button { background: var(--tint); color: var(--deep) }
+
+/* The sortable list's handle goes at the start of a card's title. */
+.editors { --title-indent: 26px }
+.editors > :global(li) { position: relative; display: block; margin: 0; padding: 0; border: 0; background: var(--sheet); box-shadow: none }
+.editors > :global(li > button) { position: absolute; top: 12px; left: -4px }

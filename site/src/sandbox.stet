@@ -1,0 +1,116 @@
+// The last figure, in which the reader can change everything.
+import icons { Icon }
+import extra/sortable { Sortable }
+import widgets/toasts
+import ./box { Box, Kind, Setting }
+import ./cards { Card }
+import ./figure { Figure }
+import ./lesson { Examples }
+import ./player { playable }
+import ./row { widest_gap }
+import ./scene { Scene }
+import ./scenes
+import ./width_map { WidthMap }
+
+pub view Sandbox() {
+  live state = playable(scenes.article)
+
+  action start_from(starter: Scene) {
+    overlap if running
+
+    before = @state.scene
+    @state.slide_to(starter)
+    if scenes.starters.any(each => each.scene.at(before.container) == before) { return }
+    if await toasts.show_with_button("Your row was replaced.", "Undo") { @state.show(before) }
+  }
+
+  <Figure state={@state}>
+    view above() {
+      <Examples shown={@state.scene} examples={scenes.starters} on.pick={start_from(value)}/>
+    }
+    <RowSettings state={@state}/>
+    <BoxEditors state={@state}/>
+    <WidthMap state={@state}/>
+  </Figure>
+}
+
+view RowSettings(state: playable) {
+  <div class="row-settings">
+    <label class="gap">
+      "Gap"
+      <input
+        type="range"
+        aria-label="Gap"
+        min="0"
+        max={widest_gap}
+        value={state.scene.gap}
+        on.input={state.show(Scene { ..state.scene, gap: value })}
+      />
+      <b>"{state.scene.gap} px"</b>
+    </label>
+    <label class="switch">
+      <input
+        type="checkbox"
+        role="switch"
+        checked={state.scene.wraps}
+        on.change={state.show(Scene { ..state.scene, wraps: checked })}
+      />
+      "Wrap"
+    </label>
+    <div class="shelf">
+      for kind in Kind.all {
+        if state.scene.has(kind) { continue }
+        <button
+          class="small kind-{kind.name}"
+          on.click={state.show(
+            state.scene.with_box(Box { kind, preferred: 100 }, state.scene.boxes.size)
+          )}
+        >
+          <Icon name={icons.plus}/>"Add {kind.label}"
+        </button>
+      }
+    </div>
+  </div>
+}
+
+view BoxEditors(state: playable) {
+  action remove(box: Box) {
+    overlap if running
+
+    index = state.scene.boxes.find(box) else return
+    state.show(state.scene.without_box(box.kind))
+    if await toasts.show_with_button("{box.name()} was removed.", "Undo") {
+      state.show(state.scene.with_box(box, index))
+    }
+  }
+
+  fn reorder(move: sortable.Move<Kind>) {
+    var boxes: List<Box> = state.scene.boxes
+    move.apply(edit boxes, box => box.kind)
+    state.show(Scene { ..state.scene, boxes })
+  }
+
+  <Sortable
+    class="box-cards editors"
+    items={state.scene.boxes}
+    id={box => box.kind}
+    name={box => box.name()}
+    label="Your boxes"
+    flow={:across}
+    by_handle_only={true}
+    on.move={reorder(value)}
+  >
+    view row(box) {
+      <Card kind={box.kind} lines={state.lines} knobs={Setting.all} on.adjust={state.adjust(value)}>
+        <button
+          class="ghost icon small"
+          aria-label="Remove {box.name()}"
+          disabled={state.scene.boxes.size == 1}
+          on.click={remove(box)}
+        >
+          <Icon name={icons.x}/>
+        </button>
+      </Card>
+    }
+  </Sortable>
+}

@@ -1,0 +1,62 @@
+import test_tabs { css, open_tab }
+import ./reading { control, enter, tallies, try_out, widths }
+
+with test_tabs
+
+test "a reader builds a row" {
+  tab = open_tab("/")
+  tab.click("Add Cart")
+  tab.type("Gap", "20")
+  expect tallies(tab, "sandbox") == ["145 + 245 + 185 + 125 + 60 in gaps = 760"]
+  tab.type(control("sandbox", "Cart appetite"), "2")
+  expect widths(tab, "sandbox") == "140 240 180 140"
+  enter(tab, control("sandbox", "Cart preferred, exactly"), "250")
+  tab.type(control("sandbox", "Cart give"), "0")
+  expect widths(tab, "sandbox") == "108 198 144 250"
+  tab.click("Wrap")
+  expect tallies(tab, "sandbox") == ["160 + 310 + 250 + 40 in gaps = 760", "760 = 760"]
+}
+
+test "Undo puts a box back in its place, and keeps later changes" {
+  tab = open_tab("/")
+  tab.click("Remove Menu")
+  expect widths(tab, "sandbox") == "450 300"
+  tab.type("Gap", "0")
+  tab.click("Undo")
+  expect widths(tab, "sandbox") == "160 330 270"
+}
+
+test "Undo doesn't make a twin of a box that was added again" {
+  tab = open_tab("/")
+  tab.click("Remove Menu")
+  tab.click("Add Menu")
+  tab.click("Undo")
+  expect tab.texts(css("#sandbox .final .name")) == ["Story", "Photo", "Menu"]
+}
+
+test "the last box can't be removed" {
+  tab = open_tab("/")
+  tab.click("Remove Menu")
+  tab.click("Remove Story")
+  expect tab.is_disabled("Remove Photo")
+  expect tallies(tab, "sandbox") == ["300 + 460 spare = 760"]
+}
+
+test "the starters do what they say, and one that replaces the reader's work can be undone" {
+  tab = open_tab("/")
+  try_out(tab, "sandbox", "Equal columns")
+  expect widths(tab, "sandbox") == "240 240 240" and not tab.is_visible("Undo")
+  tab.type("Gap", "40")
+  try_out(tab, "sandbox", "Four rounds")
+  expect tab.count(css("#sandbox .round")) == 4
+  tab.click("Undo")
+  expect widths(tab, "sandbox") == "220 220 220"
+}
+
+test "the boxes can be put in another order" {
+  tab = open_tab("/")
+  tab.press_in(css(".editors > li:first-child > button"), "space")
+  tab.press("right")
+  tab.press("space")
+  expect widths(tab, "sandbox") == "320 160 260"
+}
