@@ -1,3 +1,9 @@
+.panel-bar { display: flex; flex-wrap: wrap; gap: 4px; align-items: center; margin-top: 12px }
+.panel-bar > :global([role="tablist"]) { flex: 1 1 auto }
+
+/* Without this, a short panel would shorten the page and scroll it. */
+.panel { min-height: 24rem; margin: 0; padding: 0 }
+
 .row-settings { display: flex; flex-wrap: wrap; gap: 8px 20px; align-items: center; margin-top: 9px }
 .gap { display: flex; gap: 8px; align-items: center; color: var(--soft-ink); font-size: 0.82rem; font-weight: 400 }
 .gap input { width: 7rem }

@@ -1,19 +1,38 @@
 // The last figure, in which the reader can change everything.
 import icons { Icon }
 import extra/sortable { Sortable }
+import widgets/tabs
 import widgets/toasts
+import ./address { is_link_damaged, linked_scene, remember }
 import ./box { Box, Kind, Setting }
 import ./cards { Card }
 import ./figure { Figure }
 import ./lesson { Examples }
 import ./player { playable }
+import ./real_row { RealRow }
 import ./row { widest_gap }
 import ./scene { Scene }
 import ./scenes
 import ./width_map { WidthMap }
 
+table Panel | label: Str {
+  boxes     | "The boxes"
+  marks     | "The marks"
+  css       | "The CSS"
+}
+
 pub view Sandbox() {
-  live state = playable(scenes.article)
+  var panel = Panel.boxes
+  live remembered = linked_scene() else scenes.article
+  live state = playable(@remembered)
+
+  // A browser limits how often an address may change, so this waits for a drag to rest.
+  task keep_in_address {
+    restart on @state.scene
+
+    await sleep(400ms)
+    if @state.scene != @remembered { remember(@state.scene) }
+  }
 
   action start_from(starter: Scene) {
     overlap if running
@@ -24,13 +43,37 @@ pub view Sandbox() {
     if await toasts.show_with_button("Your row was replaced.", "Undo") { @state.show(before) }
   }
 
+  if is_link_damaged() {
+    <p class="alert warning">"The row in that link couldn’t be read, so here’s a fresh one."</p>
+  }
   <Figure state={@state}>
     view above() {
       <Examples shown={@state.scene} examples={scenes.starters} on.pick={start_from(value)}/>
     }
-    <RowSettings state={@state}/>
-    <BoxEditors state={@state}/>
-    <WidthMap state={@state}/>
+    <div class="panel-bar">
+      <tabs.Tabs
+        id="panels"
+        aria-label="Your row"
+        items={Panel.all}
+        selected={@panel}
+        on.select={@panel = value}
+      >
+        view label(each) { {each.label} }
+      </tabs.Tabs>
+      <button class="ghost small" on.click={address.copy_link(@state.scene)}>
+        <Icon name={icons.link}/>"Copy a link"
+      </button>
+    </div>
+    <tabs.Panel id="panels" class="panel">
+      match @panel {
+        :boxes => {
+          <RowSettings state={@state}/>
+          <BoxEditors state={@state}/>
+        }
+        :marks => <WidthMap state={@state}/>
+        :css => <RealRow scene={@state.scene}/>
+      }
+    </tabs.Panel>
   </Figure>
 }
 

@@ -1,0 +1,42 @@
+import test_tabs { css, open_tab, wait }
+import ./reading { tallies, widths }
+
+with test_tabs
+
+test "the address is left alone until the sandbox changes, and then a reload keeps the row" {
+  tab = open_tab("/")
+  wait(1s)
+  expect tab.address() == "/"
+  tab.click("Remove Menu")
+  wait(1s)
+  tab.reload()
+  expect widths(tab, "sandbox") == "450 300"
+}
+
+test "a change that's taken back is taken out of the address too" {
+  tab = open_tab("/")
+  for gap in ["0", "10"] {
+    tab.type("Gap", gap)
+    wait(1s)
+  }
+
+  tab.reload()
+  expect widths(tab, "sandbox") == "160 320 260"
+}
+
+test "a copied link has the very latest change" {
+  tab = open_tab("/?row=500_8_wrap_menu-120-100-160-2-3")
+  expect tallies(tab, "sandbox") == ["160 + 340 spare = 500"]
+  tab.type("Gap", "9")
+  tab.click("Copy a link")
+  expect (try tab.copied()).ends_with("/?row=500_9_wrap_menu-120-100-160-2-3#sandbox")
+}
+
+test "a damaged link says so, until the reader makes a row of their own" {
+  tab = open_tab("/?row=500_8_wrap_menu-120-130")
+  expect widths(tab, "sandbox") == "160 320 260"
+  expect tab.count(css("#sandbox .alert")) == 1
+  tab.click("Add Cart")
+  wait(1s)
+  expect tab.count(css("#sandbox .alert")) == 0
+}
