@@ -30,7 +30,6 @@
 
 .spare { --stripe: color-mix(in srgb, var(--soft-ink) 22%, transparent); color: var(--soft-ink) }
 .overflow { --stripe: color-mix(in srgb, var(--alarm) 26%, transparent); color: var(--alarm) }
-.spare, .overflow { background: repeating-linear-gradient(-45deg, var(--stripe) 0 2px, transparent 2px 7px) }
 
 html, body { background: var(--paper); color: var(--ink) }
 
@@ -62,6 +61,18 @@ h1 { margin: 0; font-size: clamp(2.1rem, 6vw, 3.5rem); line-height: 1.05; text-a
 .box-cards:has(> :nth-child(5)) { grid-template-columns: repeat(auto-fit, minmax(min(260px, 100%), 1fr)) }
 
 .switch { color: var(--soft-ink); font-size: 0.82rem; font-weight: 400; line-height: 30px; align-items: center }
+
+/* The first figure points at its handle for as long as it's untouched. */
+@media (min-width: 900px) {
+  #opening:has(button:first-of-type[aria-pressed="true"]) .frame::after {
+    content: "← Drag this edge";
+    position: absolute;
+    bottom: 48px;
+    left: calc(100% + 22px);
+    font: italic 1.15rem/1.3 var(--font-serif);
+    white-space: nowrap;
+  }
+}
 
 @media (max-width: 640px) {
   main { padding: 1.5rem 0.5rem 3rem }

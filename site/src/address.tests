@@ -40,3 +40,14 @@ test "a damaged link says so, until the reader makes a row of their own" {
   wait(1s)
   expect tab.count(css("#sandbox .alert")) == 0
 }
+
+test "a link opens at the sandbox, and saving to the address doesn't scroll the page" {
+  tab = open_tab("/?row=500_8_wrap_menu-120-100-160-2-3#sandbox")
+  wait(1s)
+  expect tab.bounding_box(css("#sandbox")).y < 200.0
+  tab.type("Gap", "9")
+  tab.hover(css("h1"))
+  before = tab.bounding_box(css("h1")).y
+  wait(1s)
+  expect tab.address().contains("500_9") and tab.bounding_box(css("h1")).y == before
+}

@@ -7,12 +7,12 @@
   inset-block: 0;
   display: flex;
   align-items: center;
-  overflow: hidden;
-  container-type: inline-size;
   white-space: nowrap;
 }
 
 .box {
+  overflow: hidden;
+  container-type: inline-size;
   border-radius: 4px;
   background: var(--tint);
   box-shadow: inset 0 0 0 1.5px var(--color);
@@ -40,12 +40,16 @@
 .name { display: flex; gap: 5px; align-items: center; font-size: 0.85rem; font-weight: 600 }
 .final .width { margin-bottom: 7px; color: var(--ink); font-size: clamp(0.65rem, 42cqw, 1.5rem); line-height: 1.75rem }
 
-.leftover { justify-content: center; border-radius: 4px; font-weight: 700 }
-.leftover span { padding: 1px 6px; border-radius: 4px; background: var(--sheet) }
-.overflow { align-items: start; border-radius: 0; box-shadow: inset 0 -3px var(--alarm) }
-.final .overflow { top: -20px }
+.leftover { background: repeating-linear-gradient(-45deg, var(--stripe) 0 2px, transparent 2px 7px) }
+.leftover span { position: absolute; z-index: 6; bottom: -10px; left: 0; padding: 0 7px; border-radius: 99px; color: var(--sheet); font-weight: 700; line-height: 18px }
+.far span { right: 0; left: auto }
+.spare span { background: var(--soft-ink) }
+.overflow span { background: var(--alarm) }
+.overflow { box-shadow: inset 0 -3px var(--alarm) }
 
-/* Where a label doesn't fit, the sum and the cards below still give its number. */
-@container (max-width: 76px) { .name span, .leftover span { display: none } }
+/* A number that's cut short would mislead, so one that doesn't fit is left to the sum below. */
+@container (max-width: 76px) { .name span { display: none } }
+@container (max-width: 48px) { .lane:not(.final) .frozen .width { opacity: 0 } }
 @container (max-width: 36px) { .change { display: none } }
-@container (max-width: 17px) { .name, .width { opacity: 0 } }
+@container (max-width: 28px) { .lane:not(.final) .width { opacity: 0 } }
+@container (max-width: 18px) { .name, .width { opacity: 0 } }

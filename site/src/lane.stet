@@ -22,24 +22,25 @@ pub view Lane(row: Row, scale: Scale, is_final: Bool) {
         if is_final { <Face slot={slot}/> } else { <Strip slot={slot}/> }
       </div>
     }
-    if row.spare() > 0 {
-      <div
-        class="leftover spare"
-        style.left="{scale.percent(row.used())}%"
-        style.width="{scale.percent(row.spare())}%"
-      >
-        if is_final { <span>"{row.spare()} spare"</span> }
-      </div>
+    if row.leftover() > 0 {
+      <Leftover row={row} scale={scale} has_label={is_final}/>
     }
-    if row.overflow() > 0 {
-      <div
-        class="leftover overflow"
-        style.left="{scale.percent(row.container)}%"
-        style.width="{scale.percent(row.overflow())}%"
-      >
-        if is_final { <span>"{row.overflow()} overflow"</span> }
-      </div>
-    }
+  </div>
+}
+
+// The stretch between the last box's end and the container's edge. Its label hangs toward the
+// middle of the figure, where there's room for it even if the stretch is a single pixel.
+view Leftover(row: Row, scale: Scale, has_label: Bool) {
+  left = scale.percent(min(row.used(), row.container))
+  word: Literal = if row.spare() > 0 { "spare" } else { "overflow" }
+
+  <div
+    class="leftover {word}"
+    class.far={left > 50.0}
+    style.left="{left}%"
+    style.width="{scale.percent(row.leftover())}%"
+  >
+    if has_label { <span>"{row.leftover()} {word}"</span> }
   </div>
 }
 

@@ -60,3 +60,19 @@ test "the boxes can be put in another order" {
   tab.press("space")
   expect widths(tab, "sandbox") == "320 160 260"
 }
+
+test "the longest row stays inside a phone's screen" {
+  boxes = Kind.all.map(kind => "{kind.name}-900-900-900-5-5").join("_")
+  tab = open_tab("/?row=900_40_nowrap_{boxes}")
+  tab.resize(360, 740)
+  expect tab.texts(css("#sandbox .final .overflow")) == ["4700 overflow"]
+  for panel in Panel.all {
+    tab.click(panel.label)
+    expect not tab.overflows_horizontally(css("html"))
+  }
+}
+
+test "nothing that a reader does at random breaks the page" {
+  set_time_limit(2m)
+  open_tab("/").run_random_steps(120)
+}

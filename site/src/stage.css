@@ -57,11 +57,11 @@
 
 .edge::after {
   content: "";
-  bottom: 34px;
+  bottom: 46px;
   width: 13px;
-  height: 44px;
+  height: 32px;
   border-radius: 0 8px 8px 0;
-  background: linear-gradient(var(--sheet) 0 0) 5px 50% / 2px 18px no-repeat var(--edge);
+  background: linear-gradient(var(--sheet) 0 0) 5px 50% / 2px 14px no-repeat var(--edge);
 }
 
 .edge:is(:hover, :focus-visible, .dragging)::before {
@@ -70,4 +70,8 @@
 
 @media (max-width: 640px) {
   .edge::before { content: "‹ " attr(aria-valuenow) " ›"; padding: 0 8px }
+
+  /* The cards are stacked here, so the finished row stays in sight while their knobs are used. */
+  .stage:not(.wrapping) { position: sticky; z-index: 3; top: 0; background: var(--sheet); box-shadow: 0 0 0 8px var(--sheet) }
+  .stage.with-rounds:not(.wrapping) { top: -256px }
 }

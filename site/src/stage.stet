@@ -8,24 +8,28 @@ import ./rounds { Rounds }
 pub view Stage(state: playable, shows_rounds: Bool) {
   live container = state.scene.container
   live edge_percent = state.scale.percent(@container)
-  var grabbed_at = 0
+  var grabbed_at: Int? = none
 
   // A figure may be drawn smaller than life, so a pointer's distance is scaled. A key's isn't.
   var zoom = 1.0
 
+  // Taking hold of the edge stops it, if it was sliding.
+  fn grab() {
+    @grabbed_at = @container
+    state.resize(@container)
+  }
+
   fn move_edge(distance: Int) {
-    state.resize(
-      (F64(@grabbed_at) + F64(distance) * @zoom).round().to_int_clamped(narrowest, widest)
-    )
+    start = @grabbed_at else return
+    state.resize((F64(start) + F64(distance) * @zoom).round().to_int_clamped(narrowest, widest))
   }
 
   <div
     class="stage"
     class.wrapping={state.scene.wraps}
     class.overflowing={state.lines.any(line => line.end.overflow() > 0)}
-    on.pointerdown={@zoom = F64(state.scale.span) / event.width}
-    on.pointerup={@zoom = 1.0}
-    on.pointercancel={@zoom = 1.0}
+    class.with-rounds={shows_rounds}
+    on.pointerdown={if @grabbed_at is not none { @zoom = F64(state.scale.span) / event.width }}
     on.keydown.home.prevent={state.resize(narrowest)}
     on.keydown.end.prevent={state.resize(widest)}
   >
@@ -45,9 +49,9 @@ pub view Stage(state: playable, shows_rounds: Bool) {
       most={widest}
       step={10}
       style.left="{@edge_percent}%"
-      on.grab={@grabbed_at = @container}
+      on.grab={grab()}
       on.move={move_edge(value)}
-      on.release={@zoom = 1.0}
+      on.release={(@grabbed_at, @zoom) = (none, 1.0)}
     />
   </div>
 }

@@ -1,5 +1,5 @@
-import test_tabs { BrowserTab, css, open_tab }
-import ./reading { container, edge, tallies, widths }
+import test_tabs { BrowserTab, css, open_blank_tab, open_tab }
+import ./reading { container, control, edge, enter, tallies, widths }
 
 with test_tabs
 
@@ -55,4 +55,28 @@ test "on a phone, the edge stays under the pointer, and a key still moves it by 
   tab.press_in(edge("opening"), "right")
   expect container(tab, "opening") == "{dropped_at + 10}"
   expect not tab.overflows_horizontally(css("html"))
+}
+
+test "a second finger doesn't upset a drag, and nor does a canceled touch upset the keys" {
+  tab = open_blank_tab()
+  tab.add_touch_screen()
+  tab.resize(390, 800)
+  tab.visit("/")
+  stage = css("#opening .stage")
+  width = tab.bounding_box(stage).width
+  tab.finger_down(stage, width * 760.0 / 940.0, 100.0)
+  tab.finger_down(stage, 20.0, 100.0, finger: 2)
+  tab.finger_up(finger: 2)
+  tab.finger_move(stage, width / 2.0, 100.0)
+  expect container(tab, "opening") == "470"
+  tab.cancel_touch()
+  left_at = try container(tab, "opening").to_int()
+  tab.press_in(edge("opening"), "left")
+  expect container(tab, "opening") == "{left_at - 10}"
+}
+
+test "a single pixel of overflow still has a label that can be read" {
+  tab = open_tab("/")
+  enter(tab, control("opening", "Container width"), "309")
+  expect tab.bounding_box(css("#opening .final span", text: "1 overflow")).width > 50.0
 }
