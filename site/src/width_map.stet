@@ -49,13 +49,14 @@ view Chart(state: playable, marks: [Mark], curves: [Curve]) {
   }
 
   <p class="axes"><span>"↑ Each box’s width"</span><span>"The container’s width →"</span></p>
-  <div class="chart">
+
+  // A click is only a shortcut. The keyboard has the edge itself, and the list of marks.
+  <div class="chart" role="presentation" on.click={go_to(event.x / max(event.width, 1.0))}>
     <svg
       viewBox="0 0 {state.scale.span} {@top}"
       preserveAspectRatio="none"
       role="img"
       aria-label="Each box's width, for every width of the container"
-      on.click={go_to(event.x / max(event.width, 1.0))}
     >
       for mark in marks {
         <line x1={mark.width} x2={mark.width} y1="0" y2={@top}/>
