@@ -32,3 +32,10 @@ pub fn try_out(tab: BrowserTab, section: Str, label: Str) {
   tab.click(button(section, label))
   wait(1s)
 }
+
+// The left edge and the width of each thing that's drawn, measured from the container's left edge.
+pub fn spans(tab: BrowserTab, section: Str, selector: Str) -> List<(F64, F64)> {
+  left = tab.bounding_box(css("#{section} .stage")).x
+  drawn = tab.bounding_boxes(css("#{section} {selector}"))
+  drawn.map(it => ((it.x - left).round(), it.width.round()))
+}

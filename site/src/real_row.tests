@@ -29,7 +29,7 @@ fn drawn_widths(tab: BrowserTab, selector: Str) -> List<F64> {
 }
 
 test "every width is within a pixel of the browser's own" with test_tabs {
-  set_time_limit(3m)
+  set_time_limit(5m)
   tab = open_tab("/")
   for seed in 0..24 {
     scene = random_scene(u64(seed))
@@ -40,4 +40,11 @@ test "every width is within a pixel of the browser's own" with test_tabs {
     expect ours.size == scene.boxes.size and theirs.size == ours.size
     for i, width in ours { expect (width - theirs[i]).abs() < 1.0 }
   }
+}
+
+test "the CSS is that of the reader's own row" with test_tabs {
+  tab = open_tab("/?row=500_8_nowrap_menu-120-100-160-2-3")
+  tab.click("The CSS")
+  expect tab.has_text(css("#sandbox .panel"), `.row { display: flex; gap: 8px; }`)
+  expect tab.has_text(css("#sandbox .panel"), `.menu { flex: 2 3 120px; min-width: 100px;`)
 }

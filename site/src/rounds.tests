@@ -1,5 +1,5 @@
 import test_tabs { css, open_tab }
-import ./reading { edge }
+import ./reading { edge, spans }
 
 with test_tabs
 
@@ -18,4 +18,12 @@ test "each round has its caption, its slices and the row that it leaves" {
   expect tab.texts(css("#opening .final .frozen .name")) == ["Menu", "Photo"]
   expect tab.attribute(css("#opening .round path.kind-menu"), "d")
     == "M520 0 C520 1 120 2 120 3 h40 C160 2 560 1 560 0 Z"
+}
+
+test "the slices are drawn in the spare space, and the gains at the ends of their boxes" {
+  tab = open_tab("/")
+  tab.resize(1280, 900)
+  expect spans(tab, "opening", ".slice")
+    == [(520.0, 40.0), (560.0, 80.0), (640.0, 80.0), (720.0, 20.0), (740.0, 20.0)]
+  expect spans(tab, "opening", ".final .gain") == [(120.0, 40.0), (390.0, 100.0), (660.0, 100.0)]
 }

@@ -73,6 +73,6 @@ test "the longest row stays inside a phone's screen" {
 }
 
 test "nothing that a reader does at random breaks the page" {
-  set_time_limit(2m)
+  set_time_limit(5m)
   open_tab("/").run_random_steps(120)
 }

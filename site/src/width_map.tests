@@ -1,5 +1,5 @@
 import test_tabs { css, open_tab, wait }
-import ./reading { container, control, enter, try_out, verdicts }
+import ./reading { container, control, enter, spans, try_out, verdicts }
 
 with test_tabs
 
@@ -36,12 +36,13 @@ test "the marks follow the boxes" {
     .has("520 Below: Photo wraps to the next line. Above: Menu, Story and Photo start to grow.")
 }
 
-test "a click on the chart moves the edge there" {
+test "the chart has the row's own scale, and a click on it moves the edge there" {
   tab = open_tab("/")
   tab.resize(1280, 900)
   tab.click(css("#changing .chart > svg"))
   wait(1s)
   expect container(tab, "changing") == "470"
-  frame = tab.bounding_box(css("#changing .frame"))
-  expect tab.bounding_box(css("#changing .cursor")).x.round() == (frame.x + frame.width).round()
+  expect spans(tab, "changing", ".cursor")[0].0 == 470.0
+  (left, width) = spans(tab, "changing", ".tick")[0]
+  expect (left + width / 2.0 - 310.0).abs() <= 1.0
 }
