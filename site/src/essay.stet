@@ -163,7 +163,7 @@ pub view YourTurn() {
     <p class="aside">
       "A real page has more going on: padding, margins, and content that takes up room. A browser "
       "also keeps fractions of a pixel, and lets a preferred width lie outside a box’s limits. "
-      "But the rounds are the same ones."
+      "But it shares and freezes in the same way."
     </p>
   </section>
 }

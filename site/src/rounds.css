@@ -27,7 +27,7 @@ path { fill: var(--color); opacity: 0.5 }
 .growing .slice span::before { content: "+" }
 .shrinking .slice span::before { content: "−" }
 
-.caption { position: relative; margin: 0; padding: 0 8px 5px; color: var(--soft-ink); font-size: 0.82rem; line-height: 1.2 }
+.caption { position: relative; z-index: 6; pointer-events: none; margin: 0; padding: 0 8px 5px; color: var(--soft-ink); font-size: 0.82rem; line-height: 1.2 }
 .caption b { margin-right: 3px; color: var(--ink) }
 .round .caption { padding-top: 7px; text-shadow: 0 0 3px var(--well), 0 0 3px var(--well), 0 0 6px var(--well) }
 
