@@ -44,6 +44,13 @@ fn preferred_of(box: Box) -> Int { box.preferred }
 
 // The container that these boxes would fit exactly.
 pub fn wanted_width(boxes: [Box], gap: Gap) -> Int {
+  // Every box but the last has a gap after it.
+  claim if boxes.is_empty() {
+    result == 0
+  } else {
+    result + gap == boxes.sum(box => box.preferred + gap)
+  }
+
   boxes.sum(preferred_of) + max(boxes.size - 1, 0) * gap
 }
 

@@ -1,6 +1,6 @@
 // All that a reader can change in one figure.
 import ./box { Box, Kind, Setting }
-import ./line { Line }
+import ./line { Line, wanted_width }
 import ./row { Container, Gap }
 import ./wrapping { wrap }
 
@@ -15,6 +15,25 @@ pub fn Scene.lines(self) -> List<Line> {
   claim result.flat_map(line => line.boxes()) == @boxes
   claim every line in result { line.end.container == @container and line.end.gap == @gap }
   claim @wraps or result.size == 1
+  claim every line in result { line.end.slots.size > 0 }
+
+  // With wrapping, the preferred widths on a line of several boxes always fit.
+  claim every line in result {
+    if @wraps and line.end.slots.size > 1 { wanted_width(line.boxes(), @gap) <= @container }
+  }
+
+  // A box only starts a line if it doesn't fit on the one before.
+  claim every i in 1..result.size {
+    wanted_width(result[i - 1].boxes(), @gap) + @gap + result[i].boxes()[0].preferred > @container
+  }
+
+  // No box is squeezed, or pushed over the edge, by a neighbor that could have wrapped.
+  claim every line in result {
+    if @wraps and line.end.slots.size > 1 {
+      line.end.overflow() == 0
+        and every slot in line.end.slots { slot.width() >= slot.box.preferred }
+    }
+  }
 
   if not @wraps { return [Line(@boxes, @gap, @container)] }
   groups = wrap(@boxes, @gap, @container)
