@@ -22,6 +22,20 @@ pub type Line {
   // Each box is frozen at a limit that its share would break, or has its share of the rest.
   claim is_pot_of(@pot, @end.slots, @slack.abs())
   claim every slot in @end.slots { slot.mode == mode_for(@slack) and is_settled(slot, @pot) }
+  // Sharing never overshoots.
+  claim if @slack >= 0 { @end.overflow() == 0 } else { @end.spare() == 0 }
+  // Every row that's drawn has the same boxes, gap and container.
+  claim is_same_row(@start, @end) and every row in @rounds { is_same_row(row, @end) }
+  // They start at the preferred widths, which leave just the slack, and they finish at `end`.
+  claim every slot in @start.slots { slot.width() == slot.box.preferred and not slot.is_frozen() }
+  claim @start.spare() - @start.overflow() == @slack
+  claim @end == (@rounds.last() else @start)
+
+spec fn is_same_row(row: Row, other: Row) -> Bool {
+  are_same_boxes(row.slots, other.slots)
+    and row.gap == other.gap
+    and row.container == other.container
+}
 
 fn mode_for(slack: Int) -> Mode {
   if slack < 0 { :shrinking } else { :growing }
@@ -63,6 +77,7 @@ pub fn Line.new(boxes: [Box], gap: Gap, container: Container) -> Line {
   slack = container - wanted_width(boxes, gap)
   slots = boxes.map(box => Slot { box, mode: mode_for(slack) })
   shared = share(slots, slack.abs())
+  proof total_width(slots, boxes, mode_for(slack))
   proof total_width(shared.slots, boxes, mode_for(slack))
   Line {
     slack,
