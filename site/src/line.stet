@@ -1,7 +1,7 @@
 // Lays out one line of boxes. The page's rules are the claims on `Line`.
 import ./box { Box, Kind }
 import ./row { Container, Gap, Row, width_of }
-import ./sharing { are_same_boxes, is_settled, share }
+import ./sharing { are_same_boxes, is_round, is_settled, share }
 import ./slot { Mode, Pot, Slot, is_pot_of, moved_pixels }
 
 // `slack` is the room that the preferred widths leave, and is negative if they don't fit.
@@ -30,6 +30,8 @@ pub type Line {
   claim every slot in @start.slots { slot.width() == slot.box.preferred and not slot.is_frozen() }
   claim @start.spare() - @start.overflow() == @slack
   claim @end == (@rounds.last() else @start)
+  // Each follows from the one above it by a round of sharing.
+  claim every at, row in @rounds { is_round(at + 1, @before(at).slots, row.slots, @slack.abs()) }
 
 spec fn is_same_row(row: Row, other: Row) -> Bool {
   are_same_boxes(row.slots, other.slots)
@@ -45,6 +47,9 @@ pub fn Line.mode(self) -> Mode { mode_for(@slack) }
 
 // The row as a round finds it, counting rounds from 0.
 pub fn Line.before(self, round: Int) -> Row {
+  require 0 <= round <= @rounds.size
+  claim never panics
+
   if round == 0 { @start } else { @rounds[round - 1] }
 }
 

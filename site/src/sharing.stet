@@ -13,6 +13,10 @@ pub fn share(start: [Slot], amount: Total) -> Sharing {
   claim terminates
   claim are_same_boxes(result.slots, start)
   claim every round in result.rounds { are_same_boxes(round, start) }
+  claim every at, round in result.rounds {
+    is_round(at + 1, if at == 0 { start } else { result.rounds[at - 1] }, round, amount)
+  }
+
   claim result.slots == (result.rounds.last() else start)
   claim is_pot_of(result.pot, result.slots, amount)
   claim every slot in result.slots { is_settled(slot, result.pot) }
@@ -23,6 +27,10 @@ pub fn share(start: [Slot], amount: Total) -> Sharing {
   while slots.any(slot => must_freeze(slot, pot)) {
     invariant are_same_boxes(slots, start)
     invariant every round in rounds { are_same_boxes(round, start) }
+    invariant every at, round in rounds {
+      is_round(at + 1, if at == 0 { start } else { rounds[at - 1] }, round, amount)
+    }
+
     invariant slots == (rounds.last() else start)
     invariant is_pot_of(pot, slots, amount)
     invariant every slot in slots { is_on_course(slot, pot) }
@@ -49,6 +57,7 @@ fn freezing_round(slots: [Slot], amount: Total, freeze: Freeze) -> (List<Slot>, 
   proved require every slot in slots { is_on_course(slot, freeze.pot) }
   proved require any slot in slots { must_freeze(slot, freeze.pot) }
   claim are_same_boxes(result.0, slots)
+  claim is_round(freeze.round, slots, result.0, amount)
   claim is_pot_of(result.1, result.0, amount)
   claim result.1.weight < freeze.pot.weight
   claim every slot in result.0 { is_on_course(slot, result.1) }
@@ -75,6 +84,28 @@ fn offered(slot: Slot, freeze: Freeze) -> Slot {
 pub spec fn are_same_boxes(after: [Slot], before: [Slot]) -> Bool {
   after.size == before.size
     and every i, slot in after { slot.box == before[i].box and slot.mode == before[i].mode }
+}
+
+// In each round, the boxes that haven't frozen share all that the frozen ones have left.
+pub spec fn is_round(number: Int, before: [Slot], after: [Slot], amount: Int) -> Bool {
+  (pixels, weight) = (amount - before.sum(frozen_pixels), before.sum(free_weight))
+  after.size == before.size
+    and every i, slot in after { is_turn(number, before[i], slot, pixels, weight) }
+}
+
+// A box freezes in the first round whose share is too much for it, and records that round's pot.
+spec fn is_turn(number: Int, before: Slot, after: Slot, pixels: Int, weight: Int) -> Bool {
+  if before.is_frozen() { return after == before }
+  offer = pixels * before.weight()
+  match after.freeze {
+    some(freeze) => offer > before.room() * weight
+      and after.moved == before.room()
+      and freeze.round == number
+      and freeze.pot.pixels == pixels
+      and freeze.pot.weight == weight
+    none => offer <= before.room() * weight
+      and (after.moved - 1) * weight < offer < (after.moved + 1) * weight
+  }
 }
 
 // A frozen box is at its limit. Its share was too much when it froze, and still would be.
