@@ -1,5 +1,6 @@
 // Lays out one line of boxes. The page's rules are the claims on `Line`.
 import ./box { Box, Kind }
+import ./rounding { is_rounded_fairly }
 import ./row { Container, Gap, Row, width_of }
 import ./sharing { are_same_boxes, is_round, is_settled, share }
 import ./slot { Mode, Pot, Slot, is_pot_of, moved_pixels }
@@ -22,6 +23,8 @@ pub type Line {
   // Each box is frozen at a limit that its share would break, or has its share of the rest.
   claim is_pot_of(@pot, @end.slots, @slack.abs())
   claim every slot in @end.slots { slot.mode == mode_for(@slack) and is_settled(slot, @pot) }
+  // The odd pixels go to the largest fractions.
+  claim is_rounded_fairly(@end.slots, @pot)
   // Sharing never overshoots.
   claim if @slack >= 0 { @end.overflow() == 0 } else { @end.spare() == 0 }
   // Every row that's drawn has the same boxes, gap and container.

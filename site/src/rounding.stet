@@ -11,6 +11,7 @@ pub fn share_exactly(before: [Slot], amount: Int, pot: Pot) -> List<Slot> {
   claim every i, slot in result { differs_only_in_size(slot, before[i]) }
   claim every slot in result { slot.is_frozen() or slot.has_share_of(pot) }
   claim is_pot_of(pot, result, amount)
+  claim is_rounded_fairly(result, pot)
 
   var slots = before.map(slot => rounded_down(slot, pot))
   while slots.sum(moved_pixels) < amount {
@@ -18,6 +19,7 @@ pub fn share_exactly(before: [Slot], amount: Int, pot: Pot) -> List<Slot> {
     invariant every i, slot in slots { differs_only_in_size(slot, before[i]) }
     invariant every slot in slots { -pot.weight < owed(slot, pot) < pot.weight }
     invariant slots.sum(slot => owed(slot, pot)) >= 0
+    invariant is_rounded_fairly(slots, pot)
     decreases amount - slots.sum(moved_pixels)
 
     proof total_owed(slots, before, amount, pot)
@@ -44,6 +46,7 @@ fn most_owed(slots: [Slot], pot: Pot) -> Int {
   require not slots.is_empty()
   claim 0 <= result < slots.size
   claim every slot in slots { owed(slot, pot) <= owed(slots[result], pot) }
+  claim every i in 0..result { owed(slots[i], pot) < owed(slots[result], pot) }
 
   var best = 0
   for i, slot in slots {
@@ -69,6 +72,24 @@ proof fn sum_of_owed(slots: [Slot], pot: Pot) {
       - (slots.sum(moved_pixels) - slots.sum(frozen_pixels)) * pot.weight
 
   if slots.size > 0 { sum_of_owed(slots[..slots.size - 1], pot) }
+}
+
+// A box is only rounded up ahead of another if its fraction is larger, or in a tie, if it's further
+// left.
+pub spec fn is_rounded_fairly(slots: [Slot], pot: Pot) -> Bool {
+  every i, up in slots {
+    every j, down in slots {
+      if shortfall(up, pot) < 0 <= shortfall(down, pot) {
+        fraction = shortfall(up, pot) + pot.weight
+        fraction > shortfall(down, pot) or (fraction == shortfall(down, pot) and i < j)
+      }
+    }
+  }
+}
+
+// This is kept apart from `owed`, so that one slip can't change both the code and its claim.
+spec fn shortfall(slot: Slot, pot: Pot) -> Int {
+  if slot.is_frozen() { 0 } else { pot.pixels * slot.weight() - slot.moved * pot.weight }
 }
 
 pub spec fn differs_only_in_size(after: Slot, before: Slot) -> Bool {

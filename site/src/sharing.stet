@@ -1,5 +1,5 @@
 // Hands out spare or missing space, round by round.
-import ./rounding { rounded_down, share_exactly }
+import ./rounding { is_rounded_fairly, rounded_down, share_exactly }
 import ./slot {
   Freeze, Pot, Slot, Total, free_weight, frozen_pixels, is_pot_of, moved_pixels, pot_of,
 }
@@ -20,6 +20,7 @@ pub fn share(start: [Slot], amount: Total) -> Sharing {
   claim result.slots == (result.rounds.last() else start)
   claim is_pot_of(result.pot, result.slots, amount)
   claim every slot in result.slots { is_settled(slot, result.pot) }
+  claim is_rounded_fairly(result.slots, result.pot)
   claim result.slots.sum(moved_pixels) <= amount
   claim result.slots.sum(moved_pixels) == amount or result.pot.weight == 0
 
