@@ -77,7 +77,9 @@ pub fn wanted_width(boxes: [Box], gap: Gap) -> Int {
 }
 
 pub fn Line.new(boxes: [Box], gap: Gap, container: Container) -> Line {
+  require boxes.size <= Kind.all.size
   claim terminates
+  claim never panics
   claim result.boxes() == boxes
   claim result.end.gap == gap and result.end.container == container
   claim result.slack == container - wanted_width(boxes, gap)

@@ -14,6 +14,7 @@ pub type Reason =
 
 pub fn reason_for(line: Line, index: Int) -> Reason {
   require 0 <= index < line.end.slots.size
+  claim never panics
   claim decided(result, line, index)
 
   // The reader is never told of a maximum that the page shows as "none".

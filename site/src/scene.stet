@@ -12,6 +12,7 @@ pub fn Scene.at(self, container: Container) -> Scene { Scene { ..self, container
 
 pub fn Scene.lines(self) -> List<Line> {
   claim terminates
+  claim never panics
   claim result.flat_map(line => line.boxes()) == @boxes
   claim every line in result { line.end.container == @container and line.end.gap == @gap }
   claim @wraps or result.size == 1

@@ -1,7 +1,8 @@
 // Hands out spare or missing space, round by round.
 import ./rounding { is_rounded_fairly, rounded_down, share_exactly }
 import ./slot {
-  Freeze, Pot, Slot, Total, free_weight, frozen_pixels, is_pot_of, moved_pixels, pot_of,
+  Freeze, Pot, Slot, Total, free_weight, frozen_pixels, is_pot_of, largest_total, moved_pixels,
+  pot_of,
 }
 
 // `rounds` has the slots as each round left them. `slots` is how they ended, and `pot` is what the
@@ -10,7 +11,9 @@ pub data Sharing { rounds: List<List<Slot>>, slots: List<Slot>, pot: Pot }
 
 pub fn share(start: [Slot], amount: Total) -> Sharing {
   proved require every slot in start { slot.moved == 0 and not slot.is_frozen() }
+  require start.sum(free_weight) <= largest_total
   claim terminates
+  claim never panics
   claim are_same_boxes(result.slots, start)
   claim every round in result.rounds { are_same_boxes(round, start) }
   claim every at, round in result.rounds {
@@ -57,6 +60,7 @@ fn freezing_round(slots: [Slot], amount: Total, freeze: Freeze) -> (List<Slot>, 
   proved require is_pot_of(freeze.pot, slots, amount)
   proved require every slot in slots { is_on_course(slot, freeze.pot) }
   proved require any slot in slots { must_freeze(slot, freeze.pot) }
+  claim never panics
   claim are_same_boxes(result.0, slots)
   claim is_round(freeze.round, slots, result.0, amount)
   claim is_pot_of(result.1, result.0, amount)
@@ -64,8 +68,11 @@ fn freezing_round(slots: [Slot], amount: Total, freeze: Freeze) -> (List<Slot>, 
   claim every slot in result.0 { is_on_course(slot, result.1) }
 
   after = slots.map(slot => offered(slot, freeze))
-  next = pot_of(after, amount)
   proof frozen_take_less(slots, after, freeze)
+  prove 0 <= after.sum(free_weight) <= freeze.pot.weight
+  prove freeze.pot.weight > 0
+  prove 0 <= after.sum(frozen_pixels) <= amount
+  next = pot_of(after, amount)
   prove next.pixels * freeze.pot.weight > freeze.pot.pixels * next.weight
   prove every slot in after {
     if slot.would_break(freeze.pot) { slot.would_break(next) }

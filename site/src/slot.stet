@@ -5,7 +5,8 @@ pub type Mode = growing | shrinking
 
 // A sum over the boxes of a row. Six boxes come nowhere near this bound, which only shows that the
 // products of such sums can't overflow.
-pub type Total = Int where 0 <= it <= 1_000_000
+pub const largest_total = 1_000_000
+pub type Total = Int where 0 <= it <= largest_total
 
 // The pixels that are being shared in one round, and the total weight of the boxes that share them.
 pub data Pot { pixels: Total, weight: Total }

@@ -9,6 +9,7 @@ pub fn wrap(boxes: [Box], gap: Gap, container: Container) -> List<List<Box>> {
 
   // No box is lost, repeated or put out of order.
   claim result.flat_map(group => group) == boxes
+  claim every group in result { group.size <= boxes.size }
 
   // A line only runs over if it has just one box.
   claim every group in result {
