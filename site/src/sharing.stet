@@ -38,6 +38,7 @@ pub fn share(start: [Slot], amount: Total) -> Sharing {
     invariant slots == (rounds.last() else start)
     invariant is_pot_of(pot, slots, amount)
     invariant every slot in slots { is_on_course(slot, pot) }
+    invariant every slot in slots { is_within_share(slot, pot) }
     invariant amount > 0 or rounds.is_empty()
     decreases pot.weight
 
@@ -46,7 +47,14 @@ pub fn share(start: [Slot], amount: Total) -> Sharing {
   }
 
   if amount > 0 and pot.weight > 0 {
+    spec before = slots
     slots = share_exactly(slots, amount, pot)
+
+    // Stating this here keeps the proof quick.
+    prove every i, slot in slots {
+      is_turn(rounds.size + 1, before[i], slot, pot.pixels, pot.weight)
+    }
+
     rounds.push(slots)
   }
 
@@ -59,6 +67,7 @@ fn must_freeze(slot: Slot, pot: Pot) -> Bool { not slot.is_frozen() and slot.wou
 fn freezing_round(slots: [Slot], amount: Total, freeze: Freeze) -> (List<Slot>, Pot) {
   proved require is_pot_of(freeze.pot, slots, amount)
   proved require every slot in slots { is_on_course(slot, freeze.pot) }
+  proved require every slot in slots { is_within_share(slot, freeze.pot) }
   proved require any slot in slots { must_freeze(slot, freeze.pot) }
   claim never panics
   claim are_same_boxes(result.0, slots)
@@ -66,6 +75,7 @@ fn freezing_round(slots: [Slot], amount: Total, freeze: Freeze) -> (List<Slot>, 
   claim is_pot_of(result.1, result.0, amount)
   claim result.1.weight < freeze.pot.weight
   claim every slot in result.0 { is_on_course(slot, result.1) }
+  claim every slot in result.0 { is_within_share(slot, result.1) }
 
   after = slots.map(slot => offered(slot, freeze))
   proof frozen_take_less(slots, after, freeze)
@@ -78,6 +88,10 @@ fn freezing_round(slots: [Slot], amount: Total, freeze: Freeze) -> (List<Slot>, 
     if slot.would_break(freeze.pot) { slot.would_break(next) }
   } by {
     still_too_much(slot, freeze.pot, next)
+  }
+
+  prove every slot in after { is_within_share(slot, next) } by {
+    still_within_share(slot, freeze.pot, next)
   }
 
   (after, next)
@@ -102,6 +116,7 @@ pub spec fn is_round(number: Int, before: [Slot], after: [Slot], amount: Int) ->
 }
 
 // A box freezes in the first round whose share is too much for it, and records that round's pot.
+// Until then it has its share, and never gives back a pixel that it has moved.
 spec fn is_turn(number: Int, before: Slot, after: Slot, pixels: Int, weight: Int) -> Bool {
   if before.is_frozen() { return after == before }
   offer = pixels * before.weight()
@@ -112,6 +127,7 @@ spec fn is_turn(number: Int, before: Slot, after: Slot, pixels: Int, weight: Int
       and freeze.pot.pixels == pixels
       and freeze.pot.weight == weight
     none => offer <= before.room() * weight
+      and after.moved >= before.moved
       and (after.moved - 1) * weight < offer < (after.moved + 1) * weight
   }
 }
@@ -123,6 +139,10 @@ spec fn is_on_course(slot: Slot, pot: Pot) -> Bool {
       slot.moved == slot.room() and slot.would_break(freeze.pot) and slot.would_break(pot)
     none => slot.weight() > 0 or slot.moved == 0
   }
+}
+
+spec fn is_within_share(slot: Slot, pot: Pot) -> Bool {
+  slot.is_frozen() or slot.moved * pot.weight <= pot.pixels * slot.weight()
 }
 
 // In the end, each of the others also has its share, and that's within its limit.
@@ -149,4 +169,9 @@ proof fn frozen_take_less(before: [Slot], after: [Slot], freeze: Freeze) {
 proof fn still_too_much(slot: Slot, pot: Pot, next: Pot) {
   require next.pixels * pot.weight > pot.pixels * next.weight
   claim if slot.would_break(pot) { slot.would_break(next) }
+}
+
+proof fn still_within_share(slot: Slot, pot: Pot, next: Pot) {
+  require next.pixels * pot.weight > pot.pixels * next.weight
+  claim if is_within_share(slot, pot) { is_within_share(slot, next) }
 }
