@@ -50,8 +50,17 @@ pub fn Box.get(self, setting: Setting) -> Int {
 
 // A width that's moved past another pushes it along, so the three always stay in order.
 pub fn Box.adjusted(self, setting: Setting, wanted: Int) -> Box {
+  claim never panics
   claim result.kind == @kind
   claim result.get(setting) == wanted.clamp(0, setting.most)
+
+  // Another number only changes if it's a width that this one has passed.
+  claim setting == :appetite or result.appetite == @appetite
+  claim setting == :give or result.give == @give
+  claim setting == :minimum or result.minimum == min(@minimum, result.preferred)
+  claim setting == :maximum or result.maximum == max(@maximum, result.preferred)
+  claim setting == :preferred
+    or result.preferred == @preferred.clamp(result.minimum, result.maximum)
 
   value = wanted.clamp(0, setting.most)
   (minimum, maximum) = (min(@minimum, value), max(@maximum, value))

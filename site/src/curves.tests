@@ -1,7 +1,9 @@
 import ./marks { marks_of }
+import ./samples { Sample }
 
 // Both ends of a segment are rounded, and so is the true width, so they can differ by under 2 px.
-test "a curve passes by its box's true width at every container width" (scene: Scene) {
+test "a curve passes by its box's true width at every container width" (sample: Sample) {
+  scene = sample.scene()
   for i, curve in curves_of(scene, marks_of(scene)) {
     expect curve.points[0].0 == narrowest and (try curve.points.last()).0 == widest
     for at in 1..curve.points.size {

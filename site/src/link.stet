@@ -15,15 +15,13 @@ fn write_box(box: Box) -> Text {
 
 // Anyone can edit an address, so this refuses any scene that the page couldn't have made.
 pub fn parse(text: Str) -> Scene? {
+  claim never panics
+
   parts = text.split('_').list()
   [container, gap, flow, ..] = parts else return none
   if flow is not "wrap" | "nowrap" { return none }
   var boxes = List<Box>()
-  for part in parts[3..] {
-    found = try parse_box(part)
-    if boxes.any(other => other.kind == found.kind) { return none }
-    boxes.push(found)
-  }
+  for part in parts[3..] { boxes.push(try parse_box(part)) }
 
   Scene {
     boxes: try Boxes.of(boxes),

@@ -1,6 +1,13 @@
-test "a scene reads back the same, unless it has two boxes of one kind" (scene: Scene) {
-  has_twins = Set.of(scene.boxes.map(each => each.kind)).size < scene.boxes.size
-  expect parse(write(scene)) == (if has_twins { none } else { some(scene) })
+import ./samples { Sample }
+
+test "a scene reads back the same" (sample: Sample) {
+  scene = sample.scene()
+  expect parse(write(scene)) == some(scene)
+}
+
+test "a link is refused if it has two boxes of one kind" (sample: Sample, extra: Box) {
+  scene = sample.scene()
+  expect (parse("{write(scene)}_{write_box(extra)}") is none) == scene.has(extra.kind)
 }
 
 test parse {

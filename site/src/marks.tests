@@ -1,6 +1,7 @@
 import ./box { Box }
 import ./explanation { headline }
 import ./reason { reason_for }
+import ./samples { Sample }
 import ./scenes
 
 fn told(scene: Scene) -> List<Text> {
@@ -49,7 +50,8 @@ fn behavior(scene: Scene) -> List<(List<Text>, Bool)> {
   )
 }
 
-test "behavior changes at every mark, and nowhere else" (scene: Scene) {
+test "behavior changes at every mark, and nowhere else" (sample: Sample) {
+  scene = sample.scene()
   var marked = Set<Int>(), changed = Set<Int>()
   for mark in marks_of(scene) {
     if not mark.below.is_empty() { marked.add(mark.width - 1) }

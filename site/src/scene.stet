@@ -4,7 +4,20 @@ import ./line { Line, wanted_width }
 import ./row { Container, Gap }
 import ./wrapping { wrap }
 
-pub type Boxes = List<Box> where 1 <= it.size <= Kind.all.size
+// A card finds its box by kind, so a twin would be given the other one's explanation.
+pub type Boxes = List<Box> where 1 <= it.size <= Kind.all.size and not has_twins(it)
+
+fn has_twins(boxes: [Box]) -> Bool {
+  claim result == any j in 0..boxes.size {
+    any i in 0..j { boxes[i].kind == boxes[j].kind }
+  }
+
+  for at, box in boxes {
+    if boxes[..at].any(other => other.kind == box.kind) { return true }
+  }
+
+  false
+}
 
 pub data Scene { boxes: Boxes, container: Container, gap: Gap = 10, wraps: Bool = false }
 
@@ -51,6 +64,13 @@ pub fn Scene.lines(self) -> List<Line> {
 pub data Adjustment { kind: Kind, setting: Setting, value: Int }
 
 pub fn Scene.adjusted(self, change: Adjustment) -> Scene {
+  claim never panics
+  claim result == Scene { ..self, boxes: result.boxes } and result.boxes.size == @boxes.size
+  claim every i, box in @boxes {
+    result.boxes[i]
+      == (if box.kind == change.kind { box.adjusted(change.setting, change.value) } else { box })
+  }
+
   boxes = @boxes.map(box => if box.kind == change.kind {
     box.adjusted(change.setting, change.value)
   } else {
@@ -64,6 +84,15 @@ pub fn Scene.has(self, kind: Kind) -> Bool { @boxes.any(box => box.kind == kind)
 
 // This does nothing if the row already has a box of that kind.
 pub fn Scene.with_box(self, box: Box, index: Size) -> Scene {
+  spec at = min(index, @boxes.size)
+  claim never panics
+  claim result == Scene { ..self, boxes: result.boxes }
+  claim if @has(box.kind) or @boxes.size == Kind.all.size {
+    result.boxes == @boxes
+  } else {
+    result.boxes == @boxes[..at] + [box] + @boxes[at..]
+  }
+
   if @has(box.kind) or @boxes.size == Kind.all.size { return self }
   var boxes: List<Box> = @boxes
   boxes.insert(min(index, boxes.size), box)
@@ -72,5 +101,13 @@ pub fn Scene.with_box(self, box: Box, index: Size) -> Scene {
 
 // The last box stays.
 pub fn Scene.without_box(self, kind: Kind) -> Scene {
+  claim never panics
+  claim result == Scene { ..self, boxes: result.boxes }
+  claim if @boxes.size == 1 {
+    result.boxes == @boxes
+  } else {
+    result.boxes == @boxes.filter(box => box.kind != kind)
+  }
+
   Scene { ..self, boxes: Boxes.of(@boxes.filter(box => box.kind != kind)) else @boxes }
 }

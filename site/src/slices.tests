@@ -1,5 +1,5 @@
 import ./row { Container }
-import ./scene { Scene }
+import ./samples { Sample }
 import ./scenes
 
 fn opening(container: Container) -> Line { scenes.article.at(container).lines()[0] }
@@ -24,7 +24,8 @@ test "a round names just the boxes that froze in it" {
   expect round_caption(opening(320), 0) == "200 px to cut, and Menu and Photo hit their minimums"
 }
 
-test "the slices and what's left over add up to the spare or missing space" (scene: Scene) {
+test "the slices and what's left over add up to the spare or missing space" (sample: Sample) {
+  scene = sample.scene()
   for line in scene.lines() {
     var total = line.end.spare() + line.end.overflow()
     for round in 0..line.rounds.size { total += moves(line, round).sum(move => move.0) }

@@ -1,0 +1,55 @@
+// Scenes for the tests that try many rows.
+import random
+import ./box { Box, Kind, narrowest, widest }
+import ./line { wanted_width }
+import ./row { Container, Gap, widest_gap }
+import ./scene { Scene }
+
+type Few = List<Box> where 1 <= it.size <= Kind.all.size
+
+// A generated Scene seldom has many boxes, since their kinds have to differ. So a test takes one of
+// these. Raw numbers lean toward the extremes, and seeded ones toward rows with several rounds.
+pub type Sample = raw(boxes: Few, container: Container, gap: Gap, wraps: Bool) | seeded(u32)
+
+pub fn Sample.scene(self) -> Scene {
+  match self {
+    :raw(boxes, container, gap, wraps) => {
+      renamed = List.filled_by(boxes.size, i => Box { ..boxes[i], kind: Kind.all[i] })
+      Scene { boxes: renamed, container, gap, wraps }
+    }
+    :seeded(seed) => random_scene(seed)
+  }
+}
+
+// A row whose limits are near enough to its preferred widths to matter.
+pub fn random_scene(seed: Int) -> Scene {
+  var rng = random.new(seed), boxes = List<Box>()
+  count = 1 + rng.below(Kind.all.size)
+  for kind in rng.sample(Kind.all, count) { boxes.push(random_box(edit rng, kind, widest / count)) }
+  gap = up_to(edit rng, widest_gap)
+  var container = narrowest + up_to(edit rng, widest - narrowest)
+
+  // Some are within a pixel of an exact fit, or of a line break.
+  if rng.chance(0.2) {
+    fit = wanted_width(boxes[..1 + rng.below(count)], gap)
+    container = (fit - 1 + rng.below(3)).clamp(narrowest, widest)
+  }
+
+  Scene { boxes, container, gap, wraps: rng.chance(0.35) }
+}
+
+fn random_box(edit rng: random.Rng, kind: Kind, size: Int) -> Box {
+  preferred = up_to(edit rng, size)
+  minimum = up_to(edit rng, preferred)
+  maximum = if rng.chance(0.25) { widest } else { min(preferred + up_to(edit rng, size), widest) }
+  Box { kind, preferred, minimum, maximum, appetite: rng.below(6), give: rng.below(6) }
+}
+
+// Each end of the range comes up about one time in ten.
+fn up_to(edit rng: random.Rng, most: Int) -> Int {
+  match rng.below(10) {
+    0 => 0
+    1 => most
+    else => rng.below(most + 1)
+  }
+}
