@@ -1,4 +1,6 @@
+import ./model { plain_lines }
 import ./row { width_of }
+import ./samples { Sample }
 
 const three = Scene {
   boxes: [
@@ -29,4 +31,11 @@ test "the largest boxes fit the narrowest container, as far as their gaps allow"
   boxes = Kind.all.map(kind => Box { kind, preferred: 900, give: 5 })
   end = Scene { boxes, container: 100, gap: 40 }.lines()[0].end
   expect end.slots.map(width_of) == [0, 0, 0, 0, 0, 0] and end.overflow() == 100
+}
+
+test "every line and every round agrees with a plain model" (sample: Sample) {
+  scene = sample.scene()
+  drawn =
+    scene.lines().map(line => ([line.start] + line.rounds).map(row => row.slots.map(width_of)))
+  expect drawn == plain_lines(scene).map(line => line.rows)
 }
