@@ -1,4 +1,6 @@
+import ./model { PlainBox, PlainLine, plain_lines }
 import ./row { Container }
+import ./samples { Sample, random_scene }
 
 const boxes = [
   Box { kind: :menu, minimum: 90, preferred: 100, maximum: 120 },
@@ -52,4 +54,143 @@ test "a box that doesn't move says why not" {
     "Has nothing to give. Its preferred width is 0 px, so it can't get any narrower.",
     "Frozen at its minimum. In round 1 its share of the missing space came to 20 px, but its minimum of 50 px let it give up none.",
   ]
+}
+
+test "each explanation has the model's numbers, and words that go with them" (sample: Sample) {
+  scene = sample.scene()
+  plain = plain_lines(scene)
+  for at, line in scene.lines() {
+    for i, each in plain[at].boxes {
+      said = "{headline(reason_for(line, i))}. {explain(line, i)}"
+      phrases = phrases_for(each, plain[at])
+      expect phrases.filter(phrase => not said.contains(phrase)) == []
+      expect numbers_in(said) == numbers_in(phrases.join(" "))
+    }
+  }
+}
+
+// What an explanation has to say, including all of its numbers in order.
+fn phrases_for(each: PlainBox, line: PlainLine) -> List<Text> {
+  keeps = "keeps its preferred {each.width} px"
+  if line.slack == 0 { return ["Got its preferred width", keeps] }
+  if each.frozen_in is some(round) { return freeze_phrases(each, line, round) }
+  if each.weight > 0 { return share_phrases(each, line) }
+  if line.slack > 0 { return ["Has no appetite", "appetite is 0", keeps] }
+  if each.box.give == 0 { return ["Has no give", "give is 0", keeps] }
+  ["Has nothing to give", "preferred width is {each.width} px"]
+}
+
+fn freeze_phrases(each: PlainBox, line: PlainLine, round: Int) -> List<Text> {
+  words = wording(line)
+  [
+    "Frozen at its {words.limit}",
+    "round {round} its share",
+    "{words.space} space came to {long_division(each)} px",
+    "its {words.limit} of {each.width} px",
+    "let it {words.verb} {if each.moved() == 0 { "none" } else { "only {each.moved()}" }}.",
+  ]
+}
+
+fn share_phrases(each: PlainBox, line: PlainLine) -> List<Text> {
+  (words, frozen) = (wording(line), line.frozen())
+  var phrases = List<Text>(), whole = "the {line.slack.abs()} {words.space} px"
+  if frozen.is_empty() {
+    phrases.push(words.title)
+  } else {
+    (names, taken) = (listed(frozen.map(it => it.box.name())), frozen.sum(it => it.moved()))
+    phrases.push("{words.title}. {names} {words.past} {taken} of {whole} and froze.")
+    whole = "the other {line.slack.abs() - taken}"
+  }
+
+  if line.boxes.count(it => it.frozen_in is none and it.weight > 0) == 1 {
+    return phrases + ["No other box can {words.ability}, so it {words.verbs} all of {whole}."]
+  }
+
+  exact = F64(each.pot * each.weight) / F64(each.total_weight)
+  way = if F64(each.moved()) > exact { "up" } else { "down" }
+  ending = if F64(each.moved()) == exact { "." } else { ", rounded {way} to {each.moved()}." }
+  phrases.push("Its {words.weight} is {each.weight} out of {each.total_weight},")
+  phrases + ["it {words.verbs} {long_division(each)} of {whole}{ending}"]
+}
+
+data Wording {
+  title: Text,
+  space: Text,
+  limit: Text,
+  weight: Text,
+  verb: Text,
+  verbs: Text,
+  past: Text,
+  ability: Text,
+}
+
+const growing = Wording {
+  title: "Took its share",
+  space: "spare",
+  limit: "maximum",
+  weight: "appetite",
+  verb: "take",
+  verbs: "takes",
+  past: "took",
+  ability: "grow",
+}
+
+const shrinking = Wording {
+  title: "Gave up its share",
+  space: "missing",
+  limit: "minimum",
+  weight: "give × preferred width",
+  verb: "give up",
+  verbs: "gives up",
+  past: "gave up",
+  ability: "shrink",
+}
+
+fn wording(line: PlainLine) -> Wording {
+  if line.slack > 0 { growing } else { shrinking }
+}
+
+// The box's exact share, to two places at most.
+fn long_division(each: PlainBox) -> Text {
+  (top, bottom) = (each.pot * each.weight, each.total_weight)
+  var digits = "{top / bottom}", rest = top % bottom
+  for point in [".", ""] {
+    if rest == 0 { break }
+    digits += "{point}{rest * 10 / bottom}"
+    rest = rest * 10 % bottom
+  }
+
+  if rest == 0 { digits } else { "{digits}…" }
+}
+
+fn numbers_in(text: Str) -> List<F64> {
+  text.words()
+    .list()
+    .filter_map(word => word.replace("…", "").trim_chars(ascii_set(".,")).to_float())
+}
+
+expect numbers_in("to 2.5, then 3.33… of 4.") == [2.5, 3.33, 4.0]
+
+test "the random rows reach every kind of explanation" {
+  var said = ""
+  for seed in 0..400 {
+    for line in random_scene(seed).lines() {
+      for i in 0..line.end.slots.size { said += explain(line, i) }
+    }
+  }
+
+  phrases = [
+    "Nothing is spare", "appetite is 0", "give is 0", "width is 0", "take none", "take only",
+    "give up none", "give up only", "round 2", "round 3", "and froze", "can grow", "can shrink",
+    "rounded up", "rounded down", "…",
+  ]
+  expect phrases.filter(phrase => not said.contains(phrase)) == []
+}
+
+test "a box's facts leave out only what's usual, or has a knob" {
+  box = Box { kind: :menu, minimum: 1, preferred: 20, maximum: 899, appetite: 2, give: 3 }
+  expect facts(box) == "prefers 20 · min 1 · max 899 · appetite 2 · give 3"
+  expect facts(Box { ..box, give: 0 }, except: [:minimum, :appetite])
+    == "prefers 20 · max 899 · give 0"
+  expect facts(Box { kind: :menu, preferred: 0 }) == "prefers 0 · appetite 1"
 }
