@@ -1,28 +1,7 @@
 // The browser's own flexbox is a reference that shares none of this page's beliefs.
-import random
 import test_tabs { BrowserTab, css, open_tab }
-import ./box { Box, Kind }
 import ./link
-
-// A row whose limits are near enough to its preferred widths to matter.
-fn random_scene(seed: u64) -> Scene {
-  var rng = random.new(seed), boxes = List<Box>()
-  for kind in Kind.all[..2 + rng.below(5)] {
-    minimum = rng.below(90)
-    preferred = minimum + rng.below(140)
-    maximum = preferred + rng.below(160)
-    boxes.push(Box {
-      kind,
-      minimum,
-      preferred,
-      maximum,
-      appetite: rng.below(4),
-      give: rng.below(4),
-    })
-  }
-
-  Scene { boxes, container: 200 + rng.below(600), gap: rng.below(20), wraps: rng.below(4) == 0 }
-}
+import ./samples { random_scene }
 
 fn drawn_widths(tab: BrowserTab, selector: Str) -> List<F64> {
   tab.bounding_boxes(css("#sandbox {selector}")).map(it => it.width)
@@ -32,7 +11,7 @@ test "every width is within a pixel of the browser's own" with test_tabs {
   set_time_limit(5m)
   tab = open_tab("/")
   for seed in 0..24 {
-    scene = random_scene(u64(seed))
+    scene = random_scene(seed)
     tab.visit("/?row={link.write(scene)}")
     tab.click("The CSS")
     ours = tab.texts(css("#sandbox .final .width")).filter_map(text => text.to_float())

@@ -1,0 +1,133 @@
+#!/usr/bin/env node
+// Copies the CSS from the built page, as a reader would, and pastes it into a blank one. There
+// Chromium has to lay the row out as the figure did. A page test can't, since it has no blank page.
+import assert from "node:assert/strict"
+import { once } from "node:events"
+import { readFile } from "node:fs/promises"
+import { createServer } from "node:http"
+import { extname, join } from "node:path"
+import { startChromium } from "./support/chromium.mjs"
+
+const kinds = ["logo", "menu", "search", "photo", "story", "cart"]
+const allSix = numbers => kinds.map(kind => `${kind}-${numbers}`).join("_")
+
+// These are written as in link.stet, where a box is preferred, minimum, maximum, appetite and give.
+const extremeRows = [
+  "900_40_nowrap_logo-0-0-900-1-1",
+  "900_0_nowrap_logo-0-0-899-1-1",
+  "100_0_wrap_logo-900-0-900-0-5",
+  "100_0_wrap_logo-900-101-900-0-1",
+  "100_0_wrap_logo-100-0-900-0-1_menu-0-0-900-1-1_cart-1-0-900-1-1",
+  "100_0_wrap_logo-101-0-900-0-1_menu-0-0-900-1-1",
+  "100_0_wrap_menu-0-0-900-1-1_logo-101-0-900-0-1",
+  `100_40_nowrap_${allSix("900-0-900-5-5")}`,
+  `900_40_nowrap_${allSix("900-900-900-5-5")}`,
+  `100_40_nowrap_${allSix("0-0-0-1-1")}`,
+  `100_40_wrap_${allSix("0-0-900-1-1")}`,
+]
+
+function randomRows(count) {
+  let state = 1
+  const below = limit => (state = (state * 48271) % 2147483647) % limit
+
+  // Each end of the range comes up about one time in ten.
+  const upTo = most => [0, most][below(10)] ?? below(most + 1)
+
+  function box(kind, size) {
+    const preferred = upTo(size)
+    const maximum = below(4) === 0 ? 900 : Math.min(preferred + upTo(size), 900)
+    return [kind, preferred, upTo(preferred), maximum, below(6), below(6)].join("-")
+  }
+
+  return Array.from({ length: count }, () => {
+    const chosen = kinds.slice(below(6))
+    const boxes = chosen.map(kind => box(kind, 900 / chosen.length))
+    return [100 + upTo(800), upTo(40), below(3) === 0 ? "wrap" : "nowrap", ...boxes].join("_")
+  })
+}
+
+// This runs in the essay's tab. It gives the CSS that was copied, and the widths on each line.
+async function copyRow() {
+  const all = (selector, parent = document) => [...parent.querySelectorAll(selector)]
+  async function until(look) {
+    for (const deadline = Date.now() + 30_000; Date.now() < deadline; ) {
+      const found = await look()
+      if (found) return found
+      await new Promise(resolve => setTimeout(resolve, 5))
+    }
+
+    throw new Error(`Gave up waiting for ${look}`)
+  }
+
+  const tab = await until(() => all("[role=tab]").find(each => each.textContent === "The CSS"))
+  tab.click()
+  await navigator.clipboard.writeText("")
+  const copy = await until(() => all('#sandbox [aria-label="Copy code"]')[0])
+  copy.click()
+  const css = await until(() => navigator.clipboard.readText())
+  const widthsIn = lane => all(".width", lane).map(width => Number(width.textContent))
+  return { css, lines: all("#sandbox .final").map(widthsIn) }
+}
+
+// This runs in the blank tab. Each box has a long word, which mustn't become its minimum.
+function pasteRow(css, container, names) {
+  const boxes = names.map(name => `<div class="${name}">${name.repeat(30)}</div>`).join("")
+  document.write(`<!doctype html><style>${css}</style>`)
+  document.write(`<div style="width: ${container}px"><div class="row">${boxes}</div></div>`)
+  document.close()
+}
+
+// This runs in either tab, and gives the boxes on each line of a flex row.
+function measure(selector) {
+  const row = document.querySelector(selector)
+  const edge = row.getBoundingClientRect().left
+  const boxes = [...row.children].map(box => box.getBoundingClientRect())
+  const lines = [...Map.groupBy(boxes, box => box.top).values()]
+  return lines.map(line => line.map(box => ({ left: box.left - edge, width: box.width })))
+}
+
+// A browser keeps fractions of a pixel, so only the widths may differ, and by less than one.
+function compare(ours, theirs, gap, where) {
+  const report = `${where}: the figure has ${JSON.stringify(ours)}, not ${JSON.stringify(theirs)}`
+  assert.deepEqual(theirs.map(line => line.length), ours.map(line => line.length), report)
+  for (const [at, line] of theirs.entries()) {
+    let left = 0
+    for (const [i, box] of line.entries()) {
+      assert.equal(box.left, left, report)
+      assert.ok(Math.abs(box.width - ours[at][i]) < 1, report)
+      left += box.width + gap
+    }
+  }
+}
+
+async function serveSite(request, response) {
+  const { pathname } = new URL(request.url, "http://127.0.0.1")
+  const file = join(process.env.SITE, pathname === "/" ? "index.html" : pathname)
+  const type = { ".html": "text/html", ".js": "text/javascript" }[extname(file)] ?? "text/plain"
+  const body = await readFile(file).catch(() => null)
+  response.writeHead(body ? 200 : 404, { "content-type": type }).end(body)
+}
+
+const server = createServer(serveSite).listen(0, "127.0.0.1")
+await once(server, "listening")
+const chromium = startChromium()
+try {
+  const permissions = ["clipboardReadWrite", "clipboardSanitizedWrite"]
+  await chromium.send("Browser.grantPermissions", { permissions })
+  const blank = await chromium.openTab()
+  const essay = await chromium.openTab()
+  const rows = [...extremeRows, ...randomRows(120)]
+  for (const row of rows) {
+    const [container, gap, , ...boxes] = row.split("_")
+    await essay.visit(`http://127.0.0.1:${server.address().port}/?row=${row}`)
+    const { css, lines } = await essay.call(copyRow)
+    await blank.call(pasteRow, css, container, boxes.map(box => box.split("-")[0]))
+    compare(lines, await blank.call(measure, ".row"), Number(gap), `${row}, pasted`)
+    compare(lines, await essay.call(measure, ".real-row"), Number(gap), `${row}, in the sandbox`)
+  }
+
+  console.log(`Chromium agrees on ${rows.length} rows.`)
+} finally {
+  await chromium.stop()
+  server.close()
+}
