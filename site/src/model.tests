@@ -19,6 +19,9 @@ pub fn PlainBox.moved(self) -> Int { (@width - @box.preferred).abs() }
 
 pub fn PlainLine.frozen(self) -> List<PlainBox> { @boxes.filter(it => it.frozen_in is not none) }
 
+// The spare space or the overflow that the line ends with.
+pub fn PlainLine.leftover(self) -> Int { @slack.abs() - @boxes.sum(it => it.moved()) }
+
 pub fn plain_lines(scene: Scene) -> List<PlainLine> {
   var lines = List<PlainLine>(), first = 0
   while first < scene.boxes.size {
@@ -71,7 +74,7 @@ fn PlainLine.offer_shares(edit self) {
 }
 
 fn PlainLine.hand_out_odd_pixels(edit self) {
-  odd = @slack.abs() - @boxes.sum(it => it.moved())
+  odd = @leftover()
   queue = List.filled_by(@boxes.size, i => i)
     .filter(i => @boxes[i].frozen_in is none)
     .sorted_by(i => -(@boxes[i].pot * @boxes[i].weight % @boxes[i].total_weight))

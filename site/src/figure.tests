@@ -1,0 +1,102 @@
+// No claim says what a view draws, so these read the sandbox back, and compare it with the model.
+import test_tabs { BrowserTab, css, open_tab }
+import ./explanation { explain, headline }
+import ./link
+import ./model { PlainLine, plain_lines }
+import ./reading { tallies, verdicts }
+import ./reason { reason_for }
+import ./samples { random_scene }
+import ./scene { Scene }
+
+with test_tabs
+
+test "on random rows, a figure shows each round, accounts for each pixel and explains each box" {
+  set_time_limit(5m)
+  tab = open_tab("/")
+  for seed in 100..124 {
+    scene = random_scene(seed)
+    tab.visit("/?row={link.write(scene)}")
+    if scene.wraps { tab.click(css("#sandbox .bar .switch input")) }
+    check_numbers(tab, scene)
+    check_places(tab, scene)
+    check_cards(tab, scene)
+  }
+}
+
+// A line with no rounds is still drawn twice, at its start and at its end.
+fn lanes(scene: Scene) -> List<List<Int>> {
+  plain_lines(scene)
+    .flat_map(line => if line.rows.size == 1 { line.rows + line.rows } else { line.rows })
+}
+
+fn check_numbers(tab: BrowserTab, scene: Scene) {
+  lines = plain_lines(scene)
+  widths = lanes(scene).flat_map(row => row)
+  expect tab.texts(css("#sandbox .lane .width")) == widths.map(width => "{width}")
+  expect tab.texts(css("#sandbox .final .leftover span"))
+    == lines.filter_map(line => leftover_label(line))
+  expect tallies(tab, "sandbox") == lines.map(line => sum_for(line, scene))
+}
+
+fn leftover_label(line: PlainLine) -> Text? {
+  pixels = line.leftover()
+  if pixels == 0 { return none }
+  "{pixels} {if line.slack > 0 { "spare" } else { "overflow" }}"
+}
+
+fn sum_for(line: PlainLine, scene: Scene) -> Text {
+  var sum = line.boxes.map(it => "{it.width}").join(" + ")
+  gaps = (line.boxes.size - 1) * scene.gap
+  if gaps > 0 { sum += " + {gaps} in gaps" }
+  if leftover_label(line) is some(label) {
+    sum += " {if line.slack > 0 { "+" } else { "−" }} {label}"
+  }
+
+  "{sum} = {scene.container}"
+}
+
+// The container's frame is the ruler, since a long row is drawn smaller than life.
+fn check_places(tab: BrowserTab, scene: Scene) {
+  frame = tab.bounding_box(css("#sandbox .frame"))
+  zoom = F64(scene.container) / frame.width
+  drawn = tab.bounding_boxes(css("#sandbox .lane > *"))
+    .map(it => (((it.x - frame.x) * zoom).round(), (it.width * zoom).round()))
+  expect drawn == lanes(scene).flat_map(row => places(row, scene))
+}
+
+// The left edge and the width of each box, and then of any spare space or overflow.
+fn places(widths: [Int], scene: Scene) -> List<(F64, F64)> {
+  var found = List<(F64, F64)>(), right = -Int(scene.gap)
+  for width in widths {
+    found.push((F64(right + scene.gap), F64(width)))
+    right += scene.gap + width
+  }
+
+  leftover = (scene.container - right).abs()
+  if leftover > 0 {
+    found.push((F64(min(right, scene.container)), F64(leftover)))
+  }
+
+  found
+}
+
+fn check_cards(tab: BrowserTab, scene: Scene) {
+  boxes = plain_lines(scene).flat_map(line => line.boxes)
+  expect tab.texts(css("#sandbox .title strong")) == boxes.map(it => it.box.name())
+  expect tab.texts(css("#sandbox .title b")) == boxes.map(it => "{it.width} px")
+  for it in boxes {
+    expect tab.count(css("#sandbox .final .frozen.kind-{it.box.kind.name}"))
+      == (if it.frozen_in is none { 0 } else { 1 })
+  }
+
+  var headlines = List<Text>(), sentences = List<Text>()
+  for line in scene.lines() {
+    for i in 0..line.end.slots.size {
+      headlines.push(headline(reason_for(line, i)))
+      sentences.push(explain(line, i))
+    }
+  }
+
+  expect verdicts(tab, "sandbox") == headlines
+  expect tab.texts(css("#sandbox .why")) == sentences
+}
