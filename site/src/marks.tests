@@ -1,5 +1,6 @@
-import ./box { Box }
+import ./box { Box, Kind }
 import ./explanation { headline }
+import ./model { PlainLine, plain_lines }
 import ./reason { reason_for }
 import ./samples { Sample }
 import ./scenes
@@ -63,4 +64,54 @@ test "behavior changes at every mark, and nowhere else" (sample: Sample) {
   }
 
   expect marked == changed
+}
+
+test "what a mark says is what the model does a pixel further on" (sample: Sample) {
+  scene = sample.scene()
+  for mark in marks_of(scene) {
+    if not mark.below.is_empty() { check_sentences(mark.below, scene.at(mark.width), -1) }
+    if not mark.above.is_empty() { check_sentences(mark.above, scene.at(mark.width), 1) }
+  }
+}
+
+fn check_sentences(said: [Text], scene: Scene, step: Int) {
+  (here, next) = (plain_lines(scene), plain_lines(scene.at(scene.container + step)))
+  for i, line in here {
+    kept = next[i].boxes.size
+    if kept == line.boxes.size { continue }
+    expect step < 0 and said.size == 1
+    expect named(said, "to the next line") == line.boxes[kept..].map(it => it.box.kind)
+    return
+  }
+
+  (starts, limit, leftover) = if step < 0 {
+    ("to shrink", "minimum", "overflows")
+  } else {
+    ("to grow", "maximum", "has space left over")
+  }
+
+  var starting = List<Kind>(), freezing = List<Kind>()
+  for at, line in next {
+    for i, it in line.boxes {
+      if it.frozen_in is not none and here[at].boxes[i].frozen_in is none {
+        freezing.push(it.box.kind)
+      }
+
+      if it.frozen_in is none and it.weight > 0 and here[at].slack == 0 {
+        starting.push(it.box.kind)
+      }
+    }
+
+    name = if next.size == 1 { "the row" } else { "line {at + 1}" }
+    expect said.has("{name} {leftover}") == (here[at].leftover() == 0 and line.leftover() > 0)
+  }
+
+  expect named(said, starts) == starting
+  expect named(said, limit) == freezing
+}
+
+// The boxes that are named in the sentences that have this phrase.
+fn named(said: [Text], phrase: Str) -> List<Kind> {
+  text = said.filter(it => it.contains(phrase)).join(" ").replace(",", "")
+  text.words().list().filter_map(word => Kind.all.first_where(kind => kind.label == word))
 }

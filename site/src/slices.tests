@@ -1,3 +1,5 @@
+import ./box { Box }
+import ./model { plain_lines }
 import ./row { Container }
 import ./samples { Sample }
 import ./scenes
@@ -31,4 +33,28 @@ test "the slices and what's left over add up to the spare or missing space" (sam
     for round in 0..line.rounds.size { total += moves(line, round).sum(move => move.0) }
     expect total == line.slack.abs()
   }
+}
+
+test "a caption has what's left to share, and names the boxes that freeze" (sample: Sample) {
+  scene = sample.scene()
+  for at, line in scene.lines() {
+    plain = plain_lines(scene)[at]
+    for round in 0..line.rounds.size {
+      caption = round_caption(line, round)
+      left = plain.slack - (plain.rows[round].sum() - plain.rows[0].sum())
+      expect caption.starts_with("{left.abs()} px")
+      for it in plain.boxes {
+        expect caption.contains(it.box.name()) == (it.frozen_in == round + 1)
+      }
+    }
+  }
+}
+
+test "a line says how it starts, and why it has no rounds" {
+  expect [519, 520, 521].map(width => start_caption(opening(width)))
+    == ["1 px missing", "an exact fit", "1 px spare"]
+  rigid = [Box { kind: :logo, preferred: 200, appetite: 0, give: 0 }]
+  expect idle_caption(Line(rigid, 0, 199)) == "no box can give anything up"
+  expect idle_caption(Line(rigid, 0, 200)) == "there’s nothing to share"
+  expect idle_caption(Line(rigid, 0, 201)) == "no box has an appetite"
 }
