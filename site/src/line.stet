@@ -59,6 +59,11 @@ pub fn Line.before(self, round: Int) -> Row {
 pub fn Line.boxes(self) -> List<Box> { @end.slots.map(slot => slot.box) }
 
 pub fn Line.index_of(self, kind: Kind) -> Int? {
+  claim match result {
+    some(index) => 0 <= index < @end.slots.size and @end.slots[index].box.kind == kind
+    none => every slot in @end.slots { slot.box.kind != kind }
+  }
+
   @end.slots.find_where(slot => slot.box.kind == kind)
 }
 

@@ -75,7 +75,8 @@ fn PlainLine.offer_shares(edit self) {
 
 fn PlainLine.hand_out_odd_pixels(edit self) {
   odd = @leftover()
-  queue = List.filled_by(@boxes.size, i => i)
+  queue = List
+    .filled_by(@boxes.size, i => i)
     .filter(i => @boxes[i].frozen_in is none)
     .sorted_by(i => -(@boxes[i].pot * @boxes[i].weight % @boxes[i].total_weight))
   for i in queue[..odd] { @boxes[i].width += @direction() }

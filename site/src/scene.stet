@@ -85,9 +85,10 @@ pub fn Scene.has(self, kind: Kind) -> Bool { @boxes.any(box => box.kind == kind)
 // This does nothing if the row already has a box of that kind.
 pub fn Scene.with_box(self, box: Box, index: Size) -> Scene {
   spec at = min(index, @boxes.size)
+  spec is_twin = any other in @boxes { other.kind == box.kind }
   claim never panics
   claim result == Scene { ..self, boxes: result.boxes }
-  claim if @has(box.kind) or @boxes.size == Kind.all.size {
+  claim if is_twin or @boxes.size == Kind.all.size {
     result.boxes == @boxes
   } else {
     result.boxes == @boxes[..at] + [box] + @boxes[at..]
