@@ -11,37 +11,60 @@ shows the sharing slowly.
 
 It's written in Stet, whose pages are experimental. It has only been tried in Chromium.
 
-    stet run --watch    # serves it, and needs Node 22.15 or later
-    stet prove          # proves the claims
-    stet test           # runs the tests, some of them in Chromium
-    stet release        # writes the site to site/dist
+    stet run --watch      # serves it, and needs Node 22.15 or later
+    stet prove            # proves the claims
+    stet test             # runs the tests, some of them in Chromium
+    stet test --scripts   # also has Chromium lay out the CSS that the page gives
+    stet release          # writes the site to site/dist
 
 ## The rules
 
-These are **proved** of the layout's numbers, whenever it returns an answer.
+These are **proved** of the layout's numbers, for every row that the page allows. The layout always
+ends, and never panics.
 
-- **The pixels add up.** Widths and gaps are whole pixels, and with the spare space or the overflow
-  they make the container's width. Space is only left over if every box is at its maximum or has no
-  appetite. A line only overflows if every box is at its minimum or has no give. (line.stet)
+- **The pixels add up.** Widths and gaps are whole pixels. The boxes start at the container's left
+  edge, with one gap between each two, and with the spare space or the overflow they make its width.
+  Space is only left over if every box is at its maximum or has no appetite. A line only overflows
+  if every box is at its minimum or has no give. (row.stet, line.stet)
 - **No box breaks its limits,** in any round. (slot.stet)
+- **The rounds lead from the preferred widths to the finished row,** with the same boxes, gap and
+  container all the way. In each, the boxes that haven't frozen share what the frozen ones left. A
+  box freezes in the first round whose share would break its limit, and stays at that limit. Until
+  then it's less than a pixel from its share, and never moves back. (line.stet, sharing.stet)
+- **The odd pixels go to the largest fractions,** leftmost first. (rounding.stet)
 - **The reason that's chosen for a width is the one that decided it.** A limit is only named if the
   box is at that limit, and its share would break it even at the rate that the others got in the
-  end. A share is only named if it's within the limit, and the box is less than a pixel from its
-  exact part of what the frozen boxes left. (reason.stet)
-- **Wrapping loses no box and keeps their order.** A box only starts a line if its preferred width
-  doesn't fit on the one before, and the preferred widths on a line of several boxes always fit.
-  (wrapping.stet)
+  end. It comes with the round in which the box froze, and with what was shared in that round. A
+  maximum of "none" is never named. A share is only named if it's within the limit, and the box is
+  less than a pixel from its exact part of what the frozen boxes left. (reason.stet)
+- **Wrapping loses no box and keeps their order.** Without it there's one line. With it, a box only
+  starts a line if its preferred width doesn't fit on the one before, and the preferred widths on a
+  line of several boxes always fit. So only a box that's alone shrinks or overflows. (scene.stet)
+- **Adding, removing or changing a box leaves the rest of the row alone.** A box's other numbers
+  only change when one width pushes another along. (scene.stet, box.stet)
 
-It's also proved that the rounds come to an end.
+It's also proved that no link, however damaged, makes the code that reads it panic.
+
+**The proofs stop at the numbers.** None covers a sentence, a view or a handler. They also share the
+code's own definitions of a box's weight and of what the frozen boxes leave, and they'd allow an
+extra round in which nothing moves. The model's test covers both.
+
+No row has two boxes of one kind. That's proved of adding, removing and changing a box, and is
+**checked at run time** when a link is read or the boxes are put in another order.
 
 These are **only tested**.
 
-- The layout doesn't panic, even on the largest row that the page allows.
-- Which box gets an odd pixel, the round that a box is said to freeze in, and its share in that round.
-- The words of each explanation, and all that's drawn: boxes, slices, sums and the chart.
-- Behavior changes at every mark, and nowhere else.
-- Every width is within a pixel of Chromium's own flexbox, on 24 random rows.
-- The numbers in the essay, the controls, the CSS and the links.
+- Every line and round agrees with a plain model that calls none of the page's code, on generated
+  rows. (model.tests, samples.tests)
+- So do each explanation's numbers and words, each round's caption, and what each mark says.
+- Behavior changes at every mark, and nowhere else, and the chart's curves are within 2 px of the
+  true widths, also on generated rows.
+- A figure draws the model's boxes, spare space, overflow and sums, and gives each card its own
+  explanation, on 24 random rows. Where slices and the chart are drawn is tested on a few fixed rows.
+- When the sandbox's CSS is copied into a blank page, Chromium gives it the figure's lines and gaps,
+  and widths within a pixel. So does the sandbox's own real row. That's on 11 extreme rows and 120
+  random ones, whose boxes have text but no padding, borders or margins. (test/copied_css.mjs)
+- The numbers in the essay, the controls, and that a link brings back its row.
 
 ## Choices
 
