@@ -41,6 +41,20 @@ test "one pixel can change two lines in opposite directions, and each gets its m
     == ["> 100: Logo starts to grow", "< 101: line 1 overflows"]
 }
 
+test "a line break doesn't hide what happens on another line at the same width" {
+  boxes = [
+    Box { kind: :story, minimum: 300, preferred: 300 },
+    Box { kind: :menu, preferred: 140 },
+    Box { kind: :cart, preferred: 150 },
+  ]
+  expect told(Scene { boxes, container: 300, wraps: true }).filter(it => it.starts_with("< 300"))
+    == [
+      "< 300: Story freezes at its minimum",
+      "< 300: line 1 overflows",
+      "< 300: Cart wraps to the next line",
+    ]
+}
+
 // All that a reader can see of a scene, apart from its numbers.
 fn behavior(scene: Scene) -> List<(List<Text>, Bool)> {
   scene.lines().map(
