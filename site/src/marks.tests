@@ -80,48 +80,46 @@ test "behavior changes at every mark, and nowhere else" (sample: Sample) {
   expect marked == changed
 }
 
-test "what a mark says is what the model does a pixel further on" (sample: Sample) {
+test "a mark says all that the model does a pixel further on, and no more" (sample: Sample) {
   scene = sample.scene()
-  for mark in marks_of(scene) {
-    if not mark.below.is_empty() { check_sentences(mark.below, scene.at(mark.width), -1) }
-    if not mark.above.is_empty() { check_sentences(mark.above, scene.at(mark.width), 1) }
+  marks = Map.of(marks_of(scene), mark => (Int(mark.width), mark))
+  for width in narrowest..widest {
+    if not marks.has(width) and not marks.has(width + 1) { continue }
+    check_sentences(marks.get(width)?.above else [], scene.at(width), 1)
+    check_sentences(marks.get(width + 1)?.below else [], scene.at(width + 1), -1)
   }
 }
 
 fn check_sentences(said: [Text], scene: Scene, step: Int) {
   (here, next) = (plain_lines(scene), plain_lines(scene.at(scene.container + step)))
-  for i, line in here {
-    kept = next[i].boxes.size
-    if kept == line.boxes.size { continue }
-    expect step < 0 and said.size == 1
-    expect named(said, "to the next line") == line.boxes[kept..].map(it => it.box.kind)
-    return
-  }
-
   (starts, limit, leftover) = if step < 0 {
     ("to shrink", "minimum", "overflows")
   } else {
     ("to grow", "maximum", "has space left over")
   }
 
-  var starting = List<Kind>(), freezing = List<Kind>()
+  var wrapping = List<Kind>(), starting = List<Kind>(), freezing = List<Kind>()
+  var leftovers = List<Text>()
   for at, line in next {
-    for i, it in line.boxes {
-      if it.frozen_in is not none and here[at].boxes[i].frozen_in is none {
-        freezing.push(it.box.kind)
-      }
+    was = here.first_where(it => it.boxes[0].box == line.boxes[0].box) else continue
+    if line.boxes.size < was.boxes.size {
+      wrapping += was.boxes[line.boxes.size..].map(it => it.box.kind)
+    }
 
-      if it.frozen_in is none and it.weight > 0 and here[at].slack == 0 {
-        starting.push(it.box.kind)
-      }
+    if line.boxes.size != was.boxes.size { continue }
+    for i, it in line.boxes {
+      if it.frozen_in is not none and was.boxes[i].frozen_in is none { freezing.push(it.box.kind) }
+      if it.frozen_in is none and it.weight > 0 and was.slack == 0 { starting.push(it.box.kind) }
     }
 
     name = if next.size == 1 { "the row" } else { "line {at + 1}" }
-    expect said.has("{name} {leftover}") == (here[at].leftover() == 0 and line.leftover() > 0)
+    if was.leftover() == 0 and line.leftover() > 0 { leftovers.push("{name} {leftover}") }
   }
 
+  expect named(said, "to the next line") == wrapping
   expect named(said, starts) == starting
   expect named(said, limit) == freezing
+  expect said.filter(it => it.ends_with(leftover)) == leftovers
 }
 
 // The boxes that are named in the sentences that have this phrase.

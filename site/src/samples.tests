@@ -9,7 +9,10 @@ type Few = List<Box> where 1 <= it.size <= Kind.all.size
 
 // A generated Scene seldom has many boxes, since their kinds have to differ. So a test takes one of
 // these. Raw numbers lean toward the extremes, and seeded ones toward rows with several rounds.
-pub type Sample = raw(boxes: Few, container: Container, gap: Gap, wraps: Bool) | seeded(u32)
+pub type Sample =
+  | raw(boxes: Few, container: Container, gap: Gap, wraps: Bool)
+  | seeded(u32)
+  | tied(u32)
 
 pub fn Sample.scene(self) -> Scene {
   match self {
@@ -18,7 +21,19 @@ pub fn Sample.scene(self) -> Scene {
       Scene { boxes: renamed, container, gap, wraps }
     }
     :seeded(seed) => random_scene(seed)
+    :tied(seed) => tied_scene(seed)
   }
+}
+
+// A wrapping row with so few different widths that several lines change at the same pixel.
+fn tied_scene(seed: Int) -> Scene {
+  var rng = random.new(seed), boxes = List<Box>()
+  for kind in Kind.all {
+    preferred = [60, 60, 61, 120, 121][rng.below(5)]
+    boxes.push(random_box(edit rng, kind, 120).adjusted(:preferred, preferred))
+  }
+
+  Scene { boxes, container: 119 + rng.below(4), gap: 0, wraps: true }
 }
 
 // A row whose limits are near enough to its preferred widths to matter.
