@@ -14,48 +14,30 @@ pub fn marks_of(scene: Scene) -> List<Mark> {
   var found = List<Mark>(), below = List<Text>(), here = scene.at(narrowest).lines()
   for width in narrowest..=widest {
     wider = scene.at(min(width + 1, widest)).lines()
-    above = when_widened(here, wider)
+    above = changes_between(here, wider, 1)
     if below.size + above.size > 0 { found.push(Mark { width, below, above }) }
-    below = when_narrowed(wider, here)
+    below = changes_between(wider, here, -1)
     here = wider
   }
 
   found
 }
 
-// Each change is told once, in the direction that leads away from an exact fit.
-fn when_widened(before: [Line], after: [Line]) -> List<Text> {
-  if not wrapped(after, before).is_empty() { return [] }
+// Each change is told once, in the direction that leads away from an exact fit. A line that gains
+// or loses a box starts afresh, so only the break is told of it.
+fn changes_between(before: [Line], after: [Line], step: Int) -> List<Text> {
   var found = List<Text>()
   for i, line in after {
-    if line.slack > 0 { found += changes(before[i], line, line_name(after, i)) }
+    was = before.first_where(it => it.end.slots[0].box == line.end.slots[0].box) else continue
+    kept = line.end.slots.size
+    if kept < was.end.slots.size {
+      found.push("{said_of(was.end.slots[kept..], "wraps", "wrap")} to the next line")
+    } else if kept == was.end.slots.size and line.slack * step > 0 {
+      found += changes(was, line, line_name(after, i))
+    }
   }
 
   found
-}
-
-fn when_narrowed(before: [Line], after: [Line]) -> List<Text> {
-  moving = wrapped(before, after)
-  if not moving.is_empty() {
-    return ["{said_of(moving, "wraps", "wrap")} to the next line"]
-  }
-
-  var found = List<Text>()
-  for i, line in after {
-    if line.slack < 0 { found += changes(before[i], line, line_name(after, i)) }
-  }
-
-  found
-}
-
-// The boxes that have left the first line that differs. Any later differences follow from that.
-fn wrapped(wide: [Line], narrow: [Line]) -> List<Slot> {
-  for i, line in wide {
-    kept = narrow[i].end.slots.size
-    if kept < line.end.slots.size { return line.end.slots[kept..] }
-  }
-
-  []
 }
 
 fn changes(before: Line, after: Line, name: Str) -> List<Text> {
