@@ -70,3 +70,10 @@ test "wrapped lines show their rounds when asked" {
   tab.click(css("#wrapping .switch input"))
   expect tab.texts(css("#wrapping .slice")) == ["260", "140", "60", "10"]
 }
+
+test "a box that grows alone on its line doesn't deny that a box on another line grows" {
+  tab = open_tab("/")
+  expect tab.texts(css("#wrapping .change")) == ["+260", "+150", "+60"]
+  expect tab.texts(css("#wrapping .why"))[1]
+    == "No other box on its line can grow, so it takes all of the 260 spare px."
+}
