@@ -1,6 +1,7 @@
 import ./model { PlainBox, PlainLine, plain_lines }
 import ./row { Container }
 import ./samples { Sample, random_scene }
+import ./slices { idle_caption }
 
 const boxes = [
   Box { kind: :menu, minimum: 90, preferred: 100, maximum: 120 },
@@ -185,6 +186,18 @@ test "the random rows reach every kind of explanation" {
     "rounded up", "rounded down", "…",
   ]
   expect phrases.filter(phrase => not said.contains(phrase)) == []
+}
+
+// These sentences are made from one line, so they can't know what's true of the others.
+test "a sentence about every box, or all the space, keeps to its own line" (sample: Sample) {
+  for line in sample.scene().lines() {
+    var said = List.filled_by(line.end.slots.size, i => explain(line, i))
+    if line.rounds.is_empty() { said.push(idle_caption(line)) }
+    for sentence in said.join(".").lower_ascii().split('.') {
+      is_sweeping = ["no box", "no other", "nothing"].any(phrase => sentence.contains(phrase))
+      if is_sweeping { expect sentence.contains(" line") }
+    }
+  }
 }
 
 test "a box's facts leave out only what's usual, or has a knob" {
