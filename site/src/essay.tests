@@ -21,7 +21,7 @@ test "spare space goes by appetite" {
   expect widths_for(tab, "growing", "An odd pixel") == "154 273 133"
   try_out(tab, "growing", "Nobody’s hungry")
   expect tallies(tab, "growing") == ["120 + 240 + 100 + 20 in gaps + 300 spare = 780"]
-  expect tab.texts(css("#growing .round")) == ["No rounds no box has an appetite"]
+  expect tab.texts(css("#growing .round")) == ["No rounds no box on this line has an appetite"]
 }
 
 test "a full box freezes" {

@@ -25,7 +25,7 @@ pub fn explain(line: Line, index: Int) -> Text {
   slot = line.end.slots[index]
   keeps = "keeps its preferred {slot.box.preferred} px"
   match reason_for(line, index) {
-    :exact_fit => "Nothing is spare and nothing is missing, so it {keeps}."
+    :exact_fit => "Nothing is spare or missing on its line, so it {keeps}."
     :no_appetite => "Its appetite is 0, so it takes no spare space and {keeps}."
     :no_give => "Its give is 0, so it covers none of the missing space and {keeps}."
     :nothing_to_give => "Its preferred width is 0 px, so it can't get any narrower."
@@ -66,7 +66,7 @@ fn explain_share(slot: Slot, line: Line) -> Text {
   }
 
   if slot.weight() == pot.weight {
-    return "{opening}No other box can {ability}, so it {verb} all of {rest}."
+    return "{opening}No other box on its line can {ability}, so it {verb} all of {rest}."
   }
 
   part = "Its {weight_name} is {slot.weight()} out of {pot.weight}"

@@ -32,7 +32,7 @@ test "a limit isn't blamed until the share goes past it" {
 test "a later share is a part of what the frozen boxes left" {
   expect told(590)[1..] == [
     "Frozen at its maximum. By round 2 its share of the spare space came to 113.33… px, but its maximum of 300 px let it take only 100.",
-    "Took its share. Menu and Photo took 120 of the 190 spare px and froze. No other box can grow, so it takes all of the other 70.",
+    "Took its share. Menu and Photo took 120 of the 190 spare px and froze. No other box on its line can grow, so it takes all of the other 70.",
   ]
   expect told(300)[..2] == [
     "Frozen at its minimum. In round 1 its share of the missing space came to 25 px, but its minimum of 90 px let it give up only 10.",
@@ -47,7 +47,7 @@ test "a box that doesn't move says why not" {
     Box { kind: :cart, minimum: 50, preferred: 50 },
   ]
   expect told(200, row: still)[0]
-    == "Got its preferred width. Nothing is spare and nothing is missing, so it keeps its preferred 150 px."
+    == "Got its preferred width. Nothing is spare or missing on its line, so it keeps its preferred 150 px."
   expect told(300, row: still)[0]
     == "Has no appetite. Its appetite is 0, so it takes no spare space and keeps its preferred 150 px."
   expect told(180, row: still) == [
@@ -104,7 +104,8 @@ fn share_phrases(each: PlainBox, line: PlainLine) -> List<Text> {
   }
 
   if line.boxes.count(it => it.frozen_in is none and it.weight > 0) == 1 {
-    return phrases + ["No other box can {words.ability}, so it {words.verbs} all of {whole}."]
+    return phrases
+      + ["No other box on its line can {words.ability}, so it {words.verbs} all of {whole}."]
   }
 
   exact = F64(each.pot * each.weight) / F64(each.total_weight)

@@ -44,6 +44,10 @@ pub fn round_caption(line: Line, round: Int) -> Text {
 
 // Says why a line has no rounds.
 pub fn idle_caption(line: Line) -> Str {
-  if line.slack == 0 { return "there’s nothing to share" }
-  if line.slack > 0 { "no box has an appetite" } else { "no box can give anything up" }
+  if line.slack == 0 { return "this line has nothing to share" }
+  if line.slack > 0 {
+    "no box on this line has an appetite"
+  } else {
+    "no box on this line can shrink"
+  }
 }

@@ -54,7 +54,7 @@ test "a line says how it starts, and why it has no rounds" {
   expect [519, 520, 521].map(width => start_caption(opening(width)))
     == ["1 px missing", "an exact fit", "1 px spare"]
   rigid = [Box { kind: :logo, preferred: 200, appetite: 0, give: 0 }]
-  expect idle_caption(Line(rigid, 0, 199)) == "no box can give anything up"
-  expect idle_caption(Line(rigid, 0, 200)) == "there’s nothing to share"
-  expect idle_caption(Line(rigid, 0, 201)) == "no box has an appetite"
+  expect idle_caption(Line(rigid, 0, 199)) == "no box on this line can shrink"
+  expect idle_caption(Line(rigid, 0, 200)) == "this line has nothing to share"
+  expect idle_caption(Line(rigid, 0, 201)) == "no box on this line has an appetite"
 }
