@@ -43,3 +43,11 @@ test "a maximum below the preferred width takes that down with it" {
   expect tab.texts(css("#freezing .facts"))[0] == "prefers 64 · appetite 1"
   expect widths(tab, "freezing") == "64 306 250"
 }
+
+test "a slider that goes to its end and back leaves the box as it was" {
+  tab = open_tab("/")
+  tab.press_in(control("freezing", "Logo maximum"), "home")
+  tab.type(control("freezing", "Logo maximum"), "130")
+  expect tab.texts(css("#freezing .facts"))[0] == "prefers 100 · appetite 1"
+  expect widths(tab, "freezing") == "130 260 230"
+}
