@@ -1,5 +1,7 @@
-import test_tabs { css, open_tab }
-import ./reading { control, enter, tallies, try_out, widths }
+import random
+import test_tabs { BrowserTab, css, open_tab }
+import ./box { widest }
+import ./reading { control, edge, enter, tallies, try_out, widths }
 
 with test_tabs
 
@@ -15,6 +17,40 @@ test "a reader builds a row" {
   expect widths(tab, "sandbox") == "108 198 144 250"
   tab.click("Wrap")
   expect tallies(tab, "sandbox") == ["160 + 310 + 250 + 40 in gaps = 760", "760 = 760"]
+}
+
+// A box's five numbers, as its fields show them.
+fn numbers(tab: BrowserTab, kind: Kind) -> List<Int> {
+  fields = Setting.all.map(setting => control("sandbox", "{kind.label} {setting.name}, exactly"))
+  fields.map(field => tab.value(field).to_int() else widest)
+}
+
+test "what a knob does depends on where it ends up, and not on the way there" {
+  set_time_limit(2m)
+  tab = open_tab("/")
+  var rng = random.new(1)
+  for start in scenes.article.boxes {
+    var box = start
+    for setting in rng.sample(Setting.all, Setting.all.size) {
+      slider = control("sandbox", "{box.name()} {setting.name}")
+      end = rng.below(setting.most / setting.step + 1) * setting.step
+      for value in [0, setting.most, end] {
+        tab.type(slider, "{value}")
+        tab.press_in(edge("sandbox"), "left")
+      }
+
+      box = box.adjusted(setting, end)
+      expect numbers(tab, box.kind) == Setting.all.map(each => box.get(each))
+    }
+  }
+}
+
+test "a knob doesn't bring back the numbers of a row that's been replaced" {
+  tab = open_tab("/")
+  tab.type(control("sandbox", "Menu preferred"), "0")
+  try_out(tab, "sandbox", "Equal columns")
+  tab.type(control("sandbox", "Menu preferred"), "130")
+  expect numbers(tab, :menu) == [130, 0, widest, 1, 1]
 }
 
 test "Undo puts a box back in its place, and keeps later changes" {
