@@ -1,5 +1,5 @@
 // The state of one figure. Every change goes through `show`, which stops whatever is playing.
-import ./box { narrowest, widest }
+import ./box { Kind, Setting, narrowest, widest }
 import ./row { Container }
 import ./scale { Scale }
 import ./scene { Adjustment, Scene }
@@ -8,8 +8,12 @@ import ./scene { Adjustment, Scene }
 const round_time = 1800ms
 const glide_milliseconds = 600.0
 
+// The knob that was last to change the boxes, and the scene as that knob first found it.
+data Turn { kind: Kind, setting: Setting, from: Scene }
+
 pub helper playable(start: Scene) {
   pub var scene: Scene = start
+  var turn: Turn? = none
 
   // The round that's being replayed, counted from 0.
   pub var replayed: Int? = none
@@ -21,12 +25,23 @@ pub helper playable(start: Scene) {
   pub fn show(next: Scene) {
     glide.stop()
     stop_replay()
+    if next.boxes != @scene.boxes { @turn = none }
     @scene = next
   }
 
   pub fn resize(width: Int) { show(@scene.at(width.clamp(narrowest, widest))) }
 
-  pub fn adjust(change: Adjustment) { show(@scene.adjusted(change)) }
+  // A width that a knob has pushed along goes back when that knob does.
+  pub fn adjust(change: Adjustment) {
+    (kind, setting) = (change.kind, change.setting)
+    from = match @turn {
+      some(turn) if turn.kind == kind and turn.setting == setting => turn.from
+      else => @scene
+    }
+
+    show(Scene { ..@scene, boxes: from.adjusted(change).boxes })
+    @turn = Turn { kind, setting, from }
+  }
 
   // The boxes change at once, and the edge slides to its new place.
   pub fn slide_to(next: Scene) {
