@@ -70,6 +70,26 @@ test "Undo doesn't make a twin of a box that was added again" {
   expect tab.texts(css("#sandbox .final .name")) == ["Story", "Photo", "Menu"]
 }
 
+test "Undo brings back a box's own numbers, even if one of its kind was added meanwhile" {
+  tab = open_tab("/")
+  tab.click("Remove Menu")
+  tab.click("Add Menu")
+  tab.click("Undo")
+  expect numbers(tab, :menu) == [120, 100, 160, 1, 1]
+}
+
+test "undoing a starter doesn't throw away the work that was done on it" {
+  tab = open_tab("/")
+  tab.click("Add Cart")
+  try_out(tab, "sandbox", "Equal columns")
+  tab.type(control("sandbox", "Menu appetite"), "4")
+  tab.click("Undo")
+  expect numbers(tab, :menu) == [120, 100, 160, 1, 1]
+  expect tab.is_visible("Undo")
+  tab.click("Undo")
+  expect numbers(tab, :menu) == [0, 0, widest, 4, 1]
+}
+
 test "the last box can't be removed" {
   tab = open_tab("/")
   tab.click("Remove Menu")
