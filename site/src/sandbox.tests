@@ -1,5 +1,5 @@
 import random
-import test_tabs { BrowserTab, css, open_tab }
+import test_tabs { BrowserTab, css, open_tab, wait }
 import ./box { widest }
 import ./reading { control, edge, enter, tallies, try_out, widths }
 
@@ -88,6 +88,25 @@ test "undoing a starter doesn't throw away the work that was done on it" {
   expect tab.is_visible("Undo")
   tab.click("Undo")
   expect numbers(tab, :menu) == [0, 0, widest, 4, 1]
+}
+
+test "Undo brings back what was lost, and all that's been made since is one more Undo away" {
+  tab = open_tab("/")
+  tab.type(control("sandbox", "Menu give"), "3")
+  lost = numbers(tab, :menu)
+  loss = each("Remove Menu", "A site header")
+  tab.click(loss)
+  wait(1s)
+  if tab.is_visible("Add Menu") { tab.click("Add Menu") }
+  tab.click(each("Wrap", if loss == "Remove Menu" { "Add Cart" } else { "Add Photo" }))
+  tab.type(control("sandbox", "Menu appetite"), each("1", "4"))
+  made = (numbers(tab, :menu), tallies(tab, "sandbox"))
+  tab.click(each("The boxes", "The CSS"))
+  tab.click("Undo")
+  tab.click("The boxes")
+  expect numbers(tab, :menu) == lost
+  if tab.is_visible("Undo") { tab.click("Undo") }
+  expect (numbers(tab, :menu), tallies(tab, "sandbox")) == made
 }
 
 test "the last box can't be removed" {
