@@ -34,13 +34,22 @@ pub view Sandbox() {
     if @state.scene != @remembered { remember(@state.scene) }
   }
 
-  action start_from(starter: Scene) {
+  fn start_from(starter: Scene) {
+    offer_back(@state.scene)
+    @state.slide_to(starter)
+  }
+
+  fn replace_row(next: Scene) {
+    offer_back(@state.scene)
+    @state.show(next)
+  }
+
+  // A starter needs no Undo, since it has a button of its own.
+  action offer_back(lost: Scene) {
     overlap if running
 
-    before = @state.scene
-    @state.slide_to(starter)
-    if scenes.starters.any(each => each.scene.at(before.container) == before) { return }
-    if await toasts.show_with_button("Your row was replaced.", "Undo") { @state.show(before) }
+    if scenes.starters.any(each => each.scene.at(lost.container) == lost) { return }
+    if await toasts.show_with_button("Your row was replaced.", "Undo") { replace_row(lost) }
   }
 
   if is_link_damaged() {
@@ -68,7 +77,7 @@ pub view Sandbox() {
       match @panel {
         :boxes => {
           <RowSettings state={@state}/>
-          <BoxEditors state={@state}/>
+          <BoxEditors state={@state} on.replace={replace_row(value)}/>
         }
         :marks => <WidthMap state={@state}/>
         :css => <RealRow scene={@state.scene}/>
@@ -116,15 +125,18 @@ view RowSettings(state: playable) {
   </div>
 }
 
-view BoxEditors(state: playable) {
+view BoxEditors(state: playable, on.replace: Scene) {
   action remove(box: Box) {
     overlap if running
 
     index = state.scene.boxes.find(box) else return
     state.show(state.scene.without_box(box.kind))
-    if await toasts.show_with_button("{box.name()} was removed.", "Undo") {
-      state.show(state.scene.with_box(box, index))
-    }
+    if not await toasts.show_with_button("{box.name()} was removed.", "Undo") { return }
+    if not state.scene.has(box.kind) { return state.show(state.scene.with_box(box, index)) }
+
+    // Another of its kind has been added since, and has to give up its place.
+    boxes = state.scene.boxes.map(other => if other.kind == box.kind { box } else { other })
+    await on.replace(Scene { ..state.scene, boxes })
   }
 
   fn reorder(move: sortable.Move<Kind>) {

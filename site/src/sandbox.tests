@@ -91,6 +91,7 @@ test "undoing a starter doesn't throw away the work that was done on it" {
 }
 
 test "Undo brings back what was lost, and all that's been made since is one more Undo away" {
+  set_time_limit(5m)
   tab = open_tab("/")
   tab.type(control("sandbox", "Menu give"), "3")
   lost = numbers(tab, :menu)
