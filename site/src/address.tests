@@ -51,3 +51,22 @@ test "a link opens at the sandbox, and saving to the address doesn't scroll the 
   wait(1s)
   expect tab.address().contains("500_9") and tab.bounding_box(css("h1")).y == before
 }
+
+test "a reload straight after a change keeps it" {
+  tab = open_tab("/")
+  tab.click("Remove Menu")
+  tab.reload()
+  expect widths(tab, "sandbox") == "450 300"
+}
+
+test "going Back to another section leaves the latest row in the address" {
+  tab = open_tab("/")
+  tab.visit("/#sandbox")
+  tab.click("Remove Menu")
+  wait(1s)
+  tab.back()
+  wait(1s)
+  expect widths(tab, "sandbox") == "450 300"
+  tab.reload()
+  expect widths(tab, "sandbox") == "450 300"
+}
