@@ -1,5 +1,6 @@
-import test_tabs { css, open_tab, wait }
-import ./reading { tallies, widths }
+import random
+import test_tabs { css, open_blank_tab, open_tab, wait }
+import ./reading { control, edge, tallies, try_out, widths }
 
 with test_tabs
 
@@ -69,4 +70,26 @@ test "going Back to another section leaves the latest row in the address" {
   expect widths(tab, "sandbox") == "450 300"
   tab.reload()
   expect widths(tab, "sandbox") == "450 300"
+}
+
+test "after any step, the address brings back the row that's on show" {
+  set_time_limit(5m)
+  (tab, other) = (open_tab("/"), open_blank_tab())
+  tab.visit("/#sandbox")
+  var rng = random.new(each(0..3))
+  for step in rng.sample([0, 1, 2, 3, 4, 5, 6, 7], 8) {
+    match step {
+      0 => tab.click("Wrap")
+      1 => tab.type("Gap", "25")
+      2 => tab.type(control("sandbox", "Menu preferred"), "300")
+      3 => tab.press_in(edge("sandbox"), "left")
+      4 => tab.click(css(".editors > li:last-child .title button"))
+      5 => tab.click(css(".shelf button:first-child"))
+      6 => try_out(tab, "sandbox", "A site header")
+      else => tab.back()
+    }
+
+    other.visit(tab.address())
+    expect tallies(other, "sandbox") == tallies(tab, "sandbox")
+  }
 }
