@@ -26,11 +26,10 @@ pub view Sandbox() {
   live remembered = linked_scene() else scenes.article
   live state = playable(@remembered)
 
-  // A browser limits how often an address may change, so this waits for a drag to rest.
+  // Back can put an older row in the address, so this follows the address as well as the scene.
   task keep_in_address {
-    restart on @state.scene
+    restart on @state.scene, @remembered
 
-    await sleep(400ms)
     if @state.scene != @remembered { remember(@state.scene) }
   }
 
