@@ -80,3 +80,13 @@ test "a single pixel of overflow still has a label that can be read" {
   enter(tab, control("opening", "Container width"), "309")
   expect tab.bounding_box(css("#opening .final span", text: "1 overflow")).width > 50.0
 }
+
+test "on a narrow screen, Shift+Tab doesn't take the focus under the row that stays in sight" {
+  tab = open_tab("/")
+  tab.resize(640, 360)
+  tab.focus(control("sandbox", "Photo give, exactly"))
+  for _ in 0..7 { tab.press("shift+tab") }
+  slider = control("sandbox", "Photo minimum")
+  expect tab.is_focused(slider)
+  expect not tab.bounding_box(slider).overlaps(tab.bounding_box(css("#sandbox .stage")))
+}
