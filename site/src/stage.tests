@@ -90,3 +90,24 @@ test "on a narrow screen, Shift+Tab doesn't take the focus under the row that st
   expect tab.is_focused(slider)
   expect not tab.bounding_box(slider).overlaps(tab.bounding_box(css("#sandbox .stage")))
 }
+
+// The most rounds that a row can have make the tallest stage.
+const six_rounds = "900_0_nowrap_logo-0-0-0-1-1_menu-0-0-151-1-1_search-0-0-180-1-1"
+  + "_photo-0-0-188-1-1_story-0-0-190-1-1_cart-0-0-900-1-1"
+
+test "whatever has the focus below a stage can be seen, however many rounds there are" {
+  set_time_limit(5m)
+  tab = open_tab("/?row={six_rounds}")
+  expect tab.count(css("#sandbox .round")) == 6
+  (width, height) = each((320, 256), (600, 800))
+  tab.resize(width, height)
+  for section in ["growing", "changing", "sandbox"] {
+    tab.focus(css("#{section} .box-cards > li:last-child .knob:last-of-type .exact"))
+    while not tab.is_focused(edge(section)) {
+      focused = tab.bounding_box(css(":focus"))
+      expect 0.0 < focused.y + focused.height / 2.0 < F64(height)
+      expect not focused.overlaps(tab.bounding_box(css("#{section} .stage")))
+      tab.press("shift+tab")
+    }
+  }
+}
