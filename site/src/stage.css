@@ -73,5 +73,7 @@
 
   /* The cards are stacked here, so the finished row stays in sight while their knobs are used. */
   .stage:not(.wrapping) { position: sticky; z-index: 3; top: 0; background: var(--sheet); box-shadow: 0 0 0 8px var(--sheet) }
-  .stage.with-rounds:not(.wrapping) { top: -256px }
+
+  /* The rounds scroll away. Three fit their fixed height, and each further one adds 70px. */
+  .stage.with-rounds:not(.wrapping) { top: min(-256px, -30px - var(--rounds) * 70px) }
 }

@@ -29,6 +29,7 @@ pub view Stage(state: playable, shows_rounds: Bool) {
     class.wrapping={state.scene.wraps}
     class.overflowing={state.lines.any(line => line.end.overflow() > 0)}
     class.with-rounds={shows_rounds}
+    style.--rounds="{state.round_count}"
     on.pointerdown={if @grabbed_at is not none { @zoom = F64(state.scale.span) / event.width }}
     on.keydown.home.prevent={state.resize(narrowest)}
     on.keydown.end.prevent={state.resize(widest)}

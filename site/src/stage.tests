@@ -105,7 +105,7 @@ test "whatever has the focus below a stage can be seen, however many rounds ther
     tab.focus(css("#{section} .box-cards > li:last-child .knob:last-of-type .exact"))
     while not tab.is_focused(edge(section)) {
       focused = tab.bounding_box(css(":focus"))
-      expect 0.0 < focused.y + focused.height / 2.0 < F64(height)
+      expect 0.0 <= focused.y < F64(height)
       expect not focused.overlaps(tab.bounding_box(css("#{section} .stage")))
       tab.press("shift+tab")
     }
