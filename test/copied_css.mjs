@@ -2,11 +2,7 @@
 // Copies the CSS from the built page, as a reader would, and pastes it into a blank one. There
 // Chromium has to lay the row out as the figure did. A page test can't, since it has no blank page.
 import assert from "node:assert/strict"
-import { once } from "node:events"
-import { readFile } from "node:fs/promises"
-import { createServer } from "node:http"
-import { extname, join } from "node:path"
-import { startChromium } from "./support/chromium.mjs"
+import { withSite } from "./support/site.mjs"
 
 const kinds = ["logo", "menu", "search", "photo", "story", "cart"]
 const allSix = numbers => kinds.map(kind => `${kind}-${numbers}`).join("_")
@@ -100,18 +96,7 @@ function compare(ours, theirs, gap, where) {
   }
 }
 
-async function serveSite(request, response) {
-  const { pathname } = new URL(request.url, "http://127.0.0.1")
-  const file = join(process.env.SITE, pathname === "/" ? "index.html" : pathname)
-  const type = { ".html": "text/html", ".js": "text/javascript" }[extname(file)] ?? "text/plain"
-  const body = await readFile(file).catch(() => null)
-  response.writeHead(body ? 200 : 404, { "content-type": type }).end(body)
-}
-
-const server = createServer(serveSite).listen(0, "127.0.0.1")
-await once(server, "listening")
-const chromium = startChromium()
-try {
+await withSite(async (chromium, origin) => {
   const permissions = ["clipboardReadWrite", "clipboardSanitizedWrite"]
   await chromium.send("Browser.grantPermissions", { permissions })
   const blank = await chromium.openTab()
@@ -119,7 +104,7 @@ try {
   const rows = [...extremeRows, ...randomRows(120)]
   for (const row of rows) {
     const [container, gap, , ...boxes] = row.split("_")
-    await essay.visit(`http://127.0.0.1:${server.address().port}/?row=${row}`)
+    await essay.visit(`${origin}/?row=${row}`)
     const { css, lines } = await essay.call(copyRow)
     await blank.call(pasteRow, css, container, boxes.map(box => box.split("-")[0]))
     compare(lines, await blank.call(measure, ".row"), Number(gap), `${row}, pasted`)
@@ -127,7 +112,4 @@ try {
   }
 
   console.log(`Chromium agrees on ${rows.length} rows.`)
-} finally {
-  await chromium.stop()
-  server.close()
-}
+})

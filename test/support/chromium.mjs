@@ -55,6 +55,7 @@ export function startChromium() {
     await send("Emulation.setFocusEmulationEnabled", { enabled: true }, sessionId)
     await send("Page.enable", {}, sessionId)
     return {
+      send: (method, params) => send(method, params, sessionId),
       visit: url =>
         Promise.all([
           next(`${sessionId} Page.loadEventFired`),
