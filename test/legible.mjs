@@ -1,0 +1,55 @@
+#!/usr/bin/env node
+// Checks that the figures can be read, under browser settings that a page test can't change.
+import assert from "node:assert/strict"
+import { withSite } from "./support/site.mjs"
+
+// This runs in the tab. It gives every figure each container in turn, and lists the numbers that
+// show only in part, as when 150 reads as 15.
+async function cutNumbers(containers) {
+  const all = (selector, parent = document) => [...parent.querySelectorAll(selector)]
+  const cut = new Set()
+  while (all(".stage").length === 0) await new Promise(requestAnimationFrame)
+  for (const container of containers) {
+    for (const field of all('[aria-label="Container width"]')) {
+      field.value = container
+      for (const type of ["input", "change"]) field.dispatchEvent(new Event(type, { bubbles: true }))
+    }
+
+    await new Promise(requestAnimationFrame)
+    if (all(".edge").some(edge => edge.ariaValueNow !== `${container}`)) throw new Error("No move")
+    const shown = all(".width, .change").filter(it => it.checkVisibility({ opacityProperty: true }))
+    if (shown.length === 0) throw new Error("No number shows")
+    for (const number of shown) {
+      const range = new Range()
+      range.selectNodeContents(number)
+      const text = range.getBoundingClientRect()
+      const covered = element => {
+        const { left, right, top, bottom } = element.getBoundingClientRect()
+        if (bottom <= text.top || top >= text.bottom) return 0
+        return Math.min(right, text.right) - Math.max(left, text.left)
+      }
+
+      // A digit has about a pixel of blank at each side.
+      const isClipped = text.width - covered(number.closest(".box")) > 1
+      const isUnderSlice = all(".slice", number.closest(".stage")).some(it => covered(it) > 1)
+      if (isClipped || isUnderSlice) cut.add(`${number.textContent} at ${container}`)
+    }
+  }
+
+  return [...cut]
+}
+
+await withSite(async (chromium, origin) => {
+  const tab = await chromium.openTab()
+  await tab.visit(origin)
+  const problems = []
+  for (const [width, standard, containers] of [[390, 16, [250]], [390, 24, [660]]]) {
+    const screen = { width, height: 800, deviceScaleFactor: 1, mobile: false }
+    await tab.send("Emulation.setDeviceMetricsOverride", screen)
+    await tab.send("Page.setFontSizes", { fontSizes: { standard } })
+    const cut = await tab.call(cutNumbers, containers)
+    if (cut.length > 0) problems.push(`${width} px, font ${standard}: ${cut.length} cut, as ${cut[0]}`)
+  }
+
+  assert.deepEqual(problems, [])
+})
