@@ -39,16 +39,22 @@ async function cutNumbers(containers) {
   return [...cut]
 }
 
+// The essay's rows are joined by one whose boxes move by hundreds of pixels, down to nothing.
+const row = "900_0_nowrap_logo-900-0-900-1-1_menu-400-20-900-1-1_story-100-0-900-1-1_cart-200-0-900-1-5"
+const containers = Array.from({ length: 81 }, (_, i) => 100 + 10 * i)
+
 await withSite(async (chromium, origin) => {
   const tab = await chromium.openTab()
-  await tab.visit(origin)
+  await tab.visit(`${origin}/?row=${row}`)
   const problems = []
-  for (const [width, standard, containers] of [[390, 16, [250]], [390, 24, [660]]]) {
-    const screen = { width, height: 800, deviceScaleFactor: 1, mobile: false }
-    await tab.send("Emulation.setDeviceMetricsOverride", screen)
-    await tab.send("Page.setFontSizes", { fontSizes: { standard } })
-    const cut = await tab.call(cutNumbers, containers)
-    if (cut.length > 0) problems.push(`${width} px, font ${standard}: ${cut.length} cut, as ${cut[0]}`)
+  for (const width of [390, 1280]) {
+    for (const standard of [16, 24]) {
+      const screen = { width, height: 800, deviceScaleFactor: 1, mobile: false }
+      await tab.send("Emulation.setDeviceMetricsOverride", screen)
+      await tab.send("Page.setFontSizes", { fontSizes: { standard } })
+      const cut = await tab.call(cutNumbers, containers)
+      if (cut.length > 0) problems.push(`${width} px, font ${standard}: ${cut.length}, as ${cut[0]}`)
+    }
   }
 
   assert.deepEqual(problems, [])
