@@ -20,7 +20,8 @@
   transition: box-shadow 250ms;
 }
 
-.lane:not(.final) .box > :global(*) { z-index: 1; flex: none; margin-left: 6px }
+.label { z-index: 1; display: flex; align-items: center; container-type: inline-size }
+.label > :global(*) { flex: none; margin-left: 6px }
 .final .box { flex-direction: column; justify-content: end; border-radius: 4px 4px 9px 9px }
 
 .frozen {
@@ -34,7 +35,7 @@
 .frozen :global(svg) { color: var(--ice-ink) }
 
 .gain { position: absolute; inset: 0 0 auto auto; height: 22px; border-radius: 0 0 0 4px; background: var(--color) }
-.lane:not(.final) .box > .gain { z-index: 0; height: 100%; border-radius: 0; opacity: 0.5 }
+.lane:not(.final) .gain { height: 100%; border-radius: 0; opacity: 0.5 }
 .change { position: absolute; top: 0; right: 6px; font-weight: 700; line-height: 22px }
 .gain + .change { right: 0; padding: 0 6px; color: light-dark(#25222b, #ffffff); text-shadow: 0 0 3px light-dark(#0000, #000) }
 .name { display: flex; gap: 5px; align-items: center; font-size: 0.85rem; font-weight: 600 }
@@ -48,8 +49,8 @@
 .overflow { box-shadow: inset 0 -3px var(--alarm) }
 
 /* A number that's cut short would mislead, so one that doesn't fit is left to the sum below. */
-@container (max-width: 76px) { .name span { display: none } }
-@container (max-width: 48px) { .lane:not(.final) .frozen .width { opacity: 0 } }
-@container (max-width: 36px) { .change { display: none } }
-@container (max-width: 28px) { .lane:not(.final) .width { opacity: 0 } }
-@container (max-width: 18px) { .name, .width { opacity: 0 } }
+@container (max-width: 4.75rem) { .name span { display: none } }
+@container (max-width: 3rem) { .lane:not(.final) .frozen .width { opacity: 0 } }
+@container (max-width: 2.25rem) { .change { display: none } }
+@container (max-width: 1.75rem) { .lane:not(.final) .width { opacity: 0 } }
+@container (max-width: 1.125rem) { .name, .width { opacity: 0 } }

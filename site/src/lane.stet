@@ -6,8 +6,10 @@ import ./scale { Scale }
 import ./slot { Slot }
 import ./words { signed }
 
-// A row that isn't final is a thin strip, which shows a step on the way.
-pub view Lane(row: Row, scale: Scale, is_final: Bool) {
+// A row that leads to a next one is a thin strip, which shows a step on the way.
+pub view Lane(row: Row, scale: Scale, next: read Row? = none) {
+  is_final = next is none
+
   <div class="lane" class.final={is_final}>
     for i, slot in row.slots key slot.box.kind {
       <div
@@ -19,7 +21,11 @@ pub view Lane(row: Row, scale: Scale, is_final: Bool) {
         if slot.moved > 0 and slot.mode == :growing {
           <div class="gain" style.width="{F64(slot.moved) * 100.0 / F64(slot.width())}%"></div>
         }
-        if is_final { <Face slot={slot}/> } else { <Strip slot={slot}/> }
+        if next is some(after) {
+          <Strip slot={slot} next={after.slots[i]}/>
+        } else {
+          <Face slot={slot}/>
+        }
       </div>
     }
     if row.leftover() > 0 {
@@ -55,9 +61,14 @@ view Face(slot: Slot) {
   <b class="width">"{slot.width()}"</b>
 }
 
-view Strip(slot: Slot) {
-  if slot.is_frozen() { <Icon name={icons.snowflake}/> }
-  <b class="width">"{slot.width()}"</b>
+// The label keeps to the part of the box that the next round's slice doesn't cover.
+view Strip(slot: Slot, next: Slot) {
+  kept = if next.width() < slot.width() { F64(next.width()) / F64(slot.width()) } else { 1.0 }
+
+  <div class="label" style.width="{kept * 100.0}%">
+    if slot.is_frozen() { <Icon name={icons.snowflake}/> }
+    <b class="width">"{slot.width()}"</b>
+  </div>
 }
 
 pub view KindIcon(kind: Kind) {

@@ -49,8 +49,8 @@ path { fill: var(--color); opacity: 0.5 }
 @keyframes cross { to { left: var(--to) } }
 @keyframes arrive { to { opacity: 1 } }
 
-@container (max-width: 30px) { .rounds .slice span::before { content: none } }
-@container (max-width: 15px) { .slice span { opacity: 0 } }
+@container (max-width: 1.875rem) { .rounds .slice span::before { content: none } }
+@container (max-width: 0.9375rem) { .slice span { opacity: 0 } }
 
 @media (max-width: 640px) {
   .caption, .slice { font-size: 0.7rem }

@@ -7,15 +7,15 @@ import ./slices { Portion, idle_caption, round_caption, slices_between, start_ca
 pub view Rounds(line: Line, scale: Scale, replayed: Int?) {
   <div class="rounds {line.mode().name}">
     <p class="caption"><b>"Preferred widths"</b> " {start_caption(line)}"</p>
-    <Lane row={line.start} scale={scale} is_final={false}/>
+    <Lane row={line.start} scale={scale} next={line.rounds.first() else line.end}/>
     for round, row in line.rounds key round {
       <Round line={line} round={round} scale={scale} is_playing={replayed == round}/>
-      if round + 1 < line.rounds.size { <Lane row={row} scale={scale} is_final={false}/> }
+      if line.rounds.get(round + 1) is some(next) { <Lane row={row} scale={scale} next={next}/> }
     }
     if line.rounds.is_empty() {
       <div class="round"><p class="caption"><b>"No rounds"</b> " {idle_caption(line)}"</p></div>
     }
-    <Lane row={line.end} scale={scale} is_final={true}/>
+    <Lane row={line.end} scale={scale}/>
   </div>
 }
 

@@ -39,7 +39,7 @@ pub view Stage(state: playable, shows_rounds: Bool) {
       if shows_rounds {
         <Rounds line={line} scale={state.scale} replayed={state.replayed}/>
       } else {
-        <Lane row={line.end} scale={state.scale} is_final={true}/>
+        <Lane row={line.end} scale={state.scale}/>
       }
     }
     <Divider
