@@ -39,6 +39,25 @@ async function cutNumbers(containers) {
   return [...cut]
 }
 
+// This runs in the tab, and gives each match's class and all that draws its shape.
+function paints(selector) {
+  return [...document.querySelectorAll(selector)].map(element => {
+    const { backgroundColor, backgroundImage, boxShadow } = getComputedStyle(element)
+    const name = element.classList[0] ?? element.localName
+    return { name, paint: `${backgroundColor} ${backgroundImage} ${boxShadow}` }
+  })
+}
+
+async function lostInHighContrast(tab) {
+  const selector = "#opening :is(.edge, .final .box)"
+  const usual = await tab.call(paints, selector)
+  const features = [{ name: "forced-colors", value: "active" }]
+  await tab.send("Emulation.setEmulatedMedia", { features })
+  const forced = await tab.call(paints, selector)
+  assert.ok(forced.length > 0)
+  return [...new Set(usual.filter((it, i) => it.paint !== forced[i].paint).map(it => it.name))]
+}
+
 // The essay's rows are joined by one whose boxes move by hundreds of pixels, down to nothing.
 const row = "900_0_nowrap_logo-900-0-900-1-1_menu-400-20-900-1-1_story-100-0-900-1-1_cart-200-0-900-1-5"
 const containers = Array.from({ length: 81 }, (_, i) => 100 + 10 * i)
@@ -57,5 +76,7 @@ await withSite(async (chromium, origin) => {
     }
   }
 
+  const lost = await lostInHighContrast(tab)
+  if (lost.length > 0) problems.push(`lost in high contrast: ${lost.join(", ")}`)
   assert.deepEqual(problems, [])
 })
