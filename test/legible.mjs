@@ -49,7 +49,7 @@ function paints(selector) {
 }
 
 async function lostInHighContrast(tab) {
-  const selector = "#opening :is(.edge, .final .box)"
+  const selector = ":is(.stage, .chart, .scroller) *"
   const usual = await tab.call(paints, selector)
   const features = [{ name: "forced-colors", value: "active" }]
   await tab.send("Emulation.setEmulatedMedia", { features })
