@@ -62,6 +62,11 @@ h1 { margin: 0; font-size: clamp(2.1rem, 6vw, 3.5rem); line-height: 1.05; text-a
 
 .switch { color: var(--soft-ink); font-size: 0.82rem; font-weight: 400; line-height: 30px; align-items: center }
 
+/* These are pictures, drawn with the backgrounds and shadows that a high-contrast theme drops. */
+@media (forced-colors: active) {
+  .stage, .chart, .scroller { forced-color-adjust: none; background: var(--sheet); color: var(--ink) }
+}
+
 /* The first figure points at its handle for as long as it's untouched. */
 @media (min-width: 900px) {
   #opening:has(button:first-of-type[aria-pressed="true"]) .frame::after {

@@ -49,12 +49,14 @@ function paints(selector) {
 }
 
 async function lostInHighContrast(tab) {
+  await tab.call(() => document.querySelector("[role=tab]:last-of-type").click())
+  await tab.call(() => new Promise(requestAnimationFrame))
   const selector = ":is(.stage, .chart, .scroller) *"
   const usual = await tab.call(paints, selector)
   const features = [{ name: "forced-colors", value: "active" }]
   await tab.send("Emulation.setEmulatedMedia", { features })
   const forced = await tab.call(paints, selector)
-  assert.ok(forced.length > 0)
+  for (const name of ["edge", "cursor", "real-row"]) assert.ok(forced.some(it => it.name === name))
   return [...new Set(usual.filter((it, i) => it.paint !== forced[i].paint).map(it => it.name))]
 }
 
