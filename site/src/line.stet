@@ -2,7 +2,7 @@
 import ./box { Box, Kind }
 import ./rounding { is_rounded_fairly }
 import ./row { Container, Gap, Row, width_of }
-import ./sharing { are_same_boxes, is_round, is_settled, share }
+import ./sharing { are_same_boxes, is_needed, is_round, is_settled, share }
 import ./slot { Mode, Pot, Slot, is_pot_of, moved_pixels }
 
 // `slack` is the room that the preferred widths leave, and is negative if they don't fit.
@@ -35,6 +35,10 @@ pub type Line {
   claim @end == (@rounds.last() else @start)
   // Each follows from the one above it by a round of sharing.
   claim every at, row in @rounds { is_round(at + 1, @before(at).slots, row.slots, @slack.abs()) }
+  // No round is idle, and there's only another if a box has just frozen.
+  claim every at, row in @rounds {
+    is_needed(@before(at).slots, row.slots, at + 1 == @rounds.size)
+  }
 
 spec fn is_same_row(row: Row, other: Row) -> Bool {
   are_same_boxes(row.slots, other.slots)

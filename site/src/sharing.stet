@@ -20,6 +20,14 @@ pub fn share(start: [Slot], amount: Total) -> Sharing {
     is_round(at + 1, if at == 0 { start } else { result.rounds[at - 1] }, round, amount)
   }
 
+  claim every at, round in result.rounds {
+    is_needed(
+      if at == 0 { start } else { result.rounds[at - 1] },
+      round,
+      at + 1 == result.rounds.size,
+    )
+  }
+
   claim result.slots == (result.rounds.last() else start)
   claim is_pot_of(result.pot, result.slots, amount)
   claim every slot in result.slots { is_settled(slot, result.pot) }
@@ -35,6 +43,11 @@ pub fn share(start: [Slot], amount: Total) -> Sharing {
       is_round(at + 1, if at == 0 { start } else { rounds[at - 1] }, round, amount)
     }
 
+    invariant every at, round in rounds {
+      is_needed(if at == 0 { start } else { rounds[at - 1] }, round, false)
+    }
+
+    invariant slots.sum(moved_pixels) < amount or amount == 0
     invariant slots == (rounds.last() else start)
     invariant is_pot_of(pot, slots, amount)
     invariant every slot in slots { is_on_course(slot, pot) }
@@ -73,6 +86,7 @@ fn freezing_round(slots: [Slot], amount: Total, freeze: Freeze) -> (List<Slot>, 
   claim are_same_boxes(result.0, slots)
   claim is_round(freeze.round, slots, result.0, amount)
   claim is_pot_of(result.1, result.0, amount)
+  claim result.0.sum(moved_pixels) < amount
   claim result.1.weight < freeze.pot.weight
   claim every slot in result.0 { is_on_course(slot, result.1) }
   claim every slot in result.0 { is_within_share(slot, result.1) }
@@ -94,6 +108,7 @@ fn freezing_round(slots: [Slot], amount: Total, freeze: Freeze) -> (List<Slot>, 
     still_within_share(slot, freeze.pot, next)
   }
 
+  proof leaves_some_over(slots, after, amount, freeze)
   (after, next)
 }
 
@@ -113,6 +128,12 @@ pub spec fn is_round(number: Int, before: [Slot], after: [Slot], amount: Int) ->
   (pixels, weight) = (amount - before.sum(frozen_pixels), before.sum(free_weight))
   after.size == before.size
     and every i, slot in after { is_turn(number, before[i], slot, pixels, weight) }
+}
+
+// A round takes a box out of the sharing, or else it's the last, and moves at least a pixel.
+pub spec fn is_needed(before: [Slot], after: [Slot], is_last: Bool) -> Bool {
+  after.sum(free_weight) < before.sum(free_weight)
+    or (is_last and after.sum(moved_pixels) > before.sum(moved_pixels))
 }
 
 // A box freezes in the first round whose share is too much for it, and records that round's pot.
@@ -163,6 +184,30 @@ proof fn frozen_take_less(before: [Slot], after: [Slot], freeze: Freeze) {
 
   if before.size > 0 {
     frozen_take_less(before[..before.size - 1], after[..after.size - 1], freeze)
+  }
+}
+
+// So a round in which a box freezes leaves at least a pixel for the next.
+proof fn leaves_some_over(before: [Slot], after: [Slot], amount: Int, freeze: Freeze) {
+  require after.size == before.size
+  require every i, slot in after { slot == offered(before[i], freeze) }
+  require is_pot_of(freeze.pot, before, amount) and freeze.pot.weight > 0
+  require any slot in before { must_freeze(slot, freeze.pot) }
+  claim after.sum(moved_pixels) < amount
+
+  all_take_less(before, after, freeze)
+}
+
+proof fn all_take_less(before: [Slot], after: [Slot], freeze: Freeze) {
+  require after.size == before.size and freeze.pot.weight > 0
+  require every i, slot in after { slot == offered(before[i], freeze) }
+
+  spec taken = after.sum(moved_pixels) - before.sum(frozen_pixels)
+  claim taken * freeze.pot.weight + before.count(slot => must_freeze(slot, freeze.pot))
+    <= before.sum(free_weight) * freeze.pot.pixels
+
+  if before.size > 0 {
+    all_take_less(before[..before.size - 1], after[..after.size - 1], freeze)
   }
 }
 

@@ -71,6 +71,21 @@ pub fn pot_of(slots: [Slot], amount: Int) -> Pot {
   Pot { pixels: amount - slots.sum(frozen_pixels), weight: slots.sum(free_weight) }
 }
 
+// The other claims share `is_pot_of`'s helpers with the code, so this says what a pot is in the
+// numbers that a reader sees.
+pub proof fn pot_in_plain_numbers(pot: Pot, slots: [Slot], amount: Int) {
+  require is_pot_of(pot, slots, amount)
+
+  spec free = slots.filter(slot => slot.freeze is none)
+  spec frozen = slots.filter(slot => slot.freeze is not none)
+  claim pot.pixels == amount - frozen.sum(slot => (slot.width() - slot.box.preferred).abs())
+  claim pot.weight == free.sum(slot => if slot.mode == :growing {
+    Int(slot.box.appetite)
+  } else {
+    slot.box.give * slot.box.preferred
+  })
+}
+
 pub spec fn is_pot_of(pot: Pot, slots: [Slot], amount: Int) -> Bool {
   pot.pixels + slots.sum(frozen_pixels) == amount and pot.weight == slots.sum(free_weight)
 }
