@@ -25,6 +25,7 @@ pub fn reason_for(line: Line, index: Int) -> Reason {
   if line.slack == 0 { return :exact_fit }
   if slot.freeze is some(freeze) {
     proof trace_back(freeze, line, index, line.rounds.size)
+    proof frozen_with_less_room(freeze, line, index)
     return if is_growing { :at_maximum(freeze) } else { :at_minimum(freeze) }
   }
 
@@ -85,6 +86,20 @@ spec fn exceeds(pot: Pot, weight: Int, room: Int) -> Bool {
 
 spec fn rounds_to(pot: Pot, weight: Int, pixels: Int) -> Bool {
   weight > 0 and (pixels - 1) * pot.weight < pot.pixels * weight < (pixels + 1) * pot.weight
+}
+
+// No share is more than the whole slack, so a box with room for all of that never freezes.
+proof fn frozen_with_less_room(freeze: Freeze, line: Line, index: Int) {
+  require 0 <= index < line.end.slots.size
+  require line.end.slots[index].freeze == freeze and happened(freeze, line, index)
+
+  spec slot = line.end.slots[index]
+  claim slot.room() < line.slack.abs()
+  claim line.slack + slot.box.preferred <= line.end.container
+
+  prove not line.before(freeze.round - 1).slots[index].is_frozen()
+  prove slot.weight() <= freeze.pot.weight
+  prove slot.room() < freeze.pot.pixels
 }
 
 // Follows a freeze up through the rows, to the round that made it.
