@@ -20,7 +20,7 @@ pub helper playable(start: Scene) {
 
   pub live lines = @scene.lines()
   pub live scale = Scale(@scene)
-  pub live round_count = @lines.map(line => line.rounds.size).max() else 0
+  pub live round_count = @lines.map(line => line.rounds.size).max() else panic("a scene has a line")
 
   pub fn show(next: Scene) {
     glide.stop()
