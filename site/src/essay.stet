@@ -1,4 +1,4 @@
-// The essay's words. Any number in them is read back from its figure in essay.tests.
+// The essay's words. essay.tests compares the widths that they quote with their figures.
 import ./lesson { Lesson }
 import ./sandbox { Sandbox }
 import ./scenes

@@ -1,6 +1,8 @@
 // These check that each figure does what its section and its buttons say.
 import test_tabs { BrowserTab, css, open_tab }
-import ./reading { tallies, try_out, verdicts, widths }
+import ./marks { marks_of }
+import ./reading { container, tallies, try_out, verdicts, widths }
+import ./words { listed }
 
 with test_tabs
 
@@ -11,6 +13,10 @@ fn widths_for(tab: BrowserTab, section: Str, example: Str) -> Text {
 
 fn frozen(tab: BrowserTab, section: Str) -> List<Text> {
   tab.texts(css("#{section} .final .frozen .name"))
+}
+
+fn says(tab: BrowserTab, section: Str, words: Str) -> Bool {
+  tab.has_text(css("#{section} .prose"), words)
 }
 
 test "spare space goes by appetite" {
@@ -76,4 +82,32 @@ test "a box that grows alone on its line doesn't deny that a box on another line
   expect tab.texts(css("#wrapping .change")) == ["+260", "+150", "+60"]
   expect tab.texts(css("#wrapping .why"))[1]
     == "No other box on its line can grow, so it takes all of the 260 spare px."
+}
+
+test "the numbers in the essay's sentences are those of its figures" {
+  tab = open_tab("/")
+  wants = tab.texts(css("#growing .lane:not(.final) .width"))
+  (gap, total) = (scenes.growing[0].scene.gap, scenes.growing[0].scene.lines()[0].start.used())
+  expect says(
+    tab,
+    "growing",
+    "want {listed(wants)} pixels, and two gaps of {gap} bring that to {total}.",
+  )
+
+  cuts = tab.texts(css("#shrinking .slice"))
+  expect says(tab, "shrinking", ": {cuts[1]} pixels to Menu’s {cuts[0]}.")
+
+  overflow =
+    try marks_of(scenes.refusing[0].scene).first_where(it => it.below.has("the row overflows"))
+  expect says(tab, "refusing", "Below {overflow.width} pixels")
+
+  var edges = List<Text>(), searches = List<Text>()
+  for example in ["Just fits", "One pixel less"] {
+    try_out(tab, "wrapping", example)
+    edges.push(container(tab, "wrapping"))
+    searches += tab.texts(css("#wrapping .final .kind-search .width"))
+  }
+
+  expect says(tab, "wrapping", "from {edges[0]} pixels to {edges[1]}, and")
+  expect says(tab, "wrapping", "Search jumps from {searches[0]} to {searches[1]},")
 }
