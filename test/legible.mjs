@@ -12,7 +12,8 @@ async function cutNumbers(containers) {
   for (const container of containers) {
     for (const field of all('[aria-label="Container width"]')) {
       field.value = container
-      for (const type of ["input", "change"]) field.dispatchEvent(new Event(type, { bubbles: true }))
+      field.dispatchEvent(new Event("input", { bubbles: true }))
+      field.dispatchEvent(new Event("change", { bubbles: true }))
     }
 
     await new Promise(requestAnimationFrame)
@@ -61,7 +62,8 @@ async function lostInHighContrast(tab) {
 }
 
 // The essay's rows are joined by one whose boxes move by hundreds of pixels, down to nothing.
-const row = "900_0_nowrap_logo-900-0-900-1-1_menu-400-20-900-1-1_story-100-0-900-1-1_cart-200-0-900-1-5"
+const row =
+  "900_0_nowrap_logo-900-0-900-1-1_menu-400-20-900-1-1_story-100-0-900-1-1_cart-200-0-900-1-5"
 const containers = Array.from({ length: 81 }, (_, i) => 100 + 10 * i)
 
 await withSite(async (chromium, origin) => {
@@ -74,7 +76,8 @@ await withSite(async (chromium, origin) => {
       await tab.send("Emulation.setDeviceMetricsOverride", screen)
       await tab.send("Page.setFontSizes", { fontSizes: { standard } })
       const cut = await tab.call(cutNumbers, containers)
-      if (cut.length > 0) problems.push(`${width} px, font ${standard}: ${cut.length}, as ${cut[0]}`)
+      const where = `${width} px, font ${standard}`
+      if (cut.length > 0) problems.push(`${where}: ${cut.length} cut, such as ${cut[0]}`)
     }
   }
 

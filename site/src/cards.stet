@@ -25,7 +25,8 @@ pub view Card(
   on.adjust: Adjustment,
   children: view(),
 ) {
-  line = lines.first_where(each => each.index_of(kind) is not none) else panic("every box is on a line")
+  line =
+    lines.first_where(each => each.index_of(kind) is not none) else panic("every box is on a line")
   index = line.index_of(kind) else panic("that line has the box")
   slot = line.end.slots[index]
 

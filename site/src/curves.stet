@@ -26,6 +26,7 @@ pub fn all_slots(lines: [Line]) -> List<Slot> { lines.flat_map(line => line.end.
 
 // The first round hundred that's above every curve.
 pub fn ceiling(curves: [Curve]) -> Int {
-  highest = curves.flat_map(curve => curve.points.map(point => point.1)).max() else panic("a scene has a box")
+  highest = curves.flat_map(curve => curve.points.map(point => point.1)).max()
+    else panic("a scene has a box")
   (highest / 100 + 1) * 100
 }
