@@ -40,8 +40,11 @@ async function cutNumbers(containers) {
   return [...cut]
 }
 
-// This runs in the tab, and gives each match's class and all that draws its shape.
-function paints(selector) {
+// This runs in the tab, and gives each match's class and all that draws its shape. It waits until
+// the page is at rest, since a box's outline fades in when it freezes.
+async function paints(selector) {
+  const isMoving = () => document.getAnimations().some(it => it.playState === "running")
+  while (isMoving()) await new Promise(requestAnimationFrame)
   return [...document.querySelectorAll(selector)].map(element => {
     const { backgroundColor, backgroundImage, boxShadow } = getComputedStyle(element)
     const name = element.classList[0] ?? element.localName
