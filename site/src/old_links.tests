@@ -1,0 +1,54 @@
+// Readers have shared links to their rows, so what those show mustn't drift.
+import codec
+import random
+import sha256
+import ./box { Kind, widest }
+import ./explanation { explain, headline }
+import ./link
+import ./marks { marks_of }
+import ./reason { reason_for }
+import ./scene { Scene }
+import ./slices { round_caption, slices_between, start_caption }
+
+// In the first links, every preferred width was within its limits. Round numbers make for ties.
+fn old_link(seed: Int) -> Text {
+  var rng = random.new(seed)
+  (count, unit) = (1 + rng.below(6), [1, 10, 50][rng.below(3)])
+  steps = widest / count / unit + 1
+  var text = "{100 + rng.below(800 / unit + 1) * unit}_{rng.below(3) * 10}"
+  text += if rng.chance(0.3) { "_wrap" } else { "_nowrap" }
+  for kind in Kind.all[..count] {
+    preferred = rng.below(steps) * unit
+    minimum = rng.below(preferred / unit + 1) * unit
+    maximum = min(preferred + rng.below(steps) * unit, widest)
+    text += "_{kind.name}-{preferred}-{minimum}-{maximum}-{rng.below(4)}-{rng.below(4)}"
+  }
+
+  text
+}
+
+fn all_that_shows(scene: Scene) -> List<Text> {
+  var shown = marks_of(scene).map(it => "{it.below.join(";")} < {it.width} < {it.above.join(";")}")
+  for line in scene.lines() {
+    shown.push(start_caption(line))
+    for round, row in line.rounds {
+      shown.push(round_caption(line, round))
+      shown += slices_between(line.before(round), row).map(it => "{it.size} {it.from} {it.to}")
+      shown += row.slots.map(slot => "{slot.width()} {slot.is_frozen()}")
+    }
+
+    for i, slot in line.end.slots {
+      shown.push("{slot.width()} {headline(reason_for(line, i))} {explain(line, i)}")
+    }
+  }
+
+  shown
+}
+
+// If you reword a sentence, compare `shown` before and after, and only then change the digest.
+test "300 old links keep their widths, rounds, reasons and marks" {
+  set_time_limit(2m)
+  var shown = List<Text>()
+  for seed in 0..300 { shown += all_that_shows(try link.parse(old_link(seed))) }
+  expect codec.hex(sha256.sha256(shown.join("\n"))[..8]) == "5ccbb7a0abf54ab4"
+}
