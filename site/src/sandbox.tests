@@ -129,6 +129,19 @@ test "the starters do what they say, and one that replaces the reader's work can
   expect widths(tab, "sandbox") == "220 220 220"
 }
 
+test "a minimum that its share meets leaves equal columns equal" {
+  tab = open_tab("/")
+  try_out(tab, "sandbox", "Equal columns")
+  enter(tab, control("sandbox", "Menu minimum, exactly"), "200")
+  expect widths(tab, "sandbox") == "240 240 240"
+  enter(tab, control("sandbox", "Container width"), "500")
+  expect widths(tab, "sandbox") == "200 140 140"
+  tab.reload()
+  expect widths(tab, "sandbox") == "200 140 140" and numbers(tab, :menu) == [0, 200, widest, 1, 1]
+  enter(tab, control("sandbox", "Menu minimum, exactly"), "0")
+  expect widths(tab, "sandbox") == "160 160 160"
+}
+
 test "the boxes can be put in another order" {
   tab = open_tab("/")
   tab.press_in(css(".editors > li:first-child > button"), "space")
