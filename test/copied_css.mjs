@@ -20,9 +20,18 @@ const extremeRows = [
   `900_40_nowrap_${allSix("900-900-900-5-5")}`,
   `100_40_nowrap_${allSix("0-0-0-1-1")}`,
   `100_40_wrap_${allSix("0-0-900-1-1")}`,
+  `900_40_nowrap_${allSix("0-900-900-5-5")}`,
+  `100_0_wrap_${allSix("900-0-0-5-5")}`,
+  `599_0_nowrap_${allSix("900-0-100-5-5")}`,
+  `619_10_wrap_${allSix("0-200-900-1-1")}`,
+  "900_0_nowrap_logo-0-899-900-1-1_menu-0-0-900-5-1",
+  "500_0_nowrap_logo-900-0-200-1-1_menu-0-300-900-1-1",
+  "400_0_nowrap_logo-900-0-200-1-0_menu-400-0-300-1-1",
+  "620_10_nowrap_menu-0-220-900-1-1_story-0-0-180-1-1_photo-0-0-900-1-1",
 ]
 
-function randomRows(count) {
+// If `isFree`, a preferred width is chosen without regard to its limits.
+function randomRows(count, isFree) {
   let state = 1
   const below = limit => (state = (state * 48271) % 2147483647) % limit
 
@@ -30,9 +39,10 @@ function randomRows(count) {
   const upTo = most => [0, most][below(10)] ?? below(most + 1)
 
   function box(kind, size) {
-    const preferred = upTo(size)
-    const maximum = below(4) === 0 ? 900 : Math.min(preferred + upTo(size), 900)
-    return [kind, preferred, upTo(preferred), maximum, below(6), below(6)].join("-")
+    const within = upTo(size)
+    const maximum = below(4) === 0 ? 900 : Math.min(within + upTo(size), 900)
+    const preferred = isFree ? upTo([within, size, 900][below(3)]) : within
+    return [kind, preferred, upTo(within), maximum, below(6), below(6)].join("-")
   }
 
   return Array.from({ length: count }, () => {
@@ -101,11 +111,12 @@ await withSite(async (chromium, origin) => {
   await chromium.send("Browser.grantPermissions", { permissions })
   const blank = await chromium.openTab()
   const essay = await chromium.openTab()
-  const rows = [...extremeRows, ...randomRows(120)]
+  const rows = [...extremeRows, ...randomRows(120, false), ...randomRows(120, true)]
   for (const row of rows) {
     const [container, gap, , ...boxes] = row.split("_")
     await essay.visit(`${origin}/?row=${row}`)
     const { css, lines } = await essay.call(copyRow)
+    assert.ok(await essay.call(() => !document.querySelector(".alert")), `${row} was refused`)
     await blank.call(pasteRow, css, container, boxes.map(box => box.split("-")[0]))
     compare(lines, await blank.call(measure, ".row"), Number(gap), `${row}, pasted`)
     compare(lines, await essay.call(measure, ".real-row"), Number(gap), `${row}, in the sandbox`)

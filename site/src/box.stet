@@ -54,13 +54,16 @@ pub fn Box.adjusted(self, setting: Setting, wanted: Int) -> Box {
   claim result.kind == @kind
   claim result.get(setting) == wanted.clamp(0, setting.most)
 
-  // Another number only changes if it's a width that this one has passed.
+  // Another number only changes if it's a limit that the other limit has passed.
+  claim setting == :preferred or result.preferred == @preferred
   claim setting == :appetite or result.appetite == @appetite
   claim setting == :give or result.give == @give
-  claim setting == :minimum or result.minimum == min(@minimum, result.preferred)
-  claim setting == :maximum or result.maximum == max(@maximum, result.preferred)
-  claim setting == :preferred
-    or result.preferred == @preferred.clamp(result.minimum, result.maximum)
+  claim setting == :minimum
+    or result.minimum
+      == (if setting == :maximum { min(@minimum, result.maximum) } else { @minimum })
+  claim setting == :maximum
+    or result.maximum
+      == (if setting == :minimum { max(@maximum, result.minimum) } else { @maximum })
 
   value = wanted.clamp(0, setting.most)
   (minimum, maximum) = (min(@minimum, value), max(@maximum, value))
