@@ -24,7 +24,7 @@ pub data Box {
   maximum: Pixels = widest,
   appetite: Factor = 1,
   give: Factor = 1,
-} where minimum <= preferred <= maximum
+} where minimum <= maximum
 
 pub table Setting | label: Str  | most: Pixels | step: Int {
   preferred       | "Preferred" | widest       | 10
@@ -38,6 +38,15 @@ pub fn Box.name(self) -> Text { @kind.label }
 
 pub fn Box.has_maximum(self) -> Bool { @maximum < widest }
 
+// The preferred width, brought within the limits.
+pub fn Box.starting_width(self) -> Pixels {
+  claim if @preferred < @minimum { result == @minimum }
+  claim if @preferred > @maximum { result == @maximum }
+  claim if @minimum <= @preferred <= @maximum { result == @preferred }
+
+  @preferred.clamp(@minimum, @maximum)
+}
+
 pub fn Box.get(self, setting: Setting) -> Int {
   match setting {
     :preferred => @preferred
@@ -48,7 +57,7 @@ pub fn Box.get(self, setting: Setting) -> Int {
   }
 }
 
-// A width that's moved past another pushes it along, so the three always stay in order.
+// A limit that's moved past the other pushes it along, so the two always stay in order.
 pub fn Box.adjusted(self, setting: Setting, wanted: Int) -> Box {
   claim never panics
   claim result.kind == @kind
@@ -66,11 +75,10 @@ pub fn Box.adjusted(self, setting: Setting, wanted: Int) -> Box {
       == (if setting == :minimum { max(@maximum, result.minimum) } else { @maximum })
 
   value = wanted.clamp(0, setting.most)
-  (minimum, maximum) = (min(@minimum, value), max(@maximum, value))
   match setting {
-    :preferred => Box { ..self, minimum, preferred: value, maximum }
-    :minimum => Box { ..self, minimum: value, preferred: max(@preferred, value), maximum }
-    :maximum => Box { ..self, minimum, preferred: min(@preferred, value), maximum: value }
+    :preferred => Box { ..self, preferred: value }
+    :minimum => Box { ..self, minimum: value, maximum: max(@maximum, value) }
+    :maximum => Box { ..self, minimum: min(@minimum, value), maximum: value }
     :appetite => Box { ..self, appetite: value }
     :give => Box { ..self, give: value }
   }

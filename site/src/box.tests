@@ -7,13 +7,13 @@ fn widths_after(setting: Setting, value: Int) -> (Int, Int, Int) {
 
 test widths_after {
   :preferred, 250 => (100, 250, 300)
-  :preferred, 50  => (50, 50, 300)
-  :preferred, 400 => (100, 400, 400)
+  :preferred, 50  => (100, 50, 300)
+  :preferred, 400 => (100, 400, 300)
   :minimum, 150   => (150, 200, 300)
-  :minimum, 350   => (350, 350, 350)
+  :minimum, 350   => (350, 200, 350)
   :minimum, -5    => (0, 200, 300)
-  :maximum, 150   => (100, 150, 150)
-  :maximum, 20    => (20, 20, 20)
+  :maximum, 150   => (100, 200, 150)
+  :maximum, 20    => (20, 200, 20)
   :maximum, 5000  => (100, 200, 900)
   :appetite, 3    => (100, 200, 300)
   :give, 0        => (100, 200, 300)

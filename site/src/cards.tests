@@ -37,10 +37,10 @@ test "a field ignores nonsense, and takes a blank or a huge maximum to mean none
   expect widths(tab, "freezing") == "190 230 200" and tab.value(field) == ""
 }
 
-test "a maximum below the preferred width takes that down with it" {
+test "a maximum below the preferred width leaves that alone" {
   tab = open_tab("/")
   enter(tab, control("freezing", "Logo maximum, exactly"), "64")
-  expect tab.texts(css("#freezing .facts"))[0] == "prefers 64 · appetite 1"
+  expect tab.texts(css("#freezing .facts"))[0] == "prefers 100 · appetite 1"
   expect widths(tab, "freezing") == "64 306 250"
 }
 

@@ -17,8 +17,8 @@ pub table headline(reason: Reason) -> Str {
 }
 
 pub table space_word(mode: Mode) -> Str {
-  :growing   => "spare"
-  :shrinking => "missing"
+  :growing or :fitting => "spare"
+  :shrinking           => "missing"
 }
 
 pub fn explain(line: Line, index: Int) -> Text {
@@ -37,7 +37,7 @@ pub fn explain(line: Line, index: Int) -> Text {
 fn explain_freeze(slot: Slot, freeze: Freeze) -> Text {
   when = if freeze.round == 1 { "In round 1" } else { "By round {freeze.round}" }
   (limit, verb) = match slot.mode {
-    :growing => ("maximum of {slot.box.maximum} px", "take")
+    :growing | :fitting => ("maximum of {slot.box.maximum} px", "take")
     :shrinking => ("minimum of {slot.box.minimum} px", "give up")
   }
 
@@ -50,7 +50,7 @@ fn explain_freeze(slot: Slot, freeze: Freeze) -> Text {
 fn explain_share(slot: Slot, line: Line) -> Text {
   (pot, amount) = (line.pot, line.slack.abs())
   (weight_name, verb, past, ability) = match slot.mode {
-    :growing => ("appetite", "takes", "took", "grow")
+    :growing | :fitting => ("appetite", "takes", "took", "grow")
     :shrinking => ("give × preferred width", "gives up", "gave up", "shrink")
   }
 

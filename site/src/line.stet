@@ -5,9 +5,11 @@ import ./row { Container, Gap, Row, width_of }
 import ./sharing { are_same_boxes, is_needed, is_round, is_settled, share }
 import ./slot { Mode, Pot, Slot, is_pot_of, moved_pixels }
 
-// `slack` is the room that the preferred widths leave, and is negative if they don't fit.
+// `slack` is the room that the starting widths leave, and is negative if they don't fit. `amount`
+// is the spare or missing space as the boxes that share it count it, from their preferred widths.
 pub type Line {
   pub readonly slack: Int,
+  pub readonly amount: Int,
   pub readonly start: Row,
   pub readonly rounds: List<Row>,
   pub readonly end: Row,
@@ -21,7 +23,7 @@ pub type Line {
   claim @end.overflow() == 0
     or every slot in @end.slots { slot.box.give == 0 or slot.width() == slot.box.minimum }
   // Each box is frozen at a limit that its share would break, or has its share of the rest.
-  claim is_pot_of(@pot, @end.slots, @slack.abs())
+  claim is_pot_of(@pot, @end.slots, @amount)
   claim every slot in @end.slots { slot.mode == mode_for(@slack) and is_settled(slot, @pot) }
   // The odd pixels go to the largest fractions.
   claim is_rounded_fairly(@end.slots, @pot)
@@ -29,12 +31,15 @@ pub type Line {
   claim if @slack >= 0 { @end.overflow() == 0 } else { @end.spare() == 0 }
   // Every row that's drawn has the same boxes, gap and container.
   claim is_same_row(@start, @end) and every row in @rounds { is_same_row(row, @end) }
-  // They start at the preferred widths, which leave just the slack, and they finish at `end`.
-  claim every slot in @start.slots { slot.width() == slot.box.preferred and not slot.is_frozen() }
+  // They begin at the starting widths, which leave just the slack, and they finish at `end`.
+  claim every slot in @start.slots {
+    slot.width() == slot.box.starting_width() and not slot.is_frozen()
+  }
   claim @start.spare() - @start.overflow() == @slack
+  claim @amount == @slack.abs() + @start.slots.sum(moved_pixels)
   claim @end == (@rounds.last() else @start)
   // Each follows from the one above it by a round of sharing.
-  claim every at, row in @rounds { is_round(at + 1, @before(at).slots, row.slots, @slack.abs()) }
+  claim every at, row in @rounds { is_round(at + 1, @before(at).slots, row.slots, @amount) }
   // No round is idle, and there's only another if a box has just frozen.
   claim every at, row in @rounds {
     is_needed(@before(at).slots, row.slots, at + 1 == @rounds.size)
@@ -47,7 +52,7 @@ spec fn is_same_row(row: Row, other: Row) -> Bool {
 }
 
 fn mode_for(slack: Int) -> Mode {
-  if slack < 0 { :shrinking } else { :growing }
+  if slack < 0 { :shrinking } else if slack > 0 { :growing } else { :fitting }
 }
 
 pub fn Line.mode(self) -> Mode { mode_for(@slack) }
@@ -71,7 +76,7 @@ pub fn Line.index_of(self, kind: Kind) -> Int? {
   @end.slots.find_where(slot => slot.box.kind == kind)
 }
 
-fn preferred_of(box: Box) -> Int { box.preferred }
+fn starting_width_of(box: Box) -> Int { box.starting_width() }
 
 // The container that these boxes would fit exactly.
 pub fn wanted_width(boxes: [Box], gap: Gap) -> Int {
@@ -79,10 +84,10 @@ pub fn wanted_width(boxes: [Box], gap: Gap) -> Int {
   claim if boxes.is_empty() {
     result == 0
   } else {
-    result + gap == boxes.sum(box => box.preferred + gap)
+    result + gap == boxes.sum(box => box.starting_width() + gap)
   }
 
-  boxes.sum(preferred_of) + max(boxes.size - 1, 0) * gap
+  boxes.sum(starting_width_of) + max(boxes.size - 1, 0) * gap
 }
 
 pub fn Line.new(boxes: [Box], gap: Gap, container: Container) -> Line {
@@ -94,12 +99,14 @@ pub fn Line.new(boxes: [Box], gap: Gap, container: Container) -> Line {
   claim result.slack == container - wanted_width(boxes, gap)
 
   slack = container - wanted_width(boxes, gap)
-  slots = boxes.map(box => Slot { box, mode: mode_for(slack) })
-  shared = share(slots, slack.abs())
+  slots = boxes.map(box => Slot(box, mode_for(slack)))
+  amount = slack.abs() + slots.sum(moved_pixels)
+  shared = share(slots, amount)
   proof total_width(slots, boxes, mode_for(slack))
   proof total_width(shared.slots, boxes, mode_for(slack))
   Line {
     slack,
+    amount,
     start: Row { slots, gap, container },
     rounds: shared.rounds.map(round => Row { slots: round, gap, container }),
     end: Row { slots: shared.slots, gap, container },
@@ -113,7 +120,7 @@ proof fn total_width(slots: [Slot], boxes: [Box], mode: Mode) {
 
   spec moved = slots.sum(moved_pixels)
   claim slots.sum(width_of)
-    == boxes.sum(preferred_of) + (if mode == :growing { moved } else { -moved })
+    == boxes.sum(starting_width_of) + (if mode == :growing { moved } else { -moved })
 
   if slots.size > 0 {
     total_width(slots[..slots.size - 1], boxes[..boxes.size - 1], mode)

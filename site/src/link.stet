@@ -34,7 +34,7 @@ pub fn parse(text: Str) -> Scene? {
 fn parse_box(text: Str) -> Box? {
   [name, wanted, least, most, appetite, give] = text.split('-').list() else return none
   (preferred, minimum, maximum) = (try pixels(wanted), try pixels(least), try pixels(most))
-  if not (minimum <= preferred <= maximum) { return none }
+  if minimum > maximum { return none }
   kind = try Kind.from_name(name)
   Box { kind, preferred, minimum, maximum, appetite: try factor(appetite), give: try factor(give) }
 }

@@ -1,12 +1,12 @@
 import ./samples { Sample }
 
 test "a scene reads back the same" (sample: Sample) {
-  scene = sample.scene()
+  scene = sample.any_scene()
   expect parse(write(scene)) == some(scene)
 }
 
 test "a link is refused if it has two boxes of one kind" (sample: Sample, extra: Box) {
-  scene = sample.scene()
+  scene = sample.any_scene()
   expect (parse("{write(scene)}_{write_box(extra)}") is none) == scene.has(extra.kind)
 }
 
@@ -17,7 +17,9 @@ test parse {
   "500_8_maybe_menu-120-100-160-2-3"  => none
   "99_8_wrap_menu-120-100-160-2-3"    => none
   "500_41_wrap_menu-120-100-160-2-3"  => none
-  "500_8_wrap_menu-120-130-160-2-3"   => none
+  "500_8_wrap_menu-120-130-160-2-3"   => some(_)
+  "500_8_wrap_menu-170-130-160-2-3"   => some(_)
+  "500_8_wrap_menu-160-161-160-2-3"   => none
   "500_8_wrap_menu-120-100-160-6-3"   => none
   "500_8_wrap_menu-120-100-160-2"     => none
   "500_8_wrap_footer-120-100-160-2-3" => none

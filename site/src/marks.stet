@@ -42,7 +42,7 @@ fn changes_between(before: [Line], after: [Line], step: Int) -> List<Text> {
 
 fn changes(before: Line, after: Line, name: Str) -> List<Text> {
   (verb, limit, leftover) = match after.mode() {
-    :growing => ("grow", "maximum", "{name} has space left over")
+    :growing | :fitting => ("grow", "maximum", "{name} has space left over")
     :shrinking => ("shrink", "minimum", "{name} overflows")
   }
 

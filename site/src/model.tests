@@ -3,6 +3,8 @@ import ./box { Box }
 import ./scene { Scene }
 
 // The box's exact share, in the last round that it took part in, was `pot * weight / total_weight`.
+// One that keeps its starting width has a weight of 0. `stops` has the limit that its share broke
+// in each round, or "".
 pub data PlainBox {
   box: Box,
   weight: Int,
@@ -10,17 +12,23 @@ pub data PlainBox {
   pot: Int = 0,
   total_weight: Int = 0,
   frozen_in: Int? = none,
+  stops: List<Text> = [],
 }
 
-// `rows` has the preferred widths, and then the widths after each round.
+// `rows` has the starting widths, and then the widths after each round.
 pub data PlainLine { slack: Int, boxes: List<PlainBox>, rows: List<List<Int>> }
 
 pub fn PlainBox.moved(self) -> Int { (@width - @box.preferred).abs() }
 
+pub fn PlainBox.is_sharing(self) -> Bool { @frozen_in is none and @weight > 0 }
+
 pub fn PlainLine.frozen(self) -> List<PlainBox> { @boxes.filter(it => it.frozen_in is not none) }
 
+// The container, less its gaps.
+pub fn PlainLine.space(self) -> Int { @rows[0].sum() + @slack }
+
 // The spare space or the overflow that the line ends with.
-pub fn PlainLine.leftover(self) -> Int { @slack.abs() - @boxes.sum(it => it.moved()) }
+pub fn PlainLine.leftover(self) -> Int { (@space() - @boxes.sum(it => it.width)).abs() }
 
 pub fn plain_lines(scene: Scene) -> List<PlainLine> {
   var lines = List<PlainLine>(), first = 0
@@ -34,23 +42,31 @@ pub fn plain_lines(scene: Scene) -> List<PlainLine> {
   lines
 }
 
+fn start_of(box: Box) -> Int { max(box.minimum, min(box.preferred, box.maximum)) }
+
 fn slack_of(boxes: [Box], scene: Scene) -> Int {
-  scene.container + scene.gap - boxes.sum(box => box.preferred + scene.gap)
+  scene.container + scene.gap - boxes.sum(box => start_of(box) + scene.gap)
+}
+
+fn weight_of(box: Box, slack: Int) -> Int {
+  if slack == 0 { return 0 }
+  if slack > 0 {
+    return if box.preferred > box.maximum { 0 } else { box.appetite }
+  }
+
+  if box.preferred < box.minimum { 0 } else { box.give * box.preferred }
 }
 
 fn plain_line(given: [Box], slack: Int) -> PlainLine {
-  var line = PlainLine { slack, boxes: [], rows: [given.map(box => Int(box.preferred))] }
-  for box in given {
-    weight = if slack > 0 { box.appetite } else { box.give * box.preferred }
-    line.boxes.push(PlainBox { box, weight, width: box.preferred })
-  }
-
-  while slack != 0 and line.boxes.any(it => it.frozen_in is none and it.weight > 0) {
+  boxes = given.map(box => PlainBox { box, weight: weight_of(box, slack), width: start_of(box) })
+  var line = PlainLine { slack, boxes, rows: [given.map(start_of)] }
+  while line.boxes.any(it => it.is_sharing()) {
     frozen = line.frozen().size
     line.offer_shares()
     is_last = line.frozen().size == frozen
     if is_last { line.hand_out_odd_pixels() }
-    line.rows.push(line.boxes.map(it => it.width))
+    widths = line.boxes.map(it => it.width)
+    if not is_last or line.rows.last() != widths { line.rows.push(widths) }
     if is_last { break }
   }
 
@@ -61,15 +77,29 @@ fn PlainLine.direction(self) -> Int { @slack.clamp(-1, 1) }
 
 fn PlainLine.offer_shares(edit self) {
   (round, direction) = (@rows.size, @direction())
-  pot = @slack.abs() - @frozen().sum(it => it.moved())
-  total_weight = @boxes.sum(it => it.weight) - @frozen().sum(it => it.weight)
+  taken = @boxes.sum(it => if it.is_sharing() { Int(it.box.preferred) } else { it.width })
+  pot = (@space() - taken) * direction
+  total_weight = @boxes.filter(it => it.is_sharing()).sum(it => it.weight)
+
+  // These and `exact` are multiplied by the total weight, so that a tie is exactly that.
+  var under = 0, over = 0
   for edit it in @boxes {
-    if it.frozen_in is not none { continue }
+    if not it.is_sharing() { continue }
     (it.pot, it.total_weight) = (pot, total_weight)
-    exact = F64(it.box.preferred) + F64(direction * pot * it.weight) / F64(total_weight)
-    if not (F64(it.box.minimum) <= exact <= F64(it.box.maximum)) { it.frozen_in = round }
+    exact = it.box.preferred * total_weight + direction * pot * it.weight
+    (below, above) = (it.box.minimum * total_weight - exact, exact - it.box.maximum * total_weight)
+    under += max(below, 0)
+    over += max(above, 0)
+    it.stops.push(if below > 0 { "minimum" } else if above > 0 { "maximum" } else { "" })
     whole = it.box.preferred + direction * (pot * it.weight / total_weight)
     it.width = whole.clamp(it.box.minimum, it.box.maximum)
+  }
+
+  for edit it in @boxes {
+    stop = it.stops.get(round - 1) else continue
+    if (stop == "minimum" and under >= over) or (stop == "maximum" and over >= under) {
+      it.frozen_in = round
+    }
   }
 }
 
@@ -77,7 +107,7 @@ fn PlainLine.hand_out_odd_pixels(edit self) {
   odd = @leftover()
   queue = List
     .filled_by(@boxes.size, i => i)
-    .filter(i => @boxes[i].frozen_in is none)
+    .filter(i => @boxes[i].is_sharing())
     .sorted_by(i => -(@boxes[i].pot * @boxes[i].weight % @boxes[i].total_weight))
   for i in queue[..odd] { @boxes[i].width += @direction() }
 }

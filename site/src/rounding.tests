@@ -2,11 +2,7 @@ import ./box { Box, Factor }
 import ./slot { pot_of }
 
 fn shares(amount: Int, appetites: [Factor]) -> List<Int> {
-  slots = appetites.map(appetite => Slot {
-    box: Box { kind: :logo, preferred: 0, appetite },
-    mode: :growing,
-  })
-
+  slots = appetites.map(appetite => Slot(Box { kind: :logo, preferred: 0, appetite }, :growing))
   share_exactly(slots, amount, pot_of(slots, amount)).map(moved_pixels)
 }
 

@@ -13,8 +13,15 @@ pub type Sample =
   | raw(boxes: Few, container: Container, gap: Gap, wraps: Bool)
   | seeded(u32)
   | tied(u32)
+  | outside(u32)
 
+// The words and the drawings don't yet know of a preferred width that's outside its limits.
 pub fn Sample.scene(self) -> Scene {
+  scene = @any_scene()
+  Scene { ..scene, boxes: scene.boxes.map(box => Box { ..box, preferred: box.starting_width() }) }
+}
+
+pub fn Sample.any_scene(self) -> Scene {
   match self {
     :raw(boxes, container, gap, wraps) => {
       renamed = List.filled_by(boxes.size, i => Box { ..boxes[i], kind: Kind.all[i] })
@@ -22,6 +29,7 @@ pub fn Sample.scene(self) -> Scene {
     }
     :seeded(seed) => random_scene(seed)
     :tied(seed) => tied_scene(seed)
+    :outside(seed) => outside_scene(seed)
   }
 }
 
@@ -30,7 +38,9 @@ fn tied_scene(seed: Int) -> Scene {
   var rng = random.new(seed), boxes = List<Box>()
   for kind in Kind.all {
     preferred = [60, 60, 61, 120, 121][rng.below(5)]
-    boxes.push(random_box(edit rng, kind, 120).adjusted(:preferred, preferred))
+    box = random_box(edit rng, kind, 120)
+    (minimum, maximum) = (min(box.minimum, preferred), max(box.maximum, preferred))
+    boxes.push(Box { ..box, minimum, preferred, maximum })
   }
 
   Scene { boxes, container: 119 + rng.below(4), gap: 0, wraps: true }
@@ -51,6 +61,25 @@ pub fn random_scene(seed: Int) -> Scene {
   }
 
   Scene { boxes, container, gap, wraps: rng.chance(0.35) }
+}
+
+// A row in which many preferred widths are outside their limits. Half of these rows have only round
+// numbers, so that minimums and maximums sometimes tie.
+pub fn outside_scene(seed: Int) -> Scene {
+  var rng = random.new(seed + 1), boxes = List<Box>()
+  (scene, unit) = (random_scene(seed), [1, 50][rng.below(2)])
+  for box in scene.boxes {
+    preferred = match rng.below(5) {
+      0 => Int(box.preferred)
+      1 | 2 => up_to(edit rng, box.minimum)
+      else => min(box.maximum + up_to(edit rng, box.maximum), widest)
+    }
+
+    (minimum, maximum) = (box.minimum / unit * unit, box.maximum / unit * unit)
+    boxes.push(Box { ..box, minimum, preferred: preferred / unit * unit, maximum })
+  }
+
+  Scene { ..scene, boxes, container: scene.container / unit * unit, gap: scene.gap / unit * unit }
 }
 
 fn random_box(edit rng: random.Rng, kind: Kind, size: Int) -> Box {

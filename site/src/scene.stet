@@ -31,21 +31,22 @@ pub fn Scene.lines(self) -> List<Line> {
   claim @wraps or result.size == 1
   claim every line in result { line.end.slots.size > 0 }
 
-  // With wrapping, the preferred widths on a line of several boxes always fit.
+  // With wrapping, the starting widths on a line of several boxes always fit.
   claim every line in result {
     if @wraps and line.end.slots.size > 1 { wanted_width(line.boxes(), @gap) <= @container }
   }
 
   // A box only starts a line if it doesn't fit on the one before.
   claim every i in 1..result.size {
-    wanted_width(result[i - 1].boxes(), @gap) + @gap + result[i].boxes()[0].preferred > @container
+    wanted_width(result[i - 1].boxes(), @gap) + @gap + result[i].boxes()[0].starting_width()
+      > @container
   }
 
   // No box is squeezed, or pushed over the edge, by a neighbor that could have wrapped.
   claim every line in result {
     if @wraps and line.end.slots.size > 1 {
       line.end.overflow() == 0
-        and every slot in line.end.slots { slot.width() >= slot.box.preferred }
+        and every slot in line.end.slots { slot.width() >= slot.box.starting_width() }
     }
   }
 

@@ -1,3 +1,4 @@
+import ./link
 import ./model { plain_lines }
 import ./row { width_of }
 import ./samples { Sample }
@@ -12,9 +13,11 @@ const three = Scene {
   wraps: true,
 }
 
-fn widths(container: Container) -> List<List<Int>> {
-  three.at(container).lines().map(line => line.end.slots.map(width_of))
+fn widths_in(scene: Scene) -> List<List<Int>> {
+  scene.lines().map(line => line.end.slots.map(width_of))
 }
+
+fn widths(container: Container) -> List<List<Int>> { widths_in(three.at(container)) }
 
 test widths {
   620 => [[200, 300, 100]]
@@ -27,6 +30,46 @@ test widths {
   120 => [[150], [120], [120]]
 }
 
+// The widths after each round, with a star on those that have frozen. In a link, a box's numbers
+// are its preferred width, minimum, maximum, appetite and give.
+fn rounds_of(container: Container, boxes: Str) -> List<Text> {
+  scene = link.parse("{container}_10_nowrap_{boxes}") else panic("the test's link is damaged")
+  scene.lines()[0].rounds.map(
+    row => row.slots.map(it => "{it.width()}{if it.is_frozen() { "*" } else { "" }}").join(" ")
+  )
+}
+
+test "a box that prefers more than its maximum only shares when the line shrinks" {
+  boxes = "menu-600-0-250-1-1_story-400-0-900-1-1"
+  expect rounds_of(800, boxes) == ["250 540"]
+  expect rounds_of(660, boxes) == []
+  expect rounds_of(620, boxes) == ["250* 244", "250* 360"]
+  expect rounds_of(410, boxes) == ["240 160"]
+}
+
+fn contest(minimum: Int, maximum: Int) -> List<Text> {
+  rounds_of(620, "menu-0-{minimum}-900-1-1_story-0-0-{maximum}-1-1_photo-0-0-900-1-1")
+}
+
+test contest {
+  300, 180 => ["300* 180 200", "300* 150 150"]
+  210, 100 => ["210 100* 200", "250 100* 250"]
+  220, 180 => ["220* 180* 200"]
+}
+
+test "starting widths decide where a row wraps, and whether it overflows" {
+  boxes = [Kind.menu, :story, :photo].map(kind => Box { kind, preferred: 0, minimum: 200 })
+  row = Scene { boxes, container: 620, wraps: true }
+  expect widths_in(row) == [[200, 200, 200]]
+  expect widths_in(row.at(619)) == [[305, 304], [619]]
+  tight = Scene { boxes, container: 500 }
+  expect widths_in(tight) == [[200, 200, 200]] and tight.lines()[0].end.overflow() == 120
+}
+
+test "a box with no appetite keeps its starting width" {
+  expect rounds_of(600, "logo-50-120-900-0-1_search-200-0-900-1-1") == ["120 470"]
+}
+
 test "the largest boxes fit the narrowest container, as far as their gaps allow" {
   boxes = Kind.all.map(kind => Box { kind, preferred: 900, give: 5 })
   end = Scene { boxes, container: 100, gap: 40 }.lines()[0].end
@@ -34,7 +77,7 @@ test "the largest boxes fit the narrowest container, as far as their gaps allow"
 }
 
 test "every line and every round agrees with a plain model" (sample: Sample) {
-  scene = sample.scene()
+  scene = sample.any_scene()
   drawn =
     scene.lines().map(line => ([line.start] + line.rounds).map(row => row.slots.map(width_of)))
   expect drawn == plain_lines(scene).map(line => line.rows)

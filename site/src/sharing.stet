@@ -9,8 +9,10 @@ import ./slot {
 // unfrozen ones shared in the end.
 pub data Sharing { rounds: List<List<Slot>>, slots: List<Slot>, pot: Pot }
 
+// `amount` is counted from the preferred widths, so it includes any head starts.
 pub fn share(start: [Slot], amount: Total) -> Sharing {
-  proved require every slot in start { slot.moved == 0 and not slot.is_frozen() }
+  proved require every slot in start { slot.moved == slot.head_start() and not slot.is_frozen() }
+  proved require start.sum(moved_pixels) <= amount
   require start.sum(free_weight) <= largest_total
   claim terminates
   claim never panics
@@ -36,86 +38,51 @@ pub fn share(start: [Slot], amount: Total) -> Sharing {
   claim result.slots.sum(moved_pixels) == amount or result.pot.weight == 0
 
   var rounds = List<List<Slot>>(), slots: List<Slot> = start, pot = pot_of(start, amount)
-  while slots.any(slot => must_freeze(slot, pot)) {
-    invariant are_same_boxes(slots, start)
-    invariant every round in rounds { are_same_boxes(round, start) }
-    invariant every at, round in rounds {
-      is_round(at + 1, if at == 0 { start } else { rounds[at - 1] }, round, amount)
-    }
-
-    invariant every at, round in rounds {
-      is_needed(if at == 0 { start } else { rounds[at - 1] }, round, false)
-    }
-
-    invariant slots.sum(moved_pixels) < amount or amount == 0
-    invariant slots == (rounds.last() else start)
-    invariant is_pot_of(pot, slots, amount)
-    invariant every slot in slots { is_on_course(slot, pot) }
-    invariant every slot in slots { is_within_share(slot, pot) }
-    invariant amount > 0 or rounds.is_empty()
+  while slots.any(slot => is_stopped(slot, pot)) {
     decreases pot.weight
 
     (slots, pot) = freezing_round(slots, amount, Freeze { round: rounds.size + 1, pot })
     rounds.push(slots)
   }
 
-  if amount > 0 and pot.weight > 0 {
-    spec before = slots
-    slots = share_exactly(slots, amount, pot)
+  if pot.weight > 0 {
+    shared = share_exactly(slots, amount, pot)
 
-    // Stating this here keeps the proof quick.
-    prove every i, slot in slots {
-      is_turn(rounds.size + 1, before[i], slot, pot.pixels, pot.weight)
-    }
-
-    rounds.push(slots)
+    // After a tie, the others may have their shares already.
+    if shared != slots { rounds.push(shared) }
+    slots = shared
   }
 
   Sharing { rounds, slots, pot }
 }
 
-fn must_freeze(slot: Slot, pot: Pot) -> Bool { not slot.is_frozen() and slot.would_break(pot) }
+fn is_stopped(slot: Slot, pot: Pot) -> Bool { not slot.is_frozen() and slot.would_break(pot) }
 
-// A round in which at least one box meets its limit. It also gives the next round's pot.
+// A round in which at least one box freezes. It also gives the next round's pot.
 fn freezing_round(slots: [Slot], amount: Total, freeze: Freeze) -> (List<Slot>, Pot) {
-  proved require is_pot_of(freeze.pot, slots, amount)
-  proved require every slot in slots { is_on_course(slot, freeze.pot) }
-  proved require every slot in slots { is_within_share(slot, freeze.pot) }
-  proved require any slot in slots { must_freeze(slot, freeze.pot) }
-  claim never panics
-  claim are_same_boxes(result.0, slots)
-  claim is_round(freeze.round, slots, result.0, amount)
-  claim is_pot_of(result.1, result.0, amount)
-  claim result.0.sum(moved_pixels) < amount
-  claim result.1.weight < freeze.pot.weight
-  claim every slot in result.0 { is_on_course(slot, result.1) }
-  claim every slot in result.0 { is_within_share(slot, result.1) }
-
-  after = slots.map(slot => offered(slot, freeze))
-  proof frozen_take_less(slots, after, freeze)
-  prove 0 <= after.sum(free_weight) <= freeze.pot.weight
-  prove freeze.pot.weight > 0
-  prove 0 <= after.sum(frozen_pixels) <= amount
-  next = pot_of(after, amount)
-  prove next.pixels * freeze.pot.weight > freeze.pot.pixels * next.weight
-  prove every slot in after {
-    if slot.would_break(freeze.pot) { slot.would_break(next) }
-  } by {
-    still_too_much(slot, freeze.pot, next)
-  }
-
-  prove every slot in after { is_within_share(slot, next) } by {
-    still_within_share(slot, freeze.pot, next)
-  }
-
-  proof leaves_some_over(slots, after, amount, freeze)
-  (after, next)
+  balance = slots.sum(slot => correction(slot, freeze.pot))
+  after = slots.map(slot => offered(slot, freeze, balance))
+  (after, pot_of(after, amount))
 }
 
-// The others take just the whole pixels of their shares, so that no later round takes one back.
-fn offered(slot: Slot, freeze: Freeze) -> Slot {
-  if must_freeze(slot, freeze.pot) { return Slot { ..slot, moved: slot.room(), freeze } }
-  rounded_down(slot, freeze.pot)
+// What a limit adds to a box's share or takes off it, in fractions of a pixel over the pot's
+// weight.
+fn correction(slot: Slot, pot: Pot) -> Int {
+  if slot.is_frozen() { return 0 }
+  offer = pot.pixels * slot.weight()
+  offer.clamp(slot.head_start() * pot.weight, slot.room() * pot.weight) - offer
+}
+
+// The next round's shares will be smaller if the limits added more than they took off, and larger
+// if they added less. A box that this might bring within its limits is only held, and not frozen.
+// The others take just the whole pixels of their shares, so that rounding never takes one back.
+fn offered(slot: Slot, freeze: Freeze, balance: Int) -> Slot {
+  if not is_stopped(slot, freeze.pot) { return rounded_down(slot, freeze.pot) }
+  if slot.falls_short(freeze.pot) {
+    Slot { ..slot, moved: slot.head_start(), freeze: if balance >= 0 { freeze } else { none } }
+  } else {
+    Slot { ..slot, moved: slot.room(), freeze: if balance <= 0 { freeze } else { none } }
+  }
 }
 
 pub spec fn are_same_boxes(after: [Slot], before: [Slot]) -> Bool {
@@ -123,100 +90,85 @@ pub spec fn are_same_boxes(after: [Slot], before: [Slot]) -> Bool {
     and every i, slot in after { slot.box == before[i].box and slot.mode == before[i].mode }
 }
 
-// In each round, the boxes that haven't frozen share all that the frozen ones have left.
+// A box only has one if it prefers a width outside its limits, and moves toward them.
+pub spec fn has_head_start(slots: [Slot]) -> Bool {
+  any slot in slots { slot.head_start() > 0 }
+}
+
+// In each round, the boxes that haven't frozen share all that the frozen ones have left. Unless one
+// has a head start, no box gives back a pixel that it has moved.
 pub spec fn is_round(number: Int, before: [Slot], after: [Slot], amount: Int) -> Bool {
   (pixels, weight) = (amount - before.sum(frozen_pixels), before.sum(free_weight))
+  short = before.sum(slot => short_by(slot, pixels, weight))
+  past = before.sum(slot => past_by(slot, pixels, weight))
   after.size == before.size
-    and every i, slot in after { is_turn(number, before[i], slot, pixels, weight) }
+    and every i, slot in after {
+      is_turn(number, before[i], slot, pixels, weight, short - past)
+    }
+    and (has_head_start(before) or every i, slot in after { slot.moved >= before[i].moved })
+}
+
+spec fn short_by(slot: Slot, pixels: Int, weight: Int) -> Int {
+  if slot.is_frozen() { 0 } else { max(slot.head_start() * weight - pixels * slot.weight(), 0) }
+}
+
+spec fn past_by(slot: Slot, pixels: Int, weight: Int) -> Int {
+  if slot.is_frozen() { 0 } else { max(pixels * slot.weight() - slot.room() * weight, 0) }
 }
 
 // A round takes a box out of the sharing, or else it's the last, and moves at least a pixel.
 pub spec fn is_needed(before: [Slot], after: [Slot], is_last: Bool) -> Bool {
   after.sum(free_weight) < before.sum(free_weight)
-    or (is_last and after.sum(moved_pixels) > before.sum(moved_pixels))
+    or (is_last
+      and after.size == before.size
+      and any i, slot in after { slot.moved != before[i].moved })
 }
 
-// A box freezes in the first round whose share is too much for it, and records that round's pot.
-// Until then it has its share, and never gives back a pixel that it has moved.
-spec fn is_turn(number: Int, before: Slot, after: Slot, pixels: Int, weight: Int) -> Bool {
+// A box has its share, or stops at the limit that its share would break. It freezes there in the
+// first round in which its side is at least as large as the other, and records that round's pot.
+spec fn is_turn(
+  number: Int,
+  before: Slot,
+  after: Slot,
+  pixels: Int,
+  weight: Int,
+  balance: Int,
+) -> Bool {
   if before.is_frozen() { return after == before }
   offer = pixels * before.weight()
-  match after.freeze {
-    some(freeze) => offer > before.room() * weight
-      and after.moved == before.room()
+  (is_short, is_past) = (offer < before.head_start() * weight, offer > before.room() * weight)
+  has_its_width = if is_short {
+    after.moved == before.head_start()
+  } else if is_past {
+    after.moved == before.room()
+  } else {
+    (after.moved - 1) * weight < offer < (after.moved + 1) * weight
+  }
+
+  must_freeze = (is_short and balance >= 0) or (is_past and balance <= 0)
+  has_its_width and match after.freeze {
+    some(freeze) => must_freeze
       and freeze.round == number
       and freeze.pot.pixels == pixels
       and freeze.pot.weight == weight
-    none => offer <= before.room() * weight
-      and after.moved >= before.moved
-      and (after.moved - 1) * weight < offer < (after.moved + 1) * weight
+    none => not must_freeze
   }
 }
 
-// A frozen box is at its limit. Its share was too much when it froze, and still would be.
+// A frozen box is at a limit. Its share broke that limit when it froze, and still would, unless a
+// tie has left no pixels and no boxes to share them.
 spec fn is_on_course(slot: Slot, pot: Pot) -> Bool {
-  match slot.freeze {
-    some(freeze) =>
-      slot.moved == slot.room() and slot.would_break(freeze.pot) and slot.would_break(pot)
-    none => slot.weight() > 0 or slot.moved == 0
+  freeze = slot.freeze else return true
+  is_empty = pot.pixels == 0 and pot.weight == 0
+  if slot.falls_short(freeze.pot) {
+    slot.moved == slot.head_start() and (slot.falls_short(pot) or is_empty)
+  } else {
+    slot.moved == slot.room() and slot.goes_past(freeze.pot) and (slot.goes_past(pot) or is_empty)
   }
 }
 
-spec fn is_within_share(slot: Slot, pot: Pot) -> Bool {
-  slot.is_frozen() or slot.moved * pot.weight <= pot.pixels * slot.weight()
-}
-
-// In the end, each of the others also has its share, and that's within its limit.
+// In the end, each of the others also has its share, and that's within its limits.
 pub spec fn is_settled(slot: Slot, pot: Pot) -> Bool {
   is_on_course(slot, pot)
     and (free_weight(slot) == 0 or (slot.has_share_of(pot) and not slot.would_break(pot)))
-}
-
-// The boxes that freeze in a round take less than their shares, so each round's rate is higher.
-proof fn frozen_take_less(before: [Slot], after: [Slot], freeze: Freeze) {
-  require after.size == before.size
-  require every i, slot in after { slot == offered(before[i], freeze) }
-
-  spec taken = after.sum(frozen_pixels) - before.sum(frozen_pixels)
-  spec weight = before.sum(free_weight) - after.sum(free_weight)
-  claim taken * freeze.pot.weight + before.count(slot => must_freeze(slot, freeze.pot))
-    <= weight * freeze.pot.pixels
-
-  if before.size > 0 {
-    frozen_take_less(before[..before.size - 1], after[..after.size - 1], freeze)
-  }
-}
-
-// So a round in which a box freezes leaves at least a pixel for the next.
-proof fn leaves_some_over(before: [Slot], after: [Slot], amount: Int, freeze: Freeze) {
-  require after.size == before.size
-  require every i, slot in after { slot == offered(before[i], freeze) }
-  require is_pot_of(freeze.pot, before, amount) and freeze.pot.weight > 0
-  require any slot in before { must_freeze(slot, freeze.pot) }
-  claim after.sum(moved_pixels) < amount
-
-  all_take_less(before, after, freeze)
-}
-
-proof fn all_take_less(before: [Slot], after: [Slot], freeze: Freeze) {
-  require after.size == before.size and freeze.pot.weight > 0
-  require every i, slot in after { slot == offered(before[i], freeze) }
-
-  spec taken = after.sum(moved_pixels) - before.sum(frozen_pixels)
-  claim taken * freeze.pot.weight + before.count(slot => must_freeze(slot, freeze.pot))
-    <= before.sum(free_weight) * freeze.pot.pixels
-
-  if before.size > 0 {
-    all_take_less(before[..before.size - 1], after[..after.size - 1], freeze)
-  }
-}
-
-proof fn still_too_much(slot: Slot, pot: Pot, next: Pot) {
-  require next.pixels * pot.weight > pot.pixels * next.weight
-  claim if slot.would_break(pot) { slot.would_break(next) }
-}
-
-proof fn still_within_share(slot: Slot, pot: Pot, next: Pot) {
-  require next.pixels * pot.weight > pot.pixels * next.weight
-  claim if is_within_share(slot, pot) { is_within_share(slot, next) }
 }

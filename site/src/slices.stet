@@ -16,7 +16,7 @@ pub fn slices_between(before: Row, after: Row) -> List<Portion> {
     (kind, size) = (slot.box.kind, slot.moved - before.slots[i].moved)
     if size == 0 { continue }
     found.push(match slot.mode {
-      :growing => Portion { kind, size, from: outside, to: after.right_of(i) - size }
+      :growing | :fitting => Portion { kind, size, from: outside, to: after.right_of(i) - size }
       :shrinking => Portion { kind, size, from: before.right_of(i) - size, to: outside }
     })
 

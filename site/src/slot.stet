@@ -1,7 +1,7 @@
 // One box's part in the sharing: what it has been given so far, and whether it has frozen.
 import ./box { Box, Pixels }
 
-pub type Mode = growing | shrinking
+pub type Mode = growing | shrinking | fitting
 
 // A sum over the boxes of a row. Six boxes come nowhere near this bound, which only shows that the
 // products of such sums can't overflow.
@@ -11,45 +11,68 @@ pub type Total = Int where 0 <= it <= largest_total
 // The pixels that are being shared in one round, and the total weight of the boxes that share them.
 pub data Pot { pixels: Total, weight: Total }
 
-// When a box froze, and the pot whose share was too much for it.
+// When a box froze, and the pot whose share broke its limit.
 pub data Freeze { round: Int, pot: Pot }
 
-// `moved` is how far the box has gone from its preferred width. Counting that way lets growing and
-// shrinking use the same rules.
-pub data Slot { box: Box, mode: Mode, moved: Pixels = 0, freeze: Freeze? = none }
-  where moved <= room_of(box, mode)
+// `moved` is how far a box that shares has gone from its preferred width. Counting that way lets
+// growing and shrinking use the same rules. It's 0 for any other, which keeps its starting width.
+pub data Slot { box: Box, mode: Mode, moved: Pixels, freeze: Freeze? = none }
+  where head_start_of(box, mode) <= moved <= room_of(box, mode)
+    and (freeze is none or takes_part(box, mode))
 
-fn room_of(box: Box, mode: Mode) -> Pixels {
+pub fn Slot.new(box: Box, mode: Mode) -> Slot {
+  claim result.width() == box.starting_width()
+
+  Slot { box, mode, moved: head_start_of(box, mode) }
+}
+
+fn takes_part(box: Box, mode: Mode) -> Bool {
   match mode {
-    :growing => box.maximum - box.preferred
-    :shrinking => box.preferred - box.minimum
+    :growing => box.appetite > 0 and box.preferred <= box.maximum
+    :shrinking => box.give > 0 and box.preferred > 0 and box.preferred >= box.minimum
+    :fitting => false
   }
 }
 
-// How far the box can move before it meets its limit.
+fn head_start_of(box: Box, mode: Mode) -> Pixels {
+  if not takes_part(box, mode) { return 0 }
+  max(if mode == :growing { box.minimum - box.preferred } else { box.preferred - box.maximum }, 0)
+}
+
+fn room_of(box: Box, mode: Mode) -> Pixels {
+  if not takes_part(box, mode) { return 0 }
+  if mode == :growing { box.maximum - box.preferred } else { box.preferred - box.minimum }
+}
+
+// How far the box has to move just to come within its limits.
+pub fn Slot.head_start(self) -> Pixels { head_start_of(@box, @mode) }
+
+// How far the box can move before it meets the limit that it's heading for.
 pub fn Slot.room(self) -> Pixels { room_of(@box, @mode) }
 
 // As in CSS, a wider box gives up more, though it doesn't gain more.
 pub fn Slot.weight(self) -> Int {
-  match @mode {
-    :growing => @box.appetite
-    :shrinking => @box.give * @box.preferred
-  }
+  if not takes_part(@box, @mode) { return 0 }
+  if @mode == :growing { @box.appetite } else { @box.give * @box.preferred }
 }
 
 pub fn Slot.width(self) -> Pixels {
   claim @box.minimum <= result <= @box.maximum
 
-  match @mode {
-    :growing => @box.preferred + @moved
-    :shrinking => @box.preferred - @moved
-  }
+  if not takes_part(@box, @mode) { return @box.starting_width() }
+  if @mode == :growing { @box.preferred + @moved } else { @box.preferred - @moved }
 }
 
 pub fn Slot.is_frozen(self) -> Bool { @freeze is not none }
 
 // Shares are compared as exact fractions, so rounding never decides who freezes.
-pub fn Slot.would_break(self, pot: Pot) -> Bool { pot.pixels * @weight() > @room() * pot.weight }
+pub fn Slot.goes_past(self, pot: Pot) -> Bool { pot.pixels * @weight() > @room() * pot.weight }
+
+pub fn Slot.falls_short(self, pot: Pot) -> Bool {
+  pot.pixels * @weight() < @head_start() * pot.weight
+}
+
+pub fn Slot.would_break(self, pot: Pot) -> Bool { @goes_past(pot) or @falls_short(pot) }
 
 // Whether the box has its exact share of the pot, rounded one way or the other.
 pub fn Slot.has_share_of(self, pot: Pot) -> Bool {
@@ -79,10 +102,10 @@ pub proof fn pot_in_plain_numbers(pot: Pot, slots: [Slot], amount: Int) {
   spec free = slots.filter(slot => slot.freeze is none)
   spec frozen = slots.filter(slot => slot.freeze is not none)
   claim pot.pixels == amount - frozen.sum(slot => (slot.width() - slot.box.preferred).abs())
-  claim pot.weight == free.sum(slot => if slot.mode == :growing {
-    Int(slot.box.appetite)
-  } else {
-    slot.box.give * slot.box.preferred
+  claim pot.weight == free.sum(slot => match slot.mode {
+    :growing if slot.box.preferred <= slot.box.maximum => Int(slot.box.appetite)
+    :shrinking if slot.box.preferred >= slot.box.minimum => slot.box.give * slot.box.preferred
+    else => 0
   })
 }
 

@@ -1,4 +1,4 @@
-// Breaks boxes into lines. As in CSS, this comes before any sharing, so only preferred widths
+// Breaks boxes into lines. As in CSS, this comes before any sharing, so only starting widths
 // count.
 import ./box { Box }
 import ./line { wanted_width }
@@ -18,7 +18,7 @@ pub fn wrap(boxes: [Box], gap: Gap, container: Container) -> List<List<Box>> {
 
   // A box only starts a line if it doesn't fit on the one before.
   claim every i in 1..result.size {
-    wanted_width(result[i - 1], gap) + gap + result[i][0].preferred > container
+    wanted_width(result[i - 1], gap) + gap + result[i][0].starting_width() > container
   }
 
   var groups = List<List<Box>>()
@@ -26,7 +26,7 @@ pub fn wrap(boxes: [Box], gap: Gap, container: Container) -> List<List<Box>> {
     invariant groups.flat_map(group => group) == boxes[..at]
 
     last = groups.size - 1
-    if last >= 0 and wanted_width(groups[last], gap) + gap + box.preferred <= container {
+    if last >= 0 and wanted_width(groups[last], gap) + gap + box.starting_width() <= container {
       groups[last].push(box)
     } else {
       groups.push([box])
