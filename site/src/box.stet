@@ -26,6 +26,8 @@ pub data Box {
   give: Factor = 1,
 } where minimum <= maximum
 
+pub type Limit = minimum | maximum
+
 pub table Setting | label: Str  | most: Pixels | step: Int {
   preferred       | "Preferred" | widest       | 10
   minimum         | "Minimum"   | widest       | 10
@@ -45,6 +47,11 @@ pub fn Box.starting_width(self) -> Pixels {
   claim if @minimum <= @preferred <= @maximum { result == @preferred }
 
   @preferred.clamp(@minimum, @maximum)
+}
+
+// The limit that keeps a box from starting at its preferred width.
+pub fn Box.starting_limit(self) -> Limit? {
+  if @preferred < @minimum { :minimum } else if @preferred > @maximum { :maximum } else { none }
 }
 
 pub fn Box.get(self, setting: Setting) -> Int {

@@ -1,5 +1,5 @@
 // Puts a box's reason into words, with numbers that a reader can check by hand.
-import ./box { Box, Setting }
+import ./box { Box, Limit, Setting }
 import ./line { Line }
 import ./reason { Reason, reason_for }
 import ./slot { Freeze, Mode, Pot, Slot }
@@ -10,6 +10,8 @@ pub table headline(reason: Reason) -> Str {
   :no_appetite     => "Has no appetite"
   :no_give         => "Has no give"
   :nothing_to_give => "Has nothing to give"
+  :held(:maximum)  => "Held at its maximum"
+  :held(:minimum)  => "Held at its minimum"
   :at_maximum(_)   => "Frozen at its maximum"
   :at_minimum(_)   => "Frozen at its minimum"
   :took_share      => "Took its share"
@@ -29,26 +31,42 @@ pub fn explain(line: Line, index: Int) -> Text {
     :no_appetite => "Its appetite is 0, so it takes no spare space and {keeps}."
     :no_give => "Its give is 0, so it covers none of the missing space and {keeps}."
     :nothing_to_give => "Its preferred width is 0 px, so it can't get any narrower."
-    :at_maximum(freeze) | :at_minimum(freeze) => explain_freeze(slot, freeze)
+    :held(limit) => explain_hold(slot, limit)
+    :at_maximum(freeze) => explain_freeze(slot, freeze, :maximum)
+    :at_minimum(freeze) => explain_freeze(slot, freeze, :minimum)
     :took_share | :gave_share => explain_share(slot, line)
   }
 }
 
-fn explain_freeze(slot: Slot, freeze: Freeze) -> Text {
+fn explain_hold(slot: Slot, limit: Limit) -> Text {
+  holds = "its {limit.name} holds it at {slot.width()} px"
+  "It prefers {slot.box.preferred} px, but {holds}. {why_it_stays(slot.mode, limit)}."
+}
+
+table why_it_stays(mode: Mode, limit: Limit) -> Str {
+  :fitting   | _        => "Nothing is spare or missing on its line"
+  :growing   | :maximum => "So it takes no spare space"
+  :growing   | :minimum => "Its appetite is 0, so it takes no spare space"
+  :shrinking | :minimum => "So it covers none of the missing space"
+  :shrinking | :maximum => "Its give is 0, so it covers none of the missing space"
+}
+
+fn explain_freeze(slot: Slot, freeze: Freeze, limit: Limit) -> Text {
   when = if freeze.round == 1 { "In round 1" } else { "By round {freeze.round}" }
-  (limit, verb) = match slot.mode {
-    :growing | :fitting => ("maximum of {slot.box.maximum} px", "take")
-    :shrinking => ("minimum of {slot.box.minimum} px", "give up")
+  verb = if slot.mode == :growing { "take" } else { "give up" }
+  effect = if slot.falls_short(freeze.pot) {
+    "made it {verb} {slot.moved}"
+  } else {
+    "let it {verb} {if slot.moved == 0 { "none" } else { "only {slot.moved}" }}"
   }
 
-  allowed = if slot.moved == 0 { "none" } else { "only {slot.moved}" }
   share =
     "its share of the {space_word(slot.mode)} space came to {exact_share(slot, freeze.pot)} px"
-  "{when} {share}, but its {limit} let it {verb} {allowed}."
+  "{when} {share}, but its {limit.name} of {slot.width()} px {effect}."
 }
 
 fn explain_share(slot: Slot, line: Line) -> Text {
-  (pot, amount) = (line.pot, line.slack.abs())
+  (pot, amount) = (line.pot, line.amount)
   (weight_name, verb, past, ability) = match slot.mode {
     :growing | :fitting => ("appetite", "takes", "took", "grow")
     :shrinking => ("give × preferred width", "gives up", "gave up", "shrink")
@@ -56,7 +74,7 @@ fn explain_share(slot: Slot, line: Line) -> Text {
 
   frozen = line.end.slots.filter(other => other.is_frozen()).map(other => other.box.name())
   space = "the {amount} {space_word(slot.mode)} px"
-  (opening, rest) = if frozen.is_empty() {
+  (taken, rest) = if frozen.is_empty() {
     ("", space)
   } else {
     (
@@ -65,8 +83,22 @@ fn explain_share(slot: Slot, line: Line) -> Text {
     )
   }
 
+  // The figure measures the spare or missing space from the starting widths.
+  opening = if amount == line.slack.abs() {
+    taken
+  } else {
+    "Shares count from preferred widths. {taken}"
+  }
+
   if slot.weight() == pot.weight {
-    return "{opening}No other box on its line can {ability}, so it {verb} all of {rest}."
+    // A box whose share fell short of a limit has stopped, but does have room.
+    others = if line.end.slots.any(other => other.falls_short(pot)) {
+      "is still sharing"
+    } else {
+      "can {ability}"
+    }
+
+    return "{opening}No other box on its line {others}, so it {verb} all of {rest}."
   }
 
   part = "Its {weight_name} is {slot.weight()} out of {pot.weight}"

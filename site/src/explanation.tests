@@ -1,6 +1,6 @@
 import ./model { PlainBox, PlainLine, plain_lines }
 import ./row { Container }
-import ./samples { Sample, random_scene }
+import ./samples { Sample, outside_scene, random_scene }
 import ./slices { idle_caption }
 
 const boxes = [
@@ -57,8 +57,53 @@ test "a box that doesn't move says why not" {
   ]
 }
 
+test "a growing box names its minimum only while its share falls short of it" {
+  row = [
+    Box { kind: :menu, preferred: 0, minimum: 200 },
+    Box { kind: :story, preferred: 0 },
+    Box { kind: :photo, preferred: 0 },
+  ]
+  expect told(720, row: row)[0]
+    == "Took its share. Shares count from preferred widths. Its appetite is 1 out of 3, so it takes 240 of the 720 spare px."
+  expect told(480, row: row)[..2] == [
+    "Frozen at its minimum. In round 1 its share of the spare space came to 160 px, but its minimum of 200 px made it take 200.",
+    "Took its share. Shares count from preferred widths. Menu took 200 of the 480 spare px and froze. Its appetite is 1 out of 2, so it takes 140 of the other 280.",
+  ]
+}
+
+test "a box that prefers more than its maximum names that until its share takes it lower" {
+  row = [Box { kind: :menu, preferred: 600, maximum: 250 }, Box { kind: :story, preferred: 400 }]
+  expect told(790, row: row)[0]
+    == "Held at its maximum. It prefers 600 px, but its maximum holds it at 250 px. So it takes no spare space."
+  expect told(610, row: row)[0]
+    == "Frozen at its maximum. In round 1 its share of the missing space came to 234 px, but its maximum of 250 px made it give up 350."
+  expect told(400, row: row).all(said => said.starts_with("Gave up its share."))
+}
+
+test "a limit that only held a box for a round isn't blamed" {
+  row = [
+    Box { kind: :menu, preferred: 0, minimum: 300 },
+    Box { kind: :story, preferred: 0, maximum: 180 },
+    Box { kind: :photo, preferred: 0 },
+  ]
+  expect told(600, row: row)[1].starts_with("Took its share.")
+}
+
+test "a box that stays at its minimum isn't said to keep its preferred width" {
+  row = [
+    Box { kind: :logo, preferred: 50, minimum: 120, appetite: 0 },
+    Box { kind: :search, preferred: 200 },
+  ]
+  held = "Held at its minimum. It prefers 50 px, but its minimum holds it at 120 px."
+  expect [590, 320, 300].map(container => told(container, row: row)[0]) == [
+    "{held} Its appetite is 0, so it takes no spare space.",
+    "{held} Nothing is spare or missing on its line.",
+    "{held} So it covers none of the missing space.",
+  ]
+}
+
 test "each explanation has the model's numbers, and words that go with them" (sample: Sample) {
-  scene = sample.scene()
+  scene = sample.any_scene()
   plain = plain_lines(scene)
   for at, line in scene.lines() {
     for i, each in plain[at].boxes {
@@ -73,6 +118,7 @@ test "each explanation has the model's numbers, and words that go with them" (sa
 // What an explanation has to say, including all of its numbers in order.
 fn phrases_for(each: PlainBox, line: PlainLine) -> List<Text> {
   keeps = "keeps its preferred {each.width} px"
+  if each.weight == 0 and each.moved() > 0 { return hold_phrases(each, line) }
   if line.slack == 0 { return ["Got its preferred width", keeps] }
   if each.frozen_in is some(round) { return freeze_phrases(each, line, round) }
   if each.weight > 0 { return share_phrases(each, line) }
@@ -81,31 +127,54 @@ fn phrases_for(each: PlainBox, line: PlainLine) -> List<Text> {
   ["Has nothing to give", "preferred width is {each.width} px"]
 }
 
+fn hold_phrases(each: PlainBox, line: PlainLine) -> List<Text> {
+  limit = if each.box.preferred < each.width { "minimum" } else { "maximum" }
+  var phrases: List<Text> = [
+    "Held at its {limit}",
+    "prefers {each.box.preferred} px",
+    "{limit} holds it at {each.width} px",
+  ]
+  if line.slack == 0 { return phrases + ["Nothing is spare or missing"] }
+  if line.slack > 0 and limit == "minimum" { phrases.push("appetite is 0") }
+  if line.slack < 0 and limit == "maximum" { phrases.push("give is 0") }
+  phrases + ["{wording(line).space} space"]
+}
+
 fn freeze_phrases(each: PlainBox, line: PlainLine, round: Int) -> List<Text> {
   words = wording(line)
+  limit = each.stops[round - 1]
+  effect = if limit == words.limit {
+    "let it {words.verb} {if each.moved() == 0 { "none" } else { "only {each.moved()}" }}."
+  } else {
+    "made it {words.verb} {each.moved()}."
+  }
+
   [
-    "Frozen at its {words.limit}",
+    "Frozen at its {limit}",
     "round {round} its share",
     "{words.space} space came to {long_division(each)} px",
-    "its {words.limit} of {each.width} px",
-    "let it {words.verb} {if each.moved() == 0 { "none" } else { "only {each.moved()}" }}.",
+    "its {limit} of {each.width} px",
+    effect,
   ]
 }
 
 fn share_phrases(each: PlainBox, line: PlainLine) -> List<Text> {
   (words, frozen) = (wording(line), line.frozen())
-  var phrases = List<Text>(), whole = "the {line.slack.abs()} {words.space} px"
+  total = line.boxes.filter(it => it.weight > 0).sum(it => it.moved())
+  var phrases = List<Text>(), whole = "the {total} {words.space} px", opening = "{words.title}."
+  if total != line.slack.abs() { opening += " Shares count from preferred widths." }
   if frozen.is_empty() {
-    phrases.push(words.title)
+    phrases.push(opening)
   } else {
     (names, taken) = (listed(frozen.map(it => it.box.name())), frozen.sum(it => it.moved()))
-    phrases.push("{words.title}. {names} {words.past} {taken} of {whole} and froze.")
-    whole = "the other {line.slack.abs() - taken}"
+    phrases.push("{opening} {names} {words.past} {taken} of {whole} and froze.")
+    whole = "the other {total - taken}"
   }
 
-  if line.boxes.count(it => it.frozen_in is none and it.weight > 0) == 1 {
-    return phrases
-      + ["No other box on its line can {words.ability}, so it {words.verbs} all of {whole}."]
+  if line.boxes.count(it => it.is_sharing()) == 1 {
+    are_full = frozen.all(it => it.stops.last() == words.limit)
+    others = if are_full { "can {words.ability}" } else { "is still sharing" }
+    return phrases + ["No other box on its line {others}, so it {words.verbs} all of {whole}."]
   }
 
   exact = F64(each.pot * each.weight) / F64(each.total_weight)
@@ -176,7 +245,7 @@ expect numbers_in("to 2.5, then 3.33… of 4.") == [2.5, 3.33, 4.0]
 test "the random rows reach every kind of explanation" {
   var said = ""
   for seed in 0..400 {
-    for line in random_scene(seed).lines() {
+    for line in random_scene(seed).lines() + outside_scene(seed).lines() {
       for i in 0..line.end.slots.size { said += explain(line, i) }
     }
   }
@@ -184,14 +253,16 @@ test "the random rows reach every kind of explanation" {
   phrases = [
     "Nothing is spare", "appetite is 0", "give is 0", "width is 0", "take none", "take only",
     "give up none", "give up only", "round 2", "round 3", "and froze", "can grow", "can shrink",
-    "rounded up", "rounded down", "…",
+    "rounded up", "rounded down", "…", "made it take", "made it give up", "still sharing",
+    "Shares count", "px. Nothing", "px. So it takes", "px. So it covers", "px. Its appetite",
+    "px. Its give",
   ]
   expect phrases.filter(phrase => not said.contains(phrase)) == []
 }
 
 // These sentences are made from one line, so they can't know what's true of the others.
 test "a sentence about every box, or all the space, keeps to its own line" (sample: Sample) {
-  for line in sample.scene().lines() {
+  for line in sample.any_scene().lines() {
     var said = List.filled_by(line.end.slots.size, i => explain(line, i))
     if line.rounds.is_empty() { said.push(idle_caption(line)) }
     for sentence in said.join(".").lower_ascii().split('.') {

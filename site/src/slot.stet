@@ -1,5 +1,5 @@
 // One box's part in the sharing: what it has been given so far, and whether it has frozen.
-import ./box { Box, Pixels }
+import ./box { Box, Limit, Pixels }
 
 pub type Mode = growing | shrinking | fitting
 
@@ -73,6 +73,13 @@ pub fn Slot.falls_short(self, pot: Pot) -> Bool {
 }
 
 pub fn Slot.would_break(self, pot: Pot) -> Bool { @goes_past(pot) or @falls_short(pot) }
+
+pub fn Slot.limit_broken_by(self, pot: Pot) -> Limit? {
+  if not @would_break(pot) { return none }
+  if @goes_past(pot) == (@mode == :growing) { :maximum } else { :minimum }
+}
+
+pub fn Slot.frozen_at(self) -> Limit? { @limit_broken_by((try @freeze).pot) }
 
 // Whether the box has its exact share of the pot, rounded one way or the other.
 pub fn Slot.has_share_of(self, pot: Pot) -> Bool {
