@@ -48,6 +48,9 @@
 .overflow span { background: var(--alarm) }
 .overflow { box-shadow: inset 0 -3px var(--alarm) }
 
+/* The next round undoes this, so it mustn't look like overflow or spare space. */
+.too-much { top: calc(100% + 1px); height: 3px; background: repeating-linear-gradient(90deg, var(--ink) 0 5px, transparent 0 8px) }
+
 /* A number that's cut short would mislead, so one that doesn't fit is left to the sum below. */
 @container (max-width: 4.75rem) { .name span { display: none } }
 @container (max-width: 3rem) { .lane:not(.final) .frozen .width { opacity: 0 } }

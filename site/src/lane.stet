@@ -7,7 +7,7 @@ import ./slot { Slot }
 import ./words { signed }
 
 // A row that leads to a next one is a thin strip, which shows a step on the way.
-pub view Lane(row: Row, scale: Scale, next: read Row? = none) {
+pub view Lane(row: Row, scale: Scale, next: read Row? = none, is_too_much: Bool = false) {
   is_final = next is none
 
   <div class="lane" class.final={is_final}>
@@ -29,16 +29,22 @@ pub view Lane(row: Row, scale: Scale, next: read Row? = none) {
       </div>
     }
     if row.leftover() > 0 {
-      <Leftover row={row} scale={scale} has_label={is_final}/>
+      <Leftover row={row} scale={scale} has_label={is_final} is_too_much={is_too_much}/>
     }
   </div>
 }
 
 // The stretch between the last box's end and the container's edge. Its label hangs toward the
 // middle of the figure, where there's room for it even if the stretch is a single pixel.
-view Leftover(row: Row, scale: Scale, has_label: Bool) {
+view Leftover(row: Row, scale: Scale, has_label: Bool, is_too_much: Bool) {
   left = scale.percent(min(row.used(), row.container))
-  word: Literal = if row.spare() > 0 { "spare" } else { "overflow" }
+  word: Literal = if is_too_much {
+    "too-much"
+  } else if row.spare() > 0 {
+    "spare"
+  } else {
+    "overflow"
+  }
 
   <div
     class="leftover {word}"

@@ -6,7 +6,7 @@ svg { position: absolute; inset: 0; width: 100%; height: 100% }
 path { fill: var(--color); opacity: 0.5 }
 
 /* Space that's been cut is gone, so it fades on its way out. */
-.shrinking svg { mask: linear-gradient(#000 55%, #0002) }
+.cutting svg { mask: linear-gradient(#000 55%, #0002) }
 
 /* A slice starts on the strip above its round. */
 .slice {
@@ -24,20 +24,20 @@ path { fill: var(--color); opacity: 0.5 }
   text-align: center;
 }
 
-.growing .slice span::before { content: "+" }
-.shrinking .slice span::before { content: "−" }
+.slice span::before { content: "+" }
+.cut span::before { content: "−" }
 
 .caption { position: relative; z-index: 6; pointer-events: none; margin: 0; padding: 0 8px 5px; color: var(--soft-ink); font-size: 0.82rem; line-height: 1.2 }
 .caption b { margin-right: 3px; color: var(--ink) }
 .round .caption { padding-top: 7px; text-shadow: 0 0 3px var(--well), 0 0 3px var(--well), 0 0 6px var(--well) }
 
 /* The ribbons leave a different corner free when they run the other way. */
-.shrinking .round { align-content: end }
+.cutting { align-content: end }
 
 /* In a replay, whatever hasn't happened yet is dim. */
 .rounds > :global(*) { transition: opacity 300ms }
 .playing ~ :global(*) { opacity: 0.16 }
-.shrinking { --landed: 0 }
+.cut { --landed: 0 }
 
 /* This easing is the ribbon's own curve, so the slice stays on its ribbon. */
 @media (prefers-reduced-motion: no-preference) {

@@ -2,15 +2,17 @@
 import ./lane { Lane }
 import ./line { Line }
 import ./scale { Scale }
-import ./slices { Portion, idle_caption, round_caption, slices_between, start_caption }
+import ./slices { Portion, idle_caption, round_caption, slices_between, start_caption, too_much }
 
 pub view Rounds(line: Line, scale: Scale, replayed: Int?) {
-  <div class="rounds {line.mode().name}">
+  <div class="rounds">
     <p class="caption"><b>"Preferred widths"</b> " {start_caption(line)}"</p>
     <Lane row={line.start} scale={scale} next={line.rounds.first() else line.end}/>
     for round, row in line.rounds key round {
       <Round line={line} round={round} scale={scale} is_playing={replayed == round}/>
-      if line.rounds.get(round + 1) is some(next) { <Lane row={row} scale={scale} next={next}/> }
+      if line.rounds.get(round + 1) is some(next) {
+        <Lane row={row} scale={scale} next={next} is_too_much={too_much(line, row) > 0}/>
+      }
     }
     if line.rounds.is_empty() {
       <div class="round"><p class="caption"><b>"No rounds"</b> " {idle_caption(line)}"</p></div>
@@ -21,14 +23,17 @@ pub view Rounds(line: Line, scale: Scale, replayed: Int?) {
 
 view Round(line: Line, round: Int, scale: Scale, is_playing: Bool) {
   live moving = slices_between(line.before(round), line.rounds[round])
+  live is_undoing = too_much(line, line.before(round)) > 0
+  live is_cutting = (line.mode() == :shrinking) != @is_undoing
 
-  <div class="round" class.playing={is_playing}>
+  <div class="round" class.cutting={@is_cutting} class.playing={is_playing}>
     <svg viewBox="0 0 {scale.span} 3" preserveAspectRatio="none" aria-hidden="true">
       for slice in @moving { <path class="kind-{slice.kind.name}" d={ribbon(slice)}/> }
     </svg>
     for slice in @moving {
       <div
         class="slice kind-{slice.kind.name}"
+        class.cut={slice.is_cut}
         style.left="{scale.percent(slice.from)}%"
         style.--to="{scale.percent(slice.to)}%"
         style.width="{scale.percent(slice.size)}%"

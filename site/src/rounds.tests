@@ -20,6 +20,13 @@ test "each round has its caption, its slices and the row that it leaves" {
     == "M520 0 C520 1 120 2 120 3 h40 C160 2 560 1 560 0 Z"
 }
 
+test "too much isn't drawn as overflow, and the slices that undo it are cuts" {
+  tab = open_tab("/?row=620_10_nowrap_menu-0-300-900-1-1_story-0-0-180-1-1_photo-0-0-900-1-1")
+  expect tab.count(css("#sandbox .too-much")) == 1 and tab.count(css("#sandbox .overflow")) == 0
+  expect tab.texts(css("#sandbox .slice:not(.cut)")) == ["180", "200"]
+  expect tab.texts(css("#sandbox .cutting .slice.cut")) == ["30", "50"]
+}
+
 test "the slices are drawn in the spare space, and the gains at the ends of their boxes" {
   tab = open_tab("/")
   tab.resize(1280, 900)

@@ -1,29 +1,36 @@
 // The slices of space that move in one round, and the words that go with them.
-import ./box { Kind }
+import ./box { Kind, Limit }
 import ./explanation { space_word }
 import ./line { Line }
 import ./row { Row }
+import ./slot { pot_of }
 import ./words { clause }
 
 // `from` and `to` are the slice's left edge before the round and after it.
-pub data Portion { key kind: Kind, size: Int, from: Int, to: Int }
+pub data Portion { key kind: Kind, size: Int, is_cut: Bool, from: Int, to: Int }
 
-// Spare space lies at the end of the row, and each slice of it goes to the end of a box. Missing
-// space goes the other way: it's cut from the end of a box, and leaves past the end of the row.
+// A slice that a box gains comes from past the end of the row, and goes to the end of that box. One
+// that's cut goes the other way.
 pub fn slices_between(before: Row, after: Row) -> List<Portion> {
-  var found = List<Portion>(), outside = min(before.used(), after.used())
+  var found = List<Portion>(), source = before.used(), exit = after.used()
   for i, slot in after.slots {
-    (kind, size) = (slot.box.kind, slot.moved - before.slots[i].moved)
-    if size == 0 { continue }
-    found.push(match slot.mode {
-      :growing | :fitting => Portion { kind, size, from: outside, to: after.right_of(i) - size }
-      :shrinking => Portion { kind, size, from: before.right_of(i) - size, to: outside }
-    })
-
-    outside += size
+    change = slot.width() - before.slots[i].width()
+    (kind, size) = (slot.box.kind, change.abs())
+    if change > 0 {
+      found.push(Portion { kind, size, is_cut: false, from: source, to: after.right_of(i) - size })
+      source += size
+    } else if change < 0 {
+      found.push(Portion { kind, size, is_cut: true, from: before.right_of(i) - size, to: exit })
+      exit += size
+    }
   }
 
   found
+}
+
+// The pixels that one of a line's rows has handed out, or cut, beyond what there was to share.
+pub fn too_much(line: Line, row: Row) -> Int {
+  if line.mode() == :growing { row.overflow() } else { row.spare() }
 }
 
 pub fn start_caption(line: Line) -> Text {
@@ -33,21 +40,55 @@ pub fn start_caption(line: Line) -> Text {
 
 // Rounds are counted from 0 here.
 pub fn round_caption(line: Line, round: Int) -> Text {
-  before = line.before(round)
-  (verb, limit) = if line.mode() == :growing { ("share", "maximum") } else { ("cut", "minimum") }
-  amount = "{before.leftover()} px {if round > 0 { "still " } else { "" }}to {verb}"
-  frozen = line.rounds[round].slots.filter(slot => slot.freeze?.round == round + 1)
-  if frozen.is_empty() { return amount }
-  names = frozen.map(slot => slot.box.name())
-  "{amount}, and {clause(names, "hits its {limit}", "hit their {limit}s")}"
+  var caption = task_of(line, round)
+  stops = Limit.all.filter_map(limit => stopped_at(limit, line, round))
+  if not stops.is_empty() { caption += ", and {stops.join(" while ")}" }
+  extra = too_much(line, line.rounds[round])
+  if extra == 0 { return caption }
+  "{caption}. That {if line.mode() == :growing { "hands out" } else { "cuts" }} {extra} px too much"
+}
+
+fn task_of(line: Line, round: Int) -> Text {
+  (verb, done, undo) = if line.mode() == :growing {
+    ("share", "given", "take")
+  } else {
+    ("cut", "cut", "give")
+  }
+
+  left = line.before(round).leftover()
+  if round == 0 {
+    ahead = if line.amount > left { ", counting {line.amount - left} already {done}" } else { "" }
+    return "{line.amount} px to {verb}{ahead}"
+  }
+
+  if too_much(line, line.before(round)) > 0 { return "{left} px to {undo} back" }
+  if left == 0 { "the rest share again" } else { "{left} px still to {verb}" }
+}
+
+// Names the boxes whose shares break this limit. They either all freeze, or are all only held.
+fn stopped_at(limit: Limit, line: Line, round: Int) -> Text? {
+  before = line.before(round).slots
+  pot = pot_of(before, line.amount)
+  stopped = before.filter(slot => not slot.is_frozen() and slot.limit_broken_by(pot) == limit)
+  first = try line.index_of((try stopped.first()).box.kind)
+  (one, several) = if not line.rounds[round].slots[first].is_frozen() {
+    ("is only held at", "are only held at")
+  } else if line.amount > line.slack.abs() {
+    ("freezes at", "freeze at")
+  } else {
+    ("hits", "hit")
+  }
+
+  names = stopped.map(slot => slot.box.name())
+  clause(names, "{one} its {limit.name}", "{several} their {limit.name}s")
 }
 
 // Says why a line has no rounds.
 pub fn idle_caption(line: Line) -> Str {
-  if line.slack == 0 { return "this line has nothing to share" }
-  if line.slack > 0 {
-    "no box on this line has an appetite"
-  } else {
-    "no box on this line can shrink"
+  match line.mode() {
+    :fitting => "this line has nothing to share"
+    :shrinking => "no box on this line can shrink"
+    :growing if line.boxes().any(box => box.appetite > 0) => "no box on this line can grow"
+    :growing => "no box on this line has an appetite"
   }
 }

@@ -1,5 +1,5 @@
 import ./box { Box }
-import ./model { plain_lines }
+import ./model { PlainLine, plain_lines }
 import ./row { Container }
 import ./samples { Sample }
 import ./scenes
@@ -26,26 +26,95 @@ test "a round names just the boxes that froze in it" {
   expect round_caption(opening(320), 0) == "200 px to cut, and Menu and Photo hit their minimums"
 }
 
+// Three equal columns, of which the first has a minimum and the second a maximum.
+fn contest(minimum: Int, maximum: Int) -> Line {
+  boxes = [
+    Box { kind: :menu, preferred: 0, minimum },
+    Box { kind: :story, preferred: 0, maximum },
+    Box { kind: :photo, preferred: 0 },
+  ]
+  Line(boxes, 10, 620)
+}
+
+fn captions(line: Line) -> List<Text> {
+  List.filled_by(line.rounds.size, round => round_caption(line, round))
+}
+
+test "a round that hands out too much says so, and the next takes it back" {
+  expect captions(contest(300, 180)) == [
+    "600 px to share, counting 300 already given, and Menu freezes at its minimum while Story is only held at its maximum. That hands out 80 px too much",
+    "80 px to take back",
+  ]
+  expect moves(contest(300, 180), 1) == [(30, 460, 620), (50, 650, 650)]
+}
+
+test "a round that cuts too much says so, and the next gives it back" {
+  boxes = [Box { kind: :menu, preferred: 600, maximum: 250 }, Box { kind: :story, preferred: 400 }]
+  expect captions(Line(boxes, 10, 620)) == [
+    "390 px to cut, counting 350 already cut, and Menu freezes at its maximum. That cuts 116 px too much",
+    "116 px to give back",
+  ]
+  expect moves(Line(boxes, 10, 620), 1) == [(116, 504, 504)]
+}
+
+test "in a tie, both sides are said to freeze" {
+  expect captions(contest(220, 180)) == [
+    "600 px to share, counting 220 already given, and Menu freezes at its minimum while Story freezes at its maximum",
+  ]
+}
+
+test "a round may only pass an odd pixel from one box to another" {
+  boxes = [
+    Box { kind: :menu, preferred: 0, minimum: 34, appetite: 2 },
+    Box { kind: :story, preferred: 0 },
+    Box { kind: :photo, preferred: 0, appetite: 3 },
+  ]
+  expect captions(Line(boxes, 0, 100))[1] == "the rest share again"
+  expect moves(Line(boxes, 0, 100), 1).map(move => move.0) == [1, 1]
+}
+
 test "the slices and what's left over add up to the spare or missing space" (sample: Sample) {
-  scene = sample.scene()
+  scene = sample.any_scene()
   for line in scene.lines() {
-    var total = line.end.spare() + line.end.overflow()
-    for round in 0..line.rounds.size { total += moves(line, round).sum(move => move.0) }
-    expect total == line.slack.abs()
+    var total = line.end.spare() - line.end.overflow()
+    for round, row in line.rounds {
+      moving = slices_between(line.before(round), row)
+      total += moving.sum(it => if it.is_cut { -it.size } else { it.size })
+    }
+
+    expect total == line.slack
   }
 }
 
-test "a caption has what's left to share, and names the boxes that freeze" (sample: Sample) {
-  scene = sample.scene()
+test "a caption has what's left to share, each box that stops, and any excess" (sample: Sample) {
+  scene = sample.any_scene()
   for at, line in scene.lines() {
-    plain = plain_lines(scene)[at]
-    for round in 0..line.rounds.size {
-      caption = round_caption(line, round)
-      left = plain.slack - (plain.rows[round].sum() - plain.rows[0].sum())
-      expect caption.starts_with("{left.abs()} px")
-      for it in plain.boxes {
-        expect caption.contains(it.box.name()) == (it.frozen_in == round + 1)
-      }
+    for round, caption in captions(line) { check_caption(caption, plain_lines(scene)[at], round) }
+  }
+}
+
+fn check_caption(caption: Str, plain: PlainLine, round: Int) {
+  left = plain.rows.map(row => (plain.space() - row.sum()) * plain.slack.clamp(-1, 1))
+  ahead = plain.boxes
+    .filter(it => it.weight > 0)
+    .sum(it => max(max(it.box.minimum - it.box.preferred, it.box.preferred - it.box.maximum), 0))
+  opening = match left[round] {
+    pixels if round == 0 => "{pixels + ahead} px to"
+    pixels if pixels > 0 => "{pixels} px still to"
+    0 => "the rest share again"
+    pixels => "{-pixels} px to {if plain.slack > 0 { "take" } else { "give" }} back"
+  }
+
+  expect caption.starts_with(opening)
+  expect caption.contains("counting {ahead} already") == (round == 0 and ahead > 0)
+  expect caption.contains("too much") == (left[round + 1] < 0)
+  expect caption.ends_with(" {-left[round + 1]} px too much") == (left[round + 1] < 0)
+  for it in plain.boxes {
+    stop = it.stops.get(round) else ""
+    said = caption.split_text(" while ").list().first_where(part => part.contains(it.box.name()))
+    expect (said is none) == (stop == "")
+    if said is some(part) {
+      expect part.contains(stop) and part.contains("only held") == (it.frozen_in != round + 1)
     }
   }
 }
@@ -57,4 +126,6 @@ test "a line says how it starts, and why it has no rounds" {
   expect idle_caption(Line(rigid, 0, 199)) == "no box on this line can shrink"
   expect idle_caption(Line(rigid, 0, 200)) == "this line has nothing to share"
   expect idle_caption(Line(rigid, 0, 201)) == "no box on this line has an appetite"
+  full = [Box { kind: :logo, preferred: 300, maximum: 200 }]
+  expect idle_caption(Line(full, 0, 201)) == "no box on this line can grow"
 }
