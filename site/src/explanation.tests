@@ -103,7 +103,7 @@ test "a box that stays at its minimum isn't said to keep its preferred width" {
 }
 
 test "each explanation has the model's numbers, and words that go with them" (sample: Sample) {
-  scene = sample.any_scene()
+  scene = sample.scene()
   plain = plain_lines(scene)
   for at, line in scene.lines() {
     for i, each in plain[at].boxes {
@@ -262,7 +262,7 @@ test "the random rows reach every kind of explanation" {
 
 // These sentences are made from one line, so they can't know what's true of the others.
 test "a sentence about every box, or all the space, keeps to its own line" (sample: Sample) {
-  for line in sample.any_scene().lines() {
+  for line in sample.scene().lines() {
     var said = List.filled_by(line.end.slots.size, i => explain(line, i))
     if line.rounds.is_empty() { said.push(idle_caption(line)) }
     for sentence in said.join(".").lower_ascii().split('.') {

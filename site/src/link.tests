@@ -1,12 +1,12 @@
 import ./samples { Sample }
 
 test "a scene reads back the same" (sample: Sample) {
-  scene = sample.any_scene()
+  scene = sample.scene()
   expect parse(write(scene)) == some(scene)
 }
 
 test "a link is refused if it has two boxes of one kind" (sample: Sample, extra: Box) {
-  scene = sample.any_scene()
+  scene = sample.scene()
   expect (parse("{write(scene)}_{write_box(extra)}") is none) == scene.has(extra.kind)
 }
 

@@ -1,5 +1,5 @@
 // Finds the container widths at which a row's behavior changes.
-import ./box { narrowest, widest }
+import ./box { Limit, narrowest, widest }
 import ./line { Line }
 import ./row { Container }
 import ./scene { Scene }
@@ -14,25 +14,25 @@ pub fn marks_of(scene: Scene) -> List<Mark> {
   var found = List<Mark>(), below = List<Text>(), here = scene.at(narrowest).lines()
   for width in narrowest..=widest {
     wider = scene.at(min(width + 1, widest)).lines()
-    above = changes_between(here, wider, 1)
+    above = changes_between(here, wider)
     if below.size + above.size > 0 { found.push(Mark { width, below, above }) }
-    below = changes_between(wider, here, -1)
+    below = changes_between(wider, here)
     here = wider
   }
 
   found
 }
 
-// Each change is told once, in the direction that leads away from an exact fit. A line that gains
-// or loses a box starts afresh, so only the break is told of it.
-fn changes_between(before: [Line], after: [Line], step: Int) -> List<Text> {
+// Each change is told once, in the direction in which it begins. A line that gains or loses a box
+// starts afresh, so only the break is told of it.
+fn changes_between(before: [Line], after: [Line]) -> List<Text> {
   var found = List<Text>()
   for i, line in after {
     was = before.first_where(it => it.end.slots[0].box == line.end.slots[0].box) else continue
     kept = line.end.slots.size
     if kept < was.end.slots.size {
       found.push("{said_of(was.end.slots[kept..], "wraps", "wrap")} to the next line")
-    } else if kept == was.end.slots.size and line.slack * step > 0 {
+    } else if kept == was.end.slots.size {
       found += changes(was, line, line_name(after, i))
     }
   }
@@ -41,14 +41,18 @@ fn changes_between(before: [Line], after: [Line], step: Int) -> List<Text> {
 }
 
 fn changes(before: Line, after: Line, name: Str) -> List<Text> {
-  (verb, limit, leftover) = match after.mode() {
-    :growing | :fitting => ("grow", "maximum", "{name} has space left over")
-    :shrinking => ("shrink", "minimum", "{name} overflows")
+  (verb, leftover) = match after.mode() {
+    :growing => ("grow", "{name} has space left over")
+    :shrinking => ("shrink", "{name} overflows")
+    :fitting => return []
   }
 
   var starting = List<Slot>(), freezing = List<Slot>(), found = List<Text>()
   for i, slot in after.end.slots {
-    if slot.is_frozen() and not before.end.slots[i].is_frozen() { freezing.push(slot) }
+    if slot.is_frozen() and slot.frozen_at() != before.end.slots[i].frozen_at() {
+      freezing.push(slot)
+    }
+
     if before.slack == 0 and slot.weight() > 0 and not slot.is_frozen() { starting.push(slot) }
   }
 
@@ -56,8 +60,10 @@ fn changes(before: Line, after: Line, name: Str) -> List<Text> {
     found.push("{said_of(starting, "starts", "start")} to {verb}")
   }
 
-  if not freezing.is_empty() {
-    found.push(said_of(freezing, "freezes at its {limit}", "freeze at their {limit}s"))
+  for limit in Limit.all {
+    frozen = freezing.filter(slot => slot.frozen_at() == limit)
+    if frozen.is_empty() { continue }
+    found.push(said_of(frozen, "freezes at its {limit.name}", "freeze at their {limit.name}s"))
   }
 
   if before.end.leftover() == 0 and after.end.leftover() > 0 { found.push(leftover) }

@@ -1,6 +1,6 @@
 import ./box { Box, Kind }
 import ./explanation { headline }
-import ./model { PlainLine, plain_lines }
+import ./model { PlainBox, plain_lines }
 import ./reason { reason_for }
 import ./samples { Sample }
 import ./scenes
@@ -55,6 +55,31 @@ test "a line break doesn't hide what happens on another line at the same width" 
     ]
 }
 
+test "a growing box freezes at its minimum below a mark, and a shrinking one at its maximum above" {
+  columns = [
+    Box { kind: :menu, preferred: 0, minimum: 200 },
+    Box { kind: :story, preferred: 0 },
+    Box { kind: :photo, preferred: 0 },
+  ]
+  expect told(Scene { boxes: columns, container: 740 }) == [
+    "< 220: the row overflows",
+    "> 220: Story and Photo start to grow",
+    "> 220: Menu freezes at its minimum",
+    "< 620: Menu freezes at its minimum",
+  ]
+  boxes = [Box { kind: :menu, preferred: 600, maximum: 250 }, Box { kind: :story, preferred: 400 }]
+  expect told(Scene { boxes, container: 800 }).has("> 426: Menu freezes at its maximum")
+}
+
+test "one pixel can take a box from its minimum to its maximum" {
+  boxes = [
+    Box { kind: :menu, preferred: 0, minimum: 101, maximum: 101, appetite: 2 },
+    Box { kind: :story, preferred: 0 },
+  ]
+  expect told(Scene { boxes, container: 100, gap: 0 })[3..]
+    == ["> 151: Menu freezes at its maximum", "< 152: Menu freezes at its minimum"]
+}
+
 // All that a reader can see of a scene, apart from its numbers.
 fn behavior(scene: Scene) -> List<(List<Text>, Bool)> {
   scene.lines().map(
@@ -92,13 +117,13 @@ test "a mark says all that the model does a pixel further on, and no more" (samp
 
 fn check_sentences(said: [Text], scene: Scene, step: Int) {
   (here, next) = (plain_lines(scene), plain_lines(scene.at(scene.container + step)))
-  (starts, limit, leftover) = if step < 0 {
-    ("to shrink", "minimum", "overflows")
+  (starts, leftover) = if step < 0 {
+    ("to shrink", "overflows")
   } else {
-    ("to grow", "maximum", "has space left over")
+    ("to grow", "has space left over")
   }
 
-  var wrapping = List<Kind>(), starting = List<Kind>(), freezing = List<Kind>()
+  var wrapping = List<Kind>(), starting = List<Kind>(), freezing = List<PlainBox>()
   var leftovers = List<Text>()
   for at, line in next {
     was = here.first_where(it => it.boxes[0].box == line.boxes[0].box) else continue
@@ -108,7 +133,10 @@ fn check_sentences(said: [Text], scene: Scene, step: Int) {
 
     if line.boxes.size != was.boxes.size { continue }
     for i, it in line.boxes {
-      if it.frozen_in is not none and was.boxes[i].frozen_in is none { freezing.push(it.box.kind) }
+      if it.frozen_in is not none and it.stops.last() != was.boxes[i].stops.last() {
+        freezing.push(it)
+      }
+
       if it.frozen_in is none and it.weight > 0 and was.slack == 0 { starting.push(it.box.kind) }
     }
 
@@ -118,7 +146,11 @@ fn check_sentences(said: [Text], scene: Scene, step: Int) {
 
   expect named(said, "to the next line") == wrapping
   expect named(said, starts) == starting
-  expect named(said, limit) == freezing
+  for limit in ["minimum", "maximum"] {
+    expect named(said, limit)
+      == freezing.filter(it => it.stops.last() == limit).map(it => it.box.kind)
+  }
+
   expect said.filter(it => it.ends_with(leftover)) == leftovers
 }
 

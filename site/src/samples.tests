@@ -15,13 +15,7 @@ pub type Sample =
   | tied(u32)
   | outside(u32)
 
-// The words and the drawings don't yet know of a preferred width that's outside its limits.
 pub fn Sample.scene(self) -> Scene {
-  scene = @any_scene()
-  Scene { ..scene, boxes: scene.boxes.map(box => Box { ..box, preferred: box.starting_width() }) }
-}
-
-pub fn Sample.any_scene(self) -> Scene {
   match self {
     :raw(boxes, container, gap, wraps) => {
       renamed = List.filled_by(boxes.size, i => Box { ..boxes[i], kind: Kind.all[i] })

@@ -77,7 +77,7 @@ test "the largest boxes fit the narrowest container, as far as their gaps allow"
 }
 
 test "every line and every round agrees with a plain model" (sample: Sample) {
-  scene = sample.any_scene()
+  scene = sample.scene()
   drawn =
     scene.lines().map(line => ([line.start] + line.rounds).map(row => row.slots.map(width_of)))
   expect drawn == plain_lines(scene).map(line => line.rows)

@@ -74,7 +74,7 @@ test "a round may only pass an odd pixel from one box to another" {
 }
 
 test "the slices and what's left over add up to the spare or missing space" (sample: Sample) {
-  scene = sample.any_scene()
+  scene = sample.scene()
   for line in scene.lines() {
     var total = line.end.spare() - line.end.overflow()
     for round, row in line.rounds {
@@ -87,7 +87,7 @@ test "the slices and what's left over add up to the spare or missing space" (sam
 }
 
 test "a caption has what's left to share, each box that stops, and any excess" (sample: Sample) {
-  scene = sample.any_scene()
+  scene = sample.scene()
   for at, line in scene.lines() {
     for round, caption in captions(line) { check_caption(caption, plain_lines(scene)[at], round) }
   }
