@@ -1,11 +1,12 @@
 // No claim says what a view draws, so these read the sandbox back, and compare it with the model.
 import test_tabs { BrowserTab, css, open_tab }
+import ./box { Box }
 import ./explanation { explain, headline }
 import ./link
 import ./model { PlainLine, plain_lines }
 import ./reading { tallies, verdicts }
 import ./reason { reason_for }
-import ./samples { random_scene }
+import ./samples { outside_scene, random_scene }
 import ./scene { Scene }
 
 with test_tabs
@@ -13,8 +14,9 @@ with test_tabs
 test "on random rows, a figure shows each round, accounts for each pixel and explains each box" {
   set_time_limit(5m)
   tab = open_tab("/")
+  is_outside = each(false, true)
   for seed in 100..124 {
-    scene = random_scene(seed)
+    scene = if is_outside { outside_scene(seed) } else { random_scene(seed) }
     tab.visit("/?row={link.write(scene)}")
     if scene.wraps { tab.click(css("#sandbox .bar .switch input")) }
     check_numbers(tab, scene)
@@ -35,7 +37,15 @@ fn check_numbers(tab: BrowserTab, scene: Scene) {
   expect tab.texts(css("#sandbox .lane .width")) == widths.map(width => "{width}")
   expect tab.texts(css("#sandbox .final .leftover span"))
     == lines.filter_map(line => leftover_label(line))
+  expect tab.texts(css("#sandbox .wish")) == scene.boxes.filter_map(wish_of)
   expect tallies(tab, "sandbox") == lines.map(line => sum_for(line, scene))
+}
+
+fn wish_of(box: Box) -> Text? {
+  prefers = "{box.name()} prefers {box.preferred}"
+  if box.preferred < box.minimum { return "{prefers}, but its minimum is {box.minimum}" }
+  if box.preferred > box.maximum { return "{prefers}, but its maximum is {box.maximum}" }
+  none
 }
 
 fn leftover_label(line: PlainLine) -> Text? {
@@ -87,6 +97,8 @@ fn check_cards(tab: BrowserTab, scene: Scene) {
   for it in boxes {
     expect tab.count(css("#sandbox .final .frozen.kind-{it.box.kind.name}"))
       == (if it.frozen_in is none { 0 } else { 1 })
+    expect tab.count(css("#sandbox .final .held.kind-{it.box.kind.name}"))
+      == (if it.weight == 0 and it.moved() > 0 { 1 } else { 0 })
   }
 
   var headlines = List<Text>(), sentences = List<Text>()

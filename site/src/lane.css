@@ -33,6 +33,7 @@
 }
 
 .frozen :global(svg) { color: var(--ice-ink) }
+.held { box-shadow: inset -4px 0 var(--deep), inset 0 0 0 1.5px var(--color) }
 
 .gain { position: absolute; inset: 0 0 auto auto; height: 22px; border-radius: 0 0 0 4px; background: var(--color) }
 .lane:not(.final) .gain { height: 100%; border-radius: 0; opacity: 0.5 }
@@ -53,7 +54,7 @@
 
 /* A number that's cut short would mislead, so one that doesn't fit is left to the sum below. */
 @container (max-width: 4.75rem) { .name span { display: none } }
-@container (max-width: 3rem) { .lane:not(.final) .frozen .width { opacity: 0 } }
+@container (max-width: 3rem) { .lane:not(.final) :is(.frozen, .held) .width { opacity: 0 } }
 @container (max-width: 2.25rem) { .change { display: none } }
 @container (max-width: 1.75rem) { .lane:not(.final) .width { opacity: 0 } }
 @container (max-width: 1.125rem) { .name, .width { opacity: 0 } }

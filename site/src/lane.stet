@@ -3,11 +3,12 @@ import icons { Icon }
 import ./box { Kind }
 import ./row { Row }
 import ./scale { Scale }
-import ./slot { Slot }
+import ./slot { Pot, Slot }
 import ./words { signed }
 
-// A row that leads to a next one is a thin strip, which shows a step on the way.
-pub view Lane(row: Row, scale: Scale, next: read Row? = none, is_too_much: Bool = false) {
+// A row that leads to a next one is a thin strip, which shows a step on the way. `pot` is what
+// was shared to make this row.
+pub view Lane(row: Row, pot: Pot, scale: Scale, next: read Row? = none, is_too_much: Bool = false) {
   is_final = next is none
 
   <div class="lane" class.final={is_final}>
@@ -15,6 +16,7 @@ pub view Lane(row: Row, scale: Scale, next: read Row? = none, is_too_much: Bool 
       <div
         class="box kind-{slot.box.kind.name}"
         class.frozen={slot.is_frozen()}
+        class.held={slot.is_held(pot)}
         style.left="{scale.percent(row.left_of(i))}%"
         style.width="{scale.percent(slot.width())}%"
       >
@@ -22,9 +24,9 @@ pub view Lane(row: Row, scale: Scale, next: read Row? = none, is_too_much: Bool 
           <div class="gain" style.width="{F64(slot.moved) * 100.0 / F64(slot.width())}%"></div>
         }
         if next is some(after) {
-          <Strip slot={slot} next={after.slots[i]}/>
+          <Strip slot={slot} is_held={slot.is_held(pot)} next={after.slots[i]}/>
         } else {
-          <Face slot={slot}/>
+          <Face slot={slot} is_held={slot.is_held(pot)}/>
         }
       </div>
     }
@@ -56,23 +58,30 @@ view Leftover(row: Row, scale: Scale, has_label: Bool, is_too_much: Bool) {
   </div>
 }
 
-view Face(slot: Slot) {
+view Face(slot: Slot, is_held: Bool) {
   if slot.moved > 0 {
     <span class="change">{signed(slot.width() - slot.box.preferred)}</span>
   }
   <span class="name">
-    if slot.is_frozen() { <Icon name={icons.snowflake}/> } else { <KindIcon kind={slot.box.kind}/> }
+    if slot.is_frozen() {
+      <Icon name={icons.snowflake}/>
+    } else if is_held {
+      <Icon name={icons.lock}/>
+    } else {
+      <KindIcon kind={slot.box.kind}/>
+    }
     <span>{slot.box.name()}</span>
   </span>
   <b class="width">"{slot.width()}"</b>
 }
 
 // The label keeps to the part of the box that the next round's slice doesn't cover.
-view Strip(slot: Slot, next: Slot) {
+view Strip(slot: Slot, is_held: Bool, next: Slot) {
   kept = if next.width() < slot.width() { F64(next.width()) / F64(slot.width()) } else { 1.0 }
 
   <div class="label" style.width="{kept * 100.0}%">
     if slot.is_frozen() { <Icon name={icons.snowflake}/> }
+    if is_held { <Icon name={icons.lock}/> }
     <b class="width">"{slot.width()}"</b>
   </div>
 }

@@ -19,8 +19,11 @@ pub helper playable(start: Scene) {
   pub var replayed: Int? = none
 
   pub live lines = @scene.lines()
-  pub live scale = Scale(@scene)
   pub live round_count = @lines.map(line => line.rounds.size).max() else panic("a scene has a line")
+
+  // This leaves out the container's width, so a drag doesn't redo the work that's based on it.
+  pub live row = @scene.at(widest)
+  pub live scale = Scale(@row)
 
   pub fn show(next: Scene) {
     glide.stop()
@@ -31,7 +34,7 @@ pub helper playable(start: Scene) {
 
   pub fn resize(width: Int) { show(@scene.at(width.clamp(narrowest, widest))) }
 
-  // A width that a knob has pushed along goes back when that knob does.
+  // A limit that a knob has pushed along goes back when that knob does.
   pub fn adjust(change: Adjustment) {
     (kind, setting) = (change.kind, change.setting)
     from = match @turn {

@@ -1,6 +1,6 @@
 /* The rounds share a fixed height, so the finished row stays put as they come and go. */
 .rounds { display: flex; flex-direction: column; min-height: var(--rounds-height, 330px) }
-.round { position: relative; flex: 1; min-height: 44px }
+.round { position: relative; flex: 1; min-height: var(--round) }
 
 svg { position: absolute; inset: 0; width: 100%; height: 100% }
 path { fill: var(--color); opacity: 0.5 }
@@ -31,6 +31,13 @@ path { fill: var(--color); opacity: 0.5 }
 .caption b { margin-right: 3px; color: var(--ink) }
 .round .caption { padding-top: 7px; text-shadow: 0 0 3px var(--well), 0 0 3px var(--well), 0 0 6px var(--well) }
 
+/* The words start above the ruler, or as far to its left as they have to. */
+.wish { position: relative; display: flex; min-height: var(--wish); padding-bottom: 11px }
+.wish::before { content: ""; flex: 0 1 var(--left) }
+.wish p { flex: none; max-width: 100%; margin: 0; padding-left: 8px; color: var(--deep); font-size: 0.82rem; line-height: 1.2 }
+.ruler { position: absolute; bottom: 2px; left: var(--left); height: 8px; background: linear-gradient(var(--deep) 0 0) 0 50% / 100% 2px no-repeat }
+.ruler::before { content: ""; position: absolute; inset: 0 -1px; border-inline: 2px solid var(--deep) }
+
 /* The ribbons leave a different corner free when they run the other way. */
 .cutting { align-content: end }
 
@@ -53,5 +60,5 @@ path { fill: var(--color); opacity: 0.5 }
 @container (max-width: 0.9375rem) { .slice span { opacity: 0 } }
 
 @media (max-width: 640px) {
-  .caption, .slice { font-size: 0.7rem }
+  .caption, .slice, .wish p { font-size: 0.7rem }
 }

@@ -1,24 +1,60 @@
-// Draws how a line came to be: its preferred widths, and then the slices that each round moves.
+// Draws how a line came to be: its starting widths, and then the slices that each round moves.
 import ./lane { Lane }
 import ./line { Line }
+import ./row { Row }
 import ./scale { Scale }
 import ./slices { Portion, idle_caption, round_caption, slices_between, start_caption, too_much }
+import ./slot { Pot, pot_of }
+
+// Before the first round, every share is 0.
+const nothing_yet = Pot { pixels: 0, weight: 1 }
 
 pub view Rounds(line: Line, scale: Scale, replayed: Int?) {
+  is_plain = line.boxes().all(box => box.starting_limit() is none)
+
   <div class="rounds">
-    <p class="caption"><b>"Preferred widths"</b> " {start_caption(line)}"</p>
-    <Lane row={line.start} scale={scale} next={line.rounds.first() else line.end}/>
+    <p class="caption">
+      <b>
+        if is_plain { "Preferred widths" } else { "Starting widths" }
+      </b>
+      " {start_caption(line)}"
+    </p>
+    <Wishes start={line.start} scale={scale}/>
+    <Lane
+      row={line.start}
+      pot={nothing_yet}
+      scale={scale}
+      next={line.rounds.first() else line.end}
+    />
     for round, row in line.rounds key round {
       <Round line={line} round={round} scale={scale} is_playing={replayed == round}/>
       if line.rounds.get(round + 1) is some(next) {
-        <Lane row={row} scale={scale} next={next} is_too_much={too_much(line, row) > 0}/>
+        <Lane
+          row={row}
+          pot={pot_of(line.before(round).slots, line.amount)}
+          scale={scale}
+          next={next}
+          is_too_much={too_much(line, row) > 0}
+        />
       }
     }
     if line.rounds.is_empty() {
       <div class="round"><p class="caption"><b>"No rounds"</b> " {idle_caption(line)}"</p></div>
     }
-    <Lane row={line.end} scale={scale}/>
+    <Lane row={line.end} pot={line.pot} scale={scale}/>
   </div>
+}
+
+// For each box that a limit keeps from its preferred width, a ruler of that width.
+view Wishes(start: Row, scale: Scale) {
+  for i, slot in start.slots key slot.box.kind {
+    box = slot.box
+    limit = box.starting_limit() else continue
+    <div class="wish kind-{box.kind.name}" style.--left="{scale.percent(start.left_of(i))}%">
+      <p>"{box.name()} prefers {box.preferred}, but its {limit.name} is {slot.width()}"</p>
+      <div class="ruler" style.width="{scale.percent(box.preferred)}%"></div>
+    </div>
+  }
 }
 
 view Round(line: Line, round: Int, scale: Scale, is_playing: Bool) {

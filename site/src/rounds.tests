@@ -23,8 +23,19 @@ test "each round has its caption, its slices and the row that it leaves" {
 test "too much isn't drawn as overflow, and the slices that undo it are cuts" {
   tab = open_tab("/?row=620_10_nowrap_menu-0-300-900-1-1_story-0-0-180-1-1_photo-0-0-900-1-1")
   expect tab.count(css("#sandbox .too-much")) == 1 and tab.count(css("#sandbox .overflow")) == 0
+  expect tab.texts(css("#sandbox .held .width")) == ["300", "180"]
   expect tab.texts(css("#sandbox .slice:not(.cut)")) == ["180", "200"]
   expect tab.texts(css("#sandbox .cutting .slice.cut")) == ["30", "50"]
+}
+
+test "the figure shows what a box prefers, and each row in which a limit holds it" {
+  tab = open_tab("/?row=800_10_nowrap_logo-50-120-900-1-1_menu-600-0-250-1-1_story-100-0-900-1-1")
+  tab.resize(1280, 900)
+  expect tab.texts(css("#sandbox .caption"))[0] == "Starting widths 310 px spare"
+  expect tab.texts(css("#sandbox .wish"))
+    == ["Logo prefers 50, but its minimum is 120", "Menu prefers 600, but its maximum is 250"]
+  expect spans(tab, "sandbox", ".ruler") == [(0.0, 50.0), (130.0, 600.0)]
+  expect spans(tab, "sandbox", ".held") == [(0.0, 120.0), (130.0, 250.0), (250.0, 250.0)]
 }
 
 test "the slices are drawn in the spare space, and the gains at the ends of their boxes" {

@@ -1,6 +1,6 @@
 // Fits a scene into its figure. Everything is placed in percent, so no drawing has to be measured.
-import ./box { widest }
-import ./line { wanted_width }
+import ./box { narrowest, widest }
+import ./line { Line }
 import ./scene { Scene }
 
 // This leaves room for the handle when the container is at its widest.
@@ -11,8 +11,25 @@ pub data Scale { span: Int }
 
 // The container's width has no say in this, so the drawing holds still during a drag.
 pub fn Scale.new(scene: Scene) -> Scale {
-  longest = if scene.wraps { widest } else { wanted_width(scene.boxes, scene.gap) }
-  Scale { span: max(widest, longest) + margin }
+  // If every box starts at its preferred width, the widest container has the longest row.
+  is_plain = scene.boxes.all(box => box.starting_limit() is none)
+  var longest = widest
+  for width in (if is_plain { widest } else { narrowest })..=widest {
+    for line in scene.at(width).lines() { longest = max(longest, reach(line)) }
+  }
+
+  Scale { span: longest + margin }
+}
+
+// A round may hand out too much, and a box may prefer more than it's allowed. Both are drawn.
+fn reach(line: Line) -> Int {
+  var furthest = line.start.used()
+  for row in line.rounds { furthest = max(furthest, row.used()) }
+  for i, slot in line.start.slots {
+    furthest = max(furthest, line.start.left_of(i) + slot.box.preferred)
+  }
+
+  furthest
 }
 
 pub fn Scale.percent(self, pixels: Int) -> F64 { F64(pixels) * 100.0 / F64(@span) }

@@ -81,6 +81,12 @@ pub fn Slot.limit_broken_by(self, pot: Pot) -> Limit? {
 
 pub fn Slot.frozen_at(self) -> Limit? { @limit_broken_by((try @freeze).pot) }
 
+// Whether a limit decides the box's width when this pot is shared, though the box hasn't frozen.
+pub fn Slot.is_held(self, pot: Pot) -> Bool {
+  if @weight() == 0 { return @box.starting_limit() is not none }
+  not @is_frozen() and @would_break(pot)
+}
+
 // Whether the box has its exact share of the pot, rounded one way or the other.
 pub fn Slot.has_share_of(self, pot: Pot) -> Bool {
   (@moved - 1) * pot.weight < pot.pixels * @weight() < (@moved + 1) * pot.weight

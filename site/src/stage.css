@@ -1,5 +1,7 @@
 .stage {
   --strip: 26px;
+  --round: 44px;
+  --wish: 1.75rem;
   --edge: var(--ink);
   position: relative;
   display: flex;
@@ -74,6 +76,9 @@
   /* The cards are stacked here, so the finished row stays in sight while their knobs are used. */
   .stage:not(.wrapping) { position: sticky; z-index: 3; top: 0; background: var(--sheet); box-shadow: 0 0 0 8px var(--sheet) }
 
-  /* The rounds scroll away. Three fit their fixed height, and each further one adds 70px. */
-  .stage.with-rounds:not(.wrapping) { top: min(-256px, -30px - var(--rounds) * 70px) }
+  /* In these rows, a round's caption can run to four lines. */
+  .stage:has(:global(.wish)) { --round: 4.25rem }
+
+  /* The wishes and the rounds scroll away, whether or not they fit their fixed height. */
+  .stage.with-rounds:not(.wrapping) { top: min(-256px, -30px - var(--rounds) * (var(--round) + var(--strip)) - var(--wishes) * var(--wish)) }
 }

@@ -30,6 +30,7 @@ pub view Stage(state: playable, shows_rounds: Bool) {
     class.overflowing={state.lines.any(line => line.end.overflow() > 0)}
     class.with-rounds={shows_rounds}
     style.--rounds="{state.round_count}"
+    style.--wishes="{state.scene.boxes.count(box => box.starting_limit() is not none)}"
     on.pointerdown={if @grabbed_at is not none { @zoom = F64(state.scale.span) / event.width }}
     on.keydown.home.prevent={state.resize(narrowest)}
     on.keydown.end.prevent={state.resize(widest)}
@@ -39,7 +40,7 @@ pub view Stage(state: playable, shows_rounds: Bool) {
       if shows_rounds {
         <Rounds line={line} scale={state.scale} replayed={state.replayed}/>
       } else {
-        <Lane row={line.end} scale={state.scale}/>
+        <Lane row={line.end} pot={line.pot} scale={state.scale}/>
       }
     }
     <Divider

@@ -111,3 +111,17 @@ test "whatever has the focus below a stage can be seen, however many rounds ther
     }
   }
 }
+
+const long_captions = "900_0_nowrap_logo-0-400-900-1-1_menu-0-149-900-1-1_search-0-90-100-1-1"
+  + "_photo-0-87-100-1-1_story-0-1-80-1-1_cart-0-1-100-1-1"
+
+test "only the finished row stays in sight, even below six wishes and the longest captions" {
+  tab = open_tab("/?row={long_captions}")
+  tab.resize(each(320, 600), 400)
+  tab.focus(control("sandbox", "Cart give"))
+  stage = tab.bounding_box(css("#sandbox .stage"))
+  expect tab.bounding_box(css("#sandbox .final")).y >= 0.0
+
+  // style.css scrolls the focus this far from the top.
+  expect stage.y + stage.height < 144.0
+}

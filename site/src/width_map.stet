@@ -6,10 +6,8 @@ import ./marks { Mark, marks_of }
 import ./player { playable }
 
 pub view WidthMap(state: playable) {
-  // The marks don't depend on the container, so this keeps a drag from working them out again.
-  live row = state.scene.at(widest)
-  live marks = marks_of(@row)
-  live curves = curves_of(@row, @marks)
+  live marks = marks_of(state.row)
+  live curves = curves_of(state.row, @marks)
 
   <Chart state={state} marks={@marks} curves={@curves}/>
   <ol class="marks" aria-label="Widths where behavior changes">

@@ -1,0 +1,26 @@
+import ./box { Box }
+import ./model { plain_lines }
+import ./samples { Sample }
+
+test "every round and every preferred width fits in the figure" (sample: Sample) {
+  scene = sample.scene()
+  span = Scale(scene).span
+  for line in plain_lines(scene) {
+    for row in line.rows { expect row.sum() + (row.size - 1) * scene.gap < span }
+    for i, it in line.boxes {
+      expect line.rows[0][..i].sum() + i * scene.gap + it.box.preferred < span
+    }
+  }
+}
+
+fn span_with(minimum: Int) -> Int {
+  boxes = [Box { kind: :menu, preferred: 0, minimum }, Box { kind: :story, preferred: 0 }]
+  Scale(Scene { boxes, container: 500, gap: 0 }).span
+}
+
+// A figure is only drawn smaller if it needs the room.
+test span_with {
+  0   => 940
+  450 => 940
+  800 => 1290
+}
