@@ -1,5 +1,7 @@
 import widgets/toasts
-import ./essay { Changing, Freezing, Growing, Opening, Refusing, Shrinking, Wrapping, YourTurn }
+import ./essay {
+  Changing, Columns, Freezing, Growing, Opening, Refusing, Shrinking, Wrapping, YourTurn,
+}
 
 view Page() {
   <main>
@@ -8,6 +10,7 @@ view Page() {
     <Freezing/>
     <Shrinking/>
     <Refusing/>
+    <Columns/>
     <Wrapping/>
     <Changing/>
     <YourTurn/>

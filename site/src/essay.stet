@@ -18,7 +18,7 @@ pub view Opening() {
         "procedure, which the browser runs for every " <code>"display: flex"</code> " row."
       </p>
       <p>
-        "Read each figure from the top down. First come the widths that the boxes would like. "
+        "Read each figure from the top down. First come the widths that the boxes start with. "
         "Then the difference is cut into colored slices, and passed along in rounds. At the "
         "bottom is the row that you’d see on a page. Let’s build that up one rule at a time."
       </p>
@@ -31,7 +31,8 @@ pub view Growing() {
     <div class="prose">
       <h2>"Spare space goes by appetite"</h2>
       <p>
-        "Every box starts at its " <dfn>"preferred width"</dfn> " (" <code>"flex-basis"</code>
+        "Unless a limit is in the way, a box starts at its " <dfn>"preferred width"</dfn> " ("
+        <code>"flex-basis"</code>
         "). These three want 120, 240 and 100 pixels, and two gaps of 10 bring that to 480. "
         "Whatever the container has beyond that is spare."
       </p>
@@ -44,7 +45,8 @@ pub view Growing() {
     <Lesson examples={scenes.growing} knobs={[:preferred, :appetite]}/>
     <p class="aside">
       "Three boxes can’t split 100 pixels evenly. Here each share is rounded down, and the odd "
-      "pixels go to the boxes that lost the most by it, or to the leftmost in a tie."
+      "pixels go to the boxes that lost the most by it, or to the leftmost in a tie. That’s worked "
+      "out afresh at every width, so a box can lose an odd pixel as its container gains one."
     </p>
   </section>
 }
@@ -56,7 +58,8 @@ pub view Freezing() {
       <p>
         "A box with a " <dfn>"maximum"</dfn> " (" <code>"max-width"</code> ") can be offered "
         "more than it can hold. It takes what fits and " <dfn class="icy">"freezes"</dfn> ": its "
-        "width is settled, and it’s out of the sharing."
+        "width is settled, and it’s out of the sharing. A box that prefers more than its maximum "
+        "is held there from the start."
       </p>
       <p>
         "What it left on its plate goes around again, to the boxes that are still hungry. That "
@@ -73,7 +76,7 @@ pub view Shrinking() {
     <div class="prose">
       <h2>"Missing space is a shared bill"</h2>
       <p>
-        "When the boxes want more than there is, the slices run the other way, and appetite has "
+        "When the boxes start out too wide, the slices run the other way, and appetite has "
         "no say at all. What counts now is a box’s " <dfn>"give"</dfn> " ("
         <code>"flex-shrink"</code> ") multiplied by its preferred width."
       </p>
@@ -93,9 +96,9 @@ pub view Refusing() {
       <h2>"Why the neighbor refuses"</h2>
       <p>
         "A box stops paying at its " <dfn>"minimum"</dfn> " (" <code>"min-width"</code> "). It "
-        "freezes there, and the rest of its bill goes to the others. That’s the whole mystery: "
-        "the box that won’t shrink has hit its minimum or has no give, and the box that’s being "
-        "crushed is paying for both."
+        "freezes there, and the rest of its bill goes to the others. That’s most of the mystery: "
+        "the box that won’t shrink has usually hit its minimum or has no give, and the box that’s "
+        "being crushed is paying for both."
       </p>
       <p>
         "Keep squeezing. Below 450 pixels nobody in this row has anything left to give. The "
@@ -111,12 +114,38 @@ pub view Refusing() {
   </section>
 }
 
+pub view Columns() {
+  <section id="columns">
+    <div class="prose">
+      <h2>"Equal columns, with a minimum"</h2>
+      <p>
+        "With " <code>"flex: 1"</code> ", every box prefers 0, so equal slices do make equal "
+        "boxes. Now give Menu a minimum of 200. Its " <dfn>"starting width"</dfn> " is its "
+        "preferred width, brought within its limits, and starting widths decide whether a row "
+        "grows or shrinks. But shares still count from the " <em>"preferred"</em> " width. So at "
+        "740 pixels each column gets 240, and the minimum has no say."
+      </p>
+      <p>
+        "At 500, a share is only 160. Menu freezes at its minimum, although the row is growing. "
+        "That hands out 40 pixels too many, so the next round takes them back from the others. In "
+        "the same way, a box that prefers more than its maximum can freeze there as a row shrinks."
+      </p>
+    </div>
+    <Lesson examples={scenes.equal} knobs={[:minimum, :maximum]}/>
+    <p class="aside">
+      "What if some shares fall short of minimums while others pass maximums? The side that’s out "
+      "by more pixels freezes, or both do in a tie. The other side is only " <dfn>"held"</dfn>
+      " at its limits for that round, and then shares again."
+    </p>
+  </section>
+}
+
 pub view Wrapping() {
   <section id="wrapping">
     <div class="prose">
       <h2>"Or start another line"</h2>
       <p>
-        "With " <dfn>"wrapping"</dfn> " (" <code>"flex-wrap"</code> "), a box whose preferred "
+        "With " <dfn>"wrapping"</dfn> " (" <code>"flex-wrap"</code> "), a box whose starting "
         "width doesn’t fit moves down a line. That’s decided before any sharing, so a box wraps "
         "even if a little shrinking would have made room. Only a box that’s alone ever shrinks."
       </p>
@@ -137,7 +166,7 @@ pub view Changing() {
       <p>
         "Most of the time, a drag only changes the numbers. But at a few widths the row changes "
         "its mind. Here’s our first row again, with a map of every width at once. A curve slopes "
-        "while its box is sharing, lies flat while it’s frozen, and jumps at a wrap."
+        "while its box is sharing, lies flat while it’s frozen or held, and jumps at a wrap."
       </p>
       <p>
         "Where one curve goes flat, its neighbors get steeper to make up for it. These are the "
@@ -155,15 +184,14 @@ pub view YourTurn() {
       <h2>"Now build your own"</h2>
       <p>
         "When a box next surprises you, ask three questions. Is space spare or missing? What’s "
-        "this box’s share of it? And did a limit stop it first? If you have a row that’s puzzling "
+        "this box’s share of it? And did a limit overrule that? If you have a row that’s puzzling "
         "you now, put its numbers in here."
       </p>
     </div>
     <Sandbox/>
     <p class="aside">
       "A real page has more going on: padding, margins, and content that takes up room. A browser "
-      "also keeps fractions of a pixel, and lets a preferred width lie outside a box’s limits. "
-      "But it shares and freezes in the same way."
+      "also keeps fractions of a pixel. But it shares and freezes in the same way."
     </p>
   </section>
 }

@@ -1,7 +1,7 @@
 // These check that each figure does what its section and its buttons say.
 import test_tabs { BrowserTab, css, open_tab }
 import ./marks { marks_of }
-import ./reading { container, tallies, try_out, verdicts, widths }
+import ./reading { container, control, enter, tallies, try_out, verdicts, widths }
 import ./words { listed }
 
 with test_tabs
@@ -57,6 +57,38 @@ test "a box refuses at its minimum, and the row overflows below 450" {
   try_out(tab, "refusing", "Overflow")
   expect tallies(tab, "refusing") == ["140 + 160 + 130 + 20 in gaps − 110 overflow = 340"]
   expect frozen(tab, "refusing") == ["Menu", "Story", "Photo"]
+}
+
+test "equal columns stay equal until a share falls short of the minimum" {
+  tab = open_tab("/")
+  expect tallies(tab, "columns") == ["240 + 240 + 240 + 20 in gaps = 740"]
+  expect tab.texts(css("#columns .wish")) == ["Menu prefers 0, but its minimum is 200"]
+  expect says(tab, "columns", "a minimum of 200.")
+  expect says(tab, "columns", "at 740 pixels each column gets 240,")
+  expect widths_for(tab, "columns", "Only just") == "200 200 200"
+  expect verdicts(tab, "columns")[0] == "Took its share"
+
+  try_out(tab, "columns", "Menu holds out")
+  expect tallies(tab, "columns") == ["200 + 140 + 140 + 20 in gaps = 500"]
+  expect verdicts(tab, "columns")[0] == "Frozen at its minimum"
+  expect tab.texts(css("#columns .why"))[0]
+    .starts_with("In round 1 its share of the spare space came to 160 px")
+  expect tab.texts(css("#columns .caption")).last() == "Round 2 40 px to take back"
+  expect says(tab, "columns", "At 500, a share is only 160.")
+  expect says(tab, "columns", "hands out 40 pixels too many")
+
+  expect widths_for(tab, "columns", "A tug of war") == "200 110 110"
+  expect tab.texts(css("#columns .held.kind-story .width")) == ["130"]
+}
+
+test "a box can lose an odd pixel as its container gains one, as the aside says" {
+  tab = open_tab("/")
+  expect tab.has_text(css("#growing .aside"), "lose an odd pixel as its container gains one")
+  try_out(tab, "sandbox", "Four rounds")
+  for (width, story) in [("370", "52"), ("371", "51")] {
+    enter(tab, control("sandbox", "Container width"), width)
+    expect tab.texts(css("#sandbox .final .kind-story .width")) == [story]
+  }
 }
 
 test "each wrapped line shares its own space" {

@@ -1,5 +1,5 @@
 // The rows that the essay talks about.
-import ./box { Box, Setting }
+import ./box { Box, Setting, widest }
 import ./scene { Scene }
 
 pub data Example { label: Text, scene: Scene }
@@ -88,6 +88,16 @@ pub const refusing: List<Example> = [
   example("Overflow", stubborn.at(340)),
 ]
 
+const equal_columns = varied(columns.at(740), :preferred, [0, 0, 0])
+const with_minimum = varied(equal_columns, :minimum, [200, 0, 0])
+
+pub const equal: List<Example> = [
+  example("Room for all", with_minimum),
+  example("Only just", with_minimum.at(620)),
+  example("Menu holds out", with_minimum.at(500)),
+  example("A tug of war", varied(with_minimum.at(440), :maximum, [widest, 130, widest])),
+]
+
 pub const header = Scene {
   boxes: [
     Box { kind: :logo, minimum: 110, preferred: 110, appetite: 0 },
@@ -110,8 +120,6 @@ pub const changing: List<Example> = [
   example("On one line", article),
   example("With wrapping", Scene { ..article, wraps: true, container: 420 }),
 ]
-
-const equal_columns = varied(columns.at(740), :preferred, [0, 0, 0])
 
 const staircase = Scene {
   boxes: [
