@@ -2,8 +2,8 @@
 import ./box { Box, Kind }
 import ./rounding { is_rounded_fairly }
 import ./row { Container, Gap, Row, width_of }
-import ./sharing { are_same_boxes, is_needed, is_round, is_settled, share }
-import ./slot { Mode, Pot, Slot, is_pot_of, moved_pixels }
+import ./sharing { are_same_boxes, has_head_start, is_needed, is_round, is_settled, share }
+import ./slot { Mode, Pot, Slot, free_weight, frozen_pixels, is_pot_of, moved_pixels }
 
 // `slack` is the room that the starting widths leave, and is negative if they don't fit. `amount`
 // is the spare or missing space as the boxes that share it count it, from their preferred widths.
@@ -24,6 +24,7 @@ pub type Line {
     or every slot in @end.slots { slot.box.give == 0 or slot.width() == slot.box.minimum }
   // Each box is frozen at a limit that its share would break, or has its share of the rest.
   claim is_pot_of(@pot, @end.slots, @amount)
+  claim @pot.pixels > 0 or @slack == 0 or has_head_start(@start.slots)
   claim every slot in @end.slots { slot.mode == mode_for(@slack) and is_settled(slot, @pot) }
   // The odd pixels go to the largest fractions.
   claim is_rounded_fairly(@end.slots, @pot)
@@ -104,6 +105,17 @@ pub fn Line.new(boxes: [Box], gap: Gap, container: Container) -> Line {
   shared = share(slots, amount)
   proof total_width(slots, boxes, mode_for(slack))
   proof total_width(shared.slots, boxes, mode_for(slack))
+  prove every slot in shared.slots {
+    if shared.pot.weight == 0 and shared.pot.pixels > 0 { is_exhausted(slot) }
+  } by {
+    prove free_weight(slot) <= shared.pot.weight
+    nobody_left(slot, shared.pot)
+  }
+
+  prove if shared.pot.weight == 0 {
+    shared.slots.sum(moved_pixels) == shared.slots.sum(frozen_pixels)
+  }
+
   Line {
     slack,
     amount,
@@ -118,11 +130,24 @@ proof fn total_width(slots: [Slot], boxes: [Box], mode: Mode) {
   require slots.size == boxes.size
   require every i, slot in slots { slot.box == boxes[i] and slot.mode == mode }
 
-  spec moved = slots.sum(moved_pixels)
+  spec moved = slots.sum(moved_pixels) - boxes.sum(box => Int(Slot(box, mode).moved))
   claim slots.sum(width_of)
     == boxes.sum(starting_width_of) + (if mode == :growing { moved } else { -moved })
 
   if slots.size > 0 {
     total_width(slots[..slots.size - 1], boxes[..boxes.size - 1], mode)
   }
+}
+
+spec fn is_exhausted(slot: Slot) -> Bool {
+  match slot.mode {
+    :growing => slot.box.appetite == 0 or slot.width() == slot.box.maximum
+    :shrinking => slot.box.give == 0 or slot.width() == slot.box.minimum
+    :fitting => true
+  }
+}
+
+proof fn nobody_left(slot: Slot, pot: Pot) {
+  require is_settled(slot, pot) and free_weight(slot) <= pot.weight
+  claim if pot.weight == 0 and pot.pixels > 0 { is_exhausted(slot) }
 }

@@ -1,8 +1,11 @@
 // Finds the limit or the share that decided a box's width.
 import ./box { Box, Limit }
 import ./line { Line }
-import ./sharing { has_head_start }
-import ./slot { Freeze, Pot, is_pot_of }
+import ./row { width_of }
+import ./sharing { has_head_start, is_round }
+import ./slot { Freeze, Pot, Slot, free_weight, frozen_pixels, is_pot_of, moved_pixels }
+
+part proofs/reason
 
 pub type Reason =
   | exact_fit
@@ -29,6 +32,9 @@ pub fn reason_for(line: Line, index: Int) -> Reason {
   if slot.freeze is some(freeze) {
     proof trace_back(freeze, line, index, line.rounds.size)
     proof frozen_with_less_room(freeze, line, index)
+    proof still_broken_at_last(freeze, line, index)
+    proof in_plain_numbers(slot, line.slack, rate_of(freeze.pot))
+    proof in_plain_numbers(slot, line.slack, last_rate(line))
     return if slot.frozen_at() == Limit.maximum { :at_maximum(freeze) } else { :at_minimum(freeze) }
   }
 
@@ -48,8 +54,8 @@ spec fn decided(reason: Reason, line: Line, index: Int) -> Bool {
   slot = line.end.slots[index]
   (box, width) = (slot.box, slot.width())
   softness = box.give * box.preferred
-  fits = not is_over_maximum(box, line.slack, line.pot)
-    and not is_under_minimum(box, line.slack, line.pot)
+  fits = not is_over_maximum(box, line.slack, rate_of(line.pot))
+    and not is_under_minimum(box, line.slack, rate_of(line.pot))
   match reason {
     :exact_fit => line.slack == 0 and width == box.preferred
     :no_appetite => line.slack > 0 and box.appetite == 0 and width == box.preferred
@@ -62,21 +68,29 @@ spec fn decided(reason: Reason, line: Line, index: Int) -> Bool {
     :nothing_to_give => line.slack < 0 and box.preferred == 0 and width == 0
     :at_maximum(freeze) => width == box.maximum
       and happened(freeze, line, index)
-      and is_over_maximum(box, line.slack, freeze.pot)
-      and (is_over_maximum(box, line.slack, line.pot) or ends_in_a_tie(line))
+      and is_over_maximum(box, line.slack, rate_of(freeze.pot))
+      and is_over_maximum(box, line.slack, last_rate(line))
     :at_minimum(freeze) => width == box.minimum
       and happened(freeze, line, index)
-      and is_under_minimum(box, line.slack, freeze.pot)
-      and (is_under_minimum(box, line.slack, line.pot) or ends_in_a_tie(line))
+      and is_under_minimum(box, line.slack, rate_of(freeze.pot))
+      and is_under_minimum(box, line.slack, last_rate(line))
     :took_share =>
       line.slack > 0 and rounds_to(line.pot, box.appetite, width - box.preferred) and fits
     :gave_share => line.slack < 0 and rounds_to(line.pot, softness, box.preferred - width) and fits
   }
 }
 
-// Both sides froze at once, and left no boxes and no pixels, so there's no final rate.
-spec fn ends_in_a_tie(line: Line) -> Bool {
-  line.pot.pixels == 0 and line.pot.weight == 0 and has_head_start(line.start.slots)
+// A pot, in numbers that a claim can work out.
+spec data Rate { pixels: Int, weight: Int }
+
+spec fn rate_of(pot: Pot) -> Rate { Rate { pixels: pot.pixels, weight: pot.weight } }
+
+// What the others got in the end. If a tie froze the last of them, it's the rate of that round.
+spec fn last_rate(line: Line) -> Rate {
+  is_tie = line.pot.pixels == 0 and line.pot.weight == 0 and has_head_start(line.start.slots)
+  if not is_tie or line.rounds.is_empty() { return rate_of(line.pot) }
+  before = line.before(line.rounds.size - 1).slots
+  Rate { pixels: line.amount - before.sum(frozen_pixels), weight: before.sum(free_weight) }
 }
 
 // The box is drawn frozen from the round that's named, and not before, and the pot is that round's.
@@ -88,64 +102,25 @@ spec fn happened(freeze: Freeze, line: Line, index: Int) -> Bool {
     and every at, row in line.rounds { row.slots[index].is_frozen() == (at + 1 >= freeze.round) }
 }
 
-// An exact share is `pot.pixels * weight / pot.weight`. These three multiply that division out.
-spec fn is_over_maximum(box: Box, slack: Int, pot: Pot) -> Bool {
+// An exact share is `rate.pixels * weight / rate.weight`. These three multiply that division out.
+spec fn is_over_maximum(box: Box, slack: Int, rate: Rate) -> Bool {
   if slack > 0 {
-    return pot.pixels * box.appetite > (box.maximum - box.preferred) * pot.weight
+    return rate.pixels * box.appetite > (box.maximum - box.preferred) * rate.weight
   }
 
-  slack < 0 and pot.pixels * (box.give * box.preferred) < (box.preferred - box.maximum) * pot.weight
+  slack < 0
+    and rate.pixels * (box.give * box.preferred) < (box.preferred - box.maximum) * rate.weight
 }
 
-spec fn is_under_minimum(box: Box, slack: Int, pot: Pot) -> Bool {
+spec fn is_under_minimum(box: Box, slack: Int, rate: Rate) -> Bool {
   if slack > 0 {
-    return pot.pixels * box.appetite < (box.minimum - box.preferred) * pot.weight
+    return rate.pixels * box.appetite < (box.minimum - box.preferred) * rate.weight
   }
 
-  slack < 0 and pot.pixels * (box.give * box.preferred) > (box.preferred - box.minimum) * pot.weight
+  slack < 0
+    and rate.pixels * (box.give * box.preferred) > (box.preferred - box.minimum) * rate.weight
 }
 
 spec fn rounds_to(pot: Pot, weight: Int, pixels: Int) -> Bool {
   weight > 0 and (pixels - 1) * pot.weight < pot.pixels * weight < (pixels + 1) * pot.weight
-}
-
-// No share is more than the whole slack, so a box with room for all of that never freezes.
-proof fn frozen_with_less_room(freeze: Freeze, line: Line, index: Int) {
-  require 0 <= index < line.end.slots.size
-  require line.end.slots[index].freeze == freeze and happened(freeze, line, index)
-
-  spec slot = line.end.slots[index]
-  claim slot.room() < line.amount
-  claim line.slack + slot.box.preferred <= line.end.container
-
-  prove not line.before(freeze.round - 1).slots[index].is_frozen()
-  prove slot.weight() <= freeze.pot.weight
-  prove slot.room() < freeze.pot.pixels
-}
-
-// Follows a freeze up through the rows, to the round that made it.
-proof fn trace_back(freeze: Freeze, line: Line, index: Int, done: Int) {
-  require 0 <= index < line.end.slots.size and 0 <= done <= line.rounds.size
-  require line.before(done).slots[index].freeze == freeze
-  claim 1 <= freeze.round <= done
-  claim is_pot_of(freeze.pot, line.before(freeze.round - 1).slots, line.amount)
-  claim every at in 0..done {
-    line.rounds[at].slots[index].is_frozen() == (at + 1 >= freeze.round)
-  }
-
-  if done > 0 {
-    if line.before(done - 1).slots[index].is_frozen() {
-      trace_back(freeze, line, index, done - 1)
-    } else {
-      never_thaws(line, index, done - 1)
-    }
-  }
-}
-
-proof fn never_thaws(line: Line, index: Int, done: Int) {
-  require 0 <= index < line.end.slots.size and 0 <= done <= line.rounds.size
-  require not line.before(done).slots[index].is_frozen()
-  claim every at in 0..done { not line.rounds[at].slots[index].is_frozen() }
-
-  if done > 0 { never_thaws(line, index, done - 1) }
 }

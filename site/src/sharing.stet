@@ -5,6 +5,8 @@ import ./slot {
   pot_of,
 }
 
+part proofs/sharing
+
 // `rounds` has the slots as each round left them. `slots` is how they ended, and `pot` is what the
 // unfrozen ones shared in the end.
 pub data Sharing { rounds: List<List<Slot>>, slots: List<Slot>, pot: Pot }
@@ -13,7 +15,7 @@ pub data Sharing { rounds: List<List<Slot>>, slots: List<Slot>, pot: Pot }
 pub fn share(start: [Slot], amount: Total) -> Sharing {
   proved require every slot in start { slot.moved == slot.head_start() and not slot.is_frozen() }
   proved require start.sum(moved_pixels) <= amount
-  require start.sum(free_weight) <= largest_total
+  require start.size <= largest_total and start.sum(free_weight) <= largest_total
   claim terminates
   claim never panics
   claim are_same_boxes(result.slots, start)
@@ -36,17 +38,47 @@ pub fn share(start: [Slot], amount: Total) -> Sharing {
   claim is_rounded_fairly(result.slots, result.pot)
   claim result.slots.sum(moved_pixels) <= amount
   claim result.slots.sum(moved_pixels) == amount or result.pot.weight == 0
+  claim result.pot.pixels > 0 or amount == 0 or has_head_start(start)
 
   var rounds = List<List<Slot>>(), slots: List<Slot> = start, pot = pot_of(start, amount)
+  spec var low = Pot { pixels: 0, weight: 1 }
+  spec var high = Pot { pixels: 0, weight: 0 }
+  proof bounded_at_first(start, amount, low, high)
   while slots.any(slot => is_stopped(slot, pot)) {
+    invariant are_same_boxes(slots, start)
+    invariant every round in rounds { are_same_boxes(round, start) }
+    invariant every at, round in rounds {
+      is_round(at + 1, if at == 0 { start } else { rounds[at - 1] }, round, amount)
+    }
+
+    invariant every at, round in rounds {
+      is_needed(if at == 0 { start } else { rounds[at - 1] }, round, false)
+    }
+
+    invariant slots == (rounds.last() else start)
+    invariant is_pot_of(pot, slots, amount)
+    invariant is_bounded(slots, amount, low, high)
     decreases pot.weight
 
-    (slots, pot) = freezing_round(slots, amount, Freeze { round: rounds.size + 1, pot })
+    freeze = Freeze { round: rounds.size + 1, pot }
+    balance = slots.sum(slot => correction(slot, pot))
+    after = slots.map(slot => offered(slot, freeze, balance))
+    proof follows_the_rules(slots, after, amount, freeze, balance, low, high)
+    proof freezes_a_box(slots, after, freeze, balance)
+    spec next_low = if balance <= 0 { pot } else { low }
+    spec next_high = if balance >= 0 { pot } else { high }
+    proof stays_bounded(slots, after, amount, freeze, balance, low, high, next_low, next_high)
+    spec low = next_low
+    spec high = next_high
+    proof frozen_fit(after, amount, low, high)
+    (slots, pot) = (after, pot_of(after, amount))
     rounds.push(slots)
   }
 
+  proof within_bounds(slots, amount, pot, low, high)
   if pot.weight > 0 {
     shared = share_exactly(slots, amount, pot)
+    proof last_follows_the_rules(rounds.size + 1, slots, shared, amount, pot)
 
     // After a tie, the others may have their shares already.
     if shared != slots { rounds.push(shared) }
@@ -57,13 +89,6 @@ pub fn share(start: [Slot], amount: Total) -> Sharing {
 }
 
 fn is_stopped(slot: Slot, pot: Pot) -> Bool { not slot.is_frozen() and slot.would_break(pot) }
-
-// A round in which at least one box freezes. It also gives the next round's pot.
-fn freezing_round(slots: [Slot], amount: Total, freeze: Freeze) -> (List<Slot>, Pot) {
-  balance = slots.sum(slot => correction(slot, freeze.pot))
-  after = slots.map(slot => offered(slot, freeze, balance))
-  (after, pot_of(after, amount))
-}
 
 // What a limit adds to a box's share or takes off it, in fractions of a pixel over the pot's
 // weight.
@@ -126,6 +151,7 @@ pub spec fn is_needed(before: [Slot], after: [Slot], is_last: Bool) -> Bool {
 
 // A box has its share, or stops at the limit that its share would break. It freezes there in the
 // first round in which its side is at least as large as the other, and records that round's pot.
+// Its share of every later round would break the same limit.
 spec fn is_turn(
   number: Int,
   before: Slot,
@@ -134,9 +160,12 @@ spec fn is_turn(
   weight: Int,
   balance: Int,
 ) -> Bool {
-  if before.is_frozen() { return after == before }
   offer = pixels * before.weight()
   (is_short, is_past) = (offer < before.head_start() * weight, offer > before.room() * weight)
+  if before.freeze is some(earlier) {
+    return after == before and (if before.falls_short(earlier.pot) { is_short } else { is_past })
+  }
+
   has_its_width = if is_short {
     after.moved == before.head_start()
   } else if is_past {
