@@ -1,4 +1,5 @@
-import test_tabs { open_tab }
+import random
+import test_tabs { BrowserTab, open_tab }
 import ./reading { control, enter }
 
 with test_tabs
@@ -12,5 +13,46 @@ test "a slider holds a typed 135, and an arrow goes to the next multiple of 10" 
     expect tab.value(slider) == "135"
     tab.press_in(slider, arrow)
     expect tab.value(slider) == next and tab.value(field) == next
+  }
+}
+
+// Checks that each of Menu's sliders agrees with its field, and gives one's number.
+fn agreed(tab: BrowserTab, wanted: Setting) -> Int {
+  numbers = Setting.all.map(
+    setting => tab.value(control("sandbox", "Menu {setting.name}, exactly")).to_int() else widest
+  )
+  expect Setting.all.map(setting => tab.value(control("sandbox", "Menu {setting.name}")))
+    == numbers.map(number => "{number}")
+  numbers[Int(wanted)]
+}
+
+test "a slider holds its number, whether that was linked, typed, pushed along or stepped to" {
+  set_time_limit(5m)
+  tab = open_tab("/?row=500_10_nowrap_menu-123-47-899-2-3")
+  expect agreed(tab, :maximum) == 899
+  var rng = random.new(1)
+  for setting in [Setting.preferred, :minimum, :maximum] {
+    for (arrow, way) in [("left", -1), ("right", 1), ("down", -1), ("up", 1)] {
+      var number = 11 + rng.below(879)
+      enter(tab, control("sandbox", "Menu {setting.name}, exactly"), "{number}")
+      expect agreed(tab, setting) == number
+      for _ in 0..2 {
+        tab.press_in(control("sandbox", "Menu {setting.name}"), arrow)
+        number += way
+        while number % 10 != 0 { number += way }
+        expect agreed(tab, setting) == number
+      }
+    }
+  }
+}
+
+test "a drag still goes by tens, even from an odd number" {
+  tab = open_tab("/?row=500_10_nowrap_menu-123-0-900-1-1")
+  slider = control("sandbox", "Menu preferred")
+  tab.point_at(slider, 301.0, 14.0)
+  tab.pointer_down()
+  for x in [301.0, 333.0, 335.0] {
+    tab.point_at(slider, x, 14.0)
+    expect agreed(tab, :preferred) % 10 == 0
   }
 }
