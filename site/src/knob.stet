@@ -10,6 +10,15 @@ pub view Knob(box: Box, setting: Setting, on.adjust: Int) {
     box.get(setting)
   }
 
+  // A browser rounds a slider's number to its step. So between two multiples the step is 1, and the
+  // next move carries on to a multiple.
+  live step = if box.get(setting) % setting.step == 0 { setting.step } else { 1 }
+
+  fn slide(to: Int) {
+    steps = if to > box.get(setting) { to.ceil_div(setting.step) } else { to / setting.step }
+    on.adjust(steps * setting.step)
+  }
+
   fn enter(typed: Int?) {
     if typed is some(number) { on.adjust(number) } else if setting == :maximum { on.adjust(widest) }
   }
@@ -21,9 +30,9 @@ pub view Knob(box: Box, setting: Setting, on.adjust: Int) {
       aria-label={@label}
       min="0"
       max={setting.most}
-      step={setting.step}
+      step={@step}
       value={box.get(setting)}
-      on.input={on.adjust(value)}
+      on.input={slide(value)}
     />
     <NumberField label="{@label}, exactly" number={@shown} on.enter={enter(value)}/>
   </div>
