@@ -1,5 +1,5 @@
 import random
-import test_tabs { BrowserTab, open_tab }
+import test_tabs { BrowserTab, css, open_tab }
 import ./reading { control, enter }
 
 with test_tabs
@@ -55,4 +55,13 @@ test "a drag still goes by tens, even from an odd number" {
     tab.point_at(slider, x, 14.0)
     expect agreed(tab, :preferred) % 10 == 0
   }
+}
+
+test "a maximum of 1200 becomes none, and a note says why" {
+  tab = open_tab("/")
+  field = control("sandbox", "Story maximum, exactly")
+  enter(tab, field, "1200")
+  tab.press("tab")
+  expect tab.value(field) == ""
+  expect tab.has_text(css("#sandbox .box-card.kind-story"), "Widths here stop at 900")
 }
