@@ -65,3 +65,34 @@ test "a maximum of 1200 becomes none, and a note says why" {
   expect tab.value(field) == ""
   expect tab.has_text(css("#sandbox .box-card.kind-story"), "Widths here stop at 900")
 }
+
+test "every field either keeps a typed number, or says beside itself what it became" {
+  set_time_limit(5m)
+  tab = open_tab("/")
+  fields = Setting.all.map(setting => ("Menu {setting.name}, exactly", 0, Int(setting.most)))
+  for (label, least, most) in fields + [("Container width", 100, 900)] {
+    status = css("#sandbox [aria-label=\"{label}\"] + [role=status]")
+    for typed in [most + 1, 1200, most, least - 1, least, most - 1] {
+      enter(tab, control("sandbox", label), "{typed}")
+      tab.press("tab")
+      (kept, note) = (tab.value(control("sandbox", label)), tab.texts(status).join(""))
+      bound = if typed < least { "start at {least}" } else { "stop at {most}" }
+      became = "here {bound}, so {typed} became {if kept == "" { "none" } else { kept }}."
+      expect if kept == "{typed}" { note == "" } else { note.ends_with(became) }
+
+      // A screen reader only hears of a change to a status that was already there.
+      expect tab.attribute(status, "role") == "status"
+    }
+  }
+}
+
+test "a note goes for good once its number is changed some other way" {
+  tab = open_tab("/")
+  note = "Widths here stop at 900, so 1200 became 900."
+  enter(tab, control("sandbox", "Menu preferred, exactly"), "1200")
+  expect tab.is_visible(note)
+  for width in ["500", "900"] {
+    tab.type(control("sandbox", "Menu preferred"), width)
+    expect not tab.is_visible(note)
+  }
+}
