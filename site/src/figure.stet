@@ -1,5 +1,6 @@
 // One scene to play with.
 import icons { Icon }
+import ./box { narrowest, widest }
 import ./knob { NumberField }
 import ./player { playable }
 import ./stage { Stage }
@@ -31,6 +32,9 @@ pub view Figure(state: playable, above: view(), children: view(), is_brief: Bool
         <NumberField
           label="Container width"
           number={state.scene.container}
+          least={narrowest}
+          most={widest}
+          subject="Container widths"
           on.enter={if value is some(width) { state.resize(width) }}
         />
       </span>

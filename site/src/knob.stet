@@ -34,17 +34,54 @@ pub view Knob(box: Box, setting: Setting, on.adjust: Int) {
       value={box.get(setting)}
       on.input={slide(value)}
     />
-    <NumberField label="{@label}, exactly" number={@shown} on.enter={enter(value)}/>
+    <NumberField
+      label="{@label}, exactly"
+      number={@shown}
+      least={0}
+      most={setting.most}
+      subject={if setting is :appetite | :give { "Appetite and give" } else { "Widths" }}
+      on.enter={enter(value)}
+    />
   </div>
 }
 
-pub view NumberField(label: Str, number: Int?, on.enter: Int?) {
+// The caller brings a typed number within `least` and `most`, and may show `most` as none. Either
+// way a note says so, for as long as the field keeps that number.
+pub view NumberField(
+  label: Str,
+  number: Int?,
+  least: Int,
+  most: Int,
+  subject: Str,
+  on.enter: Int?,
+) {
+  var typed: Int? = none
+  live is_current = @typed.map(it => it.clamp(least, most)) == (number else most)
+
+  fn enter(entry: Int?) {
+    @typed = entry
+    on.enter(entry)
+  }
+
+  task forget_entry {
+    restart on number
+
+    if not @is_current { @typed = none }
+  }
+
   <input
     class="exact"
     inputmode="numeric"
     aria-label={label}
     placeholder="none"
     value={number}
-    on.change={on.enter(value)}
+    on.beforeinput={@typed = none}
+    on.change={enter(value)}
   />
+  <span class="note" role="status">
+    if @typed is some(entry) and @is_current and number != entry {
+      bound = if entry < least { "start at {least}" } else { "stop at {most}" }
+      "{subject} here {bound}, so {entry} became {number.map(it => "{it}") else "none"}."
+    }
+  </span>
 }

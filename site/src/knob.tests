@@ -96,3 +96,11 @@ test "a note goes for good once its number is changed some other way" {
     expect not tab.is_visible(note)
   }
 }
+
+test "a note goes as the reader types again, and no key is lost" {
+  tab = open_tab("/")
+  field = control("sandbox", "Story maximum, exactly")
+  enter(tab, field, "1200")
+  for key in ["1", "3", "5"] { tab.press(key) }
+  expect tab.value(field) == "135" and tab.texts(css("#sandbox .note")).join("") == ""
+}
