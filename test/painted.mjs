@@ -1,0 +1,65 @@
+#!/usr/bin/env node
+// Checks what Chromium really paints, since an element can be in the page and still be unseen.
+import assert from "node:assert/strict"
+import { withSite } from "./support/site.mjs"
+
+// This runs in the tab. Once the page is at rest, it gives the place and the color of each of the
+// sandbox's finished boxes that has no width.
+async function emptyBoxes() {
+  const isMoving = () => document.getAnimations().some(it => it.playState === "running")
+  while (!document.querySelector("#sandbox") || isMoving()) await new Promise(requestAnimationFrame)
+  document.querySelector("#sandbox .figure").scrollIntoView({ behavior: "instant" })
+  return [...document.querySelectorAll("#sandbox .final .box")].flatMap(box => {
+    const { x, y, width, height } = box.getBoundingClientRect()
+    const color = getComputedStyle(box).getPropertyValue("--color")
+    return width > 0 ? [] : [{ color, area: { x: x - 4, y: y + scrollY, width: 8, height } }]
+  })
+}
+
+// This runs in the tab too, since Node can't read a PNG.
+async function countPixels(png, color) {
+  const bytes = Uint8Array.from(atob(png), char => char.charCodeAt(0))
+  const image = await createImageBitmap(new Blob([bytes]))
+  const canvas = new OffscreenCanvas(image.width, image.height).getContext("2d")
+  const read = () => new Uint32Array(canvas.getImageData(0, 0, image.width, image.height).data.buffer)
+  canvas.fillStyle = color
+  canvas.fillRect(0, 0, 1, 1)
+  const [wanted] = read()
+  canvas.drawImage(image, 0, 0)
+  return read().filter(pixel => pixel === wanted).length
+}
+
+async function picture(tab, area) {
+  return (await tab.send("Page.captureScreenshot", { clip: { ...area, scale: 1 } })).data
+}
+
+async function unmarkedBoxes(tab) {
+  const boxes = await tab.call(emptyBoxes)
+  assert.ok(boxes.length > 0)
+  const unmarked = []
+  for (const { color, area } of boxes) {
+    const pixels = await tab.call(countPixels, await picture(tab, area), color)
+    if (pixels < 30) unmarked.push(`no mark in ${color}`)
+  }
+
+  return unmarked
+}
+
+const checks = [
+  [unmarkedBoxes, "300_10_nowrap_menu-0-0-900-1-1_story-400-0-900-1-1"],
+]
+
+await withSite(async (chromium, origin) => {
+  const tab = await chromium.openTab()
+  const problems = []
+  for (const width of [390, 1280]) {
+    const screen = { width, height: 1000, deviceScaleFactor: 1, mobile: false }
+    await tab.send("Emulation.setDeviceMetricsOverride", screen)
+    for (const [check, row] of checks) {
+      await tab.visit(`${origin}/?row=${row}`)
+      problems.push(...(await check(tab)).map(problem => `${row}, at ${width} px: ${problem}`))
+    }
+  }
+
+  assert.deepEqual(problems, [])
+})
