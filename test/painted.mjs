@@ -45,8 +45,18 @@ async function unmarkedBoxes(tab) {
   return unmarked
 }
 
+const kinds = ["logo", "menu", "search", "photo", "story", "cart"]
 const checks = [
   [unmarkedBoxes, "300_10_nowrap_menu-0-0-900-1-1_story-400-0-900-1-1"],
+  // These are under the edge, between two neighbors, frozen, held, in the overflow and on line 2.
+  [unmarkedBoxes, "300_10_nowrap_story-400-0-900-1-1_menu-0-0-900-1-1"],
+  [unmarkedBoxes, "300_0_nowrap_logo-400-0-900-1-1_menu-0-0-900-1-1_cart-400-0-900-1-1"],
+  [unmarkedBoxes, "300_10_nowrap_menu-0-0-0-1-1_story-100-0-200-1-1"],
+  [unmarkedBoxes, "300_10_nowrap_menu-50-0-0-1-1"],
+  [unmarkedBoxes, "100_40_nowrap_logo-200-200-900-1-1_menu-50-0-900-1-1_cart-90-90-900-1-1"],
+  [unmarkedBoxes, "300_10_wrap_story-300-0-900-1-1_menu-0-0-900-0-1"],
+  // All six are in one place.
+  [unmarkedBoxes, `300_0_nowrap_${kinds.map(kind => `${kind}-0-0-900-0-1`).join("_")}`],
 ]
 
 await withSite(async (chromium, origin) => {
