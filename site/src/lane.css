@@ -35,6 +35,13 @@
 .frozen :global(svg) { color: var(--ice-ink) }
 .held { box-shadow: inset -4px 0 var(--deep), inset 0 0 0 1.5px var(--color) }
 
+/* A box of 0 px is a pin. Each is shorter than the last, since several can be in one place. */
+.zero { z-index: 6; box-shadow: 0 0 0 1.5px var(--color); pointer-events: none }
+.final .zero { overflow: visible; box-shadow: none }
+.final .zero::before, .final .zero::after { content: ""; position: absolute; top: calc(var(--index) * 12px); border-radius: 5px; background: var(--color) }
+.final .zero::before { bottom: 0; left: -1.5px; width: 3px }
+.final .zero::after { left: -5px; width: 10px; height: 10px }
+
 .gain { position: absolute; inset: 0 0 auto auto; height: 22px; border-radius: 0 0 0 4px; background: var(--color) }
 .lane:not(.final) .gain { height: 100%; border-radius: 0; opacity: 0.5 }
 .change { position: absolute; top: 0; right: 6px; font-weight: 700; line-height: 22px }

@@ -17,6 +17,8 @@ pub view Lane(row: Row, pot: Pot, scale: Scale, next: read Row? = none, is_too_m
         class="box kind-{slot.box.kind.name}"
         class.frozen={slot.is_frozen()}
         class.held={slot.is_held(pot)}
+        class.zero={slot.width() == 0}
+        style.--index="{i}"
         style.left="{scale.percent(row.left_of(i))}%"
         style.width="{scale.percent(slot.width())}%"
       >

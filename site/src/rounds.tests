@@ -38,6 +38,13 @@ test "the figure shows what a box prefers, and each row in which a limit holds i
   expect spans(tab, "sandbox", ".held") == [(0.0, 120.0), (130.0, 250.0), (250.0, 250.0)]
 }
 
+test "the mark for a box of 0 px takes no room" {
+  tab = open_tab("/?row=300_10_nowrap_menu-0-0-900-1-1_story-400-0-900-1-1")
+  tab.resize(1280, 900)
+  expect spans(tab, "sandbox", ".final .zero.kind-menu") == [(0.0, 0.0)]
+  expect spans(tab, "sandbox", ".final .box:not(.zero)") == [(10.0, 290.0)]
+}
+
 test "the slices are drawn in the spare space, and the gains at the ends of their boxes" {
   tab = open_tab("/")
   tab.resize(1280, 900)
