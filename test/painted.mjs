@@ -3,12 +3,15 @@
 import assert from "node:assert/strict"
 import { withSite } from "./support/site.mjs"
 
-// This runs in the tab. Once the page is at rest, it gives the place and the color of each of the
-// sandbox's finished boxes that has no width.
-async function emptyBoxes() {
+// This runs in the tab, and waits until the sandbox is in sight and at rest.
+async function showSandbox() {
   const isMoving = () => document.getAnimations().some(it => it.playState === "running")
   while (!document.querySelector("#sandbox") || isMoving()) await new Promise(requestAnimationFrame)
   document.querySelector("#sandbox .figure").scrollIntoView({ behavior: "instant" })
+}
+
+// This runs in the tab, and gives the place and the color of each finished box that has no width.
+function emptyBoxes() {
   return [...document.querySelectorAll("#sandbox .final .box")].flatMap(box => {
     const { x, y, width, height } = box.getBoundingClientRect()
     const color = getComputedStyle(box).getPropertyValue("--color")
@@ -45,6 +48,37 @@ async function unmarkedBoxes(tab) {
   return unmarked
 }
 
+// This runs in the tab, and gives each place where the edge crosses a line of a caption's words.
+function crossings() {
+  const edge = document.querySelector("#sandbox .frame").getBoundingClientRect().right
+  return [...document.querySelectorAll("#sandbox .stage p")].flatMap(caption => {
+    const range = new Range()
+    range.selectNodeContents(caption)
+    const lines = [...range.getClientRects()].filter(it => it.left + 3 < edge && edge < it.right - 3)
+    return [...Map.groupBy(lines, line => line.y).values()].map(([{ y, height }]) => ({
+      words: caption.textContent,
+      area: { x: edge - 3, y: y + scrollY + 2, width: 6, height: height - 4 },
+    }))
+  })
+}
+
+// The words have to look the same with the edge as without it.
+async function crossedWords(tab) {
+  const setEdge = opacity => void (document.querySelector("#sandbox .edge").style.opacity = opacity)
+  const places = await tab.call(crossings)
+  assert.ok(places.length > 0)
+  const crossed = []
+  for (const { words, area } of places) {
+    const withEdge = await picture(tab, area)
+    await tab.call(setEdge, "0")
+    if ((await picture(tab, area)) !== withEdge) crossed.push(`the edge runs through "${words}"`)
+    await tab.call(setEdge, "")
+  }
+
+  return crossed
+}
+
+const article = "menu-120-100-160-1-1_story-220-90-900-1-1_photo-160-100-300-1-1"
 const kinds = ["logo", "menu", "search", "photo", "story", "cart"]
 const checks = [
   [unmarkedBoxes, "300_10_nowrap_menu-0-0-900-1-1_story-400-0-900-1-1"],
@@ -57,6 +91,9 @@ const checks = [
   [unmarkedBoxes, "300_10_wrap_story-300-0-900-1-1_menu-0-0-900-0-1"],
   // All six are in one place.
   [unmarkedBoxes, `300_0_nowrap_${kinds.map(kind => `${kind}-0-0-900-0-1`).join("_")}`],
+
+  // This is "Too tight".
+  [crossedWords, `220_10_nowrap_${article}`],
 ]
 
 await withSite(async (chromium, origin) => {
@@ -67,6 +104,7 @@ await withSite(async (chromium, origin) => {
     await tab.send("Emulation.setDeviceMetricsOverride", screen)
     for (const [check, row] of checks) {
       await tab.visit(`${origin}/?row=${row}`)
+      await tab.call(showSandbox)
       problems.push(...(await check(tab)).map(problem => `${row}, at ${width} px: ${problem}`))
     }
   }
