@@ -6,7 +6,12 @@ import { withSite } from "./support/site.mjs"
 // This runs in the tab, and waits until the sandbox is in sight and at rest.
 async function showSandbox() {
   const isMoving = () => document.getAnimations().some(it => it.playState === "running")
-  while (!document.querySelector("#sandbox") || isMoving()) await new Promise(requestAnimationFrame)
+  while (!document.querySelector("#sandbox")) await new Promise(requestAnimationFrame)
+
+  // A wrapping row only shows its rounds when it's asked to.
+  document.querySelector("#sandbox .bar .switch input")?.click()
+  await new Promise(requestAnimationFrame)
+  while (isMoving()) await new Promise(requestAnimationFrame)
   document.querySelector("#sandbox .figure").scrollIntoView({ behavior: "instant" })
 }
 
@@ -94,6 +99,11 @@ const checks = [
 
   // This is "Too tight".
   [crossedWords, `220_10_nowrap_${article}`],
+  // These cross a starting caption, wrapped lines, a long caption, "No rounds" and a ruler's words.
+  [crossedWords, `100_10_nowrap_${article}`],
+  [crossedWords, `110_10_wrap_${article}`],
+  [crossedWords, "440_10_nowrap_menu-0-200-900-1-1_story-0-0-130-1-1_photo-0-0-900-1-1"],
+  [crossedWords, "150_10_nowrap_menu-0-100-900-1-1_story-0-200-900-1-1"],
 ]
 
 await withSite(async (chromium, origin) => {
