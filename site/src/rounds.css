@@ -27,9 +27,13 @@ path { fill: var(--color); opacity: 0.5 }
 .slice span::before { content: "+" }
 .cut span::before { content: "−" }
 
-.caption { position: relative; z-index: 6; pointer-events: none; margin: 0; padding: 0 8px 5px; color: var(--soft-ink); font-size: 0.82rem; line-height: 1.2 }
+/* The edge passes behind a sentence, and can still be grabbed through it. */
+p { position: relative; z-index: 6; pointer-events: none }
+p > span { border-radius: 2px; background: var(--well); box-shadow: -3px 0 0 1px var(--well), 3px 0 0 1px var(--well); box-decoration-break: clone }
+
+.caption { margin: 0; padding: 0 8px 5px; color: var(--soft-ink); font-size: 0.82rem; line-height: 1.2 }
 .caption b { margin-right: 3px; color: var(--ink) }
-.round .caption { padding-top: 7px; text-shadow: 0 0 3px var(--well), 0 0 3px var(--well), 0 0 6px var(--well) }
+.round .caption { padding-top: 7px }
 
 /* The words start above the ruler, or as far to its left as they have to. */
 .wish { position: relative; display: flex; min-height: var(--wish); padding-bottom: 11px }

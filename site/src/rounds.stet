@@ -13,12 +13,10 @@ pub view Rounds(line: Line, scale: Scale, replayed: Int?) {
   is_plain = line.boxes().all(box => box.starting_limit() is none)
 
   <div class="rounds">
-    <p class="caption">
-      <b>
-        if is_plain { "Preferred widths" } else { "Starting widths" }
-      </b>
-      " {start_caption(line)}"
-    </p>
+    <Caption
+      title={if is_plain { "Preferred widths" } else { "Starting widths" }}
+      words={start_caption(line)}
+    />
     <Wishes start={line.start} scale={scale}/>
     <Lane
       row={line.start}
@@ -39,10 +37,14 @@ pub view Rounds(line: Line, scale: Scale, replayed: Int?) {
       }
     }
     if line.rounds.is_empty() {
-      <div class="round"><p class="caption"><b>"No rounds"</b> " {idle_caption(line)}"</p></div>
+      <div class="round"><Caption title="No rounds" words={idle_caption(line)}/></div>
     }
     <Lane row={line.end} pot={line.pot} scale={scale}/>
   </div>
+}
+
+view Caption(title: Str, words: Str) {
+  <p class="caption"><span><b>{title}</b> " {words}"</span></p>
 }
 
 // For each box that a limit keeps from its preferred width, a ruler of that width.
@@ -51,7 +53,9 @@ view Wishes(start: Row, scale: Scale) {
     box = slot.box
     limit = box.starting_limit() else continue
     <div class="wish kind-{box.kind.name}" style.--left="{scale.percent(start.left_of(i))}%">
-      <p>"{box.name()} prefers {box.preferred}, but its {limit.name} is {slot.width()}"</p>
+      <p>
+        <span>"{box.name()} prefers {box.preferred}, but its {limit.name} is {slot.width()}"</span>
+      </p>
       <div class="ruler" style.width="{scale.percent(box.preferred)}%"></div>
     </div>
   }
@@ -77,7 +81,7 @@ view Round(line: Line, round: Int, scale: Scale, is_playing: Bool) {
         <span>"{slice.size}"</span>
       </div>
     }
-    <p class="caption"><b>"Round {round + 1}"</b> " {round_caption(line, round)}"</p>
+    <Caption title="Round {round + 1}" words={round_caption(line, round)}/>
   </div>
 }
 
