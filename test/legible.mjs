@@ -52,6 +52,14 @@ async function paints(selector) {
   })
 }
 
+// This runs in the tab, under a high-contrast theme, where only a border can outline a button.
+function faultyButtons() {
+  return [...document.querySelectorAll(".examples button")].flatMap(button => {
+    const { borderTopWidth } = getComputedStyle(button)
+    return borderTopWidth === "0px" ? [`"${button.textContent}" has no outline`] : []
+  })
+}
+
 async function lostInHighContrast(tab) {
   await tab.call(() => document.querySelector("[role=tab]:last-of-type").click())
   await tab.call(() => new Promise(requestAnimationFrame))
@@ -86,5 +94,6 @@ await withSite(async (chromium, origin) => {
 
   const lost = await lostInHighContrast(tab)
   if (lost.length > 0) problems.push(`lost in high contrast: ${lost.join(", ")}`)
+  problems.push(...(await tab.call(faultyButtons)))
   assert.deepEqual(problems, [])
 })
