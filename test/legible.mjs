@@ -52,11 +52,34 @@ async function paints(selector) {
   })
 }
 
-// This runs in the tab, under a high-contrast theme, where only a border can outline a button.
-function faultyButtons() {
-  return [...document.querySelectorAll(".examples button")].flatMap(button => {
-    const { borderTopWidth } = getComputedStyle(button)
-    return borderTopWidth === "0px" ? [`"${button.textContent}" has no outline`] : []
+// This runs in the tab, under a high-contrast theme. Every button, pressed or not, has to stand out
+// from the page, and its words from the button. A tab has no outline in any theme.
+async function faultyButtons() {
+  for (const button of [".marks button", ".examples button"].map(it => document.querySelector(it))) {
+    button.click()
+    while (button.ariaPressed !== "true") await new Promise(requestAnimationFrame)
+  }
+
+  await Promise.allSettled(document.getAnimations().map(it => it.finished))
+
+  // How light some colors are, from 0 to 1, when they're painted on the page in turn.
+  const canvas = new OffscreenCanvas(1, 1).getContext("2d", { willReadFrequently: true })
+  function lightness(...colors) {
+    for (const color of [getComputedStyle(document.body).backgroundColor, ...colors]) {
+      canvas.fillStyle = color
+      canvas.fillRect(0, 0, 1, 1)
+    }
+
+    const [red, green, blue] = canvas.getImageData(0, 0, 1, 1).data
+    return (0.3 * red + 0.59 * green + 0.11 * blue) / 255
+  }
+
+  return [...document.querySelectorAll(".figure button:not([role=tab])")].flatMap(button => {
+    const { color, backgroundColor, borderTopColor, borderTopWidth } = getComputedStyle(button)
+    const rim = lightness(backgroundColor, borderTopWidth === "0px" ? "#0000" : borderTopColor)
+    const name = `"${button.ariaLabel ?? button.textContent}"`
+    if (Math.abs(lightness(color) - lightness(backgroundColor)) < 0.4) return `${name} is unreadable`
+    return Math.abs(rim - lightness()) < 0.4 ? `${name} has no outline` : []
   })
 }
 
