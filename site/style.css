@@ -62,8 +62,9 @@ h1 { margin: 0; font-size: clamp(2.1rem, 6vw, 3.5rem); line-height: 1.05; text-a
 
 .switch { color: var(--soft-ink); font-size: 0.82rem; font-weight: 400; line-height: 30px; align-items: center }
 
-/* These are pictures, drawn with the backgrounds and shadows that a high-contrast theme drops. */
+/* A high-contrast theme drops backgrounds and shadows. The pictures keep theirs, and buttons get borders. */
 @media (forced-colors: active) {
+  .figure button:not([role="tab"]) { border: 1px solid ButtonText }
   .stage, .chart, .scroller { forced-color-adjust: none; background: var(--sheet); color: var(--ink) }
 }
 

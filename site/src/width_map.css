@@ -32,7 +32,7 @@ polyline { opacity: 0.8; stroke: var(--color); stroke-width: 3.5; stroke-linecap
 .marks { margin: 0; padding: 0; columns: 22rem; list-style: none }
 .marks li { margin: 0; break-inside: avoid }
 .marks button { display: flex; gap: 10px; align-items: start; justify-content: start; width: 100%; padding: 5px 6px; border-radius: 8px; font-size: 0.85rem; line-height: 22px; text-align: left; white-space: normal }
-.marks button:hover, .marks [aria-pressed="true"] { background: var(--well) }
+.marks button:hover, .marks [aria-pressed="true"] { background: var(--well); color: var(--ink) }
 .marks b { flex: none; padding: 0 9px; border-radius: 99px; box-shadow: inset 0 0 0 1.5px var(--ink) }
 .marks [aria-pressed="true"] b { background: var(--ink); color: var(--sheet) }
 .marks span { display: block }
