@@ -41,6 +41,8 @@ pub fn share(start: [Slot], amount: Total) -> Sharing {
   claim result.pot.pixels > 0 or amount == 0 or has_head_start(start)
 
   var rounds = List<List<Slot>>(), slots: List<Slot> = start, pot = pot_of(start, amount)
+
+  // These bound every later round's rate (proofs/sharing.stet).
   spec var low = Pot { pixels: 0, weight: 1 }
   spec var high = Pot { pixels: 0, weight: 0 }
   proof bounded_at_first(start, amount, low, high)

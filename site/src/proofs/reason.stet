@@ -62,10 +62,6 @@ proof fn frozen_with_less_room(freeze: Freeze, line: Line, index: Int) {
 proof fn leaves_its_own_width(slots: [Slot], index: Int) {
   require 0 <= index < slots.size and every slot in slots { slot.mode == :growing }
   claim slots.sum(width_of) - slots.sum(moved_pixels) >= slots[index].width() - slots[index].moved
-
-  prove every slot in slots { width_of(slot) - moved_pixels(slot) >= 0 }
-  prove slots.sum(slot => width_of(slot) - moved_pixels(slot))
-    == slots.sum(width_of) - slots.sum(moved_pixels)
 }
 
 // Follows a freeze up through the rows, to the round that made it.

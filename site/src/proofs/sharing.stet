@@ -53,10 +53,6 @@ proof fn bounded_at_first(start: [Slot], amount: Int, low: Pot, high: Pot) {
   require start.sum(moved_pixels) <= amount
   require low.pixels == 0 and low.weight == 1 and high.pixels == 0 and high.weight == 0
   claim is_bounded(start, amount, low, high)
-
-  prove start.sum(slot => topped_up(slot, low)) == start.sum(moved_pixels)
-  prove start.sum(slot => capped_off(slot, high)) == 0
-  prove has_head_start(start) or start.sum(moved_pixels) == 0
 }
 
 proof fn sums_at_rate(slots: [Slot], rate: Pot) {
@@ -72,8 +68,6 @@ proof fn frozen_fit(slots: [Slot], amount: Int, low: Pot, high: Pot) {
   claim 0 <= slots.sum(frozen_pixels) <= amount
 
   sums_at_rate(slots, low)
-  prove slots.sum(free_weight) >= 0
-  prove slots.sum(frozen_pixels) * low.weight <= amount * low.weight
 }
 
 proof fn within_bounds(slots: [Slot], amount: Int, pot: Pot, low: Pot, high: Pot) {
@@ -84,27 +78,10 @@ proof fn within_bounds(slots: [Slot], amount: Int, pot: Pot, low: Pot, high: Pot
 
   sums_at_rate(slots, low)
   sums_at_rate(slots, high)
+
+  // This round's rate lies between the two bounds.
   prove low.pixels * pot.weight <= pot.pixels * low.weight
   prove pot.pixels * high.weight <= high.pixels * pot.weight
-  prove every slot in slots {
-    is_on_course(slot, pot) and (is_within_share(slot, pot) or not is_within_share(slot, low))
-  } by {
-    at_a_higher_rate(slot, low, pot)
-    at_a_lower_rate(slot, high, pot)
-  }
-}
-
-proof fn at_a_higher_rate(slot: Slot, low: Pot, pot: Pot) {
-  require low.weight > 0 and low.pixels * pot.weight <= pot.pixels * low.weight
-  claim if slot.goes_past(low) { slot.goes_past(pot) or (pot.pixels == 0 and pot.weight == 0) }
-  claim if is_within_share(slot, low) { is_within_share(slot, pot) }
-}
-
-proof fn at_a_lower_rate(slot: Slot, high: Pot, pot: Pot) {
-  require pot.pixels * high.weight <= high.pixels * pot.weight
-  claim if slot.falls_short(high) {
-    slot.falls_short(pot) or (pot.pixels == 0 and pot.weight == 0)
-  }
 }
 
 proof fn freezes_a_box(before: [Slot], after: [Slot], freeze: Freeze, balance: Int) {
@@ -113,16 +90,7 @@ proof fn freezes_a_box(before: [Slot], after: [Slot], freeze: Freeze, balance: I
   require any slot in before { is_stopped(slot, freeze.pot) }
   claim 0 <= after.sum(free_weight) < before.sum(free_weight)
 
-  prove if balance > 0 {
-    any slot in before { correction(slot, freeze.pot) > 0 }
-  }
-
-  prove if balance < 0 {
-    any slot in before { correction(slot, freeze.pot) < 0 }
-  }
-
   prove every i, slot in after { free_weight(slot) <= free_weight(before[i]) }
-  prove any i, slot in after { free_weight(slot) < free_weight(before[i]) }
 }
 
 proof fn follows_the_rules(
@@ -191,9 +159,9 @@ proof fn stays_bounded(
   prove every slot in after { is_pinned(slot, next_low, next_high) }
   prove has_head_start(before) or balance < 0
   prove has_head_start(before) or is_rising(after, amount, next_low)
-  prove if has_head_start(before) { has_head_start(after) }
 }
 
+// The side that freezes takes this round's rate as its bound, and the other side's still holds.
 proof fn sums_after_round(
   before: [Slot],
   after: [Slot],
