@@ -32,14 +32,13 @@ pub view Growing() {
       <h2>"Spare space goes by appetite"</h2>
       <p>
         "Unless a limit is in the way, a box starts at its " <dfn>"preferred width"</dfn> " ("
-        <code>"flex-basis"</code>
-        "). These three want 120, 240 and 100 pixels, and two gaps of 10 bring that to 480. "
-        "Whatever the container has beyond that is spare."
+        <code>"flex-basis"</code> "). These three want 120, 240 and 100 pixels, and two gaps of "
+        "10 bring that to 480. Whatever the container has beyond that is spare."
       </p>
       <p>
         "Each box also has an " <dfn>"appetite"</dfn> " (" <code>"flex-grow"</code> "), which "
         "is how many helpings of the spare space it asks for. Equal appetites don’t make equal "
-        "boxes. They make equal " <em>"slices"</em> ", on top of what each box began with."
+        "boxes. They make equal " <em>"slices"</em> ", on top of what each box prefers."
       </p>
     </div>
     <Lesson examples={scenes.growing} knobs={[:preferred, :appetite]}/>
@@ -96,9 +95,9 @@ pub view Refusing() {
       <h2>"Why the neighbor refuses"</h2>
       <p>
         "A box stops paying at its " <dfn>"minimum"</dfn> " (" <code>"min-width"</code> "). It "
-        "freezes there, and the rest of its bill goes to the others. That’s most of the mystery: "
-        "the box that won’t shrink has usually hit its minimum or has no give, and the box that’s "
-        "being crushed is paying for both."
+        "freezes there, and the rest of its bill goes to the others. That’s the whole mystery: "
+        "the box that won’t shrink is stuck at a limit or has no give, and the box that’s being "
+        "crushed is paying for both."
       </p>
       <p>
         "Keep squeezing. Below 450 pixels nobody in this row has anything left to give. The "
