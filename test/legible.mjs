@@ -55,7 +55,8 @@ async function paints(selector) {
 // This runs in the tab, under a high-contrast theme. Every button, pressed or not, has to stand out
 // from the page, and its words from the button. A tab has no outline in any theme.
 async function faultyButtons() {
-  for (const button of [".marks button", ".examples button"].map(it => document.querySelector(it))) {
+  for (const selector of [".marks button", ".examples button"]) {
+    const button = document.querySelector(selector)
     button.click()
     while (button.ariaPressed !== "true") await new Promise(requestAnimationFrame)
   }
@@ -78,7 +79,8 @@ async function faultyButtons() {
     const { color, backgroundColor, borderTopColor, borderTopWidth } = getComputedStyle(button)
     const rim = lightness(backgroundColor, borderTopWidth === "0px" ? "#0000" : borderTopColor)
     const name = `"${button.ariaLabel ?? button.textContent}"`
-    if (Math.abs(lightness(color) - lightness(backgroundColor)) < 0.4) return `${name} is unreadable`
+    const contrast = Math.abs(lightness(color) - lightness(backgroundColor))
+    if (contrast < 0.4) return `${name} is unreadable`
     return Math.abs(rim - lightness()) < 0.4 ? `${name} has no outline` : []
   })
 }

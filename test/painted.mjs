@@ -28,8 +28,9 @@ function emptyBoxes() {
 async function countPixels(png, color) {
   const bytes = Uint8Array.from(atob(png), char => char.charCodeAt(0))
   const image = await createImageBitmap(new Blob([bytes]))
-  const canvas = new OffscreenCanvas(image.width, image.height).getContext("2d")
-  const read = () => new Uint32Array(canvas.getImageData(0, 0, image.width, image.height).data.buffer)
+  const { width, height } = image
+  const canvas = new OffscreenCanvas(width, height).getContext("2d")
+  const read = () => new Uint32Array(canvas.getImageData(0, 0, width, height).data.buffer)
   canvas.fillStyle = color
   canvas.fillRect(0, 0, 1, 1)
   const [wanted] = read()
@@ -56,10 +57,11 @@ async function unmarkedBoxes(tab) {
 // This runs in the tab, and gives each place where the edge crosses a line of a caption's words.
 function crossings() {
   const edge = document.querySelector("#sandbox .frame").getBoundingClientRect().right
+  const isCrossed = line => line.left + 3 < edge && edge < line.right - 3
   return [...document.querySelectorAll("#sandbox .stage p")].flatMap(caption => {
     const range = new Range()
     range.selectNodeContents(caption)
-    const lines = [...range.getClientRects()].filter(it => it.left + 3 < edge && edge < it.right - 3)
+    const lines = [...range.getClientRects()].filter(isCrossed)
     return [...Map.groupBy(lines, line => line.y).values()].map(([{ y, height }]) => ({
       words: caption.textContent,
       area: { x: edge - 3, y: y + scrollY + 2, width: 6, height: height - 4 },
