@@ -110,7 +110,7 @@ These are **only tested**.
   reader's work offers one in turn.
 - A container is from 100 to 900 px wide, and holds one to six boxes. A box's widths stop at 900 too.
   A maximum of 900 means none, and is left out of the copied CSS. If a field can't keep the number
-  that was typed, a note beside it says what that became.
+  that was typed, a note beside it says why.
 - Boxes have no padding. A browser leaves it out of a shrinking box's weight, so with 20 px on each
   side, "Each loses a fifth" would come to 124, 354 and 162, and not 120, 360 and 160.
 - A figure is drawn smaller than life on a narrow screen, or if its row is very long.

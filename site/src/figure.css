@@ -9,7 +9,7 @@
 
 .bar { display: flex; flex-wrap: wrap; gap: 8px 14px; align-items: start; justify-content: space-between }
 .tallies { flex: 1 1 20rem }
-.container { display: grid; grid-template-columns: 1fr auto; gap: 0 6px; place-items: center end; color: var(--soft-ink); font-size: 0.82rem }
+.container { position: relative; display: flex; gap: 6px; align-items: center; color: var(--soft-ink); font-size: 0.82rem }
 .replay { min-width: 9rem }
 
 @media (max-width: 640px) {

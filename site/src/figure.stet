@@ -34,7 +34,6 @@ pub view Figure(state: playable, above: view(), children: view(), is_brief: Bool
           number={state.scene.container}
           least={narrowest}
           most={widest}
-          subject="Container widths"
           on.enter={if value is some(width) { state.resize(width) }}
         />
       </span>

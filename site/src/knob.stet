@@ -39,7 +39,7 @@ pub view Knob(box: Box, setting: Setting, on.adjust: Int) {
       number={@shown}
       least={0}
       most={setting.most}
-      subject={if setting is :appetite | :give { "Appetite and give" } else { "Widths" }}
+      subject={if setting is :appetite | :give { "Numbers" } else { "Widths" }}
       on.enter={enter(value)}
     />
   </div>
@@ -52,8 +52,8 @@ pub view NumberField(
   number: Int?,
   least: Int,
   most: Int,
-  subject: Str,
   on.enter: Int?,
+  subject: Str = "Widths",
 ) {
   var typed: Int? = none
   live is_current = @typed.map(it => it.clamp(least, most)) == (number else most)
@@ -81,7 +81,8 @@ pub view NumberField(
   <span class="note" role="status">
     if @typed is some(entry) and @is_current and number != entry {
       bound = if entry < least { "start at {least}" } else { "stop at {most}" }
-      "{subject} here {bound}, so {entry} became {number.map(it => "{it}") else "none"}."
+      "{subject} here {bound}."
+      <span class="sr-only">" So {entry} became {number.map(it => "{it}") else "none"}."</span>
     }
   </span>
 }

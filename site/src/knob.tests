@@ -77,7 +77,7 @@ test "every field either keeps a typed number, or says beside itself what it bec
       tab.press("tab")
       (kept, note) = (tab.value(control("sandbox", label)), tab.texts(status).join(""))
       bound = if typed < least { "start at {least}" } else { "stop at {most}" }
-      became = "here {bound}, so {typed} became {if kept == "" { "none" } else { kept }}."
+      became = "here {bound}. So {typed} became {if kept == "" { "none" } else { kept }}."
       expect if kept == "{typed}" { note == "" } else { note.ends_with(became) }
 
       // A screen reader only hears of a change to a status that was already there.
@@ -86,14 +86,17 @@ test "every field either keeps a typed number, or says beside itself what it bec
   }
 }
 
+fn notes(tab: BrowserTab) -> List<Text> {
+  tab.texts(css("#sandbox .note")).filter(note => note != "")
+}
+
 test "a note goes for good once its number is changed some other way" {
   tab = open_tab("/")
-  note = "Widths here stop at 900, so 1200 became 900."
   enter(tab, control("sandbox", "Menu preferred, exactly"), "1200")
-  expect tab.is_visible(note)
+  expect notes(tab) == ["Widths here stop at 900. So 1200 became 900."]
   for width in ["500", "900"] {
     tab.type(control("sandbox", "Menu preferred"), width)
-    expect not tab.is_visible(note)
+    expect notes(tab) == []
   }
 }
 
@@ -102,5 +105,22 @@ test "a note goes as the reader types again, and no key is lost" {
   field = control("sandbox", "Story maximum, exactly")
   enter(tab, field, "1200")
   for key in ["1", "3", "5"] { tab.press(key) }
-  expect tab.value(field) == "135" and tab.texts(css("#sandbox .note")).join("") == ""
+  expect tab.value(field) == "135" and notes(tab) == []
+}
+
+test "a note moves nothing, so a click that leaves its field still lands" {
+  set_time_limit(2m)
+  tab = open_tab("/")
+  tab.resize(each(360, 1280), 900)
+  height = tab.bounding_box(css("#sandbox .editors > li:first-child .knob:first-of-type")).height
+  bar = tab.bounding_box(css("#sandbox .container"))
+  enter(tab, control("sandbox", "Menu preferred, exactly"), "1200")
+  tab.type(control("sandbox", "Container width"), "1200")
+  tab.click("Wrap")
+  expect tab.is_checked("Wrap")
+  expect notes(tab).size == 2
+  expect tab.bounding_boxes(css("#sandbox .knob")).all(knob => knob.height == height)
+  now = tab.bounding_box(css("#sandbox .container"))
+  expect (now.width, now.height) == (bar.width, bar.height)
+  expect not tab.overflows_horizontally(css("html"))
 }
