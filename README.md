@@ -76,7 +76,7 @@ These are **only tested**.
   fixed rows.
 - When the sandbox's CSS is copied into a blank page, Chromium gives it the figure's lines and gaps,
   and widths within a pixel. So does the sandbox's own real row. That's on 19 extreme rows and 240
-  random ones, whose boxes have text but no padding, borders or margins. (test/copied_css.mjs)
+  random ones, whose boxes have text but no padding, borders or margins. (test/css_*.mjs)
 - A box's width and its change are drawn whole or not at all, on two screens and at two font sizes.
   The drawings keep their colors in a high-contrast theme, and the buttons have outlines there.
   (test/legible.mjs)

@@ -1,37 +1,12 @@
-#!/usr/bin/env node
 // Copies the CSS from the built page, as a reader would, and pastes it into a blank one. There
 // Chromium has to lay the row out as the figure did. A page test can't, since it has no blank page.
 import assert from "node:assert/strict"
-import { withSite } from "./support/site.mjs"
+import { withSite } from "./site.mjs"
 
-const kinds = ["logo", "menu", "search", "photo", "story", "cart"]
-const allSix = numbers => kinds.map(kind => `${kind}-${numbers}`).join("_")
-
-// These are written as in link.stet, where a box is preferred, minimum, maximum, appetite and give.
-const extremeRows = [
-  "900_40_nowrap_logo-0-0-900-1-1",
-  "900_0_nowrap_logo-0-0-899-1-1",
-  "100_0_wrap_logo-900-0-900-0-5",
-  "100_0_wrap_logo-900-101-900-0-1",
-  "100_0_wrap_logo-100-0-900-0-1_menu-0-0-900-1-1_cart-1-0-900-1-1",
-  "100_0_wrap_logo-101-0-900-0-1_menu-0-0-900-1-1",
-  "100_0_wrap_menu-0-0-900-1-1_logo-101-0-900-0-1",
-  `100_40_nowrap_${allSix("900-0-900-5-5")}`,
-  `900_40_nowrap_${allSix("900-900-900-5-5")}`,
-  `100_40_nowrap_${allSix("0-0-0-1-1")}`,
-  `100_40_wrap_${allSix("0-0-900-1-1")}`,
-  `900_40_nowrap_${allSix("0-900-900-5-5")}`,
-  `100_0_wrap_${allSix("900-0-0-5-5")}`,
-  `599_0_nowrap_${allSix("900-0-100-5-5")}`,
-  `619_10_wrap_${allSix("0-200-900-1-1")}`,
-  "900_0_nowrap_logo-0-899-900-1-1_menu-0-0-900-5-1",
-  "500_0_nowrap_logo-900-0-200-1-1_menu-0-300-900-1-1",
-  "400_0_nowrap_logo-900-0-200-1-0_menu-400-0-300-1-1",
-  "620_10_nowrap_menu-0-220-900-1-1_story-0-0-180-1-1_photo-0-0-900-1-1",
-]
+export const kinds = ["logo", "menu", "search", "photo", "story", "cart"]
 
 // If `isFree`, a preferred width is chosen without regard to its limits.
-function randomRows(count, isFree) {
+export function randomRows(count, { isFree }) {
   let state = 1
   const below = limit => (state = (state * 48271) % 2147483647) % limit
 
@@ -106,12 +81,11 @@ function compare(ours, theirs, gap, where) {
   }
 }
 
-await withSite(async (chromium, origin) => {
+async function checkRows(chromium, origin, rows) {
   const permissions = ["clipboardReadWrite", "clipboardSanitizedWrite"]
   await chromium.send("Browser.grantPermissions", { permissions })
   const blank = await chromium.openTab()
   const essay = await chromium.openTab()
-  const rows = [...extremeRows, ...randomRows(120, false), ...randomRows(120, true)]
   for (const row of rows) {
     const [container, gap, , ...boxes] = row.split("_")
     await essay.visit(`${origin}/?row=${row}`)
@@ -123,4 +97,8 @@ await withSite(async (chromium, origin) => {
   }
 
   console.log(`Chromium agrees on ${rows.length} rows.`)
-})
+}
+
+export function checkCopiedCss(rows) {
+  return withSite((chromium, origin) => checkRows(chromium, origin, rows))
+}
