@@ -19,6 +19,16 @@ It's written in Stet, whose pages are experimental. It has only been tried in Ch
 
 ## The rules
 
+A box has *content*, which is its width on one unbroken line, a *longest word*, and *padding*. Widths
+include the padding. Its field has one side, and everywhere else "padding" means both together.
+
+- An *auto* preferred width is the content plus padding.
+- An auto minimum is the longest word plus padding, or the maximum if that's smaller.
+- A typed preferred width or minimum below the padding counts as the padding.
+- Missing space goes by give times the preferred width less padding.
+- A word *spills* by its width plus padding, less its box's finished width. That moves no box, and
+  isn't the row's overflow.
+
 A preferred width may lie outside its box's limits. Brought within them, it's the *starting width*.
 
 These are **proved** of the layout's numbers, for every row that the page allows. The layout always
@@ -111,8 +121,8 @@ These are **only tested**.
 - A container is from 100 to 900 px wide, and holds one to six boxes. A box's widths stop at 900 too.
   A maximum of 900 means none, and is left out of the copied CSS. If a field can't keep the number
   that was typed, a note beside it says why.
-- Boxes have no padding. A browser leaves it out of a shrinking box's weight, so with 20 px on each
-  side, "Each loses a fifth" would come to 124, 354 and 162, and not 120, 360 and 160.
+- Content and a longest word stop at 800 px, and padding at 50 a side. The content and the word push
+  each other along, and so do the padding and the maximum. An auto minimum pushes nothing.
 - A figure is drawn smaller than life on a narrow screen, or if its row is very long.
 
 ## The code
