@@ -10,17 +10,22 @@ import ./reason { reason_for }
 import ./scene { Scene }
 import ./slices { round_caption, slices_between, start_caption }
 
-// In the first links, every preferred width was within its limits. Round numbers make for ties.
-fn old_link(seed: Int) -> Text {
+// In the first links, every preferred width was within its limits. Later ones were free of them.
+// Round numbers make for ties.
+fn old_link(seed: Int, is_free: Bool = false) -> Text {
   var rng = random.new(seed)
   (count, unit) = (1 + rng.below(6), [1, 10, 50][rng.below(3)])
   steps = widest / count / unit + 1
   var text = "{100 + rng.below(800 / unit + 1) * unit}_{rng.below(3) * 10}"
   text += if rng.chance(0.3) { "_wrap" } else { "_nowrap" }
   for kind in Kind.all[..count] {
-    preferred = rng.below(steps) * unit
+    var preferred = rng.below(steps) * unit
     minimum = rng.below(preferred / unit + 1) * unit
     maximum = min(preferred + rng.below(steps) * unit, widest)
+    if is_free {
+      preferred = min(rng.below(steps) * unit * rng.below(3), widest)
+    }
+
     text += "_{kind.name}-{preferred}-{minimum}-{maximum}-{rng.below(4)}-{rng.below(4)}"
   }
 
@@ -51,4 +56,14 @@ test "300 old links keep their widths, rounds, reasons and marks" {
   var shown = List<Text>()
   for seed in 0..300 { shown += all_that_shows(try link.parse(old_link(seed))) }
   expect codec.hex(sha256.sha256(shown.join("\n"))[..8]) == "5ccbb7a0abf54ab4"
+}
+
+test "so do 300 whose preferred widths may be outside their limits" {
+  set_time_limit(2m)
+  var shown = List<Text>()
+  for seed in 300..600 {
+    shown += all_that_shows(try link.parse(old_link(seed, is_free: true)))
+  }
+
+  expect codec.hex(sha256.sha256(shown.join("\n"))[..8]) == "3d36208e1d25a6ac"
 }
