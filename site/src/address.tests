@@ -34,7 +34,7 @@ test "a copied link has the very latest change" {
 }
 
 test "a damaged link says so, until the reader makes a row of their own" {
-  tab = open_tab("/?row=500_8_wrap_menu-120-130")
+  tab = open_tab("/?row=500_8_wrap_{each("menu-120-130", "menu-120-0-45-1-1-0-0-30")}")
   expect widths(tab, "sandbox") == "160 320 260"
   expect tab.count(css("#sandbox .alert")) == 1
   tab.click("Add Cart")

@@ -1,10 +1,14 @@
-// A box, and the five numbers that say how wide it wants to be.
+// A box, and the numbers that say how wide it wants to be.
 
 pub const narrowest = 100
 pub const widest = 900
+pub const widest_content = 800
+pub const widest_padding = 50
 
 pub type Pixels = Int where 0 <= it <= widest
 pub type Factor = Int where 0 <= it <= 5
+pub type Content = Int where 0 <= it <= widest_content
+pub type Padding = Int where 0 <= it <= widest_padding
 
 // A row has at most one box of each kind, so a kind is also a box's name and its color.
 pub table Kind | label: Str {
@@ -17,6 +21,8 @@ pub table Kind | label: Str {
 }
 
 // No container is wider than `widest`, so a maximum of that is the same as having none.
+// `content` is the width of what's inside on one unbroken line, and `word` is that of its widest
+// piece that can't break.
 pub data Box {
   key kind: Kind,
   preferred: Pixels,
@@ -24,16 +30,22 @@ pub data Box {
   maximum: Pixels = widest,
   appetite: Factor = 1,
   give: Factor = 1,
-} where minimum <= maximum
+  content: Content = 0,
+  word: Content = 0,
+  side_padding: Padding = 0,
+} where minimum <= maximum and 2 * side_padding <= maximum and word <= content
 
 pub type Limit = minimum | maximum
 
-pub table Setting | label: Str  | most: Pixels | step: Int {
-  preferred       | "Preferred" | widest       | 10
-  minimum         | "Minimum"   | widest       | 10
-  maximum         | "Maximum"   | widest       | 10
-  appetite        | "Appetite"  | 5            | 1
-  give            | "Give"      | 5            | 1
+pub table Setting | label: Str     | most: Pixels   | step: Int {
+  preferred       | "Preferred"    | widest         | 10
+  minimum         | "Minimum"      | widest         | 10
+  maximum         | "Maximum"      | widest         | 10
+  appetite        | "Appetite"     | 5              | 1
+  give            | "Give"         | 5              | 1
+  content         | "Content"      | widest_content | 10
+  word            | "Longest word" | widest_content | 10
+  padding         | "Padding"      | widest_padding | 1
 }
 
 pub fn Box.name(self) -> Text { @kind.label }
@@ -61,16 +73,19 @@ pub fn Box.get(self, setting: Setting) -> Int {
     :maximum => @maximum
     :appetite => @appetite
     :give => @give
+    :content => @content
+    :word => @word
+    :padding => @side_padding
   }
 }
 
-// A limit that's moved past the other pushes it along, so the two always stay in order.
+// A number that's moved past one that bounds it pushes that along, so the two always stay in order.
 pub fn Box.adjusted(self, setting: Setting, wanted: Int) -> Box {
   claim never panics
   claim result.kind == @kind
   claim result.get(setting) == wanted.clamp(0, setting.most)
 
-  // Another number only changes if it's a limit that the other limit has passed.
+  // Another number only changes if this one has passed it, and then no further than it must.
   claim setting == :preferred or result.preferred == @preferred
   claim setting == :appetite or result.appetite == @appetite
   claim setting == :give or result.give == @give
@@ -78,15 +93,30 @@ pub fn Box.adjusted(self, setting: Setting, wanted: Int) -> Box {
     or result.minimum
       == (if setting == :maximum { min(@minimum, result.maximum) } else { @minimum })
   claim setting == :maximum
-    or result.maximum
-      == (if setting == :minimum { max(@maximum, result.minimum) } else { @maximum })
+    or result.maximum == match setting {
+      :minimum => max(@maximum, result.minimum)
+      :padding => max(@maximum, 2 * result.side_padding)
+      else => @maximum
+    }
+
+  claim setting == :padding or result.side_padding == min(@side_padding, result.maximum / 2)
+  claim setting == :content or result.content == max(@content, result.word)
+  claim setting == :word or result.word == min(@word, result.content)
 
   value = wanted.clamp(0, setting.most)
   match setting {
     :preferred => Box { ..self, preferred: value }
     :minimum => Box { ..self, minimum: value, maximum: max(@maximum, value) }
-    :maximum => Box { ..self, minimum: min(@minimum, value), maximum: value }
+    :maximum => Box {
+      ..self,
+      minimum: min(@minimum, value),
+      maximum: value,
+      side_padding: min(@side_padding, value / 2),
+    }
     :appetite => Box { ..self, appetite: value }
     :give => Box { ..self, give: value }
+    :content => Box { ..self, content: value, word: min(@word, value) }
+    :word => Box { ..self, content: max(@content, value), word: value }
+    :padding => Box { ..self, maximum: max(@maximum, 2 * value), side_padding: value }
   }
 }

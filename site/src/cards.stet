@@ -17,14 +17,17 @@ pub view Cards(boxes: [Box], lines: [Line], knobs: [Setting], on.adjust: Adjustm
 }
 
 // The card finds its own box, so a slider isn't lost in mid-drag when the box wraps to another
-// line.
+// line. The knobs in `inside` can be folded away, and start that way on a phone.
 pub view Card(
   kind: Kind,
   lines: [Line],
   knobs: [Setting],
   on.adjust: Adjustment,
   children: view(),
+  inside: [Setting] = [],
 ) {
+  var starts_open = not Window.matches_media("(max-width: 640px)")
+
   line =
     lines.first_where(each => each.index_of(kind) is not none) else panic("every box is on a line")
   index = line.index_of(kind) else panic("that line has the box")
@@ -35,13 +38,14 @@ pub view Card(
       <KindIcon kind={kind}/><strong>{kind.label}</strong> <b>"{slot.width()} px"</b>
       children()
     </p>
-    <p class="facts">{facts(slot.box, except: knobs)}</p>
-    for setting in knobs {
-      <Knob
-        box={slot.box}
-        setting={setting}
-        on.adjust={on.adjust(Adjustment { kind, setting, value })}
-      />
+    <p class="facts">{facts(slot.box, except: knobs + inside)}</p>
+    <Knobs box={slot.box} settings={knobs} on.adjust={on.adjust(value)}/>
+    if not inside.is_empty() {
+      summary = facts(slot.box, except: knobs)
+      <details open={@starts_open}>
+        <summary>"Inside: {if summary == "" { "nothing" } else { summary }}"</summary>
+        <Knobs box={slot.box} settings={inside} on.adjust={on.adjust(value)}/>
+      </details>
     }
     <p class="verdict" class.frozen={slot.is_frozen()}>
       if slot.is_frozen() { <Icon name={icons.snowflake}/> }
@@ -49,4 +53,14 @@ pub view Card(
     </p>
     <p class="why">{explain(line, index)}</p>
   </div>
+}
+
+view Knobs(box: Box, settings: [Setting], on.adjust: Adjustment) {
+  for setting in settings {
+    <Knob
+      box={box}
+      setting={setting}
+      on.adjust={on.adjust(Adjustment { kind: box.kind, setting, value })}
+    />
+  }
 }

@@ -128,6 +128,9 @@ fn fact(box: Box, setting: Setting) -> Text? {
     :maximum if box.has_maximum() => "max {box.maximum}"
     :appetite => "appetite {box.appetite}"
     :give if box.give != 1 => "give {box.give}"
+    :content if box.content > 0 => "content {box.content}"
+    :word if box.word > 0 => "word {box.word}"
+    :padding if box.side_padding > 0 => "padding {box.side_padding}"
     else => none
   }
 }

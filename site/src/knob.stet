@@ -3,7 +3,7 @@ import ./box { Box, Setting, widest }
 
 // A slider, and a field for an exact number. A maximum that's left blank means that there's none.
 pub view Knob(box: Box, setting: Setting, on.adjust: Int) {
-  live label = "{box.name()} {setting.name}"
+  live label = "{box.name()} {setting.label.lower_ascii()}"
   live shown: Int? = if setting == :maximum and not box.has_maximum() {
     none
   } else {
@@ -39,10 +39,18 @@ pub view Knob(box: Box, setting: Setting, on.adjust: Int) {
       number={@shown}
       least={0}
       most={setting.most}
-      subject={if setting is :appetite | :give { "Numbers" } else { "Widths" }}
+      subject={subject_of(setting)}
       on.enter={enter(value)}
     />
   </div>
+}
+
+table subject_of(setting: Setting) -> Str {
+  :preferred or :minimum or :maximum => "Widths"
+  :appetite or :give                 => "Numbers"
+  :content                           => "Contents"
+  :word                              => "Words"
+  :padding                           => "Paddings"
 }
 
 // The caller brings a typed number within `least` and `most`, and may show `most` as none. Either

@@ -1,6 +1,6 @@
 import random
 import test_tabs { BrowserTab, css, open_tab }
-import ./reading { control, enter }
+import ./reading { control, enter, field_for, slider_for }
 
 with test_tabs
 
@@ -18,10 +18,8 @@ test "a slider holds a typed 135, and an arrow goes to the next multiple of 10" 
 
 // Checks that each of Menu's sliders agrees with its field, and gives one's number.
 fn agreed(tab: BrowserTab, wanted: Setting) -> Int {
-  numbers = Setting.all.map(
-    setting => tab.value(control("sandbox", "Menu {setting.name}, exactly")).to_int() else widest
-  )
-  expect Setting.all.map(setting => tab.value(control("sandbox", "Menu {setting.name}")))
+  numbers = Setting.all.map(setting => tab.value(field_for("Menu", setting)).to_int() else widest)
+  expect Setting.all.map(setting => tab.value(slider_for("Menu", setting)))
     == numbers.map(number => "{number}")
   numbers[Int(wanted)]
 }
@@ -34,10 +32,10 @@ test "a slider holds its number, whether that was linked, typed, pushed along or
   for setting in [Setting.preferred, :minimum, :maximum] {
     for (arrow, way) in [("left", -1), ("right", 1), ("down", -1), ("up", 1)] {
       var number = 11 + rng.below(879)
-      enter(tab, control("sandbox", "Menu {setting.name}, exactly"), "{number}")
+      enter(tab, field_for("Menu", setting), "{number}")
       expect agreed(tab, setting) == number
       for _ in 0..2 {
-        tab.press_in(control("sandbox", "Menu {setting.name}"), arrow)
+        tab.press_in(slider_for("Menu", setting), arrow)
         number += way
         while number % 10 != 0 { number += way }
         expect agreed(tab, setting) == number
@@ -69,7 +67,9 @@ test "a maximum of 1200 becomes none, and a note says why" {
 test "every field either keeps a typed number, or says beside itself what it became" {
   set_time_limit(5m)
   tab = open_tab("/")
-  fields = Setting.all.map(setting => ("Menu {setting.name}, exactly", 0, Int(setting.most)))
+  fields = Setting.all.map(
+    setting => ("Menu {setting.label.lower_ascii()}, exactly", 0, Int(setting.most))
+  )
   for (label, least, most) in fields + [("Container width", 100, 900)] {
     status = css("#sandbox [aria-label=\"{label}\"] + [role=status]")
     for typed in [most + 1, 1200, most, least - 1, least, most - 1] {
@@ -112,7 +112,9 @@ test "a note moves nothing, so a click that leaves its field still lands" {
   set_time_limit(2m)
   tab = open_tab("/")
   tab.resize(each(360, 1280), 900)
-  height = tab.bounding_box(css("#sandbox .editors > li:first-child .knob:first-of-type")).height
+  height = tab.bounding_box(
+    css("#sandbox .editors > li:first-child .box-card > .knob:first-of-type")
+  ).height
   bar = tab.bounding_box(css("#sandbox .container"))
   enter(tab, control("sandbox", "Menu preferred, exactly"), "1200")
   tab.type(control("sandbox", "Container width"), "1200")
@@ -123,4 +125,21 @@ test "a note moves nothing, so a click that leaves its field still lands" {
   now = tab.bounding_box(css("#sandbox .container"))
   expect (now.width, now.height) == (bar.width, bar.height)
   expect not tab.overflows_horizontally(css("html"))
+}
+
+test "the padding and the maximum push each other, and so do the word and the content" {
+  tab = open_tab("/")
+  enter(tab, field_for("Menu", :padding), "30")
+  enter(tab, field_for("Menu", :maximum), "45")
+  expect tab.value(field_for("Menu", :padding)) == "22"
+  enter(tab, field_for("Menu", :padding), "40")
+  expect tab.value(field_for("Menu", :maximum)) == "80"
+
+  enter(tab, field_for("Story", :content), "200")
+  enter(tab, field_for("Story", :word), "500")
+  expect tab.value(field_for("Story", :content)) == "500"
+  enter(tab, field_for("Story", :content), "1000")
+  tab.press("tab")
+  expect tab.value(field_for("Story", :content)) == "800"
+  expect notes(tab) == ["Contents here stop at 800. So 1000 became 800."]
 }

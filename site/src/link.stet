@@ -1,6 +1,6 @@
 // Writes a scene as text for an address, as in "760_10_wrap_menu-120-100-160-1-1", and reads it
 // back.
-import ./box { Box, Factor, Kind, Pixels, Setting }
+import ./box { Box, Content, Factor, Kind, Padding, Pixels }
 import ./row { Container, Gap }
 import ./scene { Boxes, Scene }
 
@@ -9,8 +9,11 @@ pub fn write(scene: Scene) -> Text {
   "{scene.container}_{scene.gap}_{flow}_{scene.boxes.map(write_box).join("_")}"
 }
 
+// The content, the longest word and the padding come last, and are left out for an empty box.
 fn write_box(box: Box) -> Text {
-  "{box.kind.name}-{box.preferred}-{box.minimum}-{box.maximum}-{box.appetite}-{box.give}"
+  text = "{box.kind.name}-{box.preferred}-{box.minimum}-{box.maximum}-{box.appetite}-{box.give}"
+  if box.content == 0 and box.side_padding == 0 { return text }
+  "{text}-{box.content}-{box.word}-{box.side_padding}"
 }
 
 // Anyone can edit an address, so this refuses any scene that the page couldn't have made.
@@ -32,11 +35,32 @@ pub fn parse(text: Str) -> Scene? {
 }
 
 fn parse_box(text: Str) -> Box? {
-  [name, wanted, least, most, appetite, give] = text.split('-').list() else return none
+  parts = text.split('-').list()
+  [name, wanted, least, most, appetite, give, ..] = parts else return none
   (preferred, minimum, maximum) = (try pixels(wanted), try pixels(least), try pixels(most))
-  if minimum > maximum { return none }
-  kind = try Kind.from_name(name)
-  Box { kind, preferred, minimum, maximum, appetite: try factor(appetite), give: try factor(give) }
+  (content, word, side_padding) = try parse_inside(parts[6..])
+  if minimum > maximum or 2 * side_padding > maximum or word > content { return none }
+  Box {
+    kind: try Kind.from_name(name),
+    preferred,
+    minimum,
+    maximum,
+    appetite: try factor(appetite),
+    give: try factor(give),
+    content,
+    word,
+    side_padding,
+  }
+}
+
+fn parse_inside(parts: [Str]) -> (Content, Content, Padding)? {
+  if parts.is_empty() { return (0, 0, 0) }
+  [content, word, padding] = parts else return none
+  (
+    try Content.of(try content.to_int()),
+    try Content.of(try word.to_int()),
+    try Padding.of(try padding.to_int()),
+  )
 }
 
 fn pixels(text: Str) -> Pixels? { Pixels.of(try text.to_int()) }

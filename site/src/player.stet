@@ -34,7 +34,7 @@ pub helper playable(start: Scene) {
 
   pub fn resize(width: Int) { show(@scene.at(width.clamp(narrowest, widest))) }
 
-  // A limit that a knob has pushed along goes back when that knob does.
+  // A number that a knob has pushed along goes back when that knob does.
   pub fn adjust(change: Adjustment) {
     (kind, setting) = (change.kind, change.setting)
     from = match @turn {

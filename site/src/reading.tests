@@ -1,5 +1,6 @@
 // Helpers that read a figure back, given the id of the section that it's in.
 import test_tabs { BrowserTab, css, wait }
+import ./box { Setting }
 
 pub fn edge(section: Str) -> Text { css("#{section} .edge") }
 
@@ -19,6 +20,15 @@ pub fn verdicts(tab: BrowserTab, section: Str) -> List<Text> {
 
 // One of a section's controls, by its aria-label.
 pub fn control(section: Str, label: Str) -> Text { css("#{section} [aria-label=\"{label}\"]") }
+
+// The slider for one of a box's settings in the sandbox, and the field beside it.
+pub fn slider_for(name: Str, setting: Setting) -> Text {
+  control("sandbox", "{name} {setting.label.lower_ascii()}")
+}
+
+pub fn field_for(name: Str, setting: Setting) -> Text {
+  control("sandbox", "{name} {setting.label.lower_ascii()}, exactly")
+}
 
 pub fn enter(tab: BrowserTab, field: Str, text: Str) {
   tab.type(field, text)

@@ -155,7 +155,13 @@ view BoxEditors(state: playable, on.replace: Scene) {
     on.move={reorder(value)}
   >
     view row(box) {
-      <Card kind={box.kind} lines={state.lines} knobs={Setting.all} on.adjust={state.adjust(value)}>
+      <Card
+        kind={box.kind}
+        lines={state.lines}
+        knobs={[:preferred, :minimum, :maximum, :appetite, :give]}
+        inside={[:content, :word, :padding]}
+        on.adjust={state.adjust(value)}
+      >
         <button
           class="ghost icon small"
           aria-label="Remove {box.name()}"

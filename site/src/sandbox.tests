@@ -1,7 +1,7 @@
 import random
-import test_tabs { BrowserTab, css, open_tab, wait }
+import test_tabs { BrowserTab, css, open_blank_tab, open_tab, wait }
 import ./box { widest }
-import ./reading { control, edge, enter, tallies, try_out, widths }
+import ./reading { control, edge, enter, field_for, slider_for, tallies, try_out, widths }
 
 with test_tabs
 
@@ -19,9 +19,9 @@ test "a reader builds a row" {
   expect tallies(tab, "sandbox") == ["160 + 310 + 250 + 40 in gaps = 760", "760 = 760"]
 }
 
-// A box's five numbers, as its fields show them.
+// A box's numbers, as its fields show them.
 fn numbers(tab: BrowserTab, kind: Kind) -> List<Int> {
-  fields = Setting.all.map(setting => control("sandbox", "{kind.label} {setting.name}, exactly"))
+  fields = Setting.all.map(setting => field_for(kind.label, setting))
   fields.map(field => tab.value(field).to_int() else widest)
 }
 
@@ -32,7 +32,7 @@ test "what a knob does depends on where it ends up, and not on the way there" {
   for start in scenes.article.boxes {
     var box = start
     for setting in rng.sample(Setting.all, Setting.all.size) {
-      slider = control("sandbox", "{box.name()} {setting.name}")
+      slider = slider_for(box.name(), setting)
       end = rng.below(setting.most / setting.step + 1) * setting.step
       for value in [0, setting.most, end] {
         tab.type(slider, "{value}")
@@ -50,7 +50,7 @@ test "a knob doesn't bring back the numbers of a row that's been replaced" {
   tab.type(control("sandbox", "Menu preferred"), "0")
   try_out(tab, "sandbox", "Equal columns")
   tab.type(control("sandbox", "Menu preferred"), "130")
-  expect numbers(tab, :menu) == [130, 0, widest, 1, 1]
+  expect numbers(tab, :menu) == [130, 0, widest, 1, 1, 0, 0, 0]
 }
 
 test "Undo puts a box back in its place, and keeps later changes" {
@@ -75,7 +75,7 @@ test "Undo brings back a box's own numbers, even if one of its kind was added me
   tab.click("Remove Menu")
   tab.click("Add Menu")
   tab.click("Undo")
-  expect numbers(tab, :menu) == [120, 100, 160, 1, 1]
+  expect numbers(tab, :menu) == [120, 100, 160, 1, 1, 0, 0, 0]
 }
 
 test "undoing a starter doesn't throw away the work that was done on it" {
@@ -84,10 +84,10 @@ test "undoing a starter doesn't throw away the work that was done on it" {
   try_out(tab, "sandbox", "Equal columns")
   tab.type(control("sandbox", "Menu appetite"), "4")
   tab.click("Undo")
-  expect numbers(tab, :menu) == [120, 100, 160, 1, 1]
+  expect numbers(tab, :menu) == [120, 100, 160, 1, 1, 0, 0, 0]
   expect tab.is_visible("Undo")
   tab.click("Undo")
-  expect numbers(tab, :menu) == [0, 0, widest, 4, 1]
+  expect numbers(tab, :menu) == [0, 0, widest, 4, 1, 0, 0, 0]
 }
 
 test "Undo brings back what was lost, and all that's been made since is one more Undo away" {
@@ -137,7 +137,8 @@ test "a minimum that its share meets leaves equal columns equal" {
   enter(tab, control("sandbox", "Container width"), "500")
   expect widths(tab, "sandbox") == "200 140 140"
   tab.reload()
-  expect widths(tab, "sandbox") == "200 140 140" and numbers(tab, :menu) == [0, 200, widest, 1, 1]
+  expect widths(tab, "sandbox") == "200 140 140"
+    and numbers(tab, :menu) == [0, 200, widest, 1, 1, 0, 0, 0]
   enter(tab, control("sandbox", "Menu minimum, exactly"), "0")
   expect widths(tab, "sandbox") == "160 160 160"
 }
@@ -159,6 +160,20 @@ test "the longest row stays inside a phone's screen" {
     tab.click(panel.label)
     expect not tab.overflows_horizontally(css("html"))
   }
+}
+
+test "on a phone, what's inside a box is folded into a line until it's wanted" {
+  tab = open_blank_tab()
+  tab.resize(360, 740)
+  tab.visit("/?row=500_10_nowrap_menu-120-0-900-1-1-200-60-10_story-100-0-900-1-1")
+  expect tab.texts(css("#sandbox summary"))
+    == ["Inside: content 200 · word 60 · padding 10", "Inside: nothing"]
+  expect tab.bounding_boxes(css("#sandbox details")).all(fold => fold.height < 32.0)
+  expect not tab.is_visible(field_for("Menu", :word))
+  tab.click(css("#sandbox .kind-menu summary"))
+  enter(tab, field_for("Menu", :word), "70")
+  expect tab.is_visible(field_for("Menu", :word))
+  expect numbers(tab, :menu) == [120, 0, widest, 1, 1, 200, 70, 10]
 }
 
 test "nothing that a reader does at random breaks the page" {

@@ -102,7 +102,8 @@ test "whatever has the focus below a stage can be seen, however many rounds ther
   (width, height) = each((320, 256), (600, 800))
   tab.resize(width, height)
   for section in ["growing", "changing", "sandbox"] {
-    tab.focus(css("#{section} .box-cards > li:last-child .knob:last-of-type .exact"))
+    last = if section == "sandbox" { "details > " } else { "" }
+    tab.focus(css("#{section} .box-cards > li:last-child {last}.knob:last-of-type .exact"))
     while not tab.is_focused(edge(section)) {
       focused = tab.bounding_box(css(":focus"))
       expect 0.0 <= focused.y < F64(height)
