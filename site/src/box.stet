@@ -35,7 +35,12 @@ pub data Box {
   side_padding: Padding = 0,
 } where minimum <= maximum and 2 * side_padding <= maximum and word <= content
 
-pub type Limit = minimum | maximum
+// What can stop a box. All but the maximum keep it from getting narrower.
+pub table Limit | label: Str | plural: Str {
+  minimum | "minimum" | "minimums"
+  padding | "padding" | "padding"
+  maximum | "maximum" | "maximums"
+}
 
 pub table Setting | label: Str     | most: Pixels   | step: Int {
   preferred       | "Preferred"    | widest         | 10
@@ -52,18 +57,45 @@ pub fn Box.name(self) -> Text { @kind.label }
 
 pub fn Box.has_maximum(self) -> Bool { @maximum < widest }
 
-// The preferred width, brought within the limits.
-pub fn Box.starting_width(self) -> Pixels {
-  claim if @preferred < @minimum { result == @minimum }
-  claim if @preferred > @maximum { result == @maximum }
-  claim if @minimum <= @preferred <= @maximum { result == @preferred }
+// Both sides together.
+pub fn Box.padding(self) -> Pixels {
+  claim result == @side_padding + @side_padding
 
-  @preferred.clamp(@minimum, @maximum)
+  2 * @side_padding
 }
 
-// The limit that keeps a box from starting at its preferred width.
+// The preferred width that the layout goes by.
+pub fn Box.preferred_width(self) -> Pixels {
+  claim result == (if @preferred < @padding() { @padding() } else { @preferred })
+
+  max(@preferred, @padding())
+}
+
+// The minimum that the layout goes by.
+pub fn Box.minimum_width(self) -> Pixels {
+  claim result == (if @minimum < @padding() { @padding() } else { @minimum })
+
+  max(@minimum, @padding())
+}
+
+// What sets the minimum width.
+pub fn Box.lower_limit(self) -> Limit {
+  if @minimum < @padding() { :padding } else { :minimum }
+}
+
+// The preferred width, brought within the limits.
+pub fn Box.starting_width(self) -> Pixels {
+  claim if @preferred_width() < @minimum_width() { result == @minimum_width() }
+  claim if @preferred_width() > @maximum { result == @maximum }
+  claim if @minimum_width() <= @preferred_width() <= @maximum { result == @preferred_width() }
+
+  @preferred_width().clamp(@minimum_width(), @maximum)
+}
+
+// The limit that keeps a box from starting at the width in its "Preferred" field.
 pub fn Box.starting_limit(self) -> Limit? {
-  if @preferred < @minimum { :minimum } else if @preferred > @maximum { :maximum } else { none }
+  asked = @get(:preferred)
+  if asked < @minimum_width() { @lower_limit() } else if asked > @maximum { :maximum } else { none }
 }
 
 pub fn Box.get(self, setting: Setting) -> Int {

@@ -23,8 +23,10 @@ summary { min-height: 0; margin: 0; padding: 4px 0; color: var(--soft-ink); font
 .frozen { background: var(--ice); color: var(--ice-ink) }
 
 /* This is room for most explanations, so the page doesn't jump as they change. */
-.why { min-height: 4lh; font-size: 0.875rem; line-height: 1.4 }
+.account { min-height: 4lh; font-size: 0.875rem; line-height: 1.4 }
+.working { color: var(--soft-ink); font-size: 0.78rem }
+.account > :not(.working) + .working { margin-top: 4px }
 
 @media (max-width: 640px) {
-  .why { min-height: 3lh }
+  .account { min-height: 3lh }
 }

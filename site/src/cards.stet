@@ -1,7 +1,7 @@
 // A card for each box, with its numbers and the reason for its width.
 import icons { Icon }
 import ./box { Box, Kind, Setting }
-import ./explanation { explain, facts, headline }
+import ./explanation { explain, facts, headline, workings }
 import ./knob { Knob }
 import ./lane { KindIcon }
 import ./line { Line }
@@ -51,7 +51,10 @@ pub view Card(
       if slot.is_frozen() { <Icon name={icons.snowflake}/> }
       {headline(reason_for(line, index))}
     </p>
-    <p class="why">{explain(line, index)}</p>
+    <div class="account">
+      <p class="why">{explain(line, index)}</p>
+      for sum in workings(slot) { <p class="working">{sum}</p> }
+    </div>
   </div>
 }
 

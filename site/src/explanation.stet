@@ -5,17 +5,17 @@ import ./reason { Reason, reason_for }
 import ./slot { Freeze, Mode, Pot, Slot }
 import ./words { listed, quotient }
 
-pub table headline(reason: Reason) -> Str {
-  :exact_fit       => "Got its preferred width"
-  :no_appetite     => "Has no appetite"
-  :no_give         => "Has no give"
-  :nothing_to_give => "Has nothing to give"
-  :held(:maximum)  => "Held at its maximum"
-  :held(:minimum)  => "Held at its minimum"
-  :at_maximum(_)   => "Frozen at its maximum"
-  :at_minimum(_)   => "Frozen at its minimum"
-  :took_share      => "Took its share"
-  :gave_share      => "Gave up its share"
+pub fn headline(reason: Reason) -> Text {
+  match reason {
+    :exact_fit => "Got its preferred width"
+    :no_appetite => "Has no appetite"
+    :no_give => "Has no give"
+    :nothing_to_give => "Has nothing to give"
+    :held(limit) => "Held at its {limit.label}"
+    :frozen(limit, _) => "Frozen at its {limit.label}"
+    :took_share => "Took its share"
+    :gave_share => "Gave up its share"
+  }
 }
 
 pub table space_word(mode: Mode) -> Str {
@@ -25,30 +25,33 @@ pub table space_word(mode: Mode) -> Str {
 
 pub fn explain(line: Line, index: Int) -> Text {
   slot = line.end.slots[index]
-  keeps = "keeps its preferred {slot.box.preferred} px"
+  keeps = "keeps its preferred {slot.width()} px"
   match reason_for(line, index) {
     :exact_fit => "Nothing is spare or missing on its line, so it {keeps}."
     :no_appetite => "Its appetite is 0, so it takes no spare space and {keeps}."
     :no_give => "Its give is 0, so it covers none of the missing space and {keeps}."
+    :nothing_to_give if slot.box.padding() > 0 =>
+      "Its preferred {slot.width()} px is all padding, so it can't get any narrower."
     :nothing_to_give => "Its preferred width is 0 px, so it can't get any narrower."
     :held(limit) => explain_hold(slot, limit)
-    :at_maximum(freeze) => explain_freeze(slot, freeze, :maximum)
-    :at_minimum(freeze) => explain_freeze(slot, freeze, :minimum)
+    :frozen(limit, freeze) => explain_freeze(slot, freeze, limit)
+    :took_share if 0 < slot.box.padding() == slot.box.preferred_width() =>
+      "{explain_share(slot, line)} That comes on top of its {slot.box.padding()} px of padding."
     :took_share | :gave_share => explain_share(slot, line)
   }
 }
 
 fn explain_hold(slot: Slot, limit: Limit) -> Text {
-  holds = "its {limit.name} holds it at {slot.width()} px"
-  "It prefers {slot.box.preferred} px, but {holds}. {why_it_stays(slot.mode, limit)}."
+  holds = "its {limit.label} holds it at {slot.width()} px"
+  "It prefers {slot.box.get(:preferred)} px, but {holds}. {why_it_stays(slot.mode, limit)}."
 }
 
 table why_it_stays(mode: Mode, limit: Limit) -> Str {
   :fitting   | _        => "Nothing is spare or missing on its line"
   :growing   | :maximum => "So it takes no spare space"
-  :growing   | :minimum => "Its appetite is 0, so it takes no spare space"
-  :shrinking | :minimum => "So it covers none of the missing space"
+  :growing   | _        => "Its appetite is 0, so it takes no spare space"
   :shrinking | :maximum => "Its give is 0, so it covers none of the missing space"
+  :shrinking | _        => "So it covers none of the missing space"
 }
 
 fn explain_freeze(slot: Slot, freeze: Freeze, limit: Limit) -> Text {
@@ -62,13 +65,21 @@ fn explain_freeze(slot: Slot, freeze: Freeze, limit: Limit) -> Text {
 
   share =
     "its share of the {space_word(slot.mode)} space came to {exact_share(slot, freeze.pot)} px"
-  "{when} {share}, but its {limit.name} of {slot.width()} px {effect}."
+  "{when} {share}, but its {limit_with_size(slot, limit)} {effect}."
+}
+
+fn limit_with_size(slot: Slot, limit: Limit) -> Text {
+  match limit {
+    :minimum | :maximum => "{limit.label} of {slot.width()} px"
+    :padding => "{slot.width()} px of padding"
+  }
 }
 
 fn explain_share(slot: Slot, line: Line) -> Text {
   (pot, amount) = (line.pot, line.amount)
   (weight_name, verb, past, ability) = match slot.mode {
     :growing | :fitting => ("appetite", "takes", "took", "grow")
+    :shrinking if slot.box.padding() > 0 => ("weight", "gives up", "gave up", "shrink")
     :shrinking => ("give × preferred width", "gives up", "gave up", "shrink")
   }
 
@@ -113,6 +124,24 @@ fn rounding_note(slot: Slot, pot: Pot) -> Text {
   ", rounded {if error > 0 { "up" } else { "down" }} to {slot.moved}"
 }
 
+// The sums behind each number that the layout used, but the reader didn't type.
+pub fn workings(slot: Slot) -> List<Text> {
+  box = slot.box
+  var sums = List<Text>()
+  if slot.weight() > 0 and box.preferred < box.padding() {
+    sums.push("Preferred {box.preferred} counts as {both_sides(box)} = {box.padding()}")
+  }
+
+  if slot.weight() > 0 and slot.mode == :shrinking and box.padding() > 0 {
+    inner = "preferred {box.preferred_width()} − {both_sides(box)}"
+    sums.push("Weight: give {box.give} × ({inner}) = {slot.weight()}")
+  }
+
+  sums
+}
+
+fn both_sides(box: Box) -> Text { "padding 2 × {box.side_padding}" }
+
 // A box's numbers in brief, apart from those that have knobs and those that aren't worth a mention.
 pub fn facts(box: Box, except: [Setting] = []) -> Text {
   Setting.all
@@ -130,7 +159,7 @@ fn fact(box: Box, setting: Setting) -> Text? {
     :give if box.give != 1 => "give {box.give}"
     :content if box.content > 0 => "content {box.content}"
     :word if box.word > 0 => "word {box.word}"
-    :padding if box.side_padding > 0 => "padding {box.side_padding}"
+    :padding if box.side_padding > 0 => both_sides(box)
     else => none
   }
 }

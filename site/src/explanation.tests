@@ -1,6 +1,6 @@
-import ./model { PlainBox, PlainLine, plain_lines }
+import ./model { PlainBox, PlainLine, asked_of, floor_name, plain_lines }
 import ./row { Container }
-import ./samples { Sample, outside_scene, random_scene }
+import ./samples { Sample, filled_scene, outside_scene, random_scene }
 import ./slices { idle_caption }
 
 const boxes = [
@@ -102,6 +102,41 @@ test "a box that stays at its minimum isn't said to keep its preferred width" {
   ]
 }
 
+fn sums(container: Container, row: [Box]) -> List<Text> {
+  workings(Line(row, 0, container).end.slots[0])
+}
+
+const padded = [
+  Box { kind: :menu, preferred: 150, side_padding: 20 },
+  Box { kind: :story, preferred: 450, side_padding: 20 },
+  Box { kind: :photo, preferred: 200, side_padding: 20 },
+]
+
+test "a padded box's weight leaves out its padding, and it stops there" {
+  expect told(640, row: padded)[0]
+    == "Gave up its share. Its weight is 110 out of 680, so it gives up 25.88… of the 160 missing px, rounded up to 26."
+  expect sums(640, padded) == ["Weight: give 1 × (preferred 150 − padding 2 × 20) = 110"]
+  expect sums(900, padded) == []
+  expect told(100, row: padded).all(said => said.starts_with("Frozen at its padding."))
+}
+
+test "a typed minimum is named if it equals the padding, but not if it's less" {
+  for (minimum, limit) in [(39, "padding"), (40, "minimum")] {
+    row = padded.map(box => box.adjusted(:minimum, minimum))
+    expect told(100, row: row)[0].starts_with("Frozen at its {limit}.")
+  }
+}
+
+test "a box that prefers less than its padding counts from its padding" {
+  menu = Box { kind: :menu, preferred: 0, side_padding: 30 }
+  others = [Box { kind: :story, preferred: 0 }, Box { kind: :photo, preferred: 0 }]
+  expect told(480, row: [menu] + others)[0]
+    == "Took its share. Its appetite is 1 out of 3, so it takes 140 of the 420 spare px. That comes on top of its 60 px of padding."
+  expect sums(480, [menu] + others) == ["Preferred 0 counts as padding 2 × 30 = 60"]
+  expect told(480, row: [Box { ..menu, appetite: 0 }] + others)[0]
+    == "Held at its padding. It prefers 0 px, but its padding holds it at 60 px. Its appetite is 0, so it takes no spare space."
+}
+
 test "each explanation has the model's numbers, and words that go with them" (sample: Sample) {
   scene = sample.scene()
   plain = plain_lines(scene)
@@ -118,24 +153,33 @@ test "each explanation has the model's numbers, and words that go with them" (sa
 // What an explanation has to say, including all of its numbers in order.
 fn phrases_for(each: PlainBox, line: PlainLine) -> List<Text> {
   keeps = "keeps its preferred {each.width} px"
-  if each.weight == 0 and each.moved() > 0 { return hold_phrases(each, line) }
+  if each.weight == 0 and each.width != asked_of(each.box) { return hold_phrases(each, line) }
   if line.slack == 0 { return ["Got its preferred width", keeps] }
   if each.frozen_in is some(round) { return freeze_phrases(each, line, round) }
-  if each.weight > 0 { return share_phrases(each, line) }
+  if each.weight > 0 { return share_phrases(each, line) + base_phrases(each.box) }
   if line.slack > 0 { return ["Has no appetite", "appetite is 0", keeps] }
   if each.box.give == 0 { return ["Has no give", "give is 0", keeps] }
+  if each.width > 0 {
+    return ["Has nothing to give", "preferred {each.width} px is all padding"]
+  }
+
   ["Has nothing to give", "preferred width is {each.width} px"]
 }
 
+fn base_phrases(box: Box) -> List<Text> {
+  if box.side_padding == 0 or asked_of(box) > 2 * box.side_padding { return [] }
+  ["on top of its {2 * box.side_padding} px of padding"]
+}
+
 fn hold_phrases(each: PlainBox, line: PlainLine) -> List<Text> {
-  limit = if each.box.preferred < each.width { "minimum" } else { "maximum" }
+  limit = if asked_of(each.box) < each.width { floor_name(each.box) } else { "maximum" }
   var phrases: List<Text> = [
     "Held at its {limit}",
-    "prefers {each.box.preferred} px",
+    "prefers {asked_of(each.box)} px",
     "{limit} holds it at {each.width} px",
   ]
   if line.slack == 0 { return phrases + ["Nothing is spare or missing"] }
-  if line.slack > 0 and limit == "minimum" { phrases.push("appetite is 0") }
+  if line.slack > 0 and limit != "maximum" { phrases.push("appetite is 0") }
   if line.slack < 0 and limit == "maximum" { phrases.push("give is 0") }
   phrases + ["{wording(line).space} space"]
 }
@@ -143,7 +187,7 @@ fn hold_phrases(each: PlainBox, line: PlainLine) -> List<Text> {
 fn freeze_phrases(each: PlainBox, line: PlainLine, round: Int) -> List<Text> {
   words = wording(line)
   limit = each.stops[round - 1]
-  effect = if limit == words.limit {
+  effect = if is_full(each, line) {
     "let it {words.verb} {if each.moved() == 0 { "none" } else { "only {each.moved()}" }}."
   } else {
     "made it {words.verb} {each.moved()}."
@@ -153,9 +197,18 @@ fn freeze_phrases(each: PlainBox, line: PlainLine, round: Int) -> List<Text> {
     "Frozen at its {limit}",
     "round {round} its share",
     "{words.space} space came to {long_division(each)} px",
-    "its {limit} of {each.width} px",
+    if limit == "padding" {
+      "its {each.width} px of padding"
+    } else {
+      "its {limit} of {each.width} px"
+    },
     effect,
   ]
+}
+
+// Whether a frozen box is at the limit that its line is heading for.
+fn is_full(each: PlainBox, line: PlainLine) -> Bool {
+  (each.stops.last() == "maximum") == (line.slack > 0)
 }
 
 fn share_phrases(each: PlainBox, line: PlainLine) -> List<Text> {
@@ -172,7 +225,7 @@ fn share_phrases(each: PlainBox, line: PlainLine) -> List<Text> {
   }
 
   if line.boxes.count(it => it.is_sharing()) == 1 {
-    are_full = frozen.all(it => it.stops.last() == words.limit)
+    are_full = frozen.all(it => is_full(it, line))
     others = if are_full { "can {words.ability}" } else { "is still sharing" }
     return phrases + ["No other box on its line {others}, so it {words.verbs} all of {whole}."]
   }
@@ -180,14 +233,14 @@ fn share_phrases(each: PlainBox, line: PlainLine) -> List<Text> {
   exact = F64(each.pot * each.weight) / F64(each.total_weight)
   way = if F64(each.moved()) > exact { "up" } else { "down" }
   ending = if F64(each.moved()) == exact { "." } else { ", rounded {way} to {each.moved()}." }
-  phrases.push("Its {words.weight} is {each.weight} out of {each.total_weight},")
+  weight = if line.slack < 0 and each.box.side_padding > 0 { "weight" } else { words.weight }
+  phrases.push("Its {weight} is {each.weight} out of {each.total_weight},")
   phrases + ["it {words.verbs} {long_division(each)} of {whole}{ending}"]
 }
 
 data Wording {
   title: Text,
   space: Text,
-  limit: Text,
   weight: Text,
   verb: Text,
   verbs: Text,
@@ -198,7 +251,6 @@ data Wording {
 const growing = Wording {
   title: "Took its share",
   space: "spare",
-  limit: "maximum",
   weight: "appetite",
   verb: "take",
   verbs: "takes",
@@ -209,7 +261,6 @@ const growing = Wording {
 const shrinking = Wording {
   title: "Gave up its share",
   space: "missing",
-  limit: "minimum",
   weight: "give × preferred width",
   verb: "give up",
   verbs: "gives up",
@@ -245,7 +296,9 @@ expect numbers_in("to 2.5, then 3.33… of 4.") == [2.5, 3.33, 4.0]
 test "the random rows reach every kind of explanation" {
   var said = ""
   for seed in 0..400 {
-    for line in random_scene(seed).lines() + outside_scene(seed).lines() {
+    for line in random_scene(seed).lines()
+        + outside_scene(seed).lines()
+        + filled_scene(seed).lines() {
       for i in 0..line.end.slots.size { said += explain(line, i) }
     }
   }
@@ -255,7 +308,7 @@ test "the random rows reach every kind of explanation" {
     "give up none", "give up only", "round 2", "round 3", "and froze", "can grow", "can shrink",
     "rounded up", "rounded down", "…", "made it take", "made it give up", "still sharing",
     "Shares count", "px. Nothing", "px. So it takes", "px. So it covers", "px. Its appetite",
-    "px. Its give",
+    "px. Its give", "all padding", "on top of", "padding holds", "padding let", "Its weight",
   ]
   expect phrases.filter(phrase => not said.contains(phrase)) == []
 }

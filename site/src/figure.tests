@@ -1,12 +1,12 @@
 // No claim says what a view draws, so these read the sandbox back, and compare it with the model.
 import test_tabs { BrowserTab, css, open_tab }
 import ./box { Box }
-import ./explanation { explain, headline }
+import ./explanation { explain, headline, workings }
 import ./link
-import ./model { PlainLine, plain_lines }
+import ./model { PlainLine, asked_of, floor_name, minimum_of, plain_lines }
 import ./reading { tallies, verdicts }
 import ./reason { reason_for }
-import ./samples { outside_scene, random_scene }
+import ./samples { Sample }
 import ./scene { Scene }
 
 with test_tabs
@@ -14,9 +14,9 @@ with test_tabs
 test "on random rows, a figure shows each round, accounts for each pixel and explains each box" {
   set_time_limit(5m)
   tab = open_tab("/")
-  is_outside = each(false, true)
+  family = each(0..3)
   for seed in 100..124 {
-    scene = if is_outside { outside_scene(seed) } else { random_scene(seed) }
+    scene = [Sample.seeded(u32(seed)), :outside(u32(seed)), :filled(u32(seed))][family].scene()
     tab.visit("/?row={link.write(scene)}")
     if scene.wraps { tab.click(css("#sandbox .bar .switch input")) }
     check_numbers(tab, scene)
@@ -42,9 +42,12 @@ fn check_numbers(tab: BrowserTab, scene: Scene) {
 }
 
 fn wish_of(box: Box) -> Text? {
-  prefers = "{box.name()} prefers {box.preferred}"
-  if box.preferred < box.minimum { return "{prefers}, but its minimum is {box.minimum}" }
-  if box.preferred > box.maximum { return "{prefers}, but its maximum is {box.maximum}" }
+  prefers = "{box.name()} prefers {asked_of(box)}"
+  if asked_of(box) < minimum_of(box) {
+    return "{prefers}, but its {floor_name(box)} is {minimum_of(box)}"
+  }
+
+  if asked_of(box) > box.maximum { return "{prefers}, but its maximum is {box.maximum}" }
   none
 }
 
@@ -98,17 +101,19 @@ fn check_cards(tab: BrowserTab, scene: Scene) {
     expect tab.count(css("#sandbox .final .frozen.kind-{it.box.kind.name}"))
       == (if it.frozen_in is none { 0 } else { 1 })
     expect tab.count(css("#sandbox .final .held.kind-{it.box.kind.name}"))
-      == (if it.weight == 0 and it.moved() > 0 { 1 } else { 0 })
+      == (if it.weight == 0 and it.width != asked_of(it.box) { 1 } else { 0 })
   }
 
-  var headlines = List<Text>(), sentences = List<Text>()
+  var headlines = List<Text>(), sentences = List<Text>(), sums = List<Text>()
   for line in scene.lines() {
     for i in 0..line.end.slots.size {
       headlines.push(headline(reason_for(line, i)))
       sentences.push(explain(line, i))
+      sums += workings(line.end.slots[i])
     }
   }
 
   expect verdicts(tab, "sandbox") == headlines
   expect tab.texts(css("#sandbox .why")) == sentences
+  expect tab.texts(css("#sandbox .working")) == sums
 }

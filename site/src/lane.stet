@@ -62,7 +62,7 @@ view Leftover(row: Row, scale: Scale, has_label: Bool, is_too_much: Bool) {
 
 view Face(slot: Slot, is_held: Bool) {
   if slot.moved > 0 {
-    <span class="change">{signed(slot.width() - slot.box.preferred)}</span>
+    <span class="change">{signed(slot.width() - slot.box.preferred_width())}</span>
   }
   <span class="name">
     if slot.is_frozen() {

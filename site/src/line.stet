@@ -21,7 +21,7 @@ pub type Line {
   claim @end.spare() == 0
     or every slot in @end.slots { slot.box.appetite == 0 or slot.width() == slot.box.maximum }
   claim @end.overflow() == 0
-    or every slot in @end.slots { slot.box.give == 0 or slot.width() == slot.box.minimum }
+    or every slot in @end.slots { slot.box.give == 0 or slot.width() == slot.box.minimum_width() }
   // Each box is frozen at a limit that its share would break, or has its share of the rest.
   claim is_pot_of(@pot, @end.slots, @amount)
   claim @pot.pixels > 0 or @slack == 0 or has_head_start(@start.slots)
@@ -142,7 +142,7 @@ proof fn total_width(slots: [Slot], boxes: [Box], mode: Mode) {
 spec fn is_exhausted(slot: Slot) -> Bool {
   match slot.mode {
     :growing => slot.box.appetite == 0 or slot.width() == slot.box.maximum
-    :shrinking => slot.box.give == 0 or slot.width() == slot.box.minimum
+    :shrinking => slot.box.give == 0 or slot.width() == slot.box.minimum_width()
     :fitting => true
   }
 }

@@ -63,7 +63,7 @@ fn changes(before: Line, after: Line, name: Str) -> List<Text> {
   for limit in Limit.all {
     frozen = freezing.filter(slot => slot.frozen_at() == limit)
     if frozen.is_empty() { continue }
-    found.push(said_of(frozen, "freezes at its {limit.name}", "freeze at their {limit.name}s"))
+    found.push(said_of(frozen, "freezes at its {limit.label}", "freeze at their {limit.plural}"))
   }
 
   if before.end.leftover() == 0 and after.end.leftover() > 0 { found.push(leftover) }

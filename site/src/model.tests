@@ -18,7 +18,7 @@ pub data PlainBox {
 // `rows` has the starting widths, and then the widths after each round.
 pub data PlainLine { slack: Int, boxes: List<PlainBox>, rows: List<List<Int>> }
 
-pub fn PlainBox.moved(self) -> Int { (@width - @box.preferred).abs() }
+pub fn PlainBox.moved(self) -> Int { (@width - preferred_of(@box)).abs() }
 
 pub fn PlainBox.is_sharing(self) -> Bool { @frozen_in is none and @weight > 0 }
 
@@ -42,7 +42,19 @@ pub fn plain_lines(scene: Scene) -> List<PlainLine> {
   lines
 }
 
-fn start_of(box: Box) -> Int { max(box.minimum, min(box.preferred, box.maximum)) }
+// The number in the box's "Preferred" field.
+pub fn asked_of(box: Box) -> Int { box.preferred }
+
+pub fn preferred_of(box: Box) -> Int { max(asked_of(box), 2 * box.side_padding) }
+
+pub fn minimum_of(box: Box) -> Int { max(box.minimum, 2 * box.side_padding) }
+
+// What to blame when a box can't be narrower.
+pub fn floor_name(box: Box) -> Text {
+  if box.minimum >= 2 * box.side_padding { "minimum" } else { "padding" }
+}
+
+fn start_of(box: Box) -> Int { max(minimum_of(box), min(preferred_of(box), box.maximum)) }
 
 fn slack_of(boxes: [Box], scene: Scene) -> Int {
   scene.container + scene.gap - boxes.sum(box => start_of(box) + scene.gap)
@@ -51,10 +63,11 @@ fn slack_of(boxes: [Box], scene: Scene) -> Int {
 fn weight_of(box: Box, slack: Int) -> Int {
   if slack == 0 { return 0 }
   if slack > 0 {
-    return if box.preferred > box.maximum { 0 } else { box.appetite }
+    return if preferred_of(box) > box.maximum { 0 } else { box.appetite }
   }
 
-  if box.preferred < box.minimum { 0 } else { box.give * box.preferred }
+  if preferred_of(box) < minimum_of(box) { return 0 }
+  box.give * (preferred_of(box) - 2 * box.side_padding)
 }
 
 fn plain_line(given: [Box], slack: Int) -> PlainLine {
@@ -77,7 +90,7 @@ fn PlainLine.direction(self) -> Int { @slack.clamp(-1, 1) }
 
 fn PlainLine.offer_shares(edit self) {
   (round, direction) = (@rows.size, @direction())
-  taken = @boxes.sum(it => if it.is_sharing() { Int(it.box.preferred) } else { it.width })
+  taken = @boxes.sum(it => if it.is_sharing() { preferred_of(it.box) } else { it.width })
   pot = (@space() - taken) * direction
   total_weight = @boxes.filter(it => it.is_sharing()).sum(it => it.weight)
 
@@ -86,18 +99,18 @@ fn PlainLine.offer_shares(edit self) {
   for edit it in @boxes {
     if not it.is_sharing() { continue }
     (it.pot, it.total_weight) = (pot, total_weight)
-    exact = it.box.preferred * total_weight + direction * pot * it.weight
-    (below, above) = (it.box.minimum * total_weight - exact, exact - it.box.maximum * total_weight)
+    exact = preferred_of(it.box) * total_weight + direction * pot * it.weight
+    (below, above) = (minimum_of(it.box) * total_weight - exact, exact - it.box.maximum * total_weight)
     under += max(below, 0)
     over += max(above, 0)
-    it.stops.push(if below > 0 { "minimum" } else if above > 0 { "maximum" } else { "" })
-    whole = it.box.preferred + direction * (pot * it.weight / total_weight)
-    it.width = whole.clamp(it.box.minimum, it.box.maximum)
+    it.stops.push(if below > 0 { floor_name(it.box) } else if above > 0 { "maximum" } else { "" })
+    whole = preferred_of(it.box) + direction * (pot * it.weight / total_weight)
+    it.width = whole.clamp(minimum_of(it.box), it.box.maximum)
   }
 
   for edit it in @boxes {
     stop = it.stops.get(round - 1) else continue
-    if (stop == "minimum" and under >= over) or (stop == "maximum" and over >= under) {
+    if stop != "" and (if stop == "maximum" { over >= under } else { under >= over }) {
       it.frozen_in = round
     }
   }

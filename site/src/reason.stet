@@ -13,8 +13,7 @@ pub type Reason =
   | no_give
   | nothing_to_give
   | held(Limit)
-  | at_maximum(Freeze)
-  | at_minimum(Freeze)
+  | frozen(Limit, Freeze)
   | took_share
   | gave_share
 
@@ -24,7 +23,7 @@ pub fn reason_for(line: Line, index: Int) -> Reason {
   claim decided(result, line, index)
 
   // The reader is never told of a maximum that the page shows as "none".
-  claim if result is :at_maximum(_) | :held(:maximum) { line.end.slots[index].box.has_maximum() }
+  claim if result is :frozen(:maximum, _) | :held(:maximum) { line.end.slots[index].box.has_maximum() }
 
   slot = line.end.slots[index]
   if slot.weight() == 0 and slot.box.starting_limit() is some(limit) { return :held(limit) }
@@ -35,7 +34,8 @@ pub fn reason_for(line: Line, index: Int) -> Reason {
     proof still_broken_at_last(freeze, line, index)
     proof in_plain_numbers(slot, line.slack, rate_of(freeze.pot))
     proof in_plain_numbers(slot, line.slack, last_rate(line))
-    return if slot.frozen_at() == Limit.maximum { :at_maximum(freeze) } else { :at_minimum(freeze) }
+    limit = slot.frozen_at() else panic("a box only freezes if its share breaks a limit")
+    return :frozen(limit, freeze)
   }
 
   if line.slack > 0 {
@@ -43,7 +43,7 @@ pub fn reason_for(line: Line, index: Int) -> Reason {
   }
 
   if slot.box.give == 0 { return :no_give }
-  if slot.box.preferred == 0 { :nothing_to_give } else { :gave_share }
+  if slot.box.preferred_width() == slot.box.padding() { :nothing_to_give } else { :gave_share }
 }
 
 // What each reason promises, in the box's own numbers. A limit only counts as the reason if the
@@ -53,32 +53,41 @@ spec fn decided(reason: Reason, line: Line, index: Int) -> Bool {
 
   slot = line.end.slots[index]
   (box, width) = (slot.box, slot.width())
-  softness = box.give * box.preferred
+  (asked, preferred) = (box.get(:preferred), box.preferred_width())
   fits = not is_over_maximum(box, line.slack, rate_of(line.pot))
     and not is_under_minimum(box, line.slack, rate_of(line.pot))
   match reason {
-    :exact_fit => line.slack == 0 and width == box.preferred
-    :no_appetite => line.slack > 0 and box.appetite == 0 and width == box.preferred
-    :no_give => line.slack < 0 and box.give == 0 and width == box.preferred
-    :held(:minimum) => box.preferred < box.minimum
-      and width == box.minimum
-      and (line.slack <= 0 or box.appetite == 0)
-    :held(:maximum) =>
-      box.preferred > box.maximum and width == box.maximum and (line.slack >= 0 or box.give == 0)
-    :nothing_to_give => line.slack < 0 and box.preferred == 0 and width == 0
-    :at_maximum(freeze) => width == box.maximum
+    :exact_fit => line.slack == 0 and width == asked
+    :no_appetite => line.slack > 0 and box.appetite == 0 and width == asked
+    :no_give => line.slack < 0 and box.give == 0 and width == asked
+    :held(:maximum) => is_at(:maximum, box, width) and asked > width and (line.slack >= 0 or box.give == 0)
+    :held(limit) => is_at(limit, box, width) and asked < width and (line.slack <= 0 or box.appetite == 0)
+    :nothing_to_give => line.slack < 0 and asked == 2 * box.side_padding and width == asked
+    :frozen(:maximum, freeze) => is_at(:maximum, box, width)
       and happened(freeze, line, index)
       and is_over_maximum(box, line.slack, rate_of(freeze.pot))
       and is_over_maximum(box, line.slack, last_rate(line))
-    :at_minimum(freeze) => width == box.minimum
+    :frozen(limit, freeze) => is_at(limit, box, width)
       and happened(freeze, line, index)
       and is_under_minimum(box, line.slack, rate_of(freeze.pot))
       and is_under_minimum(box, line.slack, last_rate(line))
     :took_share =>
-      line.slack > 0 and rounds_to(line.pot, box.appetite, width - box.preferred) and fits
-    :gave_share => line.slack < 0 and rounds_to(line.pot, softness, box.preferred - width) and fits
+      line.slack > 0 and rounds_to(line.pot, box.appetite, width - preferred) and fits
+    :gave_share => line.slack < 0 and rounds_to(line.pot, softness(box), preferred - width) and fits
   }
 }
+
+// Whether this limit is what makes such a width. A typed minimum that equals the padding comes first.
+spec fn is_at(limit: Limit, box: Box, width: Int) -> Bool {
+  padding = 2 * box.side_padding
+  match limit {
+    :minimum => width == box.minimum
+    :padding => width == padding and box.minimum < padding
+    :maximum => width == box.maximum
+  }
+}
+
+spec fn softness(box: Box) -> Int { box.give * (box.preferred_width() - 2 * box.side_padding) }
 
 // A pot, in numbers that a claim can work out.
 spec data Rate { pixels: Int, weight: Int }
@@ -105,20 +114,20 @@ spec fn happened(freeze: Freeze, line: Line, index: Int) -> Bool {
 // An exact share is `rate.pixels * weight / rate.weight`. These three multiply that division out.
 spec fn is_over_maximum(box: Box, slack: Int, rate: Rate) -> Bool {
   if slack > 0 {
-    return rate.pixels * box.appetite > (box.maximum - box.preferred) * rate.weight
+    return rate.pixels * box.appetite > (box.maximum - box.preferred_width()) * rate.weight
   }
 
   slack < 0
-    and rate.pixels * (box.give * box.preferred) < (box.preferred - box.maximum) * rate.weight
+    and rate.pixels * softness(box) < (box.preferred_width() - box.maximum) * rate.weight
 }
 
 spec fn is_under_minimum(box: Box, slack: Int, rate: Rate) -> Bool {
   if slack > 0 {
-    return rate.pixels * box.appetite < (box.minimum - box.preferred) * rate.weight
+    return rate.pixels * box.appetite < (box.minimum_width() - box.preferred_width()) * rate.weight
   }
 
   slack < 0
-    and rate.pixels * (box.give * box.preferred) > (box.preferred - box.minimum) * rate.weight
+    and rate.pixels * softness(box) > (box.preferred_width() - box.minimum_width()) * rate.weight
 }
 
 spec fn rounds_to(pot: Pot, weight: Int, pixels: Int) -> Bool {

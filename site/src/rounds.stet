@@ -50,13 +50,13 @@ view Caption(title: Str, words: Str) {
 // For each box that a limit keeps from its preferred width, a ruler of that width.
 view Wishes(start: Row, scale: Scale) {
   for i, slot in start.slots key slot.box.kind {
-    box = slot.box
+    (box, asked) = (slot.box, slot.box.get(:preferred))
     limit = box.starting_limit() else continue
     <div class="wish kind-{box.kind.name}" style.--left="{scale.percent(start.left_of(i))}%">
       <p>
-        <span>"{box.name()} prefers {box.preferred}, but its {limit.name} is {slot.width()}"</span>
+        <span>"{box.name()} prefers {asked}, but its {limit.label} is {slot.width()}"</span>
       </p>
-      <div class="ruler" style.width="{scale.percent(box.preferred)}%"></div>
+      <div class="ruler" style.width="{scale.percent(asked)}%"></div>
     </div>
   }
 }

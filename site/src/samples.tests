@@ -1,6 +1,6 @@
 // Scenes for the tests that try many rows.
 import random
-import ./box { Box, Kind, narrowest, widest }
+import ./box { Box, Kind, narrowest, widest, widest_padding }
 import ./line { wanted_width }
 import ./row { Container, Gap, widest_gap }
 import ./scene { Scene }
@@ -14,6 +14,7 @@ pub type Sample =
   | seeded(u32)
   | tied(u32)
   | outside(u32)
+  | filled(u32)
 
 pub fn Sample.scene(self) -> Scene {
   match self {
@@ -24,6 +25,7 @@ pub fn Sample.scene(self) -> Scene {
     :seeded(seed) => random_scene(seed)
     :tied(seed) => tied_scene(seed)
     :outside(seed) => outside_scene(seed)
+    :filled(seed) => filled_scene(seed)
   }
 }
 
@@ -74,6 +76,21 @@ pub fn outside_scene(seed: Int) -> Scene {
   }
 
   Scene { ..scene, boxes, container: scene.container / unit * unit, gap: scene.gap / unit * unit }
+}
+
+// A row with something inside most of its boxes. Some of their numbers equal their padding.
+pub fn filled_scene(seed: Int) -> Scene {
+  var rng = random.new(seed + 2), boxes = List<Box>()
+  scene = if rng.chance(0.5) { random_scene(seed) } else { outside_scene(seed) }
+  for box in scene.boxes {
+    side_padding = if rng.chance(0.3) { 0 } else { min(up_to(edit rng, widest_padding), box.maximum / 2) }
+    var filled = Box { ..box, side_padding }
+    if rng.chance(0.1) { filled.preferred = 2 * side_padding }
+    if rng.chance(0.1) { filled.minimum = 2 * side_padding }
+    boxes.push(filled)
+  }
+
+  Scene { ..scene, boxes }
 }
 
 fn random_box(edit rng: random.Rng, kind: Kind, size: Int) -> Box {

@@ -26,7 +26,7 @@ fn reach(line: Line) -> Int {
   var furthest = line.start.used()
   for row in line.rounds { furthest = max(furthest, row.used()) }
   for i, slot in line.start.slots {
-    furthest = max(furthest, line.start.left_of(i) + slot.box.preferred)
+    furthest = max(furthest, line.start.left_of(i) + slot.box.get(:preferred))
   }
 
   furthest

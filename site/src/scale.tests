@@ -1,5 +1,5 @@
 import ./box { Box }
-import ./model { plain_lines }
+import ./model { asked_of, plain_lines }
 import ./samples { Sample }
 
 test "every round and every preferred width fits in the figure" (sample: Sample) {
@@ -8,7 +8,7 @@ test "every round and every preferred width fits in the figure" (sample: Sample)
   for line in plain_lines(scene) {
     for row in line.rows { expect row.sum() + (row.size - 1) * scene.gap < span }
     for i, it in line.boxes {
-      expect line.rows[0][..i].sum() + i * scene.gap + it.box.preferred < span
+      expect line.rows[0][..i].sum() + i * scene.gap + asked_of(it.box) < span
     }
   }
 }

@@ -70,6 +70,19 @@ test "a box with no appetite keeps its starting width" {
   expect rounds_of(600, "logo-50-120-900-0-1_search-200-0-900-1-1") == ["120 470"]
 }
 
+test "padding is left out of a shrinking box's weight, and never shrinks" {
+  boxes = "menu-150-0-900-1-1-0-0-20_story-450-0-900-1-1-0-0-20_photo-200-0-900-1-1-0-0-20"
+  expect rounds_of(660, boxes) == ["124 354 162"]
+  expect rounds_of(100, boxes) == ["40* 40* 40*"]
+  expect (try link.parse("100_10_nowrap_{boxes}")).lines()[0].end.overflow() == 40
+}
+
+test "padding makes equal columns unequal" {
+  others = "story-0-0-900-1-1_photo-0-0-900-1-1"
+  expect rounds_of(500, "menu-0-0-900-1-1-0-0-30_{others}") == ["200 140 140"]
+  expect rounds_of(500, "menu-0-0-900-0-1-0-0-30_{others}") == ["60 210 210"]
+}
+
 test "the largest boxes fit the narrowest container, as far as their gaps allow" {
   boxes = Kind.all.map(kind => Box { kind, preferred: 900, give: 5 })
   end = Scene { boxes, container: 100, gap: 40 }.lines()[0].end

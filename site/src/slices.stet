@@ -42,10 +42,16 @@ pub fn start_caption(line: Line) -> Text {
 pub fn round_caption(line: Line, round: Int) -> Text {
   var caption = task_of(line, round)
   stops = Limit.all.filter_map(limit => stopped_at(limit, line, round))
-  if not stops.is_empty() { caption += ", and {stops.join(" while ")}" }
+  if not stops.is_empty() { caption += ", and {joined_by_while(stops)}" }
   extra = too_much(line, line.rounds[round])
   if extra == 0 { return caption }
   "{caption}. That {if line.mode() == :growing { "hands out" } else { "cuts" }} {extra} px too much"
+}
+
+// A clause may have an "and" of its own.
+fn joined_by_while(clauses: [Text]) -> Text {
+  last = clauses.size - 1
+  if last == 0 { clauses[0] } else { "{clauses[..last].join(", ")} while {clauses[last]}" }
 }
 
 fn task_of(line: Line, round: Int) -> Text {
@@ -80,7 +86,7 @@ fn stopped_at(limit: Limit, line: Line, round: Int) -> Text? {
   }
 
   names = stopped.map(slot => slot.box.name())
-  clause(names, "{one} its {limit.name}", "{several} their {limit.name}s")
+  clause(names, "{one} its {limit.label}", "{several} their {limit.plural}")
 }
 
 // Says why a line has no rounds.

@@ -1,5 +1,5 @@
 import ./box { Box }
-import ./model { PlainLine, plain_lines }
+import ./model { PlainLine, minimum_of, plain_lines, preferred_of }
 import ./row { Container }
 import ./samples { Sample }
 import ./scenes
@@ -97,7 +97,12 @@ fn check_caption(caption: Str, plain: PlainLine, round: Int) {
   left = plain.rows.map(row => (plain.space() - row.sum()) * plain.slack.clamp(-1, 1))
   ahead = plain.boxes
     .filter(it => it.weight > 0)
-    .sum(it => max(max(it.box.minimum - it.box.preferred, it.box.preferred - it.box.maximum), 0))
+    .sum(
+      it => max(
+        max(minimum_of(it.box) - preferred_of(it.box), preferred_of(it.box) - it.box.maximum),
+        0,
+      )
+    )
   opening = match left[round] {
     pixels if round == 0 => "{pixels + ahead} px to"
     pixels if pixels > 0 => "{pixels} px still to"
@@ -111,12 +116,21 @@ fn check_caption(caption: Str, plain: PlainLine, round: Int) {
   expect caption.ends_with(" {-left[round + 1]} px too much") == (left[round + 1] < 0)
   for it in plain.boxes {
     stop = it.stops.get(round) else ""
-    said = caption.split_text(" while ").list().first_where(part => part.contains(it.box.name()))
+    said = clause_about(it.box.name(), caption)
     expect (said is none) == (stop == "")
     if said is some(part) {
       expect part.contains(stop) and part.contains("only held") == (it.frozen_in != round + 1)
     }
   }
+}
+
+// What's said of a box runs from its name to the first limit that's named after it.
+fn clause_about(name: Str, caption: Str) -> Text? {
+  rest = try caption.cut_text(name).1
+  ends = ["minimum", "padding", "maximum"].filter_map(
+    limit => rest.find_bytes(limit).map(at => at + limit.size)
+  )
+  rest.first_bytes(try ends.min())
 }
 
 test "a line says how it starts, and why it has no rounds" {

@@ -27,21 +27,24 @@ pub fn Slot.new(box: Box, mode: Mode) -> Slot {
 }
 
 fn takes_part(box: Box, mode: Mode) -> Bool {
+  preferred = box.preferred_width()
   match mode {
-    :growing => box.appetite > 0 and box.preferred <= box.maximum
-    :shrinking => box.give > 0 and box.preferred > 0 and box.preferred >= box.minimum
+    :growing => box.appetite > 0 and preferred <= box.maximum
+    :shrinking => box.give > 0 and preferred > box.padding() and preferred >= box.minimum_width()
     :fitting => false
   }
 }
 
 fn head_start_of(box: Box, mode: Mode) -> Pixels {
   if not takes_part(box, mode) { return 0 }
-  max(if mode == :growing { box.minimum - box.preferred } else { box.preferred - box.maximum }, 0)
+  preferred = box.preferred_width()
+  max(if mode == :growing { box.minimum_width() - preferred } else { preferred - box.maximum }, 0)
 }
 
 fn room_of(box: Box, mode: Mode) -> Pixels {
   if not takes_part(box, mode) { return 0 }
-  if mode == :growing { box.maximum - box.preferred } else { box.preferred - box.minimum }
+  preferred = box.preferred_width()
+  if mode == :growing { box.maximum - preferred } else { preferred - box.minimum_width() }
 }
 
 // How far the box has to move just to come within its limits.
@@ -50,17 +53,18 @@ pub fn Slot.head_start(self) -> Pixels { head_start_of(@box, @mode) }
 // How far the box can move before it meets the limit that it's heading for.
 pub fn Slot.room(self) -> Pixels { room_of(@box, @mode) }
 
-// As in CSS, a wider box gives up more, though it doesn't gain more.
+// As in CSS, a wider box gives up more, though it doesn't gain more. Its padding doesn't count.
 pub fn Slot.weight(self) -> Int {
   if not takes_part(@box, @mode) { return 0 }
-  if @mode == :growing { @box.appetite } else { @box.give * @box.preferred }
+  if @mode == :growing { @box.appetite } else { @box.give * (@box.preferred_width() - @box.padding()) }
 }
 
 pub fn Slot.width(self) -> Pixels {
   claim @box.minimum <= result <= @box.maximum
+  claim result >= 2 * @box.side_padding
 
   if not takes_part(@box, @mode) { return @box.starting_width() }
-  if @mode == :growing { @box.preferred + @moved } else { @box.preferred - @moved }
+  if @mode == :growing { @box.preferred_width() + @moved } else { @box.preferred_width() - @moved }
 }
 
 pub fn Slot.is_frozen(self) -> Bool { @freeze is not none }
@@ -76,7 +80,7 @@ pub fn Slot.would_break(self, pot: Pot) -> Bool { @goes_past(pot) or @falls_shor
 
 pub fn Slot.limit_broken_by(self, pot: Pot) -> Limit? {
   if not @would_break(pot) { return none }
-  if @goes_past(pot) == (@mode == :growing) { :maximum } else { :minimum }
+  if @goes_past(pot) == (@mode == :growing) { :maximum } else { @box.lower_limit() }
 }
 
 pub fn Slot.frozen_at(self) -> Limit? { @limit_broken_by((try @freeze).pot) }
@@ -114,10 +118,10 @@ pub proof fn pot_in_plain_numbers(pot: Pot, slots: [Slot], amount: Int) {
 
   spec free = slots.filter(slot => slot.freeze is none)
   spec frozen = slots.filter(slot => slot.freeze is not none)
-  claim pot.pixels == amount - frozen.sum(slot => (slot.width() - slot.box.preferred).abs())
+  claim pot.pixels == amount - frozen.sum(slot => (slot.width() - slot.box.preferred_width()).abs())
   claim pot.weight == free.sum(slot => match slot.mode {
-    :growing if slot.box.preferred <= slot.box.maximum => Int(slot.box.appetite)
-    :shrinking if slot.box.preferred >= slot.box.minimum => slot.box.give * slot.box.preferred
+    :growing if slot.box.preferred_width() <= slot.box.maximum => Int(slot.box.appetite)
+    :shrinking if slot.box.preferred_width() >= slot.box.minimum_width() => slot.box.give * (slot.box.preferred_width() - 2 * slot.box.side_padding)
     else => 0
   })
 }
