@@ -22,24 +22,25 @@ pub table Kind | label: Str {
 
 // No container is wider than `widest`, so a maximum of that is the same as having none.
 // `content` is the width of what's inside on one unbroken line, and `word` is that of its widest
-// piece that can't break.
+// piece that can't break. A preferred width or a minimum of `none` is auto.
 pub data Box {
   key kind: Kind,
-  preferred: Pixels,
-  minimum: Pixels = 0,
+  preferred: Pixels?,
+  minimum: Pixels? = 0,
   maximum: Pixels = widest,
   appetite: Factor = 1,
   give: Factor = 1,
   content: Content = 0,
   word: Content = 0,
   side_padding: Padding = 0,
-} where minimum <= maximum and 2 * side_padding <= maximum and word <= content
+} where (minimum else 0) <= maximum and 2 * side_padding <= maximum and word <= content
 
 // What can stop a box. All but the maximum keep it from getting narrower.
-pub table Limit | label: Str | plural: Str {
-  minimum | "minimum" | "minimums"
-  padding | "padding" | "padding"
-  maximum | "maximum" | "maximums"
+pub table Limit | label: Str     | plural: Str {
+  minimum       | "minimum"      | "minimums"
+  word          | "longest word" | "longest words"
+  padding       | "padding"      | "padding"
+  maximum       | "maximum"      | "maximums"
 }
 
 pub table Setting | label: Str     | most: Pixels   | step: Int {
@@ -66,21 +67,34 @@ pub fn Box.padding(self) -> Pixels {
 
 // The preferred width that the layout goes by.
 pub fn Box.preferred_width(self) -> Pixels {
-  claim result == (if @preferred < @padding() { @padding() } else { @preferred })
+  claim result == match @preferred {
+    some(typed) => if typed < @padding() { @padding() } else { typed }
+    none => @content + @padding()
+  }
 
-  max(@preferred, @padding())
+  max(@preferred else (@content + @padding()), @padding())
 }
+
+// The narrowest that the box can be with its longest word still inside it.
+pub fn Box.word_room(self) -> Pixels { @word + @padding() }
 
 // The minimum that the layout goes by.
 pub fn Box.minimum_width(self) -> Pixels {
-  claim result == (if @minimum < @padding() { @padding() } else { @minimum })
+  claim result == match @minimum {
+    some(typed) => if typed < @padding() { @padding() } else { typed }
+    none => if @maximum < @word + @padding() { @maximum } else { @word + @padding() }
+  }
 
-  max(@minimum, @padding())
+  max(@minimum else min(@word_room(), @maximum), @padding())
 }
 
-// What sets the minimum width.
+// What sets the minimum width. A word is only blamed if the box could be narrower without it.
 pub fn Box.lower_limit(self) -> Limit {
-  if @minimum < @padding() { :padding } else { :minimum }
+  if @minimum is some(typed) {
+    return if typed < @padding() { :padding } else { :minimum }
+  }
+
+  if @minimum_width() > @padding() { :word } else if @padding() > 0 { :padding } else { :minimum }
 }
 
 // The preferred width, brought within the limits.
@@ -98,10 +112,11 @@ pub fn Box.starting_limit(self) -> Limit? {
   if asked < @minimum_width() { @lower_limit() } else if asked > @maximum { :maximum } else { none }
 }
 
+// The number in a setting's field. For auto, that's the number that it comes to.
 pub fn Box.get(self, setting: Setting) -> Int {
   match setting {
-    :preferred => @preferred
-    :minimum => @minimum
+    :preferred => @preferred else @preferred_width()
+    :minimum => @minimum else @minimum_width()
     :maximum => @maximum
     :appetite => @appetite
     :give => @give
@@ -111,22 +126,29 @@ pub fn Box.get(self, setting: Setting) -> Int {
   }
 }
 
+pub fn Box.is_auto(self, setting: Setting) -> Bool {
+  (setting == :preferred and @preferred is none) or (setting == :minimum and @minimum is none)
+}
+
 // A number that's moved past one that bounds it pushes that along, so the two always stay in order.
 pub fn Box.adjusted(self, setting: Setting, wanted: Int) -> Box {
   claim never panics
   claim result.kind == @kind
-  claim result.get(setting) == wanted.clamp(0, setting.most)
+  claim result.get(setting) == wanted.clamp(0, setting.most) and not result.is_auto(setting)
 
   // Another number only changes if this one has passed it, and then no further than it must.
   claim setting == :preferred or result.preferred == @preferred
   claim setting == :appetite or result.appetite == @appetite
   claim setting == :give or result.give == @give
   claim setting == :minimum
-    or result.minimum
-      == (if setting == :maximum { min(@minimum, result.maximum) } else { @minimum })
+    or result.minimum == match @minimum {
+      some(typed) if typed > result.maximum => some(result.maximum)
+      else => @minimum
+    }
+
   claim setting == :maximum
     or result.maximum == match setting {
-      :minimum => max(@maximum, result.minimum)
+      :minimum => max(@maximum, result.get(:minimum))
       :padding => max(@maximum, 2 * result.side_padding)
       else => @maximum
     }
@@ -141,7 +163,7 @@ pub fn Box.adjusted(self, setting: Setting, wanted: Int) -> Box {
     :minimum => Box { ..self, minimum: value, maximum: max(@maximum, value) }
     :maximum => Box {
       ..self,
-      minimum: min(@minimum, value),
+      minimum: @minimum.map(typed => min(typed, value)),
       maximum: value,
       side_padding: min(@side_padding, value / 2),
     }

@@ -2,7 +2,7 @@ const photo = Box { kind: :photo, minimum: 100, preferred: 200, maximum: 300 }
 
 fn widths_after(setting: Setting, value: Int) -> (Int, Int, Int) {
   box = photo.adjusted(setting, value)
-  (box.minimum, box.preferred, box.maximum)
+  (box.get(:minimum), box.get(:preferred), box.maximum)
 }
 
 test widths_after {
@@ -17,4 +17,14 @@ test widths_after {
   :maximum, 5000  => (100, 200, 900)
   :appetite, 3    => (100, 200, 300)
   :give, 0        => (100, 200, 300)
+}
+
+test "an auto minimum follows the word up to the maximum, and never pushes that" {
+  box = Box { ..photo, minimum: none, side_padding: 10 }
+  for (word, minimum) in [(0, 20), (280, 300), (281, 300), (800, 300)] {
+    longer = box.adjusted(:word, word)
+    expect (longer.get(:minimum), longer.maximum) == (minimum, 300)
+  }
+
+  expect box.adjusted(:maximum, 15).is_auto(:minimum)
 }

@@ -31,7 +31,7 @@ pub view Card(
   line =
     lines.first_where(each => each.index_of(kind) is not none) else panic("every box is on a line")
   index = line.index_of(kind) else panic("that line has the box")
-  slot = line.end.slots[index]
+  (slot, reason) = (line.end.slots[index], reason_for(line, index))
 
   <div class="box-card kind-{kind.name}">
     <p class="title">
@@ -49,10 +49,13 @@ pub view Card(
     }
     <p class="verdict" class.frozen={slot.is_frozen()}>
       if slot.is_frozen() { <Icon name={icons.snowflake}/> }
-      {headline(reason_for(line, index))}
+      {headline(reason)}
     </p>
     <div class="account">
       <p class="why">{explain(line, index)}</p>
+      if reason is :held(:word) | :frozen(:word, _) {
+        <p class="remedy">"Write " <code>"min-width: 0"</code> ", and the word lets go."</p>
+      }
       for sum in workings(slot) { <p class="working">{sum}</p> }
     </div>
   </div>

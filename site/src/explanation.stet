@@ -71,6 +71,8 @@ fn explain_freeze(slot: Slot, freeze: Freeze, limit: Limit) -> Text {
 fn limit_with_size(slot: Slot, limit: Limit) -> Text {
   match limit {
     :minimum | :maximum => "{limit.label} of {slot.width()} px"
+    :word if slot.width() == slot.box.word => "longest word of {slot.width()} px"
+    :word => "longest word, which holds it at {slot.width()} px,"
     :padding => "{slot.width()} px of padding"
   }
 }
@@ -128,8 +130,22 @@ fn rounding_note(slot: Slot, pot: Pot) -> Text {
 pub fn workings(slot: Slot) -> List<Text> {
   box = slot.box
   var sums = List<Text>()
-  if slot.weight() > 0 and box.preferred < box.padding() {
-    sums.push("Preferred {box.preferred} counts as {both_sides(box)} = {box.padding()}")
+  match box.preferred {
+    none => sums.push("Auto preferred: {plus_padding("content", box.content, box)}")
+    some(typed) if typed < box.padding() and slot.weight() > 0 =>
+      sums.push("Preferred {typed} counts as {both_sides(box)} = {box.padding()}")
+    else => {}
+  }
+
+  if box.minimum is none {
+    sum = plus_padding("longest word", box.word, box)
+    sums.push(
+      if box.word_room() > box.maximum {
+        "Its maximum cut its auto minimum to {box.maximum}, from {sum}"
+      } else {
+        "Auto minimum: {sum}"
+      }
+    )
   }
 
   if slot.weight() > 0 and slot.mode == :shrinking and box.padding() > 0 {
@@ -138,6 +154,11 @@ pub fn workings(slot: Slot) -> List<Text> {
   }
 
   sums
+}
+
+fn plus_padding(name: Str, width: Int, box: Box) -> Text {
+  if box.padding() == 0 { return "{name} {width}" }
+  "{name} {width} + {both_sides(box)} = {width + box.padding()}"
 }
 
 fn both_sides(box: Box) -> Text { "padding 2 × {box.side_padding}" }
@@ -152,8 +173,10 @@ pub fn facts(box: Box, except: [Setting] = []) -> Text {
 
 fn fact(box: Box, setting: Setting) -> Text? {
   match setting {
-    :preferred => "prefers {box.preferred}"
-    :minimum if box.minimum > 0 => "min {box.minimum}"
+    :preferred if box.preferred is none => "prefers auto"
+    :preferred => "prefers {box.get(:preferred)}"
+    :minimum if box.minimum is none => "min auto"
+    :minimum if box.get(:minimum) > 0 => "min {box.get(:minimum)}"
     :maximum if box.has_maximum() => "max {box.maximum}"
     :appetite => "appetite {box.appetite}"
     :give if box.give != 1 => "give {box.give}"

@@ -1,4 +1,4 @@
-import ./model { PlainBox, PlainLine, asked_of, floor_name, plain_lines }
+import ./model { PlainBox, PlainLine, asked_of, floor_name, plain_lines, preferred_of }
 import ./row { Container }
 import ./samples { Sample, filled_scene, outside_scene, random_scene }
 import ./slices { idle_caption }
@@ -137,6 +137,65 @@ test "a box that prefers less than its padding counts from its padding" {
     == "Held at its padding. It prefers 0 px, but its padding holds it at 60 px. Its appetite is 0, so it takes no spare space."
 }
 
+test "a word is named only while it holds its box" {
+  story = Box { kind: :story, preferred: 0, minimum: none, content: 600, word: 240 }
+  row = [Box { kind: :menu, preferred: 0 }, story, Box { kind: :photo, preferred: 0 }]
+  expect told(780, row: row)[1].starts_with("Took its share.")
+  expect told(480, row: row)[1]
+    == "Frozen at its longest word. In round 1 its share of the spare space came to 160 px, but its longest word of 240 px made it take 240."
+}
+
+test "an auto minimum is put down to the padding if the word adds nothing to it" {
+  wide = Box { kind: :story, preferred: 500, give: 0 }
+  box = Box { kind: :menu, preferred: 60, minimum: none, content: 80, side_padding: 10 }
+  for (menu, limit) in [
+    (box, "padding"),
+    (Box { ..box, word: 1 }, "longest word"),
+    (Box { ..box, word: 80, maximum: 20 }, "padding"),
+    (Box { ..box, side_padding: 0 }, "minimum"),
+  ] {
+    expect told(100, row: [menu, wide])[0].starts_with("Frozen at its {limit}.")
+  }
+}
+
+test "a card works out each auto width, and says if the maximum cut one" {
+  menu = Box {
+    kind: :menu,
+    preferred: none,
+    minimum: none,
+    content: 120,
+    word: 60,
+    side_padding: 10,
+  }
+
+  expect sums(200, [menu]) == [
+    "Auto preferred: content 120 + padding 2 × 10 = 140",
+    "Auto minimum: longest word 60 + padding 2 × 10 = 80",
+  ]
+  expect sums(200, [Box { ..menu, maximum: 80 }])[1].starts_with("Auto minimum")
+  expect sums(200, [Box { ..menu, maximum: 79 }])[1]
+    == "Its maximum cut its auto minimum to 79, from longest word 60 + padding 2 × 10 = 80"
+}
+
+test "each sum on a card ends in the model's number" (sample: Sample) {
+  scene = sample.scene()
+  for at, line in scene.lines() {
+    plain = plain_lines(scene)[at]
+    for i, it in plain.boxes {
+      (box, padding) = (it.box, 2 * it.box.side_padding)
+      var answers = List<Int>()
+      if box.preferred is none or (asked_of(box) < padding and it.weight > 0) {
+        answers.push(preferred_of(box))
+      }
+
+      if box.minimum is none { answers.push(box.word + padding) }
+      if plain.slack < 0 and it.weight > 0 and padding > 0 { answers.push(it.weight) }
+      expect workings(line.end.slots[i]).filter_map(sum => numbers_in(sum).last())
+        == answers.map(answer => F64(answer))
+    }
+  }
+}
+
 test "each explanation has the model's numbers, and words that go with them" (sample: Sample) {
   scene = sample.scene()
   plain = plain_lines(scene)
@@ -197,13 +256,18 @@ fn freeze_phrases(each: PlainBox, line: PlainLine, round: Int) -> List<Text> {
     "Frozen at its {limit}",
     "round {round} its share",
     "{words.space} space came to {long_division(each)} px",
-    if limit == "padding" {
-      "its {each.width} px of padding"
-    } else {
-      "its {limit} of {each.width} px"
-    },
+    limit_phrase(each, limit),
     effect,
   ]
+}
+
+fn limit_phrase(each: PlainBox, limit: Str) -> Text {
+  match limit {
+    "padding" => "its {each.width} px of padding"
+    "longest word" if each.width != each.box.word =>
+      "its {limit}, which holds it at {each.width} px"
+    else => "its {limit} of {each.width} px"
+  }
 }
 
 // Whether a frozen box is at the limit that its line is heading for.
@@ -309,6 +373,7 @@ test "the random rows reach every kind of explanation" {
     "rounded up", "rounded down", "…", "made it take", "made it give up", "still sharing",
     "Shares count", "px. Nothing", "px. So it takes", "px. So it covers", "px. Its appetite",
     "px. Its give", "all padding", "on top of", "padding holds", "padding let", "Its weight",
+    "word holds", "word of", "word, which",
   ]
   expect phrases.filter(phrase => not said.contains(phrase)) == []
 }

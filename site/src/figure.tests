@@ -43,8 +43,9 @@ fn check_numbers(tab: BrowserTab, scene: Scene) {
 
 fn wish_of(box: Box) -> Text? {
   prefers = "{box.name()} prefers {asked_of(box)}"
+  verb = if floor_name(box) == "longest word" { "holds it at" } else { "is" }
   if asked_of(box) < minimum_of(box) {
-    return "{prefers}, but its {floor_name(box)} is {minimum_of(box)}"
+    return "{prefers}, but its {floor_name(box)} {verb} {minimum_of(box)}"
   }
 
   if asked_of(box) > box.maximum { return "{prefers}, but its maximum is {box.maximum}" }
@@ -97,6 +98,8 @@ fn check_cards(tab: BrowserTab, scene: Scene) {
   boxes = plain_lines(scene).flat_map(line => line.boxes)
   expect tab.texts(css("#sandbox .title strong")) == boxes.map(it => it.box.name())
   expect tab.texts(css("#sandbox .title b")) == boxes.map(it => "{it.width} px")
+  expect tab.count(css("#sandbox .remedy"))
+    == verdicts(tab, "sandbox").count(it => it.ends_with("longest word"))
   for it in boxes {
     expect tab.count(css("#sandbox .final .frozen.kind-{it.box.kind.name}"))
       == (if it.frozen_in is none { 0 } else { 1 })

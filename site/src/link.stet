@@ -11,10 +11,13 @@ pub fn write(scene: Scene) -> Text {
 
 // The content, the longest word and the padding come last, and are left out for an empty box.
 fn write_box(box: Box) -> Text {
-  text = "{box.kind.name}-{box.preferred}-{box.minimum}-{box.maximum}-{box.appetite}-{box.give}"
+  widths = "{write_width(box.preferred)}-{write_width(box.minimum)}-{box.maximum}"
+  text = "{box.kind.name}-{widths}-{box.appetite}-{box.give}"
   if box.content == 0 and box.side_padding == 0 { return text }
   "{text}-{box.content}-{box.word}-{box.side_padding}"
 }
+
+fn write_width(width: Pixels?) -> Text { width.map(it => "{it}") else "auto" }
 
 // Anyone can edit an address, so this refuses any scene that the page couldn't have made.
 pub fn parse(text: Str) -> Scene? {
@@ -37,9 +40,11 @@ pub fn parse(text: Str) -> Scene? {
 fn parse_box(text: Str) -> Box? {
   parts = text.split('-').list()
   [name, wanted, least, most, appetite, give, ..] = parts else return none
-  (preferred, minimum, maximum) = (try pixels(wanted), try pixels(least), try pixels(most))
+  preferred: Pixels? = if wanted == "auto" { none } else { try pixels(wanted) }
+  minimum: Pixels? = if least == "auto" { none } else { try pixels(least) }
+  maximum = try pixels(most)
   (content, word, side_padding) = try parse_inside(parts[6..])
-  if minimum > maximum or 2 * side_padding > maximum or word > content { return none }
+  if (minimum else 0) > maximum or 2 * side_padding > maximum or word > content { return none }
   Box {
     kind: try Kind.from_name(name),
     preferred,

@@ -29,5 +29,7 @@ test parse {
   "500_8_wrap_menu-120-0-900-2-3-0-0-51"     => none
   "500_8_wrap_menu-120-0-900-2-3-100-50"     => none
   "500_8_wrap_menu-120-0-900-2-3-100-50-5-5" => none
+  "500_8_wrap_menu-auto-auto-250-2-3-400-400-0" => some(_)
+  "500_8_wrap_menu-120-0-auto-2-3"           => none
   "500_8_wrap_footer-120-100-160-2-3"        => none
 }

@@ -146,7 +146,7 @@ fn check_sentences(said: [Text], scene: Scene, step: Int) {
 
   expect named(said, "to the next line") == wrapping
   expect named(said, starts) == starting
-  for limit in ["minimum", "padding", "maximum"] {
+  for limit in ["minimum", "longest word", "padding", "maximum"] {
     expect named(said, limit)
       == freezing.filter(it => it.stops.last() == limit).map(it => it.box.kind)
   }

@@ -43,15 +43,19 @@ pub fn plain_lines(scene: Scene) -> List<PlainLine> {
 }
 
 // The number in the box's "Preferred" field.
-pub fn asked_of(box: Box) -> Int { box.preferred }
+pub fn asked_of(box: Box) -> Int { box.preferred else (box.content + 2 * box.side_padding) }
 
 pub fn preferred_of(box: Box) -> Int { max(asked_of(box), 2 * box.side_padding) }
 
-pub fn minimum_of(box: Box) -> Int { max(box.minimum, 2 * box.side_padding) }
+pub fn minimum_of(box: Box) -> Int {
+  typed = box.minimum else return min(box.word + 2 * box.side_padding, box.maximum)
+  max(typed, 2 * box.side_padding)
+}
 
 // What to blame when a box can't be narrower.
 pub fn floor_name(box: Box) -> Text {
-  if box.minimum >= 2 * box.side_padding { "minimum" } else { "padding" }
+  if box.minimum is none and minimum_of(Box { ..box, minimum: 0 }) < minimum_of(box) { return "longest word" }
+  if (box.minimum else 0) >= 2 * box.side_padding { "minimum" } else { "padding" }
 }
 
 fn start_of(box: Box) -> Int { max(minimum_of(box), min(preferred_of(box), box.maximum)) }

@@ -17,8 +17,8 @@ pub view RealRow(scene: Scene) {
       for box in scene.boxes {
         <div
           class="kind-{box.kind.name}"
-          style.flex="{box.appetite} {box.give} {box.preferred}px"
-          style.min-width="{box.minimum}px"
+          style.flex="{box.appetite} {box.give} {box.preferred_width()}px"
+          style.min-width="{box.minimum_width()}px"
           style.max-width="{box.maximum}px"
         >
           {box.name()}

@@ -78,11 +78,13 @@ spec fn decided(reason: Reason, line: Line, index: Int) -> Bool {
 }
 
 // Whether this limit is what makes such a width. A typed minimum that equals the padding comes first.
+// An auto minimum is only called a minimum if it comes to 0.
 spec fn is_at(limit: Limit, box: Box, width: Int) -> Bool {
   padding = 2 * box.side_padding
   match limit {
-    :minimum => width == box.minimum
-    :padding => width == padding and box.minimum < padding
+    :minimum => width == (box.minimum else 0)
+    :word => box.minimum is none and width == min(box.word + padding, box.maximum) and width > padding
+    :padding => width == padding and (box.minimum else 0) < padding
     :maximum => width == box.maximum
   }
 }

@@ -52,9 +52,10 @@ view Wishes(start: Row, scale: Scale) {
   for i, slot in start.slots key slot.box.kind {
     (box, asked) = (slot.box, slot.box.get(:preferred))
     limit = box.starting_limit() else continue
+    verb = if limit == :word { "holds it at" } else { "is" }
     <div class="wish kind-{box.kind.name}" style.--left="{scale.percent(start.left_of(i))}%">
       <p>
-        <span>"{box.name()} prefers {asked}, but its {limit.label} is {slot.width()}"</span>
+        <span>"{box.name()} prefers {asked}, but its {limit.label} {verb} {slot.width()}"</span>
       </p>
       <div class="ruler" style.width="{scale.percent(asked)}%"></div>
     </div>

@@ -1,6 +1,6 @@
 // Scenes for the tests that try many rows.
 import random
-import ./box { Box, Kind, narrowest, widest, widest_padding }
+import ./box { Box, Kind, narrowest, widest, widest_content, widest_padding }
 import ./line { wanted_width }
 import ./row { Container, Gap, widest_gap }
 import ./scene { Scene }
@@ -35,7 +35,7 @@ fn tied_scene(seed: Int) -> Scene {
   for kind in Kind.all {
     preferred = [60, 60, 61, 120, 121][rng.below(5)]
     box = random_box(edit rng, kind, 120)
-    (minimum, maximum) = (min(box.minimum, preferred), max(box.maximum, preferred))
+    (minimum, maximum) = (min(box.get(:minimum), preferred), max(box.maximum, preferred))
     boxes.push(Box { ..box, minimum, preferred, maximum })
   }
 
@@ -66,12 +66,12 @@ pub fn outside_scene(seed: Int) -> Scene {
   (scene, unit) = (random_scene(seed), [1, 50][rng.below(2)])
   for box in scene.boxes {
     preferred = match rng.below(5) {
-      0 => Int(box.preferred)
-      1 | 2 => up_to(edit rng, box.minimum)
+      0 => box.get(:preferred)
+      1 | 2 => up_to(edit rng, box.get(:minimum))
       else => min(box.maximum + up_to(edit rng, box.maximum), widest)
     }
 
-    (minimum, maximum) = (box.minimum / unit * unit, box.maximum / unit * unit)
+    (minimum, maximum) = (box.get(:minimum) / unit * unit, box.maximum / unit * unit)
     boxes.push(Box { ..box, minimum, preferred: preferred / unit * unit, maximum })
   }
 
@@ -84,7 +84,10 @@ pub fn filled_scene(seed: Int) -> Scene {
   scene = if rng.chance(0.5) { random_scene(seed) } else { outside_scene(seed) }
   for box in scene.boxes {
     side_padding = if rng.chance(0.3) { 0 } else { min(up_to(edit rng, widest_padding), box.maximum / 2) }
-    var filled = Box { ..box, side_padding }
+    content = up_to(edit rng, min(1200 / scene.boxes.size, widest_content))
+    var filled = Box { ..box, content, word: up_to(edit rng, content), side_padding }
+    if rng.chance(0.4) { filled.preferred = none }
+    if rng.chance(0.5) { filled.minimum = none }
     if rng.chance(0.1) { filled.preferred = 2 * side_padding }
     if rng.chance(0.1) { filled.minimum = 2 * side_padding }
     boxes.push(filled)

@@ -57,6 +57,17 @@ test "a round that cuts too much says so, and the next gives it back" {
   expect moves(Line(boxes, 10, 620), 1) == [(116, 504, 504)]
 }
 
+test "a round names each box's own limit" {
+  boxes = [
+    Box { kind: :menu, preferred: 200, minimum: 90 },
+    Box { kind: :story, preferred: 200, minimum: none, content: 200, word: 90 },
+    Box { kind: :photo, preferred: 200, side_padding: 45 },
+  ]
+  expect captions(Line(boxes, 40, 100)) == [
+    "580 px to cut, and Menu hits its minimum, Story hits its longest word while Photo hits its padding",
+  ]
+}
+
 test "in a tie, both sides are said to freeze" {
   expect captions(contest(220, 180)) == [
     "600 px to share, counting 220 already given, and Menu freezes at its minimum while Story freezes at its maximum",
@@ -127,7 +138,7 @@ fn check_caption(caption: Str, plain: PlainLine, round: Int) {
 // What's said of a box runs from its name to the first limit that's named after it.
 fn clause_about(name: Str, caption: Str) -> Text? {
   rest = try caption.cut_text(name).1
-  ends = ["minimum", "padding", "maximum"].filter_map(
+  ends = ["minimum", "longest word", "padding", "maximum"].filter_map(
     limit => rest.find_bytes(limit).map(at => at + limit.size)
   )
   rest.first_bytes(try ends.min())

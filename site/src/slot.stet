@@ -60,7 +60,8 @@ pub fn Slot.weight(self) -> Int {
 }
 
 pub fn Slot.width(self) -> Pixels {
-  claim @box.minimum <= result <= @box.maximum
+  claim @box.minimum_width() <= result <= @box.maximum
+  claim result >= (@box.minimum else 0)
   claim result >= 2 * @box.side_padding
 
   if not takes_part(@box, @mode) { return @box.starting_width() }

@@ -1,5 +1,5 @@
 // The CSS that makes a browser lay out a scene's boxes.
-import ./box { Box }
+import ./box { Box, Pixels }
 import ./scene { Scene }
 
 pub fn stylesheet_for(scene: Scene) -> Text {
@@ -16,10 +16,12 @@ pub fn stylesheet_for(scene: Scene) -> Text {
 
 // A minimum of 0 is written too, since a browser would otherwise choose one from the box's content.
 fn rule_for(box: Box) -> Text {
-  flex = "flex: {box.appetite} {box.give} {box.preferred}px;"
+  flex = "flex: {box.appetite} {box.give} {length(box.preferred)};"
   maximum = if box.has_maximum() { " max-width: {box.maximum}px;" } else { "" }
-  ".{box.kind.name} \{ {flex} min-width: {box.minimum}px;{maximum} }"
+  ".{box.kind.name} \{ {flex} min-width: {length(box.minimum)};{maximum} }"
 }
+
+fn length(width: Pixels?) -> Text { width.map(it => "{it}px") else "auto" }
 
 test "each setting goes to its own property" {
   boxes = [
