@@ -25,6 +25,7 @@ summary { min-height: 0; margin: 0; padding: 4px 0; color: var(--soft-ink); font
 /* This is room for most explanations, so the page doesn't jump as they change. */
 .account { min-height: 4lh; font-size: 0.875rem; line-height: 1.4 }
 code { white-space: nowrap }
+.spilling { font-weight: 700 }
 .working { color: var(--soft-ink); font-size: 0.78rem }
 .account > :not(.working) + .working { margin-top: 4px }
 

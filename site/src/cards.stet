@@ -56,6 +56,9 @@ pub view Card(
       if reason is :held(:word) | :frozen(:word, _) {
         <p class="remedy">"Write " <code>"min-width: 0"</code> ", and the word lets go."</p>
       }
+      if slot.spill() > 0 {
+        <p class="spilling">"Its longest word spills by {slot.spill()} px."</p>
+      }
       for sum in workings(slot) { <p class="working">{sum}</p> }
     </div>
   </div>

@@ -101,6 +101,8 @@ fn check_cards(tab: BrowserTab, scene: Scene) {
   expect tab.count(css("#sandbox .remedy"))
     == verdicts(tab, "sandbox").count(it => it.ends_with("longest word"))
   for it in boxes {
+    expect tab.texts(css("#sandbox .kind-{it.box.kind.name} .spilling")).join("")
+      == (if it.spill() > 0 { "Its longest word spills by {it.spill()} px." } else { "" })
     expect tab.count(css("#sandbox .final .frozen.kind-{it.box.kind.name}"))
       == (if it.frozen_in is none { 0 } else { 1 })
     expect tab.count(css("#sandbox .final .held.kind-{it.box.kind.name}"))

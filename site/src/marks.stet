@@ -24,7 +24,7 @@ pub fn marks_of(scene: Scene) -> List<Mark> {
 }
 
 // Each change is told once, in the direction in which it begins. A line that gains or loses a box
-// starts afresh, so only the break is told of it.
+// starts afresh, so only the break is told of it, and any word that begins to spill.
 fn changes_between(before: [Line], after: [Line]) -> List<Text> {
   var found = List<Text>()
   for i, line in after {
@@ -37,7 +37,24 @@ fn changes_between(before: [Line], after: [Line]) -> List<Text> {
     }
   }
 
+  spilling = new_spills(before, after)
+  if not spilling.is_empty() { found.push(clause(spilling, "word spills", "words spill")) }
   found
+}
+
+// Whose words spill that didn't before, wherever their boxes have wrapped to.
+fn new_spills(before: [Line], after: [Line]) -> List<Text> {
+  var owners = List<Text>()
+  for line in after {
+    for slot in line.end.slots {
+      if slot.spill() == 0 { continue }
+      had_spilled =
+        before.any(was => was.end.slots.any(it => it.box.kind == slot.box.kind and it.spill() > 0))
+      if not had_spilled { owners.push("{slot.box.name()}’s") }
+    }
+  }
+
+  owners
 }
 
 fn changes(before: Line, after: Line, name: Str) -> List<Text> {

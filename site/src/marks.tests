@@ -1,4 +1,4 @@
-import ./box { Box, Kind }
+import ./box { Box, Kind, Pixels }
 import ./explanation { headline }
 import ./model { PlainBox, plain_lines }
 import ./reason { reason_for }
@@ -80,11 +80,39 @@ test "one pixel can take a box from its minimum to its maximum" {
     == ["> 151: Menu freezes at its maximum", "< 152: Menu freezes at its minimum"]
 }
 
+fn long_word(minimum: Pixels?) -> Scene {
+  story = Box { kind: :story, preferred: 0, minimum, content: 600, word: 240 }
+  boxes = [Box { kind: :menu, preferred: 0 }, story, Box { kind: :photo, preferred: 0 }]
+  Scene { boxes, container: 500 }
+}
+
+test "a word freezes its box if the minimum is auto, and spills if it's 0" {
+  expect told(long_word(none)).has("< 740: Story freezes at its longest word")
+  expect not told(long_word(none)).any(it => it.contains("spill"))
+  expect told(long_word(0)) == ["< 739: Story’s word spills"]
+}
+
+test "a word that begins to spill at a line break has its mark too" {
+  boxes = [
+    Box { kind: :menu, preferred: 200, content: 300, word: 300 },
+    Box { kind: :story, preferred: 200, content: 300, word: 300 },
+  ]
+  expect told(Scene { boxes, container: 500, wraps: true }).filter(it => it.contains("spill")) == [
+    "< 300: Menu’s and Story’s words spill",
+    "> 409: Menu’s and Story’s words spill",
+    "< 609: Menu’s word spills",
+    "< 610: Story’s word spills",
+  ]
+}
+
 // All that a reader can see of a scene, apart from its numbers.
 fn behavior(scene: Scene) -> List<(List<Text>, Bool)> {
   scene.lines().map(
     line => (
-      List.filled_by(line.end.slots.size, i => "{headline(reason_for(line, i))}"),
+      List.filled_by(
+        line.end.slots.size,
+        i => "{headline(reason_for(line, i))} {line.end.slots[i].spill() > 0}",
+      ),
       line.end.leftover() > 0,
     )
   )
@@ -146,6 +174,9 @@ fn check_sentences(said: [Text], scene: Scene, step: Int) {
 
   expect named(said, "to the next line") == wrapping
   expect named(said, starts) == starting
+  whole = here.flat_map(line => line.boxes).filter(it => it.spill() == 0).map(it => it.box.kind)
+  spilled = next.flat_map(line => line.boxes).filter(it => it.spill() > 0).map(it => it.box.kind)
+  expect named(said, " spill") == spilled.filter(kind => whole.has(kind))
   for limit in ["minimum", "longest word", "padding", "maximum"] {
     expect named(said, limit)
       == freezing.filter(it => it.stops.last() == limit).map(it => it.box.kind)
@@ -156,6 +187,6 @@ fn check_sentences(said: [Text], scene: Scene, step: Int) {
 
 // The boxes that are named in the sentences that have this phrase.
 fn named(said: [Text], phrase: Str) -> List<Kind> {
-  text = said.filter(it => it.contains(phrase)).join(" ").replace(",", "")
+  text = said.filter(it => it.contains(phrase)).join(" ").replace(",", "").replace("’s", "")
   text.words().list().filter_map(word => Kind.all.first_where(kind => kind.label == word))
 }

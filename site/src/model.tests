@@ -20,6 +20,8 @@ pub data PlainLine { slack: Int, boxes: List<PlainBox>, rows: List<List<Int>> }
 
 pub fn PlainBox.moved(self) -> Int { (@width - preferred_of(@box)).abs() }
 
+pub fn PlainBox.spill(self) -> Int { max(@box.word + 2 * @box.side_padding - @width, 0) }
+
 pub fn PlainBox.is_sharing(self) -> Bool { @frozen_in is none and @weight > 0 }
 
 pub fn PlainLine.frozen(self) -> List<PlainBox> { @boxes.filter(it => it.frozen_in is not none) }

@@ -68,6 +68,17 @@ pub fn Slot.width(self) -> Pixels {
   if @mode == :growing { @box.preferred_width() + @moved } else { @box.preferred_width() - @moved }
 }
 
+// How much of the longest word doesn't fit between the box's padding.
+pub fn Slot.spill(self) -> Pixels {
+  spec needed = @box.word + 2 * @box.side_padding
+  claim if needed > @width() { result == needed - @width() } else { result == 0 }
+
+  // With an auto minimum, a word only spills because the maximum is too small for it.
+  claim if @box.minimum is none and result > 0 { @width() == @box.maximum < needed }
+
+  max(@box.word_room() - @width(), 0)
+}
+
 pub fn Slot.is_frozen(self) -> Bool { @freeze is not none }
 
 // Shares are compared as exact fractions, so rounding never decides who freezes.
