@@ -130,6 +130,19 @@ pub fn Box.is_auto(self, setting: Setting) -> Bool {
   (setting == :preferred and @preferred is none) or (setting == :minimum and @minimum is none)
 }
 
+// This does nothing to a setting that can't be auto.
+pub fn Box.made_auto(self, setting: Setting) -> Box {
+  claim result == Box { ..self, preferred: result.preferred, minimum: result.minimum }
+  claim result.preferred == (if setting == :preferred { none } else { @preferred })
+  claim result.minimum == (if setting == :minimum { none } else { @minimum })
+
+  match setting {
+    :preferred => Box { ..self, preferred: none }
+    :minimum => Box { ..self, minimum: none }
+    else => self
+  }
+}
+
 // A number that's moved past one that bounds it pushes that along, so the two always stay in order.
 pub fn Box.adjusted(self, setting: Setting, wanted: Int) -> Box {
   claim never panics
@@ -173,4 +186,13 @@ pub fn Box.adjusted(self, setting: Setting, wanted: Int) -> Box {
     :word => Box { ..self, content: max(@content, value), word: value }
     :padding => Box { ..self, maximum: max(@maximum, 2 * value), side_padding: value }
   }
+}
+
+// Turning auto off types the number that it came to, so no width that the layout goes by changes.
+pub proof fn auto_leaves_its_number(box: Box, setting: Setting) {
+  require box.is_auto(setting)
+
+  spec typed = box.adjusted(setting, box.get(setting))
+  claim typed.preferred_width() == box.preferred_width()
+  claim typed.minimum_width() == box.minimum_width() and typed.maximum == box.maximum
 }

@@ -5,7 +5,9 @@ li, p { margin: 0 }
 .facts { margin-bottom: 4px; color: var(--soft-ink); font-size: 0.8rem }
 
 details { margin: 4px 0 0; padding: 0; border: 0 }
-summary { min-height: 0; margin: 0; padding: 4px 0; color: var(--soft-ink); font-size: 0.8rem; font-weight: 600 }
+summary { min-height: 0; margin: 0; padding: 4px 0; color: var(--soft-ink); font-size: 0.8rem; font-weight: 400 }
+summary span { flex: 1 }
+[open] summary span { display: none }
 
 .verdict {
   display: inline-flex;

@@ -33,18 +33,26 @@ pub view Card(
   index = line.index_of(kind) else panic("that line has the box")
   (slot, reason) = (line.end.slots[index], reason_for(line, index))
 
+  // Auto means little to a reader who can't put anything in the box.
+  offers_auto = (knobs + inside).has(:word)
+
   <div class="box-card kind-{kind.name}">
     <p class="title">
       <KindIcon kind={kind}/><strong>{kind.label}</strong> <b>"{slot.width()} px"</b>
       children()
     </p>
     <p class="facts">{facts(slot.box, except: knobs + inside)}</p>
-    <Knobs box={slot.box} settings={knobs} on.adjust={on.adjust(value)}/>
+    <Knobs box={slot.box} settings={knobs} offers_auto={offers_auto} on.adjust={on.adjust(value)}/>
     if not inside.is_empty() {
       summary = facts(slot.box, except: knobs)
       <details open={@starts_open}>
-        <summary>"Inside: {if summary == "" { "nothing" } else { summary }}"</summary>
-        <Knobs box={slot.box} settings={inside} on.adjust={on.adjust(value)}/>
+        <summary><b>"Inside"</b><span>{if summary == "" { "nothing" } else { summary }}</span></summary>
+        <Knobs
+          box={slot.box}
+          settings={inside}
+          offers_auto={offers_auto}
+          on.adjust={on.adjust(value)}
+        />
       </details>
     }
     <p class="verdict" class.frozen={slot.is_frozen()}>
@@ -64,11 +72,12 @@ pub view Card(
   </div>
 }
 
-view Knobs(box: Box, settings: [Setting], on.adjust: Adjustment) {
+view Knobs(box: Box, settings: [Setting], offers_auto: Bool, on.adjust: Adjustment) {
   for setting in settings {
     <Knob
       box={box}
       setting={setting}
+      offers_auto={offers_auto}
       on.adjust={on.adjust(Adjustment { kind: box.kind, setting, value })}
     />
   }

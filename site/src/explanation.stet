@@ -138,7 +138,7 @@ pub fn workings(slot: Slot) -> List<Text> {
   }
 
   if box.minimum is none {
-    sum = plus_padding("longest word", box.word, box)
+    sum = plus_padding("word", box.word, box)
     sums.push(
       if box.word_room() > box.maximum {
         "Its maximum cut its auto minimum to {box.maximum}, from {sum}"
@@ -149,7 +149,7 @@ pub fn workings(slot: Slot) -> List<Text> {
   }
 
   if slot.weight() > 0 and slot.mode == :shrinking and box.padding() > 0 {
-    inner = "preferred {box.preferred_width()} − {both_sides(box)}"
+    inner = "{box.preferred_width()} − {both_sides(box)}"
     sums.push("Weight: give {box.give} × ({inner}) = {slot.weight()}")
   }
 

@@ -115,7 +115,7 @@ const padded = [
 test "a padded box's weight leaves out its padding, and it stops there" {
   expect told(640, row: padded)[0]
     == "Gave up its share. Its weight is 110 out of 680, so it gives up 25.88… of the 160 missing px, rounded up to 26."
-  expect sums(640, padded) == ["Weight: give 1 × (preferred 150 − padding 2 × 20) = 110"]
+  expect sums(640, padded) == ["Weight: give 1 × (150 − padding 2 × 20) = 110"]
   expect sums(900, padded) == []
   expect told(100, row: padded).all(said => said.starts_with("Frozen at its padding."))
 }
@@ -170,11 +170,11 @@ test "a card works out each auto width, and says if the maximum cut one" {
 
   expect sums(200, [menu]) == [
     "Auto preferred: content 120 + padding 2 × 10 = 140",
-    "Auto minimum: longest word 60 + padding 2 × 10 = 80",
+    "Auto minimum: word 60 + padding 2 × 10 = 80",
   ]
   expect sums(200, [Box { ..menu, maximum: 80 }])[1].starts_with("Auto minimum")
   expect sums(200, [Box { ..menu, maximum: 79 }])[1]
-    == "Its maximum cut its auto minimum to 79, from longest word 60 + padding 2 × 10 = 80"
+    == "Its maximum cut its auto minimum to 79, from word 60 + padding 2 × 10 = 80"
 }
 
 test "each sum on a card ends in the model's number" (sample: Sample) {

@@ -2,7 +2,8 @@
 import ./box { Box, Setting, widest }
 
 // A slider, and a field for an exact number. A maximum that's left blank means that there's none.
-pub view Knob(box: Box, setting: Setting, on.adjust: Int) {
+// `on.adjust` gets `none` for auto, which any number then replaces.
+pub view Knob(box: Box, setting: Setting, offers_auto: Bool, on.adjust: Int?) {
   live label = "{box.name()} {setting.label.lower_ascii()}"
   live shown: Int? = if setting == :maximum and not box.has_maximum() {
     none
@@ -23,7 +24,7 @@ pub view Knob(box: Box, setting: Setting, on.adjust: Int) {
     if typed is some(number) { on.adjust(number) } else if setting == :maximum { on.adjust(widest) }
   }
 
-  <div class="knob">
+  <div class="knob" class.offers-auto={offers_auto} class.is-auto={box.is_auto(setting)}>
     <span aria-hidden="true">{setting.label}</span>
     <input
       type="range"
@@ -34,6 +35,17 @@ pub view Knob(box: Box, setting: Setting, on.adjust: Int) {
       value={box.get(setting)}
       on.input={slide(value)}
     />
+    if offers_auto and setting is :preferred | :minimum {
+      <label class="auto">
+        <input
+          type="checkbox"
+          aria-label="{@label}, auto"
+          checked={box.is_auto(setting)}
+          on.change={on.adjust(if checked { none } else { box.get(setting) })}
+        />
+        "auto"
+      </label>
+    }
     <NumberField
       label="{@label}, exactly"
       number={@shown}

@@ -34,11 +34,13 @@ pub helper playable(start: Scene) {
 
   pub fn resize(width: Int) { show(@scene.at(width.clamp(narrowest, widest))) }
 
-  // A number that a knob has pushed along goes back when that knob does.
+  // A number that a knob has pushed along goes back when that knob does. Auto leaves it where it
+  // is.
   pub fn adjust(change: Adjustment) {
     (kind, setting) = (change.kind, change.setting)
     from = match @turn {
-      some(turn) if turn.kind == kind and turn.setting == setting => turn.from
+      some(turn) if turn.kind == kind and turn.setting == setting and change.value is not none =>
+        turn.from
       else => @scene
     }
 

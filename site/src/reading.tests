@@ -30,6 +30,10 @@ pub fn field_for(name: Str, setting: Setting) -> Text {
   control("sandbox", "{name} {setting.label.lower_ascii()}, exactly")
 }
 
+pub fn auto_for(name: Str, setting: Setting) -> Text {
+  control("sandbox", "{name} {setting.name}, auto")
+}
+
 pub fn enter(tab: BrowserTab, field: Str, text: Str) {
   tab.type(field, text)
   tab.press("enter")

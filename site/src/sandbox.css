@@ -11,6 +11,10 @@
 .shelf { display: flex; flex-wrap: wrap; gap: 6px; margin-left: auto }
 .shelf button { background: var(--tint); color: var(--deep) }
 
+/* These cards have a checkbox beside their sliders, so four go two by two. */
+.editors { grid-template-columns: repeat(auto-fit, minmax(min(280px, 100%), 1fr)) }
+.editors:has(> :nth-child(4):last-child) { grid-template-columns: repeat(auto-fit, minmax(min(320px, 100%), 1fr)) }
+
 /* The sortable list's handle goes at the start of a card's title. */
 .editors { --title-indent: 26px }
 .editors > :global(li) { position: relative; display: block; margin: 0; padding: 0; border: 0; background: var(--sheet); box-shadow: none }

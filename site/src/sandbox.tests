@@ -166,8 +166,8 @@ test "on a phone, what's inside a box is folded into a line until it's wanted" {
   tab = open_blank_tab()
   tab.resize(360, 740)
   tab.visit("/?row=500_10_nowrap_menu-120-0-900-1-1-200-60-10_story-100-0-900-1-1")
-  expect tab.texts(css("#sandbox summary"))
-    == ["Inside: content 200 · word 60 · padding 2 × 10", "Inside: nothing"]
+  expect tab.texts(css("#sandbox summary span"))
+    == ["content 200 · word 60 · padding 2 × 10", "nothing"]
   expect tab.bounding_boxes(css("#sandbox details")).all(fold => fold.height < 32.0)
   expect not tab.is_visible(field_for("Menu", :word))
   tab.click(css("#sandbox .kind-menu summary"))

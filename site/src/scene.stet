@@ -62,20 +62,24 @@ pub fn Scene.lines(self) -> List<Line> {
   lines
 }
 
-pub data Adjustment { kind: Kind, setting: Setting, value: Int }
+// A value of `none` is auto.
+pub data Adjustment { kind: Kind, setting: Setting, value: Int? }
 
 pub fn Scene.adjusted(self, change: Adjustment) -> Scene {
   claim never panics
   claim result == Scene { ..self, boxes: result.boxes } and result.boxes.size == @boxes.size
   claim every i, box in @boxes {
-    result.boxes[i]
-      == (if box.kind == change.kind { box.adjusted(change.setting, change.value) } else { box })
+    result.boxes[i] == match change.value {
+      _ if box.kind != change.kind => box
+      some(value) => box.adjusted(change.setting, value)
+      none => box.made_auto(change.setting)
+    }
   }
 
-  boxes = @boxes.map(box => if box.kind == change.kind {
-    box.adjusted(change.setting, change.value)
-  } else {
-    box
+  boxes = @boxes.map(box => {
+    if box.kind != change.kind { return box }
+    value = change.value else return box.made_auto(change.setting)
+    box.adjusted(change.setting, value)
   })
 
   Scene { ..self, boxes }

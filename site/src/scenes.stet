@@ -1,5 +1,5 @@
 // The rows that the essay talks about.
-import ./box { Box, Setting, widest }
+import ./box { Box, Content, Kind, Padding, Setting, widest }
 import ./scene { Scene }
 
 pub data Example { label: Text, scene: Scene }
@@ -133,9 +133,20 @@ const staircase = Scene {
   container: 900,
 }
 
+// This is how a browser treats a box that has no flex properties of its own.
+fn unstyled(kind: Kind, content: Content, word: Content, side_padding: Padding) -> Box {
+  Box { kind, preferred: none, minimum: none, appetite: 0, content, word, side_padding }
+}
+
+const browser_defaults = Scene {
+  boxes: [unstyled(:menu, 120, 60, 10), unstyled(:story, 360, 100, 10), unstyled(:photo, 200, 200, 0)],
+  container: 800,
+}
+
 pub const starters: List<Example> = [
   example("An article", article),
   example("A site header", header),
   example("Equal columns", equal_columns),
   example("Four rounds", staircase),
+  example("Browser defaults", browser_defaults),
 ]

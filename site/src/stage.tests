@@ -85,7 +85,7 @@ test "on a narrow screen, Shift+Tab doesn't take the focus under the row that st
   tab = open_tab("/")
   tab.resize(640, 360)
   tab.focus(control("sandbox", "Photo give, exactly"))
-  for _ in 0..7 { tab.press("shift+tab") }
+  for _ in 0..8 { tab.press("shift+tab") }
   slider = control("sandbox", "Photo minimum")
   expect tab.is_focused(slider)
   expect not tab.bounding_box(slider).overlaps(tab.bounding_box(css("#sandbox .stage")))
