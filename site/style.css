@@ -65,7 +65,7 @@ h1 { margin: 0; font-size: clamp(2.1rem, 6vw, 3.5rem); line-height: 1.05; text-a
 /* A high-contrast theme drops backgrounds and shadows. The pictures keep theirs, and buttons get borders. */
 @media (forced-colors: active) {
   .figure button:not([role="tab"]) { border: 1px solid ButtonText }
-  .stage, .chart, .scroller { forced-color-adjust: none; background: var(--sheet); color: var(--ink) }
+  .stage, .legend, .chart, .scroller { forced-color-adjust: none; background: var(--sheet); color: var(--ink) }
 }
 
 /* The first figure points at its handle for as long as it's untouched. */

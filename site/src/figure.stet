@@ -2,6 +2,7 @@
 import icons { Icon }
 import ./box { narrowest, widest }
 import ./knob { NumberField }
+import ./lane { Legend }
 import ./player { playable }
 import ./stage { Stage }
 import ./tally { Tally }
@@ -23,6 +24,7 @@ pub view Figure(state: playable, above: view(), children: view(), is_brief: Bool
       }
     </div>
     <Stage state={state} shows_rounds={@shows_rounds}/>
+    <ul class="legend" aria-hidden="true"><Legend boxes={state.scene.boxes}/></ul>
     <div class="bar">
       <div class="tallies">
         for i, line in state.lines key i { <Tally row={line.end}/> }

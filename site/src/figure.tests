@@ -70,12 +70,32 @@ fn sum_for(line: PlainLine, scene: Scene) -> Text {
 }
 
 // The container's frame is the ruler, since a long row is drawn smaller than life.
-fn check_places(tab: BrowserTab, scene: Scene) {
+fn drawn(tab: BrowserTab, scene: Scene, selector: Str) -> List<(F64, F64)> {
+  if tab.count(css("#sandbox {selector}")) == 0 { return [] }
   frame = tab.bounding_box(css("#sandbox .frame"))
   zoom = F64(scene.container) / frame.width
-  drawn = tab.bounding_boxes(css("#sandbox .lane > *"))
+  tab.bounding_boxes(css("#sandbox {selector}"))
     .map(it => (((it.x - frame.x) * zoom).round(), (it.width * zoom).round()))
-  expect drawn == lanes(scene).flat_map(row => places(row, scene))
+}
+
+fn check_places(tab: BrowserTab, scene: Scene) {
+  expect drawn(tab, scene, ".lane > :not(.word)")
+    == lanes(scene).flat_map(row => places(row, scene))
+
+  var paddings = List<(F64, F64)>(), words = List<(F64, F64)>(), spills = List<(F64, F64)>()
+  for line in plain_lines(scene) {
+    var left = 0.0
+    for it in line.boxes {
+      (side, right) = (F64(it.box.side_padding), left + F64(it.width))
+      if side > 0.0 { paddings += [(left, side), (right - side, side)] }
+      if it.box.word > 0 { words.push((left + side, F64(it.box.word))) }
+      if it.spill() > 0 { spills.push((right - side, F64(it.spill()))) }
+      left = right + F64(scene.gap)
+    }
+  }
+
+  expect drawn(tab, scene, ".lane .padding") == paddings
+  expect drawn(tab, scene, ".word") == words and drawn(tab, scene, ".word .spill") == spills
 }
 
 // The left edge and the width of each box, and then of any spare space or overflow.

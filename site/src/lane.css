@@ -1,5 +1,5 @@
 .lane { position: relative; flex: none; height: var(--strip); font-size: 0.78rem }
-.final { height: 84px }
+.final { --pitch: min(16px, var(--tracks-height) / var(--words)); height: calc(84px + var(--words) * var(--pitch)) }
 
 /* These have no borders or padding, which would make a narrow one wider than its number. */
 .box, .leftover {
@@ -48,6 +48,21 @@
 .gain + .change { right: 0; padding: 0 6px; color: light-dark(#25222b, #ffffff); text-shadow: 0 0 3px light-dark(#0000, #000) }
 .name { display: flex; gap: 5px; align-items: center; font-size: 0.85rem; font-weight: 600 }
 .final .width { margin-bottom: 7px; color: var(--ink); font-size: clamp(0.65rem, 42cqw, 1.5rem); line-height: 1.75rem }
+
+.padding { background: color-mix(in srgb, var(--color) 38%, transparent) }
+.box .padding { position: absolute; inset-block: 0 }
+
+/* A spill is hollow and in its box's color, where overflow is striped and red. */
+.word { position: absolute; z-index: 6; top: calc(26px + var(--track) * var(--pitch)); display: flex; height: calc(var(--pitch) - 2px); pointer-events: none }
+.word > div { display: grid; place-content: center; container-type: size; font-size: 0.7rem; font-weight: 700; line-height: 1; white-space: nowrap }
+.word .fits { flex: 1 }
+.word span { display: none }
+.fits { background: var(--deep); color: var(--sheet) }
+.spill { outline: 1.5px dashed var(--deep); outline-offset: -1px; background: var(--sheet); color: var(--deep) }
+@container (min-width: 3rem) and (min-height: 0.75rem) { .word span { display: block } }
+
+li { --color: var(--soft-ink); --deep: var(--soft-ink) }
+li i { width: 20px; height: 10px }
 
 .leftover { background: repeating-linear-gradient(-45deg, var(--stripe) 0 2px, transparent 2px 7px) }
 .leftover span { position: absolute; z-index: 6; bottom: -10px; left: 0; padding: 0 7px; border-radius: 99px; color: var(--sheet); font-weight: 700; line-height: 18px }

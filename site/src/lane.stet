@@ -1,6 +1,6 @@
 // Draws one row of boxes, with its spare space or overflow.
 import icons { Icon }
-import ./box { Kind }
+import ./box { Box, Kind }
 import ./row { Row }
 import ./scale { Scale }
 import ./slot { Pot, Slot }
@@ -11,7 +11,7 @@ import ./words { signed }
 pub view Lane(row: Row, pot: Pot, scale: Scale, next: read Row? = none, is_too_much: Bool = false) {
   is_final = next is none
 
-  <div class="lane" class.final={is_final}>
+  <div class="lane" class.final={is_final} style.--words="{word_count(row.slots)}">
     for i, slot in row.slots key slot.box.kind {
       <div
         class="box kind-{slot.box.kind.name}"
@@ -22,6 +22,7 @@ pub view Lane(row: Row, pot: Pot, scale: Scale, next: read Row? = none, is_too_m
         style.left="{scale.percent(row.left_of(i))}%"
         style.width="{scale.percent(slot.width())}%"
       >
+        if is_final and slot.box.side_padding > 0 { <Padding slot={slot}/> }
         if slot.moved > 0 and slot.mode == :growing {
           <div class="gain" style.width="{F64(slot.moved) * 100.0 / F64(slot.width())}%"></div>
         }
@@ -35,7 +36,46 @@ pub view Lane(row: Row, pot: Pot, scale: Scale, next: read Row? = none, is_too_m
     if row.leftover() > 0 {
       <Leftover row={row} scale={scale} has_label={is_final} is_too_much={is_too_much}/>
     }
+    if is_final { <Words row={row} scale={scale}/> }
   </div>
+}
+
+fn word_count(slots: [Slot]) -> Int { slots.count(slot => slot.box.word > 0) }
+
+view Padding(slot: Slot) {
+  percent = F64(slot.box.side_padding) * 100.0 / F64(slot.width())
+
+  <div class="padding" style.left="0" style.width="{percent}%"></div>
+  <div class="padding" style.right="0" style.width="{percent}%"></div>
+}
+
+// Each word has a track of its own, since one may spill across the next.
+view Words(row: Row, scale: Scale) {
+  for i, slot in row.slots key slot.box.kind {
+    if slot.box.word == 0 { continue }
+    <div
+      class="word kind-{slot.box.kind.name}"
+      style.--track="{word_count(row.slots[..i])}"
+      style.left="{scale.percent(row.left_of(i) + slot.box.side_padding)}%"
+      style.width="{scale.percent(slot.box.word)}%"
+    >
+      <div class="fits"><span>"word"</span></div>
+      if slot.spill() > 0 {
+        <div class="spill" style.width="{F64(slot.spill()) * 100.0 / F64(slot.box.word)}%">
+          <span>"{slot.spill()} spill"</span>
+        </div>
+      }
+    </div>
+  }
+}
+
+// Says what the shapes in the finished row stand for.
+pub view Legend(boxes: [Box]) {
+  if boxes.any(box => box.side_padding > 0) { <li><i class="padding"></i>"padding"</li> }
+  if boxes.any(box => box.word > 0) {
+    <li><i class="fits"></i>"longest word"</li>
+    <li><i class="spill"></i>"spill"</li>
+  }
 }
 
 // The stretch between the last box's end and the container's edge. Its label hangs toward the

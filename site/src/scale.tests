@@ -2,13 +2,15 @@ import ./box { Box }
 import ./model { asked_of, plain_lines }
 import ./samples { Sample }
 
-test "every round and every preferred width fits in the figure" (sample: Sample) {
+test "every round, preferred width and word fits in the figure" (sample: Sample) {
   scene = sample.scene()
   span = Scale(scene).span
   for line in plain_lines(scene) {
     for row in line.rows { expect row.sum() + (row.size - 1) * scene.gap < span }
     for i, it in line.boxes {
       expect line.rows[0][..i].sum() + i * scene.gap + asked_of(it.box) < span
+      left = line.boxes[..i].sum(other => other.width + scene.gap)
+      expect left + it.box.side_padding + it.box.word < span
     }
   }
 }

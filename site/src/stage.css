@@ -2,6 +2,7 @@
   --strip: 26px;
   --round: 44px;
   --wish: 1.75rem;
+  --tracks-height: 66px;
   --edge: var(--ink);
   position: relative;
   display: flex;
@@ -73,6 +74,8 @@
 @media (max-width: 640px) {
   .edge::before { content: "‹ " attr(aria-valuenow) " ›"; padding: 0 8px }
 
+  .stage { --tracks-height: 36px }
+
   /* The cards are stacked here, so the finished row stays in sight while their knobs are used. */
   .stage:not(.wrapping) { position: sticky; z-index: 3; top: 0; background: var(--sheet); box-shadow: 0 0 0 8px var(--sheet) }
 
@@ -80,5 +83,5 @@
   .stage:has(:global(.wish)) { --round: 4.25rem }
 
   /* The wishes and the rounds scroll away, whether or not they fit their fixed height. */
-  .stage.with-rounds:not(.wrapping) { top: min(-256px, -30px - var(--rounds) * (var(--round) + var(--strip)) - var(--wishes) * var(--wish)) }
+  .stage.with-rounds:not(.wrapping) { top: min(min(var(--words) * 16px, var(--tracks-height)) - 256px, -30px - var(--rounds) * (var(--round) + var(--strip)) - var(--wishes) * var(--wish)) }
 }

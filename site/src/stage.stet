@@ -31,6 +31,7 @@ pub view Stage(state: playable, shows_rounds: Bool) {
     class.with-rounds={shows_rounds}
     style.--rounds="{state.round_count}"
     style.--wishes="{state.scene.boxes.count(box => box.starting_limit() is not none)}"
+    style.--words="{state.scene.boxes.count(box => box.word > 0)}"
     on.pointerdown={if @grabbed_at is not none { @zoom = F64(state.scale.span) / event.width }}
     on.keydown.home.prevent={state.resize(narrowest)}
     on.keydown.end.prevent={state.resize(widest)}

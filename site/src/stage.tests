@@ -102,8 +102,8 @@ test "whatever has the focus below a stage can be seen, however many rounds ther
   (width, height) = each((320, 256), (600, 800))
   tab.resize(width, height)
   for section in ["growing", "changing", "sandbox"] {
-    last = if section == "sandbox" { "details > " } else { "" }
-    tab.focus(css("#{section} .box-cards > li:last-child {last}.knob:last-of-type .exact"))
+    last = if section == "sandbox" { "details > .knob:last-child" } else { ".knob:has(+ .verdict)" }
+    tab.focus(css("#{section} .box-cards > li:last-child {last} .exact"))
     while not tab.is_focused(edge(section)) {
       focused = tab.bounding_box(css(":focus"))
       expect 0.0 <= focused.y < F64(height)
@@ -117,7 +117,7 @@ const long_captions = "900_0_nowrap_logo-0-400-900-1-1_menu-0-149-900-1-1_search
   + "_photo-0-87-100-1-1_story-0-1-80-1-1_cart-0-1-100-1-1"
 
 test "only the finished row stays in sight, even below six wishes and the longest captions" {
-  tab = open_tab("/?row={long_captions}")
+  tab = open_tab("/?row={each(long_captions, six_words)}")
   tab.resize(each(320, 600), 400)
   tab.focus(control("sandbox", "Cart give"))
   stage = tab.bounding_box(css("#sandbox .stage"))
@@ -125,4 +125,19 @@ test "only the finished row stays in sight, even below six wishes and the longes
 
   // style.css scrolls the focus this far from the top.
   expect stage.y + stage.height < 144.0
+}
+
+const six_words = "900_0_nowrap_logo-0-400-900-1-1-500-500-0_menu-0-auto-900-1-1-149-149-0"
+  + "_search-0-auto-100-1-1-90-90-0_photo-0-auto-100-1-1-87-87-0_story-0-0-80-1-1-300-300-1"
+  + "_cart-0-auto-100-1-1-1-1-0"
+
+test "no word covers another, or a box's name or numbers" {
+  tab = open_tab("/?row={six_words}")
+  tab.resize(each(320, 1280), 800)
+  words = tab.bounding_boxes(css("#sandbox .word"))
+  labels = tab.bounding_boxes(css("#sandbox .final :is(.name, .width, .change)"))
+  expect words.size == 6
+  for i, word in words {
+    expect word.height >= 4.0 and not (words[..i] + labels).any(other => other.overlaps(word))
+  }
 }
