@@ -46,7 +46,12 @@ pub view Card(
     if not inside.is_empty() {
       summary = facts(slot.box, except: knobs)
       <details open={@starts_open}>
-        <summary><b>"Inside"</b><span>{if summary == "" { "nothing" } else { summary }}</span></summary>
+        <summary>
+          <b>"Inside"</b>
+          <span>
+            {if summary == "" { "nothing" } else { summary }}
+          </span>
+        </summary>
         <Knobs
           box={slot.box}
           settings={inside}

@@ -20,8 +20,9 @@ pub type Line {
   // Space is only left over if no box can take it, and only overflows if no box can give it.
   claim @end.spare() == 0
     or every slot in @end.slots { slot.box.appetite == 0 or slot.width() == slot.box.maximum }
-  claim @end.overflow() == 0
-    or every slot in @end.slots { slot.box.give == 0 or slot.width() == slot.box.minimum_width() }
+  claim @end.overflow() == 0 or every slot in @end.slots {
+    slot.box.give == 0 or slot.width() == slot.box.minimum_width()
+  }
   // Each box is frozen at a limit that its share would break, or has its share of the rest.
   claim is_pot_of(@pot, @end.slots, @amount)
   claim @pot.pixels > 0 or @slack == 0 or has_head_start(@start.slots)

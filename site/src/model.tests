@@ -56,7 +56,10 @@ pub fn minimum_of(box: Box) -> Int {
 
 // What to blame when a box can't be narrower.
 pub fn floor_name(box: Box) -> Text {
-  if box.minimum is none and minimum_of(Box { ..box, minimum: 0 }) < minimum_of(box) { return "longest word" }
+  if box.minimum is none and minimum_of(Box { ..box, minimum: 0 }) < minimum_of(box) {
+    return "longest word"
+  }
+
   if (box.minimum else 0) >= 2 * box.side_padding { "minimum" } else { "padding" }
 }
 
@@ -106,7 +109,8 @@ fn PlainLine.offer_shares(edit self) {
     if not it.is_sharing() { continue }
     (it.pot, it.total_weight) = (pot, total_weight)
     exact = preferred_of(it.box) * total_weight + direction * pot * it.weight
-    (below, above) = (minimum_of(it.box) * total_weight - exact, exact - it.box.maximum * total_weight)
+    (below, above) =
+      (minimum_of(it.box) * total_weight - exact, exact - it.box.maximum * total_weight)
     under += max(below, 0)
     over += max(above, 0)
     it.stops.push(if below > 0 { floor_name(it.box) } else if above > 0 { "maximum" } else { "" })

@@ -23,7 +23,9 @@ pub fn reason_for(line: Line, index: Int) -> Reason {
   claim decided(result, line, index)
 
   // The reader is never told of a maximum that the page shows as "none".
-  claim if result is :frozen(:maximum, _) | :held(:maximum) { line.end.slots[index].box.has_maximum() }
+  claim if result is :frozen(:maximum, _) | :held(:maximum) {
+    line.end.slots[index].box.has_maximum()
+  }
 
   slot = line.end.slots[index]
   if slot.weight() == 0 and slot.box.starting_limit() is some(limit) { return :held(limit) }
@@ -60,8 +62,10 @@ spec fn decided(reason: Reason, line: Line, index: Int) -> Bool {
     :exact_fit => line.slack == 0 and width == asked
     :no_appetite => line.slack > 0 and box.appetite == 0 and width == asked
     :no_give => line.slack < 0 and box.give == 0 and width == asked
-    :held(:maximum) => is_at(:maximum, box, width) and asked > width and (line.slack >= 0 or box.give == 0)
-    :held(limit) => is_at(limit, box, width) and asked < width and (line.slack <= 0 or box.appetite == 0)
+    :held(:maximum) =>
+      is_at(:maximum, box, width) and asked > width and (line.slack >= 0 or box.give == 0)
+    :held(limit) =>
+      is_at(limit, box, width) and asked < width and (line.slack <= 0 or box.appetite == 0)
     :nothing_to_give => line.slack < 0 and asked == 2 * box.side_padding and width == asked
     :frozen(:maximum, freeze) => is_at(:maximum, box, width)
       and happened(freeze, line, index)
@@ -71,19 +75,19 @@ spec fn decided(reason: Reason, line: Line, index: Int) -> Bool {
       and happened(freeze, line, index)
       and is_under_minimum(box, line.slack, rate_of(freeze.pot))
       and is_under_minimum(box, line.slack, last_rate(line))
-    :took_share =>
-      line.slack > 0 and rounds_to(line.pot, box.appetite, width - preferred) and fits
+    :took_share => line.slack > 0 and rounds_to(line.pot, box.appetite, width - preferred) and fits
     :gave_share => line.slack < 0 and rounds_to(line.pot, softness(box), preferred - width) and fits
   }
 }
 
-// Whether this limit is what makes such a width. A typed minimum that equals the padding comes first.
-// An auto minimum is only called a minimum if it comes to 0.
+// Whether this limit is what makes such a width. A typed minimum that equals the padding comes
+// first. An auto minimum is only called a minimum if it comes to 0.
 spec fn is_at(limit: Limit, box: Box, width: Int) -> Bool {
   padding = 2 * box.side_padding
   match limit {
     :minimum => width == (box.minimum else 0)
-    :word => box.minimum is none and width == min(box.word + padding, box.maximum) and width > padding
+    :word =>
+      box.minimum is none and width == min(box.word + padding, box.maximum) and width > padding
     :padding => width == padding and (box.minimum else 0) < padding
     :maximum => width == box.maximum
   }
@@ -119,8 +123,7 @@ spec fn is_over_maximum(box: Box, slack: Int, rate: Rate) -> Bool {
     return rate.pixels * box.appetite > (box.maximum - box.preferred_width()) * rate.weight
   }
 
-  slack < 0
-    and rate.pixels * softness(box) < (box.preferred_width() - box.maximum) * rate.weight
+  slack < 0 and rate.pixels * softness(box) < (box.preferred_width() - box.maximum) * rate.weight
 }
 
 spec fn is_under_minimum(box: Box, slack: Int, rate: Rate) -> Bool {

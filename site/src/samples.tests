@@ -83,7 +83,12 @@ pub fn filled_scene(seed: Int) -> Scene {
   var rng = random.new(seed + 2), boxes = List<Box>()
   scene = if rng.chance(0.5) { random_scene(seed) } else { outside_scene(seed) }
   for box in scene.boxes {
-    side_padding = if rng.chance(0.3) { 0 } else { min(up_to(edit rng, widest_padding), box.maximum / 2) }
+    side_padding = if rng.chance(0.3) {
+      0
+    } else {
+      min(up_to(edit rng, widest_padding), box.maximum / 2)
+    }
+
     content = up_to(edit rng, min(1200 / scene.boxes.size, widest_content))
     var filled = Box { ..box, content, word: up_to(edit rng, content), side_padding }
     if rng.chance(0.4) { filled.preferred = none }

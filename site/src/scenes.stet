@@ -139,7 +139,9 @@ fn unstyled(kind: Kind, content: Content, word: Content, side_padding: Padding) 
 }
 
 const browser_defaults = Scene {
-  boxes: [unstyled(:menu, 120, 60, 10), unstyled(:story, 360, 100, 10), unstyled(:photo, 200, 200, 0)],
+  boxes: [
+    unstyled(:menu, 120, 60, 10), unstyled(:story, 360, 100, 10), unstyled(:photo, 200, 200, 0),
+  ],
   container: 800,
 }
 

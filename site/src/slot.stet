@@ -56,7 +56,11 @@ pub fn Slot.room(self) -> Pixels { room_of(@box, @mode) }
 // As in CSS, a wider box gives up more, though it doesn't gain more. Its padding doesn't count.
 pub fn Slot.weight(self) -> Int {
   if not takes_part(@box, @mode) { return 0 }
-  if @mode == :growing { @box.appetite } else { @box.give * (@box.preferred_width() - @box.padding()) }
+  if @mode == :growing {
+    @box.appetite
+  } else {
+    @box.give * (@box.preferred_width() - @box.padding())
+  }
 }
 
 pub fn Slot.width(self) -> Pixels {
@@ -133,7 +137,8 @@ pub proof fn pot_in_plain_numbers(pot: Pot, slots: [Slot], amount: Int) {
   claim pot.pixels == amount - frozen.sum(slot => (slot.width() - slot.box.preferred_width()).abs())
   claim pot.weight == free.sum(slot => match slot.mode {
     :growing if slot.box.preferred_width() <= slot.box.maximum => Int(slot.box.appetite)
-    :shrinking if slot.box.preferred_width() >= slot.box.minimum_width() => slot.box.give * (slot.box.preferred_width() - 2 * slot.box.side_padding)
+    :shrinking if slot.box.preferred_width() >= slot.box.minimum_width() =>
+      slot.box.give * (slot.box.preferred_width() - 2 * slot.box.side_padding)
     else => 0
   })
 }

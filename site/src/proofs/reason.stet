@@ -51,7 +51,9 @@ proof fn frozen_with_less_room(freeze: Freeze, line: Line, index: Int) {
 
   spec slot = line.end.slots[index]
   claim if slot.goes_past(freeze.pot) { slot.room() < line.amount }
-  claim if line.slack > 0 { line.amount + slot.box.preferred_width() <= line.end.container }
+  claim if line.slack > 0 {
+    line.amount + slot.box.preferred_width() <= line.end.container
+  }
 
   prove not line.before(freeze.round - 1).slots[index].is_frozen()
   prove slot.weight() <= freeze.pot.weight
