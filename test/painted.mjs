@@ -54,11 +54,12 @@ async function unmarkedBoxes(tab) {
   return unmarked
 }
 
-// This runs in the tab, and gives each place where the edge crosses a line of a caption's words.
-function crossings() {
+// This runs in the tab, and gives each place where the edge crosses a line of some words.
+function crossings(selector) {
   const edge = document.querySelector("#sandbox .frame").getBoundingClientRect().right
-  const isCrossed = line => line.left + 3 < edge && edge < line.right - 3
-  return [...document.querySelectorAll("#sandbox .stage p")].flatMap(caption => {
+  const isCrossed = line => line.left + 1 < edge && edge < line.right - 1
+  return [...document.querySelectorAll(`#sandbox .stage ${selector}`)].flatMap(caption => {
+    if (!caption.checkVisibility({ opacityProperty: true })) return []
     const range = new Range()
     range.selectNodeContents(caption)
     const lines = [...range.getClientRects()].filter(isCrossed)
@@ -70,9 +71,9 @@ function crossings() {
 }
 
 // The words have to look the same with the edge as without it.
-async function crossedWords(tab) {
+async function crossedWords(tab, selector = "p") {
   const setEdge = opacity => void (document.querySelector("#sandbox .edge").style.opacity = opacity)
-  const places = await tab.call(crossings)
+  const places = await tab.call(crossings, selector)
   assert.ok(places.length > 0)
   const crossed = []
   for (const { words, area } of places) {
@@ -84,6 +85,8 @@ async function crossedWords(tab) {
 
   return crossed
 }
+
+const crossedIn = selector => tab => crossedWords(tab, selector)
 
 const article = "menu-120-100-160-1-1_story-220-90-900-1-1_photo-160-100-300-1-1"
 const kinds = ["logo", "menu", "search", "photo", "story", "cart"]
@@ -106,6 +109,12 @@ const checks = [
   [crossedWords, `110_10_wrap_${article}`],
   [crossedWords, "440_10_nowrap_menu-0-200-900-1-1_story-0-0-130-1-1_photo-0-0-900-1-1"],
   [crossedWords, "150_10_nowrap_menu-0-100-900-1-1_story-0-200-900-1-1"],
+  // These cross a finished box's name, width and change, and a width on the way there.
+  [crossedIn(".name"), "300_10_nowrap_story-auto-auto-900-0-1-600-560-20"],
+  [crossedIn(".final .width"), "300_10_nowrap_story-600-0-900-0-0"],
+  [crossedIn(".final .width"), "300_10_wrap_menu-100-0-900-1-1_story-700-600-900-1-1"],
+  [crossedIn(".change"), "590_10_nowrap_story-800-620-900-1-1"],
+  [crossedIn(".label .width"), "300_0_nowrap_menu-276-0-900-0-0_story-400-0-900-0-0"],
 ]
 
 await withSite(async (chromium, origin) => {

@@ -11,8 +11,8 @@
 }
 
 .box {
+  --backing: var(--tint);
   overflow: hidden;
-  container-type: inline-size;
   border-radius: 4px;
   background: var(--tint);
   box-shadow: inset 0 0 0 1.5px var(--color);
@@ -20,11 +20,16 @@
   transition: box-shadow 250ms;
 }
 
-.label { z-index: 1; display: flex; align-items: center; container-type: inline-size }
+/* The edge passes behind a box's name and numbers, and can still be grabbed through them. */
+.label, .face { z-index: 6; display: flex; align-items: center; overflow: hidden; container-type: inline-size; pointer-events: none }
+.face { position: absolute; inset: 0; flex-direction: column; justify-content: end }
+.crossed :is(.name, .width, .change) { border-radius: 2px; background: var(--backing); box-shadow: -2px 0 var(--backing), 2px 0 var(--backing) }
+
 .label > :global(*) { flex: none; margin-left: 6px }
-.final .box { flex-direction: column; justify-content: end; border-radius: 4px 4px 9px 9px }
+.final .box { border-radius: 4px 4px 9px 9px }
 
 .frozen {
+  --backing: color-mix(in srgb, var(--ice), var(--tint));
   --glint: light-dark(#ffffffb0, #ffffff1c);
   background:
     linear-gradient(115deg, transparent 14%, var(--glint) 0 26%, transparent 0 31%, var(--glint) 0 35%, transparent 0),
@@ -44,8 +49,8 @@
 
 .gain { position: absolute; inset: 0 0 auto auto; height: 22px; border-radius: 0 0 0 4px; background: var(--color) }
 .lane:not(.final) .gain { height: 100%; border-radius: 0; opacity: 0.5 }
-.change { position: absolute; top: 0; right: 6px; font-weight: 700; line-height: 22px }
-.gain + .change { right: 0; padding: 0 6px; color: light-dark(#25222b, #ffffff); text-shadow: 0 0 3px light-dark(#0000, #000) }
+.change { position: absolute; top: 2px; right: 6px; font-weight: 700; line-height: 18px }
+.gain + .face .change { right: 0; padding: 0 6px; color: light-dark(#25222b, #ffffff); text-shadow: 0 0 3px light-dark(#0000, #000) }
 .name { display: flex; gap: 5px; align-items: center; font-size: 0.85rem; font-weight: 600 }
 .final .width { margin-bottom: 7px; color: var(--ink); font-size: clamp(0.65rem, 42cqw, 1.5rem); line-height: 1.75rem }
 

@@ -17,6 +17,7 @@ pub view Lane(row: Row, pot: Pot, scale: Scale, next: read Row? = none, is_too_m
         class="box kind-{slot.box.kind.name}"
         class.frozen={slot.is_frozen()}
         class.held={slot.is_held(pot)}
+        class.crossed={row.right_of(i) > row.container}
         class.zero={slot.width() == 0}
         style.--index="{i}"
         style.left="{scale.percent(row.left_of(i))}%"
@@ -29,7 +30,7 @@ pub view Lane(row: Row, pot: Pot, scale: Scale, next: read Row? = none, is_too_m
         if next is some(after) {
           <Strip slot={slot} is_held={slot.is_held(pot)} next={after.slots[i]}/>
         } else {
-          <Face slot={slot} is_held={slot.is_held(pot)}/>
+          <div class="face"><Face slot={slot} is_held={slot.is_held(pot)}/></div>
         }
       </div>
     }
