@@ -11,6 +11,7 @@
 .legend { display: flex; flex-wrap: wrap; gap: 0 14px; margin: -4px 0 6px; padding: 0; color: var(--soft-ink); font-size: 0.75rem }
 .legend:empty { display: none }
 .legend > :global(li) { display: flex; gap: 5px; align-items: center; margin: 0 }
+.legend i { width: 3px; height: 10px; background: var(--soft-ink) }
 .tallies { flex: 1 1 20rem }
 .container { position: relative; display: flex; gap: 6px; align-items: center; color: var(--soft-ink); font-size: 0.82rem }
 .replay { min-width: 9rem }

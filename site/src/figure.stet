@@ -8,7 +8,13 @@ import ./stage { Stage }
 import ./tally { Tally }
 
 // `above` is for buttons that set the scene up, and the children go below the row.
-pub view Figure(state: playable, above: view(), children: view(), is_brief: Bool = false) {
+pub view Figure(
+  state: playable,
+  above: view(),
+  children: view(),
+  is_brief: Bool = false,
+  has_ticks: Bool = false,
+) {
   // The rounds start hidden in a brief figure, and where they would come between wrapped lines.
   live hides_rounds = is_brief or state.scene.wraps
   var wants_rounds = false
@@ -23,8 +29,11 @@ pub view Figure(state: playable, above: view(), children: view(), is_brief: Bool
         </label>
       }
     </div>
-    <Stage state={state} shows_rounds={@shows_rounds}/>
-    <ul class="legend" aria-hidden="true"><Legend boxes={state.scene.boxes}/></ul>
+    <Stage state={state} shows_rounds={@shows_rounds} has_ticks={has_ticks}/>
+    <ul class="legend" aria-hidden="true">
+      if has_ticks { <li><i></i>"where behavior changes"</li> }
+      <Legend boxes={state.scene.boxes}/>
+    </ul>
     <div class="bar">
       <div class="tallies">
         for i, line in state.lines key i { <Tally row={line.end}/> }

@@ -11,7 +11,7 @@ import ./width_map { WidthMap }
 pub view Lesson(examples: [Example], knobs: [Setting] = [], has_map: Bool = false) {
   live state = playable(examples[0].scene)
 
-  <Figure state={@state} is_brief={has_map}>
+  <Figure state={@state} is_brief={has_map} has_ticks={has_map}>
     view above() {
       <Examples shown={@state.scene} examples={examples} on.pick={@state.slide_to(value)}/>
     }

@@ -1,5 +1,6 @@
 // The state of one figure. Every change goes through `show`, which stops whatever is playing.
 import ./box { Kind, Setting, narrowest, widest }
+import ./marks { marks_of }
 import ./row { Container }
 import ./scale { Scale }
 import ./scene { Adjustment, Scene }
@@ -24,6 +25,7 @@ pub helper playable(start: Scene) {
   // This leaves out the container's width, so a drag doesn't redo the work that's based on it.
   pub live row = @scene.at(widest)
   pub live scale = Scale(@row)
+  pub live marks = marks_of(@row)
 
   pub fn show(next: Scene) {
     glide.stop()

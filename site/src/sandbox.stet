@@ -54,7 +54,7 @@ pub view Sandbox() {
   if is_link_damaged() {
     <p class="alert warning">"The row in that link couldn’t be read, so here’s a fresh one."</p>
   }
-  <Figure state={@state}>
+  <Figure state={@state} has_ticks={true}>
     view above() {
       <Examples shown={@state.scene} examples={scenes.starters} on.pick={start_from(value)}/>
     }

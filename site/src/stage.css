@@ -25,6 +25,9 @@
   box-shadow: 0 0 0 2px var(--rule);
 }
 
+/* A mark has a tick at each end of the edge, since the handle or a scroll can hide the top one. */
+.notch { position: absolute; inset-block: -2px; width: 3px; background: linear-gradient(var(--soft-ink) 10px, transparent 0 calc(100% - 10px), var(--soft-ink) 0) }
+
 /* The whole height of the edge can be grabbed, and well to each side of its line. */
 .edge {
   position: absolute;

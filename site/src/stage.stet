@@ -5,7 +5,7 @@ import ./lane { Lane }
 import ./player { playable }
 import ./rounds { Rounds }
 
-pub view Stage(state: playable, shows_rounds: Bool) {
+pub view Stage(state: playable, shows_rounds: Bool, has_ticks: Bool) {
   live container = state.scene.container
   live edge_percent = state.scale.percent(@container)
   var grabbed_at: Int? = none
@@ -37,6 +37,11 @@ pub view Stage(state: playable, shows_rounds: Bool) {
     on.keydown.end.prevent={state.resize(widest)}
   >
     <div class="frame" style.width="{@edge_percent}%"></div>
+    if has_ticks {
+      for mark in state.marks {
+        <div class="notch" style.left="{state.scale.percent(mark.width)}%"></div>
+      }
+    }
     for i, line in state.lines key i {
       if shows_rounds {
         <Rounds line={line} scale={state.scale} replayed={state.replayed}/>

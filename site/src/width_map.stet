@@ -2,16 +2,15 @@
 import ./box { narrowest, widest }
 import ./curves { Curve, all_slots, ceiling, curves_of }
 import ./lane { KindIcon }
-import ./marks { Mark, marks_of }
+import ./marks { Mark }
 import ./player { playable }
 
 pub view WidthMap(state: playable) {
-  live marks = marks_of(state.row)
-  live curves = curves_of(state.row, @marks)
+  live curves = curves_of(state.row, state.marks)
 
-  <Chart state={state} marks={@marks} curves={@curves}/>
+  <Chart state={state} marks={state.marks} curves={@curves}/>
   <ol class="marks" aria-label="Widths where behavior changes">
-    for mark in @marks {
+    for mark in state.marks {
       <li>
         <button
           class="plain"
@@ -31,7 +30,7 @@ pub view WidthMap(state: playable) {
       </li>
     }
   </ol>
-  if @marks.is_empty() {
+  if state.marks.is_empty() {
     <p class="muted">"This row behaves the same way from {narrowest} to {widest} px."</p>
   }
 }

@@ -46,3 +46,16 @@ test "the chart has the row's own scale, and a click on it moves the edge there"
   (left, width) = spans(tab, "changing", ".tick")[0]
   expect (left + width / 2.0 - 310.0).abs() <= 1.0
 }
+
+test "the marks are ticks on the edge's path, in the chart's section and the sandbox alone" {
+  tab = open_tab(
+    "/?row=500_10_nowrap_menu-0-0-900-1-1_story-0-0-900-1-1-600-240-0_photo-0-0-900-1-1"
+  )
+  tab.resize(1280, 900)
+  expect spans(tab, "changing", ".notch").map(it => it.0)
+    == [310.0, 358.0, 437.0, 520.0, 640.0, 840.0]
+  expect spans(tab, "sandbox", ".notch").map(it => it.0) == [739.0]
+  expect tab.count(css(".notch")) == 7
+  enter(tab, control("sandbox", "Story longest word, exactly"), "100")
+  expect spans(tab, "sandbox", ".notch").map(it => it.0) == [319.0]
+}
