@@ -1,7 +1,7 @@
 // The browser's own flexbox is a reference that shares none of this page's beliefs.
 import test_tabs { BrowserTab, css, open_tab }
 import ./link
-import ./samples { random_scene }
+import ./samples { filled_scene, random_scene }
 
 fn drawn_widths(tab: BrowserTab, selector: Str) -> List<F64> {
   tab.bounding_boxes(css("#sandbox {selector}")).map(it => it.width)
@@ -10,8 +10,9 @@ fn drawn_widths(tab: BrowserTab, selector: Str) -> List<F64> {
 test "every width is within a pixel of the browser's own" with test_tabs {
   set_time_limit(5m)
   tab = open_tab("/")
+  is_filled = each(false, true)
   for seed in 0..24 {
-    scene = random_scene(seed)
+    scene = if is_filled { filled_scene(seed) } else { random_scene(seed) }
     tab.visit("/?row={link.write(scene)}")
     tab.click("The CSS")
     ours = tab.texts(css("#sandbox .final .width")).filter_map(text => text.to_float())

@@ -1,4 +1,4 @@
-// The CSS that makes a browser lay out a scene's boxes.
+// The CSS and the HTML that make a browser lay out a scene's boxes.
 import ./box { Box, Pixels }
 import ./scene { Scene }
 
@@ -18,10 +18,33 @@ pub fn stylesheet_for(scene: Scene) -> Text {
 fn rule_for(box: Box) -> Text {
   flex = "flex: {box.appetite} {box.give} {length(box.preferred)};"
   maximum = if box.has_maximum() { " max-width: {box.maximum}px;" } else { "" }
-  ".{box.kind.name} \{ {flex} min-width: {length(box.minimum)};{maximum} }"
+  padding = if box.side_padding > 0 { " padding: 0 {box.side_padding}px;" } else { "" }
+  ".{box.kind.name} \{ {flex} min-width: {length(box.minimum)};{maximum}{padding} }"
 }
 
 fn length(width: Pixels?) -> Text { width.map(it => "{it}px") else "auto" }
+
+// No text has the same width in every font, but a grid's column can have just the two widths that
+// matter. real_row.css has the same one.
+const stand_in_rules: List<Text> = [
+  "<style>",
+  "  /* A stand-in is as wide as its content, and can be squeezed down to its longest word. */",
+  `  .stand-in { display: grid; grid: 40px / minmax(var(--word), var(--content)); }`,
+  `  .stand-in::before { content: ""; background: linear-gradient(90deg, #888 var(--word), #ddd 0); }`,
+  `  .row > * { outline: 1px solid; }`,
+  "</style>",
+]
+
+pub fn html_for(scene: Scene) -> Text {
+  var lines: List<Text> = ["<div class=\"row\" style=\"width: {scene.container}px\">"]
+  for box in scene.boxes {
+    widths = "--content: {box.content}px; --word: {box.word}px"
+    stand_in = "<div class=\"stand-in\" style=\"{widths}\"></div>"
+    lines.push("  <div class=\"{box.kind.name}\">{stand_in}</div>")
+  }
+
+  (lines + ["</div>", ""] + stand_in_rules).join("\n")
+}
 
 test "each setting goes to its own property" {
   boxes = [
@@ -32,4 +55,29 @@ test "each setting goes to its own property" {
   expect lines[0] == `.row { display: flex; flex-wrap: wrap; gap: 8px; }`
   expect lines[4] == `.menu { flex: 2 3 120px; min-width: 100px; max-width: 160px; }`
   expect lines[5] == `.story { flex: 1 1 300px; min-width: 0px; }`
+}
+
+test "auto is written as auto, and a typed number as it was typed" {
+  menu = Box {
+    kind: :menu,
+    preferred: none,
+    minimum: none,
+    content: 120,
+    word: 60,
+    side_padding: 10,
+  }
+
+  scene = Scene {
+    boxes: [menu, Box { kind: :story, preferred: 5, side_padding: 30 }],
+    container: 500,
+  }
+
+  expect stylesheet_for(scene).lines()[4..] == [
+    `.menu { flex: 1 1 auto; min-width: auto; padding: 0 10px; }`,
+    `.story { flex: 1 1 5px; min-width: 0px; padding: 0 30px; }`,
+  ]
+  expect html_for(scene).lines()[..2] == [
+    `<div class="row" style="width: 500px">`,
+    `  <div class="menu"><div class="stand-in" style="--content: 120px; --word: 60px"></div></div>`,
+  ]
 }

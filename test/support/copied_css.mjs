@@ -1,12 +1,13 @@
-// Copies the CSS from the built page, as a reader would, and pastes it into a blank one. There
-// Chromium has to lay the row out as the figure did. A page test can't, since it has no blank page.
+// Copies the CSS and the HTML from the built page, as a reader would, and pastes them into a blank
+// one. There Chromium has to lay the row out as the figure did. A page test has no blank page.
 import assert from "node:assert/strict"
 import { withSite } from "./site.mjs"
 
 export const kinds = ["logo", "menu", "search", "photo", "story", "cart"]
 
-// If `isFree`, a preferred width is chosen without regard to its limits.
-export function randomRows(count, { isFree }) {
+// If `isFree`, a preferred width is chosen without regard to its limits. If `isFilled`, the boxes
+// have things inside them, and many of their widths are auto.
+export function randomRows(count, { isFree, isFilled = false }) {
   let state = 1
   const below = limit => (state = (state * 48271) % 2147483647) % limit
 
@@ -17,7 +18,14 @@ export function randomRows(count, { isFree }) {
     const within = upTo(size)
     const maximum = below(4) === 0 ? 900 : Math.min(within + upTo(size), 900)
     const preferred = isFree ? upTo([within, size, 900][below(3)]) : within
-    return [kind, preferred, upTo(within), maximum, below(6), below(6)].join("-")
+    const numbers = [preferred, upTo(within), maximum, below(6), below(6)]
+    if (isFilled) {
+      const content = upTo(Math.min(size * [1, 2][below(2)], 800))
+      numbers.push(content, upTo(content), Math.min(upTo(50), Math.floor(maximum / 2)))
+      for (const at of [0, 1]) if (below(2) === 0) numbers[at] = "auto"
+    }
+
+    return [kind, ...numbers].join("-")
   }
 
   return Array.from({ length: count }, () => {
@@ -27,7 +35,7 @@ export function randomRows(count, { isFree }) {
   })
 }
 
-// This runs in the essay's tab. It gives the CSS that was copied, and the widths on each line.
+// This runs in the essay's tab. It gives the code that was copied, and the widths on each line.
 async function copyRow() {
   const all = (selector, parent = document) => [...parent.querySelectorAll(selector)]
   async function until(look) {
@@ -42,20 +50,29 @@ async function copyRow() {
 
   const tab = await until(() => all("[role=tab]").find(each => each.textContent === "The CSS"))
   tab.click()
-  await navigator.clipboard.writeText("")
-  const copy = await until(() => all('#sandbox [aria-label="Copy code"]')[0])
-  copy.click()
-  const css = await until(() => navigator.clipboard.readText())
+  async function copied(at) {
+    await navigator.clipboard.writeText("")
+    const copy = await until(() => all("#sandbox .panel button")[at])
+    copy.click()
+    return until(() => navigator.clipboard.readText())
+  }
+
+  await until(() => document.querySelector(".real-row"))
+  const [css, html] = [await copied(0), await copied(1)]
   const widthsIn = lane => all(".width", lane).map(width => Number(width.textContent))
-  return { css, lines: all("#sandbox .final").map(widthsIn) }
+  return { css, html, lines: all("#sandbox .final").map(widthsIn) }
 }
 
-// This runs in the blank tab. Each box has a long word, which mustn't become its minimum.
-function pasteRow(css, container, names) {
-  const boxes = names.map(name => `<div class="${name}">${name.repeat(30)}</div>`).join("")
-  document.write(`<!doctype html><style>${css}</style>`)
-  document.write(`<div style="width: ${container}px"><div class="row">${boxes}</div></div>`)
+// This runs in the blank tab.
+function pasteRow(css, html) {
+  document.write(`<!doctype html><style>${css}</style>${html}`)
   document.close()
+}
+
+// A reader's own HTML. Each box has a long word, which mustn't override a typed width.
+function ownHtml(container, names) {
+  const boxes = names.map(name => `<div class="${name}">${name.repeat(30)}</div>`).join("")
+  return `<div style="width: ${container}px"><div class="row">${boxes}</div></div>`
 }
 
 // This runs in either tab, and gives the boxes on each line of a flex row.
@@ -89,10 +106,14 @@ async function checkRows(chromium, origin, rows) {
   for (const row of rows) {
     const [container, gap, , ...boxes] = row.split("_")
     await essay.visit(`${origin}/?row=${row}`)
-    const { css, lines } = await essay.call(copyRow)
+    const { css, html, lines } = await essay.call(copyRow)
     assert.ok(await essay.call(() => !document.querySelector(".alert")), `${row} was refused`)
-    await blank.call(pasteRow, css, container, boxes.map(box => box.split("-")[0]))
-    compare(lines, await blank.call(measure, ".row"), Number(gap), `${row}, pasted`)
+    const own = row.includes("auto") ? [] : [ownHtml(container, boxes.map(it => it.split("-")[0]))]
+    for (const markup of [html, ...own]) {
+      await blank.call(pasteRow, css, markup)
+      compare(lines, await blank.call(measure, ".row"), Number(gap), `${row}, pasted`)
+    }
+
     compare(lines, await essay.call(measure, ".real-row"), Number(gap), `${row}, in the sandbox`)
   }
 
