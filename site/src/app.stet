@@ -1,6 +1,6 @@
 import widgets/toasts
 import ./essay {
-  Changing, Columns, Freezing, Growing, Opening, Refusing, Shrinking, Wrapping, YourTurn,
+  Changing, Columns, Freezing, Growing, Inside, Opening, Refusing, Shrinking, Wrapping, YourTurn,
 }
 
 view Page() {
@@ -11,6 +11,7 @@ view Page() {
     <Shrinking/>
     <Refusing/>
     <Columns/>
+    <Inside/>
     <Wrapping/>
     <Changing/>
     <YourTurn/>

@@ -77,7 +77,7 @@ pub view Shrinking() {
       <p>
         "When the boxes start out too wide, the slices run the other way, and appetite has "
         "no say at all. What counts now is a box’s " <dfn>"give"</dfn> " ("
-        <code>"flex-shrink"</code> ") multiplied by its preferred width."
+        <code>"flex-shrink"</code> ") multiplied by its preferred width, less any padding."
       </p>
       <p>
         "So wide boxes pay more. Story wants three times as much as Menu, and gives up three "
@@ -105,11 +105,6 @@ pub view Refusing() {
       </p>
     </div>
     <Lesson examples={scenes.refusing} knobs={[:minimum]}/>
-    <p class="aside">
-      "“But I never set a minimum!” On a real page, the browser usually sets one for you: the "
-      "width of the longest word or the picture inside the box. Write " <code>"min-width: 0"</code>
-      " to turn that off."
-    </p>
   </section>
 }
 
@@ -118,8 +113,10 @@ pub view Columns() {
     <div class="prose">
       <h2>"Equal columns, with a minimum"</h2>
       <p>
-        "With " <code>"flex: 1"</code> ", every box prefers 0, so equal slices do make equal "
-        "boxes. Now give Menu a minimum of 200. Its " <dfn>"starting width"</dfn> " is its "
+        "With " <code>"flex: 1"</code> ", every box prefers 0, so while the boxes are empty, equal "
+        "slices do make equal boxes. Now give Menu a minimum of 200. Its "
+        <dfn>"starting width"</dfn>
+        " is its "
         "preferred width, brought within its limits, and starting widths decide whether a row "
         "grows or shrinks. But shares still count from the " <em>"preferred"</em> " width. So at "
         "740 pixels each column gets 240, and the minimum has no say."
@@ -135,6 +132,36 @@ pub view Columns() {
       "What if some shares fall short of minimums while others pass maximums? The side that’s out "
       "by more pixels freezes, or both do in a tie. The other side is only " <dfn>"held"</dfn>
       " at its limits for that round, and then shares again."
+    </p>
+  </section>
+}
+
+pub view Inside() {
+  <section id="inside">
+    <div class="prose">
+      <h2>"“But I never set a minimum!”"</h2>
+      <p>
+        "Your browser did. Until you set one, a box’s minimum is " <dfn>"auto"</dfn> ": the width "
+        "of its " <dfn>"longest word"</dfn> ", plus any padding. A picture is one long word. Here "
+        "are the equal columns at 500 pixels, with a word of 240 in Story. Its share is only 160, "
+        "so it freezes at its word, and the others get 120 each."
+      </p>
+      <p>
+        "Write " <code>"min-width: 0"</code> ", and the word lets go. Every column is 160, but the "
+        "word is no shorter, so it " <dfn>"spills"</dfn> " by 80 pixels. That isn’t overflow. The "
+        "boxes still fit their container, and none of them moves to make way."
+      </p>
+      <p>
+        <dfn>"Padding"</dfn> " never lets go. A box can’t be narrower than its padding, so a "
+        "preferred width of 0 counts as that much, and the share comes on top. Give Menu 30 pixels "
+        "on each side, and the equal columns come to 200, 140 and 140."
+      </p>
+    </div>
+    <Lesson examples={scenes.inside} knobs={[:minimum, :word, :padding]}/>
+    <p class="aside">
+      "A preferred width is auto too, until you set it. It’s then the width of the box’s "
+      <dfn>"content"</dfn> " on one unbroken line, plus its padding. To see that, try “Browser "
+      "defaults” in the last figure."
     </p>
   </section>
 }
@@ -183,14 +210,15 @@ pub view YourTurn() {
       <h2>"Now build your own"</h2>
       <p>
         "When a box next surprises you, ask three questions. Is space spare or missing? What’s "
-        "this box’s share of it? And did a limit overrule that? If you have a row that’s puzzling "
-        "you now, put its numbers in here."
+        "this box’s share of it? And did a limit, a word or padding overrule that? If you have a "
+        "row that’s puzzling you now, put its numbers in here."
       </p>
     </div>
     <Sandbox/>
     <p class="aside">
-      "A real page has more going on: padding, margins, and content that takes up room. A browser "
-      "also keeps fractions of a pixel. But it shares and freezes in the same way."
+      "Widths here include padding, as they do with " <code>"box-sizing: border-box"</code> ". A "
+      "real page can also have borders and margins, and a browser keeps fractions of a pixel. But "
+      "it shares and freezes in the same way."
     </p>
   </section>
 }

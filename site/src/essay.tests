@@ -81,6 +81,32 @@ test "equal columns stay equal until a share falls short of the minimum" {
   expect tab.texts(css("#columns .held.kind-story .width")) == ["130"]
 }
 
+test "a long word holds its box, a minimum of 0 lets it spill, and padding makes columns unequal" {
+  tab = open_tab("/")
+  expect tallies(tab, "inside") == ["120 + 240 + 120 + 20 in gaps = 500"]
+  expect verdicts(tab, "inside")[1] == "Frozen at its longest word"
+  expect tab.texts(css("#inside .why"))[1]
+    .contains("came to 160 px, but its longest word of 240 px")
+  expect says(tab, "inside", "at 500 pixels, with a word of 240 in Story. Its share is only 160,")
+  expect says(tab, "inside", "the others get 120 each.")
+  expect widths_for(tab, "inside", "Room for the word") == "260 260 260"
+
+  expect widths_for(tab, "inside", "min-width: 0") == "160 160 160"
+  expect tab.texts(css("#inside .spilling")) == ["Its longest word spills by 80 px."]
+  expect tab.count(css("#inside .word .spill")) == 1 and tab.count(css("#inside .overflow")) == 0
+  expect says(tab, "inside", "Every column is 160,") and says(tab, "inside", "spills by 80 pixels.")
+  tab.click(control("inside", "Story minimum, auto"))
+  expect widths(tab, "inside") == "120 240 120"
+
+  expect widths_for(tab, "inside", "Menu has padding") == "200 140 140"
+  expect tab.value(control("inside", "Menu padding")) == "30"
+  expect says(
+    tab,
+    "inside",
+    "30 pixels on each side, and the equal columns come to 200, 140 and 140.",
+  )
+}
+
 test "a box can lose an odd pixel as its container gains one, as the aside says" {
   tab = open_tab("/")
   expect tab.has_text(css("#growing .aside"), "lose an odd pixel as its container gains one")

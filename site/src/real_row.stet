@@ -6,7 +6,7 @@ import ./stylesheet { html_for, stylesheet_for }
 pub view RealRow(scene: Scene) {
   <p>
     "Don’t take our word for it. Your browser lays out this row itself, at full size, by the rules below. "
-    "A bar stands in for a box’s content, and its dark part is the longest word."
+    "A bar stands in for a box’s content, and begins with its longest word."
   </p>
   <div class="scroller" tabindex="0" role="group" aria-label="The browser's own row">
     <div

@@ -1,6 +1,6 @@
 // The rows that the essay talks about.
 import ./box { Box, Content, Kind, Padding, Setting, widest }
-import ./scene { Scene }
+import ./scene { Adjustment, Scene }
 
 pub data Example { label: Text, scene: Scene }
 
@@ -96,6 +96,16 @@ pub const equal: List<Example> = [
   example("Only just", with_minimum.at(620)),
   example("Menu holds out", with_minimum.at(500)),
   example("A tug of war", varied(with_minimum.at(440), :maximum, [widest, 130, widest])),
+]
+
+const long_word = varied(varied(equal_columns.at(500), :content, [0, 600, 0]), :word, [0, 240, 0])
+const held_by_word = long_word.adjusted(Adjustment { kind: :story, setting: :minimum, value: none })
+
+pub const inside: List<Example> = [
+  example("A long word", held_by_word),
+  example("Room for the word", held_by_word.at(800)),
+  example("min-width: 0", long_word),
+  example("Menu has padding", varied(equal_columns.at(500), :padding, [30, 0, 0])),
 ]
 
 pub const header = Scene {
