@@ -55,7 +55,8 @@ spec fn decided(reason: Reason, line: Line, index: Int) -> Bool {
 
   slot = line.end.slots[index]
   (box, width) = (slot.box, slot.width())
-  (asked, preferred) = (box.get(:preferred), box.preferred_width())
+  (asked, preferred) =
+    (box.preferred else (box.content + 2 * box.side_padding), box.preferred_width())
   fits = not is_over_maximum(box, line.slack, rate_of(line.pot))
     and not is_under_minimum(box, line.slack, rate_of(line.pot))
   match reason {

@@ -25,6 +25,7 @@ pub fn share_exactly(before: [Slot], amount: Int, pot: Pot) -> List<Slot> {
     proof total_owed(slots, before, amount, pot)
     neediest = most_owed(slots, pot)
     prove owed(slots[neediest], pot) > 0
+    proof has_room(slots[neediest], before[neediest], pot)
     slots[neediest].moved += 1
   }
 
@@ -54,6 +55,13 @@ fn most_owed(slots: [Slot], pot: Pot) -> Int {
   }
 
   best
+}
+
+// A share that's within the limits can be rounded up without breaking them.
+proof fn has_room(slot: Slot, before: Slot, pot: Pot) {
+  require differs_only_in_size(slot, before) and (before.is_frozen() or not before.would_break(pot))
+  require owed(slot, pot) > 0 and pot.weight > 0
+  claim slot.moved < slot.room()
 }
 
 // Together, the boxes are owed just the pixels that haven't been handed out.

@@ -1,4 +1,5 @@
 // Hands out spare or missing space, round by round.
+import ./box { widest }
 import ./rounding { is_rounded_fairly, rounded_down, share_exactly }
 import ./slot {
   Freeze, Pot, Slot, Total, free_weight, frozen_pixels, is_pot_of, largest_total, moved_pixels,
@@ -62,6 +63,13 @@ pub fn share(start: [Slot], amount: Total) -> Sharing {
     invariant is_bounded(slots, amount, low, high)
     decreases pot.weight
 
+    prove every slot in slots { 0 <= free_weight(slot) <= pot.weight }
+    proof within_bounds(slots, amount, pot, low, high)
+    prove pot.weight > 0
+    prove every slot in slots {
+      -5 * widest * largest_total <= correction(slot, pot) <= 5 * widest * largest_total
+    }
+
     freeze = Freeze { round: rounds.size + 1, pot }
     balance = slots.sum(slot => correction(slot, pot))
     after = slots.map(slot => offered(slot, freeze, balance))
@@ -95,6 +103,9 @@ fn is_stopped(slot: Slot, pot: Pot) -> Bool { not slot.is_frozen() and slot.woul
 // What a limit adds to a box's share or takes off it, in fractions of a pixel over the pot's
 // weight.
 fn correction(slot: Slot, pot: Pot) -> Int {
+  claim never panics
+  claim -5 * widest * largest_total <= result <= 5 * widest * largest_total
+
   if slot.is_frozen() { return 0 }
   offer = pot.pixels * slot.weight()
   offer.clamp(slot.head_start() * pot.weight, slot.room() * pot.weight) - offer

@@ -1,5 +1,5 @@
 // One box's part in the sharing: what it has been given so far, and whether it has frozen.
-import ./box { Box, Limit, Pixels }
+import ./box { Box, Limit, Pixels, widest }
 
 pub type Mode = growing | shrinking | fitting
 
@@ -55,6 +55,8 @@ pub fn Slot.room(self) -> Pixels { room_of(@box, @mode) }
 
 // As in CSS, a wider box gives up more, though it doesn't gain more. Its padding doesn't count.
 pub fn Slot.weight(self) -> Int {
+  claim 0 <= result <= 5 * widest
+
   if not takes_part(@box, @mode) { return 0 }
   if @mode == :growing {
     @box.appetite

@@ -85,12 +85,45 @@ proof fn within_bounds(slots: [Slot], amount: Int, pot: Pot, low: Pot, high: Pot
 }
 
 proof fn freezes_a_box(before: [Slot], after: [Slot], freeze: Freeze, balance: Int) {
-  require is_offered(before, after, freeze, balance)
+  require is_offered(before, after, freeze, balance) and freeze.pot.weight > 0
   require balance == before.sum(slot => correction(slot, freeze.pot))
   require any slot in before { is_stopped(slot, freeze.pot) }
   claim 0 <= after.sum(free_weight) < before.sum(free_weight)
 
-  prove every i, slot in after { free_weight(slot) <= free_weight(before[i]) }
+  if_none_freezes(before, after, freeze, balance)
+}
+
+// If no box froze, the corrections would lean against the balance, though it's their sum.
+proof fn if_none_freezes(before: [Slot], after: [Slot], freeze: Freeze, balance: Int) {
+  require is_offered(before, after, freeze, balance) and freeze.pot.weight > 0
+
+  spec lean = before.sum(slot => correction(slot, freeze.pot))
+  spec is_same = after.sum(free_weight) == before.sum(free_weight)
+  claim 0 <= after.sum(free_weight) <= before.sum(free_weight)
+  claim if is_same and balance > 0 { lean <= 0 }
+  claim if is_same and balance < 0 { lean >= 0 }
+  claim if is_same and balance == 0 {
+    every slot in before { not is_stopped(slot, freeze.pot) }
+  }
+
+  if before.size > 0 {
+    spec last = before.size - 1
+    if_one_stays(before[last], after[last], freeze, balance)
+    if_none_freezes(before[..last], after[..last], freeze, balance)
+  }
+}
+
+proof fn if_one_stays(before: Slot, after: Slot, freeze: Freeze, balance: Int) {
+  require freeze.pot.weight > 0 and after == offered(before, freeze, balance)
+
+  spec is_same = free_weight(after) == free_weight(before)
+  claim 0 <= free_weight(after) <= free_weight(before)
+  claim if is_same and balance > 0 { correction(before, freeze.pot) <= 0 }
+  claim if is_same and balance < 0 { correction(before, freeze.pot) >= 0 }
+  claim if is_same and balance == 0 { not is_stopped(before, freeze.pot) }
+
+  prove after.weight() == before.weight()
+  prove if is_stopped(before, freeze.pot) { before.weight() > 0 }
 }
 
 proof fn follows_the_rules(
@@ -189,6 +222,33 @@ proof fn sums_after_round(
   }
 
   if before.size > 0 {
+    one_offer(before[before.size - 1], after[after.size - 1], freeze, balance, low, high)
     sums_after_round(before[..before.size - 1], after[..after.size - 1], freeze, balance, low, high)
   }
+}
+
+// One box's part in those sums.
+proof fn one_offer(before: Slot, after: Slot, freeze: Freeze, balance: Int, low: Pot, high: Pot) {
+  require freeze.pot.weight > 0 and after == offered(before, freeze, balance)
+
+  spec pot = freeze.pot
+  spec limited =
+    frozen_pixels(before) * pot.weight + pot.pixels * free_weight(before) + correction(before, pot)
+  claim if balance <= 0 {
+    topped_up(after, pot) == limited
+  } else {
+    topped_up(after, low) <= topped_up(before, low)
+  }
+
+  claim if balance >= 0 {
+    capped_off(after, pot) == limited
+  } else {
+    capped_off(after, high) >= capped_off(before, high)
+  }
+
+  prove after.box == before.box and after.mode == before.mode
+  prove after.weight() == before.weight()
+    and after.room() == before.room()
+    and after.head_start() == before.head_start()
+  prove before.head_start() <= before.room()
 }
