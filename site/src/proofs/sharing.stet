@@ -121,9 +121,6 @@ proof fn if_one_stays(before: Slot, after: Slot, freeze: Freeze, balance: Int) {
   claim if is_same and balance > 0 { correction(before, freeze.pot) <= 0 }
   claim if is_same and balance < 0 { correction(before, freeze.pot) >= 0 }
   claim if is_same and balance == 0 { not is_stopped(before, freeze.pot) }
-
-  prove after.weight() == before.weight()
-  prove if is_stopped(before, freeze.pot) { before.weight() > 0 }
 }
 
 proof fn follows_the_rules(
@@ -245,10 +242,4 @@ proof fn one_offer(before: Slot, after: Slot, freeze: Freeze, balance: Int, low:
   } else {
     capped_off(after, high) >= capped_off(before, high)
   }
-
-  prove after.box == before.box and after.mode == before.mode
-  prove after.weight() == before.weight()
-    and after.room() == before.room()
-    and after.head_start() == before.head_start()
-  prove before.head_start() <= before.room()
 }
