@@ -88,18 +88,22 @@ async function faultyButtons() {
 async function lostInHighContrast(tab) {
   await tab.call(() => document.querySelector("[role=tab]:last-of-type").click())
   await tab.call(() => new Promise(requestAnimationFrame))
-  const selector = ":is(.stage, .chart, .scroller) *"
+  const selector = ":is(.stage, .legend, .chart, .scroller) *"
   const usual = await tab.call(paints, selector)
   const features = [{ name: "forced-colors", value: "active" }]
   await tab.send("Emulation.setEmulatedMedia", { features })
   const forced = await tab.call(paints, selector)
-  for (const name of ["edge", "cursor", "real-row"]) assert.ok(forced.some(it => it.name === name))
+  for (const name of ["edge", "cursor", "real-row", "padding", "fits", "notch"]) {
+    assert.ok(forced.some(it => it.name === name), name)
+  }
+
   return [...new Set(usual.filter((it, i) => it.paint !== forced[i].paint).map(it => it.name))]
 }
 
 // The essay's rows are joined by one whose boxes move by hundreds of pixels, down to nothing.
 const row =
-  "900_0_nowrap_logo-900-0-900-1-1_menu-400-20-900-1-1_story-100-0-900-1-1_cart-200-0-900-1-5"
+  "900_0_nowrap_logo-900-0-900-1-1_menu-400-20-900-1-1-300-300-10" +
+  "_story-100-0-900-1-1_cart-200-0-900-1-5"
 const containers = Array.from({ length: 81 }, (_, i) => 100 + 10 * i)
 
 await withSite(async (chromium, origin) => {

@@ -141,3 +141,16 @@ test "no word covers another, or a box's name or numbers" {
     expect word.height >= 4.0 and not (words[..i] + labels).any(other => other.overlaps(word))
   }
 }
+
+test "the focus is clear of a row that six words and a long caption have made taller" {
+  boxes = "logo-104-auto-87-5-2-236-37-24_menu-auto-17-188-4-4-112-94-36"
+    + "_search-371-0-118-5-4-41-20-29_photo-auto-auto-271-0-3-130-71-18"
+    + "_story-900-0-21-2-3-300-227-10_cart-auto-112-262-0-1-65-22-30"
+  tab = open_tab("/?row=245_0_nowrap_{boxes}")
+  tab.resize(320, 256)
+  tab.focus(control("sandbox", "Cart give"))
+  for _ in 0..12 {
+    tab.press("shift+tab")
+    expect not tab.bounding_box(css(":focus")).overlaps(tab.bounding_box(css("#sandbox .stage")))
+  }
+}
