@@ -43,15 +43,15 @@ pub table Limit | label: Str     | plural: Str {
   maximum       | "maximum"      | "maximums"
 }
 
-pub table Setting | label: Str     | most: Pixels   | step: Int {
-  preferred       | "Preferred"    | widest         | 10
-  minimum         | "Minimum"      | widest         | 10
-  maximum         | "Maximum"      | widest         | 10
-  appetite        | "Appetite"     | 5              | 1
-  give            | "Give"         | 5              | 1
-  content         | "Content"      | widest_content | 10
-  word            | "Longest word" | widest_content | 10
-  padding         | "Padding"      | widest_padding | 1
+pub table Setting | label: Str         | most: Pixels   | step: Int {
+  preferred       | "Preferred"        | widest         | 10
+  minimum         | "Minimum"          | widest         | 10
+  maximum         | "Maximum"          | widest         | 10
+  appetite        | "Appetite"         | 5              | 1
+  give            | "Give"             | 5              | 1
+  content         | "Content"          | widest_content | 10
+  word            | "Longest word"     | widest_content | 10
+  padding         | "Padding per side" | widest_padding | 1
 }
 
 pub fn Box.name(self) -> Text { @kind.label }

@@ -143,3 +143,12 @@ test "a number turns auto off, and turning it on changes no other number" {
   expect tab.value(field_for("Menu", :minimum)) == "100"
   expect tab.value(field_for("Menu", :maximum)) == "400"
 }
+
+test "typing the very number that auto came to turns it off, but passing through its field doesn't" {
+  tab = open_tab("/?row=600_10_nowrap_menu-auto-auto-900-1-1")
+  tab.press_in(field_for("Menu", :minimum), "tab")
+  expect tab.is_checked(auto_for("Menu", :minimum))
+  tab.type(field_for("Menu", :minimum), "0")
+  tab.press(each("enter", "tab"))
+  expect not tab.is_checked(auto_for("Menu", :minimum))
+}

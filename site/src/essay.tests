@@ -99,7 +99,7 @@ test "a long word holds its box, a minimum of 0 lets it spill, and padding makes
   expect widths(tab, "inside") == "120 240 120"
 
   expect widths_for(tab, "inside", "Menu has padding") == "200 140 140"
-  expect tab.value(control("inside", "Menu padding")) == "30"
+  expect tab.value(control("inside", "Menu padding per side")) == "30"
   expect says(
     tab,
     "inside",

@@ -76,11 +76,17 @@ pub view NumberField(
   subject: Str = "Widths",
 ) {
   var typed: Int? = none
+  var is_edited = false
   live is_current = @typed.map(it => it.clamp(least, most)) == (number else most)
 
   fn enter(entry: Int?) {
-    @typed = entry
+    (@typed, @is_edited) = (entry, false)
     on.enter(entry)
+  }
+
+  // A browser reports no change if the same number is typed again, but that still replaces auto.
+  fn finish(text: Str) {
+    if @is_edited and text.to_int() is some(entry) and number == entry { enter(entry) }
   }
 
   task forget_entry {
@@ -95,8 +101,10 @@ pub view NumberField(
     aria-label={label}
     placeholder="none"
     value={number}
-    on.beforeinput={@typed = none}
+    on.beforeinput={(@typed, @is_edited) = (none, true)}
     on.change={enter(value)}
+    on.keydown.enter={finish(value)}
+    on.blur={finish(value)}
   />
   <span class="note" role="status">
     if @typed is some(entry) and @is_current and number != entry {
