@@ -3,8 +3,9 @@
 An essay to play with, about why one flexbox item shrinks while its neighbor refuses. Drag a
 container's edge, and colored slices of spare or missing space pass between the boxes, round by
 round. A box that hits a limit freezes, and the rest share again. Later sections add equal columns
-with a minimum, wrapping, and a chart of the widths where behavior changes. The last is a sandbox,
-which gives the CSS for your own row and keeps that row in the address, so that it can be shared.
+with a minimum, long words and padding, wrapping, and a chart of the widths where behavior changes.
+The last is a sandbox, which gives the CSS and HTML for your own row, and keeps that row in the
+address so that it can be shared.
 
 The edge also moves with the arrow keys, Home and End, and Escape undoes a drag. "Play the rounds"
 shows the sharing slowly.
@@ -29,7 +30,8 @@ include the padding. Its field has one side, and everywhere else "padding" means
 - A word *spills* by its width plus padding, less its box's finished width. That moves no box, and
   isn't the row's overflow.
 
-A preferred width may lie outside its box's limits. Brought within them, it's the *starting width*.
+Below, a preferred width and a minimum are the numbers that these rules make of them. A preferred
+width may lie outside its box's limits. Brought within them, it's the *starting width*.
 
 These are **proved** of the layout's numbers, for every row that the page allows. The layout always
 ends, and never panics.
@@ -38,7 +40,11 @@ ends, and never panics.
   edge, with one gap between each two, and with the spare space or the overflow they make its width.
   Space is only left over if every box is at its maximum or has no appetite. A line only overflows
   if every box is at its minimum or has no give. (row.stet, line.stet)
-- **No box breaks its limits,** in any round. (slot.stet)
+- **Auto widths, padding and spills follow the rules above.** Turning auto off changes no width that
+  the layout goes by. (box.stet, slot.stet)
+- **No box breaks its limits, or is narrower than its padding,** in any round. (slot.stet)
+- **A word only spills from a box with an auto minimum** if that box is at its maximum, and the
+  maximum is too small for the word and the padding. (slot.stet)
 - **Starting widths decide whether a line grows, shrinks or fits.** A box keeps its own if the fit is
   exact, if it has no weight, or if it prefers more than its maximum on a growing line, or less than
   its minimum on a shrinking one. The others share from their preferred widths. (line.stet,
@@ -51,8 +57,8 @@ ends, and never panics.
   round but the last freezes a box, and none is idle. (line.stet, sharing.stet)
 - **A box only moves back, or is stopped without freezing,** if one that shares its line's space
   prefers a width outside its limits. (sharing.stet)
-- **Spare space goes by appetite, and missing space by give times preferred width.** (slot.stet,
-  reason.stet)
+- **Spare space goes by appetite, and missing space by give times preferred width less padding.**
+  (slot.stet, reason.stet)
 - **The odd pixels go to the largest fractions,** leftmost first. (rounding.stet)
 - **The reason that's chosen for a width is the one that decided it.** A limit is only named if the
   box is at that limit. Either the box prefers a width beyond it and keeps its starting width, or it
@@ -60,12 +66,16 @@ ends, and never panics.
   end. If a tie left no others, that's the last round's rate. A freeze comes with its round, and with
   what was shared in that round. A maximum of "none" is never named. A share is only named if it's
   within both limits, and the box is less than a pixel from its exact part of what the frozen boxes
-  left. (reason.stet)
+  left. A box is only said to keep its preferred width if that's the number in its field.
+  (reason.stet)
+- **A minimum is put down to its true cause.** The longest word is only named if the minimum is auto
+  and the word makes it more than the padding. The padding is only named if the box is just that
+  wide, and no typed minimum is as large. (reason.stet)
 - **Wrapping loses no box and keeps their order.** Without it there's one line. With it, a box only
   starts a line if its starting width doesn't fit on the one before, and the starting widths on a
   line of several boxes always fit. So only a box that's alone shrinks or overflows. (scene.stet)
 - **Adding, removing or changing a box leaves the rest of the row alone.** A box's other numbers
-  only change when one limit pushes the other along. (scene.stet, box.stet)
+  only change when one is pushed along, and then no further than it must be. (scene.stet, box.stet)
 
 It's also proved that no link, however damaged, makes the code that reads it panic.
 
@@ -78,32 +88,35 @@ These are **only tested**.
 
 - Every line and round agrees with a plain model that calls none of the page's code, on generated
   rows. (model.tests, samples.tests)
-- So do each explanation's numbers and words, each round's caption, and what each mark says.
+- So do each explanation's numbers and words, the answers to a card's sums, each round's caption, and
+  what each mark says.
 - Behavior changes at every mark, and nowhere else, and the chart's curves are within 2 px of the
   true widths, also on generated rows.
-- A figure draws the model's boxes, spare space, overflow and sums, and gives each card its own
-  explanation, on 48 random rows. Where slices, rulers and the chart are drawn is tested on a few
-  fixed rows.
-- When the sandbox's CSS is copied into a blank page, Chromium gives it the figure's lines and gaps,
-  and widths within a pixel. So does the sandbox's own real row. That's on 19 extreme rows and 240
-  random ones, whose boxes have text but no padding, borders or margins. (test/css_*.mjs)
+- A figure draws the model's boxes, padding, words, spills, spare space, overflow and sums, and gives
+  each card its own explanation, on 72 random rows. Where slices, rulers, ticks and the chart are
+  drawn is tested on a few fixed rows.
+- When the sandbox's CSS and HTML are copied into a blank page, Chromium gives them the figure's lines
+  and gaps, and widths within a pixel. So does the sandbox's own real row. That's on 28 extreme rows
+  and 340 random ones, of which 100 have content, padding and auto widths. A row with nothing auto is
+  also tried with long text in its boxes. (test/css_*.mjs)
 - A box's width and its change are drawn whole or not at all, on two screens and at two font sizes.
   The drawings keep their colors in a high-contrast theme, and the buttons have outlines there.
   (test/legible.mjs)
-- A box of 0 px is marked in its color, and the edge doesn't show through a caption. (test/painted.mjs)
-- 300 links whose preferred widths are within their limits show the same widths, rounds, reasons and
-  marks as they always have. (old_links.tests)
+- A box of 0 px is marked in its color, and in a figure at rest the edge doesn't show through a
+  caption, or a box's name or numbers. (test/painted.mjs)
+- 600 links to rows of empty boxes show the same widths, rounds, reasons and marks as they always
+  have. (old_links.tests)
 - The widths that the essay quotes, the controls, and that the focus stays in sight on a narrow screen.
 - A link brings back its row, and the address follows the sandbox, though in a long drag it can lag
   by a fraction of a second. Undo loses no box's numbers.
 
 ## Choices
 
-- A box has a fifth number, its *give* (`flex-shrink`). As in CSS, missing space is shared by give
-  times preferred width, so that what a reader learns here holds on a real page.
+- A box also has a *give* (`flex-shrink`). Missing space is shared as it is in CSS, so that what a
+  reader learns here holds on a real page.
 - Shares are rounded down, and the odd pixels go to the largest fractions, leftmost first. So a box
   can lose a pixel as its container gains one, as Story does in "Four rounds" from 370 to 371. That
-  has no mark.
+  has no mark, unless it makes a word spill.
 - A limit is named when the exact share *breaks* it, even if rounding would have given the same
   width. A box whose share lands right on its limit has its share.
 - A round that would move no pixel and freeze no box is left out, as after some ties.
@@ -115,7 +128,7 @@ These are **only tested**.
   something else changes the boxes.
 - A width's slider holds any whole number, and moves to multiples of 10.
 - A mark tells of every line that keeps its boxes, and of each break. It leaves out what follows from
-  a break, such as another box being pushed down.
+  a break, such as another box being pushed down. But it always tells of a word that starts to spill.
 - Removing a box or picking a starter offers an Undo for ten seconds. An Undo that replaces the
   reader's work offers one in turn.
 - A container is from 100 to 900 px wide, and holds one to six boxes. A box's widths stop at 900 too.
@@ -123,7 +136,18 @@ These are **only tested**.
   that was typed, a note beside it says why.
 - Content and a longest word stop at 800 px, and padding at 50 a side. The content and the word push
   each other along, and so do the padding and the maximum. An auto minimum pushes nothing.
-- A figure is drawn smaller than life on a narrow screen, or if its row is very long.
+- Typing a number or moving the slider turns auto off. Turning it on changes no other field.
+- An auto minimum that the maximum has cut down is still put down to the longest word, and the card
+  tells of the cut. One that's all padding is put down to the padding, since `min-width: 0` wouldn't
+  help. One of 0 is just called a minimum.
+- A typed preferred width below the padding has a ruler, like one below the minimum.
+- A word is drawn from the end of the left padding, on a track of its own. Its spill starts where the
+  right padding does.
+- On a phone, a sandbox card starts with its content, word and padding folded into one line.
+- The stand-in for content is a grid column that runs from the word's width to the content's, since
+  no text is the same width in every font. The copied HTML also has the container's width.
+- A link only has a box's content, word and padding if it isn't empty, so older links read the same.
+- A figure is drawn smaller than life on a narrow screen, or if its row or a spill is very long.
 
 ## The code
 
