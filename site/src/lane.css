@@ -59,12 +59,14 @@
 
 /* A spill is hollow and in its box's color, where overflow is striped and red. */
 .word { position: absolute; z-index: 6; top: calc(26px + var(--track) * var(--pitch)); display: flex; height: calc(var(--pitch) - 2px); pointer-events: none }
-.word > div { display: grid; place-content: center; container-type: size; font-size: 0.7rem; font-weight: 700; line-height: 1; white-space: nowrap }
+.word > div { display: grid; place-content: center; overflow: hidden; container-type: inline-size; font-size: min(0.7rem, 12px); font-weight: 700; line-height: 1; white-space: nowrap }
 .word .fits { flex: 1 }
-.word span { display: none }
 .fits { background: var(--deep); color: var(--sheet) }
 .spill { outline: 1.5px dashed var(--deep); outline-offset: -1px; background: var(--sheet); color: var(--deep) }
-@container (min-width: 3rem) and (min-height: 0.75rem) { .word span { display: block } }
+
+/* A word's labels go if its track is too thin or too short for them. The legend stays. */
+.word span { opacity: calc(var(--labeled-tracks) + 1 - var(--words)) }
+@container (max-width: 3rem) { .word span { opacity: 0 } }
 
 li { --color: var(--soft-ink); --deep: var(--soft-ink) }
 li i { width: 20px; height: 10px }

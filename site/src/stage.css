@@ -3,6 +3,7 @@
   --round: 44px;
   --wish: 1.75rem;
   --tracks-height: 66px;
+  --labeled-tracks: 4;
   --edge: var(--ink);
   position: relative;
   display: flex;
@@ -77,7 +78,7 @@
 @media (max-width: 640px) {
   .edge::before { content: "‹ " attr(aria-valuenow) " ›"; padding: 0 8px }
 
-  .stage { --tracks-height: 36px }
+  .stage { --tracks-height: 36px; --labeled-tracks: 2 }
 
   /* The cards are stacked here, so the finished row stays in sight while their knobs are used. */
   .stage:not(.wrapping) { position: sticky; z-index: 3; top: 0; background: var(--sheet); box-shadow: 0 0 0 8px var(--sheet) }
