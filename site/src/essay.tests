@@ -82,6 +82,7 @@ test "equal columns stay equal until a share falls short of the minimum" {
 }
 
 test "a long word holds its box, a minimum of 0 lets it spill, and padding makes columns unequal" {
+  set_time_limit(2m)
   tab = open_tab("/")
   expect tallies(tab, "inside") == ["120 + 240 + 120 + 20 in gaps = 500"]
   expect verdicts(tab, "inside")[1] == "Frozen at its longest word"

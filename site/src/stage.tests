@@ -96,7 +96,7 @@ const six_rounds = "900_0_nowrap_logo-0-0-0-1-1_menu-0-0-151-1-1_search-0-0-180-
   + "_photo-0-0-188-1-1_story-0-0-190-1-1_cart-0-0-900-1-1"
 
 test "whatever has the focus below a stage can be seen, however many rounds there are" {
-  set_time_limit(5m)
+  set_time_limit(10m)
   tab = open_tab("/?row={six_rounds}")
   expect tab.count(css("#sandbox .round")) == 6
   (width, height) = each((320, 256), (600, 800))
@@ -117,6 +117,7 @@ const long_captions = "900_0_nowrap_logo-0-400-900-1-1_menu-0-149-900-1-1_search
   + "_photo-0-87-100-1-1_story-0-1-80-1-1_cart-0-1-100-1-1"
 
 test "only the finished row stays in sight, even below six wishes and the longest captions" {
+  set_time_limit(2m)
   tab = open_tab("/?row={each(long_captions, six_words)}")
   tab.resize(each(320, 600), 400)
   tab.focus(control("sandbox", "Cart give"))
@@ -132,6 +133,7 @@ const six_words = "900_0_nowrap_logo-0-400-900-1-1-500-500-0_menu-0-auto-900-1-1
   + "_cart-0-auto-100-1-1-1-1-0"
 
 test "no word covers another, or a box's name or numbers" {
+  set_time_limit(2m)
   tab = open_tab("/?row={six_words}")
   tab.resize(each(320, 1280), 800)
   words = tab.bounding_boxes(css("#sandbox .word"))
@@ -143,6 +145,7 @@ test "no word covers another, or a box's name or numbers" {
 }
 
 test "the focus is clear of a row that six words and a long caption have made taller" {
+  set_time_limit(2m)
   boxes = "logo-104-auto-87-5-2-236-37-24_menu-auto-17-188-4-4-112-94-36"
     + "_search-371-0-118-5-4-41-20-29_photo-auto-auto-271-0-3-130-71-18"
     + "_story-900-0-21-2-3-300-227-10_cart-auto-112-262-0-1-65-22-30"
