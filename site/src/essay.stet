@@ -197,7 +197,7 @@ pub view Changing() {
       <p>
         "Where one curve goes flat, its neighbors get steeper to make up for it. These are the "
         "widths to check your own designs at, and the natural places for a breakpoint. Pick one, "
-        "and then nudge the edge to either side. Each also has a tick along the edge’s path."
+        "and then nudge the edge to either side. Each is also marked by a tick on the edge’s path."
       </p>
     </div>
     <Lesson examples={scenes.changing} knobs={[:minimum, :maximum]} has_map={true}/>

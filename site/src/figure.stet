@@ -31,7 +31,7 @@ pub view Figure(
     </div>
     <Stage state={state} shows_rounds={@shows_rounds} has_ticks={has_ticks}/>
     <ul class="legend" aria-hidden="true">
-      if has_ticks { <li><i></i>"where behavior changes"</li> }
+      if has_ticks { <li><i></i>"mark"</li> }
       <Legend boxes={state.scene.boxes}/>
     </ul>
     <div class="bar">

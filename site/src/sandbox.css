@@ -13,7 +13,7 @@
 
 /* These cards have a checkbox beside their sliders, so four go two by two. */
 .editors { grid-template-columns: repeat(auto-fit, minmax(min(280px, 100%), 1fr)) }
-.editors:has(> :nth-child(4):last-child) { grid-template-columns: repeat(auto-fit, minmax(min(320px, 100%), 1fr)) }
+.editors:has(> :global(li:nth-child(4):last-child)) { grid-template-columns: repeat(auto-fit, minmax(min(320px, 100%), 1fr)) }
 
 /* The sortable list's handle goes at the start of a card's title. */
 .editors { --title-indent: 26px }
