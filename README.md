@@ -30,6 +30,15 @@ include the padding. Its field has one side, and everywhere else "padding" means
 - A word *spills* by its width plus padding, less its box's finished width. That moves no box, and
   isn't the row's overflow.
 
+Once the sharing is over, each line's *leftover space* goes where the sandbox's setting says. That
+changes no box's width, line, rounds or explanation, and moves no mark.
+
+- *At the end* leaves it after the last box. Every starter has this, and so does every older link.
+- *Center* puts half before the first box and half after the last. Both parts are spare.
+- *Between* spreads it evenly over the gaps, and the sum counts it as gaps. A box that's alone on its
+  line stays at the left, with its spare space after it.
+- A line with nothing left over starts at the left edge under all three, even if it overflows.
+
 Below, a preferred width and a minimum are the numbers that these rules make of them. A preferred
 width may lie outside its box's limits. Brought within them, it's the *starting width*.
 
