@@ -112,7 +112,7 @@ These are **only tested**.
   The drawings keep their colors in a high-contrast theme, and the buttons have outlines there.
   (test/legible.mjs)
 - A box of 0 px is marked in its color, and in a figure at rest the edge doesn't show through a
-  caption, or a box's name or numbers. (test/painted.mjs)
+  caption, a slice's number, or a box's name or numbers. (test/painted.mjs)
 - 600 links to rows of empty boxes show the same widths, rounds, reasons and marks as they always
   have. (old_links.tests)
 - The widths that the essay quotes, the controls, and that the focus stays in sight on a narrow screen.

@@ -89,6 +89,7 @@ async function crossedWords(tab, selector = "p") {
 const crossedIn = selector => tab => crossedWords(tab, selector)
 
 const article = "menu-120-100-160-1-1_story-220-90-900-1-1_photo-160-100-300-1-1"
+const longWord = "menu-0-0-900-1-1_story-0-auto-900-1-1-600-240-0_photo-0-0-900-1-1"
 const kinds = ["logo", "menu", "search", "photo", "story", "cart"]
 const checks = [
   [unmarkedBoxes, "300_10_nowrap_menu-0-0-900-1-1_story-400-0-900-1-1"],
@@ -115,6 +116,9 @@ const checks = [
   [crossedIn(".final .width"), "300_10_wrap_menu-100-0-900-1-1_story-700-600-900-1-1"],
   [crossedIn(".change"), "590_10_nowrap_story-800-620-900-1-1"],
   [crossedIn(".label .width"), "300_0_nowrap_menu-276-0-900-0-0_story-400-0-900-0-0"],
+  // These cross the "+160" on Photo's slice in "A long word", and the number on a slice that's cut.
+  [crossedIn(".slice span"), `500_10_nowrap_${longWord}`],
+  [crossedIn(".slice span"), "300_0_nowrap_menu-400-0-900-1-1_story-100-0-900-0-0"],
 ]
 
 await withSite(async (chromium, origin) => {

@@ -11,10 +11,8 @@ path { fill: var(--color); opacity: 0.5 }
 /* A slice starts on the strip above its round. */
 .slice {
   position: absolute;
-  z-index: 1;
   top: calc(-1 * var(--strip));
   height: var(--strip);
-  container-type: inline-size;
   border-radius: 3px 3px 0 0;
   background: var(--color);
   color: #25222b;
@@ -23,6 +21,11 @@ path { fill: var(--color); opacity: 0.5 }
   line-height: var(--strip);
   text-align: center;
 }
+
+/* The edge passes behind a slice's number, or all of a slice that's moving. */
+.size, .playing .slice { z-index: 6; pointer-events: none }
+.size { position: relative; container-type: inline-size }
+.crossed span { border-radius: 2px; background: var(--color); box-shadow: -2px 0 var(--color), 2px 0 var(--color) }
 
 .slice span::before { content: "+" }
 .cut span::before { content: "−" }

@@ -75,11 +75,12 @@ view Round(line: Line, round: Int, scale: Scale, is_playing: Bool) {
       <div
         class="slice kind-{slice.kind.name}"
         class.cut={slice.is_cut}
+        class.crossed={slice.from <= line.end.container <= slice.from + slice.size}
         style.left="{scale.percent(slice.from)}%"
         style.--to="{scale.percent(slice.to)}%"
         style.width="{scale.percent(slice.size)}%"
       >
-        <span>"{slice.size}"</span>
+        <div class="size"><span>"{slice.size}"</span></div>
       </div>
     }
     <Caption title="Round {round + 1}" words={round_caption(line, round)}/>
