@@ -1,5 +1,6 @@
 // A plain version of the layout, written from README.md. It calls none of the page's code.
 import ./box { Box }
+import ./placing { Justify }
 import ./scene { Scene }
 
 // The box's exact share, in the last round that it took part in, was `pot * weight / total_weight`.
@@ -31,6 +32,29 @@ pub fn PlainLine.space(self) -> Int { @rows[0].sum() + @slack }
 
 // The spare space or the overflow that the line ends with.
 pub fn PlainLine.leftover(self) -> Int { (@space() - @boxes.sum(it => it.width)).abs() }
+
+// The space before each box, and then after the last. The leftover pixels are dealt out one at a
+// time, from the left, among the spaces that may have them.
+pub fn PlainLine.spaces(self, gap: Int, justify: Justify) -> List<Int> {
+  last = @boxes.size
+  var spaces: List<Int> = [0] + List.filled(last - 1, gap) + [0]
+  takers: List<Int> = match justify {
+    :center => [0, last]
+    :between if last > 1 => List.filled_by(last - 1, i => i + 1)
+    else => [last]
+  }
+
+  if @slack > 0 {
+    for pixel in 0..@leftover() { spaces[takers[pixel % takers.size]] += 1 }
+  }
+
+  spaces
+}
+
+pub fn PlainLine.lefts(self, gap: Int, justify: Justify) -> List<Int> {
+  spaces = @spaces(gap, justify)
+  List.filled_by(@boxes.size, i => spaces[..i + 1].sum() + @boxes[..i].sum(it => it.width))
+}
 
 pub fn plain_lines(scene: Scene) -> List<PlainLine> {
   var lines = List<PlainLine>(), first = 0
