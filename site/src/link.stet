@@ -1,11 +1,13 @@
 // Writes a scene as text for an address, as in "760_10_wrap_menu-120-100-160-1-1", and reads it
-// back.
+// back. Leftover space that isn't at the end is written after the wrapping, as in "wrap-center".
 import ./box { Box, Content, Factor, Kind, Padding, Pixels }
+import ./placing { Justify }
 import ./row { Container, Gap }
 import ./scene { Boxes, Scene }
 
 pub fn write(scene: Scene) -> Text {
-  flow = if scene.wraps { "wrap" } else { "nowrap" }
+  var flow: Text = if scene.wraps { "wrap" } else { "nowrap" }
+  if scene.justify != :end { flow += "-{scene.justify.name}" }
   "{scene.container}_{scene.gap}_{flow}_{scene.boxes.map(write_box).join("_")}"
 }
 
@@ -25,7 +27,8 @@ pub fn parse(text: Str) -> Scene? {
 
   parts = text.split('_').list()
   [container, gap, flow, ..] = parts else return none
-  if flow is not "wrap" | "nowrap" { return none }
+  (wrapping, choice) = flow.cut('-')
+  if wrapping is not "wrap" | "nowrap" { return none }
   var boxes = List<Box>()
   for part in parts[3..] { boxes.push(try parse_box(part)) }
 
@@ -33,7 +36,8 @@ pub fn parse(text: Str) -> Scene? {
     boxes: try Boxes.of(boxes),
     container: try Container.of(try container.to_int()),
     gap: try Gap.of(try gap.to_int()),
-    wraps: flow == "wrap",
+    wraps: wrapping == "wrap",
+    justify: if choice is some(name) { try Justify.from_name(name) } else { :end },
   }
 }
 

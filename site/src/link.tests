@@ -1,13 +1,26 @@
 import ./samples { Sample }
 
-test "a scene reads back the same" (sample: Sample) {
-  scene = sample.scene()
+test "a scene reads back the same" (sample: Sample, justify: Justify) {
+  scene = Scene { ..sample.scene(), justify }
   expect parse(write(scene)) == some(scene)
 }
 
 test "a link is refused if it has two boxes of one kind" (sample: Sample, extra: Box) {
   scene = sample.scene()
   expect (parse("{write(scene)}_{write_box(extra)}") is none) == scene.has(extra.kind)
+}
+
+fn choice_in(flow: Str) -> Justify? { parse("500_8_{flow}_menu-120-100-160-2-3")?.justify }
+
+test choice_in {
+  "wrap"                => some(:end)
+  "nowrap"              => some(:end)
+  "wrap-center"         => some(:center)
+  "nowrap-between"      => some(:between)
+  "nowrap-around"       => none
+  "nowrap-"             => none
+  "between"             => none
+  "wrap-center-between" => none
 }
 
 test parse {

@@ -33,6 +33,7 @@ fn old_link(seed: Int, is_free: Bool = false) -> Text {
 }
 
 fn all_that_shows(scene: Scene) -> List<Text> {
+  expect scene.justify == :end
   var shown = marks_of(scene).map(it => "{it.below.join(";")} < {it.width} < {it.above.join(";")}")
   for line in scene.lines() {
     shown.push(start_caption(line))

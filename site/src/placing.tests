@@ -1,4 +1,5 @@
 import ./link
+import ./marks { marks_of }
 import ./model { plain_lines }
 import ./row { Container }
 import ./samples { Sample }
@@ -51,4 +52,14 @@ test "what frozen boxes leave over is placed too, even with a gap of 0" {
 test "every place agrees with a plain model" (sample: Sample, justify: Justify) {
   scene = sample.scene()
   expect places(scene, justify) == plain_lines(scene).map(line => line.lefts(scene.gap, justify))
+}
+
+test "the setting changes no line, round or mark" (sample: Sample) {
+  scene = sample.scene()
+  moved = Scene { ..scene, justify: each(:center, :between) }
+  expect moved.lines() == scene.lines() and marks_of(moved) == marks_of(scene)
+}
+
+test "every starter has its leftover space at the end" {
+  expect scenes.starters.all(starter => starter.scene.justify == :end)
 }

@@ -1,6 +1,7 @@
 // All that a reader can change in one figure.
 import ./box { Box, Kind, Setting }
 import ./line { Line, wanted_width }
+import ./placing { Justify }
 import ./row { Container, Gap }
 import ./wrapping { wrap }
 
@@ -19,7 +20,13 @@ fn has_twins(boxes: [Box]) -> Bool {
   false
 }
 
-pub data Scene { boxes: Boxes, container: Container, gap: Gap = 10, wraps: Bool = false }
+pub data Scene {
+  boxes: Boxes,
+  container: Container,
+  gap: Gap = 10,
+  wraps: Bool = false,
+  justify: Justify = :end,
+}
 
 pub fn Scene.at(self, container: Container) -> Scene { Scene { ..self, container } }
 
