@@ -88,9 +88,34 @@ async function crossedWords(tab, selector = "p") {
 
 const crossedIn = selector => tab => crossedWords(tab, selector)
 
+// This runs in the tab. A widened gap's number shows whole if there's room, and else not at all.
+function faultyGapNumbers() {
+  const gaps = [...document.querySelectorAll("#sandbox .widened")]
+  if (gaps.length === 0) throw new Error("No gap is widened")
+  return gaps.flatMap(gap => {
+    const number = gap.querySelector("span")
+    const room = gap.getBoundingClientRect().width - number.getBoundingClientRect().width
+    const shows = number.checkVisibility({ opacityProperty: true })
+    if (shows && room < 0) return `${number.textContent} is wider than its gap`
+    return !shows && room > 3 ? `${number.textContent} is hidden, though it fits` : []
+  })
+}
+
+// This runs in the tab, on a centered row.
+function faultySpareLabels() {
+  const labels = [...document.querySelectorAll("#sandbox .final .spare span")]
+  const [first, second] = labels.map(label => label.getBoundingClientRect())
+  const stage = document.querySelector("#sandbox .stage").getBoundingClientRect()
+  const isClear = stage.left <= first.left && first.right < second.left && second.right <= stage.right
+  return isClear ? [] : ["the spare labels overlap, or leave the figure"]
+}
+
+const inTab = work => tab => tab.call(work)
+
 const article = "menu-120-100-160-1-1_story-220-90-900-1-1_photo-160-100-300-1-1"
 const longWord = "menu-0-0-900-1-1_story-0-auto-900-1-1-600-240-0_photo-0-0-900-1-1"
 const kinds = ["logo", "menu", "search", "photo", "story", "cart"]
+const rigid = "logo-20-0-900-0-1_cart-20-0-900-0-1"
 const checks = [
   [unmarkedBoxes, "300_10_nowrap_menu-0-0-900-1-1_story-400-0-900-1-1"],
   // These are under the edge, between two neighbors, frozen, held, in the overflow and on line 2.
@@ -119,6 +144,13 @@ const checks = [
   // These cross the "+160" on Photo's slice in "A long word", and the number on a slice that's cut.
   [crossedIn(".slice span"), `500_10_nowrap_${longWord}`],
   [crossedIn(".slice span"), "300_0_nowrap_menu-400-0-900-1-1_story-100-0-900-0-0"],
+
+  // These gaps are 12, 15, 40, 100 and 860 px.
+  ...[[100, 68], [100, 65], [100, 40], [160, 40], [900, 20]].map(([container, logo]) => [
+    inTab(faultyGapNumbers),
+    `${container}_10_nowrap-between_logo-${logo}-0-900-0-1_cart-20-0-900-0-1`,
+  ]),
+  ...[100, 300, 900].map(width => [inTab(faultySpareLabels), `${width}_10_nowrap-center_${rigid}`]),
 ]
 
 await withSite(async (chromium, origin) => {

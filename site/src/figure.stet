@@ -3,6 +3,7 @@ import icons { Icon }
 import ./box { narrowest, widest }
 import ./knob { NumberField }
 import ./lane { Legend }
+import ./placing { Placed }
 import ./player { playable }
 import ./stage { Stage }
 import ./tally { Tally }
@@ -36,7 +37,9 @@ pub view Figure(
     </ul>
     <div class="bar">
       <div class="tallies">
-        for i, line in state.lines key i { <Tally row={line.end}/> }
+        for i, line in state.lines key i {
+          <Tally placed={Placed { row: line.end, justify: state.scene.justify }}/>
+        }
       </div>
       <span class="container">
         "Container"

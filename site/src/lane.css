@@ -2,7 +2,7 @@
 .final { --pitch: min(16px, var(--tracks-height) / var(--words)); height: calc(84px + var(--words) * var(--pitch)) }
 
 /* These have no borders or padding, which would make a narrow one wider than its number. */
-.box, .leftover {
+.box, .leftover, .widened {
   position: absolute;
   inset-block: 0;
   display: flex;
@@ -74,9 +74,16 @@ li i { width: 20px; height: 10px }
 .leftover { background: repeating-linear-gradient(-45deg, var(--stripe) 0 2px, transparent 2px 7px) }
 .leftover span { position: absolute; z-index: 6; bottom: -10px; left: 0; padding: 0 7px; border-radius: 99px; color: var(--sheet); font-weight: 700; line-height: 18px }
 .far span { right: 0; left: auto }
+
+/* The second of two labels ends at the edge, or as far past it as it must to clear the first. */
+.second span { right: min(0px, var(--container) - 12em); left: auto }
+
 .spare span { background: var(--soft-ink) }
 .overflow span { background: var(--alarm) }
 .overflow { box-shadow: inset 0 -3px var(--alarm) }
+
+/* A widened gap isn't spare, so it has a ruler and no stripes. */
+.widened { top: auto; bottom: 12px; justify-content: center; height: 20px; container-type: inline-size; background: linear-gradient(var(--soft-ink) 0 0) bottom / 100% 1.5px no-repeat; color: var(--soft-ink); font-weight: 700 }
 
 /* The next round undoes this, so it mustn't look like overflow or spare space. */
 .too-much { top: calc(100% + 1px); height: 3px; background: repeating-linear-gradient(90deg, var(--ink) 0 5px, transparent 0 8px) }
@@ -86,4 +93,6 @@ li i { width: 20px; height: 10px }
 @container (max-width: 3rem) { .lane:not(.final) :is(.frozen, .held) .width { opacity: 0 } }
 @container (max-width: 2.25rem) { .change { display: none } }
 @container (max-width: 1.75rem) { .lane:not(.final) .width { opacity: 0 } }
+@container (max-width: 3.2ch) { .hundreds span { opacity: 0 } }
+@container (max-width: 2.1ch) { .widened span { opacity: 0 } }
 @container (max-width: 1.125rem) { .name, .width { opacity: 0 } }

@@ -1,6 +1,7 @@
 // Draws one row of boxes, with its spare space or overflow.
 import icons { Icon }
 import ./box { Box, Kind }
+import ./placing { Justify, Placed }
 import ./row { Row }
 import ./scale { Scale }
 import ./slot { Pot, Slot }
@@ -8,8 +9,15 @@ import ./words { signed }
 
 // A row that leads to a next one is a thin strip, which shows a step on the way. `pot` is what
 // was shared to make this row.
-pub view Lane(row: Row, pot: Pot, scale: Scale, next: read Row? = none, is_too_much: Bool = false) {
-  is_final = next is none
+pub view Lane(
+  row: Row,
+  pot: Pot,
+  scale: Scale,
+  justify: Justify = :end,
+  next: read Row? = none,
+  is_too_much: Bool = false,
+) {
+  (is_final, placed) = (next is none, Placed { row, justify })
 
   <div class="lane" class.final={is_final} style.--words="{word_count(row.slots)}">
     for i, slot in row.slots key slot.box.kind {
@@ -17,10 +25,10 @@ pub view Lane(row: Row, pot: Pot, scale: Scale, next: read Row? = none, is_too_m
         class="box kind-{slot.box.kind.name}"
         class.frozen={slot.is_frozen()}
         class.held={slot.is_held(pot)}
-        class.crossed={row.right_of(i) > row.container}
+        class.crossed={placed.right_of(i) > row.container}
         class.zero={slot.width() == 0}
         style.--index="{i}"
-        style.left="{scale.percent(row.left_of(i))}%"
+        style.left="{scale.percent(placed.left_of(i))}%"
         style.width="{scale.percent(slot.width())}%"
       >
         if is_final and slot.box.side_padding > 0 { <Padding slot={slot}/> }
@@ -34,10 +42,16 @@ pub view Lane(row: Row, pot: Pot, scale: Scale, next: read Row? = none, is_too_m
         }
       </div>
     }
-    if row.leftover() > 0 {
-      <Leftover row={row} scale={scale} has_label={is_final} is_too_much={is_too_much}/>
+    if placed.spread() > 0 { <WidenedGaps placed={placed} scale={scale}/> }
+    if placed.before() > 0 {
+      <div class="leftover spare" style.left="0" style.width="{scale.percent(placed.before())}%">
+        <span>"{placed.before()} spare"</span>
+      </div>
     }
-    if is_final { <Words row={row} scale={scale}/> }
+    if placed.after() + row.overflow() > 0 {
+      <Leftover placed={placed} scale={scale} has_label={is_final} is_too_much={is_too_much}/>
+    }
+    if is_final { <Words placed={placed} scale={scale}/> }
   </div>
 }
 
@@ -51,13 +65,13 @@ view Padding(slot: Slot) {
 }
 
 // Each word has a track of its own, since one may spill across the next.
-view Words(row: Row, scale: Scale) {
-  for i, slot in row.slots key slot.box.kind {
+view Words(placed: Placed, scale: Scale) {
+  for i, slot in placed.row.slots key slot.box.kind {
     if slot.box.word == 0 { continue }
     <div
       class="word kind-{slot.box.kind.name}"
-      style.--track="{word_count(row.slots[..i])}"
-      style.left="{scale.percent(row.left_of(i) + slot.box.side_padding)}%"
+      style.--track="{word_count(placed.row.slots[..i])}"
+      style.left="{scale.percent(placed.left_of(i) + slot.box.side_padding)}%"
       style.width="{scale.percent(slot.box.word)}%"
     >
       <div class="fits"><span>"word"</span></div>
@@ -81,8 +95,9 @@ pub view Legend(boxes: [Box]) {
 
 // The stretch between the last box's end and the container's edge. Its label hangs toward the
 // middle of the figure, where there's room for it even if the stretch is a single pixel.
-view Leftover(row: Row, scale: Scale, has_label: Bool, is_too_much: Bool) {
-  left = scale.percent(min(row.used(), row.container))
+view Leftover(placed: Placed, scale: Scale, has_label: Bool, is_too_much: Bool) {
+  row = placed.row
+  (left, pixels) = (scale.percent(row.container - placed.after()), placed.after() + row.overflow())
   word: Literal = if is_too_much {
     "too-much"
   } else if row.spare() > 0 {
@@ -94,11 +109,28 @@ view Leftover(row: Row, scale: Scale, has_label: Bool, is_too_much: Bool) {
   <div
     class="leftover {word}"
     class.far={left > 50.0}
+    class.second={placed.before() > 0}
     style.left="{left}%"
-    style.width="{scale.percent(row.leftover())}%"
+    style.width="{scale.percent(pixels)}%"
+    style.--container="{F64(row.container) * 100.0 / F64(pixels)}%"
   >
-    if has_label { <span>"{row.leftover()} {word}"</span> }
+    if has_label { <span>"{pixels} {word}"</span> }
   </div>
+}
+
+view WidenedGaps(placed: Placed, scale: Scale) {
+  for i in 1..placed.row.slots.size {
+    width = placed.gap_before(i)
+    if width == placed.row.gap { continue }
+    <div
+      class="widened"
+      class.hundreds={width >= 100}
+      style.left="{scale.percent(placed.right_of(i - 1))}%"
+      style.width="{scale.percent(width)}%"
+    >
+      <span>"{width}"</span>
+    </div>
+  }
 }
 
 view Face(slot: Slot, is_held: Bool) {

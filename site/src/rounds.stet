@@ -1,6 +1,7 @@
 // Draws how a line came to be: its starting widths, and then the slices that each round moves.
 import ./lane { Lane }
 import ./line { Line }
+import ./placing { Justify }
 import ./row { Row }
 import ./scale { Scale }
 import ./slices { Portion, idle_caption, round_caption, slices_between, start_caption, too_much }
@@ -9,7 +10,7 @@ import ./slot { Pot, pot_of }
 // Before the first round, every share is 0.
 const nothing_yet = Pot { pixels: 0, weight: 1 }
 
-pub view Rounds(line: Line, scale: Scale, replayed: Int?) {
+pub view Rounds(line: Line, justify: Justify, scale: Scale, replayed: Int?) {
   is_plain = line.boxes().all(box => box.starting_limit() is none)
 
   <div class="rounds">
@@ -25,7 +26,13 @@ pub view Rounds(line: Line, scale: Scale, replayed: Int?) {
       next={line.rounds.first() else line.end}
     />
     for round, row in line.rounds key round {
-      <Round line={line} round={round} scale={scale} is_playing={replayed == round}/>
+      <Round
+        line={line}
+        round={round}
+        justify={justify}
+        scale={scale}
+        is_playing={replayed == round}
+      />
       if line.rounds.get(round + 1) is some(next) {
         <Lane
           row={row}
@@ -39,7 +46,7 @@ pub view Rounds(line: Line, scale: Scale, replayed: Int?) {
     if line.rounds.is_empty() {
       <div class="round"><Caption title="No rounds" words={idle_caption(line)}/></div>
     }
-    <Lane row={line.end} pot={line.pot} scale={scale}/>
+    <Lane row={line.end} pot={line.pot} scale={scale} justify={justify}/>
   </div>
 }
 
@@ -62,8 +69,10 @@ view Wishes(start: Row, scale: Scale) {
   }
 }
 
-view Round(line: Line, round: Int, scale: Scale, is_playing: Bool) {
-  live moving = slices_between(line.before(round), line.rounds[round])
+view Round(line: Line, round: Int, justify: Justify, scale: Scale, is_playing: Bool) {
+  // Only the last round leads to the finished row, where the leftover space has been placed.
+  live placing = if round + 1 == line.rounds.size { justify } else { Justify.end }
+  live moving = slices_between(line.before(round), line.rounds[round], justify: @placing)
   live is_undoing = too_much(line, line.before(round)) > 0
   live is_cutting = (line.mode() == :shrinking) != @is_undoing
 

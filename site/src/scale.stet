@@ -1,6 +1,7 @@
 // Fits a scene into its figure. Everything is placed in percent, so no drawing has to be measured.
 import ./box { narrowest, widest }
 import ./line { Line }
+import ./placing { Justify, Placed }
 import ./scene { Scene }
 
 // This leaves room for the handle when the container is at its widest.
@@ -16,7 +17,7 @@ pub fn Scale.new(scene: Scene) -> Scale {
   is_plain = scene.boxes.all(box => box.starting_limit() is none and box.word == 0)
   var longest = widest
   for width in (if is_plain { widest } else { narrowest })..=widest {
-    for line in scene.at(width).lines() { longest = max(longest, reach(line)) }
+    for line in scene.at(width).lines() { longest = max(longest, reach(line, scene.justify)) }
   }
 
   Scale { span: longest + margin }
@@ -24,12 +25,13 @@ pub fn Scale.new(scene: Scene) -> Scale {
 
 // A round may hand out too much, a box may prefer more than it's allowed, and a word may spill. All
 // of that is drawn.
-fn reach(line: Line) -> Int {
+fn reach(line: Line, justify: Justify) -> Int {
+  placed = Placed { row: line.end, justify }
   var furthest = line.start.used()
   for row in line.rounds { furthest = max(furthest, row.used()) }
   for i, slot in line.start.slots {
     furthest = max(furthest, line.start.left_of(i) + slot.box.get(:preferred))
-    furthest = max(furthest, line.end.left_of(i) + slot.box.side_padding + slot.box.word)
+    furthest = max(furthest, placed.left_of(i) + slot.box.side_padding + slot.box.word)
   }
 
   furthest

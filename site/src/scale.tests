@@ -2,14 +2,14 @@ import ./box { Box }
 import ./model { asked_of, plain_lines }
 import ./samples { Sample }
 
-test "every round, preferred width and word fits in the figure" (sample: Sample) {
-  scene = sample.scene()
+test "every round, preferred width and word fits in the figure" (sample: Sample, justify: Justify) {
+  scene = Scene { ..sample.scene(), justify }
   span = Scale(scene).span
   for line in plain_lines(scene) {
     for row in line.rows { expect row.sum() + (row.size - 1) * scene.gap < span }
     for i, it in line.boxes {
       expect line.rows[0][..i].sum() + i * scene.gap + asked_of(it.box) < span
-      left = line.boxes[..i].sum(other => other.width + scene.gap)
+      left = line.lefts(scene.gap, justify)[i]
       expect left + it.box.side_padding + it.box.word < span
     }
   }
@@ -25,4 +25,17 @@ test span_with {
   0   => 940
   450 => 940
   800 => 1290
+}
+
+fn span_with_spill(justify: Justify) -> Int {
+  cart = Box { kind: :cart, preferred: 100, appetite: 0, content: 600, word: 600 }
+  boxes = [Box { kind: :logo, preferred: 100, appetite: 0 }, cart]
+  Scale(Scene { boxes, container: 500, justify }).span
+}
+
+// A spill goes where its box does.
+test span_with_spill {
+  :end     => 940
+  :center  => 1095
+  :between => 1440
 }

@@ -44,9 +44,9 @@ pub view Stage(state: playable, shows_rounds: Bool, has_ticks: Bool) {
     }
     for i, line in state.lines key i {
       if shows_rounds {
-        <Rounds line={line} scale={state.scale} replayed={state.replayed}/>
+        <Rounds line={line} justify={state.scene.justify} scale={state.scale} replayed={state.replayed}/>
       } else {
-        <Lane row={line.end} pot={line.pot} scale={state.scale}/>
+        <Lane row={line.end} pot={line.pot} scale={state.scale} justify={state.scene.justify}/>
       }
     }
     <Divider

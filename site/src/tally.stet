@@ -1,14 +1,16 @@
 // The sum under a row, which accounts for every pixel of its container.
-import ./row { Row }
+import ./placing { Placed }
 
-pub view Tally(row: Row) {
+pub view Tally(placed: Placed) {
+  row = placed.row
+
   <p class="tally">
     for i, slot in row.slots key slot.box.kind {
       if i > 0 { " + " }
       <b class="term kind-{slot.box.kind.name}">"{slot.width()}"</b>
     }
-    if row.gaps() > 0 { " + {row.gaps()} in gaps" }
-    if row.spare() > 0 { " + " <b class="spare">"{row.spare()} spare"</b> }
+    if placed.gaps() > 0 { " + {placed.gaps()} in gaps" }
+    if placed.spare() > 0 { " + " <b class="spare">"{placed.spare()} spare"</b> }
     if row.overflow() > 0 { " − " <b class="overflow">"{row.overflow()} overflow"</b> }
     " = " <strong>"{row.container}"</strong>
   </p>
