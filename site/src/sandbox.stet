@@ -8,6 +8,7 @@ import ./box { Box, Kind, Setting }
 import ./cards { Card }
 import ./figure { Figure }
 import ./lesson { Examples }
+import ./placing { Justify }
 import ./player { playable }
 import ./real_row { RealRow }
 import ./row { widest_gap }
@@ -108,6 +109,7 @@ view RowSettings(state: playable) {
       />
       "Wrap"
     </label>
+    <LeftoverSetting state={state}/>
     <div class="shelf">
       for kind in Kind.all {
         if state.scene.has(kind) { continue }
@@ -121,6 +123,28 @@ view RowSettings(state: playable) {
         </button>
       }
     </div>
+  </div>
+}
+
+view LeftoverSetting(state: playable) {
+  live is_idle = state.scene.justify != :end and state.lines.all(line => line.end.spare() == 0)
+
+  <div class="justify" role="group" aria-label="Leftover space">
+    <span aria-hidden="true">"Leftover space"</span>
+    <div class="segmented">
+      for justify in Justify.all {
+        <button
+          class="small"
+          aria-pressed={state.scene.justify == justify}
+          on.click={state.show(Scene { ..state.scene, justify })}
+        >
+          {justify.label}
+        </button>
+      }
+    </div>
+    <p class="idle" role="status">
+      if @is_idle { "No space is left over, so this does nothing here." }
+    </p>
   </div>
 }
 
