@@ -96,3 +96,7 @@ li i { width: 20px; height: 10px }
 @container (max-width: 3.2ch) { .hundreds span { opacity: 0 } }
 @container (max-width: 2.1ch) { .widened span { opacity: 0 } }
 @container (max-width: 1.125rem) { .name, .width { opacity: 0 } }
+
+@media (max-width: 640px) {
+  .widened { font-size: 0.7rem }
+}

@@ -26,6 +26,8 @@ fn choice(tab: BrowserTab) -> List<Text> { tab.texts(css(".justify [aria-pressed
 
 fn spare_labels(tab: BrowserTab) -> List<Text> { tab.texts(css("#sandbox .final .spare")) }
 
+fn captions(tab: BrowserTab) -> List<Text> { tab.texts(css("#sandbox .placing")) }
+
 fn resize(tab: BrowserTab, width: Int) {
   enter(tab, control("sandbox", "Container width"), "{width}")
 }
@@ -37,12 +39,14 @@ test "Between widens the gaps, and Center leaves spare space on both sides" {
   expect widths(tab, "sandbox") == "140 380 200" and places(tab) == [0.0, 180.0, 600.0]
   expect tab.texts(css("#sandbox .widened")) == ["40", "40"] and spare_labels(tab) == []
   expect tallies(tab, "sandbox") == ["140 + 380 + 200 + 80 in gaps = 800"]
+  expect captions(tab) == ["Leftover space 60 px were left over, and each gap got 30 of them"]
   expect tab.value("Gap") == "10" and tab.texts(css("#sandbox .gap b")) == ["10 px"]
 
   tab.click("Center")
   expect places(tab) == [30.0, 180.0, 570.0] and spare_labels(tab) == ["30 spare", "30 spare"]
   expect spans(tab, "sandbox", ".final .spare") == [(0.0, 30.0), (770.0, 30.0)]
   expect tallies(tab, "sandbox") == ["140 + 380 + 200 + 20 in gaps + 60 spare = 800"]
+  expect captions(tab) == ["Leftover space 60 px were left over, and each side got 30 of them"]
   expect verdicts(tab, "sandbox") == List.filled(3, "Has no appetite")
 }
 
@@ -52,7 +56,7 @@ test "with nothing left over no box moves, and a note says why" {
   tab.click(chosen)
   resize(tab, 620)
   expect widths(tab, "sandbox") == "110 290 200" and places(tab) == [0.0, 120.0, 420.0]
-  expect tab.is_visible(note) == (chosen != "At the end")
+  expect tab.is_visible(note) == (chosen != "At the end") and captions(tab) == []
   tab.press_in(edge("sandbox"), "home")
   expect places(tab) == [0.0, 90.0, 220.0] and tab.is_visible(note) == (chosen != "At the end")
   resize(tab, 800)
@@ -78,6 +82,10 @@ test "each wrapped line has its own leftover space" {
   tab.click("Between")
   expect places(tab) == [0.0, 320.0, 0.0]
   expect tab.texts(css("#sandbox .widened")) == ["180"] and spare_labels(tab) == ["500 spare"]
+  expect captions(tab) == [
+    "Leftover space 170 px were left over, and went into the gap",
+    "Leftover space 500 px were left over, and stayed after Photo, which is alone on its line",
+  ]
   tab.click("Center")
   expect places(tab) == [85.0, 235.0, 250.0]
 }
@@ -87,6 +95,7 @@ test "full boxes freeze in the same rounds and for the same reasons, whatever th
   tab = open_wide("/?row=900_0_nowrap_{full_boxes}")
   sharing = css("#sandbox :is(.slice, .width, .account)")
   before = (tab.texts(sharing), spans(tab, "sandbox", ".notch"))
+  height = tab.bounding_box(css("#sandbox .stage")).height
   for (chosen, lefts, sum) in [
     ("At the end", [0.0, 130.0, 510.0], "140 spare"),
     ("Between", [0.0, 200.0, 650.0], "140 in gaps"),
@@ -97,6 +106,10 @@ test "full boxes freeze in the same rounds and for the same reasons, whatever th
     expect tab.count(css("#sandbox .round")) == 2
     expect verdicts(tab, "sandbox") == List.filled(3, "Frozen at its maximum")
     expect (tab.texts(sharing), spans(tab, "sandbox", ".notch")) == before
+    expect captions(tab).size == (if chosen == "At the end" { 0 } else { 1 })
+
+    // Otherwise the buttons would move from under the pointer.
+    expect (tab.bounding_box(css("#sandbox .stage")).height - height).abs() < 0.5
   }
 }
 

@@ -38,6 +38,11 @@ p > span { border-radius: 2px; background: var(--well); box-shadow: -3px 0 0 1px
 .caption b { margin-right: 3px; color: var(--ink) }
 .round .caption { padding-top: 7px }
 
+/* This caption follows the last round's. If the rounds are hidden, it keeps close to its own line. */
+.round:has(.placing) { min-height: calc(var(--round) + var(--placing)) }
+.round .placing { padding-top: 0 }
+:global(.stage) > .placing { margin: 4px 0 -10px }
+
 /* The words start above the ruler, or as far to its left as they have to. */
 .wish { position: relative; display: flex; min-height: var(--wish); padding-bottom: 11px }
 .wish::before { content: ""; flex: 0 1 var(--left) }

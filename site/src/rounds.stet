@@ -1,10 +1,10 @@
 // Draws how a line came to be: its starting widths, and then the slices that each round moves.
 import ./lane { Lane }
 import ./line { Line }
-import ./placing { Justify }
+import ./placing { Justify, Placed }
 import ./row { Row }
 import ./scale { Scale }
-import ./slices { Portion, idle_caption, round_caption, slices_between, start_caption, too_much }
+import ./slices { Portion, idle_caption, leftover_caption, round_caption, slices_between, start_caption, too_much }
 import ./slot { Pot, pot_of }
 
 // Before the first round, every share is 0.
@@ -44,14 +44,23 @@ pub view Rounds(line: Line, justify: Justify, scale: Scale, replayed: Int?) {
       }
     }
     if line.rounds.is_empty() {
-      <div class="round"><Caption title="No rounds" words={idle_caption(line)}/></div>
+      <div class="round">
+        <Caption title="No rounds" words={idle_caption(line)}/>
+        <LeftoverCaption row={line.end} justify={justify}/>
+      </div>
     }
     <Lane row={line.end} pot={line.pot} scale={scale} justify={justify}/>
   </div>
 }
 
-view Caption(title: Str, words: Str) {
-  <p class="caption"><span><b>{title}</b> " {words}"</span></p>
+pub view LeftoverCaption(row: Row, justify: Justify) {
+  if leftover_caption(Placed { row, justify }) is some(words) {
+    <Caption class="placing" title="Leftover space" words={words}/>
+  }
+}
+
+view Caption(title: Str, words: Str, ...p) {
+  <p class="caption" ...><span><b>{title}</b> " {words}"</span></p>
 }
 
 // For each box that a limit keeps from its preferred width, a ruler of that width.
@@ -93,6 +102,7 @@ view Round(line: Line, round: Int, justify: Justify, scale: Scale, is_playing: B
       </div>
     }
     <Caption title="Round {round + 1}" words={round_caption(line, round)}/>
+    <LeftoverCaption row={line.end} justify={@placing}/>
   </div>
 }
 

@@ -5,7 +5,7 @@ import ./line { Line }
 import ./placing { Justify, Placed }
 import ./row { Row }
 import ./slot { pot_of }
-import ./words { clause }
+import ./words { clause, listed }
 
 // `from` and `to` are the slice's left edge before the round and after it.
 pub data Portion { key kind: Kind, size: Int, is_cut: Bool, from: Int, to: Int }
@@ -98,5 +98,28 @@ pub fn idle_caption(line: Line) -> Str {
     :shrinking => "no box on this line can shrink"
     :growing if line.boxes().any(box => box.appetite > 0) => "no box on this line can grow"
     :growing => "no box on this line has an appetite"
+  }
+}
+
+// Says how much was left over and where it went, unless it simply stayed at the end by choice.
+pub fn leftover_caption(placed: Placed) -> Text? {
+  pixels = placed.row.spare()
+  if pixels == 0 or placed.justify == :end { return none }
+  "{pixels} px {if pixels == 1 { "was" } else { "were" }} left over, and {destination(placed)}"
+}
+
+fn destination(placed: Placed) -> Text {
+  (row, before, after) = (placed.row, placed.before(), placed.after())
+  if placed.justify == :center {
+    if before == after { return "each side got {before} of them" }
+    return "the left side got {before} and the right {after}"
+  }
+
+  gains = List.filled_by(row.slots.size - 1, i => placed.gap_before(i + 1) - row.gap)
+  match gains {
+    [] => "stayed after {row.slots[0].box.name()}, which is alone on its line"
+    [_] => "went into the gap"
+    [first, ..] if gains.last() == first => "each gap got {first} of them"
+    else => "the gaps got {listed(gains.map(gain => "{gain}"))}"
   }
 }

@@ -154,3 +154,22 @@ test "a line says how it starts, and why it has no rounds" {
   full = [Box { kind: :logo, preferred: 300, maximum: 200 }]
   expect idle_caption(Line(full, 0, 201)) == "no box on this line can grow"
 }
+
+// For some boxes of 100 px that have no appetite, with gaps of 10.
+fn leftover_words(count: Int, container: Container, justify: Justify) -> Text? {
+  boxes = Kind.all[..count].map(kind => Box { kind, preferred: 100, appetite: 0 })
+  leftover_caption(Placed { row: Line(boxes, 10, container).end, justify })
+}
+
+test leftover_words {
+  3, 380, :end     => none
+  3, 320, :center  => none
+  3, 319, :between => none
+  3, 380, :center  => "60 px were left over, and each side got 30 of them"
+  3, 381, :center  => "61 px were left over, and the left side got 31 and the right 30"
+  3, 321, :center  => "1 px was left over, and the left side got 1 and the right 0"
+  3, 380, :between => "60 px were left over, and each gap got 30 of them"
+  4, 492, :between => "62 px were left over, and the gaps got 21, 21 and 20"
+  2, 380, :between => "170 px were left over, and went into the gap"
+  1, 600, :between => "500 px were left over, and stayed after Logo, which is alone on its line"
+}

@@ -2,6 +2,7 @@
   --strip: 26px;
   --round: 44px;
   --wish: 1.75rem;
+  --placing: 0px;
   --tracks-height: 66px;
   --labeled-tracks: 4;
   --edge: var(--ink);
@@ -16,6 +17,7 @@
 }
 
 .wrapping { --rounds-height: 0px; padding-top: 22px }
+.stage:has(:global(.placing)) { --placing: 2rem }
 .overflowing { --edge: var(--alarm) }
 
 .frame {
@@ -87,5 +89,5 @@
   .stage:has(:global(.wish)) { --round: 4.25rem }
 
   /* The wishes and the rounds scroll away, whether or not they fit their fixed height. */
-  .stage.with-rounds:not(.wrapping) { top: min(min(var(--words) * 16px, var(--tracks-height)) - 256px, -30px - var(--rounds) * (var(--round) + var(--strip)) - var(--wishes) * var(--wish)) }
+  .stage.with-rounds:not(.wrapping) { top: min(min(var(--words) * 16px, var(--tracks-height)) - 256px, -30px - max(var(--rounds), 1) * (var(--round) + var(--strip)) - var(--wishes) * var(--wish) - var(--placing)) }
 }

@@ -3,7 +3,7 @@ import extra/panes/divider { Divider }
 import ./box { narrowest, widest }
 import ./lane { Lane }
 import ./player { playable }
-import ./rounds { Rounds }
+import ./rounds { LeftoverCaption, Rounds }
 
 pub view Stage(state: playable, shows_rounds: Bool, has_ticks: Bool) {
   live container = state.scene.container
@@ -44,8 +44,14 @@ pub view Stage(state: playable, shows_rounds: Bool, has_ticks: Bool) {
     }
     for i, line in state.lines key i {
       if shows_rounds {
-        <Rounds line={line} justify={state.scene.justify} scale={state.scale} replayed={state.replayed}/>
+        <Rounds
+          line={line}
+          justify={state.scene.justify}
+          scale={state.scale}
+          replayed={state.replayed}
+        />
       } else {
+        <LeftoverCaption row={line.end} justify={state.scene.justify}/>
         <Lane row={line.end} pot={line.pot} scale={state.scale} justify={state.scene.justify}/>
       }
     }

@@ -116,9 +116,16 @@ test "whatever has the focus below a stage can be seen, however many rounds ther
 const long_captions = "900_0_nowrap_logo-0-400-900-1-1_menu-0-149-900-1-1_search-0-90-100-1-1"
   + "_photo-0-87-100-1-1_story-0-1-80-1-1_cart-0-1-100-1-1"
 
+// These have a caption for their leftover space too.
+const spread_in_rounds = "900_0_nowrap-between_logo-0-1-1-1-1_menu-0-1-151-1-1_search-0-1-180-1-1"
+  + "_photo-0-1-188-1-1_story-0-1-189-1-1_cart-0-1-190-1-1"
+
+const spread_at_once = "900_0_nowrap-between_logo-0-51-900-0-1_menu-0-50-900-0-1"
+  + "_search-0-50-900-0-1_photo-0-50-900-0-1_story-0-50-900-0-1_cart-0-50-900-0-1"
+
 test "only the finished row stays in sight, even below six wishes and the longest captions" {
   set_time_limit(2m)
-  tab = open_tab("/?row={each(long_captions, six_words)}")
+  tab = open_tab("/?row={each(long_captions, six_words, spread_in_rounds, spread_at_once)}")
   tab.resize(each(320, 600), 400)
   tab.focus(control("sandbox", "Cart give"))
   stage = tab.bounding_box(css("#sandbox .stage"))
