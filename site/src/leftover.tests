@@ -113,6 +113,16 @@ test "full boxes freeze in the same rounds and for the same reasons, whatever th
   }
 }
 
+test "the CSS and the browser's own row follow the choice" {
+  set_time_limit(2m)
+  tab = open_defaults()
+  tab.click("Between")
+  tab.click("The CSS")
+  expect tab.has_text(css("#sandbox .panel"), "gap: 10px; justify-content: space-between;")
+  left = tab.bounding_box(css(".real-row")).x
+  expect tab.bounding_boxes(css(".real-row > div")).map(it => it.x - left) == [0.0, 180.0, 600.0]
+}
+
 test "a link and Undo keep the choice, and a starter puts it back at the end" {
   set_time_limit(2m)
   tab = open_defaults()

@@ -2,10 +2,11 @@
 // nothing of this.
 import ./row { Row }
 
-pub table Justify | label: Str {
-  end             | "At the end"
-  center          | "Center"
-  between         | "Between"
+// `css` is for `justify-content`. A plain "center" would push half of any overflow off the left.
+pub table Justify | label: Str   | css: Literal {
+  end             | "At the end" | "normal"
+  center          | "Center"     | "safe center"
+  between         | "Between"    | "space-between"
 }
 
 pub data Placed { row: Row, justify: Justify }

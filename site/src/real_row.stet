@@ -14,6 +14,7 @@ pub view RealRow(scene: Scene) {
       class.wraps={scene.wraps}
       style.width="{scene.container}px"
       style.gap="{scene.gap}px"
+      style.justify-content={scene.justify.css}
     >
       for box in scene.boxes {
         <div

@@ -2,16 +2,20 @@
 import ./box { Box, Pixels }
 import ./scene { Scene }
 
+const safe_remark = "/* safe: a row that overflows still starts at the left edge */"
+
 pub fn stylesheet_for(scene: Scene) -> Text {
   wrapping = if scene.wraps { " flex-wrap: wrap;" } else { "" }
+  placing = if scene.justify == :end { "" } else { " justify-content: {scene.justify.css};" }
+  remarks: List<Text> = if scene.justify == :center { [safe_remark] } else { [] }
   rules: List<Text> = [
-    ".row \{ display: flex;{wrapping} gap: {scene.gap}px; }",
+    ".row \{ display: flex;{wrapping} gap: {scene.gap}px;{placing} }",
     ".row > * \{ box-sizing: border-box; }",
     "",
     "/* flex: appetite, give, preferred width */",
   ]
 
-  (rules + scene.boxes.map(rule_for)).join("\n")
+  (remarks + rules + scene.boxes.map(rule_for)).join("\n")
 }
 
 // A minimum of 0 is written too, since a browser would otherwise choose one from the box's content.
@@ -55,6 +59,16 @@ test "each setting goes to its own property" {
   expect lines[0] == `.row { display: flex; flex-wrap: wrap; gap: 8px; }`
   expect lines[4] == `.menu { flex: 2 3 120px; min-width: 100px; max-width: 160px; }`
   expect lines[5] == `.story { flex: 1 1 300px; min-width: 0px; }`
+}
+
+test "leftover space is only mentioned if it isn't at the end" {
+  scene = Scene { boxes: [Box { kind: :menu, preferred: 120 }], container: 500 }
+  usual = stylesheet_for(scene).lines()
+  expect usual[0] == `.row { display: flex; gap: 10px; }`
+  expect stylesheet_for(Scene { ..scene, justify: :between }).lines()
+    == [`.row { display: flex; gap: 10px; justify-content: space-between; }`] + usual[1..]
+  expect stylesheet_for(Scene { ..scene, justify: :center }).lines()[1..]
+    == [`.row { display: flex; gap: 10px; justify-content: safe center; }`] + usual[1..]
 }
 
 test "auto is written as auto, and a typed number as it was typed" {

@@ -35,7 +35,7 @@ export function randomRows(count, { isFree, isFilled = false }) {
   })
 }
 
-// This runs in the essay's tab. It gives the code that was copied, and the widths on each line.
+// This runs in the essay's tab. It gives the code that was copied, and the boxes on each line.
 async function copyRow() {
   const all = (selector, parent = document) => [...parent.querySelectorAll(selector)]
   async function until(look) {
@@ -59,8 +59,16 @@ async function copyRow() {
 
   await until(() => document.querySelector(".real-row"))
   const [css, html] = [await copied(0), await copied(1)]
-  const widthsIn = lane => all(".width", lane).map(width => Number(width.textContent))
-  return { css, html, lines: all("#sandbox .final").map(widthsIn) }
+
+  // The figure is laid out in percent, and may be drawn too small to measure to the pixel.
+  const [frame, edge] = all("#sandbox :is(.frame, .edge)")
+  const zoom = edge.ariaValueNow / parseFloat(frame.style.width)
+  const read = box => ({
+    left: Math.round(parseFloat(box.style.left) * zoom),
+    width: Number(box.querySelector(".width").textContent),
+  })
+
+  return { css, html, lines: all("#sandbox .final").map(lane => all(".box", lane).map(read)) }
 }
 
 // This runs in the blank tab.
@@ -85,14 +93,24 @@ function measure(selector) {
 }
 
 // A browser keeps fractions of a pixel, so only the widths may differ, and by less than one.
+// Where leftover space has been placed, the widths are whole, and it's the places that may differ.
+// The first three of five gaps can each get 0.4 px too much.
 function compare(ours, theirs, gap, where) {
   const report = `${where}: the figure has ${JSON.stringify(ours)}, not ${JSON.stringify(theirs)}`
   assert.deepEqual(theirs.map(line => line.length), ours.map(line => line.length), report)
   for (const [at, line] of theirs.entries()) {
+    const packed = ours[at].reduce((end, box) => end + gap + box.width, -gap)
+    const isPlaced = ours[at].at(-1).left + ours[at].at(-1).width > packed
     let left = 0
     for (const [i, box] of line.entries()) {
+      if (isPlaced) {
+        assert.equal(box.width, ours[at][i].width, report)
+        assert.ok(Math.abs(box.left - ours[at][i].left) < 1.25, report)
+        continue
+      }
+
       assert.equal(box.left, left, report)
-      assert.ok(Math.abs(box.width - ours[at][i]) < 1, report)
+      assert.ok(Math.abs(box.width - ours[at][i].width) < 1, report)
       left += box.width + gap
     }
   }
