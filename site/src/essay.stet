@@ -67,6 +67,13 @@ pub view Freezing() {
       </p>
     </div>
     <Lesson examples={scenes.freezing} knobs={[:maximum]}/>
+    <p class="aside">
+      "Space that no box takes is " <dfn>"left over"</dfn> ", and needn’t stay at the end. It can "
+      "center the boxes, or go between them, which is how a header gets its logo at the left and "
+      "its cart at the right (" <code>"justify-content"</code> "). No box’s width changes. To see "
+      "that, pick “Browser defaults” in " <a href="#sandbox">"the last figure"</a>
+      ", and try “Leftover space”."
+    </p>
   </section>
 }
 

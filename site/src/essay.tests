@@ -39,6 +39,14 @@ test "a full box freezes" {
   expect tab.count(css("#freezing .round")) == 3
 }
 
+test "an aside leads to the setting for leftover space, and the reader's row is still there" {
+  tab = open_tab("/?row=500_8_nowrap-center_menu-120-100-160-2-3")
+  expect tab.has_text(css("#freezing .aside"), "try “Leftover space”")
+  tab.click(css("#freezing .aside a"))
+  expect tab.address() == "/?row=500_8_nowrap-center_menu-120-100-160-2-3#sandbox"
+  expect tab.is_visible(control("sandbox", "Leftover space"))
+}
+
 test "missing space is a shared bill" {
   tab = open_tab("/")
   expect tab.texts(css("#shrinking .change")) == ["−30", "−90", "−40"]
