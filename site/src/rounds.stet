@@ -4,7 +4,9 @@ import ./line { Line }
 import ./placing { Justify, Placed }
 import ./row { Row }
 import ./scale { Scale }
-import ./slices { Portion, idle_caption, leftover_caption, round_caption, slices_between, start_caption, too_much }
+import ./slices {
+  Portion, idle_caption, leftover_caption, round_caption, slices_between, start_caption, too_much,
+}
 import ./slot { Pot, pot_of }
 
 // Before the first round, every share is 0.

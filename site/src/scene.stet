@@ -69,6 +69,11 @@ pub fn Scene.lines(self) -> List<Line> {
   lines
 }
 
+// A line has its boxes' widths and rounds, and all that their explanations are made from.
+pub proof fn lines_ignore_justify(scene: Scene, justify: Justify) {
+  claim Scene { ..scene, justify }.lines() == scene.lines()
+}
+
 // A value of `none` is auto.
 pub data Adjustment { kind: Kind, setting: Setting, value: Int? }
 
