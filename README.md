@@ -4,8 +4,8 @@ An essay to play with, about why one flexbox item shrinks while its neighbor ref
 container's edge, and colored slices of spare or missing space pass between the boxes, round by
 round. A box that hits a limit freezes, and the rest share again. Later sections add equal columns
 with a minimum, long words and padding, wrapping, and a chart of the widths where behavior changes.
-The last is a sandbox, which gives the CSS and HTML for your own row, and keeps that row in the
-address so that it can be shared.
+The last is a sandbox, where you also choose where any leftover space goes. It gives the CSS and HTML
+for your own row, and keeps that row in the address so that it can be shared.
 
 The edge also moves with the arrow keys, Home and End, and Escape undoes a drag. "Play the rounds"
 shows the sharing slowly.
@@ -45,10 +45,15 @@ width may lie outside its box's limits. Brought within them, it's the *starting 
 These are **proved** of the layout's numbers, for every row that the page allows. The layout always
 ends, and never panics.
 
-- **The pixels add up.** Widths and gaps are whole pixels. The boxes start at the container's left
-  edge, with one gap between each two, and with the spare space or the overflow they make its width.
+- **The pixels add up.** Widths and gaps are whole pixels. The boxes have one gap between each two,
+  and with the spare space or the overflow they make the container's width, whichever way the
+  leftover space is placed.
   Space is only left over if every box is at its maximum or has no appetite. A line only overflows
-  if every box is at its minimum or has no give. (row.stet, line.stet)
+  if every box is at its minimum or has no give. (row.stet, line.stet, placing.stet)
+- **Leftover space goes where the rules above say,** with halves and gaps that are even to a pixel.
+  No choice narrows a gap, or pushes a box out of its container. (placing.stet)
+- **That choice changes no line, width or round.** That it moves no mark, and changes no card's
+  words, is only tested. (scene.stet)
 - **Auto widths, padding and spills follow the rules above.** Turning auto off changes no width that
   the layout goes by. (box.stet, slot.stet)
 - **No box breaks its limits, or is narrower than its padding,** in any round. (slot.stet)
@@ -68,7 +73,7 @@ ends, and never panics.
   prefers a width outside its limits. (sharing.stet)
 - **Spare space goes by appetite, and missing space by give times preferred width less padding.**
   (slot.stet, reason.stet)
-- **The odd pixels go to the largest fractions,** leftmost first. (rounding.stet)
+- **The odd pixels go to the largest fractions,** leftmost first. (rounding.stet, placing.stet)
 - **The reason that's chosen for a width is the one that decided it.** A limit is only named if the
   box is at that limit. Either the box prefers a width beyond it and keeps its starting width, or it
   froze there, and its exact share would break that limit even at the rate that the others got in the
@@ -95,24 +100,27 @@ No row has two boxes of one kind. That's proved of adding, removing and changing
 
 These are **only tested**.
 
-- Every line and round agrees with a plain model that calls none of the page's code, on generated
+- Every line, round and place agrees with a plain model that calls none of the page's code, on generated
   rows. (model.tests, samples.tests)
 - So do each explanation's numbers and words, the answers to a card's sums, each round's caption, and
   what each mark says.
 - Behavior changes at every mark, and nowhere else, and the chart's curves are within 2 px of the
   true widths, also on generated rows.
 - A figure draws the model's boxes, padding, words, spills, spare space, overflow and sums, and gives
-  each card its own explanation, on 72 random rows. Where slices, rulers, ticks and the chart are
-  drawn is tested on a few fixed rows.
+  each card its own explanation, on 96 random rows. Of those, 24 have Center or Between, and there
+  each slice that a box gains is also followed to that box. Where else slices, rulers, ticks and the
+  chart are drawn is tested on a few fixed rows, as are the leftover space's caption and note.
 - When the sandbox's CSS and HTML are copied into a blank page, Chromium gives them the figure's lines
   and gaps, and widths within a pixel. So does the sandbox's own real row. That's on 28 extreme rows
   and 340 random ones, of which 100 have content, padding and auto widths. A row with nothing auto is
-  also tried with long text in its boxes. (test/css_*.mjs)
+  also tried with long text in its boxes. Another 74 rows have Center or Between, and their places
+  agree within 1.25 px. (test/css_*.mjs)
 - A box's width and its change are drawn whole or not at all, on two screens and at two font sizes.
   The drawings keep their colors in a high-contrast theme, and the buttons have outlines there.
   (test/legible.mjs)
 - A box of 0 px is marked in its color, and in a figure at rest the edge doesn't show through a
-  caption, a slice's number, or a box's name or numbers. (test/painted.mjs)
+  caption, a slice's number, or a box's name or numbers. A widened gap's number is drawn whole or not
+  at all, and a centered row's two labels keep apart. (test/painted.mjs)
 - 600 links to rows of empty boxes show the same widths, rounds, reasons and marks as they always
   have. (old_links.tests)
 - The widths that the essay quotes, the controls, and that the focus stays in sight on a narrow screen.
@@ -156,14 +164,21 @@ These are **only tested**.
 - The stand-in for content is a grid column that runs from the word's width to the content's, since
   no text is the same width in every font. The copied HTML also has the container's width.
 - A link only has a box's content, word and padding if it isn't empty, so older links read the same.
-- A figure is drawn smaller than life on a narrow screen, or if its row or a spill is very long.
+- A figure is drawn smaller than life on a narrow screen, or if its row or a spill is very long. A
+  spill goes where its box does, so Center or Between can make a figure smaller.
+- Leftover space is placed in whole pixels, and the odd ones go to the left side, or to the leftmost
+  gaps. A browser splits them, so with six boxes its places can differ by up to 1.2 px.
+- Only the finished row has its leftover space placed, and the last round's slices lead there. Its
+  caption follows that round's, and shows even if the rounds are hidden. At the end has no caption.
+- Center is copied as `safe center`, since a plain `center` would push half of an overflow past the
+  left edge. At the end adds nothing to the CSS, or to a link.
 
 ## The code
 
 It's all in site/src. The rules have no vars or views, and build on each other in this order: box,
-slot, rounding, sharing, row, line, wrapping and scene. From those, reason, explanation, slices, marks
-and curves work out what to show. player.stet has a figure's state, and essay.stet has the words.
-The longer lemmas are in site/src/proofs.
+slot, rounding, sharing, row, line, wrapping and scene. From those, placing, reason, explanation,
+slices, marks and curves work out what to show. player.stet has a figure's state, and essay.stet has
+the words. The longer lemmas are in site/src/proofs.
 
 The page uses Stet's look, icons, tabs, toasts, extra/sortable, extra/code_view and the divider from
 extra/panes. It leaves out these parts:
