@@ -4,13 +4,14 @@
 /* Without this, a short panel would shorten the page and scroll it. */
 .panel { min-height: 24rem; margin: 0; padding: 0 }
 
-.row-settings { display: flex; flex-wrap: wrap; gap: 1rem; align-items: center; margin-top: 9px }
+.row-settings { display: flex; flex-wrap: wrap; gap: 1rem; align-items: center; margin-block: 9px 1.375rem }
 .gap { display: flex; gap: 8px; align-items: center; color: var(--soft-ink); font-size: 0.82rem; font-weight: 400 }
 .gap input { width: 7rem }
 .gap b { min-width: 2.5rem; color: var(--ink) }
 
 /* The note comes and goes during a drag, so it has the margin below and moves nothing. */
 .justify { display: flex; flex-wrap: wrap; gap: 0 8px; align-items: center; color: var(--soft-ink); font-size: 0.82rem }
+.justify .segmented { display: flex; flex-wrap: wrap; max-width: 100%; height: auto }
 .justify button { padding-inline: 8px }
 .idle { flex: 1 0 100%; contain: inline-size; min-height: 1rem; margin: 0 0 -1rem; color: var(--ink); font-size: 0.75rem; line-height: 1rem }
 
