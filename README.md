@@ -47,9 +47,9 @@ ends, and never panics.
 
 - **The pixels add up.** Widths and gaps are whole pixels. The boxes have one gap between each two,
   and with the spare space or the overflow they make the container's width, whichever way the
-  leftover space is placed.
-  Space is only left over if every box is at its maximum or has no appetite. A line only overflows
-  if every box is at its minimum or has no give. (row.stet, line.stet, placing.stet)
+  leftover space is placed. Space is only left over if every box is at its maximum or has no
+  appetite. A line only overflows if every box is at its minimum or has no give. (row.stet,
+  line.stet, placing.stet)
 - **Leftover space goes where the rules above say,** with halves and gaps that are even to a pixel.
   No choice narrows a gap, or pushes a box out of its container. (placing.stet)
 - **That choice changes no line, width or round.** That it moves no mark, and changes no card's
@@ -100,8 +100,8 @@ No row has two boxes of one kind. That's proved of adding, removing and changing
 
 These are **only tested**.
 
-- Every line, round and place agrees with a plain model that calls none of the page's code, on generated
-  rows. (model.tests, samples.tests)
+- Every line, round and place agrees with a plain model that calls none of the page's code, on
+  generated rows. (model.tests, samples.tests)
 - So do each explanation's numbers and words, the answers to a card's sums, each round's caption, and
   what each mark says.
 - Behavior changes at every mark, and nowhere else, and the chart's curves are within 2 px of the
@@ -119,8 +119,8 @@ These are **only tested**.
   The drawings keep their colors in a high-contrast theme, and the buttons have outlines there.
   (test/legible.mjs)
 - A box of 0 px is marked in its color, and in a figure at rest the edge doesn't show through a
-  caption, a slice's number, or a box's name or numbers. A widened gap's number is drawn whole or not
-  at all, and a centered row's two labels keep apart. (test/painted.mjs)
+  caption, a slice's number, or a box's name or numbers. A widened gap's number is drawn whole or
+  not at all, and a centered row's two labels keep apart. (test/painted.mjs)
 - 600 links to rows of empty boxes show the same widths, rounds, reasons and marks as they always
   have. (old_links.tests)
 - The widths that the essay quotes, the controls, and that the focus stays in sight on a narrow screen.
@@ -176,7 +176,7 @@ These are **only tested**.
 ## The code
 
 It's all in site/src. The rules have no vars or views, and build on each other in this order: box,
-slot, rounding, sharing, row, line, wrapping and scene. From those, placing, reason, explanation,
+slot, rounding, sharing, row, placing, line, wrapping and scene. From those, reason, explanation,
 slices, marks and curves work out what to show. player.stet has a figure's state, and essay.stet has
 the words. The longer lemmas are in site/src/proofs.
 
