@@ -40,60 +40,64 @@ changes no box's width, line, rounds or explanation, and moves no mark.
 - A line with nothing left over starts at the left edge under all three, even if it overflows.
 
 Below, a preferred width and a minimum are the numbers that these rules make of them. A preferred
-width may lie outside its box's limits. Brought within them, it's the *starting width*.
+width may lie outside its box's limits. Brought within them, it's the *starting width*. A box's
+*share* is its exact part of the spare or missing space, before any rounding.
 
-These are **proved** of the layout's numbers, for every row that the page allows. The layout always
-ends, and never panics.
+These are **proved** of the layout's numbers, for every row that the page allows.
 
-- **The pixels add up.** Widths and gaps are whole pixels. The boxes have one gap between each two,
-  and with the spare space or the overflow they make the container's width, whichever way the
-  leftover space is placed. Space is only left over if every box is at its maximum or has no
-  appetite. A line only overflows if every box is at its minimum or has no give. (row.stet,
-  line.stet, placing.stet)
-- **Leftover space goes where the rules above say,** with halves and gaps that are even to a pixel.
-  No choice narrows a gap, or pushes a box out of its container. (placing.stet)
+- **Wrapping and sharing always finish,** and never panic. (scene.stet)
+- **The pixels add up.** Widths and gaps are whole pixels, and there's one gap between each two boxes.
+  With the spare space or the overflow, they make the container's width, wherever the leftover space
+  goes. (row.stet, placing.stet)
+- **Space is only left over if no box can take it,** since each is at its maximum or has no appetite.
+  A line only overflows if each box is at its minimum or has no give. (line.stet)
+- **Leftover space goes where the rules above say.** The two halves, or the gaps, differ by a pixel
+  at most. No choice narrows a gap, or pushes a box out of its container. (placing.stet)
 - **That choice changes no line, width or round.** That it moves no mark, and changes no card's
   words, is only tested. (scene.stet)
-- **Auto widths, padding and spills follow the rules above.** Turning auto off changes no width that
-  the layout goes by. (box.stet, slot.stet)
+- **Auto widths, padding and spills follow the rules above.** Replacing auto with the number that it
+  came to leaves the preferred width and the limits as they were. (box.stet, slot.stet)
 - **No box breaks its limits, or is narrower than its padding,** in any round. (slot.stet)
-- **A word only spills from a box with an auto minimum** if that box is at its maximum, and the
-  maximum is too small for the word and the padding. (slot.stet)
-- **Starting widths decide whether a line grows, shrinks or fits.** A box keeps its own if the fit is
-  exact, if it has no weight, or if it prefers more than its maximum on a growing line, or less than
-  its minimum on a shrinking one. The others share from their preferred widths. (line.stet,
-  slot.stet, reason.stet)
-- **The rounds lead from the starting widths to the finished row,** with the same boxes, gap and
-  container all the way. In each, the boxes that haven't frozen share what the frozen ones left. A
-  box stops at a limit that its exact share would break, and is otherwise less than a pixel from that
-  share. Those at their minimums freeze if they're out by more pixels in all than those at their
-  maximums, and the other way round, and both do in a tie. A frozen box stays at its limit. Every
-  round but the last freezes a box, and none is idle. (line.stet, sharing.stet)
-- **A box only moves back, or is stopped without freezing,** if one that shares its line's space
-  prefers a width outside its limits. (sharing.stet)
+- **With an auto minimum, a word only spills if the box's maximum is too small** for the word and the
+  padding. The box is then at that maximum. (slot.stet)
+- **Starting widths decide whether a line grows, shrinks or fits.** If it fits, every box keeps its
+  starting width. (line.stet)
 - **Spare space goes by appetite, and missing space by give times preferred width less padding.**
-  (slot.stet, reason.stet)
-- **The odd pixels go to the largest fractions,** leftmost first. (rounding.stet, placing.stet)
-- **The reason that's chosen for a width is the one that decided it.** A limit is only named if the
-  box is at that limit. Either the box prefers a width beyond it and keeps its starting width, or it
-  froze there, and its exact share would break that limit even at the rate that the others got in the
-  end. If a tie left no others, that's the last round's rate. A freeze comes with its round, and with
-  what was shared in that round. A maximum of "none" is never named. A share is only named if it's
-  within both limits, and the box is less than a pixel from its exact part of what the frozen boxes
-  left. A box is only said to keep its preferred width if that's the number in its field.
-  (reason.stet)
-- **A minimum is put down to its true cause.** The longest word is only named if the minimum is auto
-  and the word makes it more than the padding. The padding is only named if the box is just that
-  wide, and no typed minimum is as large. (reason.stet)
-- **Wrapping loses no box and keeps their order.** Without it there's one line. With it, a box only
-  starts a line if its starting width doesn't fit on the one before, and the starting widths on a
-  line of several boxes always fit. So only a box that's alone shrinks or overflows. (scene.stet)
-- **Adding, removing or changing a box leaves the rest of the row alone.** A box's other numbers
-  only change when one is pushed along, and then no further than it must be. (scene.stet, box.stet)
+  Shares count from the preferred widths. A box keeps its starting width if it prefers more than its
+  maximum on a growing line, or less than its minimum on a shrinking one. (slot.stet, reason.stet)
+- **The rounds lead from the starting widths to the finished row,** with the same boxes, gap and
+  container all the way. (line.stet, sharing.stet)
+  - In each round, the boxes that haven't frozen share what the frozen ones left.
+  - A box stops at a limit that its share would break. Otherwise it gets its share, rounded up or
+    down.
+  - The boxes that stop then freeze, and stay at their limits. But if some stop at minimums and
+    others at maximums, only the side that's out by more pixels freezes, or both do in a tie.
+  - Every round but the last freezes a box, and the last freezes one or moves a pixel.
+  - A round only undoes part of a box's move, or stops a box without freezing it, if some box on that
+    line prefers a width outside its limits.
+- **In the finished row, the odd pixels go to the largest fractions,** leftmost first.
+  (rounding.stet, placing.stet)
+- **The reason that's chosen for a box's card is the one that decided its width.** (reason.stet)
+  - A limit is only named if the box is at it. Either the box prefers a width beyond that limit and
+    never moved, or it froze there. A maximum of "none" is never named.
+  - A freeze is given with its own round, and what was shared in that round. The box's share broke
+    the limit then, and still would if it shared on the same terms as the last boxes to share.
+  - A share is only named if it's within both limits, and the box got it, rounded up or down.
+  - A box is only said to keep its preferred width if that's the number in its field.
+  - The longest word is only named if the minimum is auto, and comes to more than the padding. It's
+    named even if the maximum has cut that minimum down.
+  - The padding is only named if the box is just that wide, and no typed minimum is as large.
+- **Wrapping loses no box and keeps their order.** Without it there's one line. With it, a box starts
+  a line just when its starting width doesn't fit on the one before, and only a box that's alone
+  shrinks or overflows. (scene.stet)
+- **Adding, removing or changing a box leaves the rest of the row alone.** Setting one of a box's
+  numbers only changes another by pushing it along, and no further than it must. Bringing the pushed
+  one back afterward is only tested. (scene.stet, box.stet)
 
 It's also proved that no link, however damaged, makes the code that reads it panic.
 
-**The proofs stop at the numbers.** None covers a sentence, a view or a handler.
+**The proofs stop at the numbers.** None covers the page's sentences, drawings, marks or copied CSS.
+Nor does any say when a field, a slider or a button changes the row, or which change it asks for.
 
 No row has two boxes of one kind. That's proved of adding, removing and changing a box, and is
 **checked at run time** when a link is read, the boxes are put in another order, or Undo swaps one.
