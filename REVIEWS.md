@@ -68,3 +68,72 @@ All of it was on the built page, in Chromium.
   Logo's removal first. After both Undos the row is Menu, Logo, Cart. No number is lost.
 - **Should a container's width count as the reader's work?** Set "An article" to 333 and pick another
   starter, and no Undo is offered. README.md says that picking a starter offers one.
+
+## 2027-01-08, at d5a7073
+
+A second look at the same code, where the first didn't go. I found three more bugs: two in leaving a
+field by a click, and one in the chart's labels. None is in the layout's numbers. The first review's
+bugs and questions are still open.
+
+### What I tried
+
+All of it was on the built page, in Chromium. A phone here is its touch emulation, 390 px wide.
+
+- About 900 random steps with sliders, fields, the edge, reordering, adding, removing and Undo. After
+  every eight, I compared the sandbox with a fresh load of its address. All 114 agreed on every
+  word, field and drawing, across the three panels.
+- Typing a number and going straight to another control, by mouse and by touch. Blank fields, signs,
+  leading zeros and huge numbers.
+- Two replaced rows undone in turn, an Undo under seven more toasts, and Undo with a card lifted.
+  Copying the CSS before and after a change.
+- Leaving the page and coming back with no cache, and a reload in the middle of the essay.
+- A right-button drag, keys during a drag, and letting go outside the window. Clicks on the chart.
+  Where the focus goes after Add and Remove.
+- The chart from 320 to 1280 px wide, dark mode, a phone on its side, and a processor slowed six
+  times. I checked the essay's numbers by hand.
+
+### Bugs
+
+**1. Typing a number and then unticking auto throws the number away, and leaves auto on.**
+
+- *Input.* In the figure "A long word", type `0` as Story's minimum, without pressing Enter. Auto
+  is still ticked beside it, so click that to untick it.
+- *Right answer.* Auto is off, the minimum is 0, and the columns are 160 each, as they are after
+  Enter. README.md says that typing a number turns auto off, and her click asked for the same.
+- *What it did.* Auto ends up ticked, and the field is back at 240, with no message. The columns are
+  still 120, 240 and 120, and Story is "Frozen at its longest word". So `min-width: 0`, which that
+  section teaches, seems to do nothing.
+- The sandbox does it too. In "Browser defaults", type `200` as Menu's preferred width and click its
+  auto. Menu stays at 140, and unticking auto again gives 140, so the 200 is gone. A tap does the
+  same as a click.
+
+**2. "Copy a link" can do nothing right after a number is typed, so she pastes the old row.**
+
+- *Input.* In the sandbox, pick "A site header", and click "Copy a link". Type `800` in the Container
+  field, without pressing Enter, and click "Copy a link" again.
+- *Right answer.* The clipboard has the row at 800, as it does if she presses Enter first.
+- *What it did.* The row went to 800, but the button moved away in the middle of the click, and
+  nothing was copied. The clipboard still has `?row=600_10_wrap_…`. The only sign is that no toast
+  comes. A tap does the same.
+- It doesn't need wrapping. At 1280 px, it happens with `400` in "Browser defaults" or "Four rounds",
+  and on a phone with `300` in "An article".
+- Other controls lose their click too. In "A site header", "The CSS" and "Play the rounds" do after a
+  container of `300`, and "Center" does after `500` as Search's preferred width.
+
+**3. On a phone, the chart prints the widths of close marks over each other.**
+
+- *Input.* At 390 px, pick "Four rounds" in the sandbox, and open "The marks".
+- *Right answer.* Each number that's under the chart can be read. Marking those widths is what the
+  chart is for, and this row is one of the page's own starters.
+- *What it did.* 245 covers half of 220 and runs into 290, and 265 overlaps 230. The five come out as
+  two jumbles of digits. It's worse at 320 px. The list below the chart has the right numbers.
+
+### For the owner to decide
+
+- **Should scrolling a phone be able to change a box?** In "An article", put a finger on the middle
+  of Menu's Minimum slider and swipe up. The page scrolls, but the minimum also goes from 100 to 450,
+  and pushes the maximum from 160 to 450. The link follows, and there's no Undo. On an auto slider it
+  turns auto off. A plain slider on a blank page does the same in this Chromium, but here sliders
+  fill much of the screen. Try it on a real phone.
+- **Should Stop stay where Play was?** In "Or start another line", "Play the rounds" opens the hidden
+  rounds, which pushes the button, now Stop, about 250 px down from under the pointer.
