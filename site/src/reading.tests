@@ -1,5 +1,5 @@
 // Helpers that read a figure back, given the id of the section that it's in.
-import test_tabs { BrowserTab, css, wait }
+import test_tabs { BrowserTab, css, open_blank_tab, wait }
 import ./box { Setting }
 
 pub fn edge(section: Str) -> Text { css("#{section} .edge") }
@@ -52,4 +52,19 @@ pub fn spans(tab: BrowserTab, section: Str, selector: Str) -> List<(F64, F64)> {
   left = tab.bounding_box(css("#{section} .stage")).x
   drawn = tab.bounding_boxes(css("#{section} {selector}"))
   drawn.map(it => ((it.x - left).round(), it.width.round()))
+}
+
+// A reader has a mouse and a wide screen, or a finger and a phone.
+pub type Hand = mouse | finger
+
+pub fn Hand.open(self, address: Str) -> BrowserTab {
+  tab = open_blank_tab(browser: @name)
+  if self == :finger { tab.add_touch_screen() }
+  tab.resize(if self == :finger { 390 } else { 1280 }, 844)
+  tab.visit(address)
+  tab
+}
+
+pub fn Hand.press(self, tab: BrowserTab, target: Str) {
+  if self == :finger { tab.tap(target) } else { tab.click(target) }
 }
