@@ -55,12 +55,15 @@ pub fn spans(tab: BrowserTab, section: Str, selector: Str) -> List<(F64, F64)> {
 }
 
 // A reader has a mouse and a wide screen, or a finger and a phone.
-pub type Hand = mouse | finger
+pub table Hand | screen_width: Int {
+  mouse        | 1280
+  finger       | 390
+}
 
 pub fn Hand.open(self, address: Str) -> BrowserTab {
   tab = open_blank_tab(browser: @name)
   if self == :finger { tab.add_touch_screen() }
-  tab.resize(if self == :finger { 390 } else { 1280 }, 844)
+  tab.resize(@screen_width, 844)
   tab.visit(address)
   tab
 }

@@ -1,6 +1,10 @@
 // A number that's typed without Enter, and the press that follows it, both count.
-import test_tabs { BrowserTab, css, wait }
-import ./reading { Hand, button, container, control, field_for, tallies, try_out, widths }
+import test_tabs { BrowserTab, css }
+import ./link
+import ./reading {
+  Hand, auto_for, button, container, control, edge, enter, field_for, slider_for, try_out, widths,
+}
+import ./scenes
 
 with test_tabs
 
@@ -47,4 +51,116 @@ test "the CSS is shown, or the rounds are played, straight after typing a contai
   tab.type(control("sandbox", "Container width"), "300")
   hand.press(tab, button("sandbox", label))
   expect container(tab, "sandbox") == "300" and tab.count(css("#sandbox {sign}")) > 0
+}
+
+fn header_link() -> Text { "/?row={link.write(scenes.header)}" }
+
+// All of the sandbox is on screen, so the browser can't hide a move by scrolling.
+fn open_tall(hand: Hand) -> BrowserTab {
+  tab = hand.open(header_link())
+  tab.set_reduced_motion(true)
+  tab.resize(hand.screen_width, if hand == :finger { 3000 } else { 1800 })
+  tab
+}
+
+// Types a number in the sandbox and acts, once with Enter between the two and once without.
+fn expect_no_need_for_enter(tab: BrowserTab, panel: Str, field: Str, text: Str, act: fn()) {
+  outcomes = [true, false].map(presses_enter => {
+    tab.visit(header_link())
+    if panel != "The boxes" { tab.click(panel) }
+    tab.type(field, text)
+    if presses_enter { tab.press("enter") }
+    act()
+    tab.screen()
+  })
+
+  expect outcomes[1] == outcomes[0]
+}
+
+// The buttons and switches that have words of their own, and one of each kind of those that repeat.
+fn controls(tab: BrowserTab, panel: Str) -> List<Text> {
+  if panel == "The marks" {
+    return [css("#sandbox .marks li:first-child button"), css("#sandbox .chart")]
+  }
+
+  selector = "#sandbox :is(button, .switch)"
+  labels = tab.texts(css(selector)).filter(label => label != "")
+  labels.map(label => css(selector, text: label)) + [
+    "Remove Menu",
+    "Move Menu",
+    auto_for("Menu", :minimum),
+    css("#sandbox .kind-menu summary"),
+    field_for("Menu", :give),
+  ]
+}
+
+test "every control acts straight after typing just as it does after Enter" {
+  set_time_limit(10m)
+  hand = each(Hand.mouse, Hand.finger)
+  (panel, field, text) = each(
+    ("The boxes", field_for("Menu", :preferred), "500"),
+    ("The marks", control("sandbox", "Container width"), "300"),
+  )
+
+  tab = open_tall(hand)
+  for target in controls(tab, panel) {
+    expect_no_need_for_enter(tab, panel, field, text, () => hand.press(tab, target))
+  }
+}
+
+// Drags from the middle of an element, by `x` to the right and `y` down.
+fn drag(tab: BrowserTab, hand: Hand, target: Str, x: F64, y: F64) {
+  (page, start) = (css("#sandbox"), tab.bounding_box(target))
+  origin = tab.bounding_box(page)
+  (from_x, from_y) =
+    (start.x - origin.x + start.width / 2.0, start.y - origin.y + start.height / 2.0)
+  if hand == :finger {
+    tab.finger_down(page, from_x, from_y)
+    tab.finger_move(page, from_x + x, from_y + y)
+    tab.finger_up()
+  } else {
+    tab.point_at(page, from_x, from_y)
+    tab.pointer_down()
+    for part in [0.5, 1.0] { tab.point_at(page, from_x + x * part, from_y + y * part) }
+    tab.pointer_up()
+  }
+}
+
+test "every drag acts straight after typing just as it does after Enter" {
+  set_time_limit(5m)
+  hand = each(Hand.mouse, Hand.finger)
+  tab = open_tall(hand)
+  (minimum, width) = (field_for("Menu", :minimum), control("sandbox", "Container width"))
+
+  // As a minimum, 480 is above where the maximum is dragged to, so the order of the two shows.
+  for (field, target, x, y) in [
+    (minimum, slider_for("Menu", :maximum), -50.0, 0.0),
+    (minimum, slider_for("Menu", :maximum), 0.0, 0.0),
+    (minimum, control("sandbox", "Move Menu"), 0.0, 500.0),
+    (minimum, edge("sandbox"), -60.0, 0.0),
+    (width, edge("sandbox"), 0.0, 0.0),
+    (width, control("sandbox", "Gap"), 30.0, 0.0),
+  ] {
+    expect_no_need_for_enter(tab, "The boxes", field, "480", () => drag(tab, hand, target, x, y))
+  }
+}
+
+test "a press that slides off its control does nothing, and the typed number still counts" {
+  tab = open_tall(:mouse)
+  tab.type(control("sandbox", "Container width"), "800")
+  drag(tab, :mouse, each("Center", auto_for("Menu", :minimum)), 0.0, -60.0)
+  expect tab.address() == "/?row={link.write(scenes.header.at(800))}#sandbox"
+}
+
+test "a row with no rounds can be played straight after typing a container that gives it some" {
+  set_time_limit(2m)
+  hand = each(Hand.mouse, Hand.finger)
+  tab = hand.open("/?row={link.write(scenes.article.at(520))}")
+  (field, play) = (control("sandbox", "Container width"), button("sandbox", "Play the rounds"))
+  expect tab.is_disabled(play)
+  tab.type(field, "300")
+  drag(tab, hand, play, 0.0, 0.0)
+  expect container(tab, "sandbox") == "300" and tab.count(css("#sandbox .playing")) == 1
+  enter(tab, field, "520")
+  expect tab.is_disabled(play)
 }
