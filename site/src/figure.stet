@@ -60,9 +60,10 @@ pub view Figure(
 view ReplayButton(state: playable) {
   live is_playing = state.replayed is not none
 
+  // A button that's plainly disabled would miss the click after a number that gives it rounds.
   <button
     class="small replay"
-    disabled={state.round_count == 0}
+    aria-disabled={state.round_count == 0}
     on.click={if @is_playing { state.stop_replay() } else { state.replay() }}
   >
     if @is_playing {

@@ -1,5 +1,7 @@
 // Controls for one number.
+import browser
 import ./box { Box, Setting, widest }
+import ./typing { is_click_coming, leave_field }
 
 // A slider, and a field for an exact number. A maximum that's left blank means that there's none.
 // `on.adjust` gets `none` for auto, which any number then replaces.
@@ -33,6 +35,7 @@ pub view Knob(box: Box, setting: Setting, offers_auto: Bool, on.adjust: Int?) {
       max={setting.most}
       step={@step}
       value={box.get(setting)}
+      on.pointerdown={leave_field()}
       on.input={slide(value)}
     />
     if offers_auto and setting is :preferred | :minimum {
@@ -77,11 +80,28 @@ pub view NumberField(
 ) {
   var typed: Int? = none
   var is_edited = false
+  var is_waiting = false
+  live shown = if @is_waiting { @typed } else { number }
   live is_current = @typed.map(it => it.clamp(least, most)) == (number else most)
 
   fn enter(entry: Int?) {
     (@typed, @is_edited) = (entry, false)
-    on.enter(entry)
+    if is_click_coming() { @is_waiting = true } else { on.enter(entry) }
+  }
+
+  // A browser leaves the field as a press begins, and the number could then move the control away
+  // before the press ends. So it waits until just before the control hears its click.
+  task enter_at_click {
+    run while @is_waiting
+
+    window.on_click(_ => stop_waiting(), capture: true)
+    while is_click_coming() { _ = await Window.next_frame() }
+    stop_waiting()
+  }
+
+  fn stop_waiting() {
+    @is_waiting = false
+    on.enter(@typed)
   }
 
   // A browser reports no change if the same number is typed again, but that still replaces auto.
@@ -100,7 +120,7 @@ pub view NumberField(
     inputmode="numeric"
     aria-label={label}
     placeholder="none"
-    value={number}
+    value={@shown}
     on.beforeinput={(@typed, @is_edited) = (none, true)}
     on.change={enter(value)}
     on.keydown.enter={finish(value)}

@@ -14,6 +14,7 @@ import ./real_row { RealRow }
 import ./row { widest_gap }
 import ./scene { Scene }
 import ./scenes
+import ./typing { leave_field }
 import ./width_map { WidthMap }
 
 table Panel | label: Str {
@@ -96,6 +97,7 @@ view RowSettings(state: playable) {
         min="0"
         max={widest_gap}
         value={state.scene.gap}
+        on.pointerdown={leave_field()}
         on.input={state.show(Scene { ..state.scene, gap: value })}
       />
       <b>"{state.scene.gap} px"</b>
@@ -163,6 +165,7 @@ view BoxEditors(state: playable, on.replace: Scene) {
   }
 
   fn reorder(move: sortable.Move<Kind>) {
+    leave_field()
     var boxes: List<Box> = state.scene.boxes
     move.apply(edit boxes, box => box.kind)
     state.show(Scene { ..state.scene, boxes })

@@ -4,6 +4,7 @@ import ./box { narrowest, widest }
 import ./lane { Lane }
 import ./player { playable }
 import ./rounds { LeftoverCaption, Rounds }
+import ./typing { leave_field }
 
 pub view Stage(state: playable, shows_rounds: Bool, has_ticks: Bool) {
   live container = state.scene.container
@@ -55,6 +56,9 @@ pub view Stage(state: playable, shows_rounds: Bool, has_ticks: Bool) {
         <Lane row={line.end} pot={line.pot} scale={state.scale} justify={state.scene.justify}/>
       }
     }
+
+    // A typed number takes effect before a finger takes hold. That can move the edge away, and a
+    // tap mustn't then click what has come in its place.
     <Divider
       class="edge"
       label="Container's edge"
@@ -63,6 +67,8 @@ pub view Stage(state: playable, shows_rounds: Bool, has_ticks: Bool) {
       most={widest}
       step={10}
       style.left="{@edge_percent}%"
+      on.pointerover={if event.touch { leave_field() }}
+      on.touchend.prevent={}
       on.grab={grab()}
       on.move={move_edge(value)}
       on.release={(@grabbed_at, @zoom) = (none, 1.0)}

@@ -1,0 +1,13 @@
+// Makes a typed number and the press that follows it both count, in that order.
+import browser
+
+// Whether a mouse or a finger is down on something that acts when the press ends.
+pub fn is_click_coming() -> Bool {
+  document.query_selector(":is(a, button, label, summary, .chart):active") is not none
+}
+
+// Has a number that's being typed take effect, once the present handler is over. A finger's drag
+// doesn't move the focus by itself.
+pub fn leave_field() {
+  if document.active_element is some(field) and field.matches(".exact") { field.blur() }
+}
