@@ -2,7 +2,8 @@
 import test_tabs { BrowserTab, css }
 import ./link
 import ./reading {
-  Hand, auto_for, button, container, control, edge, enter, field_for, slider_for, try_out, widths,
+  Hand, auto_for, button, container, control, edge, enter, field_for, slider_for, tallies, try_out,
+  widths,
 }
 import ./scenes
 
@@ -163,4 +164,33 @@ test "a row with no rounds can be played straight after typing a container that 
   expect container(tab, "sandbox") == "300" and tab.count(css("#sandbox .playing")) == 1
   enter(tab, field, "520")
   expect tab.is_disabled(play)
+}
+
+test "typing a minimum and then unticking auto keeps the number" {
+  set_time_limit(2m)
+  hand = each(Hand.mouse, Hand.finger)
+  tab = hand.open("/")
+  (field, auto) =
+    (control("inside", "Story minimum, exactly"), control("inside", "Story minimum, auto"))
+  tab.type(field, "0")
+  hand.press(tab, each(auto, css("#inside .is-auto .auto")))
+  expect not tab.is_checked(auto) and tab.value(field) == "0"
+  expect widths(tab, "inside") == "160 160 160"
+  expect tab.texts(css("#inside .spilling")) == ["Its longest word spills by 80 px."]
+}
+
+test "after typing, a click unticks a ticked auto and ticks an unticked one" {
+  set_time_limit(2m)
+  hand = each(Hand.mouse, Hand.finger)
+  tab = hand.open("/")
+  try_out(tab, "sandbox", "Browser defaults")
+  (field, auto) = (field_for("Menu", :preferred), auto_for("Menu", :preferred))
+  tab.type(field, "200")
+  hand.press(tab, auto)
+  expect not tab.is_checked(auto)
+  expect tallies(tab, "sandbox") == ["200 + 380 + 200 + 20 in gaps = 800"]
+  tab.type(field, "250")
+  hand.press(tab, auto)
+  expect tab.is_checked(auto)
+  expect tallies(tab, "sandbox") == ["140 + 380 + 200 + 20 in gaps + 60 spare = 800"]
 }
