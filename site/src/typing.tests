@@ -1,5 +1,6 @@
 // A number that's typed without Enter, and the press that follows it, both count.
 import test_tabs { BrowserTab, css }
+import ./box { Setting }
 import ./link
 import ./reading {
   Hand, auto_for, button, container, control, edge, enter, field_for, slider_for, tallies, try_out,
@@ -193,4 +194,38 @@ test "after typing, a click unticks a ticked auto and ticks an unticked one" {
   hand.press(tab, auto)
   expect tab.is_checked(auto)
   expect tallies(tab, "sandbox") == ["140 + 380 + 200 + 20 in gaps + 60 spare = 800"]
+}
+
+// A typed number turns auto off and stops a replay. For these, then, Enter is no guide.
+test "whatever was typed, every auto goes to the opposite of what it showed" {
+  set_time_limit(5m)
+  hand = each(Hand.mouse, Hand.finger)
+  tab = hand.open("/?row=500_10_nowrap_menu-auto-auto-900-0-1-120-60-10")
+  for setting in [Setting.preferred, :minimum] {
+    (field, auto) = (field_for("Menu", setting), auto_for("Menu", setting))
+    word = css("#sandbox .auto:has([aria-label=\"Menu {setting.name}, auto\"])")
+    came_to = tab.value(field)
+    for target in [auto, word] {
+      for (text, kept) in [("30", "30"), (came_to, came_to), ("30px", came_to), ("", came_to)] {
+        tab.type(field, text)
+        hand.press(tab, target)
+        expect not tab.is_checked(auto) and tab.value(field) == kept
+        tab.type(field, text)
+        hand.press(tab, target)
+        expect tab.is_checked(auto) and tab.value(field) == came_to
+      }
+    }
+  }
+}
+
+test "Stop still stops straight after typing, and a key then plays the rounds again" {
+  set_time_limit(2m)
+  hand = each(Hand.mouse, Hand.finger)
+  tab = hand.open("/")
+  hand.press(tab, button("opening", "Play the rounds"))
+  tab.type(control("opening", "Container width"), "340")
+  hand.press(tab, button("opening", "Stop"))
+  expect container(tab, "opening") == "340" and tab.count(css(".playing")) == 0
+  tab.press("enter")
+  expect tab.count(css(".playing")) == 1
 }
