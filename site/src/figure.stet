@@ -60,11 +60,20 @@ pub view Figure(
 view ReplayButton(state: playable) {
   live is_playing = state.replayed is not none
 
+  // A typed number can end the replay between a press on Stop and its click. A key has no press.
+  var was_playing = false
+
+  fn toggle(by_key: Bool) {
+    shows_stop = if by_key { @is_playing } else { @was_playing }
+    if shows_stop { state.stop_replay() } else { state.replay() }
+  }
+
   // A button that's plainly disabled would miss the click after a number that gives it rounds.
   <button
     class="small replay"
     aria-disabled={state.round_count == 0}
-    on.click={if @is_playing { state.stop_replay() } else { state.replay() }}
+    on.mousedown={@was_playing = @is_playing}
+    on.click={toggle(event.click_count == 0)}
   >
     if @is_playing {
       <Icon name={icons.square}/> "Stop"

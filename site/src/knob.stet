@@ -1,7 +1,7 @@
 // Controls for one number.
 import browser
 import ./box { Box, Setting, widest }
-import ./typing { is_click_coming, leave_field }
+import ./typing { is_click_coming, is_passed_on, leave_field }
 
 // A slider, and a field for an exact number. A maximum that's left blank means that there's none.
 // `on.adjust` gets `none` for auto, which any number then replaces.
@@ -94,7 +94,7 @@ pub view NumberField(
   task enter_at_click {
     run while @is_waiting
 
-    window.on_click(_ => stop_waiting(), capture: true)
+    window.on_click(event => if not is_passed_on(event) { stop_waiting() }, capture: true)
     while is_click_coming() { _ = await Window.next_frame() }
     stop_waiting()
   }

@@ -6,6 +6,11 @@ pub fn is_click_coming() -> Bool {
   document.query_selector(":is(a, button, label, summary, .chart):active") is not none
 }
 
+// A label passes its click on to its checkbox, which only then decides which way to go.
+pub fn is_passed_on(click: Event) -> Bool {
+  click.target_element?.matches("label, label :not(input)") else false
+}
+
 // Has a number that's being typed take effect, once the present handler is over. A finger's drag
 // doesn't move the focus by itself.
 pub fn leave_field() {
