@@ -1,5 +1,7 @@
 // A finger that scrolls the page changes nothing, and one that drags a slider moves it.
+import random
 import test_tabs { BrowserTab, css }
+import ./box { Setting }
 import ./reading { Hand, auto_for, control, field_for, slider_for, try_out, widths }
 
 with test_tabs
@@ -11,6 +13,9 @@ fn swipe(tab: BrowserTab, slider: Str, across: F64, x: F64, y: F64) -> Bool {
   (from_x, from_y) = (size.width * across, size.height / 2.0)
   tab.finger_down(slider, from_x, from_y)
   before = tab.bounding_box(slider).y
+
+  // A real finger wobbles before it sets off.
+  tab.finger_move(slider, from_x + 6.0, from_y)
   tab.finger_move(slider, from_x + x, from_y + y)
   tab.finger_up()
   (tab.bounding_box(slider).y - before) / y > 0.5
@@ -35,4 +40,57 @@ test "a swipe up leaves auto on, and a drag of the handle turns it off" {
   expect tab.is_checked(auto) and tab.value(slider) == "80"
   _ = swipe(tab, slider, 0.13, 40.0, 1.0)
   expect not tab.is_checked(auto) and (try tab.value(slider).to_int()) > 200
+}
+
+fn all_sliders(tab: BrowserTab) -> List<Text> {
+  var sliders: List<Text> = [control("sandbox", "Gap")]
+  for section in "growing freezing shrinking refusing columns inside changing sandbox".words() {
+    for name in tab.texts(css("#{section} .title strong")) {
+      possible = Setting.all.map(it => control(section, "{name} {it.label.lower_ascii()}"))
+      sliders.append(possible.filter(slider => tab.count(slider) == 1))
+    }
+  }
+
+  expect sliders.size == tab.count(css("[type=range]"))
+  sliders
+}
+
+test "no swipe that scrolls changes the page, whichever slider it starts on" {
+  set_time_limit(10m)
+  tab = Hand.finger.open("/?row=500_10_nowrap_menu-auto-auto-900-0-1-120-60-10")
+  tab.click(css("#sandbox summary"))
+  before = tab.screen()
+  var rng = random.new(1)
+  for slider in all_sliders(tab) {
+    (across, slant) = (0.05 + 0.9 * rng.float(), 100.0 * rng.float() - 50.0)
+    expect swipe(tab, slider, across, slant, if rng.below(2) == 0 { -90.0 } else { 90.0 })
+    expect tab.screen() == before
+  }
+}
+
+test "a scroll doesn't even enter a number that's half typed" {
+  set_time_limit(2m)
+  tab = Hand.finger.open("/")
+  field = field_for("Menu", :preferred)
+  tab.type(field, "3")
+  expect swipe(tab, slider_for("Menu", :minimum), 0.5, 0.0, -150.0)
+  expect tab.is_focused(field) and tab.address() == "/"
+}
+
+test "a tap on a slider does nothing, and the keys and the mouse still move it after any touch" {
+  set_time_limit(2m)
+  tab = Hand.finger.open("/")
+  slider = each(slider_for("Menu", :preferred), control("sandbox", "Gap"))
+  (size, start) = (tab.bounding_box(slider), tab.value(slider))
+  for y in [1.0, size.height / 2.0, size.height - 1.0] {
+    tab.finger_down(slider, size.width * 0.8, y)
+    tab.finger_up()
+    expect tab.value(slider) == start and tab.address() == "/"
+  }
+
+  tab.press_in(slider, "home")
+  expect tab.value(slider) == "0"
+  expect swipe(tab, slider, 0.5, 0.0, -150.0)
+  tab.click(slider)
+  expect tab.value(slider) != "0"
 }
