@@ -1,7 +1,7 @@
 .knob { position: relative; display: grid; grid-template-columns: 4rem 1fr auto; gap: 8px; align-items: center; color: var(--soft-ink); font-size: 0.82rem }
 .knob > span:first-child { line-height: 1 }
 .knob + .knob { margin-top: 4px }
-input[type="range"] { width: 100%; min-width: 0; min-height: 28px }
+.knob > :global([type="range"]) { width: 100%; min-width: 0; min-height: 28px }
 .exact { width: 3.4rem; height: 28px; min-height: 0; padding: 0 6px; color: var(--ink); text-align: right }
 
 /* Every knob on a card leaves room for the checkbox, so that the sliders share a scale. */

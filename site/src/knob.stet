@@ -1,7 +1,8 @@
 // Controls for one number.
 import browser
 import ./box { Box, Setting, widest }
-import ./typing { is_click_coming, is_passed_on, leave_field }
+import ./slider { Slider }
+import ./typing { is_click_coming, is_passed_on }
 
 // A slider, and a field for an exact number. A maximum that's left blank means that there's none.
 // `on.adjust` gets `none` for auto, which any number then replaces.
@@ -28,15 +29,12 @@ pub view Knob(box: Box, setting: Setting, offers_auto: Bool, on.adjust: Int?) {
 
   <div class="knob" class.offers-auto={offers_auto} class.is-auto={box.is_auto(setting)}>
     <span aria-hidden="true">{setting.label}</span>
-    <input
-      type="range"
-      aria-label={@label}
-      min="0"
-      max={setting.most}
+    <Slider
+      label={@label}
+      number={box.get(setting)}
+      most={setting.most}
       step={@step}
-      value={box.get(setting)}
-      on.pointerdown={leave_field()}
-      on.input={slide(value)}
+      on.slide={slide(value)}
     />
     if offers_auto and setting is :preferred | :minimum {
       <label class="auto">

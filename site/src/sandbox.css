@@ -6,7 +6,7 @@
 
 .row-settings { display: flex; flex-wrap: wrap; gap: 1rem; align-items: center; margin-block: 9px 1.375rem }
 .gap { display: flex; gap: 8px; align-items: center; color: var(--soft-ink); font-size: 0.82rem; font-weight: 400 }
-.gap input { width: 7rem }
+.gap > :global(input) { width: 7rem }
 .gap b { min-width: 2.5rem; color: var(--ink) }
 
 /* The note comes and goes during a drag, so it has the margin below and moves nothing. */

@@ -14,6 +14,7 @@ import ./real_row { RealRow }
 import ./row { widest_gap }
 import ./scene { Scene }
 import ./scenes
+import ./slider { Slider }
 import ./typing { leave_field }
 import ./width_map { WidthMap }
 
@@ -91,14 +92,11 @@ view RowSettings(state: playable) {
   <div class="row-settings">
     <label class="gap">
       "Gap"
-      <input
-        type="range"
-        aria-label="Gap"
-        min="0"
-        max={widest_gap}
-        value={state.scene.gap}
-        on.pointerdown={leave_field()}
-        on.input={state.show(Scene { ..state.scene, gap: value })}
+      <Slider
+        label="Gap"
+        number={state.scene.gap}
+        most={widest_gap}
+        on.slide={state.show(Scene { ..state.scene, gap: value })}
       />
       <b>"{state.scene.gap} px"</b>
     </label>

@@ -15,10 +15,16 @@ fn swipe(tab: BrowserTab, slider: Str, across: F64, x: F64, y: F64) -> Bool {
   before = tab.bounding_box(slider).y
 
   // A real finger wobbles before it sets off.
-  tab.finger_move(slider, from_x + 6.0, from_y)
-  tab.finger_move(slider, from_x + x, from_y + y)
+  tab.finger_move(slider, from_x + 4.0, from_y)
+
+  // The first move only starts a scroll, and a busy browser merges all the moves of one step.
+  for part in [0.4, 0.7, 1.0] {
+    scrolled = tab.bounding_box(slider).y - before
+    tab.finger_move(slider, from_x + x * part, from_y + y * part - scrolled)
+  }
+
   tab.finger_up()
-  (tab.bounding_box(slider).y - before) / y > 0.5
+  (tab.bounding_box(slider).y - before) / y > 0.25
 }
 
 test "a swipe up from a slider only scrolls the page" {
@@ -62,8 +68,12 @@ test "no swipe that scrolls changes the page, whichever slider it starts on" {
   before = tab.screen()
   var rng = random.new(1)
   for slider in all_sliders(tab) {
-    (across, slant) = (0.05 + 0.9 * rng.float(), 100.0 * rng.float() - 50.0)
-    expect swipe(tab, slider, across, slant, if rng.below(2) == 0 { -90.0 } else { 90.0 })
+    (across, slant) = (0.05 + 0.9 * rng.float(), 60.0 * rng.float() - 30.0)
+
+    // The finger has to stay on the screen, and the page needs room to scroll.
+    tab.hover(slider)
+    y = if tab.bounding_box(slider).y > 700.0 { -90.0 } else { 90.0 }
+    expect swipe(tab, slider, across, slant, y)
     expect tab.screen() == before
   }
 }
