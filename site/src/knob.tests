@@ -1,6 +1,8 @@
 import random
 import test_tabs { BrowserTab, css, open_tab }
-import ./reading { control, enter, field_for, slider_for }
+import ./reading {
+  auto_for, control, enter, field_for, slider_for, tallies, try_out, verdicts, widths,
+}
 
 with test_tabs
 
@@ -142,4 +144,37 @@ test "the padding and the maximum push each other, and so do the word and the co
   tab.press("tab")
   expect tab.value(field_for("Story", :content)) == "800"
   expect notes(tab) == ["Contents here stop at 800. So 1000 became 800."]
+}
+
+// Refuses an entry as Story's minimum, in "Browser defaults" at 500 px, and leaves the field.
+fn after_refusal(text: Str) -> BrowserTab {
+  tab = open_tab("/")
+  try_out(tab, "sandbox", "Browser defaults")
+  enter(tab, control("sandbox", "Container width"), "500")
+  enter(tab, field_for("Story", :minimum), text)
+  tab.click(css("#sandbox h2"))
+  tab
+}
+
+test "passing through a field after a refused entry leaves auto on" {
+  set_time_limit(2m)
+  tab = after_refusal(each("auto", "150px", "150.5"))
+  tab.press_in(auto_for("Story", :minimum), "tab")
+  expect tab.is_focused(field_for("Story", :minimum))
+  tab.press("tab")
+  expect tab.is_checked(auto_for("Story", :minimum))
+  enter(tab, field_for("Story", :word), "300")
+  expect tallies(tab, "sandbox") == ["80 + 320 + 200 + 20 in gaps − 120 overflow = 500"]
+  expect verdicts(tab, "sandbox")[1] == "Frozen at its longest word"
+}
+
+test "after a refused entry, typing the number that's shown still turns auto off" {
+  set_time_limit(2m)
+  tab = after_refusal("150px")
+  tab.type(field_for("Story", :minimum), "120")
+  tab.press("tab")
+  expect not tab.is_checked(auto_for("Story", :minimum))
+  enter(tab, field_for("Story", :word), "300")
+  expect widths(tab, "sandbox") == "80 200 200"
+  expect tab.texts(css("#sandbox .spilling")) == ["Its longest word spills by 120 px."]
 }
