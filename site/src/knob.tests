@@ -1,7 +1,7 @@
 import random
 import test_tabs { BrowserTab, css, open_tab }
 import ./reading {
-  auto_for, control, enter, field_for, slider_for, tallies, try_out, verdicts, widths,
+  Hand, auto_for, control, enter, field_for, slider_for, tallies, try_out, verdicts, widths,
 }
 
 with test_tabs
@@ -177,4 +177,30 @@ test "after a refused entry, typing the number that's shown still turns auto off
   enter(tab, field_for("Story", :word), "300")
   expect widths(tab, "sandbox") == "80 200 200"
   expect tab.texts(css("#sandbox .spilling")) == ["Its longest word spills by 120 px."]
+}
+
+// A finger's tab is in Chromium, which tells a field of keys that edit nothing, such as Enter.
+test "nothing that's done in any field changes the row, short of typing a number" {
+  set_time_limit(10m)
+  hand = each(Hand.mouse, Hand.finger)
+  address = "/?row=500_10_nowrap_menu-auto-auto-900-0-1-120-60-10"
+  tab = hand.open(address)
+  if hand == :finger { tab.click(css("#sandbox summary")) }
+  var rng = random.new(1)
+  fields = Setting.all.map(setting => field_for("Menu", setting))
+  for field in fields + [control("sandbox", "Container width")] {
+    shown = tab.value(field)
+    refused = ["auto", "{shown}px", "150.5", "-", "", "99999999999999999999"]
+    for entry in rng.sample(refused, refused.size) + [shown] {
+      // In the last round, she only goes to the field.
+      if entry == shown { tab.focus(field) } else { tab.type(field, entry) }
+      for key in rng.sample(["enter", "end", "escape", "left"], rng.below(4)) { tab.press(key) }
+      if rng.below(2) == 0 { tab.press("tab") } else { hand.press(tab, css("#sandbox .verdict")) }
+
+      tab.press_in(field, "end")
+      tab.press(rng.sample(["home", "enter", "delete"], 1)[0])
+      tab.press("shift+tab")
+      expect tab.address() == address and tab.value(field) == shown
+    }
+  }
 }
