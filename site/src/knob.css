@@ -2,6 +2,7 @@
 .knob > span:first-child { line-height: 1 }
 .knob + .knob { margin-top: 4px }
 .knob > :global([type="range"]) { width: 100%; min-width: 0; min-height: 28px }
+.entry { display: contents }
 .exact { width: 3.4rem; height: 28px; min-height: 0; padding: 0 6px; color: var(--ink); text-align: right }
 
 /* Every knob on a card leaves room for the checkbox, so that the sliders share a scale. */

@@ -103,8 +103,10 @@ pub view NumberField(
   }
 
   // A browser reports no change if the same number is typed again, but that still replaces auto.
+  // Any other edit ends here too, even a refused one, so it can't count at a later visit.
   fn finish(text: Str) {
     if @is_edited and text.to_int() is some(entry) and number == entry { enter(entry) }
+    @is_edited = false
   }
 
   task forget_entry {
@@ -113,22 +115,24 @@ pub view NumberField(
     if not @is_current { @typed = none }
   }
 
-  <input
-    class="exact"
-    inputmode="numeric"
-    aria-label={label}
-    placeholder="none"
-    value={@shown}
-    on.beforeinput={(@typed, @is_edited) = (none, true)}
-    on.change={enter(value)}
-    on.keydown.enter={finish(value)}
-    on.blur={finish(value)}
-  />
-  <span class="note" role="status">
-    if @typed is some(entry) and @is_current and number != entry {
-      bound = if entry < least { "start at {least}" } else { "stop at {most}" }
-      "{subject} here {bound}."
-      <span class="sr-only">" So {entry} became {number.map(it => "{it}") else "none"}."</span>
-    }
+  // The field's own on.input would put its number back at each key.
+  <span class="entry" on.input={(@typed, @is_edited) = (none, true)}>
+    <input
+      class="exact"
+      inputmode="numeric"
+      aria-label={label}
+      placeholder="none"
+      value={@shown}
+      on.change={enter(value)}
+      on.keydown.enter={finish(value)}
+      on.blur={finish(value)}
+    />
+    <span class="note" role="status">
+      if @typed is some(entry) and @is_current and number != entry {
+        bound = if entry < least { "start at {least}" } else { "stop at {most}" }
+        "{subject} here {bound}."
+        <span class="sr-only">" So {entry} became {number.map(it => "{it}") else "none"}."</span>
+      }
+    </span>
   </span>
 }
