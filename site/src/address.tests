@@ -1,6 +1,6 @@
 import random
-import test_tabs { css, open_blank_tab, open_tab, wait }
-import ./reading { control, edge, tallies, try_out, widths }
+import test_tabs { BrowserTab, css, open_blank_tab, open_tab, wait }
+import ./reading { Hand, button, control, edge, tallies, try_out, widths }
 
 with test_tabs
 
@@ -92,4 +92,21 @@ test "after any step, the address brings back the row that's on show" {
     other.visit(tab.address())
     expect tallies(other, "sandbox") == tallies(tab, "sandbox")
   }
+}
+
+const last_figure = "the last figure"
+
+fn is_on_screen(tab: BrowserTab, target: Str) -> Bool { 0.0 <= tab.bounding_box(target).y < 844.0 }
+
+test "Back returns to the aside after she does what it says, and Forward to her row" {
+  set_time_limit(2m)
+  tab = Hand.mouse.open("/")
+  tab.click(last_figure)
+  try_out(tab, "sandbox", "Browser defaults")
+  tab.back()
+  wait(2s)
+  expect is_on_screen(tab, last_figure)
+  tab.forward()
+  wait(2s)
+  expect is_on_screen(tab, edge("sandbox")) and widths(tab, "sandbox") == "140 380 200"
 }
