@@ -110,3 +110,33 @@ test "Back returns to the aside after she does what it says, and Forward to her 
   wait(2s)
   expect is_on_screen(tab, edge("sandbox")) and widths(tab, "sandbox") == "140 380 200"
 }
+
+test "Back and Forward return to her places, and keep her row, whatever she has changed" {
+  set_time_limit(10m)
+  hand = each(Hand.mouse, Hand.finger)
+  tab = hand.open(each("/", "/?row=500_8_wrap_menu-120-100-160-2-3_cart-90-0-900-1-1#sandbox"))
+  var rng = random.new(1)
+  for change in rng.sample([0, 1, 2, 3, 4], 5) {
+    tab.hover(last_figure)
+    aside = tab.bounding_box(last_figure).y
+    hand.press(tab, last_figure)
+    match change {
+      0 => tab.click("Wrap")
+      1 => tab.type("Gap", "25")
+      2 => tab.press_in(edge("sandbox"), "left")
+      3 => try_out(tab, "sandbox", "A site header")
+
+      // The edge is still sliding when she goes Back.
+      else => tab.click(button("sandbox", "Four rounds"))
+    }
+
+    tab.back()
+    wait(2s)
+    expect (tab.bounding_box(last_figure).y - aside).abs() < 1.0
+    (row, address) = (tallies(tab, "sandbox"), tab.address())
+    tab.forward()
+    wait(2s)
+    expect tab.bounding_box(css("#sandbox")).y < 200.0
+    expect tallies(tab, "sandbox") == row and tab.address() == address
+  }
+}
