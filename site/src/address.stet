@@ -11,6 +11,20 @@ pub fn is_link_damaged() -> Bool { router.query("row") is not none and linked_sc
 
 pub fn remember(scene: Scene) { router.replace("?row={link.write(scene)}#sandbox") }
 
+// After Back or Forward, the router scrolls to where the reader was at that step. A change of
+// address before then would put her present place in that one's stead.
+pub fn wait_for_return() {
+  if router.arrival == :back_forward { await next_draw() }
+}
+
+// A link to the very address that's on show makes no step for Back to undo. So one that leads to
+// the sandbox first has the address name its own section. The router might put that off too long.
+pub fn set_off_from(section: Str) {
+  if window.location.hash == "#sandbox" {
+    window.history.replace_state(window.history.state, "", "#{section}")
+  }
+}
+
 pub action copy_link(scene: Scene) {
   queue if running
 

@@ -1,4 +1,5 @@
 // The essay's words. essay.tests compares the widths that they quote with their figures.
+import ./address { set_off_from }
 import ./lesson { Lesson }
 import ./sandbox { Sandbox }
 import ./scenes
@@ -71,7 +72,8 @@ pub view Freezing() {
       "Space that no box takes is " <dfn>"left over"</dfn> ", and needn’t stay at the end. It can "
       "center the boxes, or go between them, which is how a header gets its logo at the left and "
       "its cart at the right (" <code>"justify-content"</code> "). No box’s width changes. To see "
-      "that, pick “Browser defaults” in " <a href="#sandbox">"the last figure"</a>
+      "that, pick “Browser defaults” in "
+      <a href="#sandbox" on.click={set_off_from("freezing")}>"the last figure"</a>
       ", and try “Leftover space”."
     </p>
   </section>

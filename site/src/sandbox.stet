@@ -3,7 +3,7 @@ import icons { Icon }
 import extra/sortable { Sortable }
 import widgets/tabs
 import widgets/toasts
-import ./address { is_link_damaged, linked_scene, remember }
+import ./address { is_link_damaged, linked_scene, remember, wait_for_return }
 import ./box { Box, Kind, Setting }
 import ./cards { Card }
 import ./figure { Figure }
@@ -33,7 +33,9 @@ pub view Sandbox() {
   task keep_in_address {
     restart on @state.scene, @remembered
 
-    if @state.scene != @remembered { remember(@state.scene) }
+    if @state.scene == @remembered { return }
+    await wait_for_return()
+    remember(@state.scene)
   }
 
   fn start_from(starter: Scene) {
