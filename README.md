@@ -39,6 +39,16 @@ changes no box's width, line, rounds or explanation, and moves no mark.
   line stays at the left, with its spare space after it.
 - A line with nothing left over starts at the left edge under all three, even if it overflows.
 
+A row only changes when the reader asks, and never because she scrolled, moved through a field or
+had an entry refused.
+
+- A typed number takes effect at Enter, or when its field is left. If she leaves by pressing another
+  control, the number takes effect and then that control acts, once.
+- Auto and Stop do what they showed when she pressed them, whatever she has just typed.
+- A finger moves a slider by dragging sideways. **A tap on a slider's track does nothing.**
+- Back from "the last figure" returns to her place in the essay, and Forward to the sandbox, which
+  keeps her row.
+
 Below, a preferred width and a minimum are the numbers that these rules make of them. A preferred
 width may lie outside its box's limits. Brought within them, it's the *starting width*. A box's
 *share* is its exact part of the spare or missing space, before any rounding.
@@ -128,6 +138,14 @@ These are **only tested**.
 - 600 links to rows of empty boxes show the same widths, rounds, reasons and marks as they always
   have. (old_links.tests)
 - The widths that the essay quotes, the controls, and that the focus stays in sight on a narrow screen.
+- The rules above for the controls, by mouse and by Chromium's emulated touch, and on no real phone.
+  - The sandbox's buttons and switches, and one of each other kind of control, act straight after
+    typing as they do after Enter. Auto and Stop do what they showed. (typing.tests)
+  - A swipe that scrolls changes nothing, from every slider in the essay and on a sandbox card, and
+    from the gap's. (slider.tests)
+  - No kind of field changes the row for a refused entry, or for a key that edits nothing.
+    (knob.tests)
+  - Back and Forward return to her places, after five kinds of change. (address.tests)
 - A link brings back its row, and the address follows the sandbox, though in a long drag it can lag
   by a fraction of a second. Undo loses no box's numbers.
 
@@ -151,13 +169,18 @@ These are **only tested**.
 - A mark tells of every line that keeps its boxes, and of each break. It leaves out what follows from
   a break, such as another box being pushed down. But it always tells of a word that starts to spill.
 - Removing a box or picking a starter offers an Undo for ten seconds. An Undo that replaces the
-  reader's work offers one in turn.
+  reader's work offers one in turn. A starter with only its container changed gets no Undo.
+  Removals that are undone out of order may reorder the boxes.
+- A replay that opens hidden rounds may move its own button.
+- A finger on the container's edge, or on a card's handle, drags that and doesn't scroll.
 - A container is from 100 to 900 px wide, and holds one to six boxes. A box's widths stop at 900 too.
-  A maximum of 900 means none, and is left out of the copied CSS. If a field can't keep the number
-  that was typed, a note beside it says why.
+  A maximum of 900 means none, and is left out of the copied CSS. If a field can't keep the whole
+  number that was typed, a note beside it says why. Other text, such as `150px` or `150.5`, is
+  refused, and a notice at the foot of the screen only says that it isn't valid.
 - Content and a longest word stop at 800 px, and padding at 50 a side. The content and the word push
   each other along, and so do the padding and the maximum. An auto minimum pushes nothing.
-- Typing a number or moving the slider turns auto off. Turning it on changes no other field.
+- Typing a number, even the one that's shown, or moving the slider turns auto off. Turning it on
+  changes no other field.
 - An auto minimum that the maximum has cut down is still put down to the longest word, and the card
   tells of the cut. One that's all padding is put down to the padding, since `min-width: 0` wouldn't
   help. One of 0 is just called a minimum.
@@ -182,7 +205,8 @@ These are **only tested**.
 It's all in site/src. The rules have no vars or views, and build on each other in this order: box,
 slot, rounding, sharing, row, placing, line, wrapping and scene. From those, reason, explanation,
 slices, marks and curves work out what to show. player.stet has a figure's state, and essay.stet has
-the words. The longer lemmas are in site/src/proofs.
+the words. The longer lemmas are in site/src/proofs. Every slider is slider.stet's, and typing.stet
+lists the kinds of element whose click a typed number waits for.
 
 The page uses Stet's look, icons, tabs, toasts, extra/sortable, extra/code_view and the divider from
 extra/panes. It leaves out these parts:
