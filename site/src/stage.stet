@@ -4,7 +4,6 @@ import ./box { narrowest, widest }
 import ./lane { Lane }
 import ./player { playable }
 import ./rounds { LeftoverCaption, Rounds }
-import ./typing { leave_field }
 
 pub view Stage(state: playable, shows_rounds: Bool, has_ticks: Bool) {
   live container = state.scene.container
@@ -57,8 +56,7 @@ pub view Stage(state: playable, shows_rounds: Bool, has_ticks: Bool) {
       }
     }
 
-    // A typed number takes effect before a finger takes hold. That can move the edge away, and a
-    // tap mustn't then click what has come in its place.
+    // A typed number can move the edge away, and a tap mustn't click what has come in its place.
     <Divider
       class="edge"
       label="Container's edge"
@@ -67,7 +65,6 @@ pub view Stage(state: playable, shows_rounds: Bool, has_ticks: Bool) {
       most={widest}
       step={10}
       style.left="{@edge_percent}%"
-      on.pointerover={if event.touch { leave_field() }}
       on.touchend.prevent={}
       on.grab={grab()}
       on.move={move_edge(value)}

@@ -16,3 +16,14 @@ pub fn is_passed_on(click: Event) -> Bool {
 pub fn leave_field() {
   if document.active_element is some(field) and field.matches(".exact") { field.blur() }
 }
+
+// A container's edge measures its row as it's grabbed, so the number has to take effect before the
+// edge hears of the press.
+task leave_field_for_edge {
+  window.on_pointerdown(
+    press => if press.target_element?.closest(".edge") is not none { leave_field() },
+    capture: true,
+  )
+
+  await until false
+}
