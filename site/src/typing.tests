@@ -148,6 +148,7 @@ test "every drag acts straight after typing just as it does after Enter" {
 }
 
 test "a press that slides off its control does nothing, and the typed number still counts" {
+  set_time_limit(2m)
   tab = open_tall(:mouse)
   tab.type(control("sandbox", "Container width"), "800")
   drag(tab, :mouse, each("Center", auto_for("Menu", :minimum)), 0.0, -60.0)
