@@ -33,6 +33,13 @@ test "a copied link has the very latest change" {
   expect (try tab.copied()).ends_with("/?row=500_9_wrap_menu-120-100-160-2-3#sandbox")
 }
 
+test "a link may spell out what a copied one leaves out" {
+  tab = open_tab("/?row=500_10_nowrap-end_menu-120-0-900-1-1-0-0-0#sandbox")
+  expect tab.count(css("#sandbox .alert")) == 0 and widths(tab, "sandbox") == "500"
+  tab.click("Copy a link")
+  expect (try tab.copied()).ends_with("?row=500_10_nowrap_menu-120-0-900-1-1#sandbox")
+}
+
 test "a damaged link says so, until the reader makes a row of their own" {
   tab = open_tab("/?row=500_8_wrap_{each("menu-120-130", "menu-120-0-45-1-1-0-0-30")}")
   expect widths(tab, "sandbox") == "160 320 260"

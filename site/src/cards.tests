@@ -134,6 +134,14 @@ test "a picture that's wider than its maximum spills, and cuts the auto minimum"
   expect says(tab, :photo, "Its maximum cut its auto minimum to 250")
 }
 
+test "an auto minimum that the maximum has cut is still put down to the word" {
+  tab = open_tab("/?row=300_10_nowrap_story-0-auto-100-0-1-240-240-0#sandbox")
+  expect widths(tab, "sandbox") == "100"
+  expect verdicts(tab, "sandbox") == ["Held at its longest word"]
+  expect says(tab, :story, "Its longest word spills by 140 px.")
+  expect says(tab, :story, "Its maximum cut its auto minimum to 100, from word 240")
+}
+
 test "a number turns auto off, and turning it on changes no other number" {
   tab = open_tab("/?row=600_10_nowrap_menu-auto-auto-250-1-1-200-100-0")
   tab.type(slider_for("Menu", :minimum), "400")

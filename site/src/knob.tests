@@ -1,5 +1,5 @@
 import random
-import test_tabs { BrowserTab, css, open_tab }
+import test_tabs { BrowserTab, css, open_tab, role }
 import ./reading {
   Hand, auto_for, control, enter, field_for, slider_for, tallies, try_out, verdicts, widths,
 }
@@ -90,6 +90,23 @@ test "every field either keeps a typed number, or says beside itself what it bec
 
 fn notes(tab: BrowserTab) -> List<Text> {
   tab.texts(css("#sandbox .note")).filter(note => note != "")
+}
+
+test "a fraction gets a notice and no note, and each kind of number has its own note" {
+  tab = open_tab("/")
+  tab.type(field_for("Menu", :appetite), "0.5")
+  tab.press("tab")
+  expect tab.value(field_for("Menu", :appetite)) == "1" and notes(tab) == []
+  expect tab.has_text(role(:alert), "This isn't valid.")
+  enter(tab, field_for("Menu", :appetite), "9")
+  enter(tab, field_for("Story", :padding), "60")
+  enter(tab, field_for("Photo", :word), "900")
+  expect notes(tab) == [
+    "Numbers here stop at 5. So 9 became 5.",
+    "Paddings here stop at 50. So 60 became 50.",
+    "Words here stop at 800. So 900 became 800.",
+  ]
+  expect widths(tab, "sandbox") == "160 320 260"
 }
 
 test "a note goes for good once its number is changed some other way" {

@@ -1,4 +1,4 @@
-import test_tabs { css, open_tab, wait }
+import test_tabs { BrowserTab, css, open_tab, wait }
 import ./reading { button, container, control, edge, enter, tallies, try_out, widths }
 
 with test_tabs
@@ -70,4 +70,25 @@ test "Stop ends a replay, and so does moving the edge" {
   tab.press_in(edge("opening"), "left")
   wait(1s)
   expect tab.count(css(".playing")) == 0
+}
+
+test "a replay opens hidden rounds, plays them on all lines at once, and hides them again" {
+  tab = open_tab("/")
+  tab.click(button("wrapping", "Play the rounds"))
+  wait(1s)
+  for (first, second) in [("Round 1", "Round 1"), ("", "Round 2")] {
+    expect playing_on(tab, 1) == first and playing_on(tab, 2) == second
+    expect not tab.is_checked(css("#wrapping .switch input"))
+    expect widths(tab, "wrapping") == "110 480 410 180"
+    wait(2s)
+  }
+
+  expect tab.count(css("#wrapping .round")) == 0
+  expect not tab.is_checked(css("#wrapping .switch input"))
+  expect widths(tab, "wrapping") == "110 480 410 180"
+}
+
+// The title of the round that's playing on one of the wrapping figure's lines.
+fn playing_on(tab: BrowserTab, line: Int) -> Text {
+  tab.texts(css("#wrapping :nth-child({line} of .rounds) .playing .caption b")).join(" ")
 }

@@ -110,6 +110,45 @@ test "Undo brings back what was lost, and all that's been made since is one more
   expect (numbers(tab, :menu), tallies(tab, "sandbox")) == made
 }
 
+test "a starter with only its container changed gets no Undo, but one that wraps does" {
+  tab = open_tab("/")
+  enter(tab, control("sandbox", "Container width"), "333")
+  expect widths(tab, "sandbox") == "100 113 100"
+  try_out(tab, "sandbox", "Four rounds")
+  expect not tab.is_visible("Undo") and widths(tab, "sandbox") == "60 160 165 200 133 132"
+  tab.click("Wrap")
+  try_out(tab, "sandbox", "An article")
+  expect tab.is_visible("Undo")
+}
+
+test "removals that are undone out of order reorder the boxes" {
+  boxes = "logo-100-0-900-1-1_menu-100-0-900-1-1_cart-100-0-900-1-1"
+  tab = open_tab("/?row=600_10_nowrap_{boxes}#sandbox")
+  for name in ["Logo", "Menu"] {
+    tab.click("Remove {name}")
+    wait(1s)
+  }
+
+  // The oldest toast comes last.
+  for name in ["Logo", "Menu"] {
+    expect tab.has_text(css(".toast:last-child"), "{name} was removed.")
+    tab.click(css(".toast:last-child button", text: "Undo"))
+    wait(1s)
+  }
+
+  expect tab.texts(css("#sandbox .final .name")) == ["Menu", "Logo", "Cart"]
+  expect widths(tab, "sandbox") == "194 193 193"
+}
+
+test "an Undo is offered for ten seconds, and then the change stands" {
+  tab = open_tab("/")
+  tab.click("Remove Menu")
+  wait(8s)
+  expect tab.is_visible("Undo") and widths(tab, "sandbox") == "450 300"
+  wait(4s)
+  expect not tab.is_visible("Undo") and widths(tab, "sandbox") == "450 300"
+}
+
 test "the last box can't be removed" {
   tab = open_tab("/")
   tab.click("Remove Menu")

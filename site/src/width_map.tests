@@ -1,5 +1,5 @@
 import test_tabs { css, open_tab, wait }
-import ./reading { container, control, enter, spans, try_out, verdicts }
+import ./reading { container, control, enter, spans, tallies, try_out, verdicts }
 
 with test_tabs
 
@@ -58,4 +58,12 @@ test "the marks are ticks on the edge's path, in the chart's section and the san
   expect tab.count(css(".notch")) == 7
   enter(tab, control("sandbox", "Story longest word, exactly"), "100")
   expect spans(tab, "sandbox", ".notch").map(it => it.0) == [319.0]
+}
+
+test "a row that has no marks says so" {
+  tab = open_tab("/?row=500_10_nowrap_logo-50-0-900-0-1#sandbox")
+  tab.click("The marks")
+  expect tab.is_visible("This row behaves the same way from 100 to 900 px.")
+  expect tab.count(css("#sandbox .marks li")) == 0 and tab.count(css("#sandbox .notch")) == 0
+  expect tallies(tab, "sandbox") == ["50 + 450 spare = 500"]
 }
