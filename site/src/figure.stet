@@ -1,12 +1,13 @@
 // One scene to play with.
 import icons { Icon }
 import ./box { narrowest, widest }
-import ./knob { NumberField }
+import ./field { NumberField }
 import ./lane { Legend }
 import ./placing { Placed }
 import ./player { playable }
 import ./stage { Stage }
 import ./tally { Tally }
+import ./typing { Toggle }
 
 // `above` is for buttons that set the scene up, and the children go below the row.
 pub view Figure(
@@ -60,25 +61,17 @@ pub view Figure(
 view ReplayButton(state: playable) {
   live is_playing = state.replayed is not none
 
-  // A typed number can end the replay between a press on Stop and its click. A key has no press.
-  var was_playing = false
-
-  fn toggle(by_key: Bool) {
-    shows_stop = if by_key { @is_playing } else { @was_playing }
-    if shows_stop { state.stop_replay() } else { state.replay() }
-  }
-
   // A button that's plainly disabled would miss the click after a number that gives it rounds.
-  <button
+  <Toggle
     class="small replay"
     aria-disabled={state.round_count == 0}
-    on.mousedown={@was_playing = @is_playing}
-    on.click={toggle(event.click_count == 0)}
+    is_on={@is_playing}
+    on.turn={if value { state.replay() } else { state.stop_replay() }}
   >
     if @is_playing {
       <Icon name={icons.square}/> "Stop"
     } else {
       <Icon name={icons.play}/> "Play the rounds"
     }
-  </button>
+  </Toggle>
 }

@@ -2,17 +2,14 @@
 .knob > span:first-child { line-height: 1 }
 .knob + .knob { margin-top: 4px }
 .knob > :global([type="range"]) { width: 100%; min-width: 0; min-height: 28px }
-.entry { display: contents }
-.exact { width: 3.4rem; height: 28px; min-height: 0; padding: 0 6px; color: var(--ink); text-align: right }
 
 /* Every knob on a card leaves room for the checkbox, so that the sliders share a scale. */
 .offers-auto { grid-template-columns: 4rem 1fr 2.9rem auto; gap: 6px }
-.offers-auto .exact { grid-column: 4 }
+.offers-auto :global(.exact) { grid-column: 4 }
 .auto { display: flex; gap: 3px; align-items: center; min-height: 28px; color: inherit; font: inherit }
 .auto input { margin: 0 }
-.is-auto .exact { border-style: dashed; font-style: italic }
+.is-auto :global(.exact) { border-style: dashed; font-style: italic }
 
-/* A note can appear in the middle of a click elsewhere, so it mustn't move anything. */
-.note { position: absolute; top: 100%; left: 0; color: var(--alarm); font-size: 0.75rem; line-height: 14px; white-space: nowrap; pointer-events: none }
-.knob .note { top: calc(100% - 5px); right: 3.5rem; left: auto }
-.knob .note:has(*)::after { content: " ↗" / "" }
+/* A note hangs below the slider, and points at its field. */
+.knob :global(.note) { top: calc(100% - 5px); right: 3.5rem; left: auto }
+.knob :global(.note:has(*))::after { content: " ↗" / "" }

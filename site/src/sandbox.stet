@@ -164,6 +164,7 @@ view BoxEditors(state: playable, on.replace: Scene) {
     await on.replace(Scene { ..state.scene, boxes })
   }
 
+  // A finger drags a card without taking the focus, so a typed number is still in its field.
   fn reorder(move: sortable.Move<Kind>) {
     leave_field()
     var boxes: List<Box> = state.scene.boxes

@@ -1,6 +1,6 @@
 // A slider that a finger can scroll past.
 import browser
-import ./typing { leave_field }
+import ./typing { leave_field, swallow_tap }
 
 type Finger = lifted | landed(x: F64, y: F64) | dragging | scrolling
 
@@ -11,7 +11,7 @@ pub view Slider(label: Str, number: Int, most: Int, on.slide: Int, step: Int = 1
 
   fn follow(handle: EventHandle) {
     event = browser.event_of(handle)?.as<TouchEvent>() else panic("this handles touches")
-    touch = event.target_touches.first() else return lift(event)
+    touch = event.target_touches.first() else return lift(handle)
     (x, y) = (touch.client_x, touch.client_y)
     match @finger {
       :lifted => @finger = :landed(x, y)
@@ -23,13 +23,8 @@ pub view Slider(label: Str, number: Int, most: Int, on.slide: Int, step: Int = 1
     }
   }
 
-  // A typed number can move the slider away, and a tap mustn't click what has come in its place.
-  fn lift(event: TouchEvent) {
-    if @finger is :landed(..) and event.cancelable {
-      event.prevent_default()
-      leave_field()
-    }
-
+  fn lift(handle: EventHandle) {
+    if @finger is :landed(..) { swallow_tap(handle) }
     @finger = :lifted
   }
 

@@ -4,6 +4,7 @@ import ./box { narrowest, widest }
 import ./lane { Lane }
 import ./player { playable }
 import ./rounds { LeftoverCaption, Rounds }
+import ./typing { Part, swallow_tap }
 
 pub view Stage(state: playable, shows_rounds: Bool, has_ticks: Bool) {
   live container = state.scene.container
@@ -56,7 +57,7 @@ pub view Stage(state: playable, shows_rounds: Bool, has_ticks: Bool) {
       }
     }
 
-    // A typed number can move the edge away, and a tap mustn't click what has come in its place.
+    // The edge measures its row as it's grabbed.
     <Divider
       class="edge"
       label="Container's edge"
@@ -65,7 +66,8 @@ pub view Stage(state: playable, shows_rounds: Bool, has_ticks: Bool) {
       most={widest}
       step={10}
       style.left="{@edge_percent}%"
-      on.touchend.prevent={}
+      data-typing={Part.grabbed.name}
+      on.touchend={swallow_tap(event.handle)}
       on.grab={grab()}
       on.move={move_edge(value)}
       on.release={(@grabbed_at, @zoom) = (none, 1.0)}

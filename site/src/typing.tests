@@ -1,5 +1,5 @@
 // A number that's typed without Enter, and the press that follows it, both count.
-import test_tabs { BrowserTab, css }
+import test_tabs { BrowserTab, css, wait }
 import ./box { Setting }
 import ./link
 import ./reading {
@@ -153,6 +153,19 @@ test "a press that slides off its control does nothing, and the typed number sti
   tab.type(control("sandbox", "Container width"), "800")
   drag(tab, :mouse, each("Center", auto_for("Menu", :minimum)), 0.0, -60.0)
   expect tab.address() == "/?row={link.write(scenes.header.at(800))}#sandbox"
+}
+
+test "a container that's typed while the edge slides still counts, after a slow press" {
+  set_time_limit(2m)
+  tab = Hand.mouse.open("/")
+  tab.click(button("opening", "Too tight"))
+  tab.type(control("opening", "Container width"), "400")
+  tab.point_at(button("opening", "Play the rounds"), 5.0, 5.0)
+  tab.pointer_down()
+  wait(200ms)
+  tab.pointer_up()
+  wait(1s)
+  expect container(tab, "opening") == "400"
 }
 
 test "a row with no rounds can be played straight after typing a container that gives it some" {

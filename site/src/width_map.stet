@@ -4,6 +4,7 @@ import ./curves { Curve, all_slots, ceiling, curves_of }
 import ./lane { KindIcon }
 import ./marks { Mark }
 import ./player { playable }
+import ./typing { Part }
 
 pub view WidthMap(state: playable) {
   live curves = curves_of(state.row, state.marks)
@@ -48,7 +49,12 @@ view Chart(state: playable, marks: [Mark], curves: [Curve]) {
   <p class="axes"><span>"↑ Each box’s width"</span><span>"The container’s width →"</span></p>
 
   // A click is only a shortcut. The keyboard has the edge itself, and the list of marks.
-  <div class="chart" role="presentation" on.click={go_to(event.x / max(event.width, 1.0))}>
+  <div
+    class="chart"
+    role="presentation"
+    data-typing={Part.clicked.name}
+    on.click={go_to(event.x / max(event.width, 1.0))}
+  >
     <svg
       viewBox="0 0 {state.scale.span} {@top}"
       preserveAspectRatio="none"
