@@ -3,7 +3,6 @@ import icons { Icon }
 import ./box { narrowest, widest }
 import ./field { NumberField }
 import ./lane { Legend }
-import ./placing { Placed }
 import ./player { playable }
 import ./stage { Stage }
 import ./tally { Tally }
@@ -39,7 +38,7 @@ pub view Figure(
     <div class="bar">
       <div class="tallies">
         for i, line in state.lines key i {
-          <Tally placed={Placed { row: line.end, justify: state.scene.justify }}/>
+          <Tally placed={state.scene.finished(line)}/>
         }
       </div>
       <span class="container">

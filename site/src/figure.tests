@@ -34,7 +34,7 @@ test "it does so with the leftover space elsewhere too, and each slice leads to 
 }
 
 fn has_space_left(scene: Scene) -> Bool {
-  plain_lines(scene).any(line => line.boxes.size > 1 and line.slack > 0 and line.leftover() > 0)
+  plain_lines(scene).any(line => line.boxes.size > 1 and line.slack > 0 and line.misfit() > 0)
 }
 
 fn check_figure(tab: BrowserTab, scene: Scene) {
@@ -54,8 +54,8 @@ fn check_numbers(tab: BrowserTab, scene: Scene) {
   lines = plain_lines(scene)
   widths = lines.flat_map(line => lanes(line)).flat_map(row => row)
   expect tab.texts(css("#sandbox .lane .width")) == widths.map(width => "{width}")
-  expect tab.texts(css("#sandbox .final .leftover span"))
-    == lines.flat_map(line => leftover_labels(line, scene))
+  expect tab.texts(css("#sandbox .final .stretch span"))
+    == lines.flat_map(line => stretch_labels(line, scene))
   expect tab.texts(css("#sandbox .widened"))
     == lines.flat_map(line => gaps_of(line, scene)).filter(gap => gap > scene.gap).map(it => "{it}")
   expect tab.texts(css("#sandbox .wish")) == scene.boxes.filter_map(wish_of)
@@ -83,10 +83,10 @@ fn spares_of(line: PlainLine, scene: Scene) -> List<Int> {
   [spaces[0], spaces[line.boxes.size]].filter(pixels => pixels > 0)
 }
 
-fn overflows(line: PlainLine) -> Bool { line.slack < 0 and line.leftover() > 0 }
+fn overflows(line: PlainLine) -> Bool { line.slack < 0 and line.misfit() > 0 }
 
-fn leftover_labels(line: PlainLine, scene: Scene) -> List<Text> {
-  if overflows(line) { return ["{line.leftover()} overflow"] }
+fn stretch_labels(line: PlainLine, scene: Scene) -> List<Text> {
+  if overflows(line) { return ["{line.misfit()} overflow"] }
   spares_of(line, scene).map(pixels => "{pixels} spare")
 }
 
@@ -95,7 +95,7 @@ fn sum_for(line: PlainLine, scene: Scene) -> Text {
   (gaps, spare) = (gaps_of(line, scene).sum(), spares_of(line, scene).sum())
   if gaps > 0 { sum += " + {gaps} in gaps" }
   if spare > 0 { sum += " + {spare} spare" }
-  if overflows(line) { sum += " − {line.leftover()} overflow" }
+  if overflows(line) { sum += " − {line.misfit()} overflow" }
   "{sum} = {scene.container}"
 }
 
@@ -141,10 +141,8 @@ fn places(widths: [Int], scene: Scene) -> List<(F64, F64)> {
     right += scene.gap + width
   }
 
-  leftover = (scene.container - right).abs()
-  if leftover > 0 {
-    found.push((F64(min(right, scene.container)), F64(leftover)))
-  }
+  misfit = (scene.container - right).abs()
+  if misfit > 0 { found.push((F64(min(right, scene.container)), F64(misfit))) }
 
   found
 }

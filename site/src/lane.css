@@ -2,7 +2,7 @@
 .final { --pitch: min(16px, var(--tracks-height) / var(--words)); height: calc(84px + var(--words) * var(--pitch)) }
 
 /* These have no borders or padding, which would make a narrow one wider than its number. */
-.box, .leftover, .widened {
+.box, .stretch, .widened {
   position: absolute;
   inset-block: 0;
   display: flex;
@@ -71,12 +71,13 @@
 li { --color: var(--soft-ink); --deep: var(--soft-ink) }
 li i { width: 20px; height: 10px }
 
-.leftover { background: repeating-linear-gradient(-45deg, var(--stripe) 0 2px, transparent 2px 7px) }
-.leftover span { position: absolute; z-index: 6; bottom: -10px; left: 0; padding: 0 7px; border-radius: 99px; color: var(--sheet); font-weight: 700; line-height: 18px }
+.stretch { background: repeating-linear-gradient(-45deg, var(--stripe) 0 2px, transparent 2px 7px) }
+.stretch span { position: absolute; z-index: 6; bottom: -10px; left: 0; padding: 0 7px; border-radius: 99px; color: var(--sheet); font-weight: 700; line-height: 18px }
 .far span { right: 0; left: auto }
 
-/* The second of two labels ends at the edge, or as far past it as it must to clear the first. */
-.second span { right: min(0px, var(--container) - 12em); left: auto }
+/* The second of two labels ends at the edge, or as far past it as it must to clear the first.
+   --right is the distance from the container's left edge to the end of the stretch. */
+.stretch + .stretch span { right: min(0px, var(--right) - 12em); left: auto }
 
 .spare span { background: var(--soft-ink) }
 .overflow span { background: var(--alarm) }

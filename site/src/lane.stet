@@ -1,58 +1,82 @@
-// Draws one row of boxes, with its spare space or overflow.
+// Draws one row of boxes: a thin strip for each step of the sharing, and then the finished row.
 import icons { Icon }
 import ./box { Box, Kind }
-import ./placing { Justify, Placed }
+import ./placing { Placed }
 import ./row { Row }
 import ./scale { Scale }
 import ./slot { Pot, Slot }
 import ./words { signed }
 
-// A row that leads to a next one is a thin strip, which shows a step on the way. `pot` is what
-// was shared to make this row.
-pub view Lane(
-  row: Row,
-  pot: Pot,
-  scale: Scale,
-  justify: Justify = :end,
-  next: read Row? = none,
-  is_too_much: Bool = false,
-) {
-  (is_final, placed) = (next is none, Placed { row, justify })
+// A step on the way to the `next` row. `pot` is what was shared to make this one.
+pub view Strip(row: Row, next: Row, pot: Pot, scale: Scale, is_too_much: Bool = false) {
+  placed = Placed.packed(row)
 
-  <div class="lane" class.final={is_final} style.--words="{word_count(row.slots)}">
+  <div class="lane">
     for i, slot in row.slots key slot.box.kind {
-      <div
-        class="box kind-{slot.box.kind.name}"
-        class.frozen={slot.is_frozen()}
-        class.held={slot.is_held(pot)}
-        class.crossed={placed.right_of(i) > row.container}
-        class.zero={slot.width() == 0}
-        style.--index="{i}"
-        style.left="{scale.percent(placed.left_of(i))}%"
-        style.width="{scale.percent(slot.width())}%"
-      >
-        if is_final and slot.box.side_padding > 0 { <Padding slot={slot}/> }
-        if slot.moved > 0 and slot.mode == :growing {
-          <div class="gain" style.width="{F64(slot.moved) * 100.0 / F64(slot.width())}%"></div>
-        }
-        if next is some(after) {
-          <Strip slot={slot} is_held={slot.is_held(pot)} next={after.slots[i]}/>
-        } else {
-          <div class="face"><Face slot={slot} is_held={slot.is_held(pot)}/></div>
-        }
-      </div>
+      <BoxShape placed={placed} index={i} pot={pot} scale={scale}>
+        <Gain slot={slot}/>
+        <StripLabel slot={slot} is_held={slot.is_held(pot)} next={next.slots[i]}/>
+      </BoxShape>
+    }
+    if row.misfit() > 0 {
+      <Stretch
+        kind={if is_too_much { :too_much } else if row.spare() > 0 { :spare } else { :overflow }}
+        left={row.container - row.spare()}
+        pixels={row.misfit()}
+        scale={scale}
+        has_label={false}
+      />
+    }
+  </div>
+}
+
+// `pot` is what was shared last.
+pub view FinishedRow(placed: Placed, pot: Pot, scale: Scale) {
+  (row, before, after) = (placed.row, placed.before(), placed.after())
+
+  <div class="lane final" style.--words="{word_count(row.slots)}">
+    for i, slot in row.slots key slot.box.kind {
+      <BoxShape placed={placed} index={i} pot={pot} scale={scale}>
+        if slot.box.side_padding > 0 { <Padding slot={slot}/> }
+        <Gain slot={slot}/>
+        <Face slot={slot} is_held={slot.is_held(pot)}/>
+      </BoxShape>
     }
     if placed.spread() > 0 { <WidenedGaps placed={placed} scale={scale}/> }
-    if placed.before() > 0 {
-      <div class="leftover spare" style.left="0" style.width="{scale.percent(placed.before())}%">
-        <span>"{placed.before()} spare"</span>
-      </div>
+    if before > 0 {
+      <Stretch kind={:spare} left={0} pixels={before} scale={scale}/>
     }
-    if placed.after() + row.overflow() > 0 {
-      <Leftover placed={placed} scale={scale} has_label={is_final} is_too_much={is_too_much}/>
+    if after > 0 {
+      <Stretch kind={:spare} left={row.container - after} pixels={after} scale={scale}/>
     }
-    if is_final { <Words placed={placed} scale={scale}/> }
+    if row.overflow() > 0 {
+      <Stretch kind={:overflow} left={row.container} pixels={row.overflow()} scale={scale}/>
+    }
+    <Words placed={placed} scale={scale}/>
   </div>
+}
+
+view BoxShape(placed: Placed, index: Int, pot: Pot, scale: Scale, children: view()) {
+  slot = placed.row.slots[index]
+
+  <div
+    class="box kind-{slot.box.kind.name}"
+    class.frozen={slot.is_frozen()}
+    class.held={slot.is_held(pot)}
+    class.crossed={placed.right_of(index) > placed.row.container}
+    class.zero={slot.width() == 0}
+    style.--index="{index}"
+    style.left="{scale.percent(placed.left_of(index))}%"
+    style.width="{scale.percent(slot.width())}%"
+  >
+    children()
+  </div>
+}
+
+view Gain(slot: Slot) {
+  if slot.moved > 0 and slot.mode == :growing {
+    <div class="gain" style.width="{F64(slot.moved) * 100.0 / F64(slot.width())}%"></div>
+  }
 }
 
 fn word_count(slots: [Slot]) -> Int { slots.count(slot => slot.box.word > 0) }
@@ -93,28 +117,24 @@ pub view Legend(boxes: [Box]) {
   }
 }
 
-// The stretch between the last box's end and the container's edge. Its label hangs toward the
-// middle of the figure, where there's room for it even if the stretch is a single pixel.
-view Leftover(placed: Placed, scale: Scale, has_label: Bool, is_too_much: Bool) {
-  row = placed.row
-  (left, pixels) = (scale.percent(row.container - placed.after()), placed.after() + row.overflow())
-  word: Literal = if is_too_much {
-    "too-much"
-  } else if row.spare() > 0 {
-    "spare"
-  } else {
-    "overflow"
-  }
+// `too_much` is what a round has handed out, or cut, beyond what there was to share.
+table StretchKind | word: Literal {
+  spare           | "spare"
+  overflow        | "overflow"
+  too_much        | "too-much"
+}
 
+// What lies between the boxes and an edge of the container. Its label hangs toward the middle of
+// the figure, where there's room for it even if the stretch is a single pixel.
+view Stretch(kind: StretchKind, left: Int, pixels: Int, scale: Scale, has_label: Bool = true) {
   <div
-    class="leftover {word}"
-    class.far={left > 50.0}
-    class.second={placed.before() > 0}
-    style.left="{left}%"
+    class="stretch {kind.word}"
+    class.far={scale.percent(left) > 50.0}
+    style.left="{scale.percent(left)}%"
     style.width="{scale.percent(pixels)}%"
-    style.--container="{F64(row.container) * 100.0 / F64(pixels)}%"
+    style.--right="{F64(left + pixels) * 100.0 / F64(pixels)}%"
   >
-    if has_label { <span>"{pixels} {word}"</span> }
+    if has_label { <span>"{pixels} {kind.word}"</span> }
   </div>
 }
 
@@ -134,24 +154,26 @@ view WidenedGaps(placed: Placed, scale: Scale) {
 }
 
 view Face(slot: Slot, is_held: Bool) {
-  if slot.moved > 0 {
-    <span class="change">{signed(slot.width() - slot.box.preferred_width())}</span>
-  }
-  <span class="name">
-    if slot.is_frozen() {
-      <Icon name={icons.snowflake}/>
-    } else if is_held {
-      <Icon name={icons.lock}/>
-    } else {
-      <KindIcon kind={slot.box.kind}/>
+  <div class="face">
+    if slot.moved > 0 {
+      <span class="change">{signed(slot.width() - slot.box.preferred_width())}</span>
     }
-    <span>{slot.box.name()}</span>
-  </span>
-  <b class="width">"{slot.width()}"</b>
+    <span class="name">
+      if slot.is_frozen() {
+        <Icon name={icons.snowflake}/>
+      } else if is_held {
+        <Icon name={icons.lock}/>
+      } else {
+        <KindIcon kind={slot.box.kind}/>
+      }
+      <span>{slot.box.name()}</span>
+    </span>
+    <b class="width">"{slot.width()}"</b>
+  </div>
 }
 
 // The label keeps to the part of the box that the next round's slice doesn't cover.
-view Strip(slot: Slot, is_held: Bool, next: Slot) {
+view StripLabel(slot: Slot, is_held: Bool, next: Slot) {
   kept = if next.width() < slot.width() { F64(next.width()) / F64(slot.width()) } else { 1.0 }
 
   <div class="label" style.width="{kept * 100.0}%">

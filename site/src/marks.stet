@@ -58,7 +58,7 @@ fn new_spills(before: [Line], after: [Line]) -> List<Text> {
 }
 
 fn changes(before: Line, after: Line, name: Str) -> List<Text> {
-  (verb, leftover) = match after.mode() {
+  (verb, misfit) = match after.mode() {
     :growing => ("grow", "{name} has space left over")
     :shrinking => ("shrink", "{name} overflows")
     :fitting => return []
@@ -83,7 +83,7 @@ fn changes(before: Line, after: Line, name: Str) -> List<Text> {
     found.push(said_of(frozen, "freezes at its {limit.label}", "freeze at their {limit.plural}"))
   }
 
-  if before.end.leftover() == 0 and after.end.leftover() > 0 { found.push(leftover) }
+  if before.end.misfit() == 0 and after.end.misfit() > 0 { found.push(misfit) }
   found
 }
 

@@ -113,7 +113,7 @@ fn behavior(scene: Scene) -> List<(List<Text>, Bool)> {
         line.end.slots.size,
         i => "{headline(reason_for(line, i))} {line.end.slots[i].spill() > 0}",
       ),
-      line.end.leftover() > 0,
+      line.end.misfit() > 0,
     )
   )
 }
@@ -145,14 +145,14 @@ test "a mark says all that the model does a pixel further on, and no more" (samp
 
 fn check_sentences(said: [Text], scene: Scene, step: Int) {
   (here, next) = (plain_lines(scene), plain_lines(scene.at(scene.container + step)))
-  (starts, leftover) = if step < 0 {
+  (starts, misfit) = if step < 0 {
     ("to shrink", "overflows")
   } else {
     ("to grow", "has space left over")
   }
 
   var wrapping = List<Kind>(), starting = List<Kind>(), freezing = List<PlainBox>()
-  var leftovers = List<Text>()
+  var misfits = List<Text>()
   for at, line in next {
     was = here.first_where(it => it.boxes[0].box == line.boxes[0].box) else continue
     if line.boxes.size < was.boxes.size {
@@ -169,7 +169,7 @@ fn check_sentences(said: [Text], scene: Scene, step: Int) {
     }
 
     name = if next.size == 1 { "the row" } else { "line {at + 1}" }
-    if was.leftover() == 0 and line.leftover() > 0 { leftovers.push("{name} {leftover}") }
+    if was.misfit() == 0 and line.misfit() > 0 { misfits.push("{name} {misfit}") }
   }
 
   expect named(said, "to the next line") == wrapping
@@ -182,7 +182,7 @@ fn check_sentences(said: [Text], scene: Scene, step: Int) {
       == freezing.filter(it => it.stops.last() == limit).map(it => it.box.kind)
   }
 
-  expect said.filter(it => it.ends_with(leftover)) == leftovers
+  expect said.filter(it => it.ends_with(misfit)) == misfits
 }
 
 // The boxes that are named in the sentences that have this phrase.

@@ -31,7 +31,7 @@ pub fn PlainLine.frozen(self) -> List<PlainBox> { @boxes.filter(it => it.frozen_
 pub fn PlainLine.space(self) -> Int { @rows[0].sum() + @slack }
 
 // The spare space or the overflow that the line ends with.
-pub fn PlainLine.leftover(self) -> Int { (@space() - @boxes.sum(it => it.width)).abs() }
+pub fn PlainLine.misfit(self) -> Int { (@space() - @boxes.sum(it => it.width)).abs() }
 
 // The space before each box, and then after the last. The leftover pixels are dealt out one at a
 // time, from the left, among the spaces that may have them.
@@ -45,7 +45,7 @@ pub fn PlainLine.spaces(self, gap: Int, justify: Justify) -> List<Int> {
   }
 
   if @slack > 0 {
-    for pixel in 0..@leftover() { spaces[takers[pixel % takers.size]] += 1 }
+    for pixel in 0..@misfit() { spaces[takers[pixel % takers.size]] += 1 }
   }
 
   spaces
@@ -151,7 +151,7 @@ fn PlainLine.offer_shares(edit self) {
 }
 
 fn PlainLine.hand_out_odd_pixels(edit self) {
-  odd = @leftover()
+  odd = @misfit()
   queue = List
     .filled_by(@boxes.size, i => i)
     .filter(i => @boxes[i].is_sharing())

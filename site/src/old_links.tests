@@ -6,6 +6,7 @@ import ./box { Kind, widest }
 import ./explanation { explain, headline }
 import ./link
 import ./marks { marks_of }
+import ./placing { Placed }
 import ./reason { reason_for }
 import ./scene { Scene }
 import ./slices { round_caption, slices_between, start_caption }
@@ -39,7 +40,8 @@ fn all_that_shows(scene: Scene) -> List<Text> {
     shown.push(start_caption(line))
     for round, row in line.rounds {
       shown.push(round_caption(line, round))
-      shown += slices_between(line.before(round), row).map(it => "{it.size} {it.from} {it.to}")
+      shown += slices_between(line.before(round), Placed.packed(row))
+        .map(it => "{it.size} {it.from} {it.to}")
       shown += row.slots.map(slot => "{slot.width()} {slot.is_frozen()}")
     }
 

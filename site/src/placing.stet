@@ -9,7 +9,11 @@ pub table Justify | label: Str   | css: Literal {
   between         | "Between"    | "space-between"
 }
 
+// A row as it's drawn. `Scene.finished` gives the one that a line ends with.
 pub data Placed { row: Row, justify: Justify }
+
+// Until the sharing is over, a row's boxes stay packed at the left.
+pub fn Placed.packed(row: Row) -> Placed { Placed { row, justify: :end } }
 
 // The spare space before the first box. As in the sharing, an odd pixel goes to the left.
 pub fn Placed.before(self) -> Int {

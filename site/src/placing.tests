@@ -11,7 +11,7 @@ fn lefts(placed: Placed) -> List<Int> {
 }
 
 fn places(scene: Scene, justify: Justify) -> List<List<Int>> {
-  scene.lines().map(line => lefts(Placed { row: line.end, justify }))
+  scene.lines().map(line => lefts(Scene { ..scene, justify }.finished(line)))
 }
 
 const defaults = scenes.starters[4].scene

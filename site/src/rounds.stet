@@ -1,7 +1,7 @@
 // Draws how a line came to be: its starting widths, and then the slices that each round moves.
-import ./lane { Lane }
+import ./lane { FinishedRow, Strip }
 import ./line { Line }
-import ./placing { Justify, Placed }
+import ./placing { Placed }
 import ./row { Row }
 import ./scale { Scale }
 import ./slices {
@@ -12,7 +12,7 @@ import ./slot { Pot, pot_of }
 // Before the first round, every share is 0.
 const nothing_yet = Pot { pixels: 0, weight: 1 }
 
-pub view Rounds(line: Line, justify: Justify, scale: Scale, replayed: Int?) {
+pub view Rounds(line: Line, finished: Placed, scale: Scale, replayed: Int?) {
   is_plain = line.boxes().all(box => box.starting_limit() is none)
 
   <div class="rounds">
@@ -21,26 +21,27 @@ pub view Rounds(line: Line, justify: Justify, scale: Scale, replayed: Int?) {
       words={start_caption(line)}
     />
     <Wishes start={line.start} scale={scale}/>
-    <Lane
+    <Strip
       row={line.start}
+      next={line.rounds.first() else line.end}
       pot={nothing_yet}
       scale={scale}
-      next={line.rounds.first() else line.end}
     />
     for round, row in line.rounds key round {
+      is_last = round + 1 == line.rounds.size
       <Round
         line={line}
         round={round}
-        justify={justify}
+        after={if is_last { finished } else { Placed.packed(row) }}
         scale={scale}
         is_playing={replayed == round}
       />
-      if line.rounds.get(round + 1) is some(next) {
-        <Lane
+      if not is_last {
+        <Strip
           row={row}
+          next={line.rounds[round + 1]}
           pot={pot_of(line.before(round).slots, line.amount)}
           scale={scale}
-          next={next}
           is_too_much={too_much(line, row) > 0}
         />
       }
@@ -48,15 +49,15 @@ pub view Rounds(line: Line, justify: Justify, scale: Scale, replayed: Int?) {
     if line.rounds.is_empty() {
       <div class="round">
         <Caption title="No rounds" words={idle_caption(line)}/>
-        <LeftoverCaption row={line.end} justify={justify}/>
+        <LeftoverCaption placed={finished}/>
       </div>
     }
-    <Lane row={line.end} pot={line.pot} scale={scale} justify={justify}/>
+    <FinishedRow placed={finished} pot={line.pot} scale={scale}/>
   </div>
 }
 
-pub view LeftoverCaption(row: Row, justify: Justify) {
-  if leftover_caption(Placed { row, justify }) is some(words) {
+pub view LeftoverCaption(placed: Placed) {
+  if leftover_caption(placed) is some(words) {
     <Caption class="placing" title="Leftover space" words={words}/>
   }
 }
@@ -80,10 +81,9 @@ view Wishes(start: Row, scale: Scale) {
   }
 }
 
-view Round(line: Line, round: Int, justify: Justify, scale: Scale, is_playing: Bool) {
-  // Only the last round leads to the finished row, where the leftover space has been placed.
-  live placing = if round + 1 == line.rounds.size { justify } else { Justify.end }
-  live moving = slices_between(line.before(round), line.rounds[round], justify: @placing)
+// `after` is the row that the round leads to, as it's drawn below.
+view Round(line: Line, round: Int, after: Placed, scale: Scale, is_playing: Bool) {
+  live moving = slices_between(line.before(round), after)
   live is_undoing = too_much(line, line.before(round)) > 0
   live is_cutting = (line.mode() == :shrinking) != @is_undoing
 
@@ -104,7 +104,7 @@ view Round(line: Line, round: Int, justify: Justify, scale: Scale, is_playing: B
       </div>
     }
     <Caption title="Round {round + 1}" words={round_caption(line, round)}/>
-    <LeftoverCaption row={line.end} justify={@placing}/>
+    <LeftoverCaption placed={after}/>
   </div>
 }
 

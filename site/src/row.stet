@@ -20,8 +20,8 @@ pub fn Row.spare(self) -> Int { max(@container - @used(), 0) }
 
 pub fn Row.overflow(self) -> Int { max(@used() - @container, 0) }
 
-// The spare space or the overflow, since a row never has both.
-pub fn Row.leftover(self) -> Int { @spare() + @overflow() }
+// How far the row is from an exact fit: its spare space or its overflow, since it never has both.
+pub fn Row.misfit(self) -> Int { @spare() + @overflow() }
 
 pub fn Row.left_of(self, index: Int) -> Int {
   require 0 <= index < @slots.size

@@ -1,7 +1,7 @@
 // Fits a scene into its figure. Everything is placed in percent, so no drawing has to be measured.
 import ./box { narrowest, widest }
 import ./line { Line }
-import ./placing { Justify, Placed }
+import ./placing { Placed }
 import ./scene { Scene }
 
 // This leaves room for the handle when the container is at its widest.
@@ -17,7 +17,9 @@ pub fn Scale.new(scene: Scene) -> Scale {
   is_plain = scene.boxes.all(box => box.starting_limit() is none and box.word == 0)
   var longest = widest
   for width in (if is_plain { widest } else { narrowest })..=widest {
-    for line in scene.at(width).lines() { longest = max(longest, reach(line, scene.justify)) }
+    for line in scene.at(width).lines() {
+      longest = max(longest, reach(line, scene.finished(line)))
+    }
   }
 
   Scale { span: longest + margin }
@@ -25,13 +27,12 @@ pub fn Scale.new(scene: Scene) -> Scale {
 
 // A round may hand out too much, a box may prefer more than it's allowed, and a word may spill. All
 // of that is drawn.
-fn reach(line: Line, justify: Justify) -> Int {
-  placed = Placed { row: line.end, justify }
+fn reach(line: Line, finished: Placed) -> Int {
   var furthest = line.start.used()
   for row in line.rounds { furthest = max(furthest, row.used()) }
   for i, slot in line.start.slots {
     furthest = max(furthest, line.start.left_of(i) + slot.box.get(:preferred))
-    furthest = max(furthest, placed.left_of(i) + slot.box.side_padding + slot.box.word)
+    furthest = max(furthest, finished.left_of(i) + slot.box.side_padding + slot.box.word)
   }
 
   furthest

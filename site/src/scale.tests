@@ -1,5 +1,6 @@
 import ./box { Box }
 import ./model { asked_of, plain_lines }
+import ./placing { Justify }
 import ./samples { Sample }
 
 test "every round, preferred width and word fits in the figure" (sample: Sample, justify: Justify) {

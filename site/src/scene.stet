@@ -1,7 +1,7 @@
 // All that a reader can change in one figure.
 import ./box { Box, Kind, Setting }
 import ./line { Line, wanted_width }
-import ./placing { Justify }
+import ./placing { Justify, Placed }
 import ./row { Container, Gap }
 import ./wrapping { wrap }
 
@@ -68,6 +68,9 @@ pub fn Scene.lines(self) -> List<Line> {
 
   lines
 }
+
+// The row that one of the scene's lines ends with, once its leftover space has been placed.
+pub fn Scene.finished(self, line: Line) -> Placed { Placed { row: line.end, justify: @justify } }
 
 // A line has its boxes' widths and rounds, and all that their explanations are made from.
 pub proof fn lines_ignore_justify(scene: Scene, justify: Justify) {

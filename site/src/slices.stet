@@ -2,7 +2,7 @@
 import ./box { Kind, Limit }
 import ./explanation { space_word }
 import ./line { Line }
-import ./placing { Justify, Placed }
+import ./placing { Placed }
 import ./row { Row }
 import ./slot { pot_of }
 import ./words { clause, listed }
@@ -11,15 +11,14 @@ import ./words { clause, listed }
 pub data Portion { key kind: Kind, size: Int, is_cut: Bool, from: Int, to: Int }
 
 // A slice that a box gains comes from past the end of the row, and goes to the end of that box. One
-// that's cut goes the other way. `justify` is how `after` is drawn.
-pub fn slices_between(before: Row, after: Row, justify: Justify = :end) -> List<Portion> {
-  placed = Placed { row: after, justify }
-  var found = List<Portion>(), source = before.used(), exit = after.used()
-  for i, slot in after.slots {
+// that's cut goes the other way.
+pub fn slices_between(before: Row, after: Placed) -> List<Portion> {
+  var found = List<Portion>(), source = before.used(), exit = after.row.used()
+  for i, slot in after.row.slots {
     change = slot.width() - before.slots[i].width()
     (kind, size) = (slot.box.kind, change.abs())
     if change > 0 {
-      found.push(Portion { kind, size, is_cut: false, from: source, to: placed.right_of(i) - size })
+      found.push(Portion { kind, size, is_cut: false, from: source, to: after.right_of(i) - size })
       source += size
     } else if change < 0 {
       found.push(Portion { kind, size, is_cut: true, from: before.right_of(i) - size, to: exit })
@@ -63,7 +62,7 @@ fn task_of(line: Line, round: Int) -> Text {
     ("cut", "cut", "give")
   }
 
-  left = line.before(round).leftover()
+  left = line.before(round).misfit()
   if round == 0 {
     ahead = if line.amount > left { ", counting {line.amount - left} already {done}" } else { "" }
     return "{line.amount} px to {verb}{ahead}"

@@ -1,5 +1,6 @@
 import ./box { Box }
 import ./model { PlainLine, minimum_of, plain_lines, preferred_of }
+import ./placing { Justify }
 import ./row { Container }
 import ./samples { Sample }
 import ./scenes
@@ -7,7 +8,8 @@ import ./scenes
 fn opening(container: Container) -> Line { scenes.article.at(container).lines()[0] }
 
 fn moves(line: Line, round: Int) -> List<(Int, Int, Int)> {
-  slices_between(line.before(round), line.rounds[round]).map(it => (it.size, it.from, it.to))
+  slices_between(line.before(round), Placed.packed(line.rounds[round]))
+    .map(it => (it.size, it.from, it.to))
 }
 
 test "spare space leaves the end of the row, and lands at the ends of the boxes" {
@@ -89,7 +91,7 @@ test "the slices and what's left over add up to the spare or missing space" (sam
   for line in scene.lines() {
     var total = line.end.spare() - line.end.overflow()
     for round, row in line.rounds {
-      moving = slices_between(line.before(round), row)
+      moving = slices_between(line.before(round), Placed.packed(row))
       total += moving.sum(it => if it.is_cut { -it.size } else { it.size })
     }
 

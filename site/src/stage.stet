@@ -1,7 +1,7 @@
 // The container, with its boxes and the edge that the reader drags.
 import extra/panes/divider { Divider }
 import ./box { narrowest, widest }
-import ./lane { Lane }
+import ./lane { FinishedRow }
 import ./player { playable }
 import ./rounds { LeftoverCaption, Rounds }
 import ./typing { Part, swallow_tap }
@@ -44,16 +44,12 @@ pub view Stage(state: playable, shows_rounds: Bool, has_ticks: Bool) {
       }
     }
     for i, line in state.lines key i {
+      finished = state.scene.finished(line)
       if shows_rounds {
-        <Rounds
-          line={line}
-          justify={state.scene.justify}
-          scale={state.scale}
-          replayed={state.replayed}
-        />
+        <Rounds line={line} finished={finished} scale={state.scale} replayed={state.replayed}/>
       } else {
-        <LeftoverCaption row={line.end} justify={state.scene.justify}/>
-        <Lane row={line.end} pot={line.pot} scale={state.scale} justify={state.scene.justify}/>
+        <LeftoverCaption placed={finished}/>
+        <FinishedRow placed={finished} pot={line.pot} scale={state.scale}/>
       }
     }
 
