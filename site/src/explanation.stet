@@ -3,6 +3,7 @@ import ./box { Box, Limit, Setting }
 import ./line { Line }
 import ./reason { Reason, reason_for }
 import ./slot { Freeze, Mode, Pot, Slot }
+import ./terms { terms_for }
 import ./words { listed, quotient }
 
 pub fn headline(reason: Reason) -> Text {
@@ -16,11 +17,6 @@ pub fn headline(reason: Reason) -> Text {
     :took_share => "Took its share"
     :gave_share => "Gave up its share"
   }
-}
-
-pub table space_word(mode: Mode) -> Str {
-  :growing or :fitting => "spare"
-  :shrinking           => "missing"
 }
 
 pub fn explain(line: Line, index: Int) -> Text {
@@ -56,15 +52,14 @@ table why_it_stays(mode: Mode, limit: Limit) -> Str {
 
 fn explain_freeze(slot: Slot, freeze: Freeze, limit: Limit) -> Text {
   when = if freeze.round == 1 { "In round 1" } else { "By round {freeze.round}" }
-  verb = if slot.mode == :growing { "take" } else { "give up" }
+  terms = terms_for(slot.mode)
   effect = if slot.falls_short(freeze.pot) {
-    "made it {verb} {slot.moved}"
+    "made it {terms.move} {slot.moved}"
   } else {
-    "let it {verb} {if slot.moved == 0 { "none" } else { "only {slot.moved}" }}"
+    "let it {terms.move} {if slot.moved == 0 { "none" } else { "only {slot.moved}" }}"
   }
 
-  share =
-    "its share of the {space_word(slot.mode)} space came to {exact_share(slot, freeze.pot)} px"
+  share = "its share of the {terms.space} space came to {exact_share(slot, freeze.pot)} px"
   "{when} {share}, but its {limit_with_size(slot, limit)} {effect}."
 }
 
@@ -78,45 +73,53 @@ fn limit_with_size(slot: Slot, limit: Limit) -> Text {
 }
 
 fn explain_share(slot: Slot, line: Line) -> Text {
-  (pot, amount) = (line.pot, line.amount)
-  (weight_name, verb, past, ability) = match slot.mode {
-    :growing | :fitting => ("appetite", "takes", "took", "grow")
-    :shrinking if slot.box.padding() > 0 => ("weight", "gives up", "gave up", "shrink")
-    :shrinking => ("give × preferred width", "gives up", "gave up", "shrink")
-  }
-
-  frozen = line.end.slots.filter(other => other.is_frozen()).map(other => other.box.name())
-  space = "the {amount} {space_word(slot.mode)} px"
-  (taken, rest) = if frozen.is_empty() {
-    ("", space)
-  } else {
-    (
-      "{listed(frozen)} {past} {amount - pot.pixels} of {space} and froze. ",
-      "the other {pot.pixels}",
-    )
-  }
-
   // The figure measures the spare or missing space from the starting widths.
-  opening = if amount == line.slack.abs() {
-    taken
+  warning = if line.head_start() > 0 { "Shares count from preferred widths. " } else { "" }
+  (frozen_part, rest) = after_freezing(line)
+  own_part = if slot.weight() == line.pot.weight {
+    all_of(rest, line)
   } else {
-    "Shares count from preferred widths. {taken}"
+    share_of(rest, slot, line.pot)
   }
 
-  if slot.weight() == pot.weight {
-    // A box whose share fell short of a limit has stopped, but does have room.
-    others = if line.end.slots.any(other => other.falls_short(pot)) {
-      "is still sharing"
-    } else {
-      "can {ability}"
-    }
-
-    return "{opening}No other box on its line {others}, so it {verb} all of {rest}."
-  }
-
-  part = "Its {weight_name} is {slot.weight()} out of {pot.weight}"
-  "{opening}{part}, so it {verb} {exact_share(slot, pot)} of {rest}{rounding_note(slot, pot)}."
+  "{warning}{frozen_part}{own_part}"
 }
+
+// A sentence about any boxes that froze, and a phrase for the space that they left to the others.
+fn after_freezing(line: Line) -> (Text, Text) {
+  terms = terms_for(line.mode())
+  space = "the {line.amount} {terms.space} px"
+  frozen = line.end.slots.filter(slot => slot.is_frozen()).map(slot => slot.box.name())
+  if frozen.is_empty() { return ("", space) }
+  (
+    "{listed(frozen)} {terms.moved} {line.amount - line.pot.pixels} of {space} and froze. ",
+    "the other {line.pot.pixels}",
+  )
+}
+
+// For the only box on a line that's still sharing.
+fn all_of(space: Str, line: Line) -> Text {
+  terms = terms_for(line.mode())
+
+  // A box whose share fell short of a limit has stopped, but does have room.
+  others = if line.end.slots.any(other => other.falls_short(line.pot)) {
+    "is still sharing"
+  } else {
+    "can {terms.change}"
+  }
+
+  "No other box on its line {others}, so it {terms.moves} all of {space}."
+}
+
+fn share_of(space: Str, slot: Slot, pot: Pot) -> Text {
+  terms = terms_for(slot.mode)
+  weight_name = if has_padded_weight(slot) { "weight" } else { terms.weight }
+  part = "Its {weight_name} is {slot.weight()} out of {pot.weight}"
+  "{part}, so it {terms.moves} {exact_share(slot, pot)} of {space}{rounding_note(slot, pot)}."
+}
+
+// Such a weight has no short name, so the card works it out below the explanation.
+fn has_padded_weight(slot: Slot) -> Bool { slot.mode == :shrinking and slot.box.padding() > 0 }
 
 fn exact_share(slot: Slot, pot: Pot) -> Text { quotient(pot.pixels * slot.weight(), pot.weight) }
 
@@ -148,7 +151,7 @@ pub fn workings(slot: Slot) -> List<Text> {
     )
   }
 
-  if slot.weight() > 0 and slot.mode == :shrinking and box.padding() > 0 {
+  if slot.weight() > 0 and has_padded_weight(slot) {
     inner = "{box.preferred_width()} − {both_sides(box)}"
     sums.push("Weight: give {box.give} × ({inner}) = {slot.weight()}")
   }

@@ -59,6 +59,10 @@ fn mode_for(slack: Int) -> Mode {
 
 pub fn Line.mode(self) -> Mode { mode_for(@slack) }
 
+// How far the boxes that share have moved before round 1, just to come within their limits. It's 0
+// unless one of them prefers a width outside those.
+pub fn Line.head_start(self) -> Int { @amount - @slack.abs() }
+
 // The row as a round finds it, counting rounds from 0.
 pub fn Line.before(self, round: Int) -> Row {
   require 0 <= round <= @rounds.size

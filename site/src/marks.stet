@@ -4,6 +4,7 @@ import ./line { Line }
 import ./row { Container }
 import ./scene { Scene }
 import ./slot { Slot }
+import ./terms { terms_for }
 import ./words { clause }
 
 // `below` is what has happened once the container is a pixel narrower, and `above` a pixel wider.
@@ -58,12 +59,8 @@ fn new_spills(before: [Line], after: [Line]) -> List<Text> {
 }
 
 fn changes(before: Line, after: Line, name: Str) -> List<Text> {
-  (verb, misfit) = match after.mode() {
-    :growing => ("grow", "{name} has space left over")
-    :shrinking => ("shrink", "{name} overflows")
-    :fitting => return []
-  }
-
+  if after.mode() == :fitting { return [] }
+  terms = terms_for(after.mode())
   var starting = List<Slot>(), freezing = List<Slot>(), found = List<Text>()
   for i, slot in after.end.slots {
     if slot.is_frozen() and slot.frozen_at() != before.end.slots[i].frozen_at() {
@@ -74,7 +71,7 @@ fn changes(before: Line, after: Line, name: Str) -> List<Text> {
   }
 
   if not starting.is_empty() {
-    found.push("{said_of(starting, "starts", "start")} to {verb}")
+    found.push("{said_of(starting, "starts", "start")} to {terms.change}")
   }
 
   for limit in Limit.all {
@@ -83,7 +80,7 @@ fn changes(before: Line, after: Line, name: Str) -> List<Text> {
     found.push(said_of(frozen, "freezes at its {limit.label}", "freeze at their {limit.plural}"))
   }
 
-  if before.end.misfit() == 0 and after.end.misfit() > 0 { found.push(misfit) }
+  if before.end.misfit() == 0 and after.end.misfit() > 0 { found.push("{name} {terms.misfit}") }
   found
 }
 

@@ -1,10 +1,10 @@
 // The slices of space that move in one round, and the words that go with them.
 import ./box { Kind, Limit }
-import ./explanation { space_word }
 import ./line { Line }
 import ./placing { Placed }
 import ./row { Row }
 import ./slot { pot_of }
+import ./terms { terms_for }
 import ./words { clause, listed }
 
 // `from` and `to` are the slice's left edge before the round and after it.
@@ -36,7 +36,7 @@ pub fn too_much(line: Line, row: Row) -> Int {
 
 pub fn start_caption(line: Line) -> Text {
   if line.slack == 0 { return "an exact fit" }
-  "{line.slack.abs()} px {space_word(line.mode())}"
+  "{line.slack.abs()} px {terms_for(line.mode()).space}"
 }
 
 // Rounds are counted from 0 here.
@@ -46,7 +46,7 @@ pub fn round_caption(line: Line, round: Int) -> Text {
   if not stops.is_empty() { caption += ", and {joined_by_while(stops)}" }
   extra = too_much(line, line.rounds[round])
   if extra == 0 { return caption }
-  "{caption}. That {if line.mode() == :growing { "hands out" } else { "cuts" }} {extra} px too much"
+  "{caption}. That {terms_for(line.mode()).does} {extra} px too much"
 }
 
 // A clause may have an "and" of its own.
@@ -56,20 +56,16 @@ fn joined_by_while(clauses: [Text]) -> Text {
 }
 
 fn task_of(line: Line, round: Int) -> Text {
-  (verb, done, undo) = if line.mode() == :growing {
-    ("share", "given", "take")
-  } else {
-    ("cut", "cut", "give")
+  terms = terms_for(line.mode())
+  if round == 0 {
+    task = "{line.amount} px to {terms.task}"
+    if line.head_start() == 0 { return task }
+    return "{task}, counting {line.head_start()} already {terms.done}"
   }
 
   left = line.before(round).misfit()
-  if round == 0 {
-    ahead = if line.amount > left { ", counting {line.amount - left} already {done}" } else { "" }
-    return "{line.amount} px to {verb}{ahead}"
-  }
-
-  if too_much(line, line.before(round)) > 0 { return "{left} px to {undo} back" }
-  if left == 0 { "the rest share again" } else { "{left} px still to {verb}" }
+  if too_much(line, line.before(round)) > 0 { return "{left} px to {terms.undo}" }
+  if left == 0 { "the rest share again" } else { "{left} px still to {terms.task}" }
 }
 
 // Names the boxes whose shares break this limit. They either all freeze, or are all only held.
@@ -80,7 +76,9 @@ fn stopped_at(limit: Limit, line: Line, round: Int) -> Text? {
   first = try line.index_of((try stopped.first()).box.kind)
   (one, several) = if not line.rounds[round].slots[first].is_frozen() {
     ("is only held at", "are only held at")
-  } else if line.amount > line.slack.abs() {
+  } else if line.head_start() > 0 {
+    // "Hits" tells of a box that runs into its limit, and so freezes. On this line one may have
+    // been at its limit from the start, or only be held there, so the freeze is named outright.
     ("freezes at", "freeze at")
   } else {
     ("hits", "hit")
