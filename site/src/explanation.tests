@@ -1,7 +1,7 @@
+import ./captions { idle_caption }
 import ./model { PlainBox, PlainLine, asked_of, floor_name, plain_lines, preferred_of }
 import ./row { Container }
 import ./samples { Sample, filled_scene, outside_scene, random_scene }
-import ./slices { idle_caption }
 
 const boxes = [
   Box { kind: :menu, minimum: 90, preferred: 100, maximum: 120 },

@@ -71,6 +71,11 @@ pub fn Line.before(self, round: Int) -> Row {
   if round == 0 { @start } else { @rounds[round - 1] }
 }
 
+// The pixels that one of the line's rows has handed out, or cut, beyond what there was to share.
+pub fn Line.too_much(self, row: Row) -> Int {
+  if @mode() == :growing { row.overflow() } else { row.spare() }
+}
+
 pub fn Line.boxes(self) -> List<Box> { @end.slots.map(slot => slot.box) }
 
 pub fn Line.index_of(self, kind: Kind) -> Int? {

@@ -3,13 +3,14 @@ import codec
 import random
 import sha256
 import ./box { Kind, widest }
+import ./captions { round_caption, start_caption }
 import ./explanation { explain, headline }
 import ./link
 import ./marks { marks_of }
 import ./placing { Placed }
 import ./reason { reason_for }
 import ./scene { Scene }
-import ./slices { round_caption, slices_between, start_caption }
+import ./slices { slices_between }
 
 // In the first links, every preferred width was within its limits. Later ones were free of them.
 // Round numbers make for ties.

@@ -1,12 +1,11 @@
 // Draws how a line came to be: its starting widths, and then the slices that each round moves.
+import ./captions { idle_caption, leftover_caption, round_caption, start_caption }
 import ./lane { FinishedRow, Strip }
 import ./line { Line }
 import ./placing { Placed }
 import ./row { Row }
 import ./scale { Scale }
-import ./slices {
-  Portion, idle_caption, leftover_caption, round_caption, slices_between, start_caption, too_much,
-}
+import ./slices { Slice, slices_between }
 import ./slot { Pot, pot_of }
 
 // Before the first round, every share is 0.
@@ -42,7 +41,7 @@ pub view Rounds(line: Line, finished: Placed, scale: Scale, replayed: Int?) {
           next={line.rounds[round + 1]}
           pot={pot_of(line.before(round).slots, line.amount)}
           scale={scale}
-          is_too_much={too_much(line, row) > 0}
+          is_too_much={line.too_much(row) > 0}
         />
       }
     }
@@ -84,7 +83,7 @@ view Wishes(start: Row, scale: Scale) {
 // `after` is the row that the round leads to, as it's drawn below.
 view Round(line: Line, round: Int, after: Placed, scale: Scale, is_playing: Bool) {
   live moving = slices_between(line.before(round), after)
-  live is_undoing = too_much(line, line.before(round)) > 0
+  live is_undoing = line.too_much(line.before(round)) > 0
   live is_cutting = (line.mode() == :shrinking) != @is_undoing
 
   <div class="round" class.cutting={@is_cutting} class.playing={is_playing}>
@@ -109,7 +108,7 @@ view Round(line: Line, round: Int, after: Placed, scale: Scale, is_playing: Bool
 }
 
 // A band as wide as the slice, which curves from where it was to where it goes.
-fn ribbon(slice: Portion) -> Text {
+fn ribbon(slice: Slice) -> Text {
   (from, to, size) = (slice.from, slice.to, slice.size)
   down = "M{from} 0 C{from} 1 {to} 2 {to} 3"
   "{down} h{size} C{to + size} 2 {from + size} 1 {from + size} 0 Z"
