@@ -1,6 +1,8 @@
 import random
 import test_tabs { BrowserTab, css, open_blank_tab, open_tab, wait }
-import ./reading { Hand, button, control, edge, tallies, try_out, widths }
+import ./acting { Hand, try_out }
+import ./reading { tallies, widths }
+import ./targets { button, edge, slider_for }
 
 with test_tabs
 
@@ -88,7 +90,7 @@ test "after any step, the address brings back the row that's on show" {
     match step {
       0 => tab.click("Wrap")
       1 => tab.type("Gap", "25")
-      2 => tab.type(control("sandbox", "Menu preferred"), "300")
+      2 => tab.type(slider_for("Menu", :preferred), "300")
       3 => tab.press_in(edge("sandbox"), "left")
       4 => tab.click(css(".editors > li:last-child .title button"))
       5 => tab.click(css(".shelf button:first-child"))

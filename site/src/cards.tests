@@ -1,7 +1,7 @@
 import test_tabs { BrowserTab, css, open_tab }
-import ./reading {
-  auto_for, control, enter, field_for, slider_for, tallies, try_out, verdicts, widths,
-}
+import ./acting { enter, set_container, try_out }
+import ./reading { tallies, verdicts, widths }
+import ./targets { auto_for, field_for, slider_for }
 
 with test_tabs
 
@@ -22,14 +22,14 @@ test "each card has its own box's numbers and reason" {
 
 test "a slider changes just its own box" {
   tab = open_tab("/")
-  tab.type(control("freezing", "Logo maximum"), "150")
+  tab.type(slider_for("Logo", :maximum, section: "freezing"), "150")
   expect widths(tab, "freezing") == "150 250 220"
-  expect tab.value(control("freezing", "Logo maximum, exactly")) == "150"
+  expect tab.value(field_for("Logo", :maximum, section: "freezing")) == "150"
 }
 
 test "a field ignores nonsense, and takes a blank or a huge maximum to mean none" {
   tab = open_tab("/")
-  field = control("freezing", "Logo maximum, exactly")
+  field = field_for("Logo", :maximum, section: "freezing")
   enter(tab, field, "wide")
   expect widths(tab, "freezing") == "130 260 230"
   enter(tab, field, "")
@@ -41,23 +41,17 @@ test "a field ignores nonsense, and takes a blank or a huge maximum to mean none
 
 test "a maximum below the preferred width leaves that alone" {
   tab = open_tab("/")
-  enter(tab, control("freezing", "Logo maximum, exactly"), "64")
+  enter(tab, field_for("Logo", :maximum, section: "freezing"), "64")
   expect tab.texts(css("#freezing .facts"))[0] == "prefers 100 · appetite 1"
   expect widths(tab, "freezing") == "64 306 250"
 }
 
 test "a slider that goes to its end and back leaves the box as it was" {
   tab = open_tab("/")
-  tab.press_in(control("freezing", "Logo maximum"), "home")
-  tab.type(control("freezing", "Logo maximum"), "130")
+  tab.press_in(slider_for("Logo", :maximum, section: "freezing"), "home")
+  tab.type(slider_for("Logo", :maximum, section: "freezing"), "130")
   expect tab.texts(css("#freezing .facts"))[0] == "prefers 100 · appetite 1"
   expect widths(tab, "freezing") == "130 260 230"
-}
-
-// The sandbox's widths, once its container is this wide.
-fn widths_at(tab: BrowserTab, container: Int) -> Text {
-  enter(tab, control("sandbox", "Container width"), "{container}")
-  widths(tab, "sandbox")
 }
 
 fn says(tab: BrowserTab, kind: Kind, words: Str) -> Bool {
@@ -70,8 +64,10 @@ test "a long word holds its column, until a typed minimum takes over" {
   enter(tab, field_for("Story", :content), "600")
   enter(tab, field_for("Story", :word), "240")
   tab.click(auto_for("Story", :minimum))
-  expect widths_at(tab, 800) == "260 260 260" and says(tab, :story, "Took its share")
-  expect widths_at(tab, 500) == "120 240 120" and says(tab, :story, "Frozen at its longest word")
+  set_container(tab, 800)
+  expect widths(tab, "sandbox") == "260 260 260" and says(tab, :story, "Took its share")
+  set_container(tab, 500)
+  expect widths(tab, "sandbox") == "120 240 120" and says(tab, :story, "Frozen at its longest word")
   expect says(tab, :story, "In round 1 its share of the spare space came to 160 px")
   expect says(tab, :story, "Write min-width: 0, and the word lets go.")
 
@@ -83,27 +79,34 @@ test "a long word holds its column, until a typed minimum takes over" {
   enter(tab, field_for("Story", :minimum), "0")
   expect tallies(tab, "sandbox") == ["160 + 160 + 160 + 20 in gaps = 500"]
   expect says(tab, :story, "Took its share") and says(tab, :story, "spills by 80 px")
-  expect widths_at(tab, 739) == "240 240 239" and not says(tab, :story, "spills")
-  expect widths_at(tab, 738) == "240 239 239" and says(tab, :story, "spills by 1 px")
+  set_container(tab, 739)
+  expect widths(tab, "sandbox") == "240 240 239" and not says(tab, :story, "spills")
+  set_container(tab, 738)
+  expect widths(tab, "sandbox") == "240 239 239" and says(tab, :story, "spills by 1 px")
 }
 
 test "with a browser's defaults, boxes start at their content and stop at their words" {
   tab = open_tab("/")
   try_out(tab, "sandbox", "Browser defaults")
   expect tallies(tab, "sandbox") == ["140 + 380 + 200 + 20 in gaps + 60 spare = 800"]
-  expect widths_at(tab, 620) == "110 290 200"
-  expect widths_at(tab, 400) == "80 120 200" and tab.count(css("#sandbox .spilling")) == 0
+  set_container(tab, 620)
+  expect widths(tab, "sandbox") == "110 290 200"
+  set_container(tab, 400)
+  expect widths(tab, "sandbox") == "80 120 200" and tab.count(css("#sandbox .spilling")) == 0
   expect tallies(tab, "sandbox") == ["80 + 120 + 200 + 20 in gaps − 20 overflow = 400"]
   tab.click("Wrap")
-  expect widths_at(tab, 740) == "140 380 200" and tallies(tab, "sandbox").size == 1
-  expect widths_at(tab, 739) == "140 380 200"
+  set_container(tab, 740)
+  expect widths(tab, "sandbox") == "140 380 200" and tallies(tab, "sandbox").size == 1
+  set_container(tab, 739)
+  expect widths(tab, "sandbox") == "140 380 200"
   expect tallies(tab, "sandbox")[1] == "200 + 539 spare = 739"
 }
 
 test "auto survives a reload and an Undo, and follows the content" {
   tab = open_tab("/")
   try_out(tab, "sandbox", "Browser defaults")
-  expect widths_at(tab, 620) == "110 290 200"
+  set_container(tab, 620)
+  expect widths(tab, "sandbox") == "110 290 200"
   tab.reload()
   enter(tab, field_for("Story", :content), "480")
   for loss in ["Remove Story", "An article"] {
@@ -120,7 +123,9 @@ test "a box that its padding holds still shows the preferred width that was type
   tab = open_tab("/")
   try_out(tab, "sandbox", "Equal columns")
   enter(tab, field_for("Menu", :padding), "30")
-  expect widths_at(tab, 500) == "200 140 140" and says(tab, :menu, "on top of its 60 px of padding")
+  set_container(tab, 500)
+  expect widths(tab, "sandbox") == "200 140 140"
+    and says(tab, :menu, "on top of its 60 px of padding")
   enter(tab, field_for("Menu", :appetite), "0")
   expect widths(tab, "sandbox") == "60 210 210" and says(tab, :menu, "Held at its padding")
   expect tab.value(field_for("Menu", :preferred)) == "0"
@@ -130,7 +135,8 @@ test "a picture that's wider than its maximum spills, and cuts the auto minimum"
   tab = open_tab("/?row=600_10_nowrap_menu-200-0-900-1-1_photo-auto-auto-250-1-1-400-400-0")
   expect widths(tab, "sandbox") == "340 250" and says(tab, :photo, "Held at its maximum")
   expect says(tab, :photo, "spills by 150 px")
-  expect widths_at(tab, 300) == "40 250" and says(tab, :photo, "spills by 150 px")
+  set_container(tab, 300)
+  expect widths(tab, "sandbox") == "40 250" and says(tab, :photo, "spills by 150 px")
   expect says(tab, :photo, "Its maximum cut its auto minimum to 250")
 }
 

@@ -1,7 +1,9 @@
 // These check that each figure does what its section and its buttons say.
 import test_tabs { BrowserTab, css, open_tab }
+import ./acting { set_container, try_out }
 import ./marks { marks_of }
-import ./reading { container, control, enter, tallies, try_out, verdicts, widths }
+import ./reading { container, tallies, verdicts, widths }
+import ./targets { auto_for, control, slider_for }
 import ./words { listed }
 
 with test_tabs
@@ -104,11 +106,11 @@ test "a long word holds its box, a minimum of 0 lets it spill, and padding makes
   expect tab.texts(css("#inside .spilling")) == ["Its longest word spills by 80 px."]
   expect tab.count(css("#inside .word .spill")) == 1 and tab.count(css("#inside .overflow")) == 0
   expect says(tab, "inside", "Every column is 160,") and says(tab, "inside", "spills by 80 pixels.")
-  tab.click(control("inside", "Story minimum, auto"))
+  tab.click(auto_for("Story", :minimum, section: "inside"))
   expect widths(tab, "inside") == "120 240 120"
 
   expect widths_for(tab, "inside", "Menu has padding") == "200 140 140"
-  expect tab.value(control("inside", "Menu padding per side")) == "30"
+  expect tab.value(slider_for("Menu", :padding, section: "inside")) == "30"
   expect says(
     tab,
     "inside",
@@ -120,8 +122,8 @@ test "a box can lose an odd pixel as its container gains one, as the aside says"
   tab = open_tab("/")
   expect tab.has_text(css("#growing .aside"), "lose an odd pixel as its container gains one")
   try_out(tab, "sandbox", "Four rounds")
-  for (width, story) in [("370", "52"), ("371", "51")] {
-    enter(tab, control("sandbox", "Container width"), width)
+  for (width, story) in [(370, "52"), (371, "51")] {
+    set_container(tab, width)
     expect tab.texts(css("#sandbox .final .kind-story .width")) == [story]
   }
 }

@@ -1,15 +1,16 @@
 import random
 import test_tabs { BrowserTab, css, open_tab, role }
-import ./reading {
-  Hand, auto_for, control, enter, field_for, slider_for, tallies, try_out, verdicts, widths,
+import ./acting { Hand, enter, set_container, try_out }
+import ./reading { tallies, verdicts, widths }
+import ./targets {
+  auto_for, container_field, container_label, control, field_for, field_label, slider_for,
 }
 
 with test_tabs
 
 test "a slider holds a typed 135, and an arrow goes to the next multiple of 10" {
   tab = open_tab("/")
-  (slider, field) =
-    (control("sandbox", "Menu preferred"), control("sandbox", "Menu preferred, exactly"))
+  (slider, field) = (slider_for("Menu", :preferred), field_for("Menu", :preferred))
   for (arrow, next) in [("right", "140"), ("left", "130")] {
     enter(tab, field, "135")
     expect tab.value(slider) == "135"
@@ -48,7 +49,7 @@ test "a slider holds its number, whether that was linked, typed, pushed along or
 
 test "a drag still goes by tens, even from an odd number" {
   tab = open_tab("/?row=500_10_nowrap_menu-123-0-900-1-1")
-  slider = control("sandbox", "Menu preferred")
+  slider = slider_for("Menu", :preferred)
   tab.point_at(slider, 301.0, 14.0)
   tab.pointer_down()
   for x in [301.0, 333.0, 335.0] {
@@ -59,7 +60,7 @@ test "a drag still goes by tens, even from an odd number" {
 
 test "a maximum of 1200 becomes none, and a note says why" {
   tab = open_tab("/")
-  field = control("sandbox", "Story maximum, exactly")
+  field = field_for("Story", :maximum)
   enter(tab, field, "1200")
   tab.press("tab")
   expect tab.value(field) == ""
@@ -69,10 +70,8 @@ test "a maximum of 1200 becomes none, and a note says why" {
 test "every field either keeps a typed number, or says beside itself what it became" {
   set_time_limit(5m)
   tab = open_tab("/")
-  fields = Setting.all.map(
-    setting => ("Menu {setting.label.lower_ascii()}, exactly", 0, Int(setting.most))
-  )
-  for (label, least, most) in fields + [("Container width", 100, 900)] {
+  fields = Setting.all.map(setting => (field_label("Menu", setting), 0, Int(setting.most)))
+  for (label, least, most) in fields + [(container_label, 100, 900)] {
     status = css("#sandbox [aria-label=\"{label}\"] + [role=status]")
     for typed in [most + 1, 1200, most, least - 1, least, most - 1] {
       enter(tab, control("sandbox", label), "{typed}")
@@ -111,17 +110,17 @@ test "a fraction gets a notice and no note, and each kind of number has its own 
 
 test "a note goes for good once its number is changed some other way" {
   tab = open_tab("/")
-  enter(tab, control("sandbox", "Menu preferred, exactly"), "1200")
+  enter(tab, field_for("Menu", :preferred), "1200")
   expect notes(tab) == ["Widths here stop at 900. So 1200 became 900."]
   for width in ["500", "900"] {
-    tab.type(control("sandbox", "Menu preferred"), width)
+    tab.type(slider_for("Menu", :preferred), width)
     expect notes(tab) == []
   }
 }
 
 test "a note goes as the reader types again, and no key is lost" {
   tab = open_tab("/")
-  field = control("sandbox", "Story maximum, exactly")
+  field = field_for("Story", :maximum)
   enter(tab, field, "1200")
   for key in ["1", "3", "5"] { tab.press(key) }
   expect tab.value(field) == "135" and notes(tab) == []
@@ -135,8 +134,8 @@ test "a note moves nothing, so a click that leaves its field still lands" {
     css("#sandbox .editors > li:first-child .box-card > .knob:first-of-type")
   ).height
   bar = tab.bounding_box(css("#sandbox .container"))
-  enter(tab, control("sandbox", "Menu preferred, exactly"), "1200")
-  tab.type(control("sandbox", "Container width"), "1200")
+  enter(tab, field_for("Menu", :preferred), "1200")
+  tab.type(container_field(), "1200")
   tab.click("Wrap")
   expect tab.is_checked("Wrap")
   expect notes(tab).size == 2
@@ -167,7 +166,7 @@ test "the padding and the maximum push each other, and so do the word and the co
 fn after_refusal(text: Str) -> BrowserTab {
   tab = open_tab("/")
   try_out(tab, "sandbox", "Browser defaults")
-  enter(tab, control("sandbox", "Container width"), "500")
+  set_container(tab, 500)
   enter(tab, field_for("Story", :minimum), text)
   tab.click(css("#sandbox h2"))
   tab
@@ -205,7 +204,7 @@ test "nothing that's done in any field changes the row, short of typing a number
   if hand == :finger { tab.click(css("#sandbox summary")) }
   var rng = random.new(1)
   fields = Setting.all.map(setting => field_for("Menu", setting))
-  for field in fields + [control("sandbox", "Container width")] {
+  for field in fields + [container_field()] {
     shown = tab.value(field)
     refused = ["auto", "{shown}px", "150.5", "-", "", "99999999999999999999"]
     for entry in rng.sample(refused, refused.size) + [shown] {

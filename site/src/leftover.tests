@@ -1,6 +1,8 @@
 // These use the sandbox's "Leftover space" as a reader would, and read the figure back.
 import test_tabs { BrowserTab, css, open_tab }
-import ./reading { control, edge, enter, spans, tallies, try_out, verdicts, widths }
+import ./acting { set_container, try_out }
+import ./reading { spans, tallies, verdicts, widths }
+import ./targets { edge }
 
 with test_tabs
 
@@ -28,10 +30,6 @@ fn spare_labels(tab: BrowserTab) -> List<Text> { tab.texts(css("#sandbox .final 
 
 fn captions(tab: BrowserTab) -> List<Text> { tab.texts(css("#sandbox .placing")) }
 
-fn resize(tab: BrowserTab, width: Int) {
-  enter(tab, control("sandbox", "Container width"), "{width}")
-}
-
 test "Between widens the gaps, and Center leaves spare space on both sides" {
   set_time_limit(2m)
   tab = open_defaults()
@@ -54,12 +52,12 @@ test "with nothing left over no box moves, and a note says why" {
   set_time_limit(2m)
   (tab, chosen) = (open_defaults(), each("At the end", "Center", "Between"))
   tab.click(chosen)
-  resize(tab, 620)
+  set_container(tab, 620)
   expect widths(tab, "sandbox") == "110 290 200" and places(tab) == [0.0, 120.0, 420.0]
   expect tab.is_visible(note) == (chosen != "At the end") and captions(tab) == []
   tab.press_in(edge("sandbox"), "home")
   expect places(tab) == [0.0, 90.0, 220.0] and tab.is_visible(note) == (chosen != "At the end")
-  resize(tab, 800)
+  set_container(tab, 800)
   expect not tab.is_visible(note)
 
   try_out(tab, "sandbox", "An article")
@@ -70,14 +68,14 @@ test "with nothing left over no box moves, and a note says why" {
 test "there's no note while any line has space left over" {
   tab = open_tab("/?row=300_10_wrap-center_menu-250-0-900-1-1_story-100-0-299-1-1")
   expect not tab.is_visible(note)
-  resize(tab, 299)
+  set_container(tab, 299)
   expect tab.is_visible(note)
 }
 
 test "each wrapped line has its own leftover space" {
   set_time_limit(2m)
   tab = open_defaults()
-  resize(tab, 700)
+  set_container(tab, 700)
   tab.click("Wrap")
   tab.click("Between")
   expect places(tab) == [0.0, 320.0, 0.0]

@@ -1,11 +1,13 @@
 import test_tabs { BrowserTab, css, open_tab, wait }
-import ./reading { button, container, control, edge, enter, tallies, try_out, widths }
+import ./acting { enter, try_out }
+import ./reading { container, tallies, widths }
+import ./targets { button, container_field, edge, slider_for }
 
 with test_tabs
 
 test "an example slides the edge over, and undoes the reader's changes" {
   tab = open_tab("/")
-  tab.type(control("freezing", "Logo maximum"), "900")
+  tab.type(slider_for("Logo", :maximum, section: "freezing"), "900")
   tab.click(button("freezing", "Everybody’s full"))
   wait(300ms)
   expect 640 < (try container(tab, "freezing").to_int()) < 900
@@ -38,7 +40,7 @@ test "the edge jumps for a reader who wants less motion" {
 
 test "a typed width is kept within the figure, and a blank one changes nothing" {
   tab = open_tab("/")
-  field = control("opening", "Container width")
+  field = container_field(section: "opening")
   for (typed, kept) in [
     ("523", "523"), ("5000", "900"), ("901", "900"), ("-4", "100"), ("", "100"),
   ] {

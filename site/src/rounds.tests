@@ -1,5 +1,6 @@
 import test_tabs { css, open_tab }
-import ./reading { edge, spans }
+import ./reading { spans }
+import ./targets { edge }
 
 with test_tabs
 

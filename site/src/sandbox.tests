@@ -1,7 +1,9 @@
 import random
 import test_tabs { BrowserTab, css, open_blank_tab, open_tab, wait }
+import ./acting { enter, set_container, try_out }
 import ./box { widest }
-import ./reading { control, edge, enter, field_for, slider_for, tallies, try_out, widths }
+import ./reading { tallies, widths }
+import ./targets { edge, field_for, slider_for }
 
 with test_tabs
 
@@ -10,10 +12,10 @@ test "a reader builds a row" {
   tab.click("Add Cart")
   tab.type("Gap", "20")
   expect tallies(tab, "sandbox") == ["145 + 245 + 185 + 125 + 60 in gaps = 760"]
-  tab.type(control("sandbox", "Cart appetite"), "2")
+  tab.type(slider_for("Cart", :appetite), "2")
   expect widths(tab, "sandbox") == "140 240 180 140"
-  enter(tab, control("sandbox", "Cart preferred, exactly"), "250")
-  tab.type(control("sandbox", "Cart give"), "0")
+  enter(tab, field_for("Cart", :preferred), "250")
+  tab.type(slider_for("Cart", :give), "0")
   expect widths(tab, "sandbox") == "108 198 144 250"
   tab.click("Wrap")
   expect tallies(tab, "sandbox") == ["160 + 310 + 250 + 40 in gaps = 760", "760 = 760"]
@@ -47,9 +49,9 @@ test "what a knob does depends on where it ends up, and not on the way there" {
 
 test "a knob doesn't bring back the numbers of a row that's been replaced" {
   tab = open_tab("/")
-  tab.type(control("sandbox", "Menu preferred"), "0")
+  tab.type(slider_for("Menu", :preferred), "0")
   try_out(tab, "sandbox", "Equal columns")
-  tab.type(control("sandbox", "Menu preferred"), "130")
+  tab.type(slider_for("Menu", :preferred), "130")
   expect numbers(tab, :menu) == [130, 0, widest, 1, 1, 0, 0, 0]
 }
 
@@ -82,7 +84,7 @@ test "undoing a starter doesn't throw away the work that was done on it" {
   tab = open_tab("/")
   tab.click("Add Cart")
   try_out(tab, "sandbox", "Equal columns")
-  tab.type(control("sandbox", "Menu appetite"), "4")
+  tab.type(slider_for("Menu", :appetite), "4")
   tab.click("Undo")
   expect numbers(tab, :menu) == [120, 100, 160, 1, 1, 0, 0, 0]
   expect tab.is_visible("Undo")
@@ -93,14 +95,14 @@ test "undoing a starter doesn't throw away the work that was done on it" {
 test "Undo brings back what was lost, and all that's been made since is one more Undo away" {
   set_time_limit(5m)
   tab = open_tab("/")
-  tab.type(control("sandbox", "Menu give"), "3")
+  tab.type(slider_for("Menu", :give), "3")
   lost = numbers(tab, :menu)
   loss = each("Remove Menu", "A site header")
   tab.click(loss)
   wait(1s)
   if tab.is_visible("Add Menu") { tab.click("Add Menu") }
   tab.click(each("Wrap", if loss == "Remove Menu" { "Add Cart" } else { "Add Photo" }))
-  tab.type(control("sandbox", "Menu appetite"), each("1", "4"))
+  tab.type(slider_for("Menu", :appetite), each("1", "4"))
   made = (numbers(tab, :menu), tallies(tab, "sandbox"))
   tab.click(each("The boxes", "The CSS"))
   tab.click("Undo")
@@ -112,7 +114,7 @@ test "Undo brings back what was lost, and all that's been made since is one more
 
 test "a starter with only its container changed gets no Undo, but one that wraps does" {
   tab = open_tab("/")
-  enter(tab, control("sandbox", "Container width"), "333")
+  set_container(tab, 333)
   expect widths(tab, "sandbox") == "100 113 100"
   try_out(tab, "sandbox", "Four rounds")
   expect not tab.is_visible("Undo") and widths(tab, "sandbox") == "60 160 165 200 133 132"
@@ -171,14 +173,14 @@ test "the starters do what they say, and one that replaces the reader's work can
 test "a minimum that its share meets leaves equal columns equal" {
   tab = open_tab("/")
   try_out(tab, "sandbox", "Equal columns")
-  enter(tab, control("sandbox", "Menu minimum, exactly"), "200")
+  enter(tab, field_for("Menu", :minimum), "200")
   expect widths(tab, "sandbox") == "240 240 240"
-  enter(tab, control("sandbox", "Container width"), "500")
+  set_container(tab, 500)
   expect widths(tab, "sandbox") == "200 140 140"
   tab.reload()
   expect widths(tab, "sandbox") == "200 140 140"
     and numbers(tab, :menu) == [0, 200, widest, 1, 1, 0, 0, 0]
-  enter(tab, control("sandbox", "Menu minimum, exactly"), "0")
+  enter(tab, field_for("Menu", :minimum), "0")
   expect widths(tab, "sandbox") == "160 160 160"
 }
 

@@ -1,8 +1,10 @@
 // A finger that scrolls the page changes nothing, and one that drags a slider moves it.
 import random
 import test_tabs { BrowserTab, css }
+import ./acting { Hand, try_out }
 import ./box { Setting }
-import ./reading { Hand, auto_for, control, field_for, slider_for, try_out, widths }
+import ./reading { widths }
+import ./targets { auto_for, control, field_for, slider_for }
 
 with test_tabs
 
@@ -52,7 +54,7 @@ fn all_sliders(tab: BrowserTab) -> List<Text> {
   var sliders: List<Text> = [control("sandbox", "Gap")]
   for section in "growing freezing shrinking refusing columns inside changing sandbox".words() {
     for name in tab.texts(css("#{section} .title strong")) {
-      possible = Setting.all.map(it => control(section, "{name} {it.label.lower_ascii()}"))
+      possible = Setting.all.map(it => slider_for(name, it, section: section))
       sliders.append(possible.filter(slider => tab.count(slider) == 1))
     }
   }

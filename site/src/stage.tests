@@ -1,5 +1,7 @@
 import test_tabs { BrowserTab, css, open_blank_tab, open_tab }
-import ./reading { container, control, edge, enter, tallies, widths }
+import ./acting { set_container }
+import ./reading { container, tallies, widths }
+import ./targets { edge, field_for, slider_for }
 
 with test_tabs
 
@@ -77,16 +79,16 @@ test "a second finger doesn't upset a drag, and nor does a canceled touch upset 
 
 test "a single pixel of overflow still has a label that can be read" {
   tab = open_tab("/")
-  enter(tab, control("opening", "Container width"), "309")
+  set_container(tab, 309, section: "opening")
   expect tab.bounding_box(css("#opening .final span", text: "1 overflow")).width > 50.0
 }
 
 test "on a narrow screen, Shift+Tab doesn't take the focus under the row that stays in sight" {
   tab = open_tab("/")
   tab.resize(640, 360)
-  tab.focus(control("sandbox", "Photo give, exactly"))
+  tab.focus(field_for("Photo", :give))
   for _ in 0..8 { tab.press("shift+tab") }
-  slider = control("sandbox", "Photo minimum")
+  slider = slider_for("Photo", :minimum)
   expect tab.is_focused(slider)
   expect not tab.bounding_box(slider).overlaps(tab.bounding_box(css("#sandbox .stage")))
 }
@@ -127,7 +129,7 @@ test "only the finished row stays in sight, even below six wishes and the longes
   set_time_limit(2m)
   tab = open_tab("/?row={each(long_captions, six_words, spread_in_rounds, spread_at_once)}")
   tab.resize(each(320, 600), 400)
-  tab.focus(control("sandbox", "Cart give"))
+  tab.focus(slider_for("Cart", :give))
   stage = tab.bounding_box(css("#sandbox .stage"))
   expect tab.bounding_box(css("#sandbox .final")).y >= 0.0
 
@@ -158,7 +160,7 @@ test "the focus is clear of a row that six words and a long caption have made ta
     + "_story-900-0-21-2-3-300-227-10_cart-auto-112-262-0-1-65-22-30"
   tab = open_tab("/?row=245_0_nowrap_{boxes}")
   tab.resize(320, 256)
-  tab.focus(control("sandbox", "Cart give"))
+  tab.focus(slider_for("Cart", :give))
   for _ in 0..12 {
     tab.press("shift+tab")
     expect not tab.bounding_box(css(":focus")).overlaps(tab.bounding_box(css("#sandbox .stage")))

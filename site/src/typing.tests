@@ -1,12 +1,13 @@
 // A number that's typed without Enter, and the press that follows it, both count.
 import test_tabs { BrowserTab, css, wait }
+import ./acting { Hand, set_container, try_out }
 import ./box { Setting }
 import ./link
-import ./reading {
-  Hand, auto_for, button, container, control, edge, enter, field_for, slider_for, tallies, try_out,
-  widths,
-}
+import ./reading { container, tallies, widths }
 import ./scenes
+import ./targets {
+  auto_for, auto_label, button, container_field, control, edge, field_for, slider_for,
+}
 
 with test_tabs
 
@@ -21,7 +22,7 @@ test "a link that's copied straight after typing has the typed number" {
   set_time_limit(2m)
   hand = each(Hand.mouse, Hand.finger)
   tab = open_header(hand)
-  tab.type(control("sandbox", "Container width"), "800")
+  tab.type(container_field(), "800")
   hand.press(tab, "Copy a link")
   expect widths(tab, "sandbox") == "110 235 290 135"
   expect tab.is_visible("The link is copied.")
@@ -50,7 +51,7 @@ test "the CSS is shown, or the rounds are played, straight after typing a contai
   hand = each(Hand.mouse, Hand.finger)
   (label, sign) = each(("The CSS", ".real-row"), ("Play the rounds", ".playing"))
   tab = open_header(hand)
-  tab.type(control("sandbox", "Container width"), "300")
+  tab.type(container_field(), "300")
   hand.press(tab, button("sandbox", label))
   expect container(tab, "sandbox") == "300" and tab.count(css("#sandbox {sign}")) > 0
 }
@@ -101,7 +102,7 @@ test "every control acts straight after typing just as it does after Enter" {
   hand = each(Hand.mouse, Hand.finger)
   (panel, field, text) = each(
     ("The boxes", field_for("Menu", :preferred), "500"),
-    ("The marks", control("sandbox", "Container width"), "300"),
+    ("The marks", container_field(), "300"),
   )
 
   tab = open_tall(hand)
@@ -132,7 +133,7 @@ test "every drag acts straight after typing just as it does after Enter" {
   set_time_limit(5m)
   hand = each(Hand.mouse, Hand.finger)
   tab = open_tall(hand)
-  (minimum, width) = (field_for("Menu", :minimum), control("sandbox", "Container width"))
+  (minimum, width) = (field_for("Menu", :minimum), container_field())
 
   // As a minimum, 480 is above where the maximum is dragged to, so the order of the two shows.
   for (field, target, x, y) in [
@@ -150,7 +151,7 @@ test "every drag acts straight after typing just as it does after Enter" {
 test "a press that slides off its control does nothing, and the typed number still counts" {
   set_time_limit(2m)
   tab = open_tall(:mouse)
-  tab.type(control("sandbox", "Container width"), "800")
+  tab.type(container_field(), "800")
   drag(tab, :mouse, each("Center", auto_for("Menu", :minimum)), 0.0, -60.0)
   expect tab.address() == "/?row={link.write(scenes.header.at(800))}#sandbox"
 }
@@ -159,7 +160,7 @@ test "a container that's typed while the edge slides still counts, after a slow 
   set_time_limit(2m)
   tab = Hand.mouse.open("/")
   tab.click(button("opening", "Too tight"))
-  tab.type(control("opening", "Container width"), "400")
+  tab.type(container_field(section: "opening"), "400")
   tab.point_at(button("opening", "Play the rounds"), 5.0, 5.0)
   tab.pointer_down()
   wait(200ms)
@@ -172,12 +173,12 @@ test "a row with no rounds can be played straight after typing a container that 
   set_time_limit(2m)
   hand = each(Hand.mouse, Hand.finger)
   tab = hand.open("/?row={link.write(scenes.article.at(520))}")
-  (field, play) = (control("sandbox", "Container width"), button("sandbox", "Play the rounds"))
+  (field, play) = (container_field(), button("sandbox", "Play the rounds"))
   expect tab.is_disabled(play)
   tab.type(field, "300")
   drag(tab, hand, play, 0.0, 0.0)
   expect container(tab, "sandbox") == "300" and tab.count(css("#sandbox .playing")) == 1
-  enter(tab, field, "520")
+  set_container(tab, 520)
   expect tab.is_disabled(play)
 }
 
@@ -185,8 +186,10 @@ test "typing a minimum and then unticking auto keeps the number" {
   set_time_limit(2m)
   hand = each(Hand.mouse, Hand.finger)
   tab = hand.open("/")
-  (field, auto) =
-    (control("inside", "Story minimum, exactly"), control("inside", "Story minimum, auto"))
+  (field, auto) = (
+    field_for("Story", :minimum, section: "inside"),
+    auto_for("Story", :minimum, section: "inside"),
+  )
   tab.type(field, "0")
   hand.press(tab, each(auto, css("#inside .is-auto .auto")))
   expect not tab.is_checked(auto) and tab.value(field) == "0"
@@ -217,7 +220,7 @@ test "whatever was typed, every auto goes to the opposite of what it showed" {
   tab = hand.open("/?row=500_10_nowrap_menu-auto-auto-900-0-1-120-60-10")
   for setting in [Setting.preferred, :minimum] {
     (field, auto) = (field_for("Menu", setting), auto_for("Menu", setting))
-    word = css("#sandbox .auto:has([aria-label=\"Menu {setting.name}, auto\"])")
+    word = css("#sandbox .auto:has([aria-label=\"{auto_label("Menu", setting)}\"])")
     came_to = tab.value(field)
     for target in [auto, word] {
       for (text, kept) in [("30", "30"), (came_to, came_to), ("30px", came_to), ("", came_to)] {
@@ -237,7 +240,7 @@ test "Stop still stops straight after typing, and a key then plays the rounds ag
   hand = each(Hand.mouse, Hand.finger)
   tab = hand.open("/")
   hand.press(tab, button("opening", "Play the rounds"))
-  tab.type(control("opening", "Container width"), "340")
+  tab.type(container_field(section: "opening"), "340")
   hand.press(tab, button("opening", "Stop"))
   expect container(tab, "opening") == "340" and tab.count(css(".playing")) == 0
   tab.press("enter")

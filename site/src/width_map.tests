@@ -1,5 +1,7 @@
 import test_tabs { css, open_tab, wait }
-import ./reading { container, control, enter, spans, tallies, try_out, verdicts }
+import ./acting { enter, set_container, try_out }
+import ./reading { container, spans, tallies, verdicts }
+import ./targets { field_for, slider_for }
 
 with test_tabs
 
@@ -12,7 +14,7 @@ test "a mark takes the edge to its width, and what it says happens one pixel on"
   tab.click(third)
   wait(1s)
   expect container(tab, "changing") == "437" and verdicts(tab, "changing")[0] == "Gave up its share"
-  enter(tab, control("changing", "Container width"), "436")
+  set_container(tab, 436, section: "changing")
   expect verdicts(tab, "changing")[0] == "Frozen at its minimum"
 }
 
@@ -29,7 +31,7 @@ test "a curve is flat where its box is frozen, and each dot is at its box's widt
 
 test "the marks follow the boxes" {
   tab = open_tab("/")
-  tab.type(control("changing", "Menu maximum"), "200")
+  tab.type(slider_for("Menu", :maximum, section: "changing"), "200")
   expect tab.texts(css("#changing .marks b"))[4..] == ["760", "880"]
   try_out(tab, "changing", "With wrapping")
   expect tab.texts(css("#changing .marks button"))
@@ -56,7 +58,7 @@ test "the marks are ticks on the edge's path, in the chart's section and the san
     == [310.0, 358.0, 437.0, 520.0, 640.0, 840.0]
   expect spans(tab, "sandbox", ".notch").map(it => it.0) == [739.0]
   expect tab.count(css(".notch")) == 7
-  enter(tab, control("sandbox", "Story longest word, exactly"), "100")
+  enter(tab, field_for("Story", :word), "100")
   expect spans(tab, "sandbox", ".notch").map(it => it.0) == [319.0]
 }
 
