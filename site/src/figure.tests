@@ -5,7 +5,7 @@ import ./explanation { explain, headline, workings }
 import ./link
 import ./model { PlainLine, asked_of, floor_name, minimum_of, plain_lines }
 import ./placing { Justify }
-import ./reading { tallies, verdicts }
+import ./reading { spans, tallies, verdicts }
 import ./reason { reason_for }
 import ./samples { Sample, filled_scene }
 import ./scene { Scene }
@@ -99,16 +99,9 @@ fn sum_for(line: PlainLine, scene: Scene) -> Text {
   "{sum} = {scene.container}"
 }
 
-// The container's frame is the ruler, since a long row is drawn smaller than life.
-fn drawn(tab: BrowserTab, scene: Scene, selector: Str) -> List<(F64, F64)> {
-  if tab.count(css("#sandbox {selector}")) == 0 { return [] }
-  frame = tab.bounding_box(css("#sandbox .frame"))
-  zoom = F64(scene.container) / frame.width
-  tab.bounding_boxes(css("#sandbox {selector}"))
-    .map(it => (((it.x - frame.x) * zoom).round(), (it.width * zoom).round()))
-}
-
 fn check_places(tab: BrowserTab, scene: Scene) {
+  // The container's frame is the ruler, since a long row is drawn smaller than life.
+  zoom = F64(scene.container) / tab.bounding_box(css("#sandbox .frame")).width
   var expected = List<(F64, F64)>()
   for line in plain_lines(scene) {
     rows = lanes(line)
@@ -116,7 +109,7 @@ fn check_places(tab: BrowserTab, scene: Scene) {
     expected += finished_places(line, scene)
   }
 
-  expect drawn(tab, scene, ".lane > :not(.word)") == expected
+  expect spans(tab, "sandbox", ".lane > :not(.word)", zoom: zoom) == expected
 
   var paddings = List<(F64, F64)>(), words = List<(F64, F64)>(), spills = List<(F64, F64)>()
   for line in plain_lines(scene) {
@@ -129,8 +122,9 @@ fn check_places(tab: BrowserTab, scene: Scene) {
     }
   }
 
-  expect drawn(tab, scene, ".lane .padding") == paddings
-  expect drawn(tab, scene, ".word") == words and drawn(tab, scene, ".word .spill") == spills
+  expect spans(tab, "sandbox", ".lane .padding", zoom: zoom) == paddings
+  expect spans(tab, "sandbox", ".word", zoom: zoom) == words
+  expect spans(tab, "sandbox", ".word .spill", zoom: zoom) == spills
 }
 
 // The left edge and the width of each box, and then of any spare space or overflow.

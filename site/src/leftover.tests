@@ -93,6 +93,7 @@ test "full boxes freeze in the same rounds and for the same reasons, whatever th
   tab = open_wide("/?row=900_0_nowrap_{full_boxes}")
   sharing = css("#sandbox :is(.slice, .width, .account)")
   before = (tab.texts(sharing), spans(tab, "sandbox", ".notch"))
+  expect not before.1.is_empty()
   height = tab.bounding_box(css("#sandbox .stage")).height
   for (chosen, lefts, sum) in [
     ("At the end", [0.0, 130.0, 510.0], "140 spare"),

@@ -17,8 +17,10 @@ pub fn verdicts(tab: BrowserTab, section: Str) -> List<Text> {
 }
 
 // The left edge and the width of each thing that's drawn, measured from the container's left edge.
-pub fn spans(tab: BrowserTab, section: Str, selector: Str) -> List<(F64, F64)> {
-  left = tab.bounding_box(css("#{section} .stage")).x
-  drawn = tab.bounding_boxes(css("#{section} {selector}"))
-  drawn.map(it => ((it.x - left).round(), it.width.round()))
+// They're in the screen's pixels, times `zoom`.
+pub fn spans(tab: BrowserTab, section: Str, selector: Str, zoom: F64 = 1.0) -> List<(F64, F64)> {
+  drawn = css("#{section} {selector}")
+  if tab.count(drawn) == 0 { return [] }
+  left = tab.bounding_box(css("#{section} .frame")).x
+  tab.bounding_boxes(drawn).map(it => (((it.x - left) * zoom).round(), (it.width * zoom).round()))
 }

@@ -11,21 +11,12 @@ with test_tabs
 // Puts a finger `across` of the way along a slider, and moves it by `x` to the right and `y` down.
 // Gives whether the slider went with it, up or down the screen.
 fn swipe(tab: BrowserTab, slider: Str, across: F64, x: F64, y: F64) -> Bool {
-  size = tab.bounding_box(slider)
-  (from_x, from_y) = (size.width * across, size.height / 2.0)
-  tab.finger_down(slider, from_x, from_y)
+  grip = Hand.finger.grab(tab, slider, across: across)
   before = tab.bounding_box(slider).y
 
   // A real finger wobbles before it sets off.
-  tab.finger_move(slider, from_x + 4.0, from_y)
-
-  // The first move only starts a scroll, and a busy browser merges all the moves of one step.
-  for part in [0.4, 0.7, 1.0] {
-    scrolled = tab.bounding_box(slider).y - before
-    tab.finger_move(slider, from_x + x * part, from_y + y * part - scrolled)
-  }
-
-  tab.finger_up()
+  grip.step_to(tab, 4.0, 0.0)
+  grip.drop_at(tab, x, y)
   (tab.bounding_box(slider).y - before) / y > 0.25
 }
 

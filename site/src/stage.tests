@@ -1,18 +1,12 @@
 import test_tabs { BrowserTab, css, open_blank_tab, open_tab }
-import ./acting { set_container }
-import ./reading { container, tallies, widths }
+import ./acting { Hand, set_container }
+import ./reading { container, spans, tallies, widths }
 import ./targets { edge, field_for, slider_for }
 
 with test_tabs
 
-// Presses on the opening figure's edge, and moves it by some pixels of the screen.
-fn pull_edge(tab: BrowserTab, distance: F64) {
-  stage = css("#opening .stage")
-  start = tab.bounding_box(edge("opening")).x + 10.0 - tab.bounding_box(stage).x
-  tab.point_at(stage, start, 40.0)
-  tab.pointer_down()
-  tab.point_at(stage, start + distance, 40.0)
-}
+// The edge is grabbed to one side of its line, and mustn't jump to the pointer.
+const off_center = 0.25
 
 test "the keys move the edge, and the sum accounts for every pixel" {
   tab = open_tab("/")
@@ -29,17 +23,15 @@ test "the keys move the edge, and the sum accounts for every pixel" {
 test "on a wide screen, the boxes are drawn at their true sizes as the edge is dragged" {
   tab = open_tab("/")
   tab.resize(1280, 900)
-  pull_edge(tab, -500.0)
-  left = tab.bounding_box(css("#opening .stage")).x
-  drawn = tab.bounding_boxes(css("#opening .frame, #opening .final > *"))
-  expect drawn.map(it => ((it.x - left).round(), it.width.round()))
+  Hand.mouse.grab(tab, edge("opening"), across: off_center).step_to(tab, -500.0, 0.0)
+  expect spans(tab, "opening", ":is(.frame, .final > *)")
     == [(0.0, 260.0), (0.0, 100.0), (110.0, 90.0), (210.0, 100.0), (260.0, 50.0)]
 }
 
 test "Escape undoes a drag" {
   tab = open_tab("/")
   tab.resize(1280, 900)
-  pull_edge(tab, -100.0)
+  Hand.mouse.grab(tab, edge("opening"), across: off_center).step_to(tab, -100.0, 0.0)
   expect container(tab, "opening") == "660"
   tab.press("escape")
   tab.pointer_up()
@@ -50,8 +42,7 @@ test "on a phone, the edge stays under the pointer, and a key still moves it by 
   tab = open_tab("/")
   tab.resize(390, 800)
   before = tab.bounding_box(edge("opening")).x
-  pull_edge(tab, -100.0)
-  tab.pointer_up()
+  Hand.mouse.grab(tab, edge("opening"), across: off_center).drop_at(tab, -100.0, 0.0)
   expect (before - tab.bounding_box(edge("opening")).x).round() == 100.0
   dropped_at = try container(tab, "opening").to_int()
   tab.press_in(edge("opening"), "right")

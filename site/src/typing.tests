@@ -111,24 +111,6 @@ test "every control acts straight after typing just as it does after Enter" {
   }
 }
 
-// Drags from the middle of an element, by `x` to the right and `y` down.
-fn drag(tab: BrowserTab, hand: Hand, target: Str, x: F64, y: F64) {
-  (page, start) = (css("#sandbox"), tab.bounding_box(target))
-  origin = tab.bounding_box(page)
-  (from_x, from_y) =
-    (start.x - origin.x + start.width / 2.0, start.y - origin.y + start.height / 2.0)
-  if hand == :finger {
-    tab.finger_down(page, from_x, from_y)
-    tab.finger_move(page, from_x + x, from_y + y)
-    tab.finger_up()
-  } else {
-    tab.point_at(page, from_x, from_y)
-    tab.pointer_down()
-    for part in [0.5, 1.0] { tab.point_at(page, from_x + x * part, from_y + y * part) }
-    tab.pointer_up()
-  }
-}
-
 test "every drag acts straight after typing just as it does after Enter" {
   set_time_limit(5m)
   hand = each(Hand.mouse, Hand.finger)
@@ -144,7 +126,13 @@ test "every drag acts straight after typing just as it does after Enter" {
     (width, edge("sandbox"), 0.0, 0.0),
     (width, control("sandbox", "Gap"), 30.0, 0.0),
   ] {
-    expect_no_need_for_enter(tab, "The boxes", field, "480", () => drag(tab, hand, target, x, y))
+    expect_no_need_for_enter(
+      tab,
+      "The boxes",
+      field,
+      "480",
+      () => hand.grab(tab, target).drop_at(tab, x, y),
+    )
   }
 }
 
@@ -152,7 +140,7 @@ test "a press that slides off its control does nothing, and the typed number sti
   set_time_limit(2m)
   tab = open_tall(:mouse)
   tab.type(container_field(), "800")
-  drag(tab, :mouse, each("Center", auto_for("Menu", :minimum)), 0.0, -60.0)
+  Hand.mouse.grab(tab, each("Center", auto_for("Menu", :minimum))).drop_at(tab, 0.0, -60.0)
   expect tab.address() == "/?row={link.write(scenes.header.at(800))}#sandbox"
 }
 
@@ -161,10 +149,9 @@ test "a container that's typed while the edge slides still counts, after a slow 
   tab = Hand.mouse.open("/")
   tab.click(button("opening", "Too tight"))
   tab.type(container_field(section: "opening"), "400")
-  tab.point_at(button("opening", "Play the rounds"), 5.0, 5.0)
-  tab.pointer_down()
+  grip = Hand.mouse.grab(tab, button("opening", "Play the rounds"))
   wait(200ms)
-  tab.pointer_up()
+  grip.drop_at(tab, 0.0, 0.0)
   wait(1s)
   expect container(tab, "opening") == "400"
 }
@@ -176,7 +163,7 @@ test "a row with no rounds can be played straight after typing a container that 
   (field, play) = (container_field(), button("sandbox", "Play the rounds"))
   expect tab.is_disabled(play)
   tab.type(field, "300")
-  drag(tab, hand, play, 0.0, 0.0)
+  hand.grab(tab, play).drop_at(tab, 0.0, 0.0)
   expect container(tab, "sandbox") == "300" and tab.count(css("#sandbox .playing")) == 1
   set_container(tab, 520)
   expect tab.is_disabled(play)
