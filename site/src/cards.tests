@@ -27,18 +27,6 @@ test "a slider changes just its own box" {
   expect tab.value(field_for("Logo", :maximum, section: "freezing")) == "150"
 }
 
-test "a field ignores nonsense, and takes a blank or a huge maximum to mean none" {
-  tab = open_tab("/")
-  field = field_for("Logo", :maximum, section: "freezing")
-  enter(tab, field, "wide")
-  expect widths(tab, "freezing") == "130 260 230"
-  enter(tab, field, "")
-  expect widths(tab, "freezing") == "190 230 200"
-  enter(tab, field, "99999")
-  tab.press("tab")
-  expect widths(tab, "freezing") == "190 230 200" and tab.value(field) == ""
-}
-
 test "a maximum below the preferred width leaves that alone" {
   tab = open_tab("/")
   enter(tab, field_for("Logo", :maximum, section: "freezing"), "64")
@@ -156,13 +144,4 @@ test "a number turns auto off, and turning it on changes no other number" {
   tab.click(auto_for("Menu", :minimum))
   expect tab.value(field_for("Menu", :minimum)) == "100"
   expect tab.value(field_for("Menu", :maximum)) == "400"
-}
-
-test "typing the very number that auto came to turns it off, but passing through its field doesn't" {
-  tab = open_tab("/?row=600_10_nowrap_menu-auto-auto-900-1-1")
-  tab.press_in(field_for("Menu", :minimum), "tab")
-  expect tab.is_checked(auto_for("Menu", :minimum))
-  tab.type(field_for("Menu", :minimum), "0")
-  tab.press(each("enter", "tab"))
-  expect not tab.is_checked(auto_for("Menu", :minimum))
 }

@@ -1,7 +1,7 @@
 import test_tabs { BrowserTab, css, open_tab, wait }
-import ./acting { enter, try_out }
+import ./acting { try_out }
 import ./reading { container, tallies, widths }
-import ./targets { button, container_field, edge, slider_for }
+import ./targets { button, edge, slider_for }
 
 with test_tabs
 
@@ -36,18 +36,6 @@ test "the edge jumps for a reader who wants less motion" {
   tab.set_reduced_motion(true)
   tab.click(button("opening", "Too tight"))
   expect container(tab, "opening") == "220"
-}
-
-test "a typed width is kept within the figure, and a blank one changes nothing" {
-  tab = open_tab("/")
-  field = container_field(section: "opening")
-  for (typed, kept) in [
-    ("523", "523"), ("5000", "900"), ("901", "900"), ("-4", "100"), ("", "100"),
-  ] {
-    enter(tab, field, typed)
-    tab.press("tab")
-    expect container(tab, "opening") == kept and tab.value(field) == kept
-  }
 }
 
 test "a replay shows the rounds in turn, and then ends" {

@@ -16,6 +16,11 @@ pub fn verdicts(tab: BrowserTab, section: Str) -> List<Text> {
   tab.texts(css("#{section} .verdict"))
 }
 
+// The notes that show beside the sandbox's fields.
+pub fn notes(tab: BrowserTab) -> List<Text> {
+  tab.texts(css("#sandbox .note")).filter(note => note != "")
+}
+
 // The left edge and the width of each thing that's drawn, measured from the container's left edge.
 // They're in the screen's pixels, times `zoom`.
 pub fn spans(tab: BrowserTab, section: Str, selector: Str, zoom: F64 = 1.0) -> List<(F64, F64)> {
