@@ -14,10 +14,8 @@ fn places(scene: Scene, justify: Justify) -> List<List<Int>> {
   scene.lines().map(line => lefts(Scene { ..scene, justify }.finished(line)))
 }
 
-const defaults = scenes.starters[4].scene
-
 fn default_places(container: Container, justify: Justify) -> List<Int> {
-  places(defaults.at(container), justify)[0]
+  places(scenes.browser_defaults.at(container), justify)[0]
 }
 
 test default_places {
@@ -38,7 +36,7 @@ test "a line with nothing left over stays as it is, even if it overflows" (justi
 }
 
 test "each line is placed by itself, and Between leaves a lone box at the left" {
-  wrapped = Scene { ..defaults, container: 700, wraps: true }
+  wrapped = Scene { ..scenes.browser_defaults, container: 700, wraps: true }
   expect places(wrapped, :between) == [[0, 320], [0]]
   expect places(wrapped, :center) == [[85, 235], [250]]
 }

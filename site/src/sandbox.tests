@@ -64,19 +64,12 @@ test "Undo puts a box back in its place, and keeps later changes" {
   expect widths(tab, "sandbox") == "160 330 270"
 }
 
-test "Undo doesn't make a twin of a box that was added again" {
+test "Undo gives a box that was added again its own numbers back, and makes no twin" {
   tab = open_tab("/")
   tab.click("Remove Menu")
   tab.click("Add Menu")
   tab.click("Undo")
   expect tab.texts(css("#sandbox .final .name")) == ["Story", "Photo", "Menu"]
-}
-
-test "Undo brings back a box's own numbers, even if one of its kind was added meanwhile" {
-  tab = open_tab("/")
-  tab.click("Remove Menu")
-  tab.click("Add Menu")
-  tab.click("Undo")
   expect numbers(tab, :menu) == [120, 100, 160, 1, 1, 0, 0, 0]
 }
 

@@ -148,7 +148,7 @@ fn unstyled(kind: Kind, content: Content, word: Content, side_padding: Padding) 
   Box { kind, preferred: none, minimum: none, appetite: 0, content, word, side_padding }
 }
 
-const browser_defaults = Scene {
+pub const browser_defaults = Scene {
   boxes: [
     unstyled(:menu, 120, 60, 10), unstyled(:story, 360, 100, 10), unstyled(:photo, 200, 200, 0),
   ],
