@@ -1,8 +1,7 @@
 #!/usr/bin/env node
 // Checks the copied CSS of rows at the ends of every range.
-import { checkCopiedCss, kinds } from "./support/copied_css.mjs"
-
-const allSix = numbers => kinds.map(kind => `${kind}-${numbers}`).join("_")
+import { checkCopiedCss } from "./support/copied_css.mjs"
+import { allSix } from "./support/rows.mjs"
 
 // These are written as in link.stet, where a box is preferred, minimum, maximum, appetite and give,
 // and then any content, longest word and padding.

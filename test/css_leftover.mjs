@@ -1,8 +1,7 @@
 #!/usr/bin/env node
 // Checks the copied CSS of rows whose leftover space is centered, or goes between the boxes.
-import { checkCopiedCss, kinds, randomRows } from "./support/copied_css.mjs"
-
-const allSix = numbers => kinds.map(kind => `${kind}-${numbers}`).join("_")
+import { checkCopiedCss } from "./support/copied_css.mjs"
+import { allSix, randomRows } from "./support/rows.mjs"
 
 // These overflow, have a lone box, and leave 1, 2, 3 and 900 px over.
 const extremeRows = [

@@ -1,7 +1,7 @@
 #!/usr/bin/env node
 // Checks that the figures can be read, under browser settings that a page test can't change.
 import assert from "node:assert/strict"
-import { withSite } from "./support/site.mjs"
+import { untilAtRest, withSite } from "./support/site.mjs"
 
 // This runs in the tab. It gives every figure each container in turn, and lists the numbers that
 // show only in part, as when 150 reads as 15.
@@ -40,11 +40,8 @@ async function cutNumbers(containers) {
   return [...cut]
 }
 
-// This runs in the tab, and gives each match's class and all that draws its shape. It waits until
-// the page is at rest, since a box's outline fades in when it freezes.
-async function paints(selector) {
-  const isMoving = () => document.getAnimations().some(it => it.playState === "running")
-  while (isMoving()) await new Promise(requestAnimationFrame)
+// This runs in the tab, and gives each match's class and all that draws its shape.
+function paints(selector) {
   return [...document.querySelectorAll(selector)].map(element => {
     const { backgroundColor, backgroundImage, boxShadow } = getComputedStyle(element)
     const name = element.classList[0] ?? element.localName
@@ -89,9 +86,11 @@ async function lostInHighContrast(tab) {
   await tab.call(() => document.querySelector("[role=tab]:last-of-type").click())
   await tab.call(() => new Promise(requestAnimationFrame))
   const selector = ":is(.stage, .legend, .chart, .scroller) *"
+  await untilAtRest(tab)
   const usual = await tab.call(paints, selector)
   const features = [{ name: "forced-colors", value: "active" }]
   await tab.send("Emulation.setEmulatedMedia", { features })
+  await untilAtRest(tab)
   const forced = await tab.call(paints, selector)
   for (const name of ["edge", "cursor", "real-row", "padding", "fits", "notch"]) {
     assert.ok(forced.some(it => it.name === name), name)

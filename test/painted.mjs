@@ -1,18 +1,23 @@
 #!/usr/bin/env node
 // Checks what Chromium really paints, since an element can be in the page and still be unseen.
 import assert from "node:assert/strict"
-import { withSite } from "./support/site.mjs"
+import { allSix } from "./support/rows.mjs"
+import { untilAtRest, withSite } from "./support/site.mjs"
 
-// This runs in the tab, and waits until the sandbox is in sight and at rest.
-async function showSandbox() {
-  const isMoving = () => document.getAnimations().some(it => it.playState === "running")
-  while (!document.querySelector("#sandbox")) await new Promise(requestAnimationFrame)
+// Waits until the sandbox is in sight and at rest.
+async function showSandbox(tab) {
+  await tab.call(async () => {
+    while (!document.querySelector("#sandbox")) await new Promise(requestAnimationFrame)
 
-  // A wrapping row only shows its rounds when it's asked to.
-  document.querySelector("#sandbox .bar .switch input")?.click()
-  await new Promise(requestAnimationFrame)
-  while (isMoving()) await new Promise(requestAnimationFrame)
-  document.querySelector("#sandbox .figure").scrollIntoView({ behavior: "instant" })
+    // A wrapping row only shows its rounds when it's asked to.
+    document.querySelector("#sandbox .bar .switch input")?.click()
+    await new Promise(requestAnimationFrame)
+  })
+
+  await untilAtRest(tab)
+  await tab.call(() => {
+    document.querySelector("#sandbox .figure").scrollIntoView({ behavior: "instant" })
+  })
 }
 
 // This runs in the tab, and gives the place and the color of each finished box that has no width.
@@ -114,7 +119,6 @@ const inTab = work => tab => tab.call(work)
 
 const article = "menu-120-100-160-1-1_story-220-90-900-1-1_photo-160-100-300-1-1"
 const longWord = "menu-0-0-900-1-1_story-0-auto-900-1-1-600-240-0_photo-0-0-900-1-1"
-const kinds = ["logo", "menu", "search", "photo", "story", "cart"]
 const rigid = "logo-20-0-900-0-1_cart-20-0-900-0-1"
 const checks = [
   [unmarkedBoxes, "300_10_nowrap_menu-0-0-900-1-1_story-400-0-900-1-1"],
@@ -126,7 +130,7 @@ const checks = [
   [unmarkedBoxes, "100_40_nowrap_logo-200-200-900-1-1_menu-50-0-900-1-1_cart-90-90-900-1-1"],
   [unmarkedBoxes, "300_10_wrap_story-300-0-900-1-1_menu-0-0-900-0-1"],
   // All six are in one place.
-  [unmarkedBoxes, `300_0_nowrap_${kinds.map(kind => `${kind}-0-0-900-0-1`).join("_")}`],
+  [unmarkedBoxes, `300_0_nowrap_${allSix("0-0-900-0-1")}`],
 
   // This is "Too tight".
   [crossedWords, `220_10_nowrap_${article}`],
@@ -161,7 +165,7 @@ await withSite(async (chromium, origin) => {
     await tab.send("Emulation.setDeviceMetricsOverride", screen)
     for (const [check, row] of checks) {
       await tab.visit(`${origin}/?row=${row}`)
-      await tab.call(showSandbox)
+      await showSandbox(tab)
       problems.push(...(await check(tab)).map(problem => `${row}, at ${width} px: ${problem}`))
     }
   }

@@ -24,3 +24,11 @@ export async function withSite(work) {
     server.close()
   }
 }
+
+// Waits until nothing in the tab is moving. A box's outline, for one, fades in when it freezes.
+export function untilAtRest(tab) {
+  return tab.call(async () => {
+    const isMoving = () => document.getAnimations().some(it => it.playState === "running")
+    while (isMoving()) await new Promise(requestAnimationFrame)
+  })
+}
