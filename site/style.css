@@ -1,4 +1,5 @@
 @import "stet/look";
+@import "./heights.css";
 
 @palette { color: #3d4f9f; gray: warm; buttons: ink }
 
@@ -81,9 +82,6 @@ h1 { margin: 0; font-size: clamp(2.1rem, 6vw, 3.5rem); line-height: 1.05; text-a
 }
 
 @media (max-width: 640px) {
-  /* This keeps the focus clear of a row that's stuck to the top (stage.css). */
-  html { scroll-padding-top: 9rem }
-  html:has(#sandbox .word) { scroll-padding-top: calc(9rem + 36px) }
   main { padding: 1.5rem 0.5rem 3rem }
   .lede { font-size: 1.15rem }
 }

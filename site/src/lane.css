@@ -1,5 +1,5 @@
 .lane { position: relative; flex: none; height: var(--strip); font-size: 0.78rem }
-.final { --pitch: min(16px, var(--tracks-height) / var(--words)); height: calc(84px + var(--words) * var(--pitch)) }
+.final { height: var(--final-height) }
 
 /* These have no borders or padding, which would make a narrow one wider than its number. */
 .box, .stretch, .widened {
@@ -21,7 +21,7 @@
 }
 
 /* The edge passes behind a box's name and numbers, and can still be grabbed through them. */
-.label, .face { z-index: 6; display: flex; align-items: center; overflow: hidden; container-type: inline-size; pointer-events: none }
+.label, .face { z-index: var(--above-edge); display: flex; align-items: center; overflow: hidden; container-type: inline-size; pointer-events: none }
 .face { position: absolute; inset: 0; flex-direction: column; justify-content: end }
 .crossed :is(.name, .width, .change) { border-radius: 2px; background: var(--backing); box-shadow: -2px 0 var(--backing), 2px 0 var(--backing) }
 
@@ -41,7 +41,7 @@
 .held { box-shadow: inset -4px 0 var(--deep), inset 0 0 0 1.5px var(--color) }
 
 /* A box of 0 px is a pin. Each is shorter than the last, since several can be in one place. */
-.zero { z-index: 6; box-shadow: 0 0 0 1.5px var(--color); pointer-events: none }
+.zero { z-index: var(--above-edge); box-shadow: 0 0 0 1.5px var(--color); pointer-events: none }
 .final .zero { overflow: visible; box-shadow: none }
 .final .zero::before, .final .zero::after { content: ""; position: absolute; top: calc(var(--index) * 12px); border-radius: 5px; background: var(--color) }
 .final .zero::before { bottom: 0; left: -1.5px; width: 3px }
@@ -58,7 +58,7 @@
 .box .padding { position: absolute; inset-block: 0 }
 
 /* A spill is hollow and in its box's color, where overflow is striped and red. */
-.word { position: absolute; z-index: 6; top: calc(26px + var(--track) * var(--pitch)); display: flex; height: calc(var(--pitch) - 2px); pointer-events: none }
+.word { position: absolute; z-index: var(--above-edge); top: calc(26px + var(--track) * var(--pitch)); display: flex; height: calc(var(--pitch) - 2px); pointer-events: none }
 .word > div { display: grid; place-content: center; overflow: hidden; container-type: inline-size; font-size: min(0.7rem, 12px); font-weight: 700; line-height: 1; white-space: nowrap }
 .word .fits { flex: 1 }
 .fits { background: var(--deep); color: var(--sheet) }
@@ -72,7 +72,7 @@ li { --color: var(--soft-ink); --deep: var(--soft-ink) }
 li i { width: 20px; height: 10px }
 
 .stretch { background: repeating-linear-gradient(-45deg, var(--stripe) 0 2px, transparent 2px 7px) }
-.stretch span { position: absolute; z-index: 6; bottom: -10px; left: 0; padding: 0 7px; border-radius: 99px; color: var(--sheet); font-weight: 700; line-height: 18px }
+.stretch span { position: absolute; z-index: var(--above-edge); bottom: -10px; left: 0; padding: 0 7px; border-radius: 99px; color: var(--sheet); font-weight: 700; line-height: 18px }
 .far span { right: 0; left: auto }
 
 /* The second of two labels ends at the edge, or as far past it as it must to clear the first.

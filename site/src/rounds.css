@@ -1,5 +1,5 @@
-/* The rounds share a fixed height, so the finished row stays put as they come and go. */
-.rounds { display: flex; flex-direction: column; min-height: var(--rounds-height, 330px) }
+/* The heights here are in heights.css. */
+.rounds { display: flex; flex-direction: column; min-height: var(--rounds-height) }
 .round { position: relative; flex: 1; min-height: var(--round) }
 
 svg { position: absolute; inset: 0; width: 100%; height: 100% }
@@ -23,7 +23,7 @@ path { fill: var(--color); opacity: 0.5 }
 }
 
 /* The edge passes behind a slice's number, or all of a slice that's moving. */
-.size, .playing .slice { z-index: 6; pointer-events: none }
+.size, .playing .slice { z-index: var(--above-edge); pointer-events: none }
 .size { position: relative; container-type: inline-size }
 .crossed span { border-radius: 2px; background: var(--color); box-shadow: -2px 0 var(--color), 2px 0 var(--color) }
 
@@ -31,7 +31,7 @@ path { fill: var(--color); opacity: 0.5 }
 .cut span::before { content: "−" }
 
 /* The edge passes behind a sentence, and can still be grabbed through it. */
-p { position: relative; z-index: 6; pointer-events: none }
+p { position: relative; z-index: var(--above-edge); pointer-events: none }
 p > span { border-radius: 2px; background: var(--well); box-shadow: -3px 0 0 1px var(--well), 3px 0 0 1px var(--well); box-decoration-break: clone }
 
 .caption { margin: 0; padding: 0 8px 5px; color: var(--soft-ink); font-size: 0.82rem; line-height: 1.2 }

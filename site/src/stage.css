@@ -1,23 +1,18 @@
+/* Its heights are in heights.css. */
 .stage {
-  --strip: 26px;
-  --round: 44px;
-  --wish: 1.75rem;
-  --placing: 0px;
-  --tracks-height: 66px;
-  --labeled-tracks: 4;
   --edge: var(--ink);
+  --edge-layer: 5;
+  --above-edge: calc(var(--edge-layer) + 1);
   position: relative;
   display: flex;
   flex-direction: column;
   gap: 10px;
   margin: 28px 0 14px;
-  padding: 18px 0 12px;
+  padding: var(--stage-padding) 0 12px;
   isolation: isolate;
   user-select: none;
 }
 
-.wrapping { --rounds-height: 0px; padding-top: 22px }
-.stage:has(:global(.placing)) { --placing: 2rem }
 .overflowing { --edge: var(--alarm) }
 
 .frame {
@@ -34,7 +29,7 @@
 /* The whole height of the edge can be grabbed, and well to each side of its line. */
 .edge {
   position: absolute;
-  z-index: 5;
+  z-index: var(--edge-layer);
   top: -2px;
   bottom: -2px;
   width: 36px;
@@ -80,14 +75,7 @@
 @media (max-width: 640px) {
   .edge::before { content: "‹ " attr(aria-valuenow) " ›"; padding: 0 8px }
 
-  .stage { --tracks-height: 36px; --labeled-tracks: 2 }
-
   /* The cards are stacked here, so the finished row stays in sight while their knobs are used. */
   .stage:not(.wrapping) { position: sticky; z-index: 3; top: 0; background: var(--sheet); box-shadow: 0 0 0 8px var(--sheet) }
-
-  /* In these rows, a round's caption can run to four lines. */
-  .stage:has(:global(.wish)) { --round: 4.25rem }
-
-  /* The wishes and the rounds scroll away, whether or not they fit their fixed height. */
-  .stage.with-rounds:not(.wrapping) { top: min(min(var(--words) * 16px, var(--tracks-height)) - 256px, -30px - max(var(--rounds), 1) * (var(--round) + var(--strip)) - var(--wishes) * var(--wish) - var(--placing)) }
+  .stage.with-rounds:not(.wrapping) { top: calc(-1 * var(--scrolls-away)) }
 }

@@ -124,7 +124,7 @@ test "only the finished row stays in sight, even below six wishes and the longes
   stage = tab.bounding_box(css("#sandbox .stage"))
   expect tab.bounding_box(css("#sandbox .final")).y >= 0.0
 
-  // style.css scrolls the focus this far from the top.
+  // heights.css scrolls the focus this far from the top.
   expect stage.y + stage.height < 144.0
 }
 
