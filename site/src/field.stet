@@ -1,5 +1,8 @@
 // A field for an exact number, with a note for a number that it couldn't keep.
-import ./typing { Part, waiting_entry }
+import ./typing { Part, WaitForClick, is_click_coming }
+
+// `none` is a field that was left blank.
+data Entry { number: Int? }
 
 // The caller brings a typed number within `least` and `most`, and may show `most` as none.
 pub view NumberField(
@@ -11,18 +14,21 @@ pub view NumberField(
   subject: Str = "Widths",
 ) {
   var is_edited = false
-  live waiting = waiting_entry(on.enter: on.enter(value))
-  live note = range_note(number, least, most)
 
-  fn begin_edit() {
-    @is_edited = true
-    @note.remember(none)
-  }
+  // The last entry, for as long as the note may speak of it.
+  var noted: Int? = none
+
+  // An entry that takes effect at the coming click, as typing.stet describes.
+  var waiting: Entry? = none
+  live shown: Int? = if @waiting is some(entry) { entry.number } else { number }
 
   fn enter(entry: Int?) {
-    @is_edited = false
-    @note.remember(entry)
-    @waiting.enter(entry)
+    (@noted, @is_edited) = (entry, false)
+    if is_click_coming() { @waiting = Entry { number: entry } } else { on.enter(entry) }
+  }
+
+  fn stop_waiting() {
+    if @waiting.take() is some(entry) { on.enter(entry.number) }
   }
 
   // A browser reports no change if the same number is typed again, but that still replaces auto.
@@ -33,41 +39,47 @@ pub view NumberField(
   }
 
   // The field's own on.input would put its number back at each key.
-  <span class="entry" on.input={begin_edit()}>
+  <span class="entry" on.input={(@noted, @is_edited) = (none, true)}>
     <input
       class="exact"
       inputmode="numeric"
       aria-label={label}
       placeholder="none"
       data-typing={Part.field.name}
-      value={@waiting.shown_over(number)}
+      value={@shown}
       on.change={enter(value)}
       on.keydown.enter={finish(value)}
       on.blur={finish(value)}
     />
+    if @waiting is not none { <WaitForClick on.due={stop_waiting()}/> }
     <span class="note" role="status">
-      if @note.replaced is some(typed) {
-        bound = if typed < least { "start at {least}" } else { "stop at {most}" }
-        "{subject} here {bound}."
-        <span class="sr-only">" So {typed} became {number.map(it => "{it}") else "none"}."</span>
+      if @noted is some(typed) {
+        <Note
+          typed={typed}
+          number={number}
+          least={least}
+          most={most}
+          subject={subject}
+          on.stale={if @waiting is none { @noted = none }}
+        />
       }
     </span>
   </span>
 }
 
-// Remembers what was typed, for as long as the field keeps the number that it became.
-helper range_note(number: Int?, least: Int, most: Int) {
-  var typed: Int? = none
-  live is_current = @typed.map(it => it.clamp(least, most)) == (number else most)
+// Says why `typed` became `number`, if it had to. It's stale once the field has some other number.
+view Note(typed: Int, number: Int?, least: Int, most: Int, subject: Str, on.stale) {
+  live is_current = typed.clamp(least, most) == (number else most)
 
-  // The typed number, if the field shows something else in its place.
-  pub live replaced: Int? = if @is_current and @typed != number { @typed } else { none }
-
-  pub fn remember(entry: Int?) { @typed = entry }
-
-  task forget {
+  task watch_number {
     restart on number
 
-    if not @is_current { @typed = none }
+    if not @is_current { on.stale() }
+  }
+
+  if @is_current and number != typed {
+    bound = if typed < least { "start at {least}" } else { "stop at {most}" }
+    "{subject} here {bound}."
+    <span class="sr-only">" So {typed} became {number.map(it => "{it}") else "none"}."</span>
   }
 }

@@ -16,43 +16,21 @@ pub type Part = field | clicked | grabbed
 
 fn Part.selector(self) -> Text { "[data-typing={@name}]" }
 
-// An entry of `none` is a field that was left blank.
-data Entry { number: Int? }
-
-// Passes a field's entries on to `on.enter`. A browser leaves the field as a press begins, so an
-// entry waits here until just before the pressed control hears its click.
-pub helper waiting_entry(on.enter: Int?) {
-  var waiting: Entry? = none
-
-  pub fn enter(number: Int?) {
-    if is_click_coming() { @waiting = Entry { number } } else { on.enter(number) }
-  }
-
-  // What the field should show, given the number that's in effect.
-  pub fn shown_over(number: Int?) -> Int? {
-    if @waiting is some(entry) { entry.number } else { number }
-  }
-
-  // A press that slides off its control ends with no click.
-  task wait_for_click {
-    run while @waiting is not none
-
-    window.on_click(event => if not is_passed_on(event) { pass_on() }, capture: true)
-    while is_click_coming() { _ = await Window.next_frame() }
-    pass_on()
-  }
-
-  fn pass_on() {
-    entry = @waiting else return
-    @waiting = none
-    on.enter(entry.number)
-  }
-}
-
-// Whether a mouse or a finger is down on something that acts when the press ends.
-fn is_click_coming() -> Bool {
+// Whether a mouse or a finger is down on something that acts when the press ends. A browser leaves
+// a field as the press begins, so the field's number then has to wait.
+pub fn is_click_coming() -> Bool {
   clicked = "a, button, label, summary, {Part.clicked.selector()}"
   document.query_selector(":is({clicked}):active") is not none
+}
+
+// A field draws this while its number waits. `on.due` comes just before the pressed control hears
+// its click, or else when the press ends, since one that slides off its control makes no click.
+pub view WaitForClick(on.due) {
+  task wait {
+    window.on_click(event => if not is_passed_on(event) { on.due() }, capture: true)
+    while is_click_coming() { _ = await Window.next_frame() }
+    on.due()
+  }
 }
 
 // A label passes its click on to its checkbox, which only then decides which way to go.
