@@ -180,3 +180,15 @@ test "the numbers in the essay's sentences are those of its figures" {
   expect says(tab, "wrapping", "from {edges[0]} pixels to {edges[1]}, and")
   expect says(tab, "wrapping", "Search jumps from {searches[0]} to {searches[1]},")
 }
+
+test "the example in README.md has the widths and the rounds that it says" {
+  boxes = "menu-100-0-130-1-1_story-200-0-900-1-1_photo-100-0-900-1-1"
+  tab = open_tab("/?row=600_10_nowrap_{boxes}#sandbox")
+  expect tallies(tab, "sandbox") == ["130 + 275 + 175 + 20 in gaps = 600"]
+  expect tab.texts(css("#sandbox .caption")) == [
+    "Preferred widths 180 px spare",
+    "Round 1 180 px to share, and Menu hits its maximum",
+    "Round 2 30 px still to share",
+  ]
+  expect tab.texts(css("#sandbox .slice")) == ["30", "60", "60", "15", "15"]
+}
