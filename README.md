@@ -55,8 +55,8 @@ All of that is **only tested**, in these ways.
   gaps, and widths within a pixel. That's on 28 extreme rows and 340 random ones, of which 100 have
   content, padding and auto widths. A row with nothing auto is also tried with long text in its
   boxes. On 74 more with Center or Between, the places agree within 1.25 px. (test/css_*.mjs)
-- The figures can be read, as [The drawing](#the-drawing) says, on two screens. Widths are also
-  tried at two font sizes. (test/legible.mjs, test/painted.mjs, stage.tests)
+- A figure's words and numbers can be read on two screens, and a box's width and change at two font
+  sizes. The focus is tried on narrow screens. (test/legible.mjs, test/painted.mjs, stage.tests)
 - The controls follow their rules, by mouse and by Chromium's emulated touch. Straight after typing,
   the tests press the sandbox's buttons and switches, and one of each other kind of control. They
   scroll from every slider in the essay, on a sandbox card and for the gap, give refused entries to
@@ -64,7 +64,7 @@ All of that is **only tested**, in these ways.
   field.tests, address.tests)
 - A link brings back its row, and 600 links to rows of empty boxes show the same widths, rounds,
   reasons and marks as they always have. (link.tests, old_links.tests)
-- The widths that the essay and this file quote are the ones that the page shows. (essay.tests)
+- The widths that the essay and the example above quote are the page's own. (essay.tests)
 
 ## The rules
 
